@@ -1,0 +1,48 @@
+// Times one slow valve, so that its spray starts and stops at the ends of each planned dash.
+import ./plan { Plan }
+import ./units { Position, Speed }
+
+// The milliseconds from a command until the spray on the road starts, or stops.
+pub data Valve { open_delay: u16, close_delay: u16 }
+
+pub type Gun {
+  pub readonly valve: Valve,
+  // The number of the dash that it's spraying or waiting for.
+  pub readonly dash_number: Int = 0,
+  // Whether the valve is being told to open.
+  pub readonly is_on: Bool = false,
+} where dash_number >= 0
+
+pub fn Gun.new(valve: Valve) -> Gun { Gun { valve } }
+
+// Returns where the spray would start, if the valve were told to open now.
+pub fn Gun.opening_point(self, nozzle: Position, speed: Speed) -> Position {
+  nozzle + speed * @valve.open_delay
+}
+
+// Decides this tick's command.
+pub fn Gun.steer(edit self, plan: Plan, nozzle: Position, speed: Speed, may_spray: Bool) {
+  spec dash = plan.get(old @dash_number)
+
+  claim @is_on
+    == (may_spray
+      and dash is some(d)
+      and (old @is_on or nozzle + speed * @valve.open_delay >= d.start)
+      and nozzle + speed * @valve.close_delay < d.end)
+  claim @dash_number
+    == old @dash_number + Int(dash is some(d) and nozzle + speed * @valve.close_delay >= d.end)
+
+  target = plan.get(@dash_number) else {
+    @is_on = false
+    return
+  }
+
+  if nozzle + speed * @valve.close_delay >= target.end {
+    @is_on = false
+    @dash_number += 1
+    return
+  }
+
+  // Once it's on it stays on, or a wobble in the measured speed would make the valve chatter.
+  @is_on = may_spray and (@is_on or @opening_point(nozzle, speed) >= target.start)
+}

@@ -1,0 +1,34 @@
+// The dashes that have been placed, and that some gun has yet to finish.
+import ./units { Position }
+
+pub const capacity = 16
+
+pub data Dash { start: Position, end: Position }
+
+// A ring of the latest dashes, which are numbered from 0 in the order of the road.
+pub type Plan {
+  dashes: [Dash; capacity] = [Dash { start: 0, end: 0 }; capacity],
+  pub readonly count: Int = 0,
+} where count >= 0
+
+pub fn Plan.new() -> Plan { Plan {} }
+
+// Says whether a dash can be added without forgetting the one with this number.
+pub fn Plan.has_room(self, oldest_needed: Int) -> Bool { @count - capacity < oldest_needed }
+
+pub fn Plan.add(edit self, dash: Dash) {
+  claim @count == old @count + 1 and @get(old @count) == dash
+  claim every number in max(@count - capacity, 0)..old @count {
+    @get(number) == (old self).get(number)
+  }
+
+  @dashes[@count % capacity] = dash
+  @count += 1
+}
+
+// Returns none if that dash isn't planned yet.
+pub fn Plan.get(self, number: Int) -> Dash? {
+  require number >= 0 and number >= @count - capacity
+
+  if number < @count { @dashes[number % capacity] } else { none }
+}
