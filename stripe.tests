@@ -1,0 +1,108 @@
+// These feed the driver pulses directly, and look at its commands.
+
+const highway = Pattern { dash: feet(10), gap: feet(30) }
+const closed = Commands { paint: false, beads: false }
+
+// With valves that have no delay, a command changes exactly where its edge is.
+fn instant_rig(calibration: Calibration, min_speed: u16 = 0) -> Rig {
+  valve = Valve { open_delay: 0, close_delay: 0 }
+  Rig {
+    wheel: calibration,
+    sensor_lead: feet(9),
+    bead_trail: 0,
+    paint: valve,
+    beads: valve,
+    min_speed,
+  }
+}
+
+fn Driver.roll(edit self, pulses: u8) -> Commands { @tick(Reading { pulses }) }
+
+test "on bare road, each edge for 20 miles falls on the first pulse at or past its exact place" {
+  // A dash is 100.07 pulses, and a cycle 400.28.
+  var driver =
+    Driver(instant_rig(Calibration { pulses: 10_007, distance: feet(1000) }), highway, feet(5))
+  var edges = 0, was_on = false
+  for count in 1..=1_056_739 {
+    is_on = driver.roll(1).paint
+    if is_on == was_on { continue }
+    exact_feet = 5 + 40 * (edges / 2) + 10 * (edges % 2)
+    expect count == (exact_feet * 10_007).ceil_div(1000)
+    edges += 1
+    was_on = is_on
+  }
+
+  expect edges == 2 * 2640
+}
+
+test "on bare road, the guns follow the pattern whatever the wheel does" (
+  dash: u8,
+  gap: u8,
+  bursts: List<(u8, u8)>,
+) {
+  pattern = Pattern { dash: millimeters(200 + Int(dash)), gap: millimeters(200 + Int(gap)) }
+  var driver = Driver(instant_rig(Calibration { pulses: 7, distance: 3000 }), pattern, 0)
+  var all = List<Int>(), count = 0
+  for (pulses, ticks) in bursts {
+    for _ in 0..ticks {
+      commands = driver.roll(pulses)
+      all.push(pulses)
+      count += pulses
+      is_on_dash = count * 3000 % (pattern.cycle() * 7) < pattern.dash * 7
+      recent = all.last_items(128).sum()
+      if recent >= 2 {
+        expect commands == Commands { paint: is_on_dash, beads: is_on_dash }
+      }
+
+      if recent == 0 { expect commands == closed }
+    }
+  }
+}
+
+// One pulse a tick is 500 mm/s, and the minimum is four times that.
+fn on_a_long_dash() -> Driver {
+  rig = instant_rig(Calibration { pulses: 2, distance: 1000 }, min_speed: 2000)
+  Driver(rig, Pattern { dash: feet(1000), gap: feet(1) }, 0)
+}
+
+test "the guns never open below the minimum speed" {
+  var driver = on_a_long_dash()
+  pulses = each(0, 1, 3)
+  for _ in 0..2000 { expect driver.roll(u8(pulses)) == closed }
+}
+
+test "the guns close within 128 ms of slowing down, and open again at speed" {
+  var driver = on_a_long_dash()
+  for _ in 0..200 { _ = driver.roll(20) }
+  expect driver.roll(20) == Commands { paint: true, beads: true }
+
+  slow = u8(each(0, 3))
+  for _ in 0..127 { _ = driver.roll(slow) }
+  for _ in 0..500 { expect driver.roll(slow) == closed }
+
+  for _ in 0..127 { _ = driver.roll(5) }
+  expect driver.roll(5) == Commands { paint: true, beads: true }
+}
+
+test "the guns don't chatter at a steady speed near the minimum" {
+  var driver = on_a_long_dash(), changes = 0, was_on = false
+  per_thousand_ticks = each(3990..4030)
+  for tick in 0..3000 {
+    pulses = (tick + 1) * per_thousand_ticks / 1000 - tick * per_thousand_ticks / 1000
+    is_on = driver.roll(u8(pulses)).paint
+    changes += Int(is_on != was_on)
+    was_on = is_on
+  }
+
+  expect changes <= Int(per_thousand_ticks >= 4000)
+  if per_thousand_ticks >= 4016 { expect was_on }
+}
+
+test "a pattern with too many dashes between the sensor and the guns is refused" {
+  rig = instant_rig(Calibration { pulses: 1, distance: 1000 })
+  expect Driver(rig, Pattern { dash: 100_000, gap: 82_879 }, 0) fails TooFine {
+    shortest_cycle: 182_880,
+  }
+
+  _ = Driver(rig, Pattern { dash: 100_000, gap: 82_880 }, 0)
+}
