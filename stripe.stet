@@ -78,6 +78,16 @@ fn check_fits(pattern: Pattern, rig: Rig) {
   if pattern.cycle() < shortest_cycle { fail TooFine { shortest_cycle } }
 }
 
+// Changes to this pattern at the start of the next dash that isn't planned yet. A later request
+// replaces one that's still waiting.
+pub fn Driver.request(edit self, pattern: Pattern) fails TooFine {
+  check_fits(pattern, @rig)
+  @rhythm.request(pattern)
+}
+
+// Returns the pattern of the latest dash that was planned, or before that, the first pattern.
+pub fn Driver.pattern(self) -> Pattern { @rhythm.pattern }
+
 // Call this once every millisecond, even while the truck stands still.
 pub fn Driver.tick(edit self, reading: Reading) -> Commands {
   @wheel.roll(reading.pulses)

@@ -1,0 +1,39 @@
+// Changing the pattern on the move.
+import stripe { Driver, Pattern, TooFine, feet }
+import ../truck { Truck, county_rig }
+import ./helpers { even_dashes, expect_on, highway }
+
+const dotted = Pattern { dash: feet(3), gap: feet(9) }
+
+test "wherever it's asked for, a change starts with a whole dash, after a whole old gap" {
+  var driver = Driver(county_rig, highway, feet(60)), truck = Truck(county_rig)
+
+  // From just after the valve is told to open for the dash at 60 ft, until just before the next.
+  truck.drive(edit driver, to: feet(each(59..=98)), speed: 5000)
+  driver.request(dotted)
+  expect driver.pattern() == highway
+  truck.drive(edit driver, to: feet(156), speed: 5000)
+  expect driver.pattern() == dotted
+
+  wanted = even_dashes(highway, feet(60), 1) + even_dashes(dotted, feet(100), 5)
+  expect_on(truck.paint.sprayed, wanted, within_mm: 25)
+  expect_on(truck.beads.sprayed, wanted, within_mm: 25)
+}
+
+test "the last request wins, and asking for the present pattern calls a change off" {
+  var driver = Driver(county_rig, highway, feet(60)), truck = Truck(county_rig)
+  last = each(highway, dotted)
+  truck.drive(edit driver, to: feet(65), speed: 5000)
+  driver.request(Pattern { dash: feet(20), gap: feet(5) })
+  driver.request(last)
+  truck.drive(edit driver, to: feet(100) + 3 * (last.dash + last.gap) - feet(4), speed: 5000)
+  expect_on(truck.paint.sprayed[1..], even_dashes(last, feet(100), 3), within_mm: 25)
+}
+
+test "a refused request leaves the one before it waiting" {
+  var driver = Driver(county_rig, highway, feet(60)), truck = Truck(county_rig)
+  driver.request(dotted)
+  expect driver.request(Pattern { dash: 1, gap: 1 }) fails TooFine { .. }
+  truck.drive(edit driver, to: feet(80), speed: 5000)
+  expect_on(truck.paint.sprayed, even_dashes(dotted, feet(60), 2), within_mm: 25)
+}
