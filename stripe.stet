@@ -6,6 +6,7 @@
 pub module
 
 import ./core/gun { Gun }
+import ./core/marks { MarkFinder }
 import ./core/pattern as patterns
 import ./core/plan { Plan }
 import ./core/rhythm { Rhythm }
@@ -31,10 +32,12 @@ pub data Rig {
   beads: Valve,
   // Both guns are closed below this speed.
   min_speed: u16,
+  // The lowest reflectance that counts as paint.
+  bright_from: u16,
 }
 
 // What the truck measured in one millisecond.
-pub data Reading { pulses: u8 }
+pub data Reading { pulses: u8, reflectance: u16 }
 
 // Which valves to hold open until the next tick.
 pub data Commands { paint: Bool, beads: Bool }
@@ -52,6 +55,7 @@ TooFine is Shown {
 pub type Driver {
   rig: Rig,
   wheel: Wheel,
+  marks: MarkFinder,
   rhythm: Rhythm,
   plan: Plan,
   paint: Gun,
@@ -65,6 +69,7 @@ pub fn Driver.new(rig: Rig, pattern: Pattern, first_dash: Length) -> Driver fail
   Driver {
     rig,
     wheel: Wheel(rig.wheel),
+    marks: MarkFinder(),
     rhythm: Rhythm(pattern, first_dash),
     plan: Plan(),
     paint: Gun(rig.paint),
@@ -90,7 +95,7 @@ pub fn Driver.pattern(self) -> Pattern { @rhythm.pattern }
 
 // Call this once every millisecond, even while the truck stands still.
 pub fn Driver.tick(edit self, reading: Reading) -> Commands {
-  @wheel.roll(reading.pulses)
+  @sense(reading)
   speed = @wheel.speed()
   paint_at = @wheel.position
   beads_at = paint_at - @rig.bead_trail
@@ -108,6 +113,22 @@ pub fn Driver.tick(edit self, reading: Reading) -> Commands {
   @beads.steer(@plan, beads_at, speed, may_spray: @is_fast_enough)
   Commands { paint: @paint.is_on, beads: @beads.is_on }
 }
+
+fn Driver.sense(edit self, reading: Reading) {
+  from = @sensor_at()
+  @wheel.roll(reading.pulses)
+  is_bright = reading.reflectance >= @rig.bright_from
+  if @marks.scan(from, @sensor_at(), is_bright, @rhythm.pattern) is some(mark) {
+    @rhythm.follow(mark)
+  }
+
+  if @marks.current is some(mark) { @rhythm.try_lock(mark) }
+}
+
+fn Driver.sensor_at(self) -> Position { @wheel.position + @rig.sensor_lead }
+
+// Says whether the driver is following an old line, or bridging a hole in one.
+pub fn Driver.is_locked(self) -> Bool { @rhythm.lock is :locked }
 
 // Returns how far the truck has gone since the driver was made.
 pub fn Driver.position(self) -> Position { @wheel.position }

@@ -13,10 +13,11 @@ fn instant_rig(calibration: Calibration, min_speed: u16 = 0) -> Rig {
     paint: valve,
     beads: valve,
     min_speed,
+    bright_from: 1,
   }
 }
 
-fn Driver.roll(edit self, pulses: u8) -> Commands { @tick(Reading { pulses }) }
+fn Driver.roll(edit self, pulses: u8) -> Commands { @tick(Reading { pulses, reflectance: 0 }) }
 
 test "on bare road, each edge for 20 miles falls on the first pulse at or past its exact place" {
   // A dash is 100.07 pulses, and a cycle 400.28.

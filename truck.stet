@@ -3,7 +3,8 @@
 
 pub module
 
-import ./road { Stretch }
+import random
+import ./road { Road, Stretch }
 import ./stripe { Commands, Driver, Reading, Rig, Valve, feet, inches }
 
 // A typical truck, whose wheel gives a pulse about every 5 mm.
@@ -14,7 +15,15 @@ pub const county_rig: Rig = Rig {
   paint: Valve { open_delay: 80, close_delay: 50 },
   beads: Valve { open_delay: 120, close_delay: 90 },
   min_speed: 900,
+  bright_from: 300,
 }
+
+// What the sensor reads, give or take its noise. One reading in 200 is wrong altogether, as if it
+// had caught a pale stone or a speck of tar.
+const asphalt = 150
+const faded_paint = 450
+const noise = 120
+const readings_per_glitch = 200
 
 // A gun, whose valve only moves once a command has been held for the whole of its delay.
 pub type Nozzle {
@@ -39,6 +48,8 @@ fn Nozzle.move_to(edit self, position: Int) {
 
 pub type Truck {
   rig: Rig,
+  pub readonly road: Road,
+  rng: random.Rng,
   pub readonly milliseconds: Int = 0,
   // Where the paint gun is.
   pub readonly position: Int = 0,
@@ -49,8 +60,14 @@ pub type Truck {
 }
 
 // Makes a truck that's standing still.
-pub fn Truck.new(rig: Rig) -> Truck {
-  Truck { rig, paint: Nozzle { valve: rig.paint }, beads: Nozzle { valve: rig.beads } }
+pub fn Truck.new(rig: Rig, take road: Road = Road.bare()) -> Truck {
+  Truck {
+    rig,
+    road,
+    rng: random.new(0),
+    paint: Nozzle { valve: rig.paint },
+    beads: Nozzle { valve: rig.beads },
+  }
 }
 
 // Moves on by a millisecond, while speeding up or braking toward `wanted_speed` at 1 m/s².
@@ -64,7 +81,14 @@ pub fn Truck.advance(edit self, wanted_speed: u16) -> Reading {
   due = Int(i128(@position) * @rig.wheel.pulses / @rig.wheel.distance)
   pulses = u8.of(due - @pulses_sent) else panic("the wheel gave over 255 pulses in a millisecond")
   @pulses_sent = due
-  Reading { pulses }
+  Reading { pulses, reflectance: @read_sensor() }
+}
+
+fn Truck.read_sensor(edit self) -> u16 {
+  is_glitch = @rng.below(readings_per_glitch) == 0
+  looks_bright = @road.is_bright(@position + @rig.sensor_lead) != is_glitch
+  level = if looks_bright { faded_paint } else { asphalt }
+  u16(level + @rng.between(-noise, noise))
 }
 
 pub fn Truck.obey(edit self, commands: Commands) {

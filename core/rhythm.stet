@@ -1,14 +1,36 @@
-// Decides where each dash goes.
+// A phase-locked loop over distance, which decides where each dash goes.
+//
+// Its phase is `next`, and its period is the pattern's cycle plus `trim`. While it's free it steps
+// by exactly the cycle. Two marks a cycle apart lock it, and from then on each mark that fits pulls
+// it a little. A mark that doesn't fit is only remembered, in case another follows.
+import ./marks { Mark }
 import ./pattern { Pattern }
 import ./plan { Dash }
 import ./units { Position }
+
+// After this many missing dashes in a row, the old line is taken to have ended.
+pub const max_bridged = 8
+
+// The period takes up about one part in this many of each pull, so one odd gap barely changes it.
+const trim_smoothing = 8
+
+pub type Lock = free | locked
 
 pub type Rhythm {
   pub readonly pattern: Pattern,
   // The pattern that the next dash is to have, if it's a different one.
   pub readonly requested: Pattern? = none,
+  pub readonly lock: Lock = :free,
   // Where the next dash is expected to start.
   pub readonly next: Position,
+  // A dash that started before this would crowd the last one, or be too late for the guns.
+  pub readonly earliest: Position = 0,
+  // How much longer the old line's cycle is than the pattern's.
+  pub readonly trim: Int = 0,
+  // The number of dashes that have been placed since a mark last fitted.
+  unconfirmed: Size = 0,
+  // The start of the last mark that looked like a dash, but didn't fit.
+  pub readonly stray: Position? = none,
 }
 
 pub fn Rhythm.new(pattern: Pattern, first: Position) -> Rhythm { Rhythm { pattern, next: first } }
@@ -17,12 +39,97 @@ pub fn Rhythm.request(edit self, pattern: Pattern) {
   @requested = if pattern == @pattern { none } else { pattern }
 }
 
+// How far a mark can be from where a dash is expected, and still be taken for that dash.
+fn gate(pattern: Pattern) -> Int { min(pattern.dash / 2, pattern.gap / 4) }
+
+// The most that one mark can move the phase. It's less than the gate, so that after the worst pull
+// from a patch, the next true dash still fits.
+fn max_pull(pattern: Pattern) -> Int { gate(pattern) / 2 }
+
+fn limited_trim(trim: Int, pattern: Pattern) -> Int {
+  trim.clamp(-gate(pattern) / 4, gate(pattern) / 4)
+}
+
+// Anything shorter is a speck, and anything longer is a solid line or pale pavement.
+fn could_be_dash(mark: Mark, pattern: Pattern) -> Bool {
+  pattern.dash / 5 <= mark.length() <= pattern.dash + gate(pattern)
+}
+
+fn is_most_of_dash(mark: Mark, pattern: Pattern) -> Bool {
+  could_be_dash(mark, pattern) and 2 * mark.length() >= pattern.dash
+}
+
+fn Rhythm.period(self) -> Int { @pattern.cycle() + @trim }
+
+// Returns the smallest shift that would put one of the rhythm's dashes over the whole mark, or
+// inside it if the mark is longer. So a dash whose ends have worn off doesn't pull at all.
+fn Rhythm.phase_error(self, mark: Mark) -> Int {
+  excess = mark.length() - @pattern.dash
+  half_period = @period() / 2
+  off_center = (mark.start + excess / 2 - @next + half_period).floor_mod(@period()) - half_period
+  off_center.sign() * max(off_center.abs() - excess.abs() / 2, 0)
+}
+
+fn Rhythm.fits(self, mark: Mark) -> Bool {
+  @lock is :locked and @phase_error(mark).abs() <= gate(@pattern)
+}
+
+// Takes a mark that the sensor has finished crossing.
+pub fn Rhythm.follow(edit self, mark: Mark) {
+  if not could_be_dash(mark, @pattern) { return }
+  if not @fits(mark) {
+    if is_most_of_dash(mark, @pattern) { @stray = mark.start }
+    return
+  }
+
+  // A scrap of paint is weaker evidence than a whole dash.
+  weighted = @phase_error(mark) * min(mark.length(), @pattern.dash) / @pattern.dash
+  pull = weighted.clamp(-max_pull(@pattern), max_pull(@pattern))
+  @next = max(@next + pull, @earliest)
+
+  // An error that built up over several cycles says less about each.
+  @trim = limited_trim(@trim + pull / (trim_smoothing + @unconfirmed), @pattern)
+  @unconfirmed = 0
+  @stray = none
+}
+
+// Takes the mark that's still under the sensor, and locks onto it if it's a cycle after a stray
+// one. Not waiting for its end lets the guns catch this very dash.
+pub fn Rhythm.try_lock(edit self, mark: Mark) {
+  stray = @stray else return
+  excess = mark.start - stray - @pattern.cycle()
+  if excess.abs() > gate(@pattern) or not is_most_of_dash(mark, @pattern) or @fits(mark) { return }
+
+  @lock = :locked
+  @trim = limited_trim(excess / 2, @pattern)
+  @next = mark.start + max(@earliest - mark.start, 0).round_up(@period())
+  @unconfirmed = 0
+  @stray = none
+}
+
 // Places the next dash, if `reach`, the farthest point that a gun could start on now, has got to
 // it.
 pub fn Rhythm.place(edit self, reach: Position) -> Dash? {
-  if reach < @next { return none }
-  if @requested.take() is some(pattern) { @pattern = pattern }
+  if reach < @next {
+    @earliest = max(@earliest, reach)
+    return none
+  }
+
+  if @requested.take() is some(pattern) {
+    // What was learned about the old line says nothing about a line of another pattern.
+    @pattern = pattern
+    @stray = none
+    @run_free()
+  }
+
   dash = Dash { start: @next, end: @next + @pattern.dash }
-  @next += @pattern.cycle()
+  if @lock is :locked { @unconfirmed += 1 }
+
+  // This dash may yet be confirmed, so only the ones before it are known to be missing.
+  if @unconfirmed - 1 > max_bridged { @run_free() }
+  @next += @period()
+  @earliest = dash.end + @pattern.gap / 2
   dash
 }
+
+fn Rhythm.run_free(edit self) { (@lock, @trim, @unconfirmed) = (:free, 0, 0) }

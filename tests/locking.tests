@@ -1,0 +1,74 @@
+// Finding an old line, following it and letting it go.
+import stripe { Driver, Pattern, feet, inches }
+import ../road { Road, Stretch }
+import ../truck { Truck, county_rig }
+import ./helpers { even_dashes, expect_on, highway, paint_over }
+
+fn road_of(dashes: [Stretch]) -> Road {
+  var made = Road.bare()
+  for dash in dashes { made.add_patch(dash) }
+  made
+}
+
+test "from any phase, the third old dash and all that follow are painted on" {
+  first = feet(each(20..60))
+  old_dashes = even_dashes(highway, first, 8)
+  painted = paint_over(road_of(old_dashes), to: first + feet(300))
+  expect_on(painted.last_items(6), old_dashes[2..], within_mm: 40)
+}
+
+test "up to 8 worn-away dashes are put back, at the old line's own spacing" {
+  // Its cycle is 8 inches too long, so the pattern's would be nearly 2 m out by the far side.
+  old_dashes = even_dashes(Pattern { dash: feet(10), gap: feet(30) + inches(8) }, feet(20), 60)
+  missing = each(1, 4, 8)
+  var driver = Driver(county_rig, highway, feet(20))
+  var truck = Truck(county_rig, road_of(old_dashes[..45] + old_dashes[45 + missing..]))
+  for dash in old_dashes[2..] {
+    truck.drive(edit driver, to: dash.end + feet(5), speed: 5000)
+    expect driver.is_locked()
+  }
+
+  expect_on(truck.paint.sprayed[40..], old_dashes[40..], within_mm: 60)
+}
+
+test "after the old line ends, the driver goes back to the exact pattern" {
+  old_dashes = even_dashes(Pattern { dash: feet(10), gap: feet(30) + inches(8) }, feet(20), 20)
+  var driver = Driver(county_rig, highway, feet(20)), truck = Truck(county_rig, road_of(old_dashes))
+  truck.drive(edit driver, to: feet(5000), speed: 5000)
+  expect not driver.is_locked()
+  beyond = truck.paint.sprayed[29..120]
+  expect_on(beyond, even_dashes(highway, beyond[0].start, beyond.size), within_mm: 25)
+}
+
+test "when the old line jumps to another phase, the driver follows it" {
+  after = even_dashes(highway, feet(420 + each(6..35)), 8)
+  painted =
+    paint_over(road_of(even_dashes(highway, feet(20), 10) + after), to: after[7].end + feet(5))
+  expect_on(painted.last_items(6), after[2..], within_mm: 40)
+  for n in 1..painted.size {
+    expect painted[n].start - painted[n - 1].end >= feet(15) - inches(1)
+  }
+}
+
+test "after a change of pattern, the driver locks onto the new one's old dashes" {
+  long = Pattern { dash: feet(15), gap: feet(10) }
+  after = even_dashes(long, feet(223), 10)
+  var driver = Driver(county_rig, highway, feet(20))
+  var truck = Truck(county_rig, road_of(even_dashes(highway, feet(20), 5) + after))
+  truck.drive(edit driver, to: feet(200), speed: 5000)
+  driver.request(long)
+  truck.drive(edit driver, to: after[9].end + feet(5), speed: 5000)
+  expect_on(truck.paint.sprayed.last_items(8), after[2..], within_mm: 40)
+}
+
+test "dashes with worn-off ends don't drag the line" {
+  old_dashes = even_dashes(highway, feet(20), 12)
+  (head, tail) = each((4, 0), (0, 4), (3, 3))
+  stubs = old_dashes[4..].map(dash => Stretch {
+    start: dash.start + feet(head),
+    end: dash.end - feet(tail),
+  })
+
+  painted = paint_over(road_of(old_dashes[..4] + stubs), to: feet(480))
+  expect_on(painted, old_dashes, within_mm: 40)
+}
