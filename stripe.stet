@@ -106,7 +106,7 @@ pub fn Driver.tick(edit self, reading: Reading) -> Commands {
 
   if @plan.has_room(oldest_needed: min(@paint.dash_number, @beads.dash_number)) {
     reach = max(@paint.opening_point(paint_at, speed), @beads.opening_point(beads_at, speed))
-    if @rhythm.place(reach) is some(dash) { @plan.add(dash) }
+    if @rhythm.place(reach, @sensor_at(), @marks.current) is some(dash) { @plan.add(dash) }
   }
 
   @paint.steer(@plan, paint_at, speed, may_spray: @is_fast_enough)

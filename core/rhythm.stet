@@ -42,9 +42,12 @@ pub fn Rhythm.request(edit self, pattern: Pattern) {
 // How far a mark can be from where a dash is expected, and still be taken for that dash.
 fn gate(pattern: Pattern) -> Int { min(pattern.dash / 2, pattern.gap / 4) }
 
-// The most that one mark can move the phase. It's less than the gate, so that after the worst pull
-// from a patch, the next true dash still fits.
-fn max_pull(pattern: Pattern) -> Int { gate(pattern) / 2 }
+// The most that a dash is moved from where it's expected, to meet an old one's front edge.
+fn max_snap(pattern: Pattern) -> Int { gate(pattern) / 2 }
+
+// The most that one mark can move the phase. It's less than the snap, so that after the worst pull
+// from a patch, the next true dash is still painted on.
+fn max_pull(pattern: Pattern) -> Int { gate(pattern) * 2 / 5 }
 
 fn limited_trim(trim: Int, pattern: Pattern) -> Int {
   trim.clamp(-gate(pattern) / 4, gate(pattern) / 4)
@@ -85,7 +88,7 @@ pub fn Rhythm.follow(edit self, mark: Mark) {
   // A scrap of paint is weaker evidence than a whole dash.
   weighted = @phase_error(mark) * min(mark.length(), @pattern.dash) / @pattern.dash
   pull = weighted.clamp(-max_pull(@pattern), max_pull(@pattern))
-  @next = max(@next + pull, @earliest)
+  @next += pull
 
   // An error that built up over several cycles says less about each.
   @trim = limited_trim(@trim + pull / (trim_smoothing + @unconfirmed), @pattern)
@@ -102,15 +105,34 @@ pub fn Rhythm.try_lock(edit self, mark: Mark) {
 
   @lock = :locked
   @trim = limited_trim(excess / 2, @pattern)
-  @next = mark.start + max(@earliest - mark.start, 0).round_up(@period())
+
+  // If it's too late to cover half of this dash, the guns wait for a later one.
+  @next = mark.start + max(@earliest - mark.start - @pattern.dash / 2, 0).round_up(@period())
   @unconfirmed = 0
   @stray = none
 }
 
-// Places the next dash, if `reach`, the farthest point that a gun could start on now, has got to
-// it.
-pub fn Rhythm.place(edit self, reach: Position) -> Dash? {
-  if reach < @next {
+// Old dashes are unevenly spaced, so where the sensor is on the next one, its own front edge is
+// better than the loop's guess. An edge that's far off is more likely to be wear, or a patch.
+fn Rhythm.best_start(self, under_sensor: Mark?) -> Position {
+  mark = under_sensor else return @next
+  is_next_dash = @lock is :locked
+    and could_be_dash(mark, @pattern)
+    and (mark.start - @next).abs() <= max_snap(@pattern)
+  if is_next_dash { mark.start } else { @next }
+}
+
+// Says whether the sensor has finished with any mark that could be the next dash. If it has,
+// waiting would only let the marks of later dashes move this one.
+fn Rhythm.has_seen_next(self, sensor: Position) -> Bool {
+  sensor > @next + @pattern.dash + gate(@pattern) + marks.widest_hole(@pattern)
+}
+
+// Places the next dash, as late as is useful, or returns none if it can wait. `reach` is the
+// farthest point that a gun would start on, if it were told to open now.
+pub fn Rhythm.place(edit self, reach: Position, sensor: Position, under_sensor: Mark?) -> Dash? {
+  start = max(@best_start(under_sensor), @earliest)
+  if reach < min(start, @next) and not @has_seen_next(sensor) {
     @earliest = max(@earliest, reach)
     return none
   }
@@ -118,11 +140,12 @@ pub fn Rhythm.place(edit self, reach: Position) -> Dash? {
   if @requested.take() is some(pattern) {
     // What was learned about the old line says nothing about a line of another pattern.
     @pattern = pattern
+    @next = start
     @stray = none
     @run_free()
   }
 
-  dash = Dash { start: @next, end: @next + @pattern.dash }
+  dash = Dash { start, end: start + @pattern.dash }
   if @lock is :locked { @unconfirmed += 1 }
 
   // This dash may yet be confirmed, so only the ones before it are known to be missing.
