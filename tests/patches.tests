@@ -1,0 +1,56 @@
+// Bright patches that aren't dashes, from a manhole cover up to a concrete bridge deck.
+import stripe { Driver, feet, inches, millimeters }
+import ../road { Road, Stretch }
+import ../truck { Truck, county_rig }
+import ./helpers { even_dashes, expect_on, highway, paint_over }
+
+fn patch(start: Int, length: Int) -> Stretch { Stretch { start, end: start + length } }
+
+test "on a bare road, a patch of any size in any place changes nothing at all" {
+  var patched = Road.bare()
+  patched.add_patch(patch(feet(2 * each(30..50)), feet(each(1, 3, 6, 10, 14, 25, 90))))
+  expect paint_over(patched, to: feet(280)) == paint_over(Road.bare(), to: feet(280))
+}
+
+test "a patch in the gap of an old line moves no dash" {
+  length = inches(each(12, 26, 60, 120, 170))
+  start = feet(190) + inches(42 + 18 * each(0..15))
+  var patched = Road.bare()
+  patched.add_line(highway, feet(20), count: 9)
+
+  // Nearer than a third of a dash, it would be part of that dash.
+  patched.add_patch(Stretch { start, end: min(start + length, feet(220) - inches(42)) })
+  expect_on(paint_over(patched, to: feet(360)), patched.dashes, within_mm: 40)
+}
+
+test "a patch near a worn-away dash may move that dash by 30 inches, but no other" {
+  old_dashes = even_dashes(highway, feet(20), 9)
+  var patched = Road.bare()
+  for dash in old_dashes[..4] + old_dashes[5..] { patched.add_patch(dash) }
+  patched.add_patch(patch(feet(each(168..=192)), feet(each(3, 6, 10, 14))))
+
+  var driver = Driver(county_rig, highway, feet(20)), truck = Truck(county_rig, patched)
+  truck.drive(edit driver, to: feet(80), speed: 5000)
+  while truck.position < feet(360) {
+    truck.step(edit driver, 5000)
+    expect driver.is_locked()
+  }
+
+  painted = truck.paint.sprayed
+  expect (painted[4].start - feet(180)).abs() <= inches(30) + millimeters(40)
+  expect_on(painted[..4] + painted[5..], old_dashes[..4] + old_dashes[5..], within_mm: 40)
+}
+
+test "patches that keep a rhythm of their own don't steal the lock from a line that's still there" {
+  var patched = Road.bare()
+  patched.add_line(highway, feet(20), count: 12)
+  for other in even_dashes(highway, feet(160), 8) { patched.add_patch(other) }
+  expect_on(paint_over(patched, to: feet(480)), patched.dashes, within_mm: 40)
+}
+
+test "a long pale stretch is bridged like missing dashes" {
+  var patched = Road.bare()
+  patched.add_line(highway, feet(20), count: 12)
+  patched.add_patch(patch(feet(165), feet(200)))
+  expect_on(paint_over(patched, to: feet(480)), patched.dashes, within_mm: 40)
+}
