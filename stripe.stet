@@ -16,6 +16,7 @@ import ./core/wheel { Wheel }
 pub type Length = units.Length
 pub type Pattern = patterns.Pattern
 pub type Calibration = wheel.Calibration
+pub type FirstDash = rhythm.FirstDash
 pub type Valve = gun.Valve
 
 pub fn millimeters(count: Int) -> Int { count * 1000 }
@@ -63,8 +64,8 @@ pub type Driver {
   is_fast_enough: Bool = false,
 }
 
-// The first dash starts `first_dash` ahead of where the paint gun is now.
-pub fn Driver.new(rig: Rig, pattern: Pattern, first_dash: Length) -> Driver fails TooFine {
+// Makes a driver for a truck that's standing still, with its guns closed.
+pub fn Driver.new(rig: Rig, pattern: Pattern, first_dash: FirstDash) -> Driver fails TooFine {
   check_fits(pattern, rig)
   Driver {
     rig,

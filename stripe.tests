@@ -21,8 +21,11 @@ fn Driver.roll(edit self, pulses: u8) -> Commands { @tick(Reading { pulses, refl
 
 test "on bare road, each edge for 20 miles falls on the first pulse at or past its exact place" {
   // A dash is 100.07 pulses, and a cycle 400.28.
-  var driver =
-    Driver(instant_rig(Calibration { pulses: 10_007, distance: feet(1000) }), highway, feet(5))
+  var driver = Driver(
+    instant_rig(Calibration { pulses: 10_007, distance: feet(1000) }),
+    highway,
+    :after(feet(5)),
+  )
   var edges = 0, was_on = false
   for count in 1..=1_056_739 {
     is_on = driver.roll(1).paint
@@ -42,7 +45,7 @@ test "on bare road, the guns follow the pattern whatever the wheel does" (
   bursts: List<(u8, u8)>,
 ) {
   pattern = Pattern { dash: millimeters(200 + Int(dash)), gap: millimeters(200 + Int(gap)) }
-  var driver = Driver(instant_rig(Calibration { pulses: 7, distance: 3000 }), pattern, 0)
+  var driver = Driver(instant_rig(Calibration { pulses: 7, distance: 3000 }), pattern, :after(0))
   var all = List<Int>(), count = 0
   for (pulses, ticks) in bursts {
     for _ in 0..ticks {
@@ -63,7 +66,7 @@ test "on bare road, the guns follow the pattern whatever the wheel does" (
 // One pulse a tick is 500 mm/s, and the minimum is four times that.
 fn on_a_long_dash() -> Driver {
   rig = instant_rig(Calibration { pulses: 2, distance: 1000 }, min_speed: 2000)
-  Driver(rig, Pattern { dash: feet(1000), gap: feet(1) }, 0)
+  Driver(rig, Pattern { dash: feet(1000), gap: feet(1) }, :after(0))
 }
 
 test "the guns never open below the minimum speed" {
@@ -101,9 +104,9 @@ test "the guns don't chatter at a steady speed near the minimum" {
 
 test "a pattern with too many dashes between the sensor and the guns is refused" {
   rig = instant_rig(Calibration { pulses: 1, distance: 1000 })
-  expect Driver(rig, Pattern { dash: 100_000, gap: 82_879 }, 0) fails TooFine {
+  expect Driver(rig, Pattern { dash: 100_000, gap: 82_879 }, :after(0)) fails TooFine {
     shortest_cycle: 182_880,
   }
 
-  _ = Driver(rig, Pattern { dash: 100_000, gap: 82_880 }, 0)
+  _ = Driver(rig, Pattern { dash: 100_000, gap: 82_880 }, :after(0))
 }

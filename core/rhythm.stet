@@ -6,7 +6,7 @@
 import ./marks { Mark }
 import ./pattern { Pattern }
 import ./plan { Dash }
-import ./units { Position }
+import ./units { Length, Position }
 
 // After this many missing dashes in a row, the old line is taken to have ended.
 pub const max_bridged = 8
@@ -14,13 +14,17 @@ pub const max_bridged = 8
 // The period takes up about one part in this many of each pull, so one odd gap barely changes it.
 const trim_smoothing = 8
 
-pub type Lock = free | locked
+// The first dash is either this far ahead of the paint gun, or on an old line once that's found.
+pub type FirstDash = after(Length) | on_old_line
+
+// A rhythm that's waiting places no dashes.
+pub type Lock = waiting | free | locked
 
 pub type Rhythm {
   pub readonly pattern: Pattern,
   // The pattern that the next dash is to have, if it's a different one.
   pub readonly requested: Pattern? = none,
-  pub readonly lock: Lock = :free,
+  pub readonly lock: Lock,
   // Where the next dash is expected to start.
   pub readonly next: Position,
   // A dash that started before this would crowd the last one, or be too late for the guns.
@@ -33,9 +37,16 @@ pub type Rhythm {
   pub readonly stray: Position? = none,
 }
 
-pub fn Rhythm.new(pattern: Pattern, first: Position) -> Rhythm { Rhythm { pattern, next: first } }
+pub fn Rhythm.new(pattern: Pattern, first: FirstDash) -> Rhythm {
+  match first {
+    :after(distance) => Rhythm { pattern, lock: :free, next: distance }
+    :on_old_line => Rhythm { pattern, lock: :waiting, next: 0 }
+  }
+}
 
 pub fn Rhythm.request(edit self, pattern: Pattern) {
+  // With no dash to finish, the search can turn to the new pattern at once.
+  if @lock is :waiting { @pattern = pattern }
   @requested = if pattern == @pattern { none } else { pattern }
 }
 
@@ -132,7 +143,8 @@ fn Rhythm.has_seen_next(self, sensor: Position) -> Bool {
 // farthest point that a gun would start on, if it were told to open now.
 pub fn Rhythm.place(edit self, reach: Position, sensor: Position, under_sensor: Mark?) -> Dash? {
   start = max(@best_start(under_sensor), @earliest)
-  if reach < min(start, @next) and not @has_seen_next(sensor) {
+  is_due = reach >= min(start, @next) or @has_seen_next(sensor)
+  if @lock is :waiting or not is_due {
     @earliest = max(@earliest, reach)
     return none
   }

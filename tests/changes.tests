@@ -6,7 +6,7 @@ import ./helpers { even_dashes, expect_on, highway }
 const dotted = Pattern { dash: feet(3), gap: feet(9) }
 
 test "wherever it's asked for, a change starts with a whole dash, after a whole old gap" {
-  var driver = Driver(county_rig, highway, feet(60)), truck = Truck(county_rig)
+  var driver = Driver(county_rig, highway, :after(feet(60))), truck = Truck(county_rig)
 
   // From just after the valve is told to open for the dash at 60 ft, until just before the next.
   truck.drive(edit driver, to: feet(each(59..=98)), speed: 5000)
@@ -21,7 +21,7 @@ test "wherever it's asked for, a change starts with a whole dash, after a whole 
 }
 
 test "the last request wins, and asking for the present pattern calls a change off" {
-  var driver = Driver(county_rig, highway, feet(60)), truck = Truck(county_rig)
+  var driver = Driver(county_rig, highway, :after(feet(60))), truck = Truck(county_rig)
   last = each(highway, dotted)
   truck.drive(edit driver, to: feet(65), speed: 5000)
   driver.request(Pattern { dash: feet(20), gap: feet(5) })
@@ -31,7 +31,7 @@ test "the last request wins, and asking for the present pattern calls a change o
 }
 
 test "a refused request leaves the one before it waiting" {
-  var driver = Driver(county_rig, highway, feet(60)), truck = Truck(county_rig)
+  var driver = Driver(county_rig, highway, :after(feet(60))), truck = Truck(county_rig)
   driver.request(dotted)
   expect driver.request(Pattern { dash: 1, gap: 1 }) fails TooFine { .. }
   truck.drive(edit driver, to: feet(80), speed: 5000)

@@ -27,7 +27,7 @@ pub fn paint_over(
   speed: u16 = 5000,
   pattern: Pattern = highway,
 ) -> List<Stretch> {
-  var driver = Driver(county_rig, pattern, feet(20)), truck = Truck(county_rig, old_road)
+  var driver = Driver(county_rig, pattern, :after(feet(20))), truck = Truck(county_rig, old_road)
   truck.drive(edit driver, to, speed)
   truck.paint.sprayed
 }

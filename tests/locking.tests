@@ -21,7 +21,7 @@ test "up to 8 worn-away dashes are put back, at the old line's own spacing" {
   // Its cycle is 8 inches too long, so the pattern's would be nearly 2 m out by the far side.
   old_dashes = even_dashes(Pattern { dash: feet(10), gap: feet(30) + inches(8) }, feet(20), 60)
   missing = each(1, 4, 8)
-  var driver = Driver(county_rig, highway, feet(20))
+  var driver = Driver(county_rig, highway, :after(feet(20)))
   var truck = Truck(county_rig, road_of(old_dashes[..45] + old_dashes[45 + missing..]))
   for dash in old_dashes[2..] {
     truck.drive(edit driver, to: dash.end + feet(5), speed: 5000)
@@ -33,7 +33,8 @@ test "up to 8 worn-away dashes are put back, at the old line's own spacing" {
 
 test "after the old line ends, the driver goes back to the exact pattern" {
   old_dashes = even_dashes(Pattern { dash: feet(10), gap: feet(30) + inches(8) }, feet(20), 20)
-  var driver = Driver(county_rig, highway, feet(20)), truck = Truck(county_rig, road_of(old_dashes))
+  var driver = Driver(county_rig, highway, :after(feet(20)))
+  var truck = Truck(county_rig, road_of(old_dashes))
   truck.drive(edit driver, to: feet(5000), speed: 5000)
   expect not driver.is_locked()
   beyond = truck.paint.sprayed[29..120]
@@ -53,7 +54,7 @@ test "when the old line jumps to another phase, the driver follows it" {
 test "after a change of pattern, the driver locks onto the new one's old dashes" {
   long = Pattern { dash: feet(15), gap: feet(10) }
   after = even_dashes(long, feet(223), 10)
-  var driver = Driver(county_rig, highway, feet(20))
+  var driver = Driver(county_rig, highway, :after(feet(20)))
   var truck = Truck(county_rig, road_of(even_dashes(highway, feet(20), 5) + after))
   truck.drive(edit driver, to: feet(200), speed: 5000)
   driver.request(long)
@@ -71,4 +72,15 @@ test "dashes with worn-off ends don't drag the line" {
 
   painted = paint_over(road_of(old_dashes[..4] + stubs), to: feet(480))
   expect_on(painted, old_dashes, within_mm: 40)
+}
+
+test "a driver that waits for the old line paints nothing before that line's second dash" {
+  pattern = each(highway, Pattern { dash: feet(3), gap: feet(9) })
+  old_dashes = even_dashes(pattern, feet(100 + 3 * each(0..13)), 6)
+  var driver = Driver(county_rig, highway, :on_old_line)
+  var truck = Truck(county_rig, road_of([Stretch { start: feet(30), end: feet(38) }] + old_dashes))
+  driver.request(pattern)
+  truck.drive(edit driver, to: old_dashes[5].end + feet(4), speed: 5000)
+  expect_on(truck.paint.sprayed, old_dashes[1..], within_mm: 40)
+  expect_on(truck.beads.sprayed, old_dashes[1..], within_mm: 40)
 }

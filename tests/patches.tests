@@ -29,7 +29,7 @@ test "a patch near a worn-away dash may move that dash by 30 inches, but no othe
   for dash in old_dashes[..4] + old_dashes[5..] { patched.add_patch(dash) }
   patched.add_patch(patch(feet(each(168..=192)), feet(each(3, 6, 10, 14))))
 
-  var driver = Driver(county_rig, highway, feet(20)), truck = Truck(county_rig, patched)
+  var driver = Driver(county_rig, highway, :after(feet(20))), truck = Truck(county_rig, patched)
   truck.drive(edit driver, to: feet(80), speed: 5000)
   while truck.position < feet(360) {
     truck.step(edit driver, 5000)

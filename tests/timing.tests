@@ -4,14 +4,14 @@ import ../truck { Truck, county_rig }
 import ./helpers { even_dashes, expect_on, highway }
 
 test "paint and beads land within 25 mm at any steady speed" {
-  var driver = Driver(county_rig, highway, feet(250)), truck = Truck(county_rig)
+  var driver = Driver(county_rig, highway, :after(feet(250))), truck = Truck(county_rig)
   truck.drive(edit driver, to: feet(1030), speed: u16(each(1100, 2500, 5400, 8000, 11_000)))
   expect_on(truck.paint.sprayed, even_dashes(highway, feet(250), 20), within_mm: 25)
   expect_on(truck.beads.sprayed, even_dashes(highway, feet(250), 20), within_mm: 25)
 }
 
 test "paint and beads land within 30 mm while the truck speeds up and brakes" {
-  var driver = Driver(county_rig, highway, feet(10)), truck = Truck(county_rig)
+  var driver = Driver(county_rig, highway, :after(feet(10))), truck = Truck(county_rig)
   for leg in 1..=8 {
     truck.drive(edit driver, to: feet(200 * leg), speed: if leg % 2 == 1 { 10_000 } else { 1500 })
   }
@@ -22,7 +22,7 @@ test "paint and beads land within 30 mm while the truck speeds up and brakes" {
 
 test "a driver that isn't told of the delays paints late by speed times delay" {
   instant = Valve { open_delay: 0, close_delay: 0 }
-  var driver = Driver(Rig { ..county_rig, paint: instant }, highway, feet(100))
+  var driver = Driver(Rig { ..county_rig, paint: instant }, highway, :after(feet(100)))
   var truck = Truck(county_rig)
   truck.drive(edit driver, to: feet(130), speed: 5000)
   expect 400_000 <= truck.paint.sprayed[0].start - feet(100) <= 410_000
@@ -32,14 +32,14 @@ test "a driver that isn't told of the delays paints late by speed times delay" {
 test "the bead gun can be several dashes behind the paint gun" {
   rig = Rig { ..county_rig, bead_trail: feet(20) }
   dotted = Pattern { dash: feet(2), gap: feet(2) }
-  var driver = Driver(rig, dotted, feet(40)), truck = Truck(rig)
+  var driver = Driver(rig, dotted, :after(feet(40))), truck = Truck(rig)
   truck.drive(edit driver, to: feet(239), speed: 3000)
   expect_on(truck.paint.sprayed, even_dashes(dotted, feet(40), 50), within_mm: 25)
   expect_on(truck.beads.sprayed, even_dashes(dotted, feet(40), 45), within_mm: 25)
 }
 
 test "a stop in mid-dash leaves no puddle, and the rhythm carries on afterward" {
-  var driver = Driver(county_rig, highway, feet(20)), truck = Truck(county_rig)
+  var driver = Driver(county_rig, highway, :after(feet(20))), truck = Truck(county_rig)
   truck.drive(edit driver, to: feet(20), speed: 1500)
   expect truck.speed == 1500
   while truck.speed > 0 {

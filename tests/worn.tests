@@ -25,7 +25,7 @@ test "each unevenly spaced dash is painted on, whether it's longer or shorter th
 test "on a worn line, every dash is put back, and 98% of what's left of the old paint is covered" {
   old_road =
     line(highway, 150, Wear { unevenness: feet(1), missing: 15, flaked: 30 }, seed: each(0..5))
-  var driver = Driver(county_rig, highway, feet(20)), truck = Truck(county_rig, old_road)
+  var driver = Driver(county_rig, highway, :after(feet(20))), truck = Truck(county_rig, old_road)
   truck.drive(edit driver, to: old_road.dashes[149].end + feet(10), speed: 5400)
 
   painted = truck.paint.sprayed
@@ -60,7 +60,7 @@ test "whatever the sensor sees, dashes are whole and at least half a gap apart" 
   }
 
   rig = Rig { ..county_rig, min_speed: 0 }
-  var driver = Driver(rig, dotted, feet(20)), truck = Truck(rig, mess)
+  var driver = Driver(rig, dotted, :after(feet(20))), truck = Truck(rig, mess)
   truck.drive(edit driver, to: at + feet(30), speed: 5000)
   while truck.paint.is_spraying { truck.step(edit driver, 5000) }
 
