@@ -7,6 +7,7 @@ pub module
 
 import ./core/gun { Gun }
 import ./core/marks { MarkFinder }
+import ./core/meter { Meter }
 import ./core/pattern as patterns
 import ./core/plan { Plan }
 import ./core/rhythm { Rhythm }
@@ -43,6 +44,9 @@ pub data Reading { pulses: u8, reflectance: u16 }
 // Which valves to hold open until the next tick.
 pub data Commands { paint: Bool, beads: Bool }
 
+// What has come out of the guns so far.
+pub data Totals { paint_microliters: Int, bead_milligrams: Int, painted_length: Int }
+
 // The pattern repeats so often that the driver couldn't remember all of its dashes between the
 // sensor and the bead gun.
 pub data TooFine { shortest_cycle: Int }
@@ -61,6 +65,8 @@ pub type Driver {
   plan: Plan,
   paint: Gun,
   beads: Gun,
+  paint_meter: Meter = Meter(),
+  bead_meter: Meter = Meter(),
   is_fast_enough: Bool = false,
 }
 
@@ -96,6 +102,7 @@ pub fn Driver.pattern(self) -> Pattern { @rhythm.pattern }
 
 // Call this once every millisecond, even while the truck stands still.
 pub fn Driver.tick(edit self, reading: Reading) -> Commands {
+  was_at = @wheel.position
   @sense(reading)
   speed = @wheel.speed()
   paint_at = @wheel.position
@@ -112,6 +119,8 @@ pub fn Driver.tick(edit self, reading: Reading) -> Commands {
 
   @paint.steer(@plan, paint_at, speed, may_spray: @is_fast_enough)
   @beads.steer(@plan, beads_at, speed, may_spray: @is_fast_enough)
+  @paint_meter.record(@rig.paint, paint_at - was_at, @paint.is_on)
+  @bead_meter.record(@rig.beads, paint_at - was_at, @beads.is_on)
   Commands { paint: @paint.is_on, beads: @beads.is_on }
 }
 
@@ -130,6 +139,14 @@ fn Driver.sensor_at(self) -> Position { @wheel.position + @rig.sensor_lead }
 
 // Says whether the driver is following an old line, or bridging a hole in one.
 pub fn Driver.is_locked(self) -> Bool { @rhythm.lock is :locked }
+
+pub fn Driver.totals(self) -> Totals {
+  Totals {
+    paint_microliters: @paint_meter.material(@rig.paint),
+    bead_milligrams: @bead_meter.material(@rig.beads),
+    painted_length: @paint_meter.length,
+  }
+}
 
 // Returns how far the truck has gone since the driver was made.
 pub fn Driver.position(self) -> Position { @wheel.position }

@@ -5,7 +5,7 @@ const closed = Commands { paint: false, beads: false }
 
 // With valves that have no delay, a command changes exactly where its edge is.
 fn instant_rig(calibration: Calibration, min_speed: u16 = 0) -> Rig {
-  valve = Valve { open_delay: 0, close_delay: 0 }
+  valve = Valve { open_delay: 0, close_delay: 0, flow: 1 }
   Rig {
     wheel: calibration,
     sensor_lead: feet(9),

@@ -12,8 +12,8 @@ pub const county_rig: Rig = Rig {
   wheel: stripe.Calibration { pulses: 61_013, distance: feet(1000) },
   sensor_lead: feet(10),
   bead_trail: inches(12),
-  paint: Valve { open_delay: 80, close_delay: 50 },
-  beads: Valve { open_delay: 120, close_delay: 90 },
+  paint: Valve { open_delay: 80, close_delay: 50, flow: 210_000 },
+  beads: Valve { open_delay: 120, close_delay: 90, flow: 150_000 },
   min_speed: 900,
   bright_from: 300,
 }
@@ -31,6 +31,7 @@ pub type Nozzle {
   is_commanded: Bool = false,
   commanded_at: Int = 0,
   pub readonly is_spraying: Bool = false,
+  pub readonly sprayed_milliseconds: Int = 0,
   pub readonly sprayed: List<Stretch> = [],
 }
 
@@ -43,7 +44,9 @@ fn Nozzle.obey(edit self, is_commanded: Bool, now: Int, position: Int) {
 }
 
 fn Nozzle.move_to(edit self, position: Int) {
-  if @is_spraying { @sprayed[@sprayed.size - 1].end = position }
+  if not @is_spraying { return }
+  @sprayed[@sprayed.size - 1].end = position
+  @sprayed_milliseconds += 1
 }
 
 pub type Truck {

@@ -2,8 +2,13 @@
 import ./plan { Plan }
 import ./units { Position, Speed }
 
-// The milliseconds from a command until the spray on the road starts, or stops.
-pub data Valve { open_delay: u16, close_delay: u16 }
+pub data Valve {
+  // The milliseconds from a command until the spray on the road starts, or stops.
+  open_delay: u16,
+  close_delay: u16,
+  // What it passes in a second: microliters of paint, or milligrams of beads.
+  flow: u32,
+}
 
 pub type Gun {
   pub readonly valve: Valve,

@@ -8,7 +8,7 @@ fn one_dash() -> Plan {
 
 test "each edge is early by its own delay at the current speed" {
   speed = each(1000, 2000, 10_000)
-  var gun = Gun(Valve { open_delay: 80, close_delay: 30 })
+  var gun = Gun(Valve { open_delay: 80, close_delay: 30, flow: 1 })
   planned = one_dash()
   for tick in 0..5000 {
     gun.steer(planned, tick * speed, speed, may_spray: true)
@@ -17,7 +17,7 @@ test "each edge is early by its own delay at the current speed" {
 }
 
 test "a dip in the measured speed doesn't close a valve that has just opened" {
-  var gun = Gun(Valve { open_delay: 100, close_delay: 100 })
+  var gun = Gun(Valve { open_delay: 100, close_delay: 100, flow: 1 })
   gun.steer(one_dash(), 500_000, 5000, may_spray: true)
   expect gun.is_on
   gun.steer(one_dash(), 500_000, 4900, may_spray: true)
@@ -25,14 +25,14 @@ test "a dip in the measured speed doesn't close a valve that has just opened" {
 }
 
 test "a dip in the measured speed doesn't reopen a valve that has just closed" {
-  var gun = Gun(Valve { open_delay: 100, close_delay: 100 })
+  var gun = Gun(Valve { open_delay: 100, close_delay: 100, flow: 1 })
   gun.steer(one_dash(), 3_500_000, 5000, may_spray: true)
   gun.steer(one_dash(), 3_500_000, 4900, may_spray: true)
   expect not gun.is_on
 }
 
 test "a gun that's held shut sprays the rest of its dash when it's let go" {
-  var gun = Gun(Valve { open_delay: 0, close_delay: 0 })
+  var gun = Gun(Valve { open_delay: 0, close_delay: 0, flow: 1 })
   gun.steer(one_dash(), 2_000_000, 100, may_spray: false)
   expect not gun.is_on
   gun.steer(one_dash(), 2_100_000, 2000, may_spray: true)

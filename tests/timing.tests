@@ -21,7 +21,7 @@ test "paint and beads land within 30 mm while the truck speeds up and brakes" {
 }
 
 test "a driver that isn't told of the delays paints late by speed times delay" {
-  instant = Valve { open_delay: 0, close_delay: 0 }
+  instant = Valve { open_delay: 0, close_delay: 0, flow: 1 }
   var driver = Driver(Rig { ..county_rig, paint: instant }, highway, :after(feet(100)))
   var truck = Truck(county_rig)
   truck.drive(edit driver, to: feet(130), speed: 5000)
