@@ -69,6 +69,13 @@ pub type Driver {
   bead_meter: Meter = Meter(),
   is_fast_enough: Bool = false,
 }
+  claim @wheel.calibration == @rig.wheel
+    and @paint.valve == @rig.paint
+    and @beads.valve == @rig.beads
+
+  // No dash is forgotten before both guns have finished it.
+  claim @plan.count - plan.capacity <= @paint.dash_number <= @plan.count
+  claim @plan.count - plan.capacity <= @beads.dash_number <= @plan.count
 
 // Makes a driver for a truck that's standing still, with its guns closed.
 pub fn Driver.new(rig: Rig, pattern: Pattern, first_dash: FirstDash) -> Driver fails TooFine {
@@ -93,15 +100,63 @@ fn check_fits(pattern: Pattern, rig: Rig) {
 // Changes to this pattern at the start of the next dash that isn't planned yet. A later request
 // replaces one that's still waiting.
 pub fn Driver.request(edit self, pattern: Pattern) fails TooFine {
+  // A request doesn't touch the dashes that are planned, or the guns.
+  claim identical(self, Driver { ..old self, rhythm: @rhythm })
+  claim @rhythm.next == old @rhythm.next and @rhythm.earliest == old @rhythm.earliest
+  claim if succeeds {
+    (@rhythm.requested else @rhythm.pattern) == pattern
+  } else {
+    identical(self, old self)
+  }
+
   check_fits(pattern, @rig)
   @rhythm.request(pattern)
 }
 
-// Returns the pattern of the latest dash that was planned, or before that, the first pattern.
+// Returns the pattern in force. A request only shows here once it has taken effect.
 pub fn Driver.pattern(self) -> Pattern { @rhythm.pattern }
 
 // Call this once every millisecond, even while the truck stands still.
 pub fn Driver.tick(edit self, reading: Reading) -> Commands {
+  claim never allocates
+  claim terminates
+
+  // If a gun is told to spray, the last 128 ms averaged the minimum speed, with a pulse to spare.
+  claim @wheel.total_pulses == old @wheel.total_pulses + reading.pulses
+  claim if result.paint or result.beads {
+    (@wheel.recent_pulses - 1) * @rig.wheel.distance >= @rig.min_speed * 128 * @rig.wheel.pulses
+  }
+
+  // A planned dash never changes. The pattern only does as a dash is added, and that dash is whole
+  // and at least half a gap past the one before.
+  claim every number in max(@plan.count - plan.capacity, 0)..old @plan.count {
+    @plan.get(number) == (old @plan).get(number)
+  }
+
+  claim if @plan.count == old @plan.count {
+    @pattern() == (old self).pattern()
+      and @rhythm.requested == old @rhythm.requested
+      and @rhythm.earliest >= old @rhythm.earliest
+  } else {
+    @plan.count == old @plan.count + 1
+      and @pattern() == (old @rhythm.requested else (old self).pattern())
+      and @plan.get(old @plan.count) is some(dash)
+      and dash.end - dash.start == @pattern().dash
+      and dash.start >= old @rhythm.earliest
+      and @rhythm.earliest == dash.end + @pattern().gap / 2
+  }
+
+  // Each gun is on exactly while its spray would fall on its dash, after its own delays.
+  claim result.paint
+    == (@is_fast_enough and is_on_target(old @paint, @plan, @position(), @wheel.speed()))
+  claim result.beads
+    == (@is_fast_enough
+      and is_on_target(old @beads, @plan, @position() - @rig.bead_trail, @wheel.speed()))
+  claim if (@wheel.recent_pulses - 2) * @rig.wheel.distance
+      >= @rig.min_speed * 128 * @rig.wheel.pulses {
+    @is_fast_enough
+  }
+
   was_at = @wheel.position
   @sense(reading)
   speed = @wheel.speed()
@@ -122,6 +177,12 @@ pub fn Driver.tick(edit self, reading: Reading) -> Commands {
   @paint_meter.record(@rig.paint, paint_at - was_at, @paint.is_on)
   @bead_meter.record(@rig.beads, paint_at - was_at, @beads.is_on)
   Commands { paint: @paint.is_on, beads: @beads.is_on }
+}
+
+spec fn is_on_target(before: Gun, planned: Plan, nozzle: Int, speed: Int) -> Bool {
+  planned.get(before.dash_number) is some(dash)
+    and (before.is_on or nozzle + speed * before.valve.open_delay >= dash.start)
+    and nozzle + speed * before.valve.close_delay < dash.end
 }
 
 fn Driver.sense(edit self, reading: Reading) {

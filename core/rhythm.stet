@@ -36,6 +36,10 @@ pub type Rhythm {
   // The start of the last mark that looked like a dash, but didn't fit.
   pub readonly stray: Position? = none,
 }
+  // The period is within an eighth of a dash and a sixteenth of a gap of the pattern's cycle, and
+  // is exactly that cycle unless there's an old line to follow.
+  claim 8 * @trim.abs() <= @pattern.dash and 16 * @trim.abs() <= @pattern.gap
+  claim @lock is :locked or @trim == 0
 
 pub fn Rhythm.new(pattern: Pattern, first: FirstDash) -> Rhythm {
   match first {
@@ -90,6 +94,13 @@ fn Rhythm.fits(self, mark: Mark) -> Bool {
 
 // Takes a mark that the sensor has finished crossing.
 pub fn Rhythm.follow(edit self, mark: Mark) {
+  // One mark can only nudge a locked rhythm, and can't move any other.
+  claim @lock == old @lock
+  claim 5 * (@next - old @next).abs() <= @pattern.dash
+  claim 40 * (@trim - old @trim).abs() <= @pattern.dash
+  claim @lock is :locked or @next == old @next
+  claim @stray is none or @stray == old @stray or @stray == mark.start
+
   if not could_be_dash(mark, @pattern) { return }
   if not @fits(mark) {
     if is_most_of_dash(mark, @pattern) { @stray = mark.start }
@@ -110,6 +121,11 @@ pub fn Rhythm.follow(edit self, mark: Mark) {
 // Takes the mark that's still under the sensor, and locks onto it if it's a cycle after a stray
 // one. Not waiting for its end lets the guns catch this very dash.
 pub fn Rhythm.try_lock(edit self, mark: Mark) {
+  // Nothing happens unless an earlier mark began a cycle before this one, give or take half a dash.
+  claim identical(self, old self)
+    or (old @stray is some(earlier)
+      and 2 * (mark.start - earlier - @pattern.dash - @pattern.gap).abs() <= @pattern.dash)
+
   stray = @stray else return
   excess = mark.start - stray - @pattern.cycle()
   if excess.abs() > gate(@pattern) or not is_most_of_dash(mark, @pattern) or @fits(mark) { return }
@@ -142,6 +158,24 @@ fn Rhythm.has_seen_next(self, sensor: Position) -> Bool {
 // Places the next dash, as late as is useful, or returns none if it can wait. `reach` is the
 // farthest point that a gun would start on, if it were told to open now.
 pub fn Rhythm.place(edit self, reach: Position, sensor: Position, under_sensor: Mark?) -> Dash? {
+  claim if result is some(dash) {
+    @pattern == (old @requested else old @pattern)
+      and @requested is none
+      and dash.end - dash.start == @pattern.dash
+      and dash.start >= old @earliest
+      and @earliest == dash.end + @pattern.gap / 2
+  } else {
+    identical(self, Rhythm { ..old self, earliest: max(old @earliest, reach) })
+  }
+
+  // A dash is never held back past the point where a gun needs it.
+  claim if old @lock is not :waiting and reach >= old @next { result is not none }
+
+  // Whatever is under the sensor, it moves a dash by no more than a quarter of its length.
+  claim if result is some(dash) and old @earliest <= old @next {
+    4 * (dash.start - old @next).abs() <= old @pattern.dash
+  }
+
   start = max(@best_start(under_sensor), @earliest)
   is_due = reach >= min(start, @next) or @has_seen_next(sensor)
   if @lock is :waiting or not is_due {
@@ -151,10 +185,10 @@ pub fn Rhythm.place(edit self, reach: Position, sensor: Position, under_sensor: 
 
   if @requested.take() is some(pattern) {
     // What was learned about the old line says nothing about a line of another pattern.
+    @run_free()
+    @stray = none
     @pattern = pattern
     @next = start
-    @stray = none
-    @run_free()
   }
 
   dash = Dash { start, end: start + @pattern.dash }
