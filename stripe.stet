@@ -58,11 +58,11 @@ TooFine is Shown {
 }
 
 pub type Driver {
-  rig: Rig,
+  pub readonly rig: Rig,
   wheel: Wheel,
-  marks: MarkFinder,
-  rhythm: Rhythm,
-  plan: Plan,
+  internal readonly marks: MarkFinder,
+  internal readonly rhythm: Rhythm,
+  internal readonly plan: Plan,
   paint: Gun,
   beads: Gun,
   paint_meter: Meter = Meter(),
@@ -79,6 +79,8 @@ pub type Driver {
 
 // Makes a driver for a truck that's standing still, with its guns closed.
 pub fn Driver.new(rig: Rig, pattern: Pattern, first_dash: FirstDash) -> Driver fails TooFine {
+  claim fails == (15 * (pattern.dash + pattern.gap) < rig.sensor_lead + rig.bead_trail)
+
   check_fits(pattern, rig)
   Driver {
     rig,
@@ -100,6 +102,8 @@ fn check_fits(pattern: Pattern, rig: Rig) {
 // Changes to this pattern at the start of the next dash that isn't planned yet. A later request
 // replaces one that's still waiting.
 pub fn Driver.request(edit self, pattern: Pattern) fails TooFine {
+  claim fails == (15 * (pattern.dash + pattern.gap) < @rig.sensor_lead + @rig.bead_trail)
+
   // A request doesn't touch the dashes that are planned, or the guns.
   claim identical(self, Driver { ..old self, rhythm: @rhythm })
   claim @rhythm.next == old @rhythm.next and @rhythm.earliest == old @rhythm.earliest

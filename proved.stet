@@ -1,0 +1,50 @@
+// Laws about whole journeys, each stated on a function that makes the real calls. The package's
+// users can't import this file.
+import ./core/plan
+import ./stripe { Driver, Length, Pattern, Reading, Rig }
+
+// On a road with no markings, dash n is planned exactly n cycles after the first, however the truck
+// is driven. That holds even if the road has one bright patch, of any size and in any place. It's
+// under the sensor during the ticks patch_from..patch_to, which may be none.
+pub fn cross_unmarked_road(
+  rig: Rig,
+  pattern: Pattern,
+  first: Length,
+  readings: [Reading],
+  patch_from: Int,
+  patch_to: Int,
+) -> Driver {
+  proved require every tick, reading in readings {
+    (reading.reflectance >= rig.bright_from) == (patch_from <= tick < patch_to)
+  }
+
+  claim if succeeds { is_on_pattern(result, pattern, first) }
+
+  var driver = Driver(rig, pattern, :after(first))
+  for tick, reading in readings {
+    invariant driver.rig == rig and is_on_pattern(driver, pattern, first)
+    invariant driver.rhythm.lock is :free and driver.rhythm.requested is none
+    invariant driver.rhythm.earliest <= driver.rhythm.next
+
+    // It takes a stray mark and a second one to lock, and the patch can only be one at a time.
+    invariant driver.rhythm.stray is none or driver.marks.current is none
+    invariant if tick <= patch_from { driver.marks.current is none }
+    invariant if tick <= max(patch_from, patch_to) { driver.rhythm.stray is none }
+
+    _ = driver.tick(reading)
+  }
+
+  driver
+}
+
+spec fn is_on_pattern(driver: Driver, pattern: Pattern, first: Int) -> Bool {
+  cycle = pattern.dash + pattern.gap
+  count = driver.plan.count
+  driver.pattern() == pattern
+    and driver.rhythm.next == first + count * cycle
+    and every n in max(count - plan.capacity, 0)..count {
+      driver.plan.get(n) is some(dash)
+        and dash.start == first + n * cycle
+        and dash.end == dash.start + pattern.dash
+    }
+}
