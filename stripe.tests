@@ -110,3 +110,42 @@ test "a pattern with too many dashes between the sensor and the guns is refused"
 
   _ = Driver(rig, Pattern { dash: 100_000, gap: 82_880 }, :after(0))
 }
+
+type Event = hold(Reading, u8) | change(Pattern)
+
+test "no rig, pattern or reading makes the driver panic" (
+  rig: Rig,
+  first: FirstDash,
+  events: List<Event>,
+) {
+  var driver = Driver(rig, Pattern { dash: feet(1000), gap: feet(1000) }, first)
+  for event in events {
+    match event {
+      :hold(reading, ticks) => for _ in 0..ticks { _ = driver.tick(reading) }
+      :change(pattern) => driver.request(pattern) catch _ {}
+    }
+  }
+
+  expect driver.totals().painted_length <= driver.position()
+}
+
+test "the largest settings don't overflow" {
+  longest = (1 << 32) - 1
+  valve = Valve { open_delay: u16(each(0, 65_535)), close_delay: 0, flow: 0xffff_ffff }
+  rig = Rig {
+    wheel: Calibration { pulses: u32(each(255 * 64, 0xffff_ffff)), distance: longest },
+    sensor_lead: longest,
+    bead_trail: longest,
+    paint: valve,
+    beads: valve,
+    min_speed: 1,
+    bright_from: 65_535,
+  }
+
+  var driver = Driver(rig, Pattern { dash: longest, gap: longest }, :after(longest))
+  for tick in 0..100_000 {
+    _ = driver.tick(Reading { pulses: 255, reflectance: if tick % 130 < 60 { 65_535 } else { 0 } })
+  }
+
+  expect driver.position() == 100_000 * 255 * longest / rig.wheel.pulses
+}
