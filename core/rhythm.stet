@@ -172,9 +172,11 @@ pub fn Rhythm.place(edit self, reach: Position, sensor: Position, under_sensor: 
   claim if old @lock is not :waiting and reach >= old @next { result is not none }
 
   // Whatever is under the sensor, it moves a dash by no more than a quarter of its length.
-  claim if result is some(dash) and old @earliest <= old @next {
-    4 * (dash.start - old @next).abs() <= old @pattern.dash
+  claim if result is some(dash) {
+    4 * (dash.start - max(old @next, old @earliest)).abs() <= old @pattern.dash
   }
+
+  claim @lock == old @lock or @lock is :free
 
   start = max(@best_start(under_sensor), @earliest)
   is_due = reach >= min(start, @next) or @has_seen_next(sensor)
