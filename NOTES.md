@@ -17,3 +17,21 @@
 5. Paint and beads land on the old dashes at any working speed, and worn-away dashes are put back.
 6. The totals are what came out of the guns.
 7. The driver's memory doesn't grow with the road.
+
+## Other rules
+- A mark is a run of bright road, with holes of less than a third of a dash (and half a gap).
+- A mark under a fifth of a dash long is ignored. So is one that's longer than a dash by more than
+  the gate, which is half a dash or a quarter of a gap, whichever is less.
+- A dash keeps its pattern's length, and only the gaps give way. If an old dash's front has worn
+  off by less than half the gate, the new one starts on what's left, and so runs past the old end.
+- After 9 missing dashes in a row the lock is dropped, and the guns carry on at the exact pattern.
+  They don't stop where the old line does.
+- Until it has locked onto a line that's out of phase, the driver paints in its own rhythm, so a
+  dash or two can fall in that line's gaps. Starting with `:on_old_line` avoids that at the start.
+- A pattern change drops the lock. Asking for the pattern in force only calls off a waiting change.
+  While the guns wait for an old line, a change applies at once.
+- A dash is planned when a valve has to open for it, or when the sensor is well past it if that's
+  sooner. So with short dashes, a change can wait for the few between the sensor and the guns.
+- Below the minimum speed both guns close together, so the last of the paint may get no beads. The
+  rhythm carries on, and at speed each gun sprays whatever is left of the dash that it's on.
+- Paint and bead totals are each valve's flow times how long it sprayed, allowing for its delays.
