@@ -11,6 +11,12 @@ pub fn even_dashes(pattern: Pattern, first: Int, count: Size) -> List<Stretch> {
   })
 }
 
+pub fn road_of(bright: [Stretch]) -> Road {
+  var made = Road.bare()
+  for stretch in bright { made.add_patch(stretch) }
+  made
+}
+
 // Expects one sprayed dash for each wanted one, with both ends within `within_mm` of it.
 pub fn expect_on(sprayed: [Stretch], wanted: [Stretch], within_mm: Int) {
   expect sprayed.size == wanted.size

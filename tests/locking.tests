@@ -1,14 +1,8 @@
 // Finding an old line, following it and letting it go.
 import stripe { Driver, Pattern, feet, inches }
-import ../road { Road, Stretch }
+import ../road { Stretch }
 import ../truck { Truck, county_rig }
-import ./helpers { even_dashes, expect_on, highway, paint_over }
-
-fn road_of(dashes: [Stretch]) -> Road {
-  var made = Road.bare()
-  for dash in dashes { made.add_patch(dash) }
-  made
-}
+import ./helpers { even_dashes, expect_on, highway, paint_over, road_of }
 
 test "from any phase, the third old dash and all that follow are painted on" {
   first = feet(each(20..60))
@@ -83,4 +77,18 @@ test "a driver that waits for the old line paints nothing before that line's sec
   truck.drive(edit driver, to: old_dashes[5].end + feet(4), speed: 5000)
   expect_on(truck.paint.sprayed, old_dashes[1..], within_mm: 40)
   expect_on(truck.beads.sprayed, old_dashes[1..], within_mm: 40)
+}
+
+test "a line whose dashes are 42 ft apart is found at its second dash" {
+  old_dashes = even_dashes(Pattern { dash: feet(10), gap: feet(32) }, feet(20), 7)
+  var driver = Driver(county_rig, highway, :on_old_line)
+  var truck = Truck(county_rig, road_of(old_dashes))
+  truck.drive(edit driver, to: feet(290), speed: 5400)
+  expect_on(truck.paint.sprayed, old_dashes[1..], within_mm: 50)
+}
+
+test "a line that's 15 ft from the first dash is found at its third" {
+  old_dashes = even_dashes(highway, feet(35), 7)
+  painted = paint_over(road_of(old_dashes), to: feet(290), speed: 5400)
+  expect_on(painted.last_items(5), old_dashes[2..], within_mm: 50)
 }
