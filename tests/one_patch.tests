@@ -1,10 +1,12 @@
 // One patch on an even old line, from the very start of a run, of a pattern or of a resumed line.
+import random
 import stripe { Driver, FirstDash, Pattern, feet, inches, millimeters }
 import ../road { Stretch }
 import ../truck { Truck, county_rig }
 import ./helpers { even_dashes, expect_on, highway, road_of }
 
 const long = Pattern { dash: feet(15), gap: feet(25) }
+const dotted = Pattern { dash: feet(3), gap: feet(9) }
 
 // A job that starts in `pattern`, and may ask for another when the paint gun gets to a place.
 data Job {
@@ -31,10 +33,10 @@ fn patch_past(foot: Int, length_feet: Int) -> Stretch {
   Stretch { start, end: start + feet(length_feet) }
 }
 
-// Expects a dash on each old one, except that one may be up to a quarter of its length away.
-fn expect_on_but(painted: [Stretch], old_line: [Stretch], moved: Int) {
-  expect painted.size == old_line.size
-  for n, dash in old_line {
+// Expects a dash on each wanted one, except that one may be up to a quarter of its length away.
+fn expect_on_but(painted: [Stretch], wanted: [Stretch], moved: Int) {
+  expect painted.size == wanted.size
+  for n, dash in wanted {
     leeway = if n == moved { dash.length() / 4 / 1000 } else { 0 }
     expect_on([painted[n]], [dash], within_mm: 50 + leeway)
     expect (painted[n].length() - dash.length()).abs() <= millimeters(50)
@@ -69,4 +71,109 @@ test "after a junction, a patch just before the second old dash delays the find 
   old_line = even_dashes(highway, feet(20), 4) + even_dashes(highway, feet(275), 6)
   painted = Job {}.paint(old_line + [patch_past(310, 2)], old_line)
   expect_on(painted.last_items(3), old_line.last_items(3), within_mm: 50)
+}
+
+// Draws a patch of up to two dashes' length, most often a short one, around one of these dashes.
+fn draw_patch(edit rng: random.Rng, near: [Stretch]) -> Stretch {
+  dash = near[rng.below(near.size)]
+  length = rng.between(dash.length() / 10, dash.length() * (1 + rng.below(4)) / 2)
+  start = dash.start + rng.between(-3 * dash.length() / 2, 2 * dash.length())
+  Stretch { start, end: start + length }
+}
+
+fn distance(a: Stretch, b: Stretch) -> Int { max(max(a.start - b.end, b.start - a.end), 0) }
+
+fn is_on(painted: [Stretch], dash: Stretch) -> Bool {
+  painted.any(other => (other.start - dash.start).abs() <= millimeters(50))
+}
+
+// Expects the patch to have moved none of the dashes for `old_line` but the nearest. Misreadings
+// can move a dash by a couple of inches, so it may also be where it's painted without the patch.
+fn expect_only_nearest_moved(
+  painted: [Stretch],
+  clean: [Stretch],
+  old_line: [Stretch],
+  patch: Stretch,
+) {
+  expect_on(clean, old_line, within_mm: 75)
+  wanted = List.filled_by(old_line.size, n => if is_on(painted, clean[n]) {
+    clean[n]
+  } else {
+    old_line[n]
+  })
+
+  nearest = old_line.find_min_by(dash => distance(dash, patch)) else panic("there's no old line")
+  expect_on_but(painted, wanted, moved: nearest)
+}
+
+fn Job.expect_to_hold(self, bright: [Stretch], old_line: [Stretch], patch: Stretch) {
+  painted = @paint(bright + [patch], old_line)
+  expect_only_nearest_moved(painted, clean: @paint(bright, old_line), old_line, patch)
+}
+
+// Wears away any of the four dashes after the first.
+fn draw_survivors(edit rng: random.Rng, old_line: [Stretch]) -> List<Stretch> {
+  var left = copy old_line[..1]
+  for dash in old_line[1..5] {
+    if rng.below(3) > 0 { left.push(dash) }
+  }
+
+  left + old_line[5..]
+}
+
+test "from a run's first dash, a patch moves only the nearest, whichever others are worn away" (
+  seed: u64,
+) {
+  var rng = random.new(seed)
+  pattern = each(highway, long, dotted)
+
+  // The sensor starts 10 ft ahead, so it may see all of the first old dash, a part, or none. The
+  // truck needs the first 3 ft to get over its minimum speed.
+  first = rng.between(feet(3), feet(20))
+  old_line = even_dashes(pattern, first, 7)
+  patch = draw_patch(edit rng, near: old_line[..4])
+  job = Job { first: :after(first), pattern }
+  job.expect_to_hold(draw_survivors(edit rng, old_line), old_line, patch)
+}
+
+test "from a new pattern's first dash, a patch moves only the nearest" (seed: u64) {
+  var rng = random.new(seed)
+  (pattern, next) = each((highway, long), (long, highway), (highway, dotted), (dotted, highway))
+  before = even_dashes(pattern, feet(20), 3)
+  after = even_dashes(next, feet(20) + 3 * pattern.cycle(), 7)
+  patch = draw_patch(edit rng, near: before[2..] + after[..3])
+  job = Job { pattern, change: (before[2].start + feet(1), next) }
+  job.expect_to_hold(before + draw_survivors(edit rng, after), before + after, patch)
+}
+
+// How the driver comes to an old line that it has to look for.
+type Approach = waiting | out_of_phase | after_junction
+
+test "a patch delays finding a line by a dash, or two if it makes one too long, and no more" (
+  seed: u64,
+) {
+  var rng = random.new(seed)
+  approach = each(Approach.all)
+  job = if approach is :waiting { Job { first: :on_old_line } } else { Job {} }
+  before = even_dashes(highway, feet(20), if approach is :after_junction { 2 } else { 0 })
+
+  // In steps of 3 inches, the line is either on the driver's own rhythm or plainly off it.
+  old_line = even_dashes(highway, feet(160) + inches(3 * rng.below(160)), 7)
+  patch = draw_patch(edit rng, near: [Stretch { start: feet(140), end: feet(150) }] + old_line[..3])
+
+  // A patch joins a dash across 40 inches, or a little more if the sensor misreads.
+  is_too_long = old_line.any(dash => {
+    joined = max(dash.end, patch.end) - min(dash.start, patch.start)
+    distance(dash, patch) < inches(44) and joined > inches(178)
+  })
+
+  clean = job.paint(before + old_line, old_line)
+  painted = job.paint(before + old_line + [patch], old_line)
+  due = old_line.find_where(dash => is_on(clean, dash)) else panic("the clean line wasn't found")
+  found = old_line.find_where(dash => is_on(painted, dash)) else panic("the line wasn't found")
+  expect found <= due + if is_too_long { 2 } else { 1 }
+
+  // Once it's found, it's held.
+  held = old_line[max(found, due)..]
+  expect_only_nearest_moved(painted.last_items(held.size), clean.last_items(held.size), held, patch)
 }
