@@ -1,5 +1,5 @@
 // Finding an old line, following it and letting it go.
-import stripe { Driver, Pattern, feet, inches }
+import stripe { Driver, FirstDash, Pattern, feet, inches }
 import ../road { Stretch }
 import ../truck { Truck, county_rig }
 import ./helpers { even_dashes, expect_on, highway, paint_over, road_of }
@@ -91,4 +91,16 @@ test "a line that's 15 ft from the first dash is found at its third" {
   old_dashes = even_dashes(highway, feet(35), 7)
   painted = paint_over(road_of(old_dashes), to: feet(290), speed: 5400)
   expect_on(painted.last_items(5), old_dashes[2..], within_mm: 50)
+}
+
+test "a line whose gaps are all up to 2 ft out is found at once, and held past a worn-away dash" {
+  pattern = Pattern { dash: feet(10), gap: feet(28) + inches(6 * each(0..=8)) }
+  old_dashes = even_dashes(pattern, feet(20), 8)
+  gone = each(2..7)
+  var driver = Driver(county_rig, highway, each(FirstDash.on_old_line, :after(feet(20))))
+  var truck = Truck(county_rig, road_of(old_dashes[..gone] + old_dashes[gone + 1..]))
+  truck.drive(edit driver, to: old_dashes[7].end + feet(2), speed: 5400)
+  painted = truck.paint.sprayed.last_items(7)
+  expect_on(painted[..gone - 1], old_dashes[1..gone], within_mm: 50)
+  expect_on(painted[gone..], old_dashes[gone + 1..], within_mm: 50)
 }

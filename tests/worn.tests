@@ -73,3 +73,15 @@ test "whatever the sensor sees, dashes are whole and at least half a gap apart" 
     expect painted[n].start - painted[n - 1].end >= dotted.gap / 2 - millimeters(25)
   }
 }
+
+test "on short lines whose gaps are uneven by 2 ft, 98.4% of the old paint is covered" {
+  var covered = 0, bright = 0
+  for seed in 0..40 {
+    old_road = line(highway, 10, Wear { unevenness: feet(2) }, seed)
+    painted = paint_over(old_road, to: old_road.dashes[9].end + feet(5), speed: 5400)
+    covered += old_road.bright.sum(part => painted.sum(dash => overlap(part, dash)))
+    bright += old_road.bright.sum(part => part.length())
+  }
+
+  expect 1000 * covered >= 984 * bright
+}
