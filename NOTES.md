@@ -1,17 +1,11 @@
 # Notes
 
 ## Open questions
-- **How much does it take to move the rhythm?** The spec only rules out an isolated patch. Here it
-  takes two marks, each at least half a dash long and one cycle apart, with no dash of the present
-  rhythm between them.
-- **Which dash boundary does a pattern change wait for?** Here, the start of the next dash that
-  isn't planned yet. The gap before that dash is still the old pattern's.
-- **Can the truck reverse?** Wheel pulses have no direction here, so every pulse counts as forward.
-- **Are solid lines wanted?** The spec speaks only of dashes, so a pattern needs a gap.
+None.
 
 ## Rules that always hold
 1. With no old markings, the last dash of the day is as exactly placed as the first.
-2. One bright patch never throws the line off its rhythm.
+2. One bright patch never throws the line off its rhythm, however early in the job it comes.
 3. Neither gun is told to spray while the truck is below the minimum speed.
 4. A pattern change never cuts or stretches a dash, and dashes never run together.
 5. Paint and beads land on the old dashes at any working speed, and worn-away dashes are put back.
@@ -22,12 +16,18 @@
 - A mark is a run of bright road, with holes of less than a third of a dash (and half a gap).
 - A mark under a fifth of a dash long is ignored. So is one that's longer than a dash by more than
   the gate, which is half a dash or a quarter of a gap, whichever is less.
+- Two marks a cycle apart, give or take the gate, take a new lock. Each has to be at least half a
+  dash long, with no dash of the present rhythm between them.
+- On an even line, a mark that's out of place moves only its own dash. The rhythm follows it if the
+  next mark is out of place too. Until then, worn-away dashes are put back where they were due.
 - A dash keeps its pattern's length, and only the gaps give way. If an old dash's front has worn
   off by less than half the gate, the new one starts on what's left, and so runs past the old end.
 - After 9 missing dashes in a row the lock is dropped, and the guns carry on at the exact pattern.
   They don't stop where the old line does.
 - Until it has locked onto a line that's out of phase, the driver paints in its own rhythm, so a
   dash or two can fall in that line's gaps. Starting with `:on_old_line` avoids that at the start.
+- A pattern change waits for the next dash that isn't planned yet. The gap before that dash is still
+  the old pattern's.
 - A pattern change drops the lock. Asking for the pattern in force only calls off a waiting change.
   While the guns wait for an old line, a change applies at once.
 - A dash is planned when a valve has to open for it, or when the sensor is well past it if that's
@@ -35,3 +35,5 @@
 - Below the minimum speed both guns close together, so the last of the paint may get no beads. The
   rhythm carries on, and at speed each gun sprays whatever is left of the dash that it's on.
 - Paint and bead totals are each valve's flow times how long it sprayed, allowing for its delays.
+- The truck doesn't reverse, so every wheel pulse counts as forward.
+- There are no solid lines, so a pattern needs a gap.

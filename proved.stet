@@ -24,6 +24,7 @@ pub fn cross_unmarked_road(
   for tick, reading in readings {
     invariant driver.rig == rig and is_on_pattern(driver, pattern, first)
     invariant driver.rhythm.lock is :free and driver.rhythm.requested is none
+    invariant driver.rhythm.doubt is none
     invariant driver.rhythm.earliest <= driver.rhythm.next
 
     // It takes a stray mark and a second one to lock, and the patch can only be one at a time.

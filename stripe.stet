@@ -86,7 +86,7 @@ pub fn Driver.new(rig: Rig, pattern: Pattern, first_dash: FirstDash) -> Driver f
     rig,
     wheel: Wheel(rig.wheel),
     marks: MarkFinder(),
-    rhythm: Rhythm(pattern, first_dash),
+    rhythm: Rhythm(pattern, first_dash, rig.sensor_lead),
     plan: Plan(),
     paint: Gun(rig.paint),
     beads: Gun(rig.beads),

@@ -3,6 +3,9 @@
 // Its phase is `next`, and its period is the pattern's cycle plus `trim`. While it's free it steps
 // by exactly the cycle. Two marks a cycle apart lock it, and from then on each mark that fits pulls
 // it a little. A mark that doesn't fit is only remembered, in case another follows.
+//
+// One mark can't show whether it's an uneven old dash or a patch. So where it would move an even
+// line, or set a new lock, that move is kept aside as a `doubt` until another mark bears it out.
 import ./marks { Mark }
 import ./pattern { Pattern }
 import ./plan { Dash }
@@ -20,6 +23,12 @@ pub type FirstDash = after(Length) | on_old_line
 // A rhythm that's waiting places no dashes.
 pub type Lock = waiting | free | locked
 
+// A phase and a period, as a Rhythm's `next` and `trim` are.
+pub data Beat { next: Position, trim: Int }
+
+// A mark that may be a patch, and the beat to take up if it proves to be an old dash.
+pub data Doubt { mark: Mark, beat: Beat }
+
 pub type Rhythm {
   pub readonly pattern: Pattern,
   // The pattern that the next dash is to have, if it's a different one.
@@ -33,18 +42,29 @@ pub type Rhythm {
   pub readonly trim: Int = 0,
   // The number of dashes that have been placed since a mark last fitted.
   unconfirmed: Size = 0,
-  // The start of the last mark that looked like a dash, but didn't fit.
-  pub readonly stray: Position? = none,
+  // The last mark that looked like a dash, but didn't fit.
+  pub readonly stray: Mark? = none,
+  // Whether a whole old dash lay just where it was expected, and no two marks have disagreed since.
+  pub readonly is_steady: Bool = false,
+  pub readonly doubt: Doubt? = none,
+  // Where the sensor was at first. It never saw the road before that.
+  sensor_start: Position,
 }
   // The period is within an eighth of a dash and a sixteenth of a gap of the pattern's cycle, and
   // is exactly that cycle unless there's an old line to follow.
   claim 8 * @trim.abs() <= @pattern.dash and 16 * @trim.abs() <= @pattern.gap
   claim @lock is :locked or @trim == 0
+  claim if @doubt is some(doubt) {
+    8 * doubt.beat.trim.abs() <= @pattern.dash and 16 * doubt.beat.trim.abs() <= @pattern.gap
+  }
 
-pub fn Rhythm.new(pattern: Pattern, first: FirstDash) -> Rhythm {
+  claim @lock is :locked or not @is_steady
+  claim @lock is not :waiting or @doubt is none
+
+pub fn Rhythm.new(pattern: Pattern, first: FirstDash, sensor_start: Position) -> Rhythm {
   match first {
-    :after(distance) => Rhythm { pattern, lock: :free, next: distance }
-    :on_old_line => Rhythm { pattern, lock: :waiting, next: 0 }
+    :after(distance) => Rhythm { pattern, lock: :free, next: distance, sensor_start }
+    :on_old_line => Rhythm { pattern, lock: :waiting, next: 0, sensor_start }
   }
 }
 
@@ -60,9 +80,12 @@ fn gate(pattern: Pattern) -> Int { min(pattern.dash / 2, pattern.gap / 4) }
 // The most that a dash is moved from where it's expected, to meet an old one's front edge.
 fn max_snap(pattern: Pattern) -> Int { gate(pattern) / 2 }
 
-// The most that one mark can move the phase. It's less than the snap, so that after the worst pull
+// The most that one mark can pull the phase. It's less than the snap, so that after the worst pull
 // from a patch, the next true dash is still painted on.
 fn max_pull(pattern: Pattern) -> Int { gate(pattern) * 2 / 5 }
+
+// Edges that are this close are in the same place, as far as the sensor and the wheel can tell.
+fn tolerance(pattern: Pattern) -> Int { min(50_000, max_pull(pattern)) }
 
 fn limited_trim(trim: Int, pattern: Pattern) -> Int {
   trim.clamp(-gate(pattern) / 4, gate(pattern) / 4)
@@ -77,77 +100,188 @@ fn is_most_of_dash(mark: Mark, pattern: Pattern) -> Bool {
   could_be_dash(mark, pattern) and 2 * mark.length() >= pattern.dash
 }
 
-fn Rhythm.period(self) -> Int { @pattern.cycle() + @trim }
+fn is_whole(mark: Mark, pattern: Pattern) -> Bool {
+  (mark.length() - pattern.dash).abs() <= tolerance(pattern)
+}
 
-// Returns the smallest shift that would put one of the rhythm's dashes over the whole mark, or
+// Wear only shortens a dash, so a longer mark is at least partly a patch.
+fn is_overlong(mark: Mark, pattern: Pattern) -> Bool {
+  mark.length() > pattern.dash + tolerance(pattern)
+}
+
+// Returns the smallest shift that would put one of the beat's dashes over the whole mark, or
 // inside it if the mark is longer. So a dash whose ends have worn off doesn't pull at all.
-fn Rhythm.phase_error(self, mark: Mark) -> Int {
-  excess = mark.length() - @pattern.dash
-  half_period = @period() / 2
-  off_center = (mark.start + excess / 2 - @next + half_period).floor_mod(@period()) - half_period
+fn Beat.phase_error(self, mark: Mark, pattern: Pattern) -> Int {
+  excess = mark.length() - pattern.dash
+  period = pattern.cycle() + @trim
+  off_center = (mark.start + excess / 2 - @next + period / 2).floor_mod(period) - period / 2
   off_center.sign() * max(off_center.abs() - excess.abs() / 2, 0)
 }
 
+fn Beat.agrees(self, mark: Mark, pattern: Pattern) -> Bool {
+  @phase_error(mark, pattern).abs() <= tolerance(pattern)
+}
+
+fn Rhythm.beat(self) -> Beat { Beat { next: @next, trim: @trim } }
+
+// Returns the beat that a mark bears out, which is either the rhythm's own or the doubted one.
+fn Rhythm.beat_for(self, mark: Mark) -> Beat {
+  own = @beat()
+  doubted = @doubt?.beat else return own
+  if own.agrees(mark, @pattern) { return own }
+
+  // After two odd marks, the second is only believed over the first if it's a whole dash.
+  if @is_steady and not is_whole(mark, @pattern) { return doubted }
+  is_nearer = doubted.phase_error(mark, @pattern).abs() < own.phase_error(mark, @pattern).abs()
+  if is_nearer { doubted } else { own }
+}
+
 fn Rhythm.fits(self, mark: Mark) -> Bool {
-  @lock is :locked and @phase_error(mark).abs() <= gate(@pattern)
+  is_suspect = @is_steady and is_overlong(mark, @pattern)
+  limit = if is_suspect { tolerance(@pattern) } else { gate(@pattern) }
+  @lock is :locked and @beat_for(mark).phase_error(mark, @pattern).abs() <= limit
 }
 
 // Takes a mark that the sensor has finished crossing.
 pub fn Rhythm.follow(edit self, mark: Mark) {
-  // One mark can only nudge a locked rhythm, and can't move any other.
+  // One mark can only nudge a locked rhythm, and can't move any other. Any more takes a doubt,
+  // which an earlier mark or a snapped first dash has raised.
   claim @lock == old @lock
-  claim 5 * (@next - old @next).abs() <= @pattern.dash
-  claim 40 * (@trim - old @trim).abs() <= @pattern.dash
-  claim @lock is :locked or @next == old @next
-  claim @stray is none or @stray == old @stray or @stray == mark.start
+  claim if old @doubt is none {
+    is_nudged(old @beat(), @beat(), @pattern)
+      and (@lock is :locked or (@next == old @next and @doubt is none))
+  }
+
+  claim if old @doubt is some(doubt) and doubt.mark.start != mark.start {
+    is_nudged(old @beat(), @beat(), @pattern) or is_nudged(doubt.beat, @beat(), @pattern)
+  }
+
+  claim @stray is none or @stray == old @stray or @stray == mark
+
+  // A doubt can be raised by a mark's front edge, and only now is its length known.
+  if @doubt is some(doubt) and doubt.mark.start == mark.start {
+    // While the line is still being found, a mark that can hold a whole dash is taken to have one.
+    if not @is_steady and mark.length() >= @pattern.dash - tolerance(@pattern) {
+      @next += @beat().phase_error(mark, @pattern)
+    }
+
+    if @lock is :locked and not is_overlong(mark, @pattern) {
+      @unconfirmed = 0
+      return
+    }
+
+    @doubt = none
+  }
 
   if not could_be_dash(mark, @pattern) { return }
   if not @fits(mark) {
-    if is_most_of_dash(mark, @pattern) { @stray = mark.start }
+    if is_most_of_dash(mark, @pattern) { @stray = mark }
     return
   }
 
-  // A scrap of paint is weaker evidence than a whole dash.
-  weighted = @phase_error(mark) * min(mark.length(), @pattern.dash) / @pattern.dash
-  pull = weighted.clamp(-max_pull(@pattern), max_pull(@pattern))
-  @next += pull
-
-  // An error that built up over several cycles says less about each.
-  @trim = limited_trim(@trim + pull / (trim_smoothing + @unconfirmed), @pattern)
+  @heed(mark)
   @unconfirmed = 0
   @stray = none
 }
 
-// Takes the mark that's still under the sensor, and locks onto it if it's a cycle after a stray
-// one. Not waiting for its end lets the guns catch this very dash.
+spec fn is_nudged(before: Beat, after: Beat, pattern: Pattern) -> Bool {
+  5 * (after.next - before.next).abs() <= pattern.dash
+    and 40 * (after.trim - before.trim).abs() <= pattern.dash
+}
+
+// Lets a mark that fits raise a doubt, settle one, or pull the loop.
+fn Rhythm.heed(edit self, mark: Mark) {
+  require @lock is :locked
+
+  beat = @beat_for(mark)
+  error = beat.phase_error(mark, @pattern)
+  agrees = beat.agrees(mark, @pattern)
+  if @doubt is some(doubt) {
+    // A mark that agrees with both beats settles nothing.
+    if doubt.beat.agrees(mark, @pattern) and @beat().agrees(mark, @pattern) { return }
+  } else if @is_steady and not agrees {
+    @doubt = Doubt { mark, beat: Beat { ..beat, next: beat.next + error } }
+    return
+  }
+
+  // A scrap of paint is weaker evidence than a whole dash. Even a mark that agrees may be a patch,
+  // so on a steady line its pull is kept too small to show.
+  weighted = error * min(mark.length(), @pattern.dash) / @pattern.dash
+  most = if @is_steady and agrees { tolerance(@pattern) / 2 } else { max_pull(@pattern) }
+  pull = weighted.clamp(-most, most)
+  @next = beat.next + pull
+
+  // An error that built up over several cycles says less about each.
+  @trim = limited_trim(beat.trim + pull / (trim_smoothing + @unconfirmed), @pattern)
+  @is_steady = agrees and (@is_steady or is_whole(mark, @pattern))
+  @doubt = none
+}
+
+// Takes the mark that's still under the sensor, and locks on if it's a cycle after a stray one. Not
+// waiting for its end lets the guns catch this very dash.
 pub fn Rhythm.try_lock(edit self, mark: Mark) {
   // Nothing happens unless an earlier mark began a cycle before this one, give or take half a dash.
   claim identical(self, old self)
     or (old @stray is some(earlier)
-      and 2 * (mark.start - earlier - @pattern.dash - @pattern.gap).abs() <= @pattern.dash)
+      and 2 * (mark.start - earlier.start - @pattern.dash - @pattern.gap).abs() <= @pattern.dash)
 
   stray = @stray else return
-  excess = mark.start - stray - @pattern.cycle()
+  cycle = @pattern.cycle()
+  excess = mark.start - stray.start - cycle
   if excess.abs() > gate(@pattern) or not is_most_of_dash(mark, @pattern) or @fits(mark) { return }
 
-  @lock = :locked
-  @trim = limited_trim(excess / 2, @pattern)
+  // A dash that went on a whole old one fixes the phase. Otherwise this dash is expected a cycle
+  // after the stray mark's, which wear or a patch may leave some room to move.
+  @is_steady = @lock is :free and @is_under_dash(stray)
+  by_end = stray.end - @pattern.dash
+  expected = if @is_steady {
+    @next + (mark.start - @next + cycle / 2).floor_div(cycle) * cycle
+  } else {
+    cycle + (mark.start - cycle).clamp(min(stray.start, by_end), max(stray.start, by_end))
+  }
 
   // If it's too late to cover half of this dash, the guns wait for a later one.
-  @next = mark.start + max(@earliest - mark.start - @pattern.dash / 2, 0).round_up(@period())
+  trim = limited_trim(excess / 2, @pattern)
+  skipped = max(@earliest - mark.start - @pattern.dash / 2, 0).ceil_div(cycle + trim)
+  doubt = Doubt { mark, beat: Beat { next: mark.start + skipped * (cycle + trim), trim } }
+
+  (@lock, @next, @trim) = (:locked, expected + skipped * cycle, 0)
+  @doubt = if (mark.start - expected).abs() > tolerance(@pattern) { doubt } else { none }
   @unconfirmed = 0
   @stray = none
+}
+
+// Says whether a mark is a whole old dash that lies just where one of the rhythm's own does. If the
+// sensor started partway along it, only its end can be judged.
+fn Rhythm.is_under_dash(self, mark: Mark) -> Bool {
+  is_cut_off = mark.start <= @sensor_start + tolerance(@pattern)
+  (is_cut_off or is_whole(mark, @pattern))
+    and @beat().agrees(Mark { start: mark.end - @pattern.dash, end: mark.end }, @pattern)
 }
 
 // Old dashes are unevenly spaced, so where the sensor is on the next one, its own front edge is
 // better than the loop's guess. An edge that's far off is more likely to be wear, or a patch.
 fn Rhythm.best_start(self, under_sensor: Mark?) -> Position {
+  if @lock is not :locked { return @next }
+  snap = min(max_snap(@pattern), max_snap(@requested else @pattern))
+  if @doubt is some(doubt) and doubt.is_on_next_dash() {
+    // An edge that's too late may still be a late dash with a worn front, so it's met partway.
+    shift = doubt.beat.next - @next
+    return @next
+      + if not @is_steady or shift.abs() <= snap { shift } else { shift.clamp(0, snap * 4 / 5) }
+  }
+
   mark = under_sensor else return @next
-  is_next_dash = @lock is :locked
-    and could_be_dash(mark, @pattern)
-    and (mark.start - @next).abs() <= max_snap(@pattern)
-  if is_next_dash { mark.start } else { @next }
+  if not could_be_dash(mark, @pattern) { return @next }
+
+  // After a doubted mark, the dash only leaves the rhythm's own beat if this one bears that out.
+  expected = @doubt?.beat.next else @next
+  off = (mark.start - expected).abs()
+  if off <= snap { mark.start } else if off < (mark.start - @next).abs() { expected } else { @next }
 }
+
+// Says whether the dash that the doubted mark belongs to has yet to be placed.
+fn Doubt.is_on_next_dash(self) -> Bool { @beat.next < @mark.end }
 
 // Says whether the sensor has finished with any mark that could be the next dash. If it has,
 // waiting would only let the marks of later dashes move this one.
@@ -171,9 +305,13 @@ pub fn Rhythm.place(edit self, reach: Position, sensor: Position, under_sensor: 
   // A dash is never held back past the point where a gun needs it.
   claim if old @lock is not :waiting and reach >= old @next { result is not none }
 
-  // Whatever is under the sensor, it moves a dash by no more than a quarter of its length.
+  // Whatever is under the sensor, it moves a dash by no more than a quarter of its length, from the
+  // rhythm's own beat or from one that's in doubt.
   claim if result is some(dash) {
-    4 * (dash.start - max(old @next, old @earliest)).abs() <= old @pattern.dash
+    4 * (dash.start - max(old @next, old @earliest)).abs() <= min(old @pattern.dash, @pattern.dash)
+      or (old @doubt is some(doubt)
+        and 4 * (dash.start - max(doubt.beat.next, old @earliest)).abs()
+          <= min(old @pattern.dash, @pattern.dash))
   }
 
   claim @lock == old @lock or @lock is :free
@@ -186,11 +324,18 @@ pub fn Rhythm.place(edit self, reach: Position, sensor: Position, under_sensor: 
   }
 
   if @requested.take() is some(pattern) {
-    // What was learned about the old line says nothing about a line of another pattern.
+    // On a steady line, the mark that moved this dash mustn't take the new pattern along with it.
+    keeps_phase = @is_steady and (@doubt?.is_on_next_dash() else true)
+
+    // The rest of what was learned about the old line says nothing about one of another pattern.
     @run_free()
     @stray = none
     @pattern = pattern
-    @next = start
+    if not keeps_phase {
+      @next = start
+    } else if under_sensor is some(mark) and mark.start == start {
+      @doubt = Doubt { mark, beat: Beat { next: start, trim: 0 } }
+    }
   }
 
   dash = Dash { start, end: start + @pattern.dash }
@@ -198,9 +343,13 @@ pub fn Rhythm.place(edit self, reach: Position, sensor: Position, under_sensor: 
 
   // This dash may yet be confirmed, so only the ones before it are known to be missing.
   if @unconfirmed - 1 > max_bridged { @run_free() }
-  @next += @period()
+  @next += @pattern.cycle() + @trim
+  if edit @doubt is some(doubt) { doubt.beat.next += @pattern.cycle() + doubt.beat.trim }
   @earliest = dash.end + @pattern.gap / 2
   dash
 }
 
-fn Rhythm.run_free(edit self) { (@lock, @trim, @unconfirmed) = (:free, 0, 0) }
+fn Rhythm.run_free(edit self) {
+  (@lock, @trim, @unconfirmed) = (:free, 0, 0)
+  (@is_steady, @doubt) = (false, none)
+}
