@@ -112,10 +112,20 @@ fn is_overlong(mark: Mark, pattern: Pattern) -> Bool {
 // Returns the smallest shift that would put one of the beat's dashes over the whole mark, or
 // inside it if the mark is longer. So a dash whose ends have worn off doesn't pull at all.
 fn Beat.phase_error(self, mark: Mark, pattern: Pattern) -> Int {
+  claim if @is_on(mark, pattern) { result == 0 }
+
   excess = mark.length() - pattern.dash
   period = pattern.cycle() + @trim
   off_center = (mark.start + excess / 2 - @next + period / 2).floor_mod(period) - period / 2
   off_center.sign() * max(off_center.abs() - excess.abs() / 2, 0)
+}
+
+// Says whether a mark is exactly one of the beat's dashes, behind or ahead.
+spec fn Beat.is_on(self, mark: Mark, pattern: Pattern) -> Bool {
+  period = pattern.dash + pattern.gap + @trim
+  mark.end - mark.start == pattern.dash
+    and period > 0
+    and (mark.start - @next).floor_mod(period) == 0
 }
 
 fn Beat.agrees(self, mark: Mark, pattern: Pattern) -> Bool {
@@ -157,6 +167,16 @@ pub fn Rhythm.follow(edit self, mark: Mark) {
   }
 
   claim @stray is none or @stray == old @stray or @stray == mark
+
+  // On a steady line, one mark of any size in any place leaves the beat as it was, to within 25 mm.
+  claim if old @is_steady and (old @doubt?.mark.start else mark.start) == mark.start {
+    @is_steady and (@next - old @next).abs() <= 25_000 and (@trim - old @trim).abs() <= 25_000 / 8
+  }
+
+  // And a whole dash that's where it was due doesn't move it at all, whatever is in doubt.
+  claim if old @is_steady and (old @beat()).is_on(mark, @pattern) {
+    @is_steady and @beat() == old @beat()
+  }
 
   // A doubt can be raised by a mark's front edge, and only now is its length known.
   if @doubt is some(doubt) and doubt.mark.start == mark.start {
@@ -224,6 +244,14 @@ pub fn Rhythm.try_lock(edit self, mark: Mark) {
   claim identical(self, old self)
     or (old @stray is some(earlier)
       and 2 * (mark.start - earlier.start - @pattern.dash - @pattern.gap).abs() <= @pattern.dash)
+
+  // After a dash of the driver's own has gone on a whole old one, no mark locks it to another beat.
+  claim if old @lock is :free
+      and old @stray is some(earlier)
+      and (old @beat()).is_on(earlier, @pattern) {
+    identical(self, old self)
+      or (@is_steady and @trim == 0 and (@next - old @next) % @pattern.cycle() == 0)
+  }
 
   stray = @stray else return
   cycle = @pattern.cycle()
@@ -312,6 +340,19 @@ pub fn Rhythm.place(edit self, reach: Position, sensor: Position, under_sensor: 
       or (old @doubt is some(doubt)
         and 4 * (dash.start - max(doubt.beat.next, old @earliest)).abs()
           <= min(old @pattern.dash, @pattern.dash))
+  }
+
+  // On a steady line, the first odd mark moves its dash by no more than that, and not the dashes
+  // after it, even at a change of pattern.
+  claim if old @is_steady and result is some(dash) {
+    if old @doubt?.is_on_next_dash() else true {
+      4 * (dash.start - max(old @next, old @earliest)).abs() <= dash.end - dash.start
+        and @next == old @next + @pattern.dash + @pattern.gap + @trim
+    } else if (under_sensor?.start else old @next) == old @next {
+      dash.start == max(old @next, old @earliest)
+    } else {
+      true
+    }
   }
 
   claim @lock == old @lock or @lock is :free
