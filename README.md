@@ -71,15 +71,44 @@ Two things limit a truck's speed, and the driver enforces neither. The sensor mu
 dash before a valve has to open for it, or that dash is placed by prediction alone. And each dash
 and gap must last longer than the valves' delays, or the valves can't follow.
 
+## One patch on an even line
+The driver is *sure* of a line once it has seen a whole old dash just where it expected one, within
+50 mm at both ends. That can be the first dash of a run or of a new pattern. From then on, a patch
+moves only the dash nearest to it, by a quarter of a dash at most, even if others are worn away. It
+takes two marks to move the rhythm.
+
+Until then, and where a line resumes out of step after a junction, it's still *looking*. A patch may
+make it find the line one dash later, or two if it joins an old dash into a mark too long to count.
+Meanwhile a dash may be painted on the patch. Finding takes two old dashes in a row, so each further
+one that's worn away or hidden under the patch delays it more.
+
+While it's looking, it goes by one rule: **a mark that's long enough to hold a whole dash, and starts
+a cycle after the last mark, is taken for an old dash.** That's give or take half a dash or a quarter
+of a gap, whichever is less, so 5 ft on a 10 ft / 30 ft line. The rule's limit is a patch that long
+in the place of a worn-away dash. It passes for an uneven dash, and up to four new ones can miss
+before the driver is back on the line.
+
 ## What's proved
 These are about the dashes that the driver plans and the commands that it gives, for any rig and any
 driving. They hold for calls that return. Overflow is checked at run time.
 - **No drift.** The position is the exact distance for all the pulses so far, rounded down once. On
   a road with no markings and with no pattern change, dash n is exactly n cycles after the first.
-- **One patch never resets the rhythm.** On that road, one unbroken bright patch of any size changes
-  no dash. On an old line, the end of a mark can't take or drop the lock, and moves the phase by at
-  most a fifth of a dash. A mark under the sensor moves a dash by at most a quarter of its length.
-  A new lock needs an earlier mark one cycle back, give or take half a dash.
+- **One patch never resets the rhythm on that road.** One unbroken bright patch of any size changes
+  no dash.
+- **One mark can't move a line that the driver is sure of.** These are proved of single steps, each
+  given a mark. That they add up to the section above, on a real run of readings, is only tested.
+  - If the last mark lay exactly under one of an unlocked driver's own dashes, then any lock that the
+    next mark takes keeps that phase and the exact cycle, and leaves the driver sure.
+  - While it's sure, the first odd mark changes the phase by 25 mm at most, and the cycle by an
+    eighth of that. It moves its own dash by at most a quarter of that dash's length, and a new
+    pattern doesn't take its phase from that move.
+  - After that mark, a dash goes exactly where it was due if the sensor is on bare road, or on a mark
+    that starts there. An old dash that's exactly in place changes neither the phase nor the cycle.
+- **Limits on any line.** A new lock needs an earlier mark one cycle back, give or take half a dash.
+  The end of a mark can't take or drop the lock. It moves the phase by at most a fifth of a dash, and
+  a mark under the sensor moves a dash by at most a quarter. Both count from the driver's own rhythm
+  or from the one that an odd mark has just proposed. The fifth doesn't cover a mark that has itself
+  just taken a lock or begun a new pattern.
 - **The guns close below the minimum speed.** Neither is told to spray unless the pulses of the last
   128 ms, less one, reach that speed.
 - **Patterns change between dashes.** A planned dash never changes. Each has its pattern's full
@@ -94,11 +123,14 @@ driving. They hold for calls that return. Overflow is checked at run time.
 Most of this is tested on the simulated truck, and none of it on a real one.
 - Working out the speed, and where the spray really lands: on a bare road, within 25 mm from 1.1 to
   11 m/s, and within 30 mm while speeding up or braking.
-- Joining readings into marks, finding an old line, following it, bridging up to 8 missing dashes,
-  and coming back after a patch has nudged the phase.
+- Joining readings into marks, finding an old line, following it, and bridging up to 8 missing
+  dashes. Lines whose gaps are all up to 2 ft out are found at their second dash.
+- What one patch does to a whole run, on drawn even lines with patches up to two dashes long. That
+  includes becoming sure of a line, and everything about a driver that's still looking but the limits
+  above.
 - Covering a worn line. With gaps uneven by a foot, 15% of dashes gone and 30% of the rest flaked
   off, every dash is repainted and at least 98% of the remaining old paint is covered.
 - The totals, against what the simulated guns sprayed.
 
 bench/main.stet repaints 100 miles of that worn line. Half of its 13,200 dashes start within 5 mm of
-where the old ones were laid, and 90% within 0.3 m. A tick took 14 ns on one 64-bit core.
+where the old ones were laid, and 90% within 0.3 m. A tick took 13 ns on one 64-bit core.
