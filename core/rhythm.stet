@@ -167,6 +167,7 @@ pub fn Rhythm.follow(edit self, mark: Mark) {
   }
 
   claim @stray is none or @stray == old @stray or @stray == mark
+  claim if @lock is not :locked and mark.length() == @pattern.dash { @stray == mark }
 
   // On a steady line, one mark of any size in any place leaves the beat as it was, to within 25 mm.
   claim if old @is_steady and (old @doubt?.mark.start else mark.start) == mark.start {
