@@ -1,7 +1,10 @@
 # Notes
 
 ## Open questions
-None.
+- **Is one dash enough to trust a line that has just shifted?** After a junction or at a pattern
+  change, a new dash can go on a whole old one that's up to a quarter of a dash out of step. That
+  looks the same as a patch, so here it takes a second mark, and a patch on either of the two can
+  still make a later dash miss.
 
 ## Rules that always hold
 1. With no old markings, the last dash of the day is as exactly placed as the first.

@@ -82,11 +82,11 @@ make it find the line one dash later, or two if it joins an old dash into a mark
 Meanwhile a dash may be painted on the patch. Finding takes two old dashes in a row, so each further
 one that's worn away or hidden under the patch delays it more.
 
-While it's looking, it goes by one rule: **a mark that's long enough to hold a whole dash, and starts
-a cycle after the last mark, is taken for an old dash.** That's give or take half a dash or a quarter
-of a gap, whichever is less, so 5 ft on a 10 ft / 30 ft line. The rule's limit is a patch that long
-in the place of a worn-away dash. It passes for an uneven dash, and up to four new ones can miss
-before the driver is back on the line.
+While it's looking, it goes by one rule: **a mark that's long enough to hold a whole dash, and
+starts a cycle after the last mark, is taken for an old dash.** That's give or take half a dash or a
+quarter of a gap, whichever is less, so 5 ft on a 10 ft / 30 ft line. The rule's limit is a patch
+that long in the place of a worn-away dash. It passes for an uneven dash, and up to four new ones
+can miss before the driver is back on the line.
 
 ## What's proved
 These are about the dashes that the driver plans and the commands that it gives, for any rig and any
@@ -97,18 +97,19 @@ driving. They hold for calls that return. Overflow is checked at run time.
   no dash.
 - **One mark can't move a line that the driver is sure of.** These are proved of single steps, each
   given a mark. That they add up to the section above, on a real run of readings, is only tested.
-  - If the last mark lay exactly under one of an unlocked driver's own dashes, then any lock that the
-    next mark takes keeps that phase and the exact cycle, and leaves the driver sure.
+  - If the last mark lay exactly under one of an unlocked driver's own dashes, then any lock that
+    the next mark takes keeps that phase and the exact cycle, and leaves the driver sure.
   - While it's sure, the first odd mark changes the phase by 25 mm at most, and the cycle by an
     eighth of that. It moves its own dash by at most a quarter of that dash's length, and a new
     pattern doesn't take its phase from that move.
-  - After that mark, a dash goes exactly where it was due if the sensor is on bare road, or on a mark
-    that starts there. An old dash that's exactly in place changes neither the phase nor the cycle.
+  - After that mark, a dash goes exactly where it was due if the sensor is on bare road, or on a
+    mark that starts there. An old dash that's exactly in place changes neither the phase nor the
+    cycle.
 - **Limits on any line.** A new lock needs an earlier mark one cycle back, give or take half a dash.
-  The end of a mark can't take or drop the lock. It moves the phase by at most a fifth of a dash, and
-  a mark under the sensor moves a dash by at most a quarter. Both count from the driver's own rhythm
-  or from the one that an odd mark has just proposed. The fifth doesn't cover a mark that has itself
-  just taken a lock or begun a new pattern.
+  The end of a mark can't take or drop the lock. It moves the phase by at most a fifth of a dash,
+  and a mark under the sensor moves a dash by at most a quarter. Both count from the driver's own
+  rhythm or from the one that an odd mark has just proposed. The fifth doesn't cover a mark that has
+  itself just taken a lock or begun a new pattern.
 - **The guns close below the minimum speed.** Neither is told to spray unless the pulses of the last
   128 ms, less one, reach that speed.
 - **Patterns change between dashes.** A planned dash never changes. Each has its pattern's full
@@ -126,8 +127,8 @@ Most of this is tested on the simulated truck, and none of it on a real one.
 - Joining readings into marks, finding an old line, following it, and bridging up to 8 missing
   dashes. Lines whose gaps are all up to 2 ft out are found at their second dash.
 - What one patch does to a whole run, on drawn even lines with patches up to two dashes long. That
-  includes becoming sure of a line, and everything about a driver that's still looking but the limits
-  above.
+  includes becoming sure of a line, and everything about a driver that's still looking but the
+  limits above.
 - Covering a worn line. With gaps uneven by a foot, 15% of dashes gone and 30% of the rest flaked
   off, every dash is repainted and at least 98% of the remaining old paint is covered.
 - The totals, against what the simulated guns sprayed.
