@@ -125,8 +125,11 @@ pub fn Driver.tick(edit self, reading: Reading) -> Commands {
   claim never allocates
   claim terminates
 
-  // If a gun is told to spray, the last 128 ms averaged the minimum speed, with a pulse to spare.
+  // The position and the speed come from the pulses of these readings.
   claim @wheel.total_pulses == old @wheel.total_pulses + reading.pulses
+  claim @wheel.log == old @wheel.log + [Int(reading.pulses)]
+
+  // If a gun is told to spray, the last 128 ms averaged the minimum speed, with a pulse to spare.
   claim if result.paint or result.beads {
     (@wheel.recent_pulses - 1) * @rig.wheel.distance >= @rig.min_speed * 128 * @rig.wheel.pulses
   }
