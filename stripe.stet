@@ -7,7 +7,7 @@ pub module
 
 import ./core/gun { Gun }
 import ./core/marks { MarkFinder }
-import ./core/meter { Meter }
+import ./core/meter { Meter, Tick }
 import ./core/pattern as patterns
 import ./core/plan { Plan }
 import ./core/rhythm { Rhythm }
@@ -65,13 +65,17 @@ pub type Driver {
   internal readonly plan: Plan,
   paint: Gun,
   beads: Gun,
-  paint_meter: Meter = Meter(),
-  bead_meter: Meter = Meter(),
+  paint_meter: Meter,
+  bead_meter: Meter,
   is_fast_enough: Bool = false,
 }
   claim @wheel.calibration == @rig.wheel
     and @paint.valve == @rig.paint
     and @beads.valve == @rig.beads
+  claim @paint_meter.valve == @rig.paint and @bead_meter.valve == @rig.beads
+
+  // The length painted is never more than the truck has gone.
+  claim 0 <= @paint_meter.length <= @wheel.position
 
   // No dash is forgotten before both guns have finished it.
   claim @plan.count - plan.capacity <= @paint.dash_number <= @plan.count
@@ -80,6 +84,12 @@ pub type Driver {
 // Makes a driver for a truck that's standing still, with its guns closed.
 pub fn Driver.new(rig: Rig, pattern: Pattern, first_dash: FirstDash) -> Driver fails TooFine {
   claim fails == (15 * (pattern.dash + pattern.gap) < rig.sensor_lead + rig.bead_trail)
+  claim if succeeds {
+    result.position() == 0
+      and result.wheel.log.size == 0
+      and result.paint_meter.log.size == 0
+      and result.bead_meter.log.size == 0
+  }
 
   check_fits(pattern, rig)
   Driver {
@@ -90,6 +100,8 @@ pub fn Driver.new(rig: Rig, pattern: Pattern, first_dash: FirstDash) -> Driver f
     plan: Plan(),
     paint: Gun(rig.paint),
     beads: Gun(rig.beads),
+    paint_meter: Meter(rig.paint),
+    bead_meter: Meter(rig.beads),
   }
 }
 
@@ -164,6 +176,12 @@ pub fn Driver.tick(edit self, reading: Reading) -> Commands {
     @is_fast_enough
   }
 
+  // The totals are worked out from the very commands that are returned.
+  claim @paint_meter.log
+    == old @paint_meter.log + [Tick { moved: @position() - old @position(), is_on: result.paint }]
+  claim @bead_meter.log
+    == old @bead_meter.log + [Tick { moved: @position() - old @position(), is_on: result.beads }]
+
   was_at = @wheel.position
   @sense(reading)
   speed = @wheel.speed()
@@ -181,8 +199,8 @@ pub fn Driver.tick(edit self, reading: Reading) -> Commands {
 
   @paint.steer(@plan, paint_at, speed, may_spray: @is_fast_enough)
   @beads.steer(@plan, beads_at, speed, may_spray: @is_fast_enough)
-  @paint_meter.record(@rig.paint, paint_at - was_at, @paint.is_on)
-  @bead_meter.record(@rig.beads, paint_at - was_at, @beads.is_on)
+  @paint_meter.record(paint_at - was_at, @paint.is_on)
+  @bead_meter.record(paint_at - was_at, @beads.is_on)
   Commands { paint: @paint.is_on, beads: @beads.is_on }
 }
 
@@ -209,9 +227,17 @@ fn Driver.sensor_at(self) -> Position { @wheel.position + @rig.sensor_lead }
 pub fn Driver.is_locked(self) -> Bool { @rhythm.lock is :locked }
 
 pub fn Driver.totals(self) -> Totals {
+  // Each is what its valve passed in answer to all the commands so far, rounded down once.
+  spec paint_time = meter.sprayed_time(@paint_meter.log, @rig.paint)
+  spec bead_time = meter.sprayed_time(@bead_meter.log, @rig.beads)
+
+  claim result.paint_microliters == paint_time * @rig.paint.flow / 1000
+  claim result.bead_milligrams == bead_time * @rig.beads.flow / 1000
+  claim result.painted_length == meter.sprayed_length(@paint_meter.log, @rig.paint)
+
   Totals {
-    paint_microliters: @paint_meter.material(@rig.paint),
-    bead_milligrams: @bead_meter.material(@rig.beads),
+    paint_microliters: @paint_meter.material(),
+    bead_milligrams: @bead_meter.material(),
     painted_length: @paint_meter.length,
   }
 }
