@@ -1,5 +1,8 @@
 // Laws about whole journeys, each stated on a function that makes the real calls. The package's
 // users can't import this file.
+part laws/holes
+
+import ./core/marks { Mark, MarkFinder }
 import ./core/plan
 import ./stripe { Driver, Length, Pattern, Reading, Rig }
 

@@ -141,6 +141,14 @@ pub fn Driver.tick(edit self, reading: Reading) -> Commands {
   claim @wheel.total_pulses == old @wheel.total_pulses + reading.pulses
   claim @wheel.log == old @wheel.log + [Int(reading.pulses)]
 
+  // Marks are made from the road that the sensor crossed, and from how bright that was.
+  claim @marks == (old @marks).scanned(
+    old @position() + @rig.sensor_lead,
+    @position() + @rig.sensor_lead,
+    reading.reflectance >= @rig.bright_from,
+    old @pattern(),
+  )
+
   // If a gun is told to spray, the last 128 ms averaged the minimum speed, with a pulse to spare.
   claim if result.paint or result.beads {
     (@wheel.recent_pulses - 1) * @rig.wheel.distance >= @rig.min_speed * 128 * @rig.wheel.pulses

@@ -15,10 +15,11 @@ pub fn Mark.length(self) -> Int { @end - @start }
 pub type MarkFinder {
   // The mark that's under the sensor, as far as it has been seen.
   pub readonly current: Mark? = none,
-  credit: Int = 0,
+  pub readonly credit: Int = 0,
   // The mark ends where its credit was highest, so that a speck beyond it doesn't lengthen it.
-  peak_credit: Int = 0,
+  pub readonly peak_credit: Int = 0,
 }
+  claim @credit >= 0 and (@current is not none or @credit == 0)
 
 pub fn MarkFinder.new() -> MarkFinder { MarkFinder {} }
 
@@ -31,6 +32,20 @@ pub fn MarkFinder.scan(
   pattern: Pattern,
 ) -> Mark? {
   claim if not is_bright and old @current is none { result is none and @current is none }
+  claim if to <= from { result is none and self == old self }
+
+  // A mark starts with its first bright reading, only ever grows to the end of another, and is
+  // handed over just once, on dark road.
+  claim if from < to and is_bright {
+    result is none
+      and @current is some(mark)
+      and mark.start == (old @current?.start else from)
+      and (mark.end == to or mark == old @current)
+  }
+
+  claim if not is_bright {
+    (result is none and @current == old @current) or (result == old @current and @current is none)
+  }
 
   if to <= from { return none }
   if is_bright {
@@ -45,6 +60,19 @@ pub fn MarkFinder.scan(
 
   @credit = max(@credit - (to - from), 0)
   if @credit == 0 { @current.take() } else { none }
+}
+
+// Lets a claim say what `scan` leaves.
+pub fn MarkFinder.scanned(
+  self,
+  from: Position,
+  to: Position,
+  is_bright: Bool,
+  pattern: Pattern,
+) -> MarkFinder {
+  var finder = self
+  _ = finder.scan(from, to, is_bright, pattern)
+  finder
 }
 
 // This is well under a gap, so that two dashes are never taken for one.
