@@ -177,3 +177,72 @@ test "a patch delays finding a line by a dash, or two if it makes one too long, 
   held = old_line[max(found, due)..]
   expect_only_nearest_moved(painted.last_items(held.size), clean.last_items(held.size), held, patch)
 }
+
+// Comes to a line whose dash number `gone` has worn away, with a patch `shift` from its place.
+// Returns the dashes that weren't painted on, counting from that one.
+fn missed_after_long_patch(
+  approach: Approach,
+  pattern: Pattern,
+  phase: Int,
+  gone: Int,
+  shift: Int,
+  length: Int,
+) -> List<Int> {
+  first: FirstDash = if approach is :waiting { :on_old_line } else { :after(feet(20)) }
+  before = even_dashes(pattern, feet(20), if approach is :after_junction { 3 } else { 0 })
+  old_line = even_dashes(pattern, feet(20) + 3 * pattern.cycle() + phase, gone + 10)
+  start = old_line[gone].start + shift
+  patch = Stretch { start, end: start + length }
+  bright = before + old_line[..gone] + old_line[gone + 1..] + [patch]
+  painted = Job { first, pattern }.paint(bright, old_line)
+
+  // Misreadings can move a dash by a couple of inches, with or without a patch.
+  var missed = List<Int>()
+  for n, dash in old_line[gone..] {
+    if not painted.any(other => (other.start - dash.start).abs() <= millimeters(75)) {
+      missed.push(n)
+    }
+  }
+
+  missed
+}
+
+test "a long patch in a worn-away dash's place makes at most four dashes miss" (seed: u64) {
+  var rng = random.new(seed)
+  pattern = each(highway, long, dotted)
+  gate = min(pattern.dash / 2, pattern.gap / 4)
+  missed = missed_after_long_patch(
+    each(Approach.all),
+    pattern,
+    phase: rng.below(pattern.cycle()),
+    gone: rng.below(4),
+    shift: rng.between(-2 * gate, 2 * gate),
+    length: pattern.dash + rng.between(-millimeters(50), gate + millimeters(100)),
+  )
+
+  expect missed.size <= 4
+}
+
+// Drawn patches hardly ever hit this. The patch is just near enough to pair with the first old
+// dash, and the wheel's steps then put the third just too far from it to fit, and the fourth not.
+test "at the very edge of the rule, four dashes in a row do miss, and no later one" {
+  approach = each(Approach.all)
+  var most = 0
+  for phase in 12..20 {
+    for step in -4..=4 {
+      missed = missed_after_long_patch(
+        approach,
+        highway,
+        phase: feet(phase),
+        gone: 1,
+        shift: -feet(5) + millimeters(step),
+        length: feet(10),
+      )
+
+      expect missed.all(n => n < 4)
+      most = max(most, missed.size)
+    }
+  }
+
+  expect most == 4
+}
