@@ -218,8 +218,9 @@ fn Rhythm.heed(edit self, mark: Mark) {
   error = beat.phase_error(mark, @pattern)
   agrees = beat.agrees(mark, @pattern)
   if @doubt is some(doubt) {
-    // A mark that agrees with both beats settles nothing.
-    if doubt.beat.agrees(mark, @pattern) and @beat().agrees(mark, @pattern) { return }
+    // A mark that agrees with both beats settles nothing, unless it's a whole dash.
+    agrees_with_both = doubt.beat.agrees(mark, @pattern) and @beat().agrees(mark, @pattern)
+    if agrees_with_both and not is_whole(mark, @pattern) { return }
   } else if @is_steady and not agrees {
     @doubt = Doubt { mark, beat: Beat { ..beat, next: beat.next + error } }
     return

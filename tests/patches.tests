@@ -2,7 +2,7 @@
 import stripe { Driver, feet, inches, millimeters }
 import ../road { Road, Stretch }
 import ../truck { Truck, county_rig }
-import ./helpers { even_dashes, expect_on, highway, paint_over }
+import ./helpers { even_dashes, expect_on, highway, paint_over, road_of }
 
 fn patch(start: Int, length: Int) -> Stretch { Stretch { start, end: start + length } }
 
@@ -53,4 +53,15 @@ test "a long pale stretch is bridged like missing dashes" {
   patched.add_line(highway, feet(20), count: 12)
   patched.add_patch(patch(feet(165), feet(200)))
   expect_on(paint_over(patched, to: feet(480)), patched.dashes, within_mm: 40)
+}
+
+// The first patch is just over 50 mm out of place, and the sensor's own error can then leave the
+// old dashes within 50 mm of both it and the rhythm.
+test "a whole old dash in its place clears a doubt, so a later patch is a first one again" {
+  old_dashes = even_dashes(highway, feet(20), 12)
+  near_miss = patch(feet(140) + millimeters(each(-1, 1) * each(45..65)), feet(10))
+  far_on = patch(feet(264), feet(10))
+  left = old_dashes[..3] + old_dashes[4..6] + old_dashes[8..]
+  painted = paint_over(road_of(left + [near_miss, far_on]), to: feet(480))
+  expect_on(painted[7..], old_dashes[7..], within_mm: 50)
 }
