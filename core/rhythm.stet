@@ -6,6 +6,8 @@
 //
 // One mark can't show whether it's an uneven old dash or a patch. So where it would move an even
 // line, or set a new lock, that move is kept aside as a `doubt` until another mark bears it out.
+part proofs/phase
+
 import ./marks { Mark }
 import ./pattern { Pattern }
 import ./plan { Dash }
@@ -27,7 +29,10 @@ pub type Lock = waiting | free | locked
 pub data Beat { next: Position, trim: Int }
 
 // A mark that may be a patch, and the beat to take up if it proves to be an old dash.
-pub data Doubt { mark: Mark, beat: Beat }
+pub data Doubt { mark: Mark, beat: Beat, age: ProofOnly<Age> = proof_only(Age { dashes: 0 }) }
+
+// How many dashes have been placed or skipped since a doubt was raised. Only proofs keep it.
+pub spec data Age { dashes: Int }
 
 pub type Rhythm {
   pub readonly pattern: Pattern,
@@ -60,6 +65,48 @@ pub type Rhythm {
 
   claim @lock is :locked or not @is_steady
   claim @lock is not :waiting or @doubt is none
+  claim if @lock is not :waiting and @stray is some(mark) {
+    @pattern.dash <= 2 * (mark.end - mark.start) <= 3 * @pattern.dash
+  }
+
+  // A doubted beat starts close to the rhythm's own, and they part by at most an eighth of a dash
+  // with each dash. Unless the line is steady, it starts on the doubted mark's front edge.
+  claim if @doubt is some(doubt) {
+    parting = doubt.beat.trim - @trim
+    first_distance = doubt.beat.next - @next - doubt.age.dashes * parting
+    period = @pattern.dash + @pattern.gap + doubt.beat.trim
+    doubt.age.dashes >= 0
+      and 8 * parting.abs() <= @pattern.dash
+      and if @lock is :locked { first_distance.abs() <= @first_doubt_limit() } else { parting == 0 }
+      and if not @is_steady {
+        @trim == 0 and doubt.beat.next == doubt.mark.start + doubt.age.dashes * period
+      }
+  }
+
+// The claims spell out the README's limits for themselves, so that a slip in the code's can't
+// change them too.
+spec fn gate_limit(pattern: Pattern) -> Int { min(pattern.dash / 2, pattern.gap / 4) }
+spec fn place_limit(pattern: Pattern) -> Int { min(50_000, gate_limit(pattern) * 2 / 5) }
+
+// A steady lock's gate counts from the old dash before, whose start may be 100 mm out. If the
+// sensor began partway along that dash, up to half of it was never seen.
+spec fn Rhythm.first_doubt_limit(self) -> Int {
+  gate = gate_limit(@pattern)
+  if not @is_steady { return gate }
+  second_dash_by = @sensor_start + 50_000 + @pattern.dash + @pattern.gap + gate
+  is_second_dash = @doubt is some(doubt) and doubt.mark.start <= second_dash_by
+  gate + 2 * place_limit(@pattern) + if is_second_dash { @pattern.dash / 2 } else { 0 }
+}
+
+// The farthest that a locked rhythm's doubted beat can be from its own.
+spec fn Rhythm.doubt_limit(self) -> Int {
+  doubt = @doubt else return 0
+  if @lock is :locked {
+    @first_doubt_limit() + doubt.age.dashes * (@pattern.dash / 8)
+  } else {
+    0
+  }
+}
 
 pub fn Rhythm.new(pattern: Pattern, first: FirstDash, sensor_start: Position) -> Rhythm {
   match first {
@@ -113,6 +160,9 @@ fn is_overlong(mark: Mark, pattern: Pattern) -> Bool {
 // inside it if the mark is longer. So a dash whose ends have worn off doesn't pull at all.
 fn Beat.phase_error(self, mark: Mark, pattern: Pattern) -> Int {
   claim if @is_on(mark, pattern) { result == 0 }
+  claim if pattern.dash + pattern.gap + @trim > 0 {
+    result == error_of(mark, pattern, @next, pattern.dash + pattern.gap + @trim)
+  }
 
   excess = mark.length() - pattern.dash
   period = pattern.cycle() + @trim
@@ -166,6 +216,17 @@ pub fn Rhythm.follow(edit self, mark: Mark) {
     is_nudged(old @beat(), @beat(), @pattern) or is_nudged(doubt.beat, @beat(), @pattern)
   }
 
+  // So the whole move is at most a fifth of a dash more than a doubted beat can be away.
+  claim 5 * ((@next - old @next).abs() - old @doubt_limit()) <= @pattern.dash
+    or (@lock is :free and old @doubt?.mark.start == mark.start)
+
+  // The end of the mark that raised a doubt moves a new lock by no more than the gate, and a new
+  // pattern by no more than that mark moved its first dash. It leaves their periods alone.
+  claim if old @doubt is some(doubt) and doubt.mark.start == mark.start and not old @is_steady {
+    most = if @lock is :locked { gate_limit(@pattern) } else { (doubt.beat.next - old @next).abs() }
+    (@next - old @next).abs() <= most and @trim == 0
+  }
+
   claim @stray is none or @stray == old @stray or @stray == mark
   claim if @lock is not :locked and mark.length() == @pattern.dash { @stray == mark }
 
@@ -179,10 +240,13 @@ pub fn Rhythm.follow(edit self, mark: Mark) {
     @is_steady and @beat() == old @beat()
   }
 
+  proof doubt_is_within_limit(self)
+
   // A doubt can be raised by a mark's front edge, and only now is its length known.
   if @doubt is some(doubt) and doubt.mark.start == mark.start {
     // While the line is still being found, a mark that can hold a whole dash is taken to have one.
     if not @is_steady and mark.length() >= @pattern.dash - tolerance(@pattern) {
+      proof moves_onto_mark(mark, @pattern, @next, doubt.age.dashes)
       @next += @beat().phase_error(mark, @pattern)
     }
 
@@ -213,6 +277,7 @@ spec fn is_nudged(before: Beat, after: Beat, pattern: Pattern) -> Bool {
 // Lets a mark that fits raise a doubt, settle one, or pull the loop.
 fn Rhythm.heed(edit self, mark: Mark) {
   require @lock is :locked
+  proved require @fits(mark)
 
   beat = @beat_for(mark)
   error = beat.phase_error(mark, @pattern)
@@ -260,6 +325,8 @@ pub fn Rhythm.try_lock(edit self, mark: Mark) {
   excess = mark.start - stray.start - cycle
   if excess.abs() > gate(@pattern) or not is_most_of_dash(mark, @pattern) or @fits(mark) { return }
 
+  proof nearest_dash_is_close(stray, mark.start, @pattern, @next)
+
   // A dash that went on a whole old one fixes the phase. Otherwise this dash is expected a cycle
   // after the stray mark's, which wear or a patch may leave some room to move.
   @is_steady = @lock is :free and @is_under_dash(stray)
@@ -273,7 +340,8 @@ pub fn Rhythm.try_lock(edit self, mark: Mark) {
   // If it's too late to cover half of this dash, the guns wait for a later one.
   trim = limited_trim(excess / 2, @pattern)
   skipped = max(@earliest - mark.start - @pattern.dash / 2, 0).ceil_div(cycle + trim)
-  doubt = Doubt { mark, beat: Beat { next: mark.start + skipped * (cycle + trim), trim } }
+  beat = Beat { next: mark.start + skipped * (cycle + trim), trim }
+  doubt = Doubt { mark, beat, age: proof_only(Age { dashes: skipped }) }
 
   (@lock, @next, @trim) = (:locked, expected + skipped * cycle, 0)
   @doubt = if (mark.start - expected).abs() > tolerance(@pattern) { doubt } else { none }
@@ -344,6 +412,22 @@ pub fn Rhythm.place(edit self, reach: Position, sensor: Position, under_sensor: 
           <= min(old @pattern.dash, @pattern.dash))
   }
 
+  // So the whole move is at most a quarter of a dash more than a doubted beat can be away.
+  claim if result is some(dash) {
+    4 * ((dash.start - max(old @next, old @earliest)).abs() - old @doubt_limit()) <= @pattern.dash
+  }
+
+  // Placing only raises a doubt at a change of pattern, and it's as far out as that dash is.
+  claim if result is some(dash) and @doubt is some(doubt) {
+    if old @requested is not none {
+      @lock is :free and doubt.beat.next - @next == dash.start - old @next
+    } else {
+      old @doubt is some(before)
+        and doubt.mark == before.mark
+        and doubt.age.dashes == before.age.dashes + 1
+    }
+  }
+
   // On a steady line, the first odd mark moves its dash by no more than that, and not the dashes
   // after it, even at a change of pattern.
   claim if old @is_steady and result is some(dash) {
@@ -359,6 +443,7 @@ pub fn Rhythm.place(edit self, reach: Position, sensor: Position, under_sensor: 
 
   claim @lock == old @lock or @lock is :free
 
+  proof doubt_is_within_limit(self)
   start = max(@best_start(under_sensor), @earliest)
   is_due = reach >= min(start, @next) or @has_seen_next(sensor)
   if @lock is :waiting or not is_due {
@@ -387,12 +472,18 @@ pub fn Rhythm.place(edit self, reach: Position, sensor: Position, under_sensor: 
   // This dash may yet be confirmed, so only the ones before it are known to be missing.
   if @unconfirmed - 1 > max_bridged { @run_free() }
   @next += @pattern.cycle() + @trim
-  if edit @doubt is some(doubt) { doubt.beat.next += @pattern.cycle() + doubt.beat.trim }
+  if edit @doubt is some(doubt) {
+    doubt.beat.next += @pattern.cycle() + doubt.beat.trim
+    doubt.age = proof_only(Age { dashes: doubt.age.dashes + 1 })
+  }
+
   @earliest = dash.end + @pattern.gap / 2
   dash
 }
 
 fn Rhythm.run_free(edit self) {
+  proved require @lock is not :waiting
+
   (@lock, @trim, @unconfirmed) = (:free, 0, 0)
   (@is_steady, @doubt) = (false, none)
 }

@@ -1,0 +1,86 @@
+// Lemmas about phases, which are only known up to a whole number of periods.
+part of rhythm
+
+// Of all the numbers that are whole periods apart, this is the nearest to 0.
+spec fn centered(n: Int, period: Int) -> Int {
+  if period > 0 { (n + period / 2).floor_mod(period) - period / 2 } else { n }
+}
+
+proof fn centered_is_nearest(n: Int, period: Int, periods: Int) {
+  require period > 0
+
+  spec other = n + periods * period
+  claim centered(n, period).abs() <= other.abs()
+  claim if 2 * other.abs() < period { centered(n, period) == other }
+
+  spec apart = periods + (n + period / 2).floor_div(period)
+  prove other == centered(n, period) + apart * period
+  prove apart == 0 or apart * period >= period or apart * period <= -period
+}
+
+// The shift that puts a dash over a mark, or inside it, if that's out by this much at each end.
+spec fn shift_for(at_start: Int, at_end: Int) -> Int {
+  excess = at_end - at_start
+  off_center = at_start + excess / 2
+  off_center.sign() * max(off_center.abs() - excess.abs() / 2, 0)
+}
+
+// A beat's phase error, in numbers that can't overflow.
+spec fn error_of(mark: Mark, pattern: Pattern, next: Int, period: Int) -> Int {
+  excess = mark.end - mark.start - pattern.dash
+  off_center = centered(mark.start + excess / 2 - next, period)
+  off_center.sign() * max(off_center.abs() - excess.abs() / 2, 0)
+}
+
+// Compares a mark with the dash that's `back` periods before the next.
+proof fn error_from(mark: Mark, pattern: Pattern, next: Int, period: Int, back: Int) {
+  require period > 0
+
+  spec at_start = mark.start - next + back * period
+  spec excess = mark.end - mark.start - pattern.dash
+  spec error = error_of(mark, pattern, next, period)
+
+  claim error.abs() <= shift_for(at_start, at_start + excess).abs()
+  claim if 2 * (at_start + excess / 2).abs() < period {
+    error == shift_for(at_start, at_start + excess)
+  }
+
+  centered_is_nearest(mark.start + excess / 2 - next, period, back)
+}
+
+// A beat that's moved by a mark's phase error goes no farther than the mark's front edge was from
+// it. If the mark could be a dash, that leaves no error.
+proof fn moves_onto_mark(mark: Mark, pattern: Pattern, next: Int, back: Int) {
+  spec cycle = pattern.dash + pattern.gap
+  spec at_start = mark.start - next + back * cycle
+  spec excess = mark.end - mark.start - pattern.dash
+  spec error = error_of(mark, pattern, next, cycle)
+
+  claim error.abs() <= at_start.abs()
+  claim if at_start.abs() <= gate_limit(pattern) and excess.abs() <= gate_limit(pattern) {
+    (at_start - error).abs() <= excess.abs() and error_of(mark, pattern, next + error, cycle) == 0
+  }
+
+  error_from(mark, pattern, next, cycle, back)
+  error_from(mark, pattern, next + error, cycle, back)
+}
+
+// If a stray mark's end is in place, a mark that starts about a cycle after it is about as close to
+// one of the beat's dashes.
+proof fn nearest_dash_is_close(stray: Mark, start: Int, pattern: Pattern, next: Int) {
+  spec cycle = pattern.dash + pattern.gap
+  spec by_end = stray.end - pattern.dash
+  spec nearest = next + (start - next + cycle / 2).floor_div(cycle) * cycle
+
+  claim (start - nearest).abs()
+    <= (start - by_end - cycle).abs() + centered(by_end - next, cycle).abs()
+
+  centered_is_nearest(start - next, cycle, -1 - (by_end - next + cycle / 2).floor_div(cycle))
+}
+
+proof fn doubt_is_within_limit(rhythm: Rhythm) {
+  claim rhythm.doubt_limit() >= 0
+  claim if rhythm.lock is :locked and rhythm.doubt is some(doubt) {
+    (doubt.beat.next - rhythm.next).abs() <= rhythm.doubt_limit()
+  }
+}
