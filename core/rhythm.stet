@@ -178,6 +178,13 @@ spec fn Beat.is_on(self, mark: Mark, pattern: Pattern) -> Bool {
     and (mark.start - @next).floor_mod(period) == 0
 }
 
+// Says whether a mark is one of them to within 50 mm, at each end and in its length.
+spec fn Beat.is_near(self, mark: Mark, pattern: Pattern) -> Bool {
+  at_start = centered(mark.start - @next, pattern.dash + pattern.gap + @trim)
+  excess = mark.end - mark.start - pattern.dash
+  max(max(at_start.abs(), (at_start + excess).abs()), excess.abs()) <= place_limit(pattern)
+}
+
 fn Beat.agrees(self, mark: Mark, pattern: Pattern) -> Bool {
   @phase_error(mark, pattern).abs() <= tolerance(pattern)
 }
@@ -228,7 +235,9 @@ pub fn Rhythm.follow(edit self, mark: Mark) {
   }
 
   claim @stray is none or @stray == old @stray or @stray == mark
-  claim if @lock is not :locked and mark.length() == @pattern.dash { @stray == mark }
+  claim if @lock is not :locked and (mark.length() - @pattern.dash).abs() <= place_limit(@pattern) {
+    @stray == mark
+  }
 
   // On a steady line, one mark of any size in any place leaves the beat as it was, to within 25 mm.
   claim if old @is_steady and (old @doubt?.mark.start else mark.start) == mark.start {
@@ -240,7 +249,24 @@ pub fn Rhythm.follow(edit self, mark: Mark) {
     @is_steady and @beat() == old @beat()
   }
 
+  // A whole dash within 50 mm of its place makes a locked line steady, and clears any earlier
+  // doubt.
+  claim if @lock is :locked and (old @beat()).is_near(mark, @pattern) {
+    if old @doubt?.mark.start != mark.start { @is_steady and @doubt is none }
+  }
+
+  // On a steady line it moves the phase by 25 mm at most, and no more than one of its ends is out.
+  claim if old @is_steady and (old @beat()).is_near(mark, @pattern) {
+    at_start = centered(mark.start - old @next, @pattern.dash + @pattern.gap + old @trim)
+    at_end = at_start + mark.length() - @pattern.dash
+    @is_steady
+      and max(min(min(at_start, at_end), 0), -25_000) <= @next - old @next
+      and @next - old @next <= min(max(max(at_start, at_end), 0), 25_000)
+      and 8 * (@trim - old @trim).abs() <= (@next - old @next).abs()
+  }
+
   proof doubt_is_within_limit(self)
+  proof error_of_nearest(mark, @pattern, @next, @pattern.dash + @pattern.gap + @trim)
 
   // A doubt can be raised by a mark's front edge, and only now is its length known.
   if @doubt is some(doubt) and doubt.mark.start == mark.start {
@@ -315,9 +341,16 @@ pub fn Rhythm.try_lock(edit self, mark: Mark) {
   // After a dash of the driver's own has gone on a whole old one, no mark locks it to another beat.
   claim if old @lock is :free
       and old @stray is some(earlier)
-      and (old @beat()).is_on(earlier, @pattern) {
+      and (old @beat()).is_near(earlier, @pattern) {
     identical(self, old self)
       or (@is_steady and @trim == 0 and (@next - old @next) % @pattern.cycle() == 0)
+  }
+
+  // Any two marks that are near enough to a cycle apart do take a lock, if there was none.
+  claim if old @stray is some(earlier)
+      and (mark.start - earlier.start - @pattern.dash - @pattern.gap).abs() <= gate_limit(@pattern)
+      and @pattern.dash <= 2 * mark.length() <= 2 * @pattern.dash {
+    @lock is :locked
   }
 
   stray = @stray else return
@@ -434,10 +467,12 @@ pub fn Rhythm.place(edit self, reach: Position, sensor: Position, under_sensor: 
     if old @doubt?.is_on_next_dash() else true {
       4 * (dash.start - max(old @next, old @earliest)).abs() <= dash.end - dash.start
         and @next == old @next + @pattern.dash + @pattern.gap + @trim
-    } else if (under_sensor?.start else old @next) == old @next {
-      dash.start == max(old @next, old @earliest)
     } else {
-      true
+      // A later one goes where it was due, or on an old dash that starts within 50 mm of there.
+      edge = under_sensor?.start else old @next
+      if (edge - old @next).abs() <= min(place_limit(old @pattern), place_limit(@pattern)) {
+        dash.start == max(old @next, old @earliest) or dash.start == max(edge, old @earliest)
+      }
     }
   }
 

@@ -48,6 +48,20 @@ proof fn error_from(mark: Mark, pattern: Pattern, next: Int, period: Int, back: 
   centered_is_nearest(mark.start + excess / 2 - next, period, back)
 }
 
+// The same for the dash whose start is nearest to the mark's.
+proof fn error_of_nearest(mark: Mark, pattern: Pattern, next: Int, period: Int) {
+  require period > 0
+
+  spec at_start = centered(mark.start - next, period)
+  spec excess = mark.end - mark.start - pattern.dash
+
+  claim if 2 * (at_start + excess / 2).abs() < period {
+    error_of(mark, pattern, next, period) == shift_for(at_start, at_start + excess)
+  }
+
+  error_from(mark, pattern, next, period, -(mark.start - next + period / 2).floor_div(period))
+}
+
 // A beat that's moved by a mark's phase error goes no farther than the mark's front edge was from
 // it. If the mark could be a dash, that leaves no error.
 proof fn moves_onto_mark(mark: Mark, pattern: Pattern, next: Int, back: Int) {
@@ -72,9 +86,12 @@ proof fn nearest_dash_is_close(stray: Mark, start: Int, pattern: Pattern, next: 
   spec by_end = stray.end - pattern.dash
   spec nearest = next + (start - next + cycle / 2).floor_div(cycle) * cycle
 
+  claim centered(by_end - next, cycle).abs()
+    <= (centered(stray.start - next, cycle) + by_end - stray.start).abs()
   claim (start - nearest).abs()
     <= (start - by_end - cycle).abs() + centered(by_end - next, cycle).abs()
 
+  centered_is_nearest(by_end - next, cycle, -(stray.start - next + cycle / 2).floor_div(cycle))
   centered_is_nearest(start - next, cycle, -1 - (by_end - next + cycle / 2).floor_div(cycle))
 }
 
