@@ -1,6 +1,6 @@
 // Laws about whole journeys, each stated on a function that makes the real calls. The package's
 // users can't import this file.
-part laws/holes
+part laws/holes, laws/loop
 
 import ./core/marks { Mark, MarkFinder }
 import ./core/plan
