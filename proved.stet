@@ -1,9 +1,10 @@
 // Laws about whole journeys, each stated on a function that makes the real calls. The package's
 // users can't import this file.
-part laws/holes, laws/loop
+part laws/holes, laws/loop, laws/sensor
 
 import ./core/marks { Mark, MarkFinder }
 import ./core/plan
+import ./core/units { Position }
 import ./stripe { Driver, Length, Pattern, Reading, Rig }
 
 // On a road with no markings, dash n is planned exactly n cycles after the first, however the truck
