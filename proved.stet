@@ -1,9 +1,12 @@
 // Laws about whole journeys, each stated on a function that makes the real calls. The package's
 // users can't import this file.
-part laws/holes, laws/loop, laws/sensor
+part laws/holes, laws/loop, laws/sensor, laws/tracking
 
 import ./core/marks { Mark, MarkFinder }
-import ./core/plan
+import ./core/plan { Dash }
+import ./core/rhythm {
+  Doubt, Placing, Rhythm, centered_is_nearest, error_from, error_of, shift_for,
+}
 import ./core/units { Position }
 import ./stripe { Driver, Length, Pattern, Reading, Rig }
 

@@ -6,7 +6,7 @@
 //
 // One mark can't show whether it's an uneven old dash or a patch. So where it would move an even
 // line, or set a new lock, that move is kept aside as a `doubt` until another mark bears it out.
-part proofs/phase
+part proofs/phase, proofs/steps
 
 import ./marks { Mark }
 import ./pattern { Pattern }
@@ -46,7 +46,7 @@ pub type Rhythm {
   // How much longer the old line's cycle is than the pattern's.
   pub readonly trim: Int = 0,
   // The number of dashes that have been placed since a mark last fitted.
-  unconfirmed: Size = 0,
+  pub readonly unconfirmed: Size = 0,
   // The last mark that looked like a dash, but didn't fit.
   pub readonly stray: Mark? = none,
   // Whether a whole old dash lay just where it was expected, and no two marks have disagreed since.

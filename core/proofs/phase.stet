@@ -2,16 +2,16 @@
 part of rhythm
 
 // Of all the numbers that are whole periods apart, this is the nearest to 0.
-spec fn centered(n: Int, period: Int) -> Int {
+pub spec fn centered(n: Int, period: Int) -> Int {
   if period > 0 { (n + period / 2).floor_mod(period) - period / 2 } else { n }
 }
 
-proof fn centered_is_nearest(n: Int, period: Int, periods: Int) {
+pub proof fn centered_is_nearest(n: Int, period: Int, periods: Int) {
   require period > 0
 
   spec other = n + periods * period
   claim centered(n, period).abs() <= other.abs()
-  claim if 2 * other.abs() < period { centered(n, period) == other }
+  claim if -(period / 2) <= other < period - period / 2 { centered(n, period) == other }
 
   spec apart = periods + (n + period / 2).floor_div(period)
   prove other == centered(n, period) + apart * period
@@ -19,21 +19,21 @@ proof fn centered_is_nearest(n: Int, period: Int, periods: Int) {
 }
 
 // The shift that puts a dash over a mark, or inside it, if that's out by this much at each end.
-spec fn shift_for(at_start: Int, at_end: Int) -> Int {
+pub spec fn shift_for(at_start: Int, at_end: Int) -> Int {
   excess = at_end - at_start
   off_center = at_start + excess / 2
   off_center.sign() * max(off_center.abs() - excess.abs() / 2, 0)
 }
 
 // A beat's phase error, in numbers that can't overflow.
-spec fn error_of(mark: Mark, pattern: Pattern, next: Int, period: Int) -> Int {
+pub spec fn error_of(mark: Mark, pattern: Pattern, next: Int, period: Int) -> Int {
   excess = mark.end - mark.start - pattern.dash
   off_center = centered(mark.start + excess / 2 - next, period)
   off_center.sign() * max(off_center.abs() - excess.abs() / 2, 0)
 }
 
 // Compares a mark with the dash that's `back` periods before the next.
-proof fn error_from(mark: Mark, pattern: Pattern, next: Int, period: Int, back: Int) {
+pub proof fn error_from(mark: Mark, pattern: Pattern, next: Int, period: Int, back: Int) {
   require period > 0
 
   spec at_start = mark.start - next + back * period
@@ -41,7 +41,7 @@ proof fn error_from(mark: Mark, pattern: Pattern, next: Int, period: Int, back: 
   spec error = error_of(mark, pattern, next, period)
 
   claim error.abs() <= shift_for(at_start, at_start + excess).abs()
-  claim if 2 * (at_start + excess / 2).abs() < period {
+  claim if -(period / 2) <= at_start + excess / 2 < period - period / 2 {
     error == shift_for(at_start, at_start + excess)
   }
 

@@ -1,0 +1,22 @@
+// A claim can't call a method that edits, so these make each call on a copy.
+part of rhythm
+
+pub data Placing { rhythm: Rhythm, dash: Dash? }
+
+pub fn Rhythm.after_follow(self, finished: Mark?) -> Rhythm {
+  var rhythm = self
+  if finished is some(mark) { rhythm.follow(mark) }
+  rhythm
+}
+
+pub fn Rhythm.after_try_lock(self, under_sensor: Mark?) -> Rhythm {
+  var rhythm = self
+  if under_sensor is some(mark) { rhythm.try_lock(mark) }
+  rhythm
+}
+
+pub fn Rhythm.after_place(self, reach: Position, sensor: Position, under_sensor: Mark?) -> Placing {
+  var rhythm = self
+  dash = rhythm.place(reach, sensor, under_sensor)
+  Placing { rhythm, dash }
+}

@@ -1,0 +1,389 @@
+// What the rhythm knows at each point of an even old line with one patch, and why each of its three
+// steps keeps that true. In all of these, the next dash to be placed belongs in slot `since`.
+part of proved
+
+// The loop's phase at slot 0, from the middle of the band in which the sensor sees an edge.
+pub spec fn Scene.phase(self, rhythm: Rhythm, since: Int) -> Int {
+  rhythm.next - @start(since) - times(since, rhythm.trim) + blur / 2
+}
+
+// Where the rhythm's own beat has a slot's dash.
+pub spec fn Scene.expected(self, rhythm: Rhythm, since: Int, slot: Int) -> Int {
+  @start(slot) + @phase(rhythm, since) + times(slot, rhythm.trim) - blur / 2
+}
+
+// Says whether the patch starts within half a gap of the old dash that starts at `start`.
+pub spec fn is_beside(patch: Mark, start: Int, pattern: Pattern) -> Bool {
+  start - pattern.gap / 2 <= patch.start < start + pattern.dash + pattern.gap / 2
+}
+
+pub spec fn Scene.is_tracked(
+  self,
+  rhythm: Rhythm,
+  since: Int,
+  current: Mark?,
+  sensor: Int,
+) -> Bool {
+  due = @start(since)
+  sight = @pattern.dash / 5
+  rhythm.pattern == @pattern
+    and rhythm.requested is none
+    and 0 <= since <= 4
+    and rhythm.unconfirmed <= since
+    and (since <= 1 or sensor >= due - @cycle() - @gate() - 60_000 + sight)
+    and rhythm.earliest
+      <= max(due - @pattern.gap / 2 + @gate() / 2 + 60_000, min(sensor - sight, due + 50_000))
+    and match rhythm.lock {
+      :waiting => false
+      :free => @is_free(rhythm, since)
+      :locked => if @has_passed_patch {
+        @is_locked_after_patch(rhythm, since, current, sensor)
+      } else {
+        @is_locked_before_patch(rhythm, since, current)
+      }
+    }
+}
+
+pub spec fn Scene.is_free(self, rhythm: Rhythm, since: Int) -> Bool {
+  rhythm.next == @start(since)
+    and rhythm.doubt is none
+    and rhythm.unconfirmed == 0
+    and (since <= 1 or rhythm.earliest >= rhythm.next - @pattern.gap / 2 - 1)
+    and if not @has_passed_patch and rhythm.stray is some(mark) {
+      @has_passed_dash and is_seen_edge(mark.start, @start(0)) and is_seen_edge(mark.end, @end(0))
+    }
+}
+
+// The driver is sure. If the patch's own mark took the lock, it's still under the sensor, in doubt.
+pub spec fn Scene.is_locked_before_patch(self, rhythm: Rhythm, since: Int, current: Mark?) -> Bool {
+  @has_passed_dash
+    and rhythm.is_steady
+    and rhythm.stray is none
+    and is_calm(@phase(rhythm, since), rhythm.trim)
+    and (rhythm.unconfirmed >= since - 1 or rhythm.trim == 0)
+    and if rhythm.doubt is some(doubt) {
+      rhythm.trim == 0
+        and rhythm.next == @start(since)
+        and since >= 1
+        and 50_000 < (doubt.mark.start - @start(1)).abs() <= @gate() + blur
+        and @is_raised_by(doubt, current, since - 1)
+    }
+}
+
+// If the patch was the first of the two marks that took the lock, the driver isn't sure. The second
+// is an old dash, which puts the phase right when it ends.
+pub spec fn Scene.is_locked_after_patch(
+  self,
+  rhythm: Rhythm,
+  since: Int,
+  current: Mark?,
+  sensor: Int,
+) -> Bool {
+  if is_on_line(@phase(rhythm, since), rhythm.trim)
+      and @has_only_old_doubt(rhythm, since, current, sensor) {
+    if rhythm.is_steady or (rhythm.trim == 0 and rhythm.doubt is not none) { return true }
+  }
+
+  mark = current else return false
+  slot = @slot_of(mark)
+  off = (mark.start - @expected(rhythm, since, slot)).abs()
+  not rhythm.is_steady
+    and rhythm.trim == 0
+    and rhythm.stray is none
+    and slot > 0
+    and slot <= since
+    and 2 * (mark.end - mark.start) >= @pattern.dash
+    and if rhythm.doubt is some(doubt) {
+      off <= @gate() and @is_raised_by(doubt, current, since - slot)
+    } else {
+      off <= 50_000
+    }
+}
+
+// Says whether the mark under the sensor raised this doubt by taking a lock, `age` dashes ago.
+pub spec fn Scene.is_raised_by(self, doubt: Doubt, current: Mark?, age: Int) -> Bool {
+  current is some(mark)
+    and doubt.mark.start == mark.start
+    and doubt.mark.end <= mark.end
+    and doubt.mark.end <= mark.start + @pattern.dash + @gate()
+    and doubt.beat.trim.abs() <= @gate() / 4
+    and doubt.beat.next == mark.start + times(age, @cycle() + doubt.beat.trim)
+}
+
+// A doubt whose mark has ended can only move the dash beside the patch.
+pub spec fn Scene.has_only_old_doubt(
+  self,
+  rhythm: Rhythm,
+  since: Int,
+  current: Mark?,
+  sensor: Int,
+) -> Bool {
+  doubt = rhythm.doubt else return true
+  doubt.mark.start < (current?.start else sensor)
+    and (doubt.beat.next - rhythm.next).abs() <= @gate() + blur + times(since, @gate() / 4)
+    and (doubt.beat.trim - rhythm.trim).abs() <= @gate() / 4
+    and doubt.mark.end <= doubt.beat.next + @pattern.dash + @gate()
+    and if doubt.beat.next < doubt.mark.end {
+      if rhythm.is_steady {
+        is_beside(@patch, @start(since), @pattern)
+      } else {
+        is_seen_edge(doubt.beat.next, @start(since))
+      }
+    }
+}
+
+// A dash is placed before the sensor has gone far past it, so the next old one can't move it.
+pub spec fn Scene.is_timely(self, since: Int, sensor: Int) -> Bool {
+  sensor <= @end(since) + @gate() + @hole() + 60_000
+}
+
+pub spec fn Scene.would_lock(self, rhythm: Rhythm, current: Mark?) -> Bool {
+  rhythm.lock is :free
+    and not @has_passed_patch
+    and rhythm.stray is some(stray)
+    and current is some(mark)
+    and (mark.start - stray.start - @cycle()).abs() <= @gate()
+    and @pattern.dash <= 2 * (mark.end - mark.start)
+    and mark.end - mark.start <= @pattern.dash + @gate()
+}
+
+pub proof fn growth_keeps_track(
+  scene: Scene,
+  rhythm: Rhythm,
+  since: Int,
+  before: Mark?,
+  after: Mark?,
+  from: Int,
+  to: Int,
+) {
+  require is_ordinary(scene.pattern), from < to <= from + blur, before is none or after is not none
+  require scene.allows(before, from),
+    scene.allows(after, to),
+    scene.allows_growth(before, from, after, to)
+  require scene.is_tracked(rhythm, since, before, from), not scene.would_lock(rhythm, before)
+
+  claim scene.is_tracked(rhythm, since, after, to)
+  claim scene.is_in_time_to_lock(rhythm, since, after, to)
+}
+
+// A mark takes a lock as soon as it can, which is before the guns are halfway along it.
+pub spec fn Scene.is_in_time_to_lock(
+  self,
+  rhythm: Rhythm,
+  since: Int,
+  current: Mark?,
+  sensor: Int,
+) -> Bool {
+  if @would_lock(rhythm, current) and current is some(mark) {
+    mark.end == sensor and (since != 1 or rhythm.earliest <= mark.start + @pattern.dash / 2)
+  } else {
+    true
+  }
+}
+
+pub proof fn old_dash_keeps_track(
+  scene: Scene,
+  before: Rhythm,
+  after: Rhythm,
+  since: Int,
+  mark: Mark,
+  from: Int,
+  to: Int,
+) {
+  spec slot = scene.slot_of(mark)
+
+  require is_ordinary(scene.pattern), from < to <= from + blur, scene.is_old_dash(mark, to)
+  require scene.allows(mark, from),
+    scene.is_tracked(before, since, mark, from),
+    scene.is_timely(since, from)
+  require before.after_follow(mark) returns _, after == before.after_follow(mark)
+
+  claim slot <= since <= slot + 1
+  claim scene.past_dash(slot).is_tracked(after, since - slot, none, to)
+
+  spec period = scene.cycle() + before.trim
+  spec error = error_of(mark, scene.pattern, before.next, period)
+  spec pull = after.next - before.next
+  prove slot <= since <= slot + 1
+  if since == slot {
+    error_from(mark, scene.pattern, before.next, period, 0)
+  } else {
+    error_from(mark, scene.pattern, before.next, period, 1)
+  }
+
+  spec phase = scene.phase(before, since)
+  spec off = phase + times(slot, before.trim)
+  if before.lock is :locked {
+    prove (off + error).abs() <= blur / 2 + 2
+    if before.doubt?.mark.start == mark.start {
+      prove pull == error and after.trim == 0 and after.doubt == before.doubt
+    } else {
+      prove error.abs() <= 50_000
+      spec length = min(mark.end - mark.start, scene.pattern.dash)
+      spec weighted = error * length / scene.pattern.dash
+      weight_is_nearly_whole(error, length, scene.pattern.dash)
+      prove pull == if before.is_steady { weighted.clamp(-25_000, 25_000) } else { weighted }
+      prove after.is_steady
+        and after.doubt is none
+        and after.stray is none
+        and after.unconfirmed == 0
+      prove after.trim == before.trim + pull / (8 + before.unconfirmed)
+      old_dash_keeps_loop(phase, before.trim, slot, since, before.unconfirmed, error, pull)
+    }
+  }
+}
+
+pub proof fn patch_keeps_track(
+  scene: Scene,
+  before: Rhythm,
+  after: Rhythm,
+  since: Int,
+  mark: Mark,
+  from: Int,
+  to: Int,
+) {
+  require is_ordinary(scene.pattern), from < to <= from + blur, not scene.has_passed_patch
+  require scene.allows(mark, from),
+    scene.is_tracked(before, since, mark, from),
+    scene.is_timely(since, from)
+  require before.after_follow(mark) returns _, after == before.after_follow(mark)
+
+  claim scene.past_patch().is_tracked(after, since, none, to)
+
+  if before.lock is :locked {
+    spec period = scene.cycle() + before.trim
+    spec error = error_of(mark, scene.pattern, before.next, period)
+    spec center = mark.start + (mark.end - mark.start - scene.pattern.dash) / 2 + period / 2
+    spec slot = Int(center >= scene.expected(before, since, 1))
+      + Int(center >= scene.expected(before, since, 2))
+      + Int(center >= scene.expected(before, since, 3))
+    spec at_start = mark.start - scene.expected(before, since, slot)
+    spec pull = after.next - before.next
+    error_from(mark, scene.pattern, before.next, period, since - slot)
+    prove at_start == mark.start - before.next + (since - slot) * period by { cases since }
+    prove error == shift_for(at_start, at_start + mark.end - mark.start - scene.pattern.dash)
+    prove pull.abs() <= 25_000
+    prove after.trim == before.trim + pull / (8 + before.unconfirmed)
+    if pull != 0 {
+      prove error.abs() <= 50_000 and after.unconfirmed == 0
+      prove since >= 1
+      patch_keeps_loop(scene.phase(before, since), before.trim, since, before.unconfirmed, pull)
+    }
+
+    prove is_on_line(scene.phase(after, since), after.trim)
+    prove scene.has_only_old_doubt(after, since, none, to)
+  }
+}
+
+pub proof fn locking_keeps_track(
+  scene: Scene,
+  before: Rhythm,
+  after: Rhythm,
+  since: Int,
+  current: Mark?,
+  sensor: Int,
+) {
+  require is_ordinary(scene.pattern), scene.allows(current, sensor)
+  require scene.is_tracked(before, since, current, sensor), scene.is_timely(since, sensor - blur)
+  require scene.is_in_time_to_lock(before, since, current, sensor)
+  require before.after_try_lock(current) returns _, after == before.after_try_lock(current)
+
+  claim scene.is_tracked(after, since, current, sensor) and not scene.would_lock(after, current)
+
+  if current is some(mark) {
+    spec slot = if scene.has_passed_patch { scene.slot_of(mark) } else { 1 }
+    spec period = scene.cycle() + before.trim
+    if scene.has_passed_patch or scene.would_lock(before, current) {
+      prove 1 <= slot <= since <= slot + 1
+      if since == slot {
+        error_from(mark, scene.pattern, before.next, period, 0)
+        centered_is_nearest(mark.start - before.next, scene.cycle(), 0)
+      } else {
+        error_from(mark, scene.pattern, before.next, period, 1)
+        centered_is_nearest(mark.start - before.next, scene.cycle(), 1)
+      }
+    }
+
+    if before.lock is :locked {
+      prove after == before
+    } else if before.stray is some(stray) and scene.would_lock(before, current) {
+      if since == 1 {
+        centered_is_nearest(stray.end - scene.pattern.dash - before.next, scene.cycle(), 1)
+      } else {
+        centered_is_nearest(stray.end - scene.pattern.dash - before.next, scene.cycle(), 2)
+      }
+
+      prove after.is_steady
+    }
+
+    if before.lock is :free and after.lock is :locked {
+      prove scene.has_passed_patch or scene.would_lock(before, current)
+      lock_lands_on_slot(before, after, mark, scene.start(slot), since - slot)
+    }
+  }
+}
+
+// A lock's next dash is the one at its mark, which belongs at `start`, or the one after if that has
+// been placed.
+proof fn lock_lands_on_slot(before: Rhythm, after: Rhythm, mark: Mark, start: Int, placed: Int) {
+  spec cycle = before.pattern.dash + before.pattern.gap
+  spec gate = min(before.pattern.dash / 2, before.pattern.gap / 4)
+  spec too_late_by = before.earliest - mark.start - before.pattern.dash / 2
+
+  require is_ordinary(before.pattern), before.lock is :free, after.lock is :locked
+  require before.after_try_lock(mark) returns _, after == before.after_try_lock(mark)
+  require (mark.start - start).abs() <= gate + blur, before.next == start + times(placed, cycle)
+  require (placed == 0 and too_late_by <= 0)
+    or (placed == 1 and 0 < too_late_by <= cycle - gate / 4)
+
+  spec off = (mark.start - after.next + times(placed, cycle)).abs()
+
+  claim if after.is_steady { after.next == before.next } else { off <= gate }
+  claim if after.doubt is some(doubt) {
+    off > 50_000
+      and doubt.mark == mark
+      and doubt.beat.trim.abs() <= gate / 4
+      and doubt.beat.next == mark.start + times(placed, cycle + doubt.beat.trim)
+  } else {
+    off <= 50_000
+  }
+
+  stray = before.stray else return
+  spec trim = ((mark.start - stray.start - cycle) / 2).clamp(-gate / 4, gate / 4)
+  spec skipped = max(too_late_by, 0).ceil_div(cycle + trim)
+  spec cycles = (mark.start - before.next + cycle / 2).floor_div(cycle)
+  if placed == 0 { prove skipped == 0 and cycles == 0 } else { prove skipped == 1 and cycles == -1 }
+}
+
+// A new dash starts within 50 mm of its old one, or a quarter of a dash more beside the patch.
+pub spec fn is_in_place(dash: Dash, start: Int, pattern: Pattern, patch: Mark) -> Bool {
+  leeway = if is_beside(patch, start, pattern) { pattern.dash / 4 } else { 0 }
+  (dash.start - start).abs() <= 50_000 + leeway and dash.end == dash.start + pattern.dash
+}
+
+pub proof fn placing_keeps_track(
+  scene: Scene,
+  before: Rhythm,
+  after: Placing,
+  since: Int,
+  current: Mark?,
+  sensor: Position,
+  reach: Position,
+) {
+  require is_ordinary(scene.pattern),
+    scene.allows(current, sensor),
+    reach <= sensor - scene.pattern.dash / 5
+  require scene.is_tracked(before, since, current, sensor), scene.is_timely(since, sensor - blur)
+  require not scene.would_lock(before, current)
+  require before.after_place(reach, sensor, current) returns _,
+    after == before.after_place(reach, sensor, current)
+
+  spec placed = since + Int(after.dash is not none)
+
+  claim if after.dash is some(dash) {
+    is_in_place(dash, scene.start(since), scene.pattern, scene.patch)
+  }
+
+  claim scene.is_tracked(after.rhythm, placed, current, sensor)
+  claim scene.is_timely(placed, sensor) and not scene.would_lock(after.rhythm, current)
+}
