@@ -1,14 +1,16 @@
 // Laws about whole journeys, each stated on a function that makes the real calls. The package's
 // users can't import this file.
-part laws/holes, laws/loop, laws/sensor, laws/tracking
+part laws/holes, laws/loop, laws/sensor, laws/tracking, laws/even_line
 
 import ./core/marks { Mark, MarkFinder }
-import ./core/plan { Dash }
+import ./core/plan { Dash, Plan }
 import ./core/rhythm {
   Doubt, Placing, Rhythm, centered_is_nearest, error_from, error_of, shift_for,
 }
 import ./core/units { Position }
-import ./stripe { Driver, Length, Pattern, Reading, Rig }
+import ./core/wheel { Calibration, Wheel }
+import ./stripe { Driver, Length, Pattern, Reading, Rig, feet }
+import ./truck { county_rig }
 
 // On a road with no markings, dash n is planned exactly n cycles after the first, however the truck
 // is driven. That holds even if the road has one bright patch, of any size and in any place. It's

@@ -59,12 +59,12 @@ TooFine is Shown {
 
 pub type Driver {
   pub readonly rig: Rig,
-  wheel: Wheel,
+  internal readonly wheel: Wheel,
   internal readonly marks: MarkFinder,
   internal readonly rhythm: Rhythm,
   internal readonly plan: Plan,
-  paint: Gun,
-  beads: Gun,
+  internal readonly paint: Gun,
+  internal readonly beads: Gun,
   paint_meter: Meter,
   bead_meter: Meter,
   is_fast_enough: Bool = false,
@@ -149,6 +149,18 @@ pub fn Driver.tick(edit self, reading: Reading) -> Commands {
     old @pattern(),
   )
 
+  // The rhythm follows any mark that has ended, tries the one that hasn't, and may place a dash.
+  claim {
+    finished = if @marks.current is none { old @marks.current } else { none }
+    sensed = (old @rhythm).after_follow(finished).after_try_lock(@marks.current)
+    if old @plan.count - plan.capacity < min(old @paint.dash_number, old @beads.dash_number) {
+      placing = sensed.after_place(@reach(), @sensor_at(), @marks.current)
+      @rhythm == placing.rhythm and @plan.get(old @plan.count) == placing.dash
+    } else {
+      @rhythm == sensed and @plan.count == old @plan.count
+    }
+  }
+
   // If a gun is told to spray, the last 128 ms averaged the minimum speed, with a pulse to spare.
   claim if result.paint or result.beads {
     (@wheel.recent_pulses - 1) * @rig.wheel.distance >= @rig.min_speed * 128 * @rig.wheel.pulses
@@ -179,6 +191,9 @@ pub fn Driver.tick(edit self, reading: Reading) -> Commands {
   claim result.beads
     == (@is_fast_enough
       and is_on_target(old @beads, @plan, @position() - @rig.bead_trail, @wheel.speed()))
+  claim @paint.dash_number == dash_number_after(old @paint, @plan, @position(), @wheel.speed())
+  claim @beads.dash_number
+    == dash_number_after(old @beads, @plan, @position() - @rig.bead_trail, @wheel.speed())
   claim if (@wheel.recent_pulses - 2) * @rig.wheel.distance
       >= @rig.min_speed * 128 * @rig.wheel.pulses {
     @is_fast_enough
@@ -201,8 +216,7 @@ pub fn Driver.tick(edit self, reading: Reading) -> Commands {
   @is_fast_enough = @wheel.reaches(@rig.min_speed, doubted: if @is_fast_enough { 1 } else { 2 })
 
   if @plan.has_room(oldest_needed: min(@paint.dash_number, @beads.dash_number)) {
-    reach = max(@paint.opening_point(paint_at, speed), @beads.opening_point(beads_at, speed))
-    if @rhythm.place(reach, @sensor_at(), @marks.current) is some(dash) { @plan.add(dash) }
+    if @rhythm.place(@reach(), @sensor_at(), @marks.current) is some(dash) { @plan.add(dash) }
   }
 
   @paint.steer(@plan, paint_at, speed, may_spray: @is_fast_enough)
@@ -218,6 +232,19 @@ spec fn is_on_target(before: Gun, planned: Plan, nozzle: Int, speed: Int) -> Boo
     and nozzle + speed * before.valve.close_delay < dash.end
 }
 
+// A gun moves on to the next dash once it's time to close for its own.
+spec fn dash_number_after(before: Gun, planned: Plan, nozzle: Int, speed: Int) -> Int {
+  dash = planned.get(before.dash_number) else return before.dash_number
+  before.dash_number + Int(nozzle + speed * before.valve.close_delay >= dash.end)
+}
+
+// Returns the farthest point that a gun would start on, if it were told to open now.
+internal fn Driver.reach(self) -> Position {
+  speed = @wheel.speed()
+  beads_at = @wheel.position - @rig.bead_trail
+  max(@paint.opening_point(@wheel.position, speed), @beads.opening_point(beads_at, speed))
+}
+
 fn Driver.sense(edit self, reading: Reading) {
   from = @sensor_at()
   @wheel.roll(reading.pulses)
@@ -229,7 +256,7 @@ fn Driver.sense(edit self, reading: Reading) {
   if @marks.current is some(mark) { @rhythm.try_lock(mark) }
 }
 
-fn Driver.sensor_at(self) -> Position { @wheel.position + @rig.sensor_lead }
+internal fn Driver.sensor_at(self) -> Position { @wheel.position + @rig.sensor_lead }
 
 // Says whether the driver is following an old line, or bridging a hole in one.
 pub fn Driver.is_locked(self) -> Bool { @rhythm.lock is :locked }
