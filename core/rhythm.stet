@@ -478,7 +478,6 @@ pub fn Rhythm.place(edit self, reach: Position, sensor: Position, under_sensor: 
 
   claim @lock == old @lock or @lock is :free
 
-  proof doubt_is_within_limit(self)
   start = max(@best_start(under_sensor), @earliest)
   is_due = reach >= min(start, @next) or @has_seen_next(sensor)
   if @lock is :waiting or not is_due {

@@ -154,7 +154,6 @@ fn tick_on_line(
     )
   }
 
-  prove next_scene.is_sensed(line.present(next_progress.last_dash), scanned, to, next_progress.seen)
   proof sensed_is_allowed(
     next_scene,
     line.present(next_progress.last_dash),
@@ -169,15 +168,13 @@ fn tick_on_line(
   }
 
   prove next_scene.is_tracked(followed, next_since, current, to)
-  prove next_scene.is_in_time_to_lock(followed, next_since, current, to)
-  prove next_scene.is_timely(next_since, to - blur)
   proof locking_keeps_track(next_scene, followed, sensed, next_since, current, to)
 
-  prove is_slow(driver.wheel)
   proof slow_wheel_is_under_limit(driver.wheel)
   prove speed <= blur
   prove speed * rig.paint.open_delay <= blur * rig.paint.open_delay
-  prove speed * rig.beads.open_delay <= blur * rig.beads.open_delay
+
+  // So the sensor sees a fifth of each dash before it has to be placed.
   prove reach <= to - line.pattern.dash / 5
   proof placing_keeps_track(
     next_scene,
@@ -201,8 +198,6 @@ fn tick_on_line(
 
   spec last_since = driver.plan.count - next_progress.last_dash
   prove next_scene.is_tracked(driver.rhythm, last_since, current, to)
-  prove next_scene.is_timely(last_since, to) and not next_scene.would_lock(driver.rhythm, current)
-  prove next_scene.start(last_since) == line.start(driver.plan.count)
   prove line.is_keeping_up(driver.paint.dash_number, driver.wheel.position)
   prove line.is_keeping_up(driver.beads.dash_number, driver.wheel.position - rig.bead_trail)
 }
@@ -313,8 +308,6 @@ proof fn slow_wheel_is_under_limit(wheel: Wheel) {
 
   spec most = most_pulses(wheel.calibration)
   spec latest = wheel.log[max(wheel.log.size - 128, 0)..]
-  prove most >= 0 and most * wheel.calibration.distance <= blur * wheel.calibration.pulses
-  prove every pulses in latest { pulses <= most }
   prove latest.sum() <= latest.size * most
   prove wheel.recent_pulses <= 128 * most
 }

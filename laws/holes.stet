@@ -34,7 +34,6 @@ pub fn cross_hole(pattern: Pattern, steps: [Step], before: Mark, after: Mark) ->
   for i, step in steps {
     invariant at == if i == 0 { steps[0].from } else { steps[i - 1].to }
     invariant finder.credit <= widest and (finder.current?.end else at) <= at
-    invariant every mark in found { mark.end <= at }
     invariant if hole >= widest {
       (every mark in found { mark.start > before.end or mark.end < after.start })
         and if finder.current is some(mark) and mark.start <= before.end and at > before.end {

@@ -71,15 +71,11 @@ pub proof fn old_dash_keeps_loop(
 
   claim if is_calm(phase, trim) and (unconfirmed >= since - 1 or trim == 0) {
     is_calm(new_phase, trim + gain)
-  } by {
-    cases unconfirmed
   }
 
   claim if is_on_line(phase, trim)
       or (trim == 0 and error.abs() <= 50_000 and 50 * pull.abs() >= 49 * error.abs() - 50) {
     is_on_line(new_phase, trim + gain)
-  } by {
-    cases unconfirmed
   }
 }
 
@@ -90,5 +86,5 @@ pub proof fn patch_keeps_loop(phase: Int, trim: Int, since: Int, unconfirmed: In
   require 1 <= since <= 4, 0 <= unconfirmed <= since, unconfirmed >= since - 1 or trim == 0
   require is_calm(phase, trim), pull.abs() <= 25_000
 
-  claim is_on_line(phase + pull - times(since, gain), trim + gain) by { cases unconfirmed }
+  claim is_on_line(phase + pull - times(since, gain), trim + gain)
 }

@@ -260,13 +260,11 @@ pub proof fn patch_keeps_track(
     spec at_start = mark.start - scene.expected(before, since, slot)
     spec pull = after.next - before.next
     error_from(mark, scene.pattern, before.next, period, since - slot)
-    prove at_start == mark.start - before.next + (since - slot) * period by { cases since }
+    prove at_start == mark.start - before.next + (since - slot) * period
     prove error == shift_for(at_start, at_start + mark.end - mark.start - scene.pattern.dash)
     prove pull.abs() <= 25_000
     prove after.trim == before.trim + pull / (8 + before.unconfirmed)
     if pull != 0 {
-      prove error.abs() <= 50_000 and after.unconfirmed == 0
-      prove since >= 1
       patch_keeps_loop(scene.phase(before, since), before.trim, since, before.unconfirmed, pull)
     }
 

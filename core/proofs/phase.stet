@@ -12,10 +12,6 @@ pub proof fn centered_is_nearest(n: Int, period: Int, periods: Int) {
   spec other = n + periods * period
   claim centered(n, period).abs() <= other.abs()
   claim if -(period / 2) <= other < period - period / 2 { centered(n, period) == other }
-
-  spec apart = periods + (n + period / 2).floor_div(period)
-  prove other == centered(n, period) + apart * period
-  prove apart == 0 or apart * period >= period or apart * period <= -period
 }
 
 // The shift that puts a dash over a mark, or inside it, if that's out by this much at each end.
@@ -58,8 +54,6 @@ proof fn error_of_nearest(mark: Mark, pattern: Pattern, next: Int, period: Int) 
   claim if 2 * (at_start + excess / 2).abs() < period {
     error_of(mark, pattern, next, period) == shift_for(at_start, at_start + excess)
   }
-
-  error_from(mark, pattern, next, period, -(mark.start - next + period / 2).floor_div(period))
 }
 
 // A beat that's moved by a mark's phase error goes no farther than the mark's front edge was from
@@ -91,7 +85,6 @@ proof fn nearest_dash_is_close(stray: Mark, start: Int, pattern: Pattern, next: 
   claim (start - nearest).abs()
     <= (start - by_end - cycle).abs() + centered(by_end - next, cycle).abs()
 
-  centered_is_nearest(by_end - next, cycle, -(stray.start - next + cycle / 2).floor_div(cycle))
   centered_is_nearest(start - next, cycle, -1 - (by_end - next + cycle / 2).floor_div(cycle))
 }
 
