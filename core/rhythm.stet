@@ -88,6 +88,10 @@ pub type Rhythm {
 spec fn gate_limit(pattern: Pattern) -> Int { min(pattern.dash / 2, pattern.gap / 4) }
 spec fn place_limit(pattern: Pattern) -> Int { min(50_000, gate_limit(pattern) * 2 / 5) }
 
+spec fn has_dash_size(mark: Mark, pattern: Pattern) -> Bool {
+  pattern.dash / 5 <= mark.end - mark.start <= pattern.dash + gate_limit(pattern)
+}
+
 // A steady lock's gate counts from the old dash before, whose start may be 100 mm out. If the
 // sensor began partway along that dash, up to half of it was never seen.
 spec fn Rhythm.first_doubt_limit(self) -> Int {
@@ -237,6 +241,11 @@ pub fn Rhythm.follow(edit self, mark: Mark) {
   claim @stray is none or @stray == old @stray or @stray == mark
   claim if @lock is not :locked and (mark.length() - @pattern.dash).abs() <= place_limit(@pattern) {
     @stray == mark
+  }
+
+  // A speck or a long pale stretch is ignored, unless its front edge has raised a doubt.
+  claim if not has_dash_size(mark, @pattern) and old @doubt?.mark.start != mark.start {
+    identical(self, old self)
   }
 
   // On a steady line, one mark of any size in any place leaves the beat as it was, to within 25 mm.
@@ -474,6 +483,21 @@ pub fn Rhythm.place(edit self, reach: Position, sensor: Position, under_sensor: 
         dash.start == max(old @next, old @earliest) or dash.start == max(edge, old @earliest)
       }
     }
+  }
+
+  // With nothing in doubt, a locked rhythm's dash goes on the front edge of a mark that could be an
+  // old dash, if that's within half the gate. Otherwise it goes where it was due.
+  claim if result is some(dash) and old @doubt is none and old @requested is none {
+    edge = if old @lock is :locked
+        and under_sensor is some(mark)
+        and has_dash_size(mark, @pattern)
+        and (mark.start - old @next).abs() <= gate_limit(@pattern) / 2 {
+      mark.start
+    } else {
+      old @next
+    }
+
+    dash.start == max(edge, old @earliest)
   }
 
   claim @lock == old @lock or @lock is :free

@@ -65,3 +65,16 @@ test "a whole old dash in its place clears a doubt, so a later patch is a first 
   painted = paint_over(road_of(left + [near_miss, far_on]), to: feet(480))
   expect_on(painted[7..], old_dashes[7..], within_mm: 50)
 }
+
+test "a patch that's nearly in place moves the 8 worn-away dashes after it by 25 mm, and 3 mm each" {
+  old_dashes = even_dashes(highway, feet(20), 17)
+  near_miss = patch(feet(140) + millimeters(each(-1, 1) * 5 * each(5..=12)), feet(10))
+  painted = paint_over(road_of(old_dashes[..3] + [near_miss] + old_dashes[12..]), to: feet(680))
+
+  // With no patch, the spray itself is only within 25 mm.
+  for n in 1..=8 {
+    expect_on([painted[3 + n]], [old_dashes[3 + n]], within_mm: 25 + 25 + 3 * n)
+  }
+
+  expect_on(painted[12..], old_dashes[12..], within_mm: 40)
+}
