@@ -17,6 +17,7 @@
 
 ## Other rules
 - A mark is a run of bright road, with holes of less than a third of a dash (and half a gap).
+  A speck is only joined across a hole of up to three times its own length.
 - A mark under a fifth of a dash long is ignored. So is one that's longer than a dash by more than
   the gate, which is half a dash or a quarter of a gap, whichever is less.
 - Two marks a cycle apart, give or take the gate, take a new lock. Each has to be at least half a

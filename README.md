@@ -73,9 +73,11 @@ and gap must last longer than the valves' delays, or the valves can't follow.
 
 ## One patch on an even line
 The driver is *sure* of a line once it has seen a whole old dash just where it expected one, within
-50 mm at both ends. That can be the first dash of a run or of a new pattern. From then on, a patch
-moves only the dash nearest to it, by a quarter of a dash at most, even if others are worn away. It
-takes two marks to move the rhythm.
+50 mm at both ends and in its length. (That's less for a dash under 250 mm or a gap under 500.) It
+can be the first dash of a run or of a new pattern. From then on, a patch moves only the dash
+nearest to it, by a quarter of a dash at most, even if others are worn away. It takes two marks to
+move the rhythm. A patch that's within 50 mm of a dash's place passes for that dash, so it can shift
+the worn-away dashes after it by 25 mm, and 3 mm more for each.
 
 Until then, and where a line resumes out of step after a junction, it's still *looking*. A patch may
 make it find the line one dash later, or two if it joins an old dash into a mark too long to count.
@@ -83,33 +85,63 @@ Meanwhile a dash may be painted on the patch. Finding takes two old dashes in a 
 one that's worn away or hidden under the patch delays it more.
 
 While it's looking, it goes by one rule: **a mark that's long enough to hold a whole dash, and
-starts a cycle after the last mark, is taken for an old dash.** That's give or take half a dash or a
-quarter of a gap, whichever is less, so 5 ft on a 10 ft / 30 ft line. The rule's limit is a patch
-that long in the place of a worn-away dash. It passes for an uneven dash, and up to four new ones
-can miss before the driver is back on the line.
+starts a cycle after the last mark, is taken for an old dash.** That's give or take the *gate*,
+which is half a dash or a quarter of a gap, whichever is less, so 5 ft on a 10 ft / 30 ft line. The
+rule's limit is a patch that long in the place of a worn-away dash. It passes for an uneven dash,
+and if the rest are all there, up to four new ones can miss before the driver is back on the line.
 
 ## What's proved
 These are about the dashes that the driver plans and the commands that it gives, for any rig and any
-driving. They hold for calls that return. Overflow is checked at run time.
+driving unless they say otherwise. They hold for calls that return. Overflow is checked at run time.
 - **No drift.** The position is the exact distance for all the pulses so far, rounded down once. On
   a road with no markings and with no pattern change, dash n is exactly n cycles after the first.
 - **One patch never resets the rhythm on that road.** One unbroken bright patch of any size changes
   no dash.
-- **One mark can't move a line that the driver is sure of.** These are proved of single steps, each
-  given a mark. That they add up to the section above, on a real run of readings, is only tested.
-  - If the last mark lay exactly under one of an unlocked driver's own dashes, then any lock that
-    the next mark takes keeps that phase and the exact cycle, and leaves the driver sure.
+- **One patch never throws an even old line, for a whole run through `tick`.** Every new dash starts
+  within 50 mm of its old one, worn away or not, and none is left out. A dash can only be farther if
+  the patch starts within half a gap of it, and then by a quarter of a dash. The patch can be of any
+  size and in any place, even on the first dash. The proof needs all of these, which the rig
+  above can meet on a 10 ft / 30 ft line:
+  - The first new dash is asked for exactly on the first old one, which is ahead of the sensor, and
+    the pattern doesn't change.
+  - Dashes are at least 750 mm long, and gaps no shorter. Each old one is whole or gone, and of any
+    three in a row, one is there and at least half a dash from the patch.
+  - The wheel counts in steps of up to 5 mm, the truck keeps to 7 m/s, and the sensor never misreads.
+  - The sensor's lead is at least a fifth of a dash, and 12 mm for each millisecond of the longer
+    opening delay.
+- **On any road, one mark can't move a line that the driver is sure of.** These are proved of single
+  steps. A dash is *in place* if it's within 50 mm, as in the section above.
+  - If the last mark was in place under one of an unlocked driver's own dashes, then any lock that
+    the next mark takes keeps that phase and the exact cycle, and leaves the driver sure. A locked
+    driver is sure after a dash in place, unless that dash's own front edge raised a doubt.
   - While it's sure, the first odd mark changes the phase by 25 mm at most, and the cycle by an
     eighth of that. It moves its own dash by at most a quarter of that dash's length, and a new
     pattern doesn't take its phase from that move.
-  - After that mark, a dash goes exactly where it was due if the sensor is on bare road, or on a
-    mark that starts there. An old dash that's exactly in place changes neither the phase nor the
-    cycle.
+  - After that mark, a dash goes where it was due if the sensor is on bare road. If it's on a mark
+    that starts within 50 mm of there, it goes on one or the other. An old dash in place clears the
+    doubt, and moves the phase by 25 mm at most, and no farther than one of its own ends is out.
 - **Limits on any line.** A new lock needs an earlier mark one cycle back, give or take half a dash.
-  The end of a mark can't take or drop the lock. It moves the phase by at most a fifth of a dash,
-  and a mark under the sensor moves a dash by at most a quarter. Both count from the driver's own
-  rhythm or from the one that an odd mark has just proposed. The fifth doesn't cover a mark that has
-  itself just taken a lock or begun a new pattern.
+  The end of a mark can't take or drop the lock. A *doubt* is the rhythm that an odd mark proposes,
+  which is kept beside the driver's own.
+  - With no doubt, the end of a mark moves the phase by at most a fifth of a dash, and a mark under
+    the sensor moves a dash by at most a quarter. With one, add how far away the doubt can be.
+  - A locked driver's doubt starts within the gate of its own rhythm. If it's sure, that's 100 mm
+    more, and another half a dash if the sensor may have started partway along the old dash before.
+    The two then part by at most an eighth of a dash for each dash that's placed or skipped. No limit
+    is proved on how long a doubt lasts, since scraps of paint that fit both rhythms keep it open.
+  - The end of the mark that raised a doubt moves the phase by 25 mm at most if the driver is sure,
+    and by the gate if it has just locked. At a pattern change, it moves it no farther than that
+    mark moved the first dash.
+  - A mark under a fifth of a dash long, or over a dash and the gate, is ignored when it ends, unless
+    its front edge has raised a doubt.
+- **Readings are joined into marks.** A hole of a third of a dash, or half a gap if that's less,
+  always parts two marks. A narrower one never does, if the runs on both sides are at least a third
+  of that width. For two runs on a dark road, every edge is exact to the reading, except that a
+  speck behind a run is dropped.
+- **The speed** is the distance of the last 128 ms of pulses over that time, rounded down.
+- **The totals** are each valve's flow times how long it sprayed, rounded down once, and the
+  distance that the wheel measured while the paint sprayed. That's for the very commands that `tick`
+  returned, and a valve that follows a command once it has been held for its delay.
 - **The guns close below the minimum speed.** Neither is told to spray unless the pulses of the last
   128 ms, less one, reach that speed.
 - **Patterns change between dashes.** A planned dash never changes. Each has its pattern's full
@@ -122,16 +154,19 @@ driving. They hold for calls that return. Overflow is checked at run time.
 
 ## What's only tested
 Most of this is tested on the simulated truck, and none of it on a real one.
-- Working out the speed, and where the spray really lands: on a bare road, within 25 mm from 1.1 to
-  11 m/s, and within 30 mm while speeding up or braking.
-- Joining readings into marks, finding an old line, following it, and bridging up to 8 missing
-  dashes. Lines whose gaps are all up to 2 ft out are found at their second dash.
-- What one patch does to a whole run, on drawn even lines with patches up to two dashes long. That
-  includes becoming sure of a line, and everything about a driver that's still looking but the
-  limits above.
+- Where the spray really lands: on a bare road, within 25 mm from 1.1 to 11 m/s, and within 30 mm
+  while speeding up or braking.
+- Finding an old line, following one that's uneven or flaked, and bridging more than 2 missing
+  dashes, up to 8. Lines whose gaps are all up to 2 ft out are found at their second dash.
+- What one patch does to a whole run outside the proof's conditions: with a sensor that misreads,
+  with more dashes worn away, after a pattern change, and while the driver is still looking. That's
+  on drawn even lines with patches up to two dashes long. Misreadings alone can start a dash a few
+  inches early.
+- The limit of four missed dashes, on 10 ft / 30 ft, 15 ft / 25 ft and 3 ft / 9 ft lines at 5.4 m/s.
+  A miss is a dash that's over 75 mm out.
 - Covering a worn line. With gaps uneven by a foot, 15% of dashes gone and 30% of the rest flaked
   off, every dash is repainted and at least 98% of the remaining old paint is covered.
-- The totals, against what the simulated guns sprayed.
+- That the totals match what the simulated guns sprayed.
 
 bench/main.stet repaints 100 miles of that worn line. Half of its 13,200 dashes start within 5 mm of
 where the old ones were laid, and 90% within 0.3 m. A tick took 13 ns on one 64-bit core.
