@@ -78,3 +78,23 @@ test "a patch that's nearly in place moves the 8 worn-away dashes after it by 25
 
   expect_on(painted[12..], old_dashes[12..], within_mm: 40)
 }
+
+// Takes this many feet off the front of each dash.
+fn with_worn_fronts(dashes: [Stretch], worn_feet: Int) -> List<Stretch> {
+  dashes.map(dash => Stretch { ..dash, start: dash.start + feet(worn_feet) })
+}
+
+test "a patch is forgotten after the next old dash, even if that has a worn front" {
+  old_dashes = even_dashes(highway, feet(20), 12)
+  stubs = with_worn_fronts(old_dashes[5..], 4)
+  late = each(patch(feet(184), feet(10)), patch(feet(191), feet(3)))
+  painted = paint_over(road_of(old_dashes[..4] + [late] + stubs), to: feet(480))
+  expect_on(painted[6..], old_dashes[6..], within_mm: 40)
+}
+
+test "a worn front on the second old dash doesn't let a later patch take the rhythm" {
+  old_dashes = even_dashes(highway, feet(20), 8)
+  left = old_dashes[..1] + with_worn_fronts(old_dashes[1..2], 4) + old_dashes[6..]
+  painted = paint_over(road_of(left + [patch(feet(108), feet(6))]), to: feet(320))
+  expect_on(painted[3..], old_dashes[3..], within_mm: 40)
+}
