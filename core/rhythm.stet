@@ -189,6 +189,15 @@ spec fn Beat.is_near(self, mark: Mark, pattern: Pattern) -> Bool {
   max(max(at_start.abs(), (at_start + excess).abs()), excess.abs()) <= place_limit(pattern)
 }
 
+// Says whether a mark lies within one of them, give or take 50 mm, as whatever wear leaves does.
+spec fn Beat.covers(self, mark: Mark, pattern: Pattern) -> Bool {
+  limit = place_limit(pattern)
+  period = pattern.dash + pattern.gap + @trim
+  period > 0
+    and (mark.start - @next + limit).floor_mod(period) + mark.end - mark.start
+      < pattern.dash + 2 * limit
+}
+
 fn Beat.agrees(self, mark: Mark, pattern: Pattern) -> Bool {
   @phase_error(mark, pattern).abs() <= tolerance(pattern)
 }
@@ -274,7 +283,16 @@ pub fn Rhythm.follow(edit self, mark: Mark) {
       and 8 * (@trim - old @trim).abs() <= (@next - old @next).abs()
   }
 
+  // Wear never leaves a steady line in doubt. What's left of an old dash in its place ends any say
+  // that a patch had, and has none of its own.
+  claim if old @is_steady
+      and has_dash_size(mark, @pattern)
+      and (old @beat()).covers(mark, @pattern) {
+    @is_steady and @doubt is none and (@next - old @next).abs() <= 25_000
+  }
+
   proof doubt_is_within_limit(self)
+  proof covered_mark_agrees(@beat(), mark, @pattern)
   proof error_of_nearest(mark, @pattern, @next, @pattern.dash + @pattern.gap + @trim)
 
   // A doubt can be raised by a mark's front edge, and only now is its length known.

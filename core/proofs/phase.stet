@@ -56,6 +56,18 @@ proof fn error_of_nearest(mark: Mark, pattern: Pattern, next: Int, period: Int) 
   }
 }
 
+// A mark that lies within one of a beat's dashes has no phase error to speak of.
+proof fn covered_mark_agrees(beat: Beat, mark: Mark, pattern: Pattern) {
+  spec period = pattern.dash + pattern.gap + beat.trim
+  spec limit = place_limit(pattern)
+
+  require period > 0
+
+  claim if beat.covers(mark, pattern) { error_of(mark, pattern, beat.next, period).abs() <= limit }
+
+  error_from(mark, pattern, beat.next, period, -(mark.start - beat.next + limit).floor_div(period))
+}
+
 // A beat that's moved by a mark's phase error goes no farther than the mark's front edge was from
 // it. If the mark could be a dash, that leaves no error.
 proof fn moves_onto_mark(mark: Mark, pattern: Pattern, next: Int, back: Int) {
