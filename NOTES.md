@@ -24,7 +24,8 @@
   dash long, with no dash of the present rhythm between them.
 - On an even line, a mark that's out of place moves only its own dash. The rhythm follows it if the
   next mark is out of place too. Until then, worn-away dashes are put back where they were due.
-  A whole old dash in its place always clears the doubt, and a scrap that fits either way doesn't.
+  Whatever is left of an old dash in its place clears the doubt. If the driver isn't sure of the
+  line, a scrap that fits either way doesn't.
 - A dash keeps its pattern's length, and only the gaps give way. If an old dash's front has worn
   off by less than half the gate, the new one starts on what's left, and so runs past the old end.
 - After 9 missing dashes in a row the lock is dropped, and the guns carry on at the exact pattern.

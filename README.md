@@ -120,6 +120,8 @@ driving unless they say otherwise. They hold for calls that return. Overflow is 
   - After that mark, a dash goes where it was due if the sensor is on bare road. If it's on a mark
     that starts within 50 mm of there, it goes on one or the other. An old dash in place clears the
     doubt, and moves the phase by 25 mm at most, and no farther than one of its own ends is out.
+  - So does any scrap of one that's a fifth of a dash long: it clears the doubt, and moves the phase
+    by 25 mm at most.
 - **Limits on any line.** A new lock needs an earlier mark one cycle back, give or take half a dash.
   The end of a mark can't take or drop the lock. A *doubt* is the rhythm that an odd mark proposes,
   which is kept beside the driver's own.
@@ -127,8 +129,8 @@ driving unless they say otherwise. They hold for calls that return. Overflow is 
     the sensor moves a dash by at most a quarter. With one, add how far away the doubt can be.
   - A locked driver's doubt starts within the gate of its own rhythm. If it's sure, that's 100 mm
     more, and another half a dash if the sensor may have started partway along the old dash before.
-    The two then part by at most an eighth of a dash for each dash that's placed or skipped. No limit
-    is proved on how long a doubt lasts, since scraps of paint that fit both rhythms keep it open.
+    The two then part by at most an eighth of a dash for each dash that's placed or skipped. While
+    the driver isn't sure, scraps of paint that fit both rhythms can keep a doubt open for any time.
   - The end of the mark that raised a doubt moves the phase by 25 mm at most if the driver is sure,
     and by the gate if it has just locked. At a pattern change, it moves it no farther than that
     mark moved the first dash.

@@ -303,7 +303,10 @@ pub fn Rhythm.follow(edit self, mark: Mark) {
       @next += @beat().phase_error(mark, @pattern)
     }
 
-    if @lock is :locked and not is_overlong(mark, @pattern) {
+    // The doubt stands, unless the edge was a patch's, or a steady line's own dash with a worn
+    // front.
+    is_worn_dash = @is_steady and @beat().agrees(mark, @pattern)
+    if @lock is :locked and not is_overlong(mark, @pattern) and not is_worn_dash {
       @unconfirmed = 0
       return
     }
@@ -336,9 +339,9 @@ fn Rhythm.heed(edit self, mark: Mark) {
   error = beat.phase_error(mark, @pattern)
   agrees = beat.agrees(mark, @pattern)
   if @doubt is some(doubt) {
-    // A mark that agrees with both beats settles nothing, unless it's a whole dash.
+    // A scrap that agrees with both beats settles nothing, unless the line has been steady.
     agrees_with_both = doubt.beat.agrees(mark, @pattern) and @beat().agrees(mark, @pattern)
-    if agrees_with_both and not is_whole(mark, @pattern) { return }
+    if agrees_with_both and not is_whole(mark, @pattern) and not @is_steady { return }
   } else if @is_steady and not agrees {
     @doubt = Doubt { mark, beat: Beat { ..beat, next: beat.next + error } }
     return
