@@ -98,3 +98,18 @@ test "a worn front on the second old dash doesn't let a later patch take the rhy
   painted = paint_over(road_of(left + [patch(feet(108), feet(6))]), to: feet(320))
   expect_on(painted[3..], old_dashes[3..], within_mm: 40)
 }
+
+test "a whole first dash holds the rhythm against a patch, though the next old ones are worn" {
+  old_dashes = even_dashes(highway, feet(20), 10)
+  stubs = [patch(feet(140), feet(6)), patch(feet(180), feet(6))]
+  early = patch(feet(96), feet(10))
+  painted = paint_over(road_of(old_dashes[..1] + [early] + stubs + old_dashes[8..]), to: feet(400))
+  expect_on(painted, old_dashes, within_mm: 40)
+}
+
+test "a patch that's a cycle after a worn dash doesn't take the rhythm from a whole first one" {
+  old_dashes = even_dashes(highway, feet(20), 10)
+  left = old_dashes[..1] + with_worn_fronts(old_dashes[2..3], 4) + old_dashes[8..]
+  painted = paint_over(road_of(left + [patch(feet(each(144, 148)), feet(10))]), to: feet(400))
+  expect_on(painted[4..], old_dashes[4..], within_mm: 40)
+}
