@@ -146,6 +146,49 @@ test "from a new pattern's first dash, a patch moves only the nearest" (seed: u6
   job.expect_to_hold(before + draw_survivors(edit rng, after), before + after, patch)
 }
 
+// Returns what wear has left of a dash: all of it, nothing, or at least a quarter.
+fn draw_remains(edit rng: random.Rng, dash: Stretch) -> Stretch? {
+  if rng.below(3) == 0 { return none }
+  front = rng.below(2) * rng.below(dash.length() * 45 / 100)
+  back = rng.below(2) * rng.below(dash.length() * 30 / 100)
+  Stretch { start: dash.start + front, end: dash.end - back }
+}
+
+test "from a whole first dash, a patch leaves the rhythm alone, however the others are worn" (
+  seed: u64,
+) {
+  var rng = random.new(seed)
+  pattern = each(highway, long, dotted)
+  old_line = even_dashes(pattern, feet(20), 10)
+  remains = List.filled_by(10, n => if n == 0 {
+    some(old_line[0])
+  } else {
+    draw_remains(edit rng, old_line[n])
+  })
+
+  // The driver is only sure once it has seen a whole dash, so the patch mustn't join the first.
+  drawn = draw_patch(edit rng, near: old_line[1..5])
+  start = max(drawn.start, old_line[0].end + pattern.dash / 2)
+  patch = Stretch { start, end: start + drawn.length() }
+  painted = Job { pattern }.paint(remains.filter_map(part => part) + [patch], old_line)
+  nearest = old_line.find_min_by(dash => distance(dash, patch)) else panic("there's no old line")
+  next_seen = remains.find_where(part => part is some(left) and left.start > patch.end)
+
+  expect painted.size == old_line.size
+  for n, dash in old_line {
+    late = painted[n].start - dash.start
+    worn_off = (remains[n]?.start else dash.start) - dash.start
+
+    // A dash may start on a worn front. The first one after the patch can't be told from an uneven
+    // dash, so it may go on the patch's beat if its front is nearer to that.
+    latest = if n == next_seen { 2 * worn_off } else { min(worn_off, pattern.dash / 4) }
+
+    // Misreadings can move any dash by a couple of inches.
+    leeway = millimeters(75) + if n == nearest { pattern.dash / 4 } else { 0 }
+    expect -leeway <= late <= latest + leeway
+  }
+}
+
 // How the driver comes to an old line that it has to look for.
 type Approach = waiting | out_of_phase | after_junction
 
