@@ -21,7 +21,8 @@
 - A mark under a fifth of a dash long is ignored. So is one that's longer than a dash by more than
   the gate, which is half a dash or a quarter of a gap, whichever is less.
 - Two marks a cycle apart, give or take the gate, take a new lock. Each has to be at least half a
-  dash long, with no dash of the present rhythm between them.
+  dash long, with no dash of the present rhythm between them. If the driver is sure of its own
+  rhythm, the lock only moves that when both marks are out of place.
 - On an even line, a mark that's out of place moves only its own dash. The rhythm follows it if the
   next mark is out of place too. Until then, worn-away dashes are put back where they were due.
   Whatever is left of an old dash in its place clears the doubt. If the driver isn't sure of the

@@ -111,9 +111,9 @@ driving unless they say otherwise. They hold for calls that return. Overflow is 
     opening delay.
 - **On any road, one mark can't move a line that the driver is sure of.** These are proved of single
   steps. A dash is *in place* if it's within 50 mm, as in the section above.
-  - If the last mark was in place under one of an unlocked driver's own dashes, then any lock that
-    the next mark takes keeps that phase and the exact cycle, and leaves the driver sure. A locked
-    driver is sure after a dash in place, unless that dash's own front edge raised a doubt.
+  - A dash in place makes the driver sure, locked or not, unless its own front edge raised a doubt.
+    If a sure driver then takes its first lock, and either of the two marks lies within one of its
+    own dashes, it keeps its phase and the exact cycle, and stays sure.
   - While it's sure, the first odd mark changes the phase by 25 mm at most, and the cycle by an
     eighth of that. It moves its own dash by at most a quarter of that dash's length, and a new
     pattern doesn't take its phase from that move.
@@ -127,10 +127,9 @@ driving unless they say otherwise. They hold for calls that return. Overflow is 
   which is kept beside the driver's own.
   - With no doubt, the end of a mark moves the phase by at most a fifth of a dash, and a mark under
     the sensor moves a dash by at most a quarter. With one, add how far away the doubt can be.
-  - A locked driver's doubt starts within the gate of its own rhythm. If it's sure, that's 100 mm
-    more, and another half a dash if the sensor may have started partway along the old dash before.
-    The two then part by at most an eighth of a dash for each dash that's placed or skipped. While
-    the driver isn't sure, scraps of paint that fit both rhythms can keep a doubt open for any time.
+  - A locked driver's doubt starts within the gate of its own rhythm. The two then part by at most
+    an eighth of a dash for each dash that's placed or skipped. While the driver isn't sure, scraps
+    of paint that fit both rhythms can keep a doubt open for any time.
   - The end of the mark that raised a doubt moves the phase by 25 mm at most if the driver is sure,
     and by the gate if it has just locked. At a pattern change, it moves it no farther than that
     mark moved the first dash.

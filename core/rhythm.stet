@@ -58,12 +58,12 @@ pub type Rhythm {
   // The period is within an eighth of a dash and a sixteenth of a gap of the pattern's cycle, and
   // is exactly that cycle unless there's an old line to follow.
   claim 8 * @trim.abs() <= @pattern.dash and 16 * @trim.abs() <= @pattern.gap
-  claim @lock is :locked or @trim == 0
+  claim @lock is :locked or (@trim == 0 and @unconfirmed == 0)
   claim if @doubt is some(doubt) {
     8 * doubt.beat.trim.abs() <= @pattern.dash and 16 * doubt.beat.trim.abs() <= @pattern.gap
   }
 
-  claim @lock is :locked or not @is_steady
+  claim @lock is :locked or not @is_steady or (@lock is :free and @doubt is none)
   claim @lock is not :waiting or @doubt is none
   claim if @lock is not :waiting and @stray is some(mark) {
     @pattern.dash <= 2 * (mark.end - mark.start) <= 3 * @pattern.dash
@@ -77,7 +77,7 @@ pub type Rhythm {
     period = @pattern.dash + @pattern.gap + doubt.beat.trim
     doubt.age.dashes >= 0
       and 8 * parting.abs() <= @pattern.dash
-      and if @lock is :locked { first_distance.abs() <= @first_doubt_limit() } else { parting == 0 }
+      and if @lock is :locked { first_distance.abs() <= gate_limit(@pattern) } else { parting == 0 }
       and if not @is_steady {
         @trim == 0 and doubt.beat.next == doubt.mark.start + doubt.age.dashes * period
       }
@@ -92,21 +92,11 @@ spec fn has_dash_size(mark: Mark, pattern: Pattern) -> Bool {
   pattern.dash / 5 <= mark.end - mark.start <= pattern.dash + gate_limit(pattern)
 }
 
-// A steady lock's gate counts from the old dash before, whose start may be 100 mm out. If the
-// sensor began partway along that dash, up to half of it was never seen.
-spec fn Rhythm.first_doubt_limit(self) -> Int {
-  gate = gate_limit(@pattern)
-  if not @is_steady { return gate }
-  second_dash_by = @sensor_start + 50_000 + @pattern.dash + @pattern.gap + gate
-  is_second_dash = @doubt is some(doubt) and doubt.mark.start <= second_dash_by
-  gate + 2 * place_limit(@pattern) + if is_second_dash { @pattern.dash / 2 } else { 0 }
-}
-
 // The farthest that a locked rhythm's doubted beat can be from its own.
 spec fn Rhythm.doubt_limit(self) -> Int {
   doubt = @doubt else return 0
   if @lock is :locked {
-    @first_doubt_limit() + doubt.age.dashes * (@pattern.dash / 8)
+    gate_limit(@pattern) + doubt.age.dashes * (@pattern.dash / 8)
   } else {
     0
   }
@@ -273,6 +263,11 @@ pub fn Rhythm.follow(edit self, mark: Mark) {
     if old @doubt?.mark.start != mark.start { @is_steady and @doubt is none }
   }
 
+  // It makes a free one steady too, so that a run's first dash isn't forgotten.
+  claim if @lock is :free and old @doubt is none and (old @beat()).is_near(mark, @pattern) {
+    @is_steady
+  }
+
   // On a steady line it moves the phase by 25 mm at most, and no more than one of its ends is out.
   claim if old @is_steady and (old @beat()).is_near(mark, @pattern) {
     at_start = centered(mark.start - old @next, @pattern.dash + @pattern.gap + old @trim)
@@ -316,7 +311,9 @@ pub fn Rhythm.follow(edit self, mark: Mark) {
 
   if not could_be_dash(mark, @pattern) { return }
   if not @fits(mark) {
-    if is_most_of_dash(mark, @pattern) { @stray = mark }
+    if not is_most_of_dash(mark, @pattern) { return }
+    if @lock is :free and @is_under_dash(mark) { (@is_steady, @doubt) = (true, none) }
+    @stray = mark
     return
   }
 
@@ -368,19 +365,28 @@ pub fn Rhythm.try_lock(edit self, mark: Mark) {
     or (old @stray is some(earlier)
       and 2 * (mark.start - earlier.start - @pattern.dash - @pattern.gap).abs() <= @pattern.dash)
 
-  // After a dash of the driver's own has gone on a whole old one, no mark locks it to another beat.
+  // After a dash of the driver's own has gone on a whole old one, it takes two marks that are both
+  // out of place to lock it to another beat.
   claim if old @lock is :free
+      and old @is_steady
       and old @stray is some(earlier)
-      and (old @beat()).is_near(earlier, @pattern) {
+      and ((old @beat()).covers(earlier, @pattern) or (old @beat()).covers(mark, @pattern)) {
     identical(self, old self)
       or (@is_steady and @trim == 0 and (@next - old @next) % @pattern.cycle() == 0)
   }
 
-  // Any two marks that are near enough to a cycle apart do take a lock, if there was none.
+  // Any two marks that are near enough to a cycle apart do take a lock, if there was none. Only a
+  // steady rhythm may pass them over, if one is in place and the second is outside its gate.
   claim if old @stray is some(earlier)
       and (mark.start - earlier.start - @pattern.dash - @pattern.gap).abs() <= gate_limit(@pattern)
       and @pattern.dash <= 2 * mark.length() <= 2 * @pattern.dash {
+    cycle = @pattern.dash + @pattern.gap
+    first_error = error_of(earlier, @pattern, @next, cycle).abs()
+    second_error = error_of(mark, @pattern, @next, cycle).abs()
     @lock is :locked
+      or (old @is_steady
+        and min(first_error, second_error) <= place_limit(@pattern)
+        and centered(mark.start - @next, cycle).abs() > gate_limit(@pattern))
   }
 
   stray = @stray else return
@@ -388,17 +394,23 @@ pub fn Rhythm.try_lock(edit self, mark: Mark) {
   excess = mark.start - stray.start - cycle
   if excess.abs() > gate(@pattern) or not is_most_of_dash(mark, @pattern) or @fits(mark) { return }
 
-  proof nearest_dash_is_close(stray, mark.start, @pattern, @next)
+  proof covered_mark_agrees(@beat(), stray, @pattern)
+  proof covered_mark_agrees(@beat(), mark, @pattern)
 
-  // A dash that went on a whole old one fixes the phase. Otherwise this dash is expected a cycle
-  // after the stray mark's, which wear or a patch may leave some room to move.
-  @is_steady = @lock is :free and @is_under_dash(stray)
+  // A dash that went on a whole old one fixes the phase, unless both marks are against it.
+  // Otherwise this dash is expected a cycle after the stray mark's, which wear or a patch may leave
+  // some room to move.
+  is_borne_out = @beat().agrees(stray, @pattern) or @beat().agrees(mark, @pattern)
+  keeps_phase = @lock is :free and @is_steady and is_borne_out
   by_end = stray.end - @pattern.dash
-  expected = if @is_steady {
+  expected = if keeps_phase {
     @next + (mark.start - @next + cycle / 2).floor_div(cycle) * cycle
   } else {
     cycle + (mark.start - cycle).clamp(min(stray.start, by_end), max(stray.start, by_end))
   }
+
+  // This mark is too far from that phase to be one of its dashes.
+  if keeps_phase and (mark.start - expected).abs() > gate(@pattern) { return }
 
   // If it's too late to cover half of this dash, the guns wait for a later one.
   trim = limited_trim(excess / 2, @pattern)
@@ -407,6 +419,7 @@ pub fn Rhythm.try_lock(edit self, mark: Mark) {
   doubt = Doubt { mark, beat, age: proof_only(Age { dashes: skipped }) }
 
   (@lock, @next, @trim) = (:locked, expected + skipped * cycle, 0)
+  @is_steady = keeps_phase
   @doubt = if (mark.start - expected).abs() > tolerance(@pattern) { doubt } else { none }
   @unconfirmed = 0
   @stray = none
@@ -522,6 +535,9 @@ pub fn Rhythm.place(edit self, reach: Position, sensor: Position, under_sensor: 
   }
 
   claim @lock == old @lock or @lock is :free
+
+  // Only a new pattern or the loss of a lock ends a steady line here.
+  claim if old @requested is none and @lock == old @lock { @is_steady == old @is_steady }
 
   start = max(@best_start(under_sensor), @earliest)
   is_due = reach >= min(start, @next) or @has_seen_next(sensor)

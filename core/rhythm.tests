@@ -34,8 +34,8 @@ test "a doubted beat can part from the rhythm by an eighth of a dash with each d
   }
 }
 
-test "a doubt can start a whole dash out, if the sensor missed half of the first old one" {
+test "a mark outside the gate takes no lock, though the sensor missed half of the first old dash" {
   seen = mark_at(13_500_000, line.dash / 2)
   rhythm = locked(:after(12 * meter), seen, late: 1_500_000, sensor_start: seen.start)
-  expect rhythm.is_steady and rhythm.doubt_distance() == line.dash
+  expect rhythm.is_steady and rhythm.lock is :free and rhythm.next == 24 * meter
 }

@@ -50,7 +50,10 @@ pub spec fn Scene.is_free(self, rhythm: Rhythm, since: Int) -> Bool {
     and rhythm.unconfirmed == 0
     and (since <= 1 or rhythm.earliest >= rhythm.next - @pattern.gap / 2 - 1)
     and if not @has_passed_patch and rhythm.stray is some(mark) {
-      @has_passed_dash and is_seen_edge(mark.start, @start(0)) and is_seen_edge(mark.end, @end(0))
+      @has_passed_dash
+        and rhythm.is_steady
+        and is_seen_edge(mark.start, @start(0))
+        and is_seen_edge(mark.end, @end(0))
     }
 }
 
@@ -143,6 +146,7 @@ pub spec fn Scene.would_lock(self, rhythm: Rhythm, current: Mark?) -> Bool {
     and rhythm.stray is some(stray)
     and current is some(mark)
     and (mark.start - stray.start - @cycle()).abs() <= @gate()
+    and (mark.start - @start(1)).abs() <= @gate()
     and @pattern.dash <= 2 * (mark.end - mark.start)
     and mark.end - mark.start <= @pattern.dash + @gate()
 }

@@ -85,21 +85,6 @@ proof fn moves_onto_mark(mark: Mark, pattern: Pattern, next: Int, back: Int) {
   error_from(mark, pattern, next + error, cycle, back)
 }
 
-// If a stray mark's end is in place, a mark that starts about a cycle after it is about as close to
-// one of the beat's dashes.
-proof fn nearest_dash_is_close(stray: Mark, start: Int, pattern: Pattern, next: Int) {
-  spec cycle = pattern.dash + pattern.gap
-  spec by_end = stray.end - pattern.dash
-  spec nearest = next + (start - next + cycle / 2).floor_div(cycle) * cycle
-
-  claim centered(by_end - next, cycle).abs()
-    <= (centered(stray.start - next, cycle) + by_end - stray.start).abs()
-  claim (start - nearest).abs()
-    <= (start - by_end - cycle).abs() + centered(by_end - next, cycle).abs()
-
-  centered_is_nearest(start - next, cycle, -1 - (by_end - next + cycle / 2).floor_div(cycle))
-}
-
 proof fn doubt_is_within_limit(rhythm: Rhythm) {
   claim rhythm.doubt_limit() >= 0
   claim if rhythm.lock is :locked and rhythm.doubt is some(doubt) {
