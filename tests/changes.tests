@@ -1,7 +1,8 @@
 // Changing the pattern on the move.
-import stripe { Driver, Pattern, TooFine, feet }
+import stripe { Driver, Pattern, Rig, TooFine, feet, inches }
+import ../road { Stretch }
 import ../truck { Truck, county_rig }
-import ./helpers { even_dashes, expect_on, highway }
+import ./helpers { even_dashes, expect_on, highway, road_of }
 
 const dotted = Pattern { dash: feet(3), gap: feet(9) }
 
@@ -36,4 +37,28 @@ test "a refused request leaves the one before it waiting" {
   expect driver.request(Pattern { dash: 1, gap: 1 }) fails TooFine { .. }
   truck.drive(edit driver, to: feet(80), speed: 5000)
   expect_on(truck.paint.sprayed, even_dashes(dotted, feet(60), 2), within_mm: 25)
+}
+
+// Repaints four highway dashes from 40 ft, and then six of another pattern.
+fn paint_across_change(rig: Rig, bright: [Stretch], pattern: Pattern) -> List<Stretch> {
+  var driver = Driver(rig, highway, :after(feet(40))), truck = Truck(rig, road_of(bright))
+  truck.drive(edit driver, to: feet(165), speed: 5000)
+  driver.request(pattern)
+  truck.drive(edit driver, to: feet(198) + 6 * pattern.cycle(), speed: 5000)
+  truck.paint.sprayed
+}
+
+test "a short pattern's second old dash doesn't move its first, however far ahead the sensor is" {
+  rig = Rig { ..county_rig, sensor_lead: feet(each(10, 20, 30)) }
+  short = Pattern { dash: feet(3), gap: feet(6) }
+  old_line = even_dashes(highway, feet(40), 4) + even_dashes(short, feet(200), 6)
+  expect_on(paint_across_change(rig, old_line, short), old_line, within_mm: 40)
+}
+
+test "a short pattern's second old dash doesn't bear out a patch from before the change" {
+  short = Pattern { dash: inches(30), gap: inches(42) }
+  after = even_dashes(short, feet(200), 6)
+  patch = Stretch { start: feet(166), end: feet(174) }
+  bright = even_dashes(highway, feet(40), 3) + [patch] + after[1..]
+  expect_on(paint_across_change(county_rig, bright, short)[4..], after, within_mm: 40)
 }
