@@ -479,6 +479,12 @@ pub fn Rhythm.place(edit self, reach: Position, sensor: Position, under_sensor: 
   // A dash is never held back past the point where a gun needs it.
   claim if old @lock is not :waiting and reach >= old @next { result is not none }
 
+  // Nor until the sensor could be on the old dash after it, in the pattern that it's to have.
+  claim if old @lock is not :waiting {
+    coming = old @requested else old @pattern
+    if sensor > old @next + coming.dash + coming.gap - gate_limit(coming) { result is not none }
+  }
+
   // Whatever is under the sensor, it moves a dash by no more than a quarter of its length, from the
   // rhythm's own beat or from one that's in doubt.
   claim if result is some(dash) {
