@@ -37,6 +37,8 @@
   the old pattern's.
 - A pattern change drops the lock. Asking for the pattern in force only calls off a waiting change.
   While the guns wait for an old line, a change applies at once.
+- Until a change takes effect, marks are judged by the old pattern, even those of the new line that
+  the sensor is already crossing.
 - A dash is planned when a valve has to open for it, or when the sensor is well past it if that's
   sooner. So with short dashes, a change can wait for the few between the sensor and the guns.
 - Below the minimum speed both guns close together, so the last of the paint may get no beads. The

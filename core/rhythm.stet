@@ -460,7 +460,12 @@ fn Doubt.is_on_next_dash(self) -> Bool { @beat.next < @mark.end }
 // Says whether the sensor has finished with any mark that could be the next dash. If it has,
 // waiting would only let the marks of later dashes move this one.
 fn Rhythm.has_seen_next(self, sensor: Position) -> Bool {
-  sensor > @next + @pattern.dash + gate(@pattern) + marks.widest_hole(@pattern)
+  sensor > @next + min(seeing_distance(@pattern), seeing_distance(@requested else @pattern))
+}
+
+// How far past a dash's start the sensor has to go, to finish with the longest mark that counts.
+fn seeing_distance(pattern: Pattern) -> Int {
+  pattern.dash + gate(pattern) + marks.widest_hole(pattern)
 }
 
 // Places the next dash, as late as is useful, or returns none if it can wait. `reach` is the
