@@ -62,3 +62,22 @@ test "a short pattern's second old dash doesn't bear out a patch from before the
   bright = even_dashes(highway, feet(40), 3) + [patch] + after[1..]
   expect_on(paint_across_change(county_rig, bright, short)[4..], after, within_mm: 40)
 }
+
+test "while the guns wait, a mark that's too small for the new pattern doesn't help to start them" {
+  patches = [Stretch { start: feet(30), end: feet(33) }, Stretch { start: feet(70), end: feet(80) }]
+  var driver = Driver(county_rig, dotted, :on_old_line), truck = Truck(county_rig, road_of(patches))
+  truck.drive(edit driver, to: feet(40), speed: 5000)
+  driver.request(highway)
+  truck.drive(edit driver, to: feet(200), speed: 5000)
+  expect truck.paint.sprayed == []
+}
+
+test "while the guns wait, an old dash from before a change still counts if it suits the new pattern" {
+  old_line = even_dashes(highway, feet(30), 3)
+  var driver = Driver(county_rig, Pattern { dash: feet(10), gap: feet(20) }, :on_old_line)
+  var truck = Truck(county_rig, road_of(old_line))
+  truck.drive(edit driver, to: feet(45), speed: 5000)
+  driver.request(highway)
+  truck.drive(edit driver, to: feet(125), speed: 5000)
+  expect_on(truck.paint.sprayed, old_line[1..], within_mm: 40)
+}
