@@ -65,8 +65,10 @@ pub type Rhythm {
 
   claim @lock is :locked or not @is_steady or (@lock is :free and @doubt is none)
   claim @lock is not :waiting or @doubt is none
-  claim if @lock is not :waiting and @stray is some(mark) {
-    @pattern.dash <= 2 * (mark.end - mark.start) <= 3 * @pattern.dash
+
+  // The first of a lock's two marks is always the size of a dash in the pattern that's in force.
+  claim if @stray is some(mark) {
+    has_dash_size(mark, @pattern) and 2 * (mark.end - mark.start) >= @pattern.dash
   }
 
   // A doubted beat starts close to the rhythm's own, and they part by at most an eighth of a dash
