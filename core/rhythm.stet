@@ -113,7 +113,11 @@ pub fn Rhythm.new(pattern: Pattern, first: FirstDash, sensor_start: Position) ->
 
 pub fn Rhythm.request(edit self, pattern: Pattern) {
   // With no dash to finish, the search can turn to the new pattern at once.
-  if @lock is :waiting { @pattern = pattern }
+  if @lock is :waiting {
+    @pattern = pattern
+    if @stray is some(mark) and not is_most_of_dash(mark, pattern) { @stray = none }
+  }
+
   @requested = if pattern == @pattern { none } else { pattern }
 }
 
