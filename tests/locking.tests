@@ -25,6 +25,14 @@ test "up to 8 worn-away dashes are put back, at the old line's own spacing" {
   expect_on(truck.paint.sprayed[40..], old_dashes[40..], within_mm: 60)
 }
 
+test "8 worn-away dashes are put back even if only the front is left of the one before them" {
+  old_dashes = even_dashes(Pattern { dash: feet(10), gap: feet(30) + inches(8) }, feet(20), 54)
+  front = Stretch { start: old_dashes[39].start, end: old_dashes[39].start + feet(3) }
+  bright = old_dashes[..39] + [front, old_dashes[48]] + old_dashes[51..]
+  painted = paint_over(road_of(bright), to: old_dashes[53].end + feet(5))
+  expect_on(painted[40..], old_dashes[40..], within_mm: 60)
+}
+
 test "after the old line ends, the driver goes back to the exact pattern" {
   old_dashes = even_dashes(Pattern { dash: feet(10), gap: feet(30) + inches(8) }, feet(20), 20)
   var driver = Driver(county_rig, highway, :after(feet(20)))
