@@ -1,4 +1,5 @@
 // Finding an old line, following it and letting it go.
+import random
 import stripe { Driver, FirstDash, Pattern, feet, inches }
 import ../road { Stretch }
 import ../truck { Truck, county_rig }
@@ -31,6 +32,28 @@ test "8 worn-away dashes are put back even if only the front is left of the one 
   bright = old_dashes[..39] + [front, old_dashes[48]] + old_dashes[51..]
   painted = paint_over(road_of(bright), to: old_dashes[53].end + feet(5))
   expect_on(painted[40..], old_dashes[40..], within_mm: 60)
+}
+
+// Draws a part of a dash that's at least a quarter of it, and is often at one of its ends.
+fn draw_scrap(edit rng: random.Rng, dash: Stretch) -> Stretch {
+  worn_off = rng.below(dash.length() * 3 / 4)
+  front = worn_off * rng.below(3) / 2
+  Stretch { start: dash.start + front, end: dash.end - (worn_off - front) }
+}
+
+test "the lock outlasts 8 missing dashes and not 10, whatever is left of those on each side" (
+  seed: u64,
+) {
+  var rng = random.new(seed)
+  dash = feet(rng.between(3, 20))
+  pattern = Pattern { dash, gap: feet(rng.between(9, 30)) }
+  missing = each(8, 10)
+  old_dashes = even_dashes(pattern, feet(20), missing + 6)
+  scraps = [draw_scrap(edit rng, old_dashes[3]), draw_scrap(edit rng, old_dashes[missing + 4])]
+  var driver = Driver(county_rig, pattern, :after(feet(20)))
+  var truck = Truck(county_rig, road_of(old_dashes[..3] + scraps))
+  truck.drive(edit driver, to: old_dashes[missing + 5].start, speed: u16(rng.between(3000, 9000)))
+  expect driver.is_locked() == (missing == 8)
 }
 
 test "after the old line ends, the driver goes back to the exact pattern" {
