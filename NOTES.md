@@ -29,8 +29,9 @@
   line, a scrap that fits either way doesn't.
 - A dash keeps its pattern's length, and only the gaps give way. If an old dash's front has worn
   off by less than half the gate, the new one starts on what's left, and so runs past the old end.
-- After 9 missing dashes in a row the lock is dropped, and the guns carry on at the exact pattern.
-  They don't stop where the old line does.
+- After 9 missing dashes in a row the lock is dropped, unless the sensor finishes with a mark of the
+  tenth before that's planned. The guns then carry on at the exact pattern. They don't stop where
+  the old line does.
 - Until it has locked onto a line that's out of phase, the driver paints in its own rhythm, so a
   dash or two can fall in that line's gaps. Starting with `:on_old_line` avoids that at the start.
 - A pattern change waits for the next dash that isn't planned yet. The gap before that dash is still

@@ -47,6 +47,8 @@ pub type Rhythm {
   pub readonly trim: Int = 0,
   // The number of dashes that have been placed since a mark last fitted.
   pub readonly unconfirmed: Size = 0,
+  // Whether that mark came before its own dash was placed, so that the count includes that dash.
+  was_confirmed_early: Bool = false,
   // The last mark that looked like a dash, but didn't fit.
   pub readonly stray: Mark? = none,
   // Whether a whole old dash lay just where it was expected, and no two marks have disagreed since.
@@ -308,7 +310,7 @@ pub fn Rhythm.follow(edit self, mark: Mark) {
     // front.
     is_worn_dash = @is_steady and @beat().agrees(mark, @pattern)
     if @lock is :locked and not is_overlong(mark, @pattern) and not is_worn_dash {
-      @unconfirmed = 0
+      @confirm(mark)
       return
     }
 
@@ -324,8 +326,14 @@ pub fn Rhythm.follow(edit self, mark: Mark) {
   }
 
   @heed(mark)
-  @unconfirmed = 0
+  @confirm(mark)
   @stray = none
+}
+
+// Notes that the old line is still there.
+fn Rhythm.confirm(edit self, mark: Mark) {
+  @unconfirmed = 0
+  @was_confirmed_early = mark.end > @next - @pattern.gap / 2
 }
 
 spec fn is_nudged(before: Beat, after: Beat, pattern: Pattern) -> Bool {
@@ -427,7 +435,7 @@ pub fn Rhythm.try_lock(edit self, mark: Mark) {
   (@lock, @next, @trim) = (:locked, expected + skipped * cycle, 0)
   @is_steady = keeps_phase
   @doubt = if (mark.start - expected).abs() > tolerance(@pattern) { doubt } else { none }
-  @unconfirmed = 0
+  @confirm(mark)
   @stray = none
 }
 
@@ -557,7 +565,8 @@ pub fn Rhythm.place(edit self, reach: Position, sensor: Position, under_sensor: 
   claim if old @requested is none and @lock == old @lock { @is_steady == old @is_steady }
 
   start = max(@best_start(under_sensor), @earliest)
-  is_due = reach >= min(start, @next) or @has_seen_next(sensor)
+  is_seen = @has_seen_next(sensor)
+  is_due = reach >= min(start, @next) or is_seen
   if @lock is :waiting or not is_due {
     @earliest = max(@earliest, reach)
     return none
@@ -581,8 +590,9 @@ pub fn Rhythm.place(edit self, reach: Position, sensor: Position, under_sensor: 
   dash = Dash { start, end: start + @pattern.dash }
   if @lock is :locked { @unconfirmed += 1 }
 
-  // This dash may yet be confirmed, so only the ones before it are known to be missing.
-  if @unconfirmed - 1 > max_bridged { @run_free() }
+  // Until the sensor is past this dash, only the ones before it are known to be missing.
+  missing = @unconfirmed - Int(@was_confirmed_early) - Int(not is_seen)
+  if missing > max_bridged { @run_free() }
   @next += @pattern.cycle() + @trim
   if edit @doubt is some(doubt) {
     doubt.beat.next += @pattern.cycle() + doubt.beat.trim
