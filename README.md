@@ -147,9 +147,11 @@ driving unless they say otherwise. They hold for calls that return. Overflow is 
   128 ms, less one, reach that speed.
 - **Patterns change between dashes.** A planned dash never changes. Each has its pattern's full
   length, and starts at least half a gap after the one before. A request applies to the next one.
+  Until then it changes nothing, unless the guns are still waiting for an old line.
 - **Valves are told early.** With two pulses to spare over the minimum speed, a gun turns on exactly
   when its opening delay, at the measured speed, would bring its spray onto its dash. It turns off
-  when its closing delay would bring the spray to the end.
+  when its closing delay would bring the spray to the end. The next dash is planned by the time that
+  either valve has to open for it, unless 16 are still unfinished.
 - **Fixed memory.** A tick never allocates or loops forever, and no dash is forgotten before both
   guns are past it.
 

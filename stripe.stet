@@ -119,6 +119,13 @@ pub fn Driver.request(edit self, pattern: Pattern) fails TooFine {
   // A request doesn't touch the dashes that are planned, or the guns.
   claim identical(self, Driver { ..old self, rhythm: @rhythm })
   claim @rhythm.next == old @rhythm.next and @rhythm.earliest == old @rhythm.earliest
+
+  // Unless the guns are waiting for an old line, it changes nothing until that dash is planned.
+  claim if old @rhythm.lock is not :waiting {
+    identical(@rhythm.without_request(), (old @rhythm).without_request())
+  }
+
+  claim @rhythm.lock == old @rhythm.lock
   claim if succeeds {
     (@rhythm.requested else @rhythm.pattern) == pattern
   } else {
@@ -183,6 +190,16 @@ pub fn Driver.tick(edit self, reading: Reading) -> Commands {
       and dash.end - dash.start == @pattern().dash
       and dash.start >= old @rhythm.earliest
       and @rhythm.earliest == dash.end + @pattern().gap / 2
+  }
+
+  // And no gun misses the start of the next dash because it isn't planned yet. It's added by the
+  // time that either valve would have to open for it, if the plan has room.
+  claim {
+    speed = @wheel.speed()
+    is_needed = @position() + speed * @rig.paint.open_delay >= @rhythm.next
+      or @position() - @rig.bead_trail + speed * @rig.beads.open_delay >= @rhythm.next
+    has_room = old @plan.count - plan.capacity < min(old @paint.dash_number, old @beads.dash_number)
+    if is_needed and has_room and @rhythm.lock is not :waiting { @plan.count > old @plan.count }
   }
 
   // Each gun is on exactly while its spray would fall on its dash, after its own delays.

@@ -20,3 +20,6 @@ pub fn Rhythm.after_place(self, reach: Position, sensor: Position, under_sensor:
   dash = rhythm.place(reach, sensor, under_sensor)
   Placing { rhythm, dash }
 }
+
+// Lets a claim in another module compare all the rest of a rhythm.
+pub spec fn Rhythm.without_request(self) -> Rhythm { Rhythm { ..self, requested: none } }
