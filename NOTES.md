@@ -1,14 +1,19 @@
 # Notes
 
 ## Open questions
-- **Is one dash enough to trust a line that has just shifted?** After a junction or at a pattern
-  change, a new dash can go on a whole old one that's up to a quarter of a dash out of step. That
-  looks the same as a patch, so here it takes a second mark, and a patch on either of the two can
-  still make a later dash miss.
+- **Is one dash enough to trust a line that has just shifted?** A new dash can go on a whole old one
+  that's up to a quarter of a dash out of step, which looks the same as a patch. After a junction it
+  takes a second mark, so a patch on either of the two can still make a later dash miss. At a
+  pattern change one is enough, so a patch that long moves the dashes until the line is found.
+  Waiting for a second mark there would miss worn-away dashes wherever the line really has shifted.
+- **After a patch, is a late front edge wear or an uneven gap?** It's taken for an uneven gap if
+  it's nearer to the patch's rhythm, so one patch can make a second dash late. Taking it for wear
+  would stop that, but would miss a dash wherever two gaps in a row really are uneven.
 
 ## Rules that always hold
 1. With no old markings, the last dash of the day is as exactly placed as the first.
-2. One bright patch never throws the line off its rhythm, however early in the job it comes.
+2. One bright patch never throws the line off its rhythm, however early in the job it comes. The
+   open questions above give the cases that can't be told from a real old dash.
 3. Neither gun is told to spray while the truck is below the minimum speed.
 4. A pattern change never cuts or stretches a dash, and dashes never run together.
 5. Paint and beads land on the old dashes at any working speed, and worn-away dashes are put back.

@@ -79,10 +79,18 @@ nearest to it, by a quarter of a dash at most, even if others are worn away. It 
 move the rhythm. A patch that's within 50 mm of a dash's place passes for that dash, so it can shift
 the worn-away dashes after it by 25 mm, and 3 mm more for each.
 
-Until then, and where a line resumes out of step after a junction, it's still *looking*. A patch may
-make it find the line one dash later, or two if it joins an old dash into a mark too long to count.
-Meanwhile a dash may be painted on the patch. Finding takes two old dashes in a row, so each further
-one that's worn away or hidden under the patch delays it more.
+That has three limits:
+- If the next old dash after the patch has lost its front, the two can look like an uneven line. Its
+  new dash may then be late too, by up to twice what has worn off.
+- A change of pattern ends being sure. So a patch that's long enough to hold the new pattern's first
+  dash is taken for it. It can move that dash by a quarter, and the ones after it too until the line
+  is found.
+- A wheel whose pulses are over 50 mm apart seldom measures a dash well enough to make it sure.
+
+Until it's sure, and where a line resumes out of step after a junction, it's still *looking*. A
+patch may make it find the line one dash later, or two if it joins an old dash into a mark too long
+to count. Meanwhile a dash may be painted on the patch. Finding takes two old dashes in a row, so
+each further one that's worn away or hidden under the patch delays it more.
 
 While it's looking, it goes by one rule: **a mark that's long enough to hold a whole dash, and
 starts a cycle after the last mark, is taken for an old dash.** That's give or take the *gate*,
@@ -111,12 +119,13 @@ driving unless they say otherwise. They hold for calls that return. Overflow is 
     opening delay.
 - **On any road, one mark can't move a line that the driver is sure of.** These are proved of single
   steps. A dash is *in place* if it's within 50 mm, as in the section above.
-  - A dash in place makes the driver sure, locked or not, unless its own front edge raised a doubt.
-    If a sure driver then takes its first lock, and either of the two marks lies within one of its
-    own dashes, it keeps its phase and the exact cycle, and stays sure.
+  - A dash in place makes a driver that's painting sure, locked or not, unless its own front edge
+    raised a doubt. If a sure driver then takes its first lock, and either of the two marks lies
+    within one of its own dashes, it keeps its phase and the exact cycle, and stays sure.
   - While it's sure, the first odd mark changes the phase by 25 mm at most, and the cycle by an
-    eighth of that. It moves its own dash by at most a quarter of that dash's length, and a new
-    pattern doesn't take its phase from that move.
+    eighth of that. It moves its own dash by at most a quarter of that dash's length. If that's a
+    new pattern's first dash, the driver is no longer sure, and the mark's end may move the phase
+    as far.
   - After that mark, a dash goes where it was due if the sensor is on bare road. If it's on a mark
     that starts within 50 mm of there, it goes on one or the other. An old dash in place clears the
     doubt, and moves the phase by 25 mm at most, and no farther than one of its own ends is out.
@@ -165,6 +174,8 @@ Most of this is tested on the simulated truck, and none of it on a real one.
   with more dashes worn away, after a pattern change, and while the driver is still looking. That's
   on drawn even lines with patches up to two dashes long. Misreadings alone can start a dash a few
   inches early.
+- The same on even lines whose dashes have lost up to 45% at the front and 30% at the back, after a
+  whole first one.
 - The limit of four missed dashes, on 10 ft / 30 ft, 15 ft / 25 ft and 3 ft / 9 ft lines at 5.4 m/s.
   A miss is a dash that's over 75 mm out.
 - Covering a worn line. With gaps uneven by a foot, 15% of dashes gone and 30% of the rest flaked

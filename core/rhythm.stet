@@ -272,8 +272,8 @@ pub fn Rhythm.follow(edit self, mark: Mark) {
   }
 
   // It makes a free one steady too, so that a run's first dash isn't forgotten.
-  claim if @lock is :free and old @doubt is none and (old @beat()).is_near(mark, @pattern) {
-    @is_steady
+  claim if @lock is :free and (old @beat()).is_near(mark, @pattern) {
+    if old @doubt?.mark.start != mark.start { @is_steady }
   }
 
   // On a steady line it moves the phase by 25 mm at most, and no more than one of its ends is out.
@@ -529,8 +529,8 @@ pub fn Rhythm.place(edit self, reach: Position, sensor: Position, under_sensor: 
     }
   }
 
-  // On a steady line, the first odd mark moves its dash by no more than that, and not the dashes
-  // after it, even at a change of pattern.
+  // On a steady line, the first odd mark moves its dash by no more than that, and not the phase.
+  // That holds at a change of pattern too, though the mark's end may then move it in `follow`.
   claim if old @is_steady and result is some(dash) {
     if old @doubt?.is_on_next_dash() else true {
       4 * (dash.start - max(old @next, old @earliest)).abs() <= dash.end - dash.start
@@ -573,7 +573,8 @@ pub fn Rhythm.place(edit self, reach: Position, sensor: Position, under_sensor: 
   }
 
   if @requested.take() is some(pattern) {
-    // On a steady line, the mark that moved this dash mustn't take the new pattern along with it.
+    // On a steady line, the mark that moved this dash only takes the new pattern along with it if
+    // it turns out to be long enough to hold a whole dash.
     keeps_phase = @is_steady and (@doubt?.is_on_next_dash() else true)
 
     // The rest of what was learned about the old line says nothing about one of another pattern.

@@ -67,6 +67,26 @@ test "a patch just before a new pattern's second dash moves no other" {
   expect_on_but(painted, old_line, moved: 5)
 }
 
+// The driver can't tell this patch from a new line that starts a little late.
+test "a dash-long patch in place of a new pattern's first dash moves the rest until the line is found" {
+  old_line = even_dashes(highway, feet(20), 4) + even_dashes(long, feet(180), 7)
+  bright = old_line[..4] + even_dashes(long, feet(182), 1) + old_line[7..]
+  painted = Job { change: (feet(150), long) }.paint(bright, old_line)
+
+  // Finding it takes two old dashes in a row, so the first of those is missed too.
+  expect_on(painted, old_line[..4] + even_dashes(long, feet(182), 4) + old_line[8..], within_mm: 50)
+}
+
+// Nor can it tell these two marks from a line with a gap that's 4 ft long, and one that's 1 ft
+// short.
+test "the first worn front after a patch can draw its dash, but no later one" {
+  old_line = even_dashes(highway, feet(20), 9)
+  worn = Stretch { start: feet(183), end: feet(190) }
+  bright = old_line[..3] + [Stretch { start: feet(144), end: feet(154) }, worn] + old_line[6..]
+  wanted = old_line[..4] + even_dashes(highway, worn.start, 1) + old_line[5..]
+  expect_on(Job {}.paint(bright, old_line), wanted, within_mm: 50)
+}
+
 test "after a junction, a patch just before the second old dash delays the find by one" {
   old_line = even_dashes(highway, feet(20), 4) + even_dashes(highway, feet(275), 6)
   painted = Job {}.paint(old_line + [patch_past(310, 2)], old_line)
