@@ -9,12 +9,15 @@
 - **After a patch, is a late front edge wear or an uneven gap?** It's taken for an uneven gap if
   it's nearer to the patch's rhythm, so one patch can make a second dash late. Taking it for wear
   would stop that, but would miss a dash wherever two gaps in a row really are uneven.
+- **Should the driver refuse or report a speed that the valves can't follow?** The spec has only a
+  minimum, so it carries on. On the simulated truck, a 2 ft / 2 ft line gets solid beads at 5.4 m/s
+  and solid paint at 8 m/s, and a 2 ft / 6 ft line gets no beads at 7 m/s.
 
 ## Rules that always hold
 1. With no old markings, the last dash of the day is as exactly placed as the first.
 2. One bright patch never throws the line off its rhythm, however early in the job it comes. The
    open questions above give the cases that can't be told from a real old dash.
-3. Neither gun is told to spray while the truck is below the minimum speed.
+3. Neither gun is told to spray while the truck's measured speed is below the minimum.
 4. A pattern change never cuts or stretches a dash, and dashes never run together.
 5. Paint and beads land on the old dashes at any working speed, and worn-away dashes are put back.
 6. The totals are what came out of the guns.
@@ -28,6 +31,8 @@
 - Two marks a cycle apart, give or take the gate, take a new lock. Each has to be at least half a
   dash long, with no dash of the present rhythm between them. If the driver is sure of its own
   rhythm, the lock only moves that when both marks are out of place.
+- A lock is taken once half a dash of the second mark is seen. So a long pale stretch can be that
+  mark, and if the sensor isn't far enough ahead for the speed, that one new dash starts late.
 - On an even line, a mark that's out of place moves only its own dash. The rhythm follows it if the
   next mark is out of place too. Until then, worn-away dashes are put back where they were due.
   Whatever is left of an old dash in its place clears the doubt. If the driver isn't sure of the
@@ -47,6 +52,8 @@
   the sensor is already crossing.
 - A dash is planned when a valve has to open for it, or when the sensor is well past it if that's
   sooner. So with short dashes, a change can wait for the few between the sensor and the guns.
+- The speed is the average of the last 128 ms. So the guns close about 64 ms after a steadily
+  braking truck falls below the minimum, and up to 128 ms after a dead stop, plus their delays.
 - Below the minimum speed both guns close together, so the last of the paint may get no beads. The
   rhythm carries on, and at speed each gun sprays whatever is left of the dash that it's on.
 - Paint and bead totals are each valve's flow times how long it sprayed, allowing for its delays.

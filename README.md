@@ -69,7 +69,8 @@ above 0. Making one that isn't is a panic, so check any that an operator types.
 
 Two things limit a truck's speed, and the driver enforces neither. The sensor must see a fifth of a
 dash before a valve has to open for it, or that dash is placed by prediction alone. And each dash
-and gap must last longer than the valves' delays, or the valves can't follow.
+and gap must last longer than the valves' delays, or the valves can't follow. Then a gun sprays
+through the gaps, or not at all.
 
 ## One patch on an even line
 The driver is *sure* of a line once it has seen a whole old dash just where it expected one, within
