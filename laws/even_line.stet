@@ -172,7 +172,6 @@ fn tick_on_line(
 
   proof slow_wheel_is_under_limit(driver.wheel)
   prove speed <= blur
-  prove speed * rig.paint.open_delay <= blur * rig.paint.open_delay
 
   // So the sensor sees a fifth of each dash before it has to be placed.
   prove reach <= to - line.pattern.dash / 5
