@@ -93,6 +93,12 @@ test "after a junction, a patch just before the second old dash delays the find 
   expect_on(painted.last_items(3), old_line.last_items(3), within_mm: 50)
 }
 
+test "after a small shift, a patch that joins the second old dash delays the find by only one" {
+  old_line = even_dashes(highway, feet(20), 2) + even_dashes(highway, feet(183) + inches(6), 5)
+  painted = Job {}.paint(old_line + [patch_past(219, 1)], old_line)
+  expect_on(painted.last_items(3), old_line.last_items(3), within_mm: 50)
+}
+
 // Draws a patch of up to two dashes' length, most often a short one, around one of these dashes.
 fn draw_patch(edit rng: random.Rng, near: [Stretch]) -> Stretch {
   dash = near[rng.below(near.size)]
