@@ -247,6 +247,25 @@ test "a patch delays finding a line by a dash, or two if it makes one too long, 
   expect_only_nearest_moved(painted.last_items(held.size), clean.last_items(held.size), held, patch)
 }
 
+test "a line that shifts within the gate is held from its third dash, whatever joins the second" (
+  seed: u64,
+) {
+  var rng = random.new(seed)
+  pattern = each(highway, long, dotted)
+
+  // Much over 5 ft late, the sensor hasn't seen a fifth of a long dash when a valve has to open.
+  most = min(min(pattern.dash / 2, pattern.gap / 4), feet(5)) - millimeters(100)
+  first = feet(20) + 3 * pattern.cycle() + each(-1, 1) * rng.between(millimeters(150), most)
+  shifted = even_dashes(pattern, first, 5)
+  spill = rng.below(most)
+  start = shifted[1].start - rng.below(2) * spill
+  patch = Stretch { start, end: start + pattern.dash + spill }
+  painted = Job { pattern }.paint(even_dashes(pattern, feet(20), 3) + shifted + [patch], shifted)
+
+  // Misreadings can move any dash by a couple of inches.
+  expect_on(painted.last_items(3), shifted[2..], within_mm: 100)
+}
+
 // Comes to a line whose dash number `gone` has worn away, with a patch `shift` from its place.
 // Returns the dashes that weren't painted on, counting from that one.
 fn missed_after_long_patch(
