@@ -36,7 +36,8 @@
 - On an even line, a mark that's out of place moves only its own dash. The rhythm follows it if the
   next mark is out of place too. Until then, worn-away dashes are put back where they were due.
   Whatever is left of an old dash in its place clears the doubt. If the driver isn't sure of the
-  line, a scrap that fits either way doesn't.
+  line, a scrap that fits either way doesn't. A mark that's longer than a dash and fits either way
+  never does.
 - A dash keeps its pattern's length, and only the gaps give way. If an old dash's front has worn
   off by less than half the gate, the new one starts on what's left, and so runs past the old end.
 - After 9 missing dashes in a row the lock is dropped, unless the sensor finishes with a mark of the

@@ -138,8 +138,8 @@ driving unless they say otherwise. They hold for calls that return. Overflow is 
   - With no doubt, the end of a mark moves the phase by at most a fifth of a dash, and a mark under
     the sensor moves a dash by at most a quarter. With one, add how far away the doubt can be.
   - A locked driver's doubt starts within the gate of its own rhythm. The two then part by at most
-    an eighth of a dash for each dash that's placed or skipped. While the driver isn't sure, scraps
-    of paint that fit both rhythms can keep a doubt open for any time.
+    an eighth of a dash for each dash that's placed or skipped. Marks that fit both rhythms can
+    keep a doubt open for any time, if they're overlong, or are scraps and the driver isn't sure.
   - The end of the mark that raised a doubt moves the phase by 25 mm at most if the driver is sure,
     and by the gate if it has just locked. At a pattern change, it moves it no farther than that
     mark moved the first dash.

@@ -289,7 +289,7 @@ pub fn Rhythm.follow(edit self, mark: Mark) {
   // Wear never leaves a steady line in doubt. What's left of an old dash in its place ends any say
   // that a patch had, and has none of its own.
   claim if old @is_steady
-      and has_dash_size(mark, @pattern)
+      and @pattern.dash / 5 <= mark.length() <= @pattern.dash + place_limit(@pattern)
       and (old @beat()).covers(mark, @pattern) {
     @is_steady and @doubt is none and (@next - old @next).abs() <= 25_000
   }
@@ -350,9 +350,11 @@ fn Rhythm.heed(edit self, mark: Mark) {
   error = beat.phase_error(mark, @pattern)
   agrees = beat.agrees(mark, @pattern)
   if @doubt is some(doubt) {
-    // A scrap that agrees with both beats settles nothing, unless the line has been steady.
+    // A mark that agrees with both beats only settles it if it's a whole dash, or on a steady line
+    // what's left of one.
     agrees_with_both = doubt.beat.agrees(mark, @pattern) and @beat().agrees(mark, @pattern)
-    if agrees_with_both and not is_whole(mark, @pattern) and not @is_steady { return }
+    is_telling = if @is_steady { not is_overlong(mark, @pattern) } else { is_whole(mark, @pattern) }
+    if agrees_with_both and not is_telling { return }
   } else if @is_steady and not agrees {
     @doubt = Doubt { mark, beat: Beat { ..beat, next: beat.next + error } }
     return
