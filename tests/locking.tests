@@ -76,6 +76,13 @@ test "when the old line jumps to another phase, the driver follows it" {
   }
 }
 
+test "a line that shifts by 3 ft after a run's first dash is followed from its second" {
+  after = even_dashes(highway, feet(143), 5)
+  bright = even_dashes(highway, feet(20), 1) + after[..2] + after[3..]
+  painted = paint_over(road_of(bright), to: after[4].end + feet(5))
+  expect_on(painted.last_items(4), after[1..], within_mm: 40)
+}
+
 test "after a change of pattern, the driver locks onto the new one's old dashes" {
   long = Pattern { dash: feet(15), gap: feet(10) }
   after = even_dashes(long, feet(223), 10)
