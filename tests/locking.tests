@@ -83,6 +83,23 @@ test "a line that shifts by 3 ft after a run's first dash is followed from its s
   expect_on(painted.last_items(4), after[1..], within_mm: 40)
 }
 
+test "two whole dashes move the rhythm to a shifted line, whether or not it had locked before" (
+  seed: u64,
+) {
+  var rng = random.new(seed)
+  pattern = each(highway, Pattern { dash: feet(3), gap: feet(9) })
+  gate = min(pattern.dash / 2, pattern.gap / 4)
+  shift = each(-1, 1) * rng.between(inches(6), gate - inches(4))
+  after = even_dashes(pattern, feet(20) + 3 * pattern.cycle() + shift, 5)
+  bright = even_dashes(pattern, feet(20), each(1..=3)) + after[..2] + after[3..]
+  painted = paint_over(road_of(bright), to: after[4].end + feet(2), pattern: pattern)
+
+  // A first lock needs half of the second dash to be seen, which is too late for that dash if it's
+  // much over 3 ft on. Misreadings can move any dash by a couple of inches.
+  held = after[if shift > feet(3) { 2 } else { 1 }..]
+  expect_on(painted.last_items(held.size), held, within_mm: 100)
+}
+
 test "after a change of pattern, the driver locks onto the new one's old dashes" {
   long = Pattern { dash: feet(15), gap: feet(10) }
   after = even_dashes(long, feet(223), 10)

@@ -260,7 +260,8 @@ test "a line that shifts within the gate is held from its third dash, whatever j
   spill = rng.below(most)
   start = shifted[1].start - rng.below(2) * spill
   patch = Stretch { start, end: start + pattern.dash + spill }
-  painted = Job { pattern }.paint(even_dashes(pattern, feet(20), 3) + shifted + [patch], shifted)
+  before = even_dashes(pattern, feet(20), each(1, 3))
+  painted = Job { pattern }.paint(before + shifted + [patch], shifted)
 
   // Misreadings can move any dash by a couple of inches.
   expect_on(painted.last_items(3), shifted[2..], within_mm: 100)
