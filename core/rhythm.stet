@@ -432,11 +432,21 @@ pub fn Rhythm.try_lock(edit self, mark: Mark) {
   trim = limited_trim(excess / 2, @pattern)
   skipped = max(@earliest - mark.start - @pattern.dash / 2, 0).ceil_div(cycle + trim)
   beat = Beat { next: mark.start + skipped * (cycle + trim), trim }
-  doubt = Doubt { mark, beat, age: proof_only(Age { dashes: skipped }) }
 
+  // If the phase is kept against the stray mark, that one is doubted, as it would be had the lock
+  // come before it. This mark can then bear it out.
+  error = @beat().phase_error(stray, @pattern)
+  is_odd = tolerance(@pattern) < error.abs() <= gate(@pattern) and not is_overlong(stray, @pattern)
   (@lock, @next, @trim) = (:locked, expected + skipped * cycle, 0)
   @is_steady = keeps_phase
-  @doubt = if (mark.start - expected).abs() > tolerance(@pattern) { doubt } else { none }
+  @doubt = if keeps_phase and is_odd {
+    Doubt { mark: stray, beat: Beat { next: @next + error, trim: 0 } }
+  } else if (mark.start - expected).abs() > tolerance(@pattern) {
+    Doubt { mark, beat, age: proof_only(Age { dashes: skipped }) }
+  } else {
+    none
+  }
+
   @confirm(mark)
   @stray = none
 }

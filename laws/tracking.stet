@@ -311,8 +311,10 @@ pub proof fn locking_keeps_track(
     } else if before.stray is some(stray) and scene.would_lock(before, current) {
       if since == 1 {
         centered_is_nearest(stray.end - scene.pattern.dash - before.next, scene.cycle(), 1)
+        error_from(stray, scene.pattern, before.next, period, 1)
       } else {
         centered_is_nearest(stray.end - scene.pattern.dash - before.next, scene.cycle(), 2)
+        error_from(stray, scene.pattern, before.next, period, 2)
       }
 
       prove after.is_steady
@@ -342,10 +344,19 @@ proof fn lock_lands_on_slot(before: Rhythm, after: Rhythm, mark: Mark, start: In
 
   claim if after.is_steady { after.next == before.next } else { off <= gate }
   claim if after.doubt is some(doubt) {
-    off > 50_000
-      and doubt.mark == mark
-      and doubt.beat.trim.abs() <= gate / 4
-      and doubt.beat.next == mark.start + times(placed, cycle + doubt.beat.trim)
+    if doubt.mark == mark {
+      off > 50_000
+        and doubt.beat.trim.abs() <= gate / 4
+        and doubt.beat.next == mark.start + times(placed, cycle + doubt.beat.trim)
+    } else {
+      // The doubt is the earlier mark's, and that was out of place.
+      after.is_steady
+        and before.stray == doubt.mark
+        and error_of(doubt.mark, before.pattern, before.next, cycle).abs() > 50_000
+        and doubt.beat.trim == 0
+        and (doubt.beat.next - after.next).abs() <= gate
+        and doubt.mark.end <= mark.start - before.pattern.gap + gate + 50_000
+    }
   } else {
     off <= 50_000
   }
