@@ -6,6 +6,7 @@
 pub module
 
 import ./core/gun { Gun }
+import ./core/judge
 import ./core/marks { MarkFinder }
 import ./core/meter { Meter, Tick }
 import ./core/pattern as patterns
@@ -15,6 +16,7 @@ import ./core/units { Position }
 import ./core/wheel { Wheel }
 
 pub type Length = units.Length
+pub type Speed = units.Speed
 pub type Pattern = patterns.Pattern
 pub type Calibration = wheel.Calibration
 pub type FirstDash = rhythm.FirstDash
@@ -36,6 +38,12 @@ pub data Rig {
   min_speed: u16,
   // The lowest reflectance that counts as paint.
   bright_from: u16,
+}
+
+// Returns the highest speed at which this rig paints a pattern, or none if its valves have no
+// delay.
+pub fn Rig.top_speed(self, pattern: Pattern) -> Speed? {
+  judge.top_speed(@paint, @beads, pattern.dash, pattern.gap)
 }
 
 // What the truck measured in one millisecond.
