@@ -1,6 +1,6 @@
 // Patterns that the truck is too fast for.
-import stripe { Pattern, Rig, Valve, feet }
-import ../truck { county_rig }
+import stripe { Commands, Driver, Pattern, Rig, Valve, feet }
+import ../truck { Truck, county_rig }
 import ./helpers { highway }
 
 const dotted = Pattern { dash: feet(2), gap: feet(6) }
@@ -32,4 +32,19 @@ test "a delay of zero sets no limit" {
   expect rig_with([0, 50, 0, 90]).top_speed(close_dotted) == 6096
   expect rig_with([80, 0, 120, 0]).top_speed(dotted) == 13_716
   expect rig_with([0, 0, 0, 0]).top_speed(close_dotted) is none
+}
+
+fn expect_guns_stay_shut(pattern: Pattern, speed: u16, to: Int) {
+  var driver = Driver(county_rig, pattern, :after(feet(300))), truck = Truck(county_rig)
+  while truck.position < to {
+    expect driver.tick(truck.advance(speed)) == Commands { paint: false, beads: false }
+  }
+}
+
+test "dashes that are too short for the bead valve get no paint either" {
+  expect_guns_stay_shut(dotted, speed: 7000, to: feet(456))
+}
+
+test "gaps that are too short for a valve don't make a solid line" {
+  expect_guns_stay_shut(close_dotted, speed: u16(each(5400, 8000)), to: feet(377))
 }
