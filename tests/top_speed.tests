@@ -1,7 +1,9 @@
 // Patterns that the truck is too fast for.
-import stripe { Commands, Driver, Pattern, Rig, Valve, feet }
+import random
+import stripe { Commands, Driver, Pattern, Rig, Valve, feet, inches }
+import ../road { Stretch }
 import ../truck { Truck, county_rig }
-import ./helpers { highway }
+import ./helpers { even_dashes, expect_on, highway }
 
 const dotted = Pattern { dash: feet(2), gap: feet(6) }
 const close_dotted = Pattern { dash: feet(2), gap: feet(2) }
@@ -47,4 +49,43 @@ test "dashes that are too short for the bead valve get no paint either" {
 
 test "gaps that are too short for a valve don't make a solid line" {
   expect_guns_stay_shut(close_dotted, speed: u16(each(5400, 8000)), to: feet(377))
+}
+
+fn draw_rig(edit rng: random.Rng) -> Rig {
+  var delays: [u16; 4] = [0; 4]
+  for edit delay in delays { delay = u16(max(rng.between(-30, 200), 0)) }
+  Rig { ..rig_with(delays), bead_trail: inches(rng.between(0, 120)) }
+}
+
+fn draw_pattern(edit rng: random.Rng) -> Pattern {
+  Pattern { dash: inches(rng.between(8, 72)), gap: inches(rng.between(8, 72)) }
+}
+
+// Returns the wanted dashes that got some of this spray.
+fn touched(wanted: [Stretch], sprayed: [Stretch]) -> List<Stretch> {
+  wanted.filter(dash => sprayed.any(spray => spray.start < dash.end and dash.start < spray.end))
+}
+
+test "at any steady speed, a dash gets all of its paint and beads or none, and a gap gets none" (
+  seed: u64,
+) {
+  var rng = random.new(seed)
+  rig = draw_rig(edit rng)
+  pattern = draw_pattern(edit rng)
+  top = rig.top_speed(pattern) else 12_000
+  speed = (top * rng.between(70, 180) / 100).clamp(1100, 12_000)
+  wanted = even_dashes(pattern, feet(250), 12)
+  end = wanted[11].end + pattern.gap / 2
+
+  var driver = Driver(rig, pattern, :after(feet(250))), truck = Truck(rig)
+  truck.drive(edit driver, to: end + rig.bead_trail, u16(speed))
+  paint = truck.paint.sprayed.filter(spray => spray.start < end)
+  beads = truck.beads.sprayed.filter(spray => spray.start < end)
+  painted = touched(wanted, paint)
+  expect_on(paint, painted, within_mm: 50)
+  expect_on(beads, painted, within_mm: 50)
+
+  // One pulse more or less changes the measured speed by 40 mm/s.
+  if speed <= top - 40 { expect painted == wanted }
+  if speed > top + 40 { expect painted == [] }
 }
