@@ -6,7 +6,7 @@
 pub module
 
 import ./core/gun { Gun }
-import ./core/judge
+import ./core/judge { Judge }
 import ./core/marks { MarkFinder }
 import ./core/meter { Meter, Tick }
 import ./core/pattern as patterns
@@ -71,6 +71,7 @@ pub type Driver {
   internal readonly marks: MarkFinder,
   internal readonly rhythm: Rhythm,
   internal readonly plan: Plan,
+  internal readonly judge: Judge,
   internal readonly paint: Gun,
   internal readonly beads: Gun,
   paint_meter: Meter,
@@ -80,14 +81,16 @@ pub type Driver {
   claim @wheel.calibration == @rig.wheel
     and @paint.valve == @rig.paint
     and @beads.valve == @rig.beads
+  claim @judge.paint == @rig.paint and @judge.beads == @rig.beads
   claim @paint_meter.valve == @rig.paint and @bead_meter.valve == @rig.beads
 
   // The length painted is never more than the truck has gone.
   claim 0 <= @paint_meter.length <= @wheel.position
 
-  // No dash is forgotten before both guns have finished it.
-  claim @plan.count - plan.capacity <= @paint.dash_number <= @plan.count
-  claim @plan.count - plan.capacity <= @beads.dash_number <= @plan.count
+  // No dash is forgotten before it's left out, or both guns have finished it.
+  claim @judge.passed.count + @judge.left_out <= @plan.count
+  claim @plan.count - @judge.left_out - plan.capacity <= @paint.dash_number <= @judge.passed.count
+  claim @plan.count - @judge.left_out - plan.capacity <= @beads.dash_number <= @judge.passed.count
 
 // Makes a driver for a truck that's standing still, with its guns closed.
 pub fn Driver.new(rig: Rig, pattern: Pattern, first_dash: FirstDash) -> Driver fails TooFine {
@@ -106,6 +109,7 @@ pub fn Driver.new(rig: Rig, pattern: Pattern, first_dash: FirstDash) -> Driver f
     marks: MarkFinder(),
     rhythm: Rhythm(pattern, first_dash, rig.sensor_lead),
     plan: Plan(),
+    judge: Judge(rig.paint, rig.beads),
     paint: Gun(rig.paint),
     beads: Gun(rig.beads),
     paint_meter: Meter(rig.paint),
@@ -168,7 +172,7 @@ pub fn Driver.tick(edit self, reading: Reading) -> Commands {
   claim {
     finished = if @marks.current is none { old @marks.current } else { none }
     sensed = (old @rhythm).after_follow(finished).after_try_lock(@marks.current)
-    if old @plan.count - plan.capacity < min(old @paint.dash_number, old @beads.dash_number) {
+    if old @plan.count - plan.capacity < (old self).done_count() {
       placing = sensed.after_place(@reach(), @sensor_at(), @marks.current)
       @rhythm == placing.rhythm and @plan.get(old @plan.count) == placing.dash
     } else {
@@ -196,6 +200,7 @@ pub fn Driver.tick(edit self, reading: Reading) -> Commands {
       and @pattern() == (old @rhythm.requested else (old self).pattern())
       and @plan.get(old @plan.count) is some(dash)
       and dash.end - dash.start == @pattern().dash
+      and dash.gap == @pattern().gap
       and dash.start >= old @rhythm.earliest
       and @rhythm.earliest == dash.end + @pattern().gap / 2
   }
@@ -206,19 +211,20 @@ pub fn Driver.tick(edit self, reading: Reading) -> Commands {
     speed = @wheel.speed()
     is_needed = @position() + speed * @rig.paint.open_delay >= @rhythm.next
       or @position() - @rig.bead_trail + speed * @rig.beads.open_delay >= @rhythm.next
-    has_room = old @plan.count - plan.capacity < min(old @paint.dash_number, old @beads.dash_number)
+    has_room = old @plan.count - plan.capacity < (old self).done_count()
     if is_needed and has_room and @rhythm.lock is not :waiting { @plan.count > old @plan.count }
   }
 
-  // Each gun is on exactly while its spray would fall on its dash, after its own delays.
+  // Each gun is on exactly while its spray would fall on a dash that passed, after its own delays.
   claim result.paint
-    == (@is_fast_enough and is_on_target(old @paint, @plan, @position(), @wheel.speed()))
+    == (@is_fast_enough and is_on_target(old @paint, @judge.passed, @position(), @wheel.speed()))
   claim result.beads
     == (@is_fast_enough
-      and is_on_target(old @beads, @plan, @position() - @rig.bead_trail, @wheel.speed()))
-  claim @paint.dash_number == dash_number_after(old @paint, @plan, @position(), @wheel.speed())
+      and is_on_target(old @beads, @judge.passed, @position() - @rig.bead_trail, @wheel.speed()))
+  claim @paint.dash_number
+    == dash_number_after(old @paint, @judge.passed, @position(), @wheel.speed())
   claim @beads.dash_number
-    == dash_number_after(old @beads, @plan, @position() - @rig.bead_trail, @wheel.speed())
+    == dash_number_after(old @beads, @judge.passed, @position() - @rig.bead_trail, @wheel.speed())
   claim if (@wheel.recent_pulses - 2) * @rig.wheel.distance
       >= @rig.min_speed * 128 * @rig.wheel.pulses {
     @is_fast_enough
@@ -240,12 +246,14 @@ pub fn Driver.tick(edit self, reading: Reading) -> Commands {
   // takes another, so that the guns don't chatter at a speed that's between two counts.
   @is_fast_enough = @wheel.reaches(@rig.min_speed, doubted: if @is_fast_enough { 1 } else { 2 })
 
-  if @plan.has_room(oldest_needed: min(@paint.dash_number, @beads.dash_number)) {
-    if @rhythm.place(@reach(), @sensor_at(), @marks.current) is some(dash) { @plan.add(dash) }
+  reach = @reach()
+  if @plan.has_room(oldest_needed: @done_count()) {
+    if @rhythm.place(reach, @sensor_at(), @marks.current) is some(dash) { @plan.add(dash) }
   }
 
-  @paint.steer(@plan, paint_at, speed, may_spray: @is_fast_enough)
-  @beads.steer(@plan, beads_at, speed, may_spray: @is_fast_enough)
+  @judge.review(@plan, reach, speed)
+  @paint.steer(@judge.passed, paint_at, speed, may_spray: @is_fast_enough)
+  @beads.steer(@judge.passed, beads_at, speed, may_spray: @is_fast_enough)
   @paint_meter.record(paint_at - was_at, @paint.is_on)
   @bead_meter.record(paint_at - was_at, @beads.is_on)
   Commands { paint: @paint.is_on, beads: @beads.is_on }
@@ -261,6 +269,11 @@ spec fn is_on_target(before: Gun, planned: Plan, nozzle: Int, speed: Int) -> Boo
 spec fn dash_number_after(before: Gun, planned: Plan, nozzle: Int, speed: Int) -> Int {
   dash = planned.get(before.dash_number) else return before.dash_number
   before.dash_number + Int(nozzle + speed * before.valve.close_delay >= dash.end)
+}
+
+// Counts the dashes that were left out, or that both guns have finished.
+internal fn Driver.done_count(self) -> Int {
+  @judge.left_out + min(@paint.dash_number, @beads.dash_number)
 }
 
 // Returns the farthest point that a gun would start on, if it were told to open now.

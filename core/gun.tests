@@ -2,7 +2,7 @@ import ./plan { Dash }
 
 fn one_dash() -> Plan {
   var planned = Plan()
-  planned.add(Dash { start: 1_000_000, end: 4_000_000 })
+  planned.add(Dash { start: 1_000_000, end: 4_000_000, gap: 9_000_000 })
   planned
 }
 

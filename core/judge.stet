@@ -1,6 +1,29 @@
-// How fast the truck can go before its valves can't follow a pattern.
+// Leaves out the dashes that come too fast for the valves to follow.
 import ./gun { Valve }
-import ./units { Speed }
+import ./plan { Plan }
+import ./units { Position, Speed }
+
+pub type Judge {
+  pub readonly paint: Valve,
+  pub readonly beads: Valve,
+  // The dashes that are to be sprayed. The guns never see any others.
+  pub readonly passed: Plan = Plan(),
+  pub readonly left_out: Int = 0,
+} where left_out >= 0
+
+pub fn Judge.new(paint: Valve, beads: Valve) -> Judge { Judge { paint, beads } }
+
+// Returns how many dashes have been judged, which is also the number of the next one.
+pub fn Judge.count(self) -> Int { @passed.count + @left_out }
+
+// Judges each planned dash that a valve now has to open for. `reach` is the farthest point that a
+// gun would start on, if it were told to open now.
+pub fn Judge.review(edit self, planned: Plan, reach: Position, speed: Speed) {
+  while planned.get(@count()) is some(dash) and dash.start <= reach {
+    top = top_speed(@paint, @beads, dash.end - dash.start, dash.gap)
+    if top is some(limit) and speed > limit { @left_out += 1 } else { @passed.add(dash) }
+  }
+}
 
 // A valve can't make a dash that's over sooner than it can close, or a gap that's over sooner than
 // it can open. Returns none if no delay sets a limit.

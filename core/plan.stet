@@ -1,13 +1,14 @@
-// The dashes that have been placed, and that some gun has yet to finish.
-import ./units { Position }
+// A row of dashes, which keeps those that have yet to be judged or finished.
+import ./units { Length, Position }
 
 pub const capacity = 16
 
-pub data Dash { start: Position, end: Position }
+// `gap` is that of the dash's own pattern, which may have been changed by the time it's sprayed.
+pub data Dash { start: Position, end: Position, gap: Length }
 
 // A ring of the latest dashes, which are numbered from 0 in the order of the road.
 pub type Plan {
-  dashes: [Dash; capacity] = [Dash { start: 0, end: 0 }; capacity],
+  dashes: [Dash; capacity] = [Dash { start: 0, end: 0, gap: 0 }; capacity],
   pub readonly count: Int = 0,
 } where count >= 0
 
