@@ -1,9 +1,9 @@
 // Patterns that the truck is too fast for.
 import random
-import stripe { Commands, Driver, Pattern, Rig, Valve, feet, inches }
+import stripe { Commands, Driver, Pattern, Reading, Rig, Valve, feet, inches }
 import ../road { Stretch }
 import ../truck { Truck, county_rig }
-import ./helpers { even_dashes, expect_on, highway }
+import ./helpers { even_dashes, expect_on, highway, road_of }
 
 const dotted = Pattern { dash: feet(2), gap: feet(6) }
 const close_dotted = Pattern { dash: feet(2), gap: feet(2) }
@@ -88,4 +88,23 @@ test "at any steady speed, a dash gets all of its paint and beads or none, and a
   // One pulse more or less changes the measured speed by 40 mm/s.
   if speed <= top - 40 { expect painted == wanted }
   if speed > top + 40 { expect painted == [] }
+}
+
+fn expect_painted(truck: Truck, wanted: [Stretch]) {
+  expect_on(truck.paint.sprayed, wanted, within_mm: 50)
+  expect_on(truck.beads.sprayed, wanted, within_mm: 50)
+}
+
+test "a dash that comes too soon after the last is left out, and the line is still followed" {
+  pattern = Pattern { dash: feet(6), gap: feet(3) }
+  shifted = even_dashes(pattern, feet(3444) / 10, 5)
+  old_road = road_of(even_dashes(pattern, feet(300), 5) + shifted)
+  var driver = Driver(county_rig, pattern, :after(feet(300))), truck = Truck(county_rig)
+  while truck.position < feet(388) {
+    pulses = truck.advance(6500).pulses
+    is_bright = old_road.is_bright(truck.position + county_rig.sensor_lead)
+    truck.obey(driver.tick(Reading { pulses, reflectance: if is_bright { 450 } else { 150 } }))
+  }
+
+  expect_painted(truck, even_dashes(pattern, feet(300), 6) + shifted[2..])
 }
