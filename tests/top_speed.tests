@@ -1,7 +1,7 @@
 // Patterns that the truck is too fast for.
 import random
-import stripe { Commands, Driver, Pattern, Reading, Rig, Valve, feet, inches }
-import ../road { Stretch }
+import ../stripe { Commands, Driver, Pattern, Reading, Rig, Valve, feet, inches }
+import ../road { Road, Stretch, Wear }
 import ../truck { Truck, county_rig }
 import ./helpers { even_dashes, expect_on, highway, road_of }
 
@@ -107,4 +107,51 @@ test "a dash that comes too soon after the last is left out, and the line is sti
   }
 
   expect_painted(truck, even_dashes(pattern, feet(300), 6) + shifted[2..])
+}
+
+// A job on a worn, uneven line that starts at 250 ft, with another pattern asked for along the way.
+type Job {
+  driver: Driver,
+  truck: Truck,
+  change: (Int, Pattern),
+  // Every dash that the driver has planned.
+  planned: List<Stretch> = [],
+}
+
+fn draw_job(rig: Rig, pattern: Pattern, edit rng: random.Rng) -> Job {
+  var old_road = Road.bare()
+  wear = Wear { unevenness: pattern.gap / 3, missing: 10, flaked: 10 }
+  old_road.add_line(pattern, feet(250), count: 60, wear, seed: u64(rng.below(1 << 32)))
+  Job {
+    driver: Driver(rig, pattern, :after(feet(250))),
+    truck: Truck(rig, old_road),
+    change: (feet(rng.between(260, 340)), draw_pattern(edit rng)),
+  }
+}
+
+fn Job.step(edit self, speed: u16) {
+  if @truck.position >= @change.0 { @driver.request(@change.1) }
+  @truck.step(edit @driver, speed)
+  if @driver.plan.get(@planned.size) is some(dash) {
+    @planned.push(Stretch { start: dash.start, end: dash.end })
+  }
+}
+
+test "no gap is sprayed and no dash lacks beads, where an old line or a change shortens a gap" (
+  seed: u64,
+) {
+  var rng = random.new(seed)
+  rig = draw_rig(edit rng)
+  pattern = draw_pattern(edit rng)
+  speed = ((rig.top_speed(pattern) else 12_000) * rng.between(60, 110) / 100).clamp(1100, 12_000)
+  var job = draw_job(rig, pattern, edit rng)
+  while job.truck.position < feet(380) { job.step(u16(speed)) }
+
+  // Both guns have finished every dash that starts before this.
+  end = (job.planned.last_where(dash => dash.end < feet(368)) else panic("no dashes")).end
+  paint = job.truck.paint.sprayed.filter(spray => spray.start < end)
+  beads = job.truck.beads.sprayed.filter(spray => spray.start < end)
+  painted = touched(job.planned, paint)
+  expect_on(paint, painted, within_mm: 50)
+  expect_on(beads, painted, within_mm: 50)
 }
