@@ -1,6 +1,6 @@
 // Leaves out the dashes that come too fast for the valves to follow.
 import ./gun { Valve }
-import ./plan { Plan }
+import ./plan { Dash, Plan }
 import ./units { Position, Speed }
 
 pub type Judge {
@@ -20,8 +20,17 @@ pub fn Judge.count(self) -> Int { @passed.count + @left_out }
 // gun would start on, if it were told to open now.
 pub fn Judge.review(edit self, planned: Plan, reach: Position, speed: Speed) {
   while planned.get(@count()) is some(dash) and dash.start <= reach {
-    top = top_speed(@paint, @beads, dash.end - dash.start, dash.gap)
+    top = top_speed(@paint, @beads, dash.end - dash.start, @gap_before(dash))
     if top is some(limit) and speed > limit { @left_out += 1 } else { @passed.add(dash) }
+  }
+}
+
+// Following an old line or changing the pattern can leave the valves less than a whole gap.
+fn Judge.gap_before(self, dash: Dash) -> Int {
+  if @passed.count > 0 and @passed.get(@passed.count - 1) is some(last) {
+    min(dash.gap, dash.start - last.end)
+  } else {
+    dash.gap
   }
 }
 
