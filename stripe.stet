@@ -52,8 +52,13 @@ pub data Reading { pulses: u8, reflectance: u16 }
 // Which valves to hold open until the next tick.
 pub data Commands { paint: Bool, beads: Bool }
 
-// What has come out of the guns so far.
-pub data Totals { paint_microliters: Int, bead_milligrams: Int, painted_length: Int }
+// What has come out of the guns so far, and how many dashes the truck was too fast for.
+pub data Totals {
+  paint_microliters: Int,
+  bead_milligrams: Int,
+  painted_length: Int,
+  dashes_left_out: Int = 0,
+}
 
 // The pattern repeats so often that the driver couldn't remember all of its dashes between the
 // sensor and the bead gun.
@@ -307,11 +312,13 @@ pub fn Driver.totals(self) -> Totals {
   claim result.paint_microliters == paint_time * @rig.paint.flow / 1000
   claim result.bead_milligrams == bead_time * @rig.beads.flow / 1000
   claim result.painted_length == meter.sprayed_length(@paint_meter.log, @rig.paint)
+  claim result.dashes_left_out == @judge.left_out
 
   Totals {
     paint_microliters: @paint_meter.material(),
     bead_milligrams: @bead_meter.material(),
     painted_length: @paint_meter.length,
+    dashes_left_out: @judge.left_out,
   }
 }
 

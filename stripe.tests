@@ -149,3 +149,29 @@ test "the largest settings don't overflow" {
 
   expect driver.position() == 100_000 * 255 * longest / rig.wheel.pulses
 }
+
+// A pulse is a millimeter, so each pulse a tick is 1000 mm/s. A valve takes 90 ms to open, so a
+// gap of 500 mm has a top speed of 5000. The first dash is at 2 m.
+fn before_a_dash(gap: Length) -> Driver {
+  valve = Valve { open_delay: 90, close_delay: 0, flow: 1 }
+  rig = Rig { ..instant_rig(Calibration { pulses: 1, distance: 1000 }), paint: valve, beads: valve }
+  Driver(rig, Pattern { dash: 1_000_000, gap }, :after(2_000_000))
+}
+
+test "a dash is judged as its valve has to open, and is painted at exactly its top speed" {
+  (gap, passes) = each((500_000, true), (499_999, false))
+  var driver = before_a_dash(gap)
+  for _ in 0..309 { expect driver.roll(5) == closed }
+  expect driver.totals().dashes_left_out == 0
+  expect driver.roll(5) == Commands { paint: passes, beads: passes }
+  expect driver.totals().dashes_left_out == Int(not passes)
+}
+
+test "a dash's verdict stands to its end, however the speed changes" {
+  (gap, later_pulses, passes) = each((500_000, 8, true), (499_999, 1, false))
+  var driver = before_a_dash(gap)
+  for _ in 0..310 { _ = driver.roll(5) }
+  while driver.position() + 1000 * later_pulses < 3_000_000 {
+    expect driver.roll(u8(later_pulses)) == Commands { paint: passes, beads: passes }
+  }
+}

@@ -1,6 +1,6 @@
 // Patterns that the truck is too fast for.
 import random
-import ../stripe { Commands, Driver, Pattern, Reading, Rig, Valve, feet, inches }
+import ../stripe { Commands, Driver, Pattern, Reading, Rig, Totals, Valve, feet, inches }
 import ../road { Road, Stretch, Wear }
 import ../truck { Truck, county_rig }
 import ./helpers { even_dashes, expect_on, highway, road_of }
@@ -36,19 +36,22 @@ test "a delay of zero sets no limit" {
   expect rig_with([0, 0, 0, 0]).top_speed(close_dotted) is none
 }
 
-fn expect_guns_stay_shut(pattern: Pattern, speed: u16, to: Int) {
+fn expect_20_left_out(pattern: Pattern, speed: u16, to: Int) {
   var driver = Driver(county_rig, pattern, :after(feet(300))), truck = Truck(county_rig)
   while truck.position < to {
     expect driver.tick(truck.advance(speed)) == Commands { paint: false, beads: false }
   }
+
+  expect driver.totals()
+    == Totals { paint_microliters: 0, bead_milligrams: 0, painted_length: 0, dashes_left_out: 20 }
 }
 
 test "dashes that are too short for the bead valve get no paint either" {
-  expect_guns_stay_shut(dotted, speed: 7000, to: feet(456))
+  expect_20_left_out(dotted, speed: 7000, to: feet(456))
 }
 
 test "gaps that are too short for a valve don't make a solid line" {
-  expect_guns_stay_shut(close_dotted, speed: u16(each(5400, 8000)), to: feet(377))
+  expect_20_left_out(close_dotted, speed: u16(each(5400, 8000)), to: feet(377))
 }
 
 fn draw_rig(edit rng: random.Rng) -> Rig {
@@ -107,6 +110,69 @@ test "a dash that comes too soon after the last is left out, and the line is sti
   }
 
   expect_painted(truck, even_dashes(pattern, feet(300), 6) + shifted[2..])
+  expect driver.totals().dashes_left_out == 1
+}
+
+test "just under its top speed, a dotted line is all painted" {
+  var driver = Driver(county_rig, dotted, :after(feet(300))), truck = Truck(county_rig)
+  truck.drive(edit driver, to: feet(456), speed: 5900)
+  expect_painted(truck, even_dashes(dotted, feet(300), 20))
+  expect driver.totals().dashes_left_out == 0
+}
+
+test "dashes that are left out keep their places, between two changes of pattern" {
+  var driver = Driver(county_rig, highway, :after(feet(100))), truck = Truck(county_rig)
+  truck.drive(edit driver, to: feet(240), speed: 7000)
+  driver.request(dotted)
+  truck.drive(edit driver, to: feet(335), speed: 7000)
+  driver.request(highway)
+  truck.drive(edit driver, to: feet(450), speed: 7000)
+  expect_painted(truck, even_dashes(highway, feet(100), 4) + even_dashes(highway, feet(348), 3))
+  expect driver.totals().dashes_left_out == 11
+}
+
+test "painting starts with a whole dash once the truck has slowed down" {
+  var driver = Driver(county_rig, dotted, :after(feet(300))), truck = Truck(county_rig)
+  truck.drive(edit driver, to: feet(338), speed: 7000)
+  truck.drive(edit driver, to: feet(456), speed: 5000)
+  expect_painted(truck, even_dashes(dotted, feet(364), 12))
+  expect driver.totals().dashes_left_out == 8
+}
+
+test "painting ends with a whole dash once the truck has sped up" {
+  var driver = Driver(county_rig, close_dotted, :after(feet(300))), truck = Truck(county_rig)
+  truck.drive(edit driver, to: feet(320), speed: 4000)
+  truck.drive(edit driver, to: feet(377), speed: 5400)
+  expect_painted(truck, even_dashes(close_dotted, feet(300), 8))
+  expect driver.totals().dashes_left_out == 12
+}
+
+test "dashes that are missed below the minimum speed aren't counted as left out" {
+  var driver = Driver(county_rig, dotted, :after(feet(5))), truck = Truck(county_rig)
+  truck.drive(edit driver, to: feet(60), speed: 800)
+  expect truck.paint.sprayed == [] and driver.totals().dashes_left_out == 0
+}
+
+test "a gun that's slow to open isn't held up by a left-out dash just before its own" {
+  rig = rig_with([150, 10, 150, 10])
+  var driver = Driver(rig, close_dotted, :after(feet(300))), truck = Truck(rig)
+  while driver.plan.count == 0 { truck.step(edit driver, 8000) }
+  driver.request(highway)
+  truck.drive(edit driver, to: feet(320), speed: 8000)
+  expect_painted(truck, even_dashes(highway, feet(304), 1))
+  expect driver.totals().dashes_left_out == 1
+}
+
+test "a dash is judged by its own pattern, though the next is already in force" {
+  rig = Rig { ..county_rig, sensor_lead: feet(30) }
+  var driver = Driver(rig, close_dotted, :after(feet(300))), truck = Truck(rig)
+  while driver.plan.count == 0 { truck.step(edit driver, 5400) }
+  driver.request(dotted)
+  truck.drive(edit driver, to: feet(290), speed: 5400)
+  expect driver.pattern() == dotted and driver.totals().dashes_left_out == 0
+  truck.drive(edit driver, to: feet(318), speed: 5400)
+  expect_painted(truck, even_dashes(dotted, feet(304), 2))
+  expect driver.totals().dashes_left_out == 1
 }
 
 // A job on a worn, uneven line that starts at 250 ft, with another pattern asked for along the way.
