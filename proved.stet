@@ -2,6 +2,7 @@
 // users can't import this file.
 part laws/holes, laws/loop, laws/sensor, laws/tracking, laws/even_line
 
+import ./core/judge { Judge, Trial, passing }
 import ./core/marks { Mark, MarkFinder }
 import ./core/plan { Dash, Plan }
 import ./core/rhythm {
@@ -9,7 +10,7 @@ import ./core/rhythm {
 }
 import ./core/units { Position }
 import ./core/wheel { Calibration, Wheel }
-import ./stripe { Driver, Length, Pattern, Reading, Rig, feet }
+import ./stripe { Driver, Length, Pattern, Reading, Rig, Valve, feet }
 import ./truck { county_rig }
 
 // On a road with no markings, dash n is planned exactly n cycles after the first, however the truck

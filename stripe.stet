@@ -6,7 +6,7 @@
 pub module
 
 import ./core/gun { Gun }
-import ./core/judge { Judge }
+import ./core/judge { Judge, can_follow }
 import ./core/marks { MarkFinder }
 import ./core/meter { Meter, Tick }
 import ./core/pattern as patterns
@@ -43,7 +43,18 @@ pub data Rig {
 // Returns the highest speed at which this rig paints a pattern, or none if its valves have no
 // delay.
 pub fn Rig.top_speed(self, pattern: Pattern) -> Speed? {
+  claim if result is some(top) {
+    @follows(pattern, top) and not @follows(pattern, top + 1)
+  } else {
+    @paint.open_delay + @paint.close_delay + @beads.open_delay + @beads.close_delay == 0
+  }
+
   judge.top_speed(@paint, @beads, pattern.dash, pattern.gap)
+}
+
+spec fn Rig.follows(self, pattern: Pattern, speed: Int) -> Bool {
+  can_follow(@paint, pattern.dash, pattern.gap, speed)
+    and can_follow(@beads, pattern.dash, pattern.gap, speed)
 }
 
 // What the truck measured in one millisecond.
@@ -103,6 +114,7 @@ pub fn Driver.new(rig: Rig, pattern: Pattern, first_dash: FirstDash) -> Driver f
   claim if succeeds {
     result.position() == 0
       and result.wheel.log.size == 0
+      and result.judge.log.size == 0
       and result.paint_meter.log.size == 0
       and result.bead_meter.log.size == 0
   }
@@ -220,6 +232,18 @@ pub fn Driver.tick(edit self, reading: Reading) -> Commands {
     if is_needed and has_room and @rhythm.lock is not :waiting { @plan.count > old @plan.count }
   }
 
+  // A dash is judged once, at the measured speed, as soon as either valve would have to open for
+  // it.
+  claim {
+    speed = @wheel.speed()
+    first_spray = max(
+      @position() + speed * @rig.paint.open_delay,
+      @position() - @rig.bead_trail + speed * @rig.beads.open_delay,
+    )
+    @judge.has_reviewed(old @judge, @plan, first_spray, speed)
+      and (@plan.get(@judge.count())?.start else first_spray + 1) > first_spray
+  }
+
   // Each gun is on exactly while its spray would fall on a dash that passed, after its own delays.
   claim result.paint
     == (@is_fast_enough and is_on_target(old @paint, @judge.passed, @position(), @wheel.speed()))
@@ -312,7 +336,10 @@ pub fn Driver.totals(self) -> Totals {
   claim result.paint_microliters == paint_time * @rig.paint.flow / 1000
   claim result.bead_milligrams == bead_time * @rig.beads.flow / 1000
   claim result.painted_length == meter.sprayed_length(@paint_meter.log, @rig.paint)
-  claim result.dashes_left_out == @judge.left_out
+
+  // And a dash is only counted as left out if it was too fast for a valve.
+  claim result.dashes_left_out
+    == @judge.log.size - judge.passing(@judge.log, @rig.paint, @rig.beads).size
 
   Totals {
     paint_microliters: @paint_meter.material(),

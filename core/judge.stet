@@ -1,7 +1,10 @@
 // Leaves out the dashes that come too fast for the valves to follow.
 import ./gun { Valve }
 import ./plan { Dash, Plan }
-import ./units { Position, Speed }
+import ./units { Length, Position, Speed }
+
+// A dash, and the speed at which it was judged.
+pub data Trial { dash: Dash, speed: Speed }
 
 pub type Judge {
   pub readonly paint: Valve,
@@ -9,7 +12,37 @@ pub type Judge {
   // The dashes that are to be sprayed. The guns never see any others.
   pub readonly passed: Plan = Plan(),
   pub readonly left_out: Int = 0,
+  // Every trial so far, which only proofs keep.
+  pub readonly log: ProofOnly<List<Trial>> = proof_only([]),
 } where left_out >= 0
+  claim @passed.count == passing(@log, @paint, @beads).size
+  claim @passed.count + @left_out == @log.size
+  claim every number in max(@passed.count - plan.capacity, 0)..@passed.count {
+    @passed.get(number) == passing(@log, @paint, @beads)[number]
+  }
+
+// At this speed, a valve needs no more than nine tenths of a dash to close, or of a gap to open.
+pub spec fn can_follow(valve: Valve, dash: Int, gap: Int, speed: Int) -> Bool {
+  10 * speed * valve.close_delay <= 9 * dash and 10 * speed * valve.open_delay <= 9 * gap
+}
+
+// Returns the dashes that both valves could follow, each coming after the last such one.
+pub spec fn passing(log: [Trial], paint: Valve, beads: Valve) -> [Dash] {
+  last = log.last() else return []
+  before = passing(log[..log.size - 1], paint, beads)
+  length = last.dash.end - last.dash.start
+  gap = if before.last() is some(previous) {
+    min(last.dash.gap, last.dash.start - previous.end)
+  } else {
+    last.dash.gap
+  }
+
+  if can_follow(paint, length, gap, last.speed) and can_follow(beads, length, gap, last.speed) {
+    before + [last.dash]
+  } else {
+    before
+  }
+}
 
 pub fn Judge.new(paint: Valve, beads: Valve) -> Judge { Judge { paint, beads } }
 
@@ -19,10 +52,42 @@ pub fn Judge.count(self) -> Int { @passed.count + @left_out }
 // Judges each planned dash that a valve now has to open for. `reach` is the farthest point that a
 // gun would start on, if it were told to open now.
 pub fn Judge.review(edit self, planned: Plan, reach: Position, speed: Speed) {
+  proved require planned.count - plan.capacity <= @count() <= planned.count
+
+  claim terminates
+  claim @has_reviewed(old self, planned, reach, speed)
+  claim (planned.get(@count())?.start else reach + 1) > reach
+
   while planned.get(@count()) is some(dash) and dash.start <= reach {
-    top = top_speed(@paint, @beads, dash.end - dash.start, @gap_before(dash))
-    if top is some(limit) and speed > limit { @left_out += 1 } else { @passed.add(dash) }
+    invariant @has_reviewed(old self, planned, reach, speed)
+    decreases planned.count - @count()
+
+    @decide(dash, speed)
   }
+}
+
+// Since `before`, only dashes that are in reach have been judged, in order and at this speed.
+pub spec fn Judge.has_reviewed(self, before: Judge, planned: Plan, reach: Int, speed: Int) -> Bool {
+  opaque
+  @paint == before.paint
+    and @beads == before.beads
+    and @left_out >= before.left_out
+    and @passed.count >= before.passed.count
+    and planned.count - plan.capacity <= before.log.size <= @log.size <= planned.count
+    and @log[..before.log.size] == before.log
+    and every number in before.log.size..@log.size {
+      planned.get(number) == @log[number].dash
+        and @log[number].dash.start <= reach
+        and @log[number].speed == speed
+    }
+}
+
+fn Judge.decide(edit self, dash: Dash, speed: Speed) {
+  claim @log == old @log + [Trial { dash, speed }]
+
+  top = top_speed(@paint, @beads, dash.end - dash.start, @gap_before(dash))
+  if top is some(limit) and speed > limit { @left_out += 1 } else { @passed.add(dash) }
+  @log = proof_only(@log + [Trial { dash, speed }])
 }
 
 // Following an old line or changing the pattern can leave the valves less than a whole gap.
@@ -36,13 +101,20 @@ fn Judge.gap_before(self, dash: Dash) -> Int {
 
 // A valve can't make a dash that's over sooner than it can close, or a gap that's over sooner than
 // it can open. Returns none if no delay sets a limit.
-pub fn top_speed(paint: Valve, beads: Valve, dash: Int, gap: Int) -> Speed? {
+pub fn top_speed(paint: Valve, beads: Valve, dash: Length, gap: Length) -> Speed? {
+  claim every speed: Int {
+    if speed >= 0 {
+      (speed <= (result else speed))
+        == (can_follow(paint, dash, gap, speed) and can_follow(beads, dash, gap, speed))
+    }
+  }
+
   for_dash = speed_limit(dash, max(paint.close_delay, beads.close_delay))
   for_gap = speed_limit(gap, max(paint.open_delay, beads.open_delay))
   if for_dash is some(a) and for_gap is some(b) { min(a, b) } else { for_dash else for_gap }
 }
 
 // A tenth is kept spare, for a truck that's speeding up.
-fn speed_limit(length: Int, delay: Int) -> Speed? {
-  if delay == 0 { none } else { 9 * length / (10 * delay) }
+fn speed_limit(length: Length, delay: u16) -> Speed? {
+  if delay == 0 { none } else { 9 * length / (10 * Int(delay)) }
 }

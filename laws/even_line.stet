@@ -52,7 +52,7 @@ pub fn repaint_even_line(rig: Rig, line: OldLine, moves: [u16]) -> Driver {
   claim fails == (15 * (line.pattern.dash + line.pattern.gap) < rig.sensor_lead + rig.bead_trail)
   claim if succeeds { line.is_repainted(result.plan) }
 
-  // No dash is left out: the sensor is never a cycle past one that hasn't been planned.
+  // Every dash is planned: the sensor is never a cycle past one that hasn't been planned.
   claim if succeeds {
     result.position() + rig.sensor_lead < line.start(result.plan.count + 1)
   }
@@ -163,8 +163,21 @@ fn tick_on_line(
   )
   if finished is some(mark) {
     proof mark_keeps_track(scene, before.rhythm, followed, since, mark, from, to)
+    prove if scene.is_old_dash(mark, to) {
+      next_scene == scene.past_dash(scene.slot_of(mark))
+    } else {
+      next_scene == scene.past_patch()
+    }
+
+    prove next_scene.is_tracked(followed, next_since, current, to)
   } else if driver.position() > before.position() {
     proof growth_keeps_track(scene, followed, since, before.marks.current, current, from, to)
+    prove next_scene == scene and next_since == since
+  } else {
+    prove next_scene == scene
+      and next_since == since
+      and current == before.marks.current
+      and from == to
   }
 
   prove next_scene.is_tracked(followed, next_since, current, to)
@@ -189,7 +202,7 @@ fn tick_on_line(
   prove line.is_repainted(driver.plan)
 
   // The plan is only full while the next dash is still far off.
-  oldest = min(before.paint.dash_number, before.beads.dash_number)
+  oldest = before.done_count()
   if oldest <= before.plan.count - plan.capacity {
     prove line.start(oldest + plan.capacity) <= line.start(before.plan.count)
     prove to <= line.start(before.plan.count)
@@ -197,8 +210,22 @@ fn tick_on_line(
 
   spec last_since = driver.plan.count - next_progress.last_dash
   prove next_scene.is_tracked(driver.rhythm, last_since, current, to)
-  prove line.is_keeping_up(driver.paint.dash_number, driver.wheel.position)
-  prove line.is_keeping_up(driver.beads.dash_number, driver.wheel.position - rig.bead_trail)
+  prove driver.wheel.position < line.start(driver.plan.count + 1) - line.pattern.gap / 4
+  proof trials_stay_in_place(line, before.judge, driver.judge, driver.plan, reach, speed)
+  proof gun_keeps_up(
+    line, before.judge, driver.judge, driver.plan, before.paint.dash_number,
+    driver.paint.dash_number, before.wheel.position, driver.wheel.position,
+  )
+  proof gun_keeps_up(
+    line,
+    before.judge,
+    driver.judge,
+    driver.plan,
+    before.beads.dash_number,
+    driver.beads.dash_number,
+    before.wheel.position - rig.bead_trail,
+    driver.wheel.position - rig.bead_trail,
+  )
 }
 
 spec fn OldLine.has_enough_dashes(self) -> Bool {
@@ -268,12 +295,86 @@ spec fn OldLine.is_followed_by(self, driver: Driver, progress: Progress) -> Bool
     and scene.is_timely(since, sensor)
     and not scene.would_lock(driver.rhythm, driver.marks.current)
     and @is_repainted(driver.plan)
-    and @is_keeping_up(driver.paint.dash_number, driver.wheel.position)
-    and @is_keeping_up(driver.beads.dash_number, driver.wheel.position - driver.rig.bead_trail)
+    and @has_trials_in_place(driver.judge.log)
+    and @is_keeping_up(driver.paint.dash_number + driver.judge.left_out, driver.wheel.position)
+    and @is_keeping_up(
+      driver.beads.dash_number + driver.judge.left_out,
+      driver.wheel.position - driver.rig.bead_trail,
+    )
 }
 
 spec fn OldLine.is_keeping_up(self, dash_number: Int, nozzle: Int) -> Bool {
   nozzle < @start(dash_number + 1) - @pattern.gap / 4
+}
+
+spec fn OldLine.has_trials_in_place(self, log: [Trial]) -> Bool {
+  opaque
+  every n, trial in log { @is_keeping_up(n, trial.dash.end) }
+}
+
+proof fn trials_stay_in_place(
+  line: OldLine,
+  before: Judge,
+  after: Judge,
+  planned: Plan,
+  reach: Int,
+  speed: Int,
+) {
+  require is_ordinary(line.pattern), line.is_repainted(planned)
+  require line.has_trials_in_place(before.log), after.has_reviewed(before, planned, reach, speed)
+
+  claim line.has_trials_in_place(after.log)
+}
+
+// A gun that has gone from `was_at` to `nozzle` has either moved on to its next dash, or is short
+// of the end of its own, or is waiting for one that hasn't been judged.
+proof fn gun_keeps_up(
+  line: OldLine,
+  before: Judge,
+  after: Judge,
+  planned: Plan,
+  was_on: Int,
+  number: Int,
+  was_at: Int,
+  nozzle: Int,
+) {
+  require is_ordinary(line.pattern), line.is_repainted(planned), line.has_trials_in_place(after.log)
+  require before.left_out <= after.left_out, was_at <= nozzle <= was_at + blur
+  require planned.count - after.left_out - plan.capacity <= number <= after.passed.count
+  require number >= 0, after.log.size <= planned.count
+  require line.is_keeping_up(was_on + before.left_out, was_at),
+    line.is_keeping_up(planned.count, nozzle)
+  require nozzle < (planned.get(after.log.size)?.start else nozzle + 1)
+  require number > was_on
+    or (number == was_on and nozzle < (after.passed.get(number)?.end else nozzle + 1))
+
+  claim line.is_keeping_up(number + after.left_out, nozzle)
+
+  passed_dash_is_behind(line, after.log, after.paint, after.beads, number)
+  prove if number > was_on {
+    line.start(was_on + before.left_out + 2) <= line.start(number + after.left_out + 1)
+  }
+}
+
+// A dash that passed is no farther along the line than if all that were left out came before it.
+proof fn passed_dash_is_behind(
+  line: OldLine,
+  log: [Trial],
+  paint: Valve,
+  beads: Valve,
+  number: Int,
+) {
+  require line.has_trials_in_place(log)
+
+  spec passed = passing(log, paint, beads)
+
+  claim if 0 <= number < passed.size {
+    line.is_keeping_up(number + log.size - passed.size, passed[number].end)
+  }
+
+  if log.size > 0 {
+    passed_dash_is_behind(line, log[..log.size - 1], paint, beads, number)
+  }
 }
 
 // Within three dashes of the last one, the scene is the line.
