@@ -1,6 +1,8 @@
 // Patterns that the truck is too fast for.
 import random
-import ../stripe { Commands, Driver, Pattern, Reading, Rig, Totals, Valve, feet, inches }
+import ../stripe {
+  Calibration, Commands, Driver, Pattern, Reading, Rig, Totals, Valve, feet, inches,
+}
 import ../road { Road, Stretch, Wear }
 import ../truck { Truck, county_rig }
 import ./helpers { even_dashes, expect_on, highway, road_of }
@@ -220,4 +222,67 @@ test "no gap is sprayed and no dash lacks beads, where an old line or a change s
   painted = touched(job.planned, paint)
   expect_on(paint, painted, within_mm: 50)
   expect_on(beads, painted, within_mm: 50)
+}
+
+// Closing delays have no say in where a dash goes, but without them fewer are left out.
+test "leaving dashes out moves no other, and no change of pattern" (seed: u64) {
+  var rng = random.new(seed)
+  rig = draw_rig(edit rng)
+  quick = Rig {
+    ..rig,
+    paint: Valve { ..rig.paint, close_delay: 0 },
+    beads: Valve { ..rig.beads, close_delay: 0 },
+  }
+
+  pattern = draw_pattern(edit rng)
+  var same_rng = copy rng
+  var job = draw_job(rig, pattern, edit rng), twin = draw_job(quick, pattern, edit same_rng)
+  for to in [280, 320, 380] {
+    speed = u16(rng.between(2000, 10_000))
+    while job.truck.position < feet(to) {
+      job.step(speed)
+      twin.step(speed)
+      expect job.driver.pattern() == twin.driver.pattern()
+      expect job.driver.is_locked() == twin.driver.is_locked()
+    }
+  }
+
+  expect job.planned == twin.planned
+}
+
+// Speeds up at 1 m/s² from a standstill to well past the top speed.
+fn speed_through(rig: Rig, pattern: Pattern, first: Int) -> Truck {
+  top = rig.top_speed(pattern) else panic("the rig has no top speed")
+  var driver = Driver(rig, pattern, :after(first)), truck = Truck(rig)
+  while truck.speed < top + 3000 { truck.step(edit driver, 20_000) }
+  truck
+}
+
+test "the spare tenth covers 1 m/s², for dashes of 18 inches and gaps of 12 or more" (seed: u64) {
+  var rng = random.new(seed)
+  pattern = Pattern { dash: inches(rng.between(18, 48)), gap: inches(rng.between(12, 72)) }
+  first = feet(3) + rng.below(feet(3))
+  truck = speed_through(county_rig, pattern, first)
+  expect truck.paint.sprayed.size > 0
+  expect_painted(truck, even_dashes(pattern, first, truck.paint.sprayed.size))
+}
+
+test "it doesn't always cover that for a 1 ft dash, or with the bead gun 10 ft behind" {
+  (pattern, trail) = each((Pattern { dash: feet(1), gap: feet(3) }, 1), (close_dotted, 10))
+  rig = Rig { ..county_rig, bead_trail: feet(trail) }
+  trucks = List.filled_by(48, n => speed_through(rig, pattern, feet(3) + inches(n)))
+  expect trucks.any(truck => truck.beads.sprayed.size < truck.paint.sprayed.size)
+}
+
+test "a wheel with pulses 30 mm apart can cost a 1 ft dash its beads, near the top speed" {
+  rig = Rig { ..county_rig, wheel: Calibration { pulses: 10_159, distance: feet(1000) } }
+  pattern = Pattern { dash: feet(1), gap: feet(3) }
+  var lost = 0
+  for speed in 2900..3300 by 10 {
+    var driver = Driver(rig, pattern, :after(feet(30))), truck = Truck(rig)
+    truck.drive(edit driver, to: feet(833), u16(speed))
+    lost += truck.paint.sprayed.size - truck.beads.sprayed.size
+  }
+
+  expect lost > 0
 }

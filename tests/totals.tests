@@ -17,7 +17,7 @@ test "ten dashes at 10 ft a second take ten seconds of paint and beads" {
 
 type Step = drive(speed: u8, yards: u8) | stop | change(dash: u8, gap: u8)
 
-// The shortest of these dashes and gaps are over before a valve can move.
+// The shortest of these dashes and gaps are too fast for the valves, so some are left out.
 test "the totals are what was sprayed, whatever the valves and the driving" (
   delays: [u8; 4],
   steps: List<Step>,
