@@ -1,27 +1,24 @@
 # Notes
 
 ## Open questions
-- **Is one dash enough to trust a line that has just shifted?** A new dash can go on a whole old one
-  that's up to a quarter of a dash out of step, which looks the same as a patch. After a junction it
-  takes a second mark, so a patch on either of the two can still make a later dash miss. At a
-  pattern change one is enough, so a patch that long moves the dashes until the line is found.
-  Waiting for a second mark there would miss worn-away dashes wherever the line really has shifted.
-- **After a patch, is a late front edge wear or an uneven gap?** It's taken for an uneven gap if
-  it's nearer to the patch's rhythm, so one patch can make a second dash late. Taking it for wear
-  would stop that, but would miss a dash wherever two gaps in a row really are uneven.
-- **Should the driver refuse or report a speed that the valves can't follow?** The spec has only a
-  minimum, so it carries on. On the simulated truck, a 2 ft / 2 ft line gets solid beads at 5.4 m/s
-  and solid paint at 8 m/s, and a 2 ft / 6 ft line gets no beads at 7 m/s.
+- **Should a coarse wheel or a very quick valve lower the top speed?** The spare tenth also has to
+  cover the wheel's pulses and the 1 ms tick. Where it can't, rule 8 below clashes with painting
+  every dash up to the top speed, and the driver paints. With pulses 30 mm apart, a 1 ft dash can
+  then lose its beads at a steady speed near the top. README.md's rig hasn't shown this.
 
 ## Rules that always hold
 1. With no old markings, the last dash of the day is as exactly placed as the first.
-2. One bright patch never throws the line off its rhythm, however early in the job it comes. The
-   open questions above give the cases that can't be told from a real old dash.
+2. One bright patch never throws the line off its rhythm, however early in the job it comes. README.md
+   gives the cases that can't be told from a real old dash, which the owner has accepted.
 3. Neither gun is told to spray while the truck's measured speed is below the minimum.
 4. A pattern change never cuts or stretches a dash, and dashes never run together.
-5. Paint and beads land on the old dashes at any working speed, and worn-away dashes are put back.
+5. From the minimum speed to the top speed, paint and beads land on the old dashes, and worn-away
+   dashes are put back.
 6. The totals are what came out of the guns.
 7. The driver's memory doesn't grow with the road.
+8. At any steady speed, neither gun sprays through a gap, and going too fast never leaves a dash
+   with paint and no beads.
+9. Leaving a dash out never moves another.
 
 ## Other rules
 - A mark is a run of bright road, with holes of less than a third of a dash (and half a gap).
@@ -57,6 +54,10 @@
   braking truck falls below the minimum, and up to 128 ms after a dead stop, plus their delays.
 - Below the minimum speed both guns close together, so the last of the paint may get no beads. The
   rhythm carries on, and at speed each gun sprays whatever is left of the dash that it's on.
+- A dash that's missed below the minimum speed wasn't left out, so the next one's gap is measured
+  from it. If the top speed is under the minimum, a dash that's above the top speed still counts.
+- A dash that's left out stops counting toward the 16 unfinished dashes at once. So where those
+  would have held up the planning of a later dash, it's planned on time instead.
 - Paint and bead totals are each valve's flow times how long it sprayed, allowing for its delays.
 - The truck doesn't reverse, so every wheel pulse counts as forward.
 - There are no solid lines, so a pattern needs a gap.

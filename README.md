@@ -4,7 +4,8 @@ A driver for the paint and bead guns of a road striping truck, as a Stet package
 It watches faded dashes through a reflectance sensor ahead of the guns, and locks onto their rhythm
 with a phase-locked loop over distance. It puts back dashes that have worn away, and opens each slow
 valve early by its delay at the current speed, so that fresh paint and glass beads land on the old
-line. It uses integers only, and remembers just the 16 latest dashes and 128 ms of wheel pulses.
+line. It uses integers only, and remembers just the 16 latest dashes that it has planned, the 16
+latest for the guns, and 128 ms of wheel pulses.
 
 ```text
  90 ft  old |  === ==  ==                                                                     == = ====|
@@ -60,17 +61,49 @@ fn main() {
 | `Driver(rig, pattern, first_dash)` | Makes a driver. With `:on_old_line` its guns wait for the old line's second dash. With `:after(length)` it starts that far ahead of the paint gun, and still locks onto any old line that it meets. |
 | `tick(reading)` | Takes one millisecond's wheel pulses (up to 255) and reflectance, and returns the commands for both valves. |
 | `request(pattern)` | Changes the pattern at the start of the next dash that isn't planned yet. |
-| `totals()` | Returns the paint and beads that have left the guns, and the length painted. |
+| `totals()` | Returns the paint and beads that have left the guns, the length painted, and how many dashes were left out for too high a speed. |
+| `rig.top_speed(pattern)` | Returns the highest speed at which that pattern is painted, or none if the valves have no delays. It needs no driver. |
 | `is_locked()`, `pattern()`, `position()` | Say whether it's following an old line, in what pattern, and how far it has gone. |
 
 `Driver` and `request` fail with `TooFine` if over 15 cycles would lie between the sensor and the
 bead gun. A length must be under 2^32 micrometers (4.29 km), and a dash, a gap and a calibration
 above 0. Making one that isn't is a panic, so check any that an operator types.
 
-Two things limit a truck's speed, and the driver enforces neither. The sensor must see a fifth of a
-dash before a valve has to open for it, or that dash is placed by prediction alone. And each dash
-and gap must last longer than the valves' delays, or the valves can't follow. Then a gun sprays
-through the gaps, or not at all.
+The sensor must see a fifth of a dash before a valve has to open for it, or that dash is placed by
+prediction alone. The driver doesn't enforce that limit on the truck's speed.
+
+## Top speed
+Valves can't follow a dash or a gap that's over too soon. So a pattern has a *top speed* on a rig.
+Take its dash over the longer closing delay, and its gap over the longer opening delay. The top
+speed is nine tenths of the lesser, rounded down. A delay of zero sets no limit. On the rig above:
+
+| Dash / gap | Top speed in mm/s | In mph |
+|-|-:|-:|
+| 10 ft / 30 ft | 30,480 | 68.1 |
+| 3 ft / 9 ft | 9,144 | 20.4 |
+| 6 ft / 3 ft | 6,858 | 15.3 |
+| 2 ft / 6 ft | 6,096 | 13.6 |
+| 2 ft / 2 ft | 4,572 | 10.2 |
+
+Each dash is judged once, when the first valve would have to open for it. If the measured speed is
+then above its pattern's top speed, it's *left out*: neither valve is told to open for any of it,
+and `totals().dashes_left_out` goes up by one. It keeps its place in the rhythm. A dash that passes
+is never cut short because the truck speeds up.
+
+If a dash starts less than its pattern's gap after the last one that wasn't left out, that shorter
+gap is used for its top speed. So on an uneven line, or at a change of pattern, a dash can be left
+out below the speed in the table.
+
+**The spare tenth can't cover every rig and pattern.** Past either of these limits, a dash that
+passed can still lose its paint or its beads, or run into the one before, and it isn't counted.
+- **Speeding up.** The truck mustn't gain more than a ninth of the top speed between a dash's being
+  judged and the last valve's closing for it. Count from 64 ms earlier, since the measured speed
+  lags by that much. At 1 m/s², the rig above is within that for dashes of 18 in or more with gaps
+  of 12 in or more. A 1 ft / 3 ft line can lose a dash's beads as the truck passes its top speed.
+  With the bead gun 10 ft behind, a 2 ft / 2 ft line can get beads through a gap.
+- **Measuring.** Even at a steady speed, the tenth has to cover the driver's own error. With delays
+  up to 128 ms, it's enough for a tenth of the dash and of the gap to exceed four wheel pulses and a
+  millisecond's travel. With pulses 30 mm apart, a 1 ft dash can lose its beads near its top speed.
 
 ## One patch on an even line
 The driver is *sure* of a line once it has seen a whole old dash just where it expected one, within
@@ -106,11 +139,11 @@ driving unless they say otherwise. They hold for calls that return. Overflow is 
   a road with no markings and with no pattern change, dash n is exactly n cycles after the first.
 - **One patch never resets the rhythm on that road.** One unbroken bright patch of any size changes
   no dash.
-- **One patch never throws an even old line, for a whole run through `tick`.** Every new dash starts
-  within 50 mm of its old one, worn away or not, and none is left out. A dash can only be farther if
-  the patch starts within half a gap of it, and then by a quarter of a dash. The patch can be of any
-  size and in any place, even on the first dash. The proof needs all of these, which the rig
-  above can meet on a 10 ft / 30 ft line:
+- **One patch never throws an even old line, for a whole run through `tick`.** A dash is planned for
+  every old one, worn away or not, and starts within 50 mm of it, though it may then be left out for
+  speed. A dash can only be farther if the patch starts within half a gap of it, and then by a
+  quarter of a dash. The patch can be of any size and in any place, even on the first dash. The
+  proof needs all of these, which the rig above can meet on a 10 ft / 30 ft line:
   - The first new dash is asked for exactly on the first old one, which is ahead of the sensor, and
     the pattern doesn't change.
   - Dashes are at least 750 mm long, and gaps no shorter. Each old one is whole or gone, and of any
@@ -155,20 +188,29 @@ driving unless they say otherwise. They hold for calls that return. Overflow is 
   returned, and a valve that follows a command once it has been held for its delay.
 - **The guns close below the minimum speed.** Neither is told to spray unless the pulses of the last
   128 ms, less one, reach that speed.
+- **A dash is left out exactly when it's too fast.** `top_speed` is the speed given above. Each
+  planned dash is judged once, in the first tick that either valve would have to open for it, by the
+  measured speed, its own pattern and any shorter gap. The guns are only told to open for the dashes
+  that pass, and the totals count the rest. Verdicts have no say in where a dash is planned or when
+  a pattern changes, except that a left-out dash isn't one of the 16 unfinished ones below.
 - **Patterns change between dashes.** A planned dash never changes. Each has its pattern's full
   length, and starts at least half a gap after the one before. A request applies to the next one.
   Until then it changes nothing, unless the guns are still waiting for an old line.
 - **Valves are told early.** With two pulses to spare over the minimum speed, a gun turns on exactly
-  when its opening delay, at the measured speed, would bring its spray onto its dash. It turns off
-  when its closing delay would bring the spray to the end. The next dash is planned by the time that
-  either valve has to open for it, unless 16 are still unfinished.
-- **Fixed memory.** A tick never allocates or loops forever, and no dash is forgotten before both
-  guns are past it.
+  when its opening delay, at the measured speed, would bring its spray onto a dash that passed. It
+  turns off when its closing delay would bring the spray to the end. The next dash is planned by the
+  time that either valve has to open for it, unless 16 are still unfinished.
+- **Fixed memory.** A tick never allocates or loops forever, and no dash is forgotten before it's
+  left out or both guns are past it.
 
 ## What's only tested
 Most of this is tested on the simulated truck, and none of it on a real one.
 - Where the spray really lands: on a bare road, within 25 mm from 1.1 to 11 m/s, and within 30 mm
   while speeding up or braking.
+- That the top speed is low enough for the valves. At a steady speed, each dash gets all of its
+  paint and beads or none, and no gap is sprayed. That's on drawn rigs with delays up to 200 ms and
+  5 mm pulses, with dashes and gaps of 8 in to 6 ft, on bare road and on uneven lines with a change
+  of pattern. The limits of the spare tenth aren't proved either.
 - Finding an old line, following one that's uneven or flaked, and bridging more than 2 missing
   dashes, up to 8. Lines whose gaps are all up to 2 ft out are found at their second dash.
 - What one patch does to a whole run outside the proof's conditions: with a sensor that misreads,
