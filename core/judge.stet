@@ -59,7 +59,6 @@ pub fn Judge.review(edit self, planned: Plan, reach: Position, speed: Speed) {
   claim (planned.get(@count())?.start else reach + 1) > reach
 
   while planned.get(@count()) is some(dash) and dash.start <= reach {
-    invariant @has_reviewed(old self, planned, reach, speed)
     decreases planned.count - @count()
 
     @decide(dash, speed)

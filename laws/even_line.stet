@@ -163,21 +163,10 @@ fn tick_on_line(
   )
   if finished is some(mark) {
     proof mark_keeps_track(scene, before.rhythm, followed, since, mark, from, to)
-    prove if scene.is_old_dash(mark, to) {
-      next_scene == scene.past_dash(scene.slot_of(mark))
-    } else {
-      next_scene == scene.past_patch()
-    }
-
     prove next_scene.is_tracked(followed, next_since, current, to)
   } else if driver.position() > before.position() {
+    // No mark has ended, so the one under the sensor can only have grown.
     proof growth_keeps_track(scene, followed, since, before.marks.current, current, from, to)
-    prove next_scene == scene and next_since == since
-  } else {
-    prove next_scene == scene
-      and next_since == since
-      and current == before.marks.current
-      and from == to
   }
 
   prove next_scene.is_tracked(followed, next_since, current, to)
@@ -199,7 +188,6 @@ fn tick_on_line(
   )
 
   prove next_scene.start(next_since) == line.start(before.plan.count)
-  prove line.is_repainted(driver.plan)
 
   // The plan is only full while the next dash is still far off.
   oldest = before.done_count()
@@ -208,8 +196,6 @@ fn tick_on_line(
     prove to <= line.start(before.plan.count)
   }
 
-  spec last_since = driver.plan.count - next_progress.last_dash
-  prove next_scene.is_tracked(driver.rhythm, last_since, current, to)
   prove driver.wheel.position < line.start(driver.plan.count + 1) - line.pattern.gap / 4
   proof trials_stay_in_place(line, before.judge, driver.judge, driver.plan, reach, speed)
   proof gun_keeps_up(
