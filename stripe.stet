@@ -170,6 +170,8 @@ pub fn Driver.pattern(self) -> Pattern { @rhythm.pattern }
 
 // Call this once every millisecond, even while the truck stands still.
 pub fn Driver.tick(edit self, reading: Reading) -> Commands {
+  spec done_before = old @judge.left_out + min(old @paint.dash_number, old @beads.dash_number)
+
   claim never allocates
   claim terminates
 
@@ -189,7 +191,7 @@ pub fn Driver.tick(edit self, reading: Reading) -> Commands {
   claim {
     finished = if @marks.current is none { old @marks.current } else { none }
     sensed = (old @rhythm).after_follow(finished).after_try_lock(@marks.current)
-    if old @plan.count - plan.capacity < (old self).done_count() {
+    if old @plan.count - plan.capacity < done_before {
       placing = sensed.after_place(@reach(), @sensor_at(), @marks.current)
       @rhythm == placing.rhythm and @plan.get(old @plan.count) == placing.dash
     } else {
@@ -228,7 +230,7 @@ pub fn Driver.tick(edit self, reading: Reading) -> Commands {
     speed = @wheel.speed()
     is_needed = @position() + speed * @rig.paint.open_delay >= @rhythm.next
       or @position() - @rig.bead_trail + speed * @rig.beads.open_delay >= @rhythm.next
-    has_room = old @plan.count - plan.capacity < (old self).done_count()
+    has_room = old @plan.count - plan.capacity < done_before
     if is_needed and has_room and @rhythm.lock is not :waiting { @plan.count > old @plan.count }
   }
 
