@@ -1,10 +1,10 @@
 # Notes
 
 ## Open questions
-- **Should a coarse wheel or a very quick valve lower the top speed?** The spare tenth also has to
-  cover the wheel's pulses and the 1 ms tick. Where it can't, rule 8 below clashes with painting
-  every dash up to the top speed, and the driver paints. With pulses 30 mm apart, a 1 ft dash can
-  then lose its beads at a steady speed near the top. README.md's rig hasn't shown this.
+- **Should a stub that's too short for a valve get paint with no beads?** A hold cuts a dash that has
+  passed "however short that makes it", but rule 8 says that speed never leaves paint with no beads.
+  They clash where the stub is over sooner than a valve can close. Rule 8 is kept: if the paint gun
+  hasn't reached such a stub, neither gun sprays it. On README.md's rig, that takes over 15 m/s.
 
 ## Rules that always hold
 1. With no old markings, the last dash of the day is as exactly placed as the first.
@@ -13,12 +13,17 @@
 3. Neither gun is told to spray while the truck's measured speed is below the minimum.
 4. A pattern change never cuts or stretches a dash, and dashes never run together.
 5. From the minimum speed to the top speed, paint and beads land on the old dashes, and worn-away
-   dashes are put back.
+   dashes are put back, except where a hold trims them or holds them back.
 6. The totals are what came out of the guns.
 7. The driver's memory doesn't grow with the road.
 8. At any steady speed, neither gun sprays through a gap, and going too fast never leaves a dash
-   with paint and no beads.
-9. Leaving a dash out never moves another.
+   with paint and no beads. README.md gives the limits for a coarse wheel or a very quick valve,
+   which the owner has accepted. Neither lowers the top speed.
+9. Leaving a dash out never moves another. Nor does trimming one or holding it back.
+10. No paint or beads land in a held stretch, beyond the inch or two that any dash's end may be out.
+    README.md says how far ahead the sensor must be for that.
+11. Nothing that the sensor sees in a held stretch changes any command.
+12. The hold switch is never refused. Past the driver's memory, more may be held back, but never less.
 
 ## Other rules
 - A mark is a run of bright road, with holes of less than a third of a dash (and half a gap).
@@ -56,8 +61,16 @@
   rhythm carries on, and at speed each gun sprays whatever is left of the dash that it's on.
 - A dash that's missed below the minimum speed wasn't left out, so the next one's gap is measured
   from it. If the top speed is under the minimum, a dash that's above the top speed still counts.
-- A dash that's left out stops counting toward the 16 unfinished dashes at once. So where those
-  would have held up the planning of a later dash, it's planned on time instead.
+- A dash that's left out or held back stops counting toward the 16 unfinished dashes at once. So
+  where those would have held up the planning of a later dash, it's planned on time instead.
+- If an empty held stretch parts a dash exactly in half, the first half is painted.
+- A dash that has passed gets nothing if a hold begins before its start, which takes a sensor that's
+  too close for the speed. Neither that nor a stub that's too short counts as left out.
+- The gap after a dash that a hold cut short is measured from the cut.
+- At a release afresh, the half gap is that of the new line's pattern.
+- A release that begins a new line first plans the old rhythm's dashes that start before the
+  stretch. So a change that's still waiting applies to them too. If 16 dashes are already
+  unfinished, they're held back instead.
 - Paint and bead totals are each valve's flow times how long it sprayed, allowing for its delays.
 - The truck doesn't reverse, so every wheel pulse counts as forward.
 - There are no solid lines, so a pattern needs a gap.
