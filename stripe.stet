@@ -219,7 +219,7 @@ pub fn Driver.tick(edit self, reading: Reading) -> Commands {
       and @pattern() == (old @rhythm.requested else (old self).pattern())
       and @plan.get(old @plan.count) is some(dash)
       and dash.end - dash.start == @pattern().dash
-      and dash.gap == @pattern().gap
+      and dash.pattern == @pattern()
       and dash.start >= old @rhythm.earliest
       and @rhythm.earliest == dash.end + @pattern().gap / 2
   }

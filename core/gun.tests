@@ -1,8 +1,10 @@
+import ./pattern { Pattern }
 import ./plan { Dash }
 
 fn one_dash() -> Plan {
   var planned = Plan()
-  planned.add(Dash { start: 1_000_000, end: 4_000_000, gap: 9_000_000 })
+  pattern = Pattern { dash: 3_000_000, gap: 9_000_000 }
+  planned.add(Dash { start: 1_000_000, end: 4_000_000, pattern })
   planned
 }
 

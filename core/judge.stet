@@ -32,9 +32,9 @@ pub spec fn passing(log: [Trial], paint: Valve, beads: Valve) -> [Dash] {
   before = passing(log[..log.size - 1], paint, beads)
   length = last.dash.end - last.dash.start
   gap = if before.last() is some(previous) {
-    min(last.dash.gap, last.dash.start - previous.end)
+    min(last.dash.pattern.gap, last.dash.start - previous.end)
   } else {
-    last.dash.gap
+    last.dash.pattern.gap
   }
 
   if can_follow(paint, length, gap, last.speed) and can_follow(beads, length, gap, last.speed) {
@@ -92,9 +92,9 @@ fn Judge.decide(edit self, dash: Dash, speed: Speed) {
 // Following an old line or changing the pattern can leave the valves less than a whole gap.
 fn Judge.gap_before(self, dash: Dash) -> Int {
   if @passed.count > 0 and @passed.get(@passed.count - 1) is some(last) {
-    min(dash.gap, dash.start - last.end)
+    min(dash.pattern.gap, dash.start - last.end)
   } else {
-    dash.gap
+    dash.pattern.gap
   }
 }
 

@@ -1,16 +1,18 @@
 // A row of dashes, which keeps those that have yet to be judged or finished.
-import ./units { Length, Position }
+import ./pattern { Pattern }
+import ./units { Position }
 
 pub const capacity = 16
 
-// `gap` is that of the dash's own pattern, which may have been changed by the time it's sprayed.
-pub data Dash { start: Position, end: Position, gap: Length }
+// A dash keeps its own pattern, since the driver's may have been changed by the time it's sprayed.
+pub data Dash { start: Position, end: Position, pattern: Pattern }
+
+// This fills a plan's places until they're used.
+const no_dash = Dash { start: 0, end: 0, pattern: Pattern { dash: 1, gap: 1 } }
 
 // A ring of the latest dashes, which are numbered from 0 in the order of the road.
-pub type Plan {
-  dashes: [Dash; capacity] = [Dash { start: 0, end: 0, gap: 0 }; capacity],
-  pub readonly count: Int = 0,
-} where count >= 0
+pub type Plan { dashes: [Dash; capacity] = [no_dash; capacity], pub readonly count: Int = 0 }
+  where count >= 0
 
 pub fn Plan.new() -> Plan { Plan {} }
 

@@ -501,7 +501,7 @@ pub fn Rhythm.place(edit self, reach: Position, sensor: Position, under_sensor: 
     @pattern == (old @requested else old @pattern)
       and @requested is none
       and dash.end - dash.start == @pattern.dash
-      and dash.gap == @pattern.gap
+      and dash.pattern == @pattern
       and dash.start >= old @earliest
       and @earliest == dash.end + @pattern.gap / 2
   } else {
@@ -601,7 +601,7 @@ pub fn Rhythm.place(edit self, reach: Position, sensor: Position, under_sensor: 
     }
   }
 
-  dash = Dash { start, end: start + @pattern.dash, gap: @pattern.gap }
+  dash = Dash { start, end: start + @pattern.dash, pattern: @pattern }
   if @lock is :locked { @unconfirmed += 1 }
 
   // Until the sensor is past this dash, only the ones before it are known to be missing.
