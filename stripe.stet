@@ -6,6 +6,7 @@
 pub module
 
 import ./core/gun { Gun }
+import ./core/holds { Holds }
 import ./core/judge { Judge, can_follow }
 import ./core/marks { MarkFinder }
 import ./core/meter { Meter, Tick }
@@ -87,6 +88,7 @@ pub type Driver {
   internal readonly marks: MarkFinder,
   internal readonly rhythm: Rhythm,
   internal readonly plan: Plan,
+  internal readonly holds: Holds,
   internal readonly judge: Judge,
   internal readonly paint: Gun,
   internal readonly beads: Gun,
@@ -103,10 +105,14 @@ pub type Driver {
   // The length painted is never more than the truck has gone.
   claim 0 <= @paint_meter.length <= @wheel.position
 
-  // No dash is forgotten before it's left out, or both guns have finished it.
-  claim @judge.passed.count + @judge.left_out <= @plan.count
-  claim @plan.count - @judge.left_out - plan.capacity <= @paint.dash_number <= @judge.passed.count
-  claim @plan.count - @judge.left_out - plan.capacity <= @beads.dash_number <= @judge.passed.count
+  // No dash is forgotten before it's left out or held back, or both guns have finished it.
+  claim @judge.passed.count + @judge.left_out + @judge.held_back <= @plan.count
+  claim @plan.count - @judge.left_out - @judge.held_back - plan.capacity
+    <= @paint.dash_number
+    <= @judge.passed.count
+  claim @plan.count - @judge.left_out - @judge.held_back - plan.capacity
+    <= @beads.dash_number
+    <= @judge.passed.count
 
 // Makes a driver for a truck that's standing still, with its guns closed.
 pub fn Driver.new(rig: Rig, pattern: Pattern, first_dash: FirstDash) -> Driver fails TooFine {
@@ -126,6 +132,7 @@ pub fn Driver.new(rig: Rig, pattern: Pattern, first_dash: FirstDash) -> Driver f
     marks: MarkFinder(),
     rhythm: Rhythm(pattern, first_dash, rig.sensor_lead),
     plan: Plan(),
+    holds: Holds(),
     judge: Judge(rig.paint, rig.beads),
     paint: Gun(rig.paint),
     beads: Gun(rig.beads),
@@ -168,9 +175,26 @@ pub fn Driver.request(edit self, pattern: Pattern) fails TooFine {
 // Returns the pattern in force. A request only shows here once it has taken effect.
 pub fn Driver.pattern(self) -> Pattern { @rhythm.pattern }
 
+// Turns the hold switch on, unless it's on already. Nothing is sprayed from where the sensor is now
+// to where it is at the release.
+pub fn Driver.hold(edit self) {
+  if @is_held() { return }
+  @holds.begin(@sensor_at())
+}
+
+// Turns the hold switch off, unless it's off already.
+pub fn Driver.release(edit self) {
+  if not @is_held() { return }
+  @holds.end(@sensor_at(), needed_from: @plan.get(@judge.count())?.start else @rhythm.earliest)
+}
+
+// Says whether the hold switch is on.
+pub fn Driver.is_held(self) -> Bool { @holds.is_on() }
+
 // Call this once every millisecond, even while the truck stands still.
 pub fn Driver.tick(edit self, reading: Reading) -> Commands {
-  spec done_before = old @judge.left_out + min(old @paint.dash_number, old @beads.dash_number)
+  spec done_before =
+    old @judge.left_out + old @judge.held_back + min(old @paint.dash_number, old @beads.dash_number)
 
   claim never allocates
   claim terminates
@@ -243,7 +267,7 @@ pub fn Driver.tick(edit self, reading: Reading) -> Commands {
       @position() - @rig.bead_trail + speed * @rig.beads.open_delay,
     )
     @judge.has_reviewed(old @judge, @plan, first_spray, speed)
-      and (@plan.get(@judge.count())?.start else first_spray + 1) > first_spray
+      and @judge.is_up_to_date(@plan, @holds, first_spray, @position() + @rig.sensor_lead)
   }
 
   // Each gun is on exactly while its spray would fall on a dash that passed, after its own delays.
@@ -282,7 +306,7 @@ pub fn Driver.tick(edit self, reading: Reading) -> Commands {
     if @rhythm.place(reach, @sensor_at(), @marks.current) is some(dash) { @plan.add(dash) }
   }
 
-  @judge.review(@plan, reach, speed)
+  @judge.review(@plan, @holds, reach, @sensor_at(), speed)
   @paint.steer(@judge.passed, paint_at, speed, may_spray: @is_fast_enough)
   @beads.steer(@judge.passed, beads_at, speed, may_spray: @is_fast_enough)
   @paint_meter.record(paint_at - was_at, @paint.is_on)
@@ -302,9 +326,9 @@ spec fn dash_number_after(before: Gun, planned: Plan, nozzle: Int, speed: Int) -
   before.dash_number + Int(nozzle + speed * before.valve.close_delay >= dash.end)
 }
 
-// Counts the dashes that were left out, or that both guns have finished.
+// Counts the dashes that were left out or held back, or that both guns have finished.
 internal fn Driver.done_count(self) -> Int {
-  @judge.left_out + min(@paint.dash_number, @beads.dash_number)
+  @judge.unsprayed() + min(@paint.dash_number, @beads.dash_number)
 }
 
 // Returns the farthest point that a gun would start on, if it were told to open now.

@@ -1,5 +1,7 @@
-// Leaves out the dashes that come too fast for the valves to follow.
+// Decides what's sprayed of each planned dash. It keeps to the part that isn't held, and leaves
+// that out if it comes too fast for the valves to follow.
 import ./gun { Valve }
+import ./holds { Holds }
 import ./plan { Dash, Plan }
 import ./units { Length, Position, Speed }
 
@@ -12,9 +14,10 @@ pub type Judge {
   // The dashes that are to be sprayed. The guns never see any others.
   pub readonly passed: Plan = Plan(),
   pub readonly left_out: Int = 0,
+  pub readonly held_back: Int = 0,
   // Every trial so far, which only proofs keep.
   pub readonly log: ProofOnly<List<Trial>> = proof_only([]),
-} where left_out >= 0
+} where left_out >= 0 and held_back >= 0
   claim @passed.count == passing(@log, @paint, @beads).size
   claim @passed.count + @left_out == @log.size
   claim every number in max(@passed.count - plan.capacity, 0)..@passed.count {
@@ -47,21 +50,54 @@ pub spec fn passing(log: [Trial], paint: Valve, beads: Valve) -> [Dash] {
 pub fn Judge.new(paint: Valve, beads: Valve) -> Judge { Judge { paint, beads } }
 
 // Returns how many dashes have been judged, which is also the number of the next one.
-pub fn Judge.count(self) -> Int { @passed.count + @left_out }
+pub fn Judge.count(self) -> Int { @passed.count + @unsprayed() }
+
+// Counts the dashes that the guns never see.
+pub fn Judge.unsprayed(self) -> Int { @left_out + @held_back }
 
 // Judges each planned dash that a valve now has to open for. `reach` is the farthest point that a
 // gun would start on, if it were told to open now.
-pub fn Judge.review(edit self, planned: Plan, reach: Position, speed: Speed) {
+pub fn Judge.review(
+  edit self,
+  planned: Plan,
+  holds: Holds,
+  reach: Position,
+  sensor: Position,
+  speed: Speed,
+) {
   proved require planned.count - plan.capacity <= @count() <= planned.count
 
   claim terminates
   claim @has_reviewed(old self, planned, reach, speed)
-  claim (planned.get(@count())?.start else reach + 1) > reach
+  claim @is_up_to_date(planned, holds, reach, sensor)
 
   while planned.get(@count()) is some(dash) and dash.start <= reach {
     decreases planned.count - @count()
 
-    @decide(dash, speed)
+    if holds.trim(dash) is some(left) {
+      if left.start > reach { return }
+      @decide(left, speed)
+    } else {
+      // Until the sensor is past a dash, a release may yet leave the rest of it.
+      if holds.is_on() and sensor < dash.end { return }
+      @held_back += 1
+    }
+  }
+}
+
+// No valve has to open yet for what's left of the next dash, or that isn't known until a release.
+pub spec fn Judge.is_up_to_date(
+  self,
+  planned: Plan,
+  holds: Holds,
+  reach: Int,
+  sensor: Int,
+) -> Bool {
+  dash = planned.get(@count()) else return true
+  if holds.trim(dash) is some(left) {
+    left.start > reach
+  } else {
+    dash.start > reach or (holds.since is not none and sensor < dash.end)
   }
 }
 

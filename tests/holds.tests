@@ -1,0 +1,160 @@
+// The hold switch. Distances are in feet, and a hold's are those that the sensor has reached.
+import stripe { Commands, Driver, FirstDash, Pattern, Reading, Rig, feet }
+import ../road { Road, Stretch }
+import ../truck { Truck, county_rig }
+import ./helpers { even_dashes, expect_on, highway, road_of }
+
+// A truck whose sensor doesn't misread.
+type Run { driver: Driver, truck: Truck, speed: u16, commands: List<Commands> = [] }
+
+fn Run.new(
+  pattern: Pattern = highway,
+  first: FirstDash = :after(feet(100)),
+  speed: u16 = 5400,
+  bright: [Stretch] = [],
+  rig: Rig = county_rig,
+) -> Run {
+  Run { driver: Driver(rig, pattern, first), truck: Truck(rig, road_of(bright)), speed }
+}
+
+fn Run.sensor(self) -> Int { @truck.position + @driver.rig.sensor_lead }
+
+fn Run.step(edit self, speed: u16) {
+  pulses = @truck.advance(speed).pulses
+  reflectance: u16 = if @truck.road.is_bright(@sensor()) { 450 } else { 150 }
+  commands = @driver.tick(Reading { pulses, reflectance })
+  @truck.obey(commands)
+  @commands.push(commands)
+}
+
+fn Run.drive_to(edit self, to: F64) {
+  while @truck.position < at(to) { @step(@speed) }
+}
+
+fn Run.sense_to(edit self, to: F64) {
+  while @sensor() < at(to) { @step(@speed) }
+}
+
+fn Run.hold(edit self, from: F64, to: F64) {
+  @sense_to(from)
+  @driver.hold()
+  @sense_to(to)
+  @driver.release()
+}
+
+// Drives on until `to`, and expects just these to have had paint and beads.
+fn Run.expect_painted(edit self, to: F64, wanted: [Stretch], left_out: Int = 0) {
+  @drive_to(to)
+  expect_on(@truck.paint.sprayed, wanted, within_mm: 50)
+  expect_on(@truck.beads.sprayed, wanted, within_mm: 50)
+  expect @driver.totals().dashes_left_out == left_out
+}
+
+fn at(distance: F64) -> Int {
+  (distance * 304_800.0).round().to_int() else panic("too far")
+}
+
+fn span(start: F64, end: F64) -> List<Stretch> { [Stretch { start: at(start), end: at(end) }] }
+
+fn whole(starts: [Int], length: Int = 10) -> List<Stretch> {
+  starts.map(start => Stretch { start: feet(start), end: feet(start + length) })
+}
+
+const around_junction: List<Stretch> = whole([100, 140, 180, 220, 340, 380, 420])
+
+test "the dashes across a junction are held back, and the line goes on in step" {
+  var run = Run()
+  run.hold(235.0, 335.0)
+  run.expect_painted(to: 440.0, around_junction)
+  expect (run.driver.totals().painted_length - feet(70)).abs() <= feet(1)
+}
+
+test "a dash is trimmed if half of it is left in one piece" {
+  (from, to, between) = each(
+    (226.0, 303.0, span(220.0, 226.0) + span(303.0, 310.0)),
+    (224.0, 306.0, whole([])),
+    (222.0, 224.0, span(224.0, 230.0) + whole([260, 300])),
+  )
+  var run = Run()
+  run.hold(from, to)
+  run.expect_painted(to: 360.0, whole([100, 140, 180]) + between + whole([340]))
+}
+
+test "even an empty stretch parts a dash" {
+  var run = Run()
+  run.hold(143.0, 143.0)
+  run.expect_painted(to: 160.0, whole([100]) + span(143.0, 150.0))
+}
+
+test "a dash that comes due during a hold waits to see what the release leaves of it" {
+  (from, to, between) = each((188.0, 195.0, whole([])), (170.0, 189.5, span(189.5, 200.0)))
+  var run = Run(Pattern { dash: feet(20), gap: feet(20) })
+  run.hold(from, to)
+  run.expect_painted(to: 250.0, whole([100, 140], 20) + between + whole([220], 20))
+}
+
+test "a trimmed dash is judged by its own length" {
+  (speed, short, left_out) = each((7000, whole([]), 1), (5000, span(324.0, 325.8), 0))
+  var run = Run(Pattern { dash: feet(3), gap: feet(9) }, :after(feet(300)), u16(speed))
+  run.hold(325.8, 348.4)
+  wanted = whole([300, 312], 3) + short + span(348.4, 351.0) + whole([360], 3)
+  run.expect_painted(to: 366.0, wanted, left_out)
+}
+
+test "a dash that's held back isn't counted as left out" {
+  var run = Run(Pattern { dash: feet(2), gap: feet(6) }, :after(feet(300)), speed: 7000)
+  run.hold(337.0, 377.0)
+  run.expect_painted(to: 456.0, [], left_out: 15)
+  expect run.commands.all(commands => not commands.paint and not commands.beads)
+}
+
+test "a pattern change takes effect on a dash that's held back" {
+  var run = Run()
+  run.sense_to(235.0)
+  run.driver.hold()
+  run.driver.request(Pattern { dash: feet(3), gap: feet(9) })
+  run.hold(235.0, 290.0)
+  run.expect_painted(to: 315.0, whole([100, 140, 180, 220]) + whole([296, 308], 3))
+}
+
+test "the truck can stand still in a held stretch" {
+  var run = Run()
+  run.drive_to(210.0)
+  var stood = 0
+  while stood < 10_000 {
+    if run.sensor() >= feet(235) { run.driver.hold() }
+    run.step(0)
+    stood += Int(run.truck.speed == 0)
+  }
+
+  run.hold(235.0, 335.0)
+  run.expect_painted(to: 440.0, around_junction)
+}
+
+test "holding while held, or releasing while not, does nothing" {
+  var run = Run()
+  run.sense_to(200.0)
+  run.driver.release()
+  expect not run.driver.is_held()
+  run.sense_to(235.0)
+  run.driver.hold()
+  expect run.driver.is_held()
+  run.hold(270.0, 335.0)
+  expect not run.driver.is_held()
+  run.expect_painted(to: 440.0, around_junction)
+}
+
+test "a hundred short holds across a junction do what one long one does" {
+  var run = Run()
+  for start in 235..=334 { run.hold(F64(start), F64(start) + 0.5) }
+  run.expect_painted(to: 440.0, around_junction)
+}
+
+test "there's no limit to the holds in a day" {
+  var run = Run()
+  for n in 0..40 { run.hold(F64(107 + 40 * n), F64(120 + 40 * n)) }
+  run.expect_painted(
+    to: 1690.0,
+    even_dashes(Pattern { dash: feet(7), gap: feet(33) }, feet(100), 40),
+  )
+}
