@@ -180,6 +180,7 @@ pub fn Driver.pattern(self) -> Pattern { @rhythm.pattern }
 pub fn Driver.hold(edit self) {
   if @is_held() { return }
   @holds.begin(@sensor_at())
+  @judge.cut(@sensor_at())
 }
 
 // Turns the hold switch off, unless it's off already.
@@ -318,12 +319,14 @@ spec fn is_on_target(before: Gun, planned: Plan, nozzle: Int, speed: Int) -> Boo
   planned.get(before.dash_number) is some(dash)
     and (before.is_on or nozzle + speed * before.valve.open_delay >= dash.start)
     and nozzle + speed * before.valve.close_delay < dash.end
+    and dash.start < dash.end
 }
 
-// A gun moves on to the next dash once it's time to close for its own.
+// A gun moves on to the next dash once it's time to close for its own, or nothing is left of that.
 spec fn dash_number_after(before: Gun, planned: Plan, nozzle: Int, speed: Int) -> Int {
   dash = planned.get(before.dash_number) else return before.dash_number
-  before.dash_number + Int(nozzle + speed * before.valve.close_delay >= dash.end)
+  before.dash_number
+    + Int(nozzle + speed * before.valve.close_delay >= dash.end or dash.start >= dash.end)
 }
 
 // Counts the dashes that were left out or held back, or that both guns have finished.

@@ -33,16 +33,18 @@ pub fn Gun.steer(edit self, plan: Plan, nozzle: Position, speed: Speed, may_spra
     == (may_spray
       and dash is some(d)
       and (old @is_on or nozzle + speed * @valve.open_delay >= d.start)
-      and nozzle + speed * @valve.close_delay < d.end)
+      and nozzle + speed * @valve.close_delay < d.end
+      and d.start < d.end)
   claim @dash_number
-    == old @dash_number + Int(dash is some(d) and nozzle + speed * @valve.close_delay >= d.end)
+    == old @dash_number
+      + Int(dash is some(d) and (nozzle + speed * @valve.close_delay >= d.end or d.start >= d.end))
 
   target = plan.get(@dash_number) else {
     @is_on = false
     return
   }
 
-  if nozzle + speed * @valve.close_delay >= target.end {
+  if nozzle + speed * @valve.close_delay >= target.end or target.is_empty() {
     @is_on = false
     @dash_number += 1
     return

@@ -40,3 +40,12 @@ test "a gun that's held shut sprays the rest of its dash when it's let go" {
   gun.steer(one_dash(), 2_100_000, 2000, may_spray: true)
   expect gun.is_on
 }
+
+test "a gun closes at once if a cut leaves nothing of its dash" {
+  var gun = Gun(Valve { open_delay: 100, close_delay: 10, flow: 1 }), planned = one_dash()
+  gun.steer(planned, 500_000, 5000, may_spray: true)
+  expect gun.is_on
+  planned.cut(900_000)
+  gun.steer(planned, 505_000, 5000, may_spray: true)
+  expect not gun.is_on and gun.dash_number == 1
+}

@@ -125,6 +125,9 @@ fn Judge.decide(edit self, dash: Dash, speed: Speed) {
   @log = proof_only(@log + [Trial { dash, speed }])
 }
 
+// Stops the dashes that have passed where a hold begins.
+pub fn Judge.cut(edit self, at: Position) { @passed.cut(at) }
+
 // Following an old line or changing the pattern can leave the valves less than a whole gap.
 fn Judge.gap_before(self, dash: Dash) -> Int {
   if @passed.count > 0 and @passed.get(@passed.count - 1) is some(last) {

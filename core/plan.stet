@@ -7,6 +7,13 @@ pub const capacity = 16
 // A dash keeps its own pattern, since the driver's may have been changed by the time it's sprayed.
 pub data Dash { start: Position, end: Position, pattern: Pattern }
 
+pub fn Dash.is_empty(self) -> Bool { @end <= @start }
+
+// Returns what lies before `at`, which may be empty.
+fn Dash.before(self, at: Position) -> Dash {
+  Dash { ..self, start: min(@start, at), end: min(@end, at) }
+}
+
 // This fills a plan's places until they're used.
 const no_dash = Dash { start: 0, end: 0, pattern: Pattern { dash: 1, gap: 1 } }
 
@@ -27,6 +34,11 @@ pub fn Plan.add(edit self, dash: Dash) {
 
   @dashes[@count % capacity] = dash
   @count += 1
+}
+
+// Takes away whatever lies past `at`. Each dash keeps its number, even if nothing is left of it.
+pub fn Plan.cut(edit self, at: Position) {
+  for edit dash in @dashes { dash = dash.before(at) }
 }
 
 // Returns none if that dash isn't planned yet.

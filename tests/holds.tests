@@ -93,6 +93,19 @@ test "a dash that comes due during a hold waits to see what the release leaves o
   run.expect_painted(to: 250.0, whole([100, 140], 20) + between + whole([220], 20))
 }
 
+test "a hold within a dash that has passed stops both guns, and the dash gets nothing more" {
+  to = each(195.0, 189.6)
+  var run = Run(Pattern { dash: feet(20), gap: feet(20) })
+  run.hold(189.5, to)
+  run.expect_painted(to: 250.0, whole([100, 140], 20) + span(180.0, 189.5) + whole([220], 20))
+}
+
+test "it stops them however little of the dash that leaves" {
+  var run = Run(speed: 1500, rig: Rig { ..county_rig, sensor_lead: feet(1) })
+  run.hold(140.75, 141.0)
+  run.expect_painted(to: 195.0, whole([100]) + span(140.0, 140.75) + whole([180]))
+}
+
 test "a trimmed dash is judged by its own length" {
   (speed, short, left_out) = each((7000, whole([]), 1), (5000, span(324.0, 325.8), 0))
   var run = Run(Pattern { dash: feet(3), gap: feet(9) }, :after(feet(300)), u16(speed))
