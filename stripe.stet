@@ -180,7 +180,7 @@ pub fn Driver.pattern(self) -> Pattern { @rhythm.pattern }
 pub fn Driver.hold(edit self) {
   if @is_held() { return }
   @holds.begin(@sensor_at())
-  @judge.cut(@sensor_at())
+  @judge.cut(@sensor_at(), @rig.sensor_lead, @wheel.speed())
 }
 
 // Turns the hold switch off, unless it's off already.

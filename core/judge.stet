@@ -125,8 +125,12 @@ fn Judge.decide(edit self, dash: Dash, speed: Speed) {
   @log = proof_only(@log + [Trial { dash, speed }])
 }
 
-// Stops the dashes that have passed where a hold begins.
-pub fn Judge.cut(edit self, at: Position) { @passed.cut(at) }
+// Stops the dashes that have passed where a hold begins, which is `lead` ahead of the paint gun.
+pub fn Judge.cut(edit self, at: Position, lead: Length, speed: Speed) {
+  // A stub that only one valve could make is dropped, unless the paint gun has already reached it.
+  shortest = (10 * speed * max(@paint.close_delay, @beads.close_delay)).ceil_div(9)
+  @passed.cut(at, min(shortest, lead))
+}
 
 // Following an old line or changing the pattern can leave the valves less than a whole gap.
 fn Judge.gap_before(self, dash: Dash) -> Int {

@@ -1,6 +1,6 @@
 // A row of dashes, which keeps those that have yet to be judged or finished.
 import ./pattern { Pattern }
-import ./units { Position }
+import ./units { Length, Position }
 
 pub const capacity = 16
 
@@ -9,9 +9,11 @@ pub data Dash { start: Position, end: Position, pattern: Pattern }
 
 pub fn Dash.is_empty(self) -> Bool { @end <= @start }
 
-// Returns what lies before `at`, which may be empty.
-fn Dash.before(self, at: Position) -> Dash {
-  Dash { ..self, start: min(@start, at), end: min(@end, at) }
+// Returns what lies before `at`. That's empty if the cut would leave less than `shortest`.
+fn Dash.before(self, at: Position, shortest: Length) -> Dash {
+  if @end <= at { return self }
+  start = min(@start, at)
+  Dash { ..self, start, end: if at - start < shortest { start } else { at } }
 }
 
 // This fills a plan's places until they're used.
@@ -37,8 +39,8 @@ pub fn Plan.add(edit self, dash: Dash) {
 }
 
 // Takes away whatever lies past `at`. Each dash keeps its number, even if nothing is left of it.
-pub fn Plan.cut(edit self, at: Position) {
-  for edit dash in @dashes { dash = dash.before(at) }
+pub fn Plan.cut(edit self, at: Position, shortest: Length = 0) {
+  for edit dash in @dashes { dash = dash.before(at, shortest) }
 }
 
 // Returns none if that dash isn't planned yet.

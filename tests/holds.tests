@@ -106,6 +106,14 @@ test "it stops them however little of the dash that leaves" {
   run.expect_painted(to: 195.0, whole([100]) + span(140.0, 140.75) + whole([180]))
 }
 
+// At this speed, the paint valve takes 270 mm to close, and the bead valve 486.
+test "a stub that's too short for the bead valve gets no paint either" {
+  (from, stub) = each((141.1, whole([])), (141.5, whole([])), (141.9, span(140.0, 141.9)))
+  var run = Run(rig: Rig { ..county_rig, sensor_lead: feet(2) })
+  run.hold(from, 143.0)
+  run.expect_painted(to: 195.0, whole([100]) + stub + whole([180]))
+}
+
 test "a trimmed dash is judged by its own length" {
   (speed, short, left_out) = each((7000, whole([]), 1), (5000, span(324.0, 325.8), 0))
   var run = Run(Pattern { dash: feet(3), gap: feet(9) }, :after(feet(300)), u16(speed))
