@@ -176,7 +176,7 @@ pub fn Driver.request(edit self, pattern: Pattern) fails TooFine {
 pub fn Driver.pattern(self) -> Pattern { @rhythm.pattern }
 
 // Turns the hold switch on, unless it's on already. Nothing is sprayed from where the sensor is now
-// to where it is at the release.
+// to where it is at the release, and that stretch counts as bare road.
 pub fn Driver.hold(edit self) {
   if @is_held() { return }
   @holds.begin(@sensor_at())
@@ -204,11 +204,12 @@ pub fn Driver.tick(edit self, reading: Reading) -> Commands {
   claim @wheel.total_pulses == old @wheel.total_pulses + reading.pulses
   claim @wheel.log == old @wheel.log + [Int(reading.pulses)]
 
-  // Marks are made from the road that the sensor crossed, and from how bright that was.
+  // Marks are made from the road that the sensor crossed, and from how bright that was. Held
+  // road counts as bare.
   claim @marks == (old @marks).scanned(
     old @position() + @rig.sensor_lead,
     @position() + @rig.sensor_lead,
-    reading.reflectance >= @rig.bright_from,
+    reading.reflectance >= @rig.bright_from and @holds.since is none,
     old @pattern(),
   )
 
@@ -344,7 +345,7 @@ internal fn Driver.reach(self) -> Position {
 fn Driver.sense(edit self, reading: Reading) {
   from = @sensor_at()
   @wheel.roll(reading.pulses)
-  is_bright = reading.reflectance >= @rig.bright_from
+  is_bright = reading.reflectance >= @rig.bright_from and not @is_held()
   if @marks.scan(from, @sensor_at(), is_bright, @rhythm.pattern) is some(mark) {
     @rhythm.follow(mark)
   }

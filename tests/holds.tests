@@ -179,3 +179,19 @@ test "there's no limit to the holds in a day" {
     even_dashes(Pattern { dash: feet(7), gap: feet(33) }, feet(100), 40),
   )
 }
+
+test "crosswalks in a held stretch change no command" {
+  var plain = Run(bright: around_junction)
+  var crossed = Run(bright: around_junction + whole([250, 290]))
+  plain.hold(240.0, 320.0)
+  crossed.hold(240.0, 320.0)
+  plain.expect_painted(to: 440.0, around_junction)
+  crossed.expect_painted(to: 440.0, around_junction)
+  expect crossed.commands == plain.commands
+}
+
+test "in step, a driver that was waiting for an old line still waits" {
+  var run = Run(first: :on_old_line, bright: whole([100, 140, 180, 220, 260]))
+  run.hold(90.0, 160.0)
+  run.expect_painted(to: 280.0, whole([220, 260]))
+}
