@@ -64,6 +64,10 @@ pub data Reading { pulses: u8, reflectance: u16 }
 // Which valves to hold open until the next tick.
 pub data Commands { paint: Bool, beads: Bool }
 
+// How to go on after a hold: in the same rhythm, or with a new line. That either waits for the
+// second old dash past the held stretch, or starts afresh at its end.
+pub type Resume = in_step | on_old_line | afresh
+
 // What has come out of the guns so far, and how many dashes the truck was too fast for.
 pub data Totals {
   paint_microliters: Int,
@@ -184,9 +188,31 @@ pub fn Driver.hold(edit self) {
 }
 
 // Turns the hold switch off, unless it's off already.
-pub fn Driver.release(edit self) {
-  if not @is_held() { return }
-  @holds.end(@sensor_at(), needed_from: @plan.get(@judge.count())?.start else @rhythm.earliest)
+pub fn Driver.release(edit self, resume: Resume) {
+  start = @holds.since else return
+  end = @sensor_at()
+  match resume {
+    :in_step => {}
+    :on_old_line => @change_line(start, @rhythm.on_old_line(end))
+    :afresh => @change_line(start, @rhythm.afresh(start, end))
+  }
+
+  @holds.end(end, needed_from: @plan.get(@judge.count())?.start else @rhythm.earliest)
+}
+
+// Finishes the old line up to `end`, and forgets all about it.
+fn Driver.change_line(edit self, end: Position, new_line: Rhythm) {
+  // The old rhythm may still owe a dash that the sensor has crossed, so that's placed as if a gun
+  // needed it now.
+  while @plan.has_room(oldest_needed: @done_count()) {
+    dash = @rhythm.place(reach: @rhythm.next, @sensor_at(), @marks.current) else break
+    if dash.start >= end { break }
+    @plan.add(dash)
+  }
+
+  @plan.cut(end)
+  @marks = MarkFinder()
+  @rhythm = new_line
 }
 
 // Says whether the hold switch is on.
@@ -357,6 +383,9 @@ internal fn Driver.sensor_at(self) -> Position { @wheel.position + @rig.sensor_l
 
 // Says whether the driver is following an old line, or bridging a hole in one.
 pub fn Driver.is_locked(self) -> Bool { @rhythm.lock is :locked }
+
+// Says whether the guns are waiting for an old line.
+pub fn Driver.is_waiting(self) -> Bool { @rhythm.lock is :waiting }
 
 pub fn Driver.totals(self) -> Totals {
   // Each is what its valve passed in answer to all the commands so far, rounded down once.

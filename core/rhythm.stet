@@ -113,6 +113,25 @@ pub fn Rhythm.new(pattern: Pattern, first: FirstDash, sensor_start: Position) ->
   }
 }
 
+// Returns the rhythm of a new line past a held stretch, which waits for an old line.
+pub fn Rhythm.on_old_line(self, stretch_end: Position) -> Rhythm {
+  Rhythm {
+    pattern: @requested else @pattern,
+    lock: :waiting,
+    next: 0,
+    earliest: stretch_end,
+    sensor_start: stretch_end,
+  }
+}
+
+// Returns the rhythm of a new line that starts as soon as it can. The old one may have been painted
+// right up to the stretch's start.
+pub fn Rhythm.afresh(self, stretch_start: Position, stretch_end: Position) -> Rhythm {
+  pattern = @requested else @pattern
+  next = max(stretch_end, stretch_start + pattern.gap / 2)
+  Rhythm { pattern, lock: :free, next, earliest: next, sensor_start: stretch_end }
+}
+
 pub fn Rhythm.request(edit self, pattern: Pattern) {
   // With no dash to finish, the search can turn to the new pattern at once.
   if @lock is :waiting {

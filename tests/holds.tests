@@ -1,5 +1,5 @@
 // The hold switch. Distances are in feet, and a hold's are those that the sensor has reached.
-import stripe { Commands, Driver, FirstDash, Pattern, Reading, Rig, feet }
+import stripe { Commands, Driver, FirstDash, Pattern, Reading, Resume, Rig, feet }
 import ../road { Road, Stretch }
 import ../truck { Truck, county_rig }
 import ./helpers { even_dashes, expect_on, highway, road_of }
@@ -35,11 +35,11 @@ fn Run.sense_to(edit self, to: F64) {
   while @sensor() < at(to) { @step(@speed) }
 }
 
-fn Run.hold(edit self, from: F64, to: F64) {
+fn Run.hold(edit self, from: F64, to: F64, resume: Resume = :in_step) {
   @sense_to(from)
   @driver.hold()
   @sense_to(to)
-  @driver.release()
+  @driver.release(resume)
 }
 
 // Drives on until `to`, and expects just these to have had paint and beads.
@@ -155,7 +155,7 @@ test "the truck can stand still in a held stretch" {
 test "holding while held, or releasing while not, does nothing" {
   var run = Run()
   run.sense_to(200.0)
-  run.driver.release()
+  run.driver.release(:afresh)
   expect not run.driver.is_held()
   run.sense_to(235.0)
   run.driver.hold()
@@ -193,5 +193,71 @@ test "crosswalks in a held stretch change no command" {
 test "in step, a driver that was waiting for an old line still waits" {
   var run = Run(first: :on_old_line, bright: whole([100, 140, 180, 220, 260]))
   run.hold(90.0, 160.0)
+  expect run.driver.is_waiting()
   run.expect_painted(to: 280.0, whole([220, 260]))
+}
+
+const before_junction: List<Stretch> = whole([100, 140, 180, 220])
+
+test "released on the old line, the guns wait for its second dash" {
+  var run = Run(bright: before_junction + whole([322, 362, 402, 442]))
+  run.hold(240.0, 315.0, :on_old_line)
+  run.sense_to(330.0)
+  expect run.driver.is_waiting() and not run.driver.is_locked()
+  run.sense_to(380.0)
+  expect not run.driver.is_waiting() and run.driver.is_locked()
+  run.expect_painted(to: 460.0, before_junction + whole([362, 402, 442]))
+}
+
+test "a new line is in the pattern last asked for" {
+  short = whole([322, 334, 346, 358, 370], 3)
+  var run = Run(bright: before_junction + short)
+  run.sense_to(240.0)
+  run.driver.hold()
+  run.sense_to(312.0)
+  run.driver.request(Pattern { dash: feet(3), gap: feet(9) })
+  run.hold(312.0, 315.0, :on_old_line)
+  run.expect_painted(to: 378.0, before_junction + short[1..])
+}
+
+test "a new line forgets the marks before the stretch, even one that the sensor was still on" {
+  from = each(106.0, 120.0)
+  var run = Run(first: :on_old_line, bright: whole([100, 140, 180]))
+  run.hold(from, from + 0.1, :on_old_line)
+  run.expect_painted(to: 200.0, whole([180]))
+}
+
+test "released afresh, a whole dash starts at the stretch's end" {
+  var run = Run()
+  run.hold(235.0, 305.0, :afresh)
+  run.expect_painted(to: 400.0, before_junction + whole([305, 345, 385]))
+}
+
+test "or half a gap past its start, and the old rhythm's last dash is finished up to there" {
+  var run = Run()
+  run.hold(226.0, 227.0, :afresh)
+  run.expect_painted(to: 300.0, whole([100, 140, 180]) + span(220.0, 226.0) + whole([241, 281]))
+}
+
+test "the old rhythm gets nothing past the stretch's start, even if its dash was planned" {
+  from = each(182.0, 188.0)
+  var run = Run(Pattern { dash: feet(20), gap: feet(20) })
+  run.hold(from, 189.5, :afresh)
+  run.expect_painted(to: 225.0, whole([100, 140], 20) + span(from + 10.0, from + 30.0))
+}
+
+test "a release afresh ends the wait for an old line" {
+  var run = Run(first: :on_old_line)
+  run.hold(100.0, 150.0, :afresh)
+  expect not run.driver.is_waiting()
+  run.expect_painted(to: 210.0, whole([150, 190]))
+}
+
+test "a line that starts afresh still locks onto an old one" {
+  var run = Run(bright: before_junction + whole([322, 362, 402]))
+  run.hold(240.0, 305.0, :afresh)
+  expect not run.driver.is_locked()
+  run.sense_to(380.0)
+  expect run.driver.is_locked()
+  run.expect_painted(to: 420.0, before_junction + whole([305, 345, 402]))
 }
