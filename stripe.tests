@@ -111,9 +111,9 @@ test "a pattern with too many dashes between the sensor and the guns is refused"
   _ = Driver(rig, Pattern { dash: 100_000, gap: 82_880 }, :after(0))
 }
 
-type Event = hold(Reading, u8) | change(Pattern)
+type Event = repeat(Reading, u8) | change(Pattern) | hold | release(Resume)
 
-test "no rig, pattern or reading makes the driver panic" (
+test "no rig, pattern, reading or hold makes the driver panic" (
   rig: Rig,
   first: FirstDash,
   events: List<Event>,
@@ -121,8 +121,10 @@ test "no rig, pattern or reading makes the driver panic" (
   var driver = Driver(rig, Pattern { dash: feet(1000), gap: feet(1000) }, first)
   for event in events {
     match event {
-      :hold(reading, ticks) => for _ in 0..ticks { _ = driver.tick(reading) }
+      :repeat(reading, ticks) => for _ in 0..ticks { _ = driver.tick(reading) }
       :change(pattern) => driver.request(pattern) catch _ {}
+      :hold => driver.hold()
+      :release(resume) => driver.release(resume)
     }
   }
 

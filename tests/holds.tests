@@ -261,3 +261,29 @@ test "a line that starts afresh still locks onto an old one" {
   expect run.driver.is_locked()
   run.expect_painted(to: 420.0, before_junction + whole([305, 345, 402]))
 }
+
+test "sixteen holds between the guns and the sensor are remembered, and a 17th is joined to them" {
+  (flicks, last) = each((15, span(140.0, 146.0)), (16, whole([])))
+  var run = Run(rig: Rig { ..county_rig, sensor_lead: feet(30) })
+  for n in 0..flicks { run.hold(132.0 + F64(n) / 4.0, 132.1 + F64(n) / 4.0) }
+  run.hold(146.0, 155.0)
+  run.expect_painted(to: 195.0, whole([100]) + last + whole([180]))
+}
+
+test "with the finest pattern that the rig allows, a new line loses none of the old one's dashes" {
+  pattern = Pattern { dash: feet(2), gap: feet(1) }
+  from = 150.1 + F64(each(0..12)) / 4.0
+
+  // The half gap before the new line has a top speed of 1143.
+  var run = Run(pattern, :after(feet(90)), 1050, rig: Rig {
+    ..county_rig,
+    sensor_lead: feet(45),
+    bead_trail: 0,
+  })
+
+  run.hold(from, from, :afresh)
+  old_line =
+    even_dashes(pattern, feet(90), 21).map(dash => Stretch { ..dash, end: min(dash.end, at(from)) })
+  new_line = even_dashes(pattern, at(from + 0.5), 3)
+  run.expect_painted(to: from + 9.0, old_line.filter(dash => dash.length() >= feet(1)) + new_line)
+}
