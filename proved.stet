@@ -2,7 +2,8 @@
 // users can't import this file.
 part laws/holes, laws/loop, laws/sensor, laws/tracking, laws/even_line
 
-import ./core/judge { Judge, Trial, passing }
+import ./core/holds { Holds }
+import ./core/judge { Event, Judge, passing }
 import ./core/marks { Mark, MarkFinder }
 import ./core/plan { Dash, Plan }
 import ./core/rhythm {
@@ -12,6 +13,31 @@ import ./core/units { Position }
 import ./core/wheel { Calibration, Wheel }
 import ./stripe { Driver, Length, Pattern, Reading, Rig, Valve, feet }
 import ./truck { county_rig }
+
+// While the switch is on, the sensor's reading has no say in a tick's commands, or in anything that
+// the driver keeps for later ones.
+pub fn ignores_held_road(
+  driver: Driver,
+  reading: Reading,
+  other_reflectance: u16,
+) -> ProofOnly<Bool> {
+  proved require driver.is_held()
+
+  claim result
+
+  var one = copy driver, other = copy driver
+  commands = one.tick(reading)
+  other_commands = other.tick(Reading { ..reading, reflectance: other_reflectance })
+  prove one.wheel.position == other.wheel.position
+  prove one.wheel.speed() == other.wheel.speed()
+  prove one.marks == other.marks
+  prove one.rhythm == other.rhythm
+  prove one.plan.count == other.plan.count
+  prove identical(one.wheel, other.wheel)
+  prove identical(one.plan, other.plan)
+  prove identical(one.judge, other.judge)
+  proof_only(commands == other_commands and identical(one, other))
+}
 
 // On a road with no markings, dash n is planned exactly n cycles after the first, however the truck
 // is driven. That holds even if the road has one bright patch, of any size and in any place. It's

@@ -6,7 +6,7 @@
 pub module
 
 import ./core/gun { Gun }
-import ./core/holds { Holds }
+import ./core/holds { Holds, Stretch }
 import ./core/judge { Judge, can_follow }
 import ./core/marks { MarkFinder }
 import ./core/meter { Meter, Tick }
@@ -109,6 +109,9 @@ pub type Driver {
   // The length painted is never more than the truck has gone.
   claim 0 <= @paint_meter.length <= @wheel.position
 
+  // Nothing that the guns are to spray lies in a stretch that was ever held.
+  claim @judge.keeps_clear(@holds) and @holds.latest() <= @wheel.position + @rig.sensor_lead
+
   // No dash is forgotten before it's left out or held back, or both guns have finished it.
   claim @judge.passed.count + @judge.left_out + @judge.held_back <= @plan.count
   claim @plan.count - @judge.left_out - @judge.held_back - plan.capacity
@@ -124,6 +127,8 @@ pub fn Driver.new(rig: Rig, pattern: Pattern, first_dash: FirstDash) -> Driver f
   claim if succeeds {
     result.position() == 0
       and result.wheel.log.size == 0
+      and result.holds.since is none
+      and result.holds.log.size == 0
       and result.judge.log.size == 0
       and result.paint_meter.log.size == 0
       and result.bead_meter.log.size == 0
@@ -182,13 +187,62 @@ pub fn Driver.pattern(self) -> Pattern { @rhythm.pattern }
 // Turns the hold switch on, unless it's on already. Nothing is sprayed from where the sensor is now
 // to where it is at the release, and that stretch counts as bare road.
 pub fn Driver.hold(edit self) {
+  spec sensor = old @position() + old @rig.sensor_lead
+
+  claim if old @holds.since is none {
+    @holds.since == sensor
+      and @holds.log == old @holds.log
+      and @judge.has_cut(old @judge, sensor, @rig.sensor_lead, @wheel.speed())
+      and identical(self, Driver { ..old self, holds: @holds, judge: @judge })
+  } else {
+    identical(self, old self)
+  }
+
   if @is_held() { return }
-  @holds.begin(@sensor_at())
-  @judge.cut(@sensor_at(), @rig.sensor_lead, @wheel.speed())
+  start = @sensor_at()
+  @holds.begin(start)
+  @judge.cut(start, @rig.sensor_lead, @wheel.speed())
 }
 
 // Turns the hold switch off, unless it's off already.
 pub fn Driver.release(edit self, resume: Resume) {
+  spec sensor = old @position() + old @rig.sensor_lead
+  spec asked_for = old @rhythm.requested else old @rhythm.pattern
+
+  claim @holds.since is none
+  claim if old @holds.since is some(from) {
+    @holds.log == old @holds.log + [Stretch { start: from, end: sensor }]
+  } else {
+    identical(self, old self)
+  }
+
+  // In step, nothing else changes. And the position, the guns and the totals always carry on.
+  claim if resume is :in_step { identical(self, Driver { ..old self, holds: @holds }) }
+  claim identical(self, Driver {
+    ..old self,
+    holds: @holds,
+    marks: @marks,
+    rhythm: @rhythm,
+    plan: @plan,
+  })
+
+  // A new line remembers nothing of the old one, whose dashes all end by the stretch's start.
+  claim if old @holds.since is some(from) and resume is not :in_step {
+    @marks == MarkFinder()
+      and @rhythm.is_new(asked_for)
+      and @rhythm.earliest >= sensor
+      and if resume is :afresh {
+        @rhythm.lock is :free
+          and @rhythm.next == max(sensor, from + asked_for.gap / 2)
+          and @rhythm.earliest == @rhythm.next
+      } else {
+        @rhythm.lock is :waiting
+      }
+      and every number in max(@plan.count - plan.capacity, 0)..@plan.count {
+        @plan.get(number) is some(dash) and dash.end <= from
+      }
+  }
+
   start = @holds.since else return
   end = @sensor_at()
   match resume {
@@ -205,6 +259,8 @@ fn Driver.change_line(edit self, end: Position, new_line: Rhythm) {
   // The old rhythm may still owe a dash that the sensor has crossed, so that's placed as if a gun
   // needed it now.
   while @plan.has_room(oldest_needed: @done_count()) {
+    decreases @done_count() + plan.capacity - @plan.count
+
     dash = @rhythm.place(reach: @rhythm.next, @sensor_at(), @marks.current) else break
     if dash.start >= end { break }
     @plan.add(dash)
@@ -287,15 +343,21 @@ pub fn Driver.tick(edit self, reading: Reading) -> Commands {
   }
 
   // A dash is judged once, at the measured speed, as soon as either valve would have to open for
-  // it.
+  // what the holds leave of it.
   claim {
     speed = @wheel.speed()
     first_spray = max(
       @position() + speed * @rig.paint.open_delay,
       @position() - @rig.bead_trail + speed * @rig.beads.open_delay,
     )
-    @judge.has_reviewed(old @judge, @plan, first_spray, speed)
-      and @judge.is_up_to_date(@plan, @holds, first_spray, @position() + @rig.sensor_lead)
+    @judge.has_reviewed(
+      old @judge,
+      @plan,
+      @holds,
+      first_spray,
+      @position() + @rig.sensor_lead,
+      speed,
+    ) and @judge.is_up_to_date(@plan, @holds, first_spray, @position() + @rig.sensor_lead)
   }
 
   // Each gun is on exactly while its spray would fall on a dash that passed, after its own delays.
@@ -311,6 +373,15 @@ pub fn Driver.tick(edit self, reading: Reading) -> Commands {
   claim if (@wheel.recent_pulses - 2) * @rig.wheel.distance
       >= @rig.min_speed * 128 * @rig.wheel.pulses {
     @is_fast_enough
+  }
+
+  // While the switch is on, each gun is closed in time to stop short of the stretch.
+  claim identical(@holds, old @holds)
+  claim if @holds.since is some(held_from) {
+    speed = @wheel.speed()
+    (not result.paint or @position() + speed * @rig.paint.close_delay < held_from)
+      and (not result.beads
+        or @position() - @rig.bead_trail + speed * @rig.beads.close_delay < held_from)
   }
 
   // The totals are worked out from the very commands that are returned.
@@ -398,7 +469,8 @@ pub fn Driver.totals(self) -> Totals {
 
   // And a dash is only counted as left out if it was too fast for a valve.
   claim result.dashes_left_out
-    == @judge.log.size - judge.passing(@judge.log, @rig.paint, @rig.beads).size
+    == @judge.log.count(event => event is :tried(_))
+      - judge.passing(@judge.log, @rig.paint, @rig.beads).size
 
   Totals {
     paint_microliters: @paint_meter.material(),

@@ -5,8 +5,10 @@ import ./holds { Holds }
 import ./plan { Dash, Plan }
 import ./units { Length, Position, Speed }
 
-// A dash, and the speed at which it was judged.
+// What was left of a dash, and the speed at which it was judged.
 pub data Trial { dash: Dash, speed: Speed }
+
+pub type Event = tried(Trial) | held_back | cut(at: Position, shortest: Length)
 
 pub type Judge {
   pub readonly paint: Valve,
@@ -15,11 +17,11 @@ pub type Judge {
   pub readonly passed: Plan = Plan(),
   pub readonly left_out: Int = 0,
   pub readonly held_back: Int = 0,
-  // Every trial so far, which only proofs keep.
-  pub readonly log: ProofOnly<List<Trial>> = proof_only([]),
+  // Every event so far, which only proofs keep.
+  pub readonly log: ProofOnly<List<Event>> = proof_only([]),
 } where left_out >= 0 and held_back >= 0
   claim @passed.count == passing(@log, @paint, @beads).size
-  claim @passed.count + @left_out == @log.size
+  claim @passed.count + @left_out == @log.count(event => event is :tried(_))
   claim every number in max(@passed.count - plan.capacity, 0)..@passed.count {
     @passed.get(number) == passing(@log, @paint, @beads)[number]
   }
@@ -29,10 +31,13 @@ pub spec fn can_follow(valve: Valve, dash: Int, gap: Int, speed: Int) -> Bool {
   10 * speed * valve.close_delay <= 9 * dash and 10 * speed * valve.open_delay <= 9 * gap
 }
 
-// Returns the dashes that both valves could follow, each coming after the last such one.
-pub spec fn passing(log: [Trial], paint: Valve, beads: Valve) -> [Dash] {
-  last = log.last() else return []
+// Returns the dashes that both valves could follow, each coming after the last such one, as far as
+// later holds have left them.
+pub spec fn passing(log: [Event], paint: Valve, beads: Valve) -> [Dash] {
+  event = log.last() else return []
   before = passing(log[..log.size - 1], paint, beads)
+  if event is :cut(at, shortest) { return before.map(dash => plan.cut_dash(dash, at, shortest)) }
+  :tried(last) = event else return before
   length = last.dash.end - last.dash.start
   gap = if before.last() is some(previous) {
     min(last.dash.pattern.gap, last.dash.start - previous.end)
@@ -68,7 +73,8 @@ pub fn Judge.review(
   proved require planned.count - plan.capacity <= @count() <= planned.count
 
   claim terminates
-  claim @has_reviewed(old self, planned, reach, speed)
+  claim @has_reviewed(old self, planned, holds, reach, sensor, speed)
+  claim if (old self).keeps_clear(holds) { @keeps_clear(holds) }
   claim @is_up_to_date(planned, holds, reach, sensor)
 
   while planned.get(@count()) is some(dash) and dash.start <= reach {
@@ -81,6 +87,7 @@ pub fn Judge.review(
       // Until the sensor is past a dash, a release may yet leave the rest of it.
       if holds.is_on() and sensor < dash.end { return }
       @held_back += 1
+      @log = proof_only(@log + [:held_back])
     }
   }
 }
@@ -101,35 +108,89 @@ pub spec fn Judge.is_up_to_date(
   }
 }
 
-// Since `before`, only dashes that are in reach have been judged, in order and at this speed.
-pub spec fn Judge.has_reviewed(self, before: Judge, planned: Plan, reach: Int, speed: Int) -> Bool {
+// Since `before`, only dashes that are in reach have been dealt with, in order and at this speed.
+pub spec fn Judge.has_reviewed(
+  self,
+  before: Judge,
+  planned: Plan,
+  holds: Holds,
+  reach: Int,
+  sensor: Int,
+  speed: Int,
+) -> Bool {
   opaque
   @paint == before.paint
     and @beads == before.beads
     and @left_out >= before.left_out
+    and @held_back >= before.held_back
     and @passed.count >= before.passed.count
-    and planned.count - plan.capacity <= before.log.size <= @log.size <= planned.count
+    and planned.count - plan.capacity <= before.count() <= @count() <= planned.count
+    and @log.size - before.log.size == @count() - before.count()
     and @log[..before.log.size] == before.log
-    and every number in before.log.size..@log.size {
-      planned.get(number) == @log[number].dash
-        and @log[number].dash.start <= reach
-        and @log[number].speed == speed
+    and every at in before.log.size..@log.size {
+      planned.get(before.count() + at - before.log.size) is some(dash)
+        and is_fate_of(@log[at], dash, holds, reach, sensor, speed)
     }
 }
 
+// What the holds leave of a dash is tried. It's only held back if no release could leave any.
+pub spec fn is_fate_of(
+  event: Event,
+  dash: Dash,
+  holds: Holds,
+  reach: Int,
+  sensor: Int,
+  speed: Int,
+) -> Bool {
+  match event {
+    :tried(trial) =>
+      holds.trim(dash) == trial.dash and trial.dash.start <= reach and trial.speed == speed
+    :held_back => holds.trim(dash) is none and (holds.since is none or sensor >= dash.end)
+    :cut(_, _) => false
+  }
+}
+
+// Says whether the dashes that the guns can still see are outside every held stretch.
+pub spec fn Judge.keeps_clear(self, holds: Holds) -> Bool {
+  every number in max(@passed.count - plan.capacity, 0)..@passed.count {
+    @passed.get(number) is some(dash) and holds.is_clear(dash)
+  }
+}
+
 fn Judge.decide(edit self, dash: Dash, speed: Speed) {
-  claim @log == old @log + [Trial { dash, speed }]
+  claim @log == old @log + [:tried(Trial { dash, speed })]
 
   top = top_speed(@paint, @beads, dash.end - dash.start, @gap_before(dash))
   if top is some(limit) and speed > limit { @left_out += 1 } else { @passed.add(dash) }
-  @log = proof_only(@log + [Trial { dash, speed }])
+  @log = proof_only(@log + [:tried(Trial { dash, speed })])
 }
 
 // Stops the dashes that have passed where a hold begins, which is `lead` ahead of the paint gun.
 pub fn Judge.cut(edit self, at: Position, lead: Length, speed: Speed) {
+  claim @has_cut(old self, at, lead, speed)
+
   // A stub that only one valve could make is dropped, unless the paint gun has already reached it.
-  shortest = (10 * speed * max(@paint.close_delay, @beads.close_delay)).ceil_div(9)
-  @passed.cut(at, min(shortest, lead))
+  shortest = min((10 * speed * max(@paint.close_delay, @beads.close_delay)).ceil_div(9), lead)
+  @passed.cut(at, shortest)
+  @log = proof_only(@log + [:cut(at, shortest)])
+}
+
+// Each dash that ran past `at` now ends there, or is empty if it's too short for a valve to close.
+pub spec fn Judge.has_cut(self, before: Judge, at: Int, lead: Int, speed: Int) -> Bool {
+  identical(self, Judge { ..before, passed: @passed, log: @log })
+    and @passed.count == before.passed.count
+    and @log.size == before.log.size + 1
+    and @log[..before.log.size] == before.log
+    and @log[before.log.size] is :cut(_, _)
+    and every number in max(@passed.count - plan.capacity, 0)..@passed.count {
+      @passed.get(number) is some(dash) and before.passed.get(number) is some(was) and {
+        stub = at - was.start
+        is_kept =
+          stub >= lead or 9 * stub >= 10 * speed * max(@paint.close_delay, @beads.close_delay)
+        dash.start == min(was.start, at)
+          and dash.end == if was.end <= at { was.end } else if is_kept { at } else { dash.start }
+      }
+    }
 }
 
 // Following an old line or changing the pattern can leave the valves less than a whole gap.

@@ -40,7 +40,21 @@ pub fn Plan.add(edit self, dash: Dash) {
 
 // Takes away whatever lies past `at`. Each dash keeps its number, even if nothing is left of it.
 pub fn Plan.cut(edit self, at: Position, shortest: Length = 0) {
+  claim @count == old @count
+  claim every number in max(@count - capacity, 0)..@count {
+    @get(number) is some(dash)
+      and (old self).get(number) is some(was)
+      and dash == cut_dash(was, at, shortest)
+  }
+
   for edit dash in @dashes { dash = dash.before(at, shortest) }
+}
+
+// A dash that runs past a cut ends there, unless that leaves too little of it.
+pub spec fn cut_dash(dash: Dash, at: Position, shortest: Int) -> Dash {
+  if dash.end <= at { return dash }
+  if dash.start >= at { return Dash { ..dash, start: at, end: at } }
+  Dash { ..dash, end: if at - dash.start >= shortest { at } else { dash.start } }
 }
 
 // Returns none if that dash isn't planned yet.

@@ -197,7 +197,9 @@ fn tick_on_line(
   }
 
   prove driver.wheel.position < line.start(driver.plan.count + 1) - line.pattern.gap / 4
-  proof trials_stay_in_place(line, before.judge, driver.judge, driver.plan, reach, speed)
+  proof trials_stay_in_place(
+    line, before.judge, driver.judge, driver.plan, driver.holds, reach, to, speed,
+  )
   proof gun_keeps_up(
     line, before.judge, driver.judge, driver.plan, before.paint.dash_number,
     driver.paint.dash_number, before.wheel.position, driver.wheel.position,
@@ -223,7 +225,9 @@ spec fn OldLine.has_enough_dashes(self) -> Bool {
 
 spec fn OldLine.is_repainted(self, planned: Plan) -> Bool {
   every n in max(planned.count - plan.capacity, 0)..planned.count {
-    planned.get(n) is some(dash) and is_in_place(dash, @start(n), @pattern, @patch)
+    planned.get(n) is some(dash)
+      and is_in_place(dash, @start(n), @pattern, @patch)
+      and dash.pattern == @pattern
   }
 }
 
@@ -281,6 +285,10 @@ spec fn OldLine.is_followed_by(self, driver: Driver, progress: Progress) -> Bool
     and scene.is_timely(since, sensor)
     and not scene.would_lock(driver.rhythm, driver.marks.current)
     and @is_repainted(driver.plan)
+    and driver.holds.since is none
+    and driver.holds.log.size == 0
+    and driver.judge.held_back == 0
+    and driver.judge.log.size == driver.judge.passed.count + driver.judge.left_out
     and @has_trials_in_place(driver.judge.log)
     and @is_keeping_up(driver.paint.dash_number + driver.judge.left_out, driver.wheel.position)
     and @is_keeping_up(
@@ -293,9 +301,9 @@ spec fn OldLine.is_keeping_up(self, dash_number: Int, nozzle: Int) -> Bool {
   nozzle < @start(dash_number + 1) - @pattern.gap / 4
 }
 
-spec fn OldLine.has_trials_in_place(self, log: [Trial]) -> Bool {
+spec fn OldLine.has_trials_in_place(self, log: [Event]) -> Bool {
   opaque
-  every n, trial in log { @is_keeping_up(n, trial.dash.end) }
+  every n, event in log { event is :tried(trial) and @is_keeping_up(n, trial.dash.end) }
 }
 
 proof fn trials_stay_in_place(
@@ -303,13 +311,21 @@ proof fn trials_stay_in_place(
   before: Judge,
   after: Judge,
   planned: Plan,
+  holds: Holds,
   reach: Int,
+  sensor: Int,
   speed: Int,
 ) {
   require is_ordinary(line.pattern), line.is_repainted(planned)
-  require line.has_trials_in_place(before.log), after.has_reviewed(before, planned, reach, speed)
+  require line.has_trials_in_place(before.log),
+    after.has_reviewed(before, planned, holds, reach, sensor, speed)
+  require holds.since is none,
+    holds.log.size == 0,
+    before.held_back == 0,
+    before.log.size == before.passed.count + before.left_out
 
   claim line.has_trials_in_place(after.log)
+  claim after.held_back == 0 and after.log.size == after.passed.count + after.left_out
 }
 
 // A gun that has gone from `was_at` to `nozzle` has either moved on to its next dash, or is short
@@ -345,7 +361,7 @@ proof fn gun_keeps_up(
 // A dash that passed is no farther along the line than if all that were left out came before it.
 proof fn passed_dash_is_behind(
   line: OldLine,
-  log: [Trial],
+  log: [Event],
   paint: Valve,
   beads: Valve,
   number: Int,
