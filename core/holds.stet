@@ -94,13 +94,7 @@ pub fn Holds.end(edit self, at: Position, needed_from: Position) {
   start = @since.take() else panic("the switch is off")
   if @count == capacity and @stretches[0].end <= needed_from {
     @forgotten_to = @stretches[0].end
-    for n in 1..capacity {
-      invariant every k in 0..capacity {
-        @stretches[k] == (old @stretches)[if k < n - 1 { k + 1 } else { k }]
-      }
-
-      @stretches[n - 1] = @stretches[n]
-    }
+    for n in 1..capacity { @stretches[n - 1] = @stretches[n] }
 
     @count -= 1
   }
@@ -143,16 +137,7 @@ pub fn Holds.trim(self, dash: Dash) -> Dash? {
   }
 
   var start = max(dash.start, @forgotten_to)
-  for at, stretch in @stretches[..@count] {
-    invariant start >= max(dash.start, @forgotten_to)
-    invariant every before in 0..at { @stretches[before].end <= start }
-    invariant start == max(dash.start, if at == 0 { @forgotten_to } else { @stretches[at - 1].end })
-    invariant every from in dash.start..dash.end {
-      every to in from..=dash.end {
-        if 2 * (to - from) >= dash.pattern.dash and @is_free(from, to) { start <= from }
-      }
-    }
-
+  for stretch in @stretches[..@count] {
     if part_of(dash, start, stretch.start) is some(found) { return found }
     start = max(start, stretch.end)
   }
