@@ -439,7 +439,7 @@ internal fn Driver.reach(self) -> Position {
   max(@paint.opening_point(@wheel.position, speed), @beads.opening_point(beads_at, speed))
 }
 
-fn Driver.sense(edit self, reading: Reading) {
+inline fn Driver.sense(edit self, reading: Reading) {
   from = @sensor_at()
   @wheel.roll(reading.pulses)
   is_bright = reading.reflectance >= @rig.bright_from and not @is_held()

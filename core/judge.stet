@@ -61,8 +61,8 @@ pub fn Judge.count(self) -> Int { @passed.count + @unsprayed() }
 pub fn Judge.unsprayed(self) -> Int { @left_out + @held_back }
 
 // Judges each planned dash that a valve now has to open for. `reach` is the farthest point that a
-// gun would start on, if it were told to open now.
-pub fn Judge.review(
+// gun would start on, if it were told to open now. It's inline because on most ticks none is due.
+pub inline fn Judge.review(
   edit self,
   planned: Plan,
   holds: Holds,
@@ -80,16 +80,30 @@ pub fn Judge.review(
   while planned.get(@count()) is some(dash) and dash.start <= reach {
     decreases planned.count - @count()
 
-    if holds.trim(dash) is some(left) {
-      if left.start > reach { return }
-      @decide(left, speed)
-    } else {
-      // Until the sensor is past a dash, a release may yet leave the rest of it.
-      if holds.is_on() and sensor < dash.end { return }
-      @held_back += 1
-      @log = proof_only(@log + [:held_back])
-    }
+    if not @settle(dash, holds, reach, sensor, speed) { return }
   }
+}
+
+// Judges what the holds leave of a dash, or holds it back. Returns false if it's too soon to say.
+fn Judge.settle(
+  edit self,
+  dash: Dash,
+  holds: Holds,
+  reach: Position,
+  sensor: Position,
+  speed: Speed,
+) -> Bool {
+  if holds.trim(dash) is some(left) {
+    if left.start > reach { return false }
+    @decide(left, speed)
+  } else {
+    // Until the sensor is past a dash, a release may yet leave the rest of it.
+    if holds.is_on() and sensor < dash.end { return false }
+    @held_back += 1
+    @log = proof_only(@log + [:held_back])
+  }
+
+  true
 }
 
 // No valve has to open yet for what's left of the next dash, or that isn't known until a release.
