@@ -1,5 +1,5 @@
 // The hold switch. Distances are in feet, and a hold's are those that the sensor has reached.
-import stripe { Commands, Driver, FirstDash, Pattern, Reading, Resume, Rig, feet }
+import stripe { Commands, Driver, FirstDash, Pattern, Reading, Resume, Rig, feet, millimeters }
 import ../road { Road, Stretch }
 import ../truck { Truck, county_rig }
 import ./helpers { even_dashes, expect_on, highway, road_of }
@@ -286,4 +286,32 @@ test "with the finest pattern that the rig allows, a new line loses none of the 
     even_dashes(pattern, feet(90), 21).map(dash => Stretch { ..dash, end: min(dash.end, at(from)) })
   new_line = even_dashes(pattern, at(from + 0.5), 3)
   run.expect_painted(to: from + 9.0, old_line.filter(dash => dash.length() >= feet(1)) + new_line)
+}
+
+// At this speed, the paint valve takes 270 mm to close.
+test "the sensor has to be a closing delay ahead, or paint runs on into the stretch" {
+  (lead, overrun) = each((270, 0), (100, 170))
+  var run = Run(rig: Rig { ..county_rig, sensor_lead: millimeters(lead) })
+  run.hold(145.0, 160.0)
+  run.drive_to(170.0)
+  expect_on(
+    run.truck.paint.sprayed[1..],
+    [Stretch { start: feet(140), end: feet(145) + millimeters(overrun) }],
+    within_mm: 25,
+  )
+}
+
+test "an old dash whose front is held counts as one whose front has worn off" {
+  (to, last) = each((302.0, span(302.0, 312.0)), (304.0, span(304.0, 310.0)))
+  var run = Run(bright: before_junction + whole([260, 300, 340]))
+  run.hold(240.0, to)
+  run.expect_painted(to: 360.0, before_junction + last + whole([340]))
+}
+
+test "a long pale patch that sticks out of both ends of a stretch passes for two old dashes" {
+  (from, to, is_misled) = each((245.0, 305.0, false), (258.0, 290.0, true))
+  var run = Run(bright: span(250.0, 300.0))
+  run.hold(from, to)
+  run.drive_to(320.0)
+  expect run.driver.is_locked() == is_misled
 }
