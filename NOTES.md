@@ -1,10 +1,15 @@
 # Notes
 
 ## Open questions
-- **Should a stub that's too short for a valve get paint with no beads?** A hold cuts a dash that has
-  passed "however short that makes it", but rule 8 says that speed never leaves paint with no beads.
-  They clash where the stub is over sooner than a valve can close. Rule 8 is kept: if the paint gun
-  hasn't reached such a stub, neither gun sprays it. On README.md's rig, that takes over 15 m/s.
+- **Should a stub that's too short for a valve get paint with no beads?** A hold cuts a dash that
+  has passed "however short that makes it", but rule 8 says that speed never leaves paint with no
+  beads. They clash where a valve needs over nine tenths of the stub to close. Rule 8 is kept: if
+  the paint gun hasn't reached such a stub, neither gun sprays it. On README.md's rig, that takes
+  over 15 m/s.
+- **Is it acceptable that a hold within one long bright patch can throw the line?** The stretch
+  counts as bare road, so the patch's two ends become two marks, and can take a lock if they start a
+  cycle apart. That's against rule 2. But by rule 11 the driver can't tell them from two old dashes
+  that the hold cut into, so it follows them. README.md says to hold across all of a pale junction.
 
 ## Rules that always hold
 1. With no old markings, the last dash of the day is as exactly placed as the first.
@@ -23,7 +28,8 @@
 10. No paint or beads land in a held stretch, beyond the inch or two that any dash's end may be out.
     README.md says how far ahead the sensor must be for that.
 11. Nothing that the sensor sees in a held stretch changes any command.
-12. The hold switch is never refused. Past the driver's memory, more may be held back, but never less.
+12. The hold switch is never refused. Past the driver's memory, more may be held back, but never
+    less.
 
 ## Other rules
 - A mark is a run of bright road, with holes of less than a third of a dash (and half a gap).
@@ -66,7 +72,10 @@
 - If an empty held stretch parts a dash exactly in half, the first half is painted.
 - A dash that has passed gets nothing if a hold begins before its start, which takes a sensor that's
   too close for the speed. Neither that nor a stub that's too short counts as left out.
-- The gap after a dash that a hold cut short is measured from the cut.
+- The gap after a dash that a hold cut short is measured from the cut, or from the start of a stub
+  that was dropped.
+- An old dash whose front is held counts as one whose front has worn off. So if that's by less than
+  half the gate, a locked driver starts a whole dash at the release, and runs past the old end.
 - At a release afresh, the half gap is that of the new line's pattern.
 - A release that begins a new line first plans the old rhythm's dashes that start before the
   stretch. So a change that's still waiting applies to them too. If 16 dashes are already

@@ -5,7 +5,7 @@ It watches faded dashes through a reflectance sensor ahead of the guns, and lock
 with a phase-locked loop over distance. It puts back dashes that have worn away, and opens each slow
 valve early by its delay at the current speed, so that fresh paint and glass beads land on the old
 line. It uses integers only, and remembers just the 16 latest dashes that it has planned, the 16
-latest for the guns, and 128 ms of wheel pulses.
+latest for the guns, 16 held stretches, and 128 ms of wheel pulses.
 
 ```text
  90 ft  old |  === ==  ==                                                                     == = ====|
@@ -61,6 +61,9 @@ fn main() {
 | `Driver(rig, pattern, first_dash)` | Makes a driver. With `:on_old_line` its guns wait for the old line's second dash. With `:after(length)` it starts that far ahead of the paint gun, and still locks onto any old line that it meets. |
 | `tick(reading)` | Takes one millisecond's wheel pulses (up to 255) and reflectance, and returns the commands for both valves. |
 | `request(pattern)` | Changes the pattern at the start of the next dash that isn't planned yet. |
+| `hold()` | Turns the hold switch on, to stop the line across a junction or a driveway. |
+| `release(resume)` | Turns it off, and goes on `:in_step`, `:on_old_line` or `:afresh`. |
+| `is_held()`, `is_waiting()` | Say whether the switch is on, and whether the guns are waiting for an old line. |
 | `totals()` | Returns the paint and beads that have left the guns, the length painted, and how many dashes were left out for too high a speed. |
 | `rig.top_speed(pattern)` | Returns the highest speed at which that pattern is painted, or none if the valves have no delays. It needs no driver. |
 | `is_locked()`, `pattern()`, `position()` | Say whether it's following an old line, in what pattern, and how far it has gone. |
@@ -71,6 +74,45 @@ above 0. Making one that isn't is a panic, so check any that an operator types.
 
 The sensor must see a fifth of a dash before a valve has to open for it, or that dash is placed by
 prediction alone. The driver doesn't enforce that limit on the truck's speed.
+
+## Holding the guns
+Call `hold()` as the sensor reaches a side road, and `release` as it leaves. A *held stretch* runs
+between those two places, and reaches on forever until the release. Nothing is sprayed in it, and
+the sensor's readings there count as bare road. Holding while held, or releasing while not, does
+nothing.
+
+- A dash is *trimmed* to an unbroken part outside all held stretches that's at least half its
+  length. Even an empty stretch parts it. With no such part it's *held back*, which isn't counted as
+  left out. Either way it keeps its whole place in the rhythm, and a pattern can change with it.
+- A trimmed dash is judged for speed when the first valve would have to open for that part, by that
+  part's length. Gaps are measured between the parts that pass.
+- If a hold begins within a dash that has already passed, both guns stop where the stretch starts,
+  and that dash gets nothing more. If what's left is too short for a valve at that speed, and the
+  paint gun hasn't reached it, neither gun sprays it, so that it can't be left with no beads.
+
+| Release | How the line goes on |
+|-|-|
+| `:in_step` | The rhythm carries on, as across worn-away dashes. A driver that was waiting for an old line still waits. |
+| `:on_old_line` | The guns wait for the second old dash past the stretch. |
+| `:afresh` | A whole dash starts at the stretch's end, or half a gap past its start if that's later. The driver still locks onto any old line that it meets. |
+
+The last two begin a new line in the pattern last asked for, and forget the lock and all earlier
+marks. The old rhythm's dashes are finished up to the stretch's start, and get nothing past it. The
+position and the totals carry on.
+
+A hold has three limits:
+- **How far ahead the sensor must be.** For the valves to stop and start cleanly, its lead must be
+  what the truck covers in the longest of the four delays, and a ninth more, plus 2 in. For the rig
+  above that's 31 in at 5.4 m/s, and its 10 ft are enough up to 22 m/s. With less, a dash can start
+  late after a release, or lack its paint or its beads. And a gun that's less than its closing delay
+  behind the sensor sprays into the stretch, by the difference. For that rig's paint gun, the delay
+  is 270 mm at 5.4 m/s. The driver doesn't enforce this.
+- **The driver remembers 16 held stretches.** It forgets one once the dashes beside it have been
+  judged, so any 16 within the sensor's lead plus a dash are kept exactly. The switch is never
+  refused. If there's no place for a stretch, it's joined to the one before at its release, and the
+  road between them is held too.
+- **Hold across the whole of a pale junction.** A stretch within one long bright patch cuts it into
+  two marks. If they start a cycle apart, they pass for two old dashes, and can take the lock.
 
 ## Top speed
 Valves can't follow a dash or a gap that's over too soon. So a pattern has a *top speed* on a rig.
@@ -136,16 +178,17 @@ and if the rest are all there, up to four new ones can miss before the driver is
 These are about the dashes that the driver plans and the commands that it gives, for any rig and any
 driving unless they say otherwise. They hold for calls that return. Overflow is checked at run time.
 - **No drift.** The position is the exact distance for all the pulses so far, rounded down once. On
-  a road with no markings and with no pattern change, dash n is exactly n cycles after the first.
-- **One patch never resets the rhythm on that road.** One unbroken bright patch of any size changes
-  no dash.
+  a road with no markings, with no pattern change and no hold, dash n is exactly n cycles after the
+  first.
+- **One patch never resets the rhythm on that road.** With no hold, one unbroken bright patch of any
+  size changes no dash.
 - **One patch never throws an even old line, for a whole run through `tick`.** A dash is planned for
   every old one, worn away or not, and starts within 50 mm of it, though it may then be left out for
   speed. A dash can only be farther if the patch starts within half a gap of it, and then by a
   quarter of a dash. The patch can be of any size and in any place, even on the first dash. The
   proof needs all of these, which the rig above can meet on a 10 ft / 30 ft line:
   - The first new dash is asked for exactly on the first old one, which is ahead of the sensor, and
-    the pattern doesn't change.
+    there's no pattern change and no hold.
   - Dashes are at least 750 mm long, and gaps no shorter. Each old one is whole or gone, and of any
     three in a row, one is there and at least half a dash from the patch.
   - The wheel counts in steps of up to 5 mm, the truck keeps to 7 m/s, and the sensor never misreads.
@@ -189,19 +232,34 @@ driving unless they say otherwise. They hold for calls that return. Overflow is 
 - **The guns close below the minimum speed.** Neither is told to spray unless the pulses of the last
   128 ms, less one, reach that speed.
 - **A dash is left out exactly when it's too fast.** `top_speed` is the speed given above. Each
-  planned dash is judged once, in the first tick that either valve would have to open for it, by the
-  measured speed, its own pattern and any shorter gap. The guns are only told to open for the dashes
-  that pass, and the totals count the rest. Verdicts have no say in where a dash is planned or when
-  a pattern changes, except that a left-out dash isn't one of the 16 unfinished ones below.
-- **Patterns change between dashes.** A planned dash never changes. Each has its pattern's full
-  length, and starts at least half a gap after the one before. A request applies to the next one.
-  Until then it changes nothing, unless the guns are still waiting for an old line.
+  planned dash that isn't held back is judged once, in the first tick that either valve would have
+  to open for what the holds leave of it. That's by the measured speed, that length, and its own
+  pattern's gap or any shorter one. The guns are only told to open for the dashes that pass, and the
+  totals count those that fail. Verdicts have no say in where a dash is planned or when a pattern
+  changes, except that a dash that's left out or held back isn't one of the 16 unfinished ones
+  below.
+- **The guns are never aimed at a held stretch,** however often the switch is flicked. No dash that
+  they're given reaches into one, or across an empty one. While the switch is on, a gun is off once
+  its closing delay, at the measured speed, would bring its spray to the stretch's start.
+- **A dash is trimmed by the rule.** It keeps the whole of its first part that's outside what counts
+  as held and is at least half its length. It's only held back if there's none, and no release could
+  leave one. For the first 16 holds, what counts as held is just the held stretches. A hold cuts the
+  dashes that have passed where it begins, and only drops a stub that's too short for a valve.
+- **The sensor has no say while the switch is on.** Whatever it reads, a tick returns the same
+  commands and leaves the driver the same.
+- **A release keeps the position and the totals.** In step, it keeps the rhythm and the plan too. A
+  new line has the pattern last asked for, no lock and no marks, and waits or is due where the table
+  says. Every dash that's planned by then ends by the stretch's start.
+- **Patterns change between dashes.** A tick never changes a planned dash. Each that it plans has
+  its pattern's full length, and starts at least half a gap after the one before in its line. A
+  request applies to the next one. Until then it changes nothing, unless the guns are still waiting
+  for an old line.
 - **Valves are told early.** With two pulses to spare over the minimum speed, a gun turns on exactly
   when its opening delay, at the measured speed, would bring its spray onto a dash that passed. It
   turns off when its closing delay would bring the spray to the end. The next dash is planned by the
   time that either valve has to open for it, unless 16 are still unfinished.
 - **Fixed memory.** A tick never allocates or loops forever, and no dash is forgotten before it's
-  left out or both guns are past it.
+  left out or held back, or both guns are done with it.
 
 ## What's only tested
 Most of this is tested on the simulated truck, and none of it on a real one.
@@ -211,6 +269,11 @@ Most of this is tested on the simulated truck, and none of it on a real one.
   paint and beads or none, and no gap is sprayed. That's on drawn rigs with delays up to 200 ms and
   5 mm pulses, with dashes and gaps of 8 in to 6 ft, on bare road and on uneven lines with a change
   of pattern. The limits of the spare tenth aren't proved either.
+- That no spray lands over 2 in inside a held stretch. That's with a sensor 4 to 30 ft ahead, on
+  worn lines, at up to 9 m/s with stops, changes of pattern and bursts of 40 holds.
+- That the lead given above is enough, and that a new line first finishes the old rhythm's dashes.
+  Drawn rigs with up to 16 holds, on bare road at a steady speed, match a slow model within 10 mm.
+- That after 16 holds, the driver only forgets stretches that it no longer needs.
 - Finding an old line, following one that's uneven or flaked, and bridging more than 2 missing
   dashes, up to 8. Lines whose gaps are all up to 2 ft out are found at their second dash.
 - What one patch does to a whole run outside the proof's conditions: with a sensor that misreads,
