@@ -1,15 +1,10 @@
 # Notes
 
 ## Open questions
-- **Should a stub that's too short for a valve get paint with no beads?** A hold cuts a dash that
-  has passed "however short that makes it", but rule 8 says that speed never leaves paint with no
-  beads. They clash where a valve needs over nine tenths of the stub to close. Rule 8 is kept: if
-  the paint gun hasn't reached such a stub, neither gun sprays it. On README.md's rig, that takes
-  over 15 m/s.
-- **Is it acceptable that a hold within one long bright patch can throw the line?** The stretch
-  counts as bare road, so the patch's two ends become two marks, and can take a lock if they start a
-  cycle apart. That's against rule 2. But by rule 11 the driver can't tell them from two old dashes
-  that the hold cut into, so it follows them. README.md says to hold across all of a pale junction.
+- **Should a bead margin stop at a held stretch?** The beads are to run a margin past each end of a
+  dash, but rule 10 says that none land in a held stretch. They clash where a dash's end is less
+  than a margin from one, as every trimmed end is. Rule 10 is kept: the margin stops at the stretch.
+  So that end has less to spare, and a valve that has drifted can still leave it dark.
 
 ## Rules that always hold
 1. With no old markings, the last dash of the day is as exactly placed as the first.
@@ -19,7 +14,7 @@
 4. A pattern change never cuts or stretches a dash, and dashes never run together.
 5. From the minimum speed to the top speed, paint and beads land on the old dashes, and worn-away
    dashes are put back, except where a hold trims them or holds them back.
-6. The totals are what came out of the guns.
+6. The totals are what came out of the guns, bead margins included.
 7. The driver's memory doesn't grow with the road.
 8. At any steady speed, neither gun sprays through a gap, and going too fast never leaves a dash
    with paint and no beads. README.md gives the limits for a coarse wheel or a very quick valve,
@@ -30,6 +25,11 @@
 11. Nothing that the sensor sees in a held stretch changes any command.
 12. The hold switch is never refused. Past the driver's memory, more may be held back, but never
     less.
+13. The beads run from a margin before each dash's paint to a margin after it, short of any held
+    stretch. The paint gets no margin, and a dash that gets no paint gets no margins.
+14. With no bead margin, every command and total is as it would be if there were no such setting.
+15. A pattern whose gap is four bead margins or less is refused, and a refused request changes
+    nothing.
 
 ## Other rules
 - A mark is a run of bright road, with holes of less than a third of a dash (and half a gap).
@@ -59,12 +59,14 @@
   While the guns wait for an old line, a change applies at once.
 - Until a change takes effect, marks are judged by the old pattern, even those of the new line that
   the sensor is already crossing.
-- A dash is planned when a valve has to open for it, or when the sensor is well past it if that's
-  sooner. So with short dashes, a change can wait for the few between the sensor and the guns.
+- A dash is planned when a valve has to open for it or for its whole bead margin, or when the sensor
+  is well past it if that's sooner. So with short dashes, a change can wait for the few between the
+  sensor and the guns.
 - The speed is the average of the last 128 ms. So the guns close about 64 ms after a steadily
   braking truck falls below the minimum, and up to 128 ms after a dead stop, plus their delays.
 - Below the minimum speed both guns close together, so the last of the paint may get no beads. The
   rhythm carries on, and at speed each gun sprays whatever is left of the dash that it's on.
+  For the bead gun, that may be only a margin.
 - A dash that's missed below the minimum speed wasn't left out, so the next one's gap is measured
   from it. If the top speed is under the minimum, a dash that's above the top speed still counts.
 - A dash that's left out or held back stops counting toward the 16 unfinished dashes at once. So
@@ -80,6 +82,12 @@
 - A release that begins a new line first plans the old rhythm's dashes that start before the
   stretch. So a change that's still waiting applies to them too. If 16 dashes are already
   unfinished, they're held back instead.
+- A bead margin ends at the first held stretch that it meets, even an empty one, and doesn't go on
+  past it. The dash is judged when a valve has to open for what's left, but the bead valve's gap
+  still counts as two whole margins shorter.
+- A margin has no say in whether a dash is trimmed or held back, or a stub is too short.
+- If a pattern is too fine for the rig and its gap is too short for the margin too, the refusal is
+  about the gap.
 - Paint and bead totals are each valve's flow times how long it sprayed, allowing for its delays.
 - The truck doesn't reverse, so every wheel pulse counts as forward.
 - There are no solid lines, so a pattern needs a gap.

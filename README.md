@@ -87,8 +87,7 @@ nothing.
 - A trimmed dash is judged for speed when the first valve would have to open for that part, by that
   part's length. Gaps are measured between the parts that pass.
 - If a hold begins within a dash that has already passed, both guns stop where the stretch starts,
-  and that dash gets nothing more. If what's left is too short for a valve at that speed, and the
-  paint gun hasn't reached it, neither gun sprays it, so that it can't be left with no beads.
+  and that dash gets nothing more.
 
 | Release | How the line goes on |
 |-|-|
@@ -100,7 +99,7 @@ The last two begin a new line in the pattern last asked for, and forget the lock
 marks. The old rhythm's dashes are finished up to the stretch's start, and get nothing past it. The
 position and the totals carry on.
 
-A hold has three limits:
+A hold has four limits:
 - **How far ahead the sensor must be.** For the valves to stop and start cleanly, its lead must be
   what the truck covers in the longest of the four delays, and a ninth more, plus 2 in. For the rig
   above that's 31 in at 5.4 m/s, and its 10 ft are enough up to 22 m/s. With less, a dash can start
@@ -111,6 +110,9 @@ A hold has three limits:
   judged, so any 16 within the sensor's lead plus a dash are kept exactly. The switch is never
   refused. If there's no place for a stretch, it's joined to the one before at its release, and the
   road between them is held too.
+- **A stub that's too short for a valve is dropped.** If a hold leaves too little of a dash that has
+  passed for a valve to close at that speed, and the paint gun hasn't reached it, neither gun sprays
+  it, so that it can't be left with no beads. On the rig above, that takes over 15 m/s.
 - **Hold across the whole of a pale junction.** A stretch within one long bright patch cuts it into
   two marks. If they start a cycle apart, they pass for two old dashes, and can take the lock.
 
