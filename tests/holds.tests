@@ -1,64 +1,9 @@
 // The hold switch. Distances are in feet, and a hold's are those that the sensor has reached.
-import stripe { Commands, Driver, FirstDash, Pattern, Reading, Resume, Rig, feet, millimeters }
-import ../road { Road, Stretch }
-import ../truck { Truck, county_rig }
-import ./helpers { even_dashes, expect_on, highway, road_of }
-
-// A truck whose sensor doesn't misread.
-type Run { driver: Driver, truck: Truck, speed: u16, commands: List<Commands> = [] }
-
-fn Run.new(
-  pattern: Pattern = highway,
-  first: FirstDash = :after(feet(100)),
-  speed: u16 = 5400,
-  bright: [Stretch] = [],
-  rig: Rig = county_rig,
-) -> Run {
-  Run { driver: Driver(rig, pattern, first), truck: Truck(rig, road_of(bright)), speed }
-}
-
-fn Run.sensor(self) -> Int { @truck.position + @driver.rig.sensor_lead }
-
-fn Run.step(edit self, speed: u16) {
-  pulses = @truck.advance(speed).pulses
-  reflectance: u16 = if @truck.road.is_bright(@sensor()) { 450 } else { 150 }
-  commands = @driver.tick(Reading { pulses, reflectance })
-  @truck.obey(commands)
-  @commands.push(commands)
-}
-
-fn Run.drive_to(edit self, to: F64) {
-  while @truck.position < at(to) { @step(@speed) }
-}
-
-fn Run.sense_to(edit self, to: F64) {
-  while @sensor() < at(to) { @step(@speed) }
-}
-
-fn Run.hold(edit self, from: F64, to: F64, resume: Resume = :in_step) {
-  @sense_to(from)
-  @driver.hold()
-  @sense_to(to)
-  @driver.release(resume)
-}
-
-// Drives on until `to`, and expects just these to have had paint and beads.
-fn Run.expect_painted(edit self, to: F64, wanted: [Stretch], left_out: Int = 0) {
-  @drive_to(to)
-  expect_on(@truck.paint.sprayed, wanted, within_mm: 50)
-  expect_on(@truck.beads.sprayed, wanted, within_mm: 50)
-  expect @driver.totals().dashes_left_out == left_out
-}
-
-fn at(distance: F64) -> Int {
-  (distance * 304_800.0).round().to_int() else panic("too far")
-}
-
-fn span(start: F64, end: F64) -> List<Stretch> { [Stretch { start: at(start), end: at(end) }] }
-
-fn whole(starts: [Int], length: Int = 10) -> List<Stretch> {
-  starts.map(start => Stretch { start: feet(start), end: feet(start + length) })
-}
+import stripe { Pattern, Rig, feet, millimeters }
+import ../road { Stretch }
+import ../truck { county_rig }
+import ./helpers { even_dashes, expect_on }
+import ./runs { Run, at, span, whole }
 
 const around_junction: List<Stretch> = whole([100, 140, 180, 220, 340, 380, 420])
 
