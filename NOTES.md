@@ -26,7 +26,7 @@
 12. The hold switch is never refused. Past the driver's memory, more may be held back, but never
     less.
 13. The beads run from a margin before each dash's paint to a margin after it, short of any held
-    stretch. The paint gets no margin, and a dash that gets no paint gets no margins.
+    stretch. The paint gets no margin, and a dash that's left out or held back gets nothing.
 14. With no bead margin, every command and total is as it would be if there were no such setting.
 15. A pattern whose gap is four bead margins or less is refused, and a refused request changes
     nothing.

@@ -39,6 +39,8 @@ pub data Rig {
   min_speed: u16,
   // The lowest reflectance that counts as paint.
   bright_from: u16,
+  // How far the beads run past each end of a dash's paint.
+  bead_margin: Length = 0,
 }
 
 // Returns the highest speed at which this rig paints a pattern, or none if its valves have no
@@ -86,6 +88,21 @@ TooFine is Shown {
   }
 }
 
+// The pattern's gap is four bead margins or less. Dashes can come half a gap apart, so their beads
+// could meet.
+pub data GapTooShort { four_margins: Int }
+
+GapTooShort is Shown {
+  fn text(self) -> Text {
+    "on this rig, a gap must be over {@four_margins} micrometers, which is four bead margins"
+  }
+}
+
+// A driver refuses any other pattern.
+internal spec fn Rig.takes(self, pattern: Pattern) -> Bool {
+  pattern.gap > 4 * @bead_margin and 15 * (pattern.dash + pattern.gap) >= @sensor_lead + @bead_trail
+}
+
 pub type Driver {
   pub readonly rig: Rig,
   internal readonly wheel: Wheel,
@@ -122,8 +139,9 @@ pub type Driver {
     <= @judge.passed.count
 
 // Makes a driver for a truck that's standing still, with its guns closed.
-pub fn Driver.new(rig: Rig, pattern: Pattern, first_dash: FirstDash) -> Driver fails TooFine {
-  claim fails == (15 * (pattern.dash + pattern.gap) < rig.sensor_lead + rig.bead_trail)
+pub fn Driver.new(rig: Rig, pattern: Pattern, first_dash: FirstDash) -> Driver
+    fails TooFine | GapTooShort {
+  claim succeeds == rig.takes(pattern)
   claim if succeeds {
     result.position() == 0
       and result.wheel.log.size == 0
@@ -151,6 +169,9 @@ pub fn Driver.new(rig: Rig, pattern: Pattern, first_dash: FirstDash) -> Driver f
 }
 
 fn check_fits(pattern: Pattern, rig: Rig) {
+  four_margins = 4 * rig.bead_margin
+  if pattern.gap <= four_margins { fail GapTooShort { four_margins } }
+
   // One of the plan's places is kept for the dash that the last gun is still on.
   shortest_cycle = (rig.sensor_lead + rig.bead_trail).ceil_div(plan.capacity - 1)
   if pattern.cycle() < shortest_cycle { fail TooFine { shortest_cycle } }
@@ -158,8 +179,8 @@ fn check_fits(pattern: Pattern, rig: Rig) {
 
 // Changes to this pattern at the start of the next dash that isn't planned yet. A later request
 // replaces one that's still waiting.
-pub fn Driver.request(edit self, pattern: Pattern) fails TooFine {
-  claim fails == (15 * (pattern.dash + pattern.gap) < @rig.sensor_lead + @rig.bead_trail)
+pub fn Driver.request(edit self, pattern: Pattern) fails TooFine | GapTooShort {
+  claim succeeds == @rig.takes(pattern)
 
   // A request doesn't touch the dashes that are planned, or the guns.
   claim identical(self, Driver { ..old self, rhythm: @rhythm })

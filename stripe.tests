@@ -118,7 +118,10 @@ test "no rig, pattern, reading or hold makes the driver panic" (
   first: FirstDash,
   events: List<Event>,
 ) {
-  var driver = Driver(rig, Pattern { dash: feet(1000), gap: feet(1000) }, first)
+  // A margin over a quarter of the longest length is refused, whatever the pattern.
+  bead_margin = rig.bead_margin / 4
+  gap = max(feet(1000), 4 * bead_margin + 1)
+  var driver = Driver(Rig { ..rig, bead_margin }, Pattern { dash: feet(1000), gap }, first)
   for event in events {
     match event {
       :repeat(reading, ticks) => for _ in 0..ticks { _ = driver.tick(reading) }

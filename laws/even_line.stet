@@ -49,7 +49,7 @@ pub fn repaint_even_line(rig: Rig, line: OldLine, moves: [u16]) -> Driver {
   proved require 750_000 <= line.pattern.dash <= line.pattern.gap
   proved require line.has_enough_dashes()
 
-  claim fails == (15 * (line.pattern.dash + line.pattern.gap) < rig.sensor_lead + rig.bead_trail)
+  claim succeeds == rig.takes(line.pattern)
   claim if succeeds { line.is_repainted(result.plan) }
 
   // Every dash is planned: the sensor is never a cycle past one that hasn't been planned.
