@@ -7,7 +7,7 @@ pub module
 
 import ./core/gun { Gun }
 import ./core/holds { Holds, Stretch }
-import ./core/judge { Judge, can_follow }
+import ./core/judge { Judge, can_both_follow }
 import ./core/marks { MarkFinder }
 import ./core/meter { Meter, Tick }
 import ./core/pattern as patterns
@@ -52,12 +52,11 @@ pub fn Rig.top_speed(self, pattern: Pattern) -> Speed? {
     @paint.open_delay + @paint.close_delay + @beads.open_delay + @beads.close_delay == 0
   }
 
-  judge.top_speed(@paint, @beads, pattern.dash, pattern.gap)
+  judge.top_speed(@paint, @beads, @bead_margin, pattern.dash, pattern.gap)
 }
 
 spec fn Rig.follows(self, pattern: Pattern, speed: Int) -> Bool {
-  can_follow(@paint, pattern.dash, pattern.gap, speed)
-    and can_follow(@beads, pattern.dash, pattern.gap, speed)
+  can_both_follow(@paint, @beads, @bead_margin, pattern.dash, pattern.gap, speed)
 }
 
 // What the truck measured in one millisecond.
@@ -120,7 +119,9 @@ pub type Driver {
   claim @wheel.calibration == @rig.wheel
     and @paint.valve == @rig.paint
     and @beads.valve == @rig.beads
-  claim @judge.paint == @rig.paint and @judge.beads == @rig.beads
+  claim @judge.paint == @rig.paint
+    and @judge.beads == @rig.beads
+    and @judge.bead_margin == @rig.bead_margin
   claim @paint_meter.valve == @rig.paint and @bead_meter.valve == @rig.beads
 
   // The length painted is never more than the truck has gone.
@@ -160,7 +161,7 @@ pub fn Driver.new(rig: Rig, pattern: Pattern, first_dash: FirstDash) -> Driver
     rhythm: Rhythm(pattern, first_dash, rig.sensor_lead),
     plan: Plan(),
     holds: Holds(),
-    judge: Judge(rig.paint, rig.beads),
+    judge: Judge(rig.paint, rig.beads, rig.bead_margin),
     paint: Gun(rig.paint),
     beads: Gun(rig.beads),
     paint_meter: Meter(rig.paint),
@@ -491,7 +492,7 @@ pub fn Driver.totals(self) -> Totals {
   // And a dash is only counted as left out if it was too fast for a valve.
   claim result.dashes_left_out
     == @judge.log.count(event => event is :tried(_))
-      - judge.passing(@judge.log, @rig.paint, @rig.beads).size
+      - judge.passing(@judge.log, @rig.paint, @rig.beads, @rig.bead_margin).size
 
   Totals {
     paint_microliters: @paint_meter.material(),

@@ -13,6 +13,7 @@ pub type Event = tried(Trial) | held_back | cut(at: Position, shortest: Length)
 pub type Judge {
   pub readonly paint: Valve,
   pub readonly beads: Valve,
+  pub readonly bead_margin: Length,
   // The dashes that are to be sprayed. The guns never see any others.
   pub readonly passed: Plan = Plan(),
   pub readonly left_out: Int = 0,
@@ -20,10 +21,10 @@ pub type Judge {
   // Every event so far, which only proofs keep.
   pub readonly log: ProofOnly<List<Event>> = proof_only([]),
 } where left_out >= 0 and held_back >= 0
-  claim @passed.count == passing(@log, @paint, @beads).size
+  claim @passed.count == passing(@log, @paint, @beads, @bead_margin).size
   claim @passed.count + @left_out == @log.count(event => event is :tried(_))
   claim every number in max(@passed.count - plan.capacity, 0)..@passed.count {
-    @passed.get(number) == passing(@log, @paint, @beads)[number]
+    @passed.get(number) == passing(@log, @paint, @beads, @bead_margin)[number]
   }
 
 // At this speed, a valve needs no more than nine tenths of a dash to close, or of a gap to open.
@@ -31,11 +32,23 @@ pub spec fn can_follow(valve: Valve, dash: Int, gap: Int, speed: Int) -> Bool {
   10 * speed * valve.close_delay <= 9 * dash and 10 * speed * valve.open_delay <= 9 * gap
 }
 
+// The bead valve's gap is two margins shorter than the paint valve's, or nothing.
+pub spec fn can_both_follow(
+  paint: Valve,
+  beads: Valve,
+  margin: Int,
+  dash: Int,
+  gap: Int,
+  speed: Int,
+) -> Bool {
+  can_follow(paint, dash, gap, speed) and can_follow(beads, dash, max(gap - 2 * margin, 0), speed)
+}
+
 // Returns the dashes that both valves could follow, each coming after the last such one, as far as
 // later holds have left them.
-pub spec fn passing(log: [Event], paint: Valve, beads: Valve) -> [Dash] {
+pub spec fn passing(log: [Event], paint: Valve, beads: Valve, margin: Int) -> [Dash] {
   event = log.last() else return []
-  before = passing(log[..log.size - 1], paint, beads)
+  before = passing(log[..log.size - 1], paint, beads, margin)
   if event is :cut(at, shortest) { return before.map(dash => plan.cut_dash(dash, at, shortest)) }
   :tried(last) = event else return before
   length = last.dash.end - last.dash.start
@@ -45,14 +58,16 @@ pub spec fn passing(log: [Event], paint: Valve, beads: Valve) -> [Dash] {
     last.dash.pattern.gap
   }
 
-  if can_follow(paint, length, gap, last.speed) and can_follow(beads, length, gap, last.speed) {
+  if can_both_follow(paint, beads, margin, length, gap, last.speed) {
     before + [last.dash]
   } else {
     before
   }
 }
 
-pub fn Judge.new(paint: Valve, beads: Valve) -> Judge { Judge { paint, beads } }
+pub fn Judge.new(paint: Valve, beads: Valve, bead_margin: Length) -> Judge {
+  Judge { paint, beads, bead_margin }
+}
 
 // Returns how many dashes have been judged, which is also the number of the next one.
 pub fn Judge.count(self) -> Int { @passed.count + @unsprayed() }
@@ -135,6 +150,7 @@ pub spec fn Judge.has_reviewed(
   opaque
   @paint == before.paint
     and @beads == before.beads
+    and @bead_margin == before.bead_margin
     and @left_out >= before.left_out
     and @held_back >= before.held_back
     and @passed.count >= before.passed.count
@@ -174,7 +190,7 @@ pub spec fn Judge.keeps_clear(self, holds: Holds) -> Bool {
 fn Judge.decide(edit self, dash: Dash, speed: Speed) {
   claim @log == old @log + [:tried(Trial { dash, speed })]
 
-  top = top_speed(@paint, @beads, dash.end - dash.start, @gap_before(dash))
+  top = top_speed(@paint, @beads, @bead_margin, dash.end - dash.start, @gap_before(dash))
   if top is some(limit) and speed > limit { @left_out += 1 } else { @passed.add(dash) }
   @log = proof_only(@log + [:tried(Trial { dash, speed })])
 }
@@ -218,17 +234,21 @@ fn Judge.gap_before(self, dash: Dash) -> Int {
 
 // A valve can't make a dash that's over sooner than it can close, or a gap that's over sooner than
 // it can open. Returns none if no delay sets a limit.
-pub fn top_speed(paint: Valve, beads: Valve, dash: Length, gap: Length) -> Speed? {
+pub fn top_speed(paint: Valve, beads: Valve, margin: Length, dash: Length, gap: Length) -> Speed? {
   claim every speed: Int {
     if speed >= 0 {
-      (speed <= (result else speed))
-        == (can_follow(paint, dash, gap, speed) and can_follow(beads, dash, gap, speed))
+      (speed <= (result else speed)) == can_both_follow(paint, beads, margin, dash, gap, speed)
     }
   }
 
   for_dash = speed_limit(dash, max(paint.close_delay, beads.close_delay))
-  for_gap = speed_limit(gap, max(paint.open_delay, beads.open_delay))
-  if for_dash is some(a) and for_gap is some(b) { min(a, b) } else { for_dash else for_gap }
+  for_paint_gap = speed_limit(gap, paint.open_delay)
+  for_bead_gap = speed_limit(max(gap - 2 * margin, 0), beads.open_delay)
+  lower(for_dash, lower(for_paint_gap, for_bead_gap))
+}
+
+fn lower(one: Speed?, other: Speed?) -> Speed? {
+  if one is some(a) and other is some(b) { min(a, b) } else { one else other }
 }
 
 // A tenth is kept spare, for a truck that's speeding up.

@@ -352,7 +352,7 @@ proof fn gun_keeps_up(
 
   claim line.is_keeping_up(number + after.left_out, nozzle)
 
-  passed_dash_is_behind(line, after.log, after.paint, after.beads, number)
+  passed_dash_is_behind(line, after.log, after.paint, after.beads, after.bead_margin, number)
   prove if number > was_on {
     line.start(was_on + before.left_out + 2) <= line.start(number + after.left_out + 1)
   }
@@ -364,18 +364,19 @@ proof fn passed_dash_is_behind(
   log: [Event],
   paint: Valve,
   beads: Valve,
+  margin: Int,
   number: Int,
 ) {
   require line.has_trials_in_place(log)
 
-  spec passed = passing(log, paint, beads)
+  spec passed = passing(log, paint, beads, margin)
 
   claim if 0 <= number < passed.size {
     line.is_keeping_up(number + log.size - passed.size, passed[number].end)
   }
 
   if log.size > 0 {
-    passed_dash_is_behind(line, log[..log.size - 1], paint, beads, number)
+    passed_dash_is_behind(line, log[..log.size - 1], paint, beads, margin, number)
   }
 }
 
