@@ -1,6 +1,6 @@
 // Remembers where the hold switch was on, and works out what that leaves of a dash.
 import ./plan { Dash }
-import ./units { Position }
+import ./units { Length, Position }
 
 pub const capacity = 16
 
@@ -40,11 +40,12 @@ pub type Holds {
 // Where the switch last moved.
 pub spec fn Holds.latest(self) -> Int { @since else @log.last()?.end else Int.min_value() }
 
-// Says whether a dash is outside every stretch that was ever held, and isn't parted by an empty
-// one.
+// Says whether a dash and its margins are outside every stretch that was ever held, and aren't
+// parted by an empty one.
 pub spec fn Holds.is_clear(self, dash: Dash) -> Bool {
-  dash.end <= (@since else dash.end)
-    and every held in @log { held.end <= dash.start or dash.end <= held.start }
+  start = dash.start - dash.front_margin
+  end = dash.end + dash.back_margin
+  end <= (@since else end) and every held in @log { held.end <= start or end <= held.start }
 }
 
 // Says whether none of this road counts as held, going by what's remembered.
@@ -111,8 +112,9 @@ pub fn Holds.end(edit self, at: Position, needed_from: Position) {
 }
 
 // Returns the first unbroken part of a dash that's outside every stretch, and is at least half of
-// its pattern's length. While the switch is on, its stretch reaches on forever.
-pub fn Holds.trim(self, dash: Dash) -> Dash? {
+// its pattern's length. While the switch is on, its stretch reaches on forever. The part gets a
+// bead margin at each end, as far as the nearest stretch.
+pub fn Holds.trim(self, dash: Dash, margin: Length = 0) -> Dash? {
   claim never panics
   claim terminates
   claim if result is some(left) {
@@ -132,20 +134,37 @@ pub fn Holds.trim(self, dash: Dash) -> Dash? {
     }
   }
 
+  // Each margin is whole, unless any more of it would be held.
+  claim if result is some(left) {
+    left.front_margin <= margin
+      and left.back_margin <= margin
+      and (left.front_margin == margin
+        or not @is_free(left.start - left.front_margin - 1, left.end))
+      and (left.back_margin == margin or not @is_free(left.start, left.end + left.back_margin + 1))
+  }
+
   claim if @since is none and @log.size == 0 and dash.end - dash.start == dash.pattern.dash {
-    result == dash
+    result == Dash { ..dash, front_margin: margin, back_margin: margin }
   }
 
-  var start = max(dash.start, @forgotten_to)
+  var free_from = @forgotten_to
   for stretch in @stretches[..@count] {
-    if part_of(dash, start, stretch.start) is some(found) { return found }
-    start = max(start, stretch.end)
+    if part_of(dash, margin, free_from, stretch.start) is some(found) { return found }
+    free_from = stretch.end
   }
 
-  part_of(dash, start, @since else dash.end)
+  part_of(dash, margin, free_from, @since else Int.max_value())
 }
 
-fn part_of(dash: Dash, start: Position, limit: Position) -> Dash? {
-  end = min(dash.end, limit)
-  if 2 * (i128(end) - start) >= dash.pattern.dash { Dash { ..dash, start, end } } else { none }
+fn part_of(dash: Dash, margin: Length, free_from: Position, free_to: Position) -> Dash? {
+  start = max(dash.start, free_from)
+  end = min(dash.end, free_to)
+  if 2 * (i128(end) - start) < dash.pattern.dash { return none }
+  Dash {
+    ..dash,
+    start,
+    end,
+    front_margin: Int(min(i128(start) - free_from, margin)),
+    back_margin: Int(min(i128(free_to) - end, margin)),
+  }
 }

@@ -79,3 +79,27 @@ test "what's left is exact for 16 stretches, and never reaches into any" (steps:
     if holds.trim(dash) is some(left) { expect is_outside(held, left.start, left.end) }
   }
 }
+
+test "a margin stops at the nearest stretch, even an empty one" {
+  (start, end, left) = each(
+    (90, 97, Dash { ..span(100, 110), front_margin: 3, back_margin: 3 }),
+    (90, 98, Dash { ..span(100, 110), front_margin: 2, back_margin: 3 }),
+    (90, 103, Dash { ..span(103, 110), front_margin: 0, back_margin: 3 }),
+    (99, 99, Dash { ..span(100, 110), front_margin: 1, back_margin: 3 }),
+    (107, 108, Dash { ..span(100, 107), front_margin: 3, back_margin: 0 }),
+    (111, 111, Dash { ..span(100, 110), front_margin: 3, back_margin: 1 }),
+    (113, 120, Dash { ..span(100, 110), front_margin: 3, back_margin: 3 }),
+  )
+  var holds = Holds()
+  holds.flick(start, end)
+  expect holds.trim(span(100, 110), margin: 3) == left
+}
+
+test "it stops at a stretch that's forgotten too, and at one that isn't released yet" {
+  var holds = Holds()
+  holds.flick(90, 99)
+  for at in 120..136 { holds.flick(at, at, needed_from: 100) }
+  holds.begin(152)
+  expect holds.trim(span(100, 110), 3) == Dash { ..span(100, 110), front_margin: 1, back_margin: 3 }
+  expect holds.trim(span(140, 150), 3) == Dash { ..span(140, 150), front_margin: 3, back_margin: 2 }
+}

@@ -5,15 +5,33 @@ import ./units { Length, Position }
 pub const capacity = 16
 
 // A dash keeps its own pattern, since the driver's may have been changed by the time it's sprayed.
-pub data Dash { start: Position, end: Position, pattern: Pattern }
+pub data Dash {
+  start: Position,
+  end: Position,
+  pattern: Pattern,
+  // How far its beads run past each end. These are set as it's trimmed, since a hold can shorten
+  // either.
+  front_margin: Length = 0,
+  back_margin: Length = 0,
+}
 
 pub fn Dash.is_empty(self) -> Bool { @end <= @start }
 
-// Returns what lies before `at`. That's empty if the cut would leave less than `shortest`.
+// Returns all the road that gets this dash's beads.
+pub fn Dash.with_margins(self) -> Dash {
+  Dash { start: @start - @front_margin, end: @end + @back_margin, pattern: @pattern }
+}
+
+// Returns what lies before `at`. That's empty, with no margins, if the cut would leave less than
+// `shortest`.
 fn Dash.before(self, at: Position, shortest: Length) -> Dash {
-  if @end <= at { return self }
+  if @end <= at {
+    return Dash { ..self, back_margin: min(@back_margin, at - @end) }
+  }
+
   start = min(@start, at)
-  Dash { ..self, start, end: if at - start < shortest { start } else { at } }
+  if start == at or at - start < shortest { return Dash { start, end: start, pattern: @pattern } }
+  Dash { ..self, end: at, back_margin: 0 }
 }
 
 // This fills a plan's places until they're used.
@@ -50,11 +68,13 @@ pub fn Plan.cut(edit self, at: Position, shortest: Length = 0) {
   for edit dash in @dashes { dash = dash.before(at, shortest) }
 }
 
-// A dash that runs past a cut ends there, unless that leaves too little of it.
+// A dash or a margin that runs past a cut ends there, unless that leaves too little of the dash.
 pub spec fn cut_dash(dash: Dash, at: Position, shortest: Int) -> Dash {
-  if dash.end <= at { return dash }
-  if dash.start >= at { return Dash { ..dash, start: at, end: at } }
-  Dash { ..dash, end: if at - dash.start >= shortest { at } else { dash.start } }
+  if dash.end + dash.back_margin <= at { return dash }
+  if dash.end <= at { return Dash { ..dash, back_margin: at - dash.end } }
+  if dash.start >= at { return Dash { start: at, end: at, pattern: dash.pattern } }
+  if at - dash.start >= shortest { return Dash { ..dash, end: at, back_margin: 0 } }
+  Dash { start: dash.start, end: dash.start, pattern: dash.pattern }
 }
 
 // Returns none if that dash isn't planned yet.
