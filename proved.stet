@@ -3,7 +3,7 @@
 part laws/holes, laws/loop, laws/sensor, laws/tracking, laws/even_line
 
 import ./core/holds { Holds }
-import ./core/judge { Event, Judge, passing }
+import ./core/judge { Event, Judge, Reach, passing }
 import ./core/marks { Mark, MarkFinder }
 import ./core/plan { Dash, Plan }
 import ./core/rhythm {

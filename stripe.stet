@@ -7,7 +7,7 @@ pub module
 
 import ./core/gun { Gun }
 import ./core/holds { Holds, Stretch }
-import ./core/judge { Judge, can_both_follow }
+import ./core/judge { Judge, Reach, can_both_follow }
 import ./core/marks { MarkFinder }
 import ./core/meter { Meter, Tick }
 import ./core/pattern as patterns
@@ -119,6 +119,7 @@ pub type Driver {
   claim @wheel.calibration == @rig.wheel
     and @paint.valve == @rig.paint
     and @beads.valve == @rig.beads
+  claim @beads.sprays_margins and not @paint.sprays_margins
   claim @judge.paint == @rig.paint
     and @judge.beads == @rig.beads
     and @judge.bead_margin == @rig.bead_margin
@@ -163,7 +164,7 @@ pub fn Driver.new(rig: Rig, pattern: Pattern, first_dash: FirstDash) -> Driver
     holds: Holds(),
     judge: Judge(rig.paint, rig.beads, rig.bead_margin),
     paint: Gun(rig.paint),
-    beads: Gun(rig.beads),
+    beads: Gun(rig.beads, sprays_margins: true),
     paint_meter: Meter(rig.paint),
     bead_meter: Meter(rig.beads),
   }
@@ -322,7 +323,8 @@ pub fn Driver.tick(edit self, reading: Reading) -> Commands {
     finished = if @marks.current is none { old @marks.current } else { none }
     sensed = (old @rhythm).after_follow(finished).after_try_lock(@marks.current)
     if old @plan.count - plan.capacity < done_before {
-      placing = sensed.after_place(@reach(), @sensor_at(), @marks.current)
+      placing =
+        sensed.after_place(@reach().farthest(@rig.bead_margin), @sensor_at(), @marks.current)
       @rhythm == placing.rhythm and @plan.get(old @plan.count) == placing.dash
     } else {
       @rhythm == sensed and @plan.count == old @plan.count
@@ -359,19 +361,21 @@ pub fn Driver.tick(edit self, reading: Reading) -> Commands {
   claim {
     speed = @wheel.speed()
     is_needed = @position() + speed * @rig.paint.open_delay >= @rhythm.next
-      or @position() - @rig.bead_trail + speed * @rig.beads.open_delay >= @rhythm.next
+      or @position() - @rig.bead_trail + speed * @rig.beads.open_delay
+        >= @rhythm.next - @rig.bead_margin
     has_room = old @plan.count - plan.capacity < done_before
     if is_needed and has_room and @rhythm.lock is not :waiting { @plan.count > old @plan.count }
   }
 
   // A dash is judged once, at the measured speed, as soon as either valve would have to open for
-  // what the holds leave of it.
+  // what the holds leave of it and its margin.
   claim {
     speed = @wheel.speed()
-    first_spray = max(
-      @position() + speed * @rig.paint.open_delay,
-      @position() - @rig.bead_trail + speed * @rig.beads.open_delay,
-    )
+    first_spray = Reach {
+      paint: @position() + speed * @rig.paint.open_delay,
+      beads: @position() - @rig.bead_trail + speed * @rig.beads.open_delay,
+    }
+
     @judge.has_reviewed(
       old @judge,
       @plan,
@@ -383,6 +387,7 @@ pub fn Driver.tick(edit self, reading: Reading) -> Commands {
   }
 
   // Each gun is on exactly while its spray would fall on a dash that passed, after its own delays.
+  // For the bead gun alone, that includes the margins.
   claim result.paint
     == (@is_fast_enough and is_on_target(old @paint, @judge.passed, @position(), @wheel.speed()))
   claim result.beads
@@ -424,7 +429,8 @@ pub fn Driver.tick(edit self, reading: Reading) -> Commands {
 
   reach = @reach()
   if @plan.has_room(oldest_needed: @done_count()) {
-    if @rhythm.place(reach, @sensor_at(), @marks.current) is some(dash) { @plan.add(dash) }
+    needed = reach.farthest(@rig.bead_margin)
+    if @rhythm.place(needed, @sensor_at(), @marks.current) is some(dash) { @plan.add(dash) }
   }
 
   @judge.review(@plan, @holds, reach, @sensor_at(), speed)
@@ -436,7 +442,7 @@ pub fn Driver.tick(edit self, reading: Reading) -> Commands {
 }
 
 spec fn is_on_target(before: Gun, planned: Plan, nozzle: Int, speed: Int) -> Bool {
-  planned.get(before.dash_number) is some(dash)
+  before.target(planned) is some(dash)
     and (before.is_on or nozzle + speed * before.valve.open_delay >= dash.start)
     and nozzle + speed * before.valve.close_delay < dash.end
     and dash.start < dash.end
@@ -444,7 +450,7 @@ spec fn is_on_target(before: Gun, planned: Plan, nozzle: Int, speed: Int) -> Boo
 
 // A gun moves on to the next dash once it's time to close for its own, or nothing is left of that.
 spec fn dash_number_after(before: Gun, planned: Plan, nozzle: Int, speed: Int) -> Int {
-  dash = planned.get(before.dash_number) else return before.dash_number
+  dash = before.target(planned) else return before.dash_number
   before.dash_number
     + Int(nozzle + speed * before.valve.close_delay >= dash.end or dash.start >= dash.end)
 }
@@ -454,11 +460,13 @@ internal fn Driver.done_count(self) -> Int {
   @judge.unsprayed() + min(@paint.dash_number, @beads.dash_number)
 }
 
-// Returns the farthest point that a gun would start on, if it were told to open now.
-internal fn Driver.reach(self) -> Position {
+internal fn Driver.reach(self) -> Reach {
   speed = @wheel.speed()
   beads_at = @wheel.position - @rig.bead_trail
-  max(@paint.opening_point(@wheel.position, speed), @beads.opening_point(beads_at, speed))
+  Reach {
+    paint: @paint.opening_point(@wheel.position, speed),
+    beads: @beads.opening_point(beads_at, speed),
+  }
 }
 
 inline fn Driver.sense(edit self, reading: Reading) {

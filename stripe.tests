@@ -157,9 +157,15 @@ test "the largest settings don't overflow" {
 
 // A pulse is a millimeter, so each pulse a tick is 1000 mm/s. A valve takes 90 ms to open, so a
 // gap of 500 mm has a top speed of 5000. The first dash is at 2 m.
-fn before_a_dash(gap: Length) -> Driver {
+fn before_a_dash(gap: Length, bead_margin: Length = 0) -> Driver {
   valve = Valve { open_delay: 90, close_delay: 0, flow: 1 }
-  rig = Rig { ..instant_rig(Calibration { pulses: 1, distance: 1000 }), paint: valve, beads: valve }
+  rig = Rig {
+    ..instant_rig(Calibration { pulses: 1, distance: 1000 }),
+    paint: valve,
+    beads: valve,
+    bead_margin,
+  }
+
   Driver(rig, Pattern { dash: 1_000_000, gap }, :after(2_000_000))
 }
 
@@ -169,6 +175,15 @@ test "a dash is judged as its valve has to open, and is painted at exactly its t
   for _ in 0..309 { expect driver.roll(5) == closed }
   expect driver.totals().dashes_left_out == 0
   expect driver.roll(5) == Commands { paint: passes, beads: passes }
+  expect driver.totals().dashes_left_out == Int(not passes)
+}
+
+test "a margin of 100 mm has it judged that much sooner, and takes 200 from its gap" {
+  (gap, passes) = each((700_000, true), (699_999, false))
+  var driver = before_a_dash(gap, bead_margin: 100_000)
+  for _ in 0..289 { expect driver.roll(5) == closed }
+  expect driver.totals().dashes_left_out == 0
+  expect driver.roll(5) == Commands { paint: false, beads: passes }
   expect driver.totals().dashes_left_out == Int(not passes)
 }
 

@@ -1,5 +1,5 @@
 // Times one slow valve, so that its spray starts and stops at the ends of each planned dash.
-import ./plan { Plan }
+import ./plan { Dash, Plan }
 import ./units { Position, Speed }
 
 pub data Valve {
@@ -12,13 +12,20 @@ pub data Valve {
 
 pub type Gun {
   pub readonly valve: Valve,
+  pub readonly sprays_margins: Bool,
   // The number of the dash that it's spraying or waiting for.
   pub readonly dash_number: Int = 0,
   // Whether the valve is being told to open.
   pub readonly is_on: Bool = false,
 } where dash_number >= 0
 
-pub fn Gun.new(valve: Valve) -> Gun { Gun { valve } }
+pub fn Gun.new(valve: Valve, sprays_margins: Bool = false) -> Gun { Gun { valve, sprays_margins } }
+
+// Returns the road that it's spraying or waiting for, or none if that dash isn't planned yet.
+pub spec fn Gun.target(self, plan: Plan) -> Dash? {
+  dash = try plan.get(@dash_number)
+  if @sprays_margins { dash.with_margins() } else { dash }
+}
 
 // Returns where the spray would start, if the valve were told to open now.
 pub fn Gun.opening_point(self, nozzle: Position, speed: Speed) -> Position {
@@ -27,7 +34,7 @@ pub fn Gun.opening_point(self, nozzle: Position, speed: Speed) -> Position {
 
 // Decides this tick's command.
 pub fn Gun.steer(edit self, plan: Plan, nozzle: Position, speed: Speed, may_spray: Bool) {
-  spec dash = plan.get(old @dash_number)
+  spec dash = (old self).target(plan)
 
   claim @is_on
     == (may_spray
@@ -39,11 +46,12 @@ pub fn Gun.steer(edit self, plan: Plan, nozzle: Position, speed: Speed, may_spra
     == old @dash_number
       + Int(dash is some(d) and (nozzle + speed * @valve.close_delay >= d.end or d.start >= d.end))
 
-  target = plan.get(@dash_number) else {
+  next = plan.get(@dash_number) else {
     @is_on = false
     return
   }
 
+  target = if @sprays_margins { next.with_margins() } else { next }
   if nozzle + speed * @valve.close_delay >= target.end or target.is_empty() {
     @is_on = false
     @dash_number += 1

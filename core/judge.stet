@@ -8,6 +8,17 @@ import ./units { Length, Position, Speed }
 // What was left of a dash, and the speed at which it was judged.
 pub data Trial { dash: Dash, speed: Speed }
 
+// Where each gun would start to spray, if it were told to open now.
+pub data Reach { paint: Position, beads: Position }
+
+// Returns the farthest start of a dash that a valve has to open for now, if its margin is whole.
+pub fn Reach.farthest(self, margin: Length) -> Position { max(@paint, @beads + margin) }
+
+// Either valve has to open for this dash by now, with what the holds leave of its margin.
+pub spec fn Reach.is_due(self, dash: Dash) -> Bool {
+  dash.start <= @paint or dash.start - dash.front_margin <= @beads
+}
+
 pub type Event = tried(Trial) | held_back | cut(at: Position, shortest: Length)
 
 pub type Judge {
@@ -75,13 +86,13 @@ pub fn Judge.count(self) -> Int { @passed.count + @unsprayed() }
 // Counts the dashes that the guns never see.
 pub fn Judge.unsprayed(self) -> Int { @left_out + @held_back }
 
-// Judges each planned dash that a valve now has to open for. `reach` is the farthest point that a
-// gun would start on, if it were told to open now. It's inline because on most ticks none is due.
+// Judges each planned dash that a valve now has to open for. It's inline because on most ticks none
+// is due.
 pub inline fn Judge.review(
   edit self,
   planned: Plan,
   holds: Holds,
-  reach: Position,
+  reach: Reach,
   sensor: Position,
   speed: Speed,
 ) {
@@ -92,7 +103,7 @@ pub inline fn Judge.review(
   claim if (old self).keeps_clear(holds) { @keeps_clear(holds) }
   claim @is_up_to_date(planned, holds, reach, sensor)
 
-  while planned.get(@count()) is some(dash) and dash.start <= reach {
+  while planned.get(@count()) is some(dash) and dash.start <= reach.farthest(@bead_margin) {
     decreases planned.count - @count()
 
     if not @settle(dash, holds, reach, sensor, speed) { return }
@@ -104,12 +115,12 @@ fn Judge.settle(
   edit self,
   dash: Dash,
   holds: Holds,
-  reach: Position,
+  reach: Reach,
   sensor: Position,
   speed: Speed,
 ) -> Bool {
-  if holds.trim(dash) is some(left) {
-    if left.start > reach { return false }
+  if holds.trim(dash, @bead_margin) is some(left) {
+    if left.start > reach.farthest(left.front_margin) { return false }
     @decide(left, speed)
   } else {
     // Until the sensor is past a dash, a release may yet leave the rest of it.
@@ -126,14 +137,15 @@ pub spec fn Judge.is_up_to_date(
   self,
   planned: Plan,
   holds: Holds,
-  reach: Int,
+  reach: Reach,
   sensor: Int,
 ) -> Bool {
   dash = planned.get(@count()) else return true
-  if holds.trim(dash) is some(left) {
-    left.start > reach
+  if holds.trim(dash, @bead_margin) is some(left) {
+    not reach.is_due(left)
   } else {
-    dash.start > reach or (holds.since is not none and sensor < dash.end)
+    dash.start > max(reach.paint, reach.beads + @bead_margin)
+      or (holds.since is not none and sensor < dash.end)
   }
 }
 
@@ -143,7 +155,7 @@ pub spec fn Judge.has_reviewed(
   before: Judge,
   planned: Plan,
   holds: Holds,
-  reach: Int,
+  reach: Reach,
   sensor: Int,
   speed: Int,
 ) -> Bool {
@@ -159,7 +171,7 @@ pub spec fn Judge.has_reviewed(
     and @log[..before.log.size] == before.log
     and every at in before.log.size..@log.size {
       planned.get(before.count() + at - before.log.size) is some(dash)
-        and is_fate_of(@log[at], dash, holds, reach, sensor, speed)
+        and is_fate_of(@log[at], dash, @bead_margin, holds, reach, sensor, speed)
     }
 }
 
@@ -167,15 +179,16 @@ pub spec fn Judge.has_reviewed(
 pub spec fn is_fate_of(
   event: Event,
   dash: Dash,
+  margin: Length,
   holds: Holds,
-  reach: Int,
+  reach: Reach,
   sensor: Int,
   speed: Int,
 ) -> Bool {
   match event {
     :tried(trial) =>
-      holds.trim(dash) == trial.dash and trial.dash.start <= reach and trial.speed == speed
-    :held_back => holds.trim(dash) is none and (holds.since is none or sensor >= dash.end)
+      holds.trim(dash, margin) == trial.dash and reach.is_due(trial.dash) and trial.speed == speed
+    :held_back => holds.trim(dash, margin) is none and (holds.since is none or sensor >= dash.end)
     :cut(_, _) => false
   }
 }
@@ -206,6 +219,7 @@ pub fn Judge.cut(edit self, at: Position, lead: Length, speed: Speed) {
 }
 
 // Each dash that ran past `at` now ends there, or is empty if it's too short for a valve to close.
+// Its margins stay as they were, short of `at`, unless it's now empty.
 pub spec fn Judge.has_cut(self, before: Judge, at: Int, lead: Int, speed: Int) -> Bool {
   identical(self, Judge { ..before, passed: @passed, log: @log })
     and @passed.count == before.passed.count
@@ -219,6 +233,12 @@ pub spec fn Judge.has_cut(self, before: Judge, at: Int, lead: Int, speed: Int) -
           stub >= lead or 9 * stub >= 10 * speed * max(@paint.close_delay, @beads.close_delay)
         dash.start == min(was.start, at)
           and dash.end == if was.end <= at { was.end } else if is_kept { at } else { dash.start }
+          and if was.end > at and dash.is_empty() {
+            dash.front_margin == 0 and dash.back_margin == 0
+          } else {
+            dash.front_margin == was.front_margin
+              and dash.end + dash.back_margin == min(was.end + was.back_margin, at)
+          }
       }
     }
 }

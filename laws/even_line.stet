@@ -126,7 +126,7 @@ fn tick_on_line(
   followed = before.rhythm.after_follow(finished)
   sensed = followed.after_try_lock(current)
   speed = driver.wheel.speed()
-  reach = driver.reach()
+  reach = driver.reach().farthest(driver.rig.bead_margin)
   placing = sensed.after_place(reach, driver.sensor_at(), current)
 
   spec scene = line.scene(progress)
@@ -198,7 +198,14 @@ fn tick_on_line(
 
   prove driver.wheel.position < line.start(driver.plan.count + 1) - line.pattern.gap / 4
   proof trials_stay_in_place(
-    line, before.judge, driver.judge, driver.plan, driver.holds, reach, to, speed,
+    line,
+    before.judge,
+    driver.judge,
+    driver.plan,
+    driver.holds,
+    driver.reach(),
+    to,
+    speed,
   )
   proof gun_keeps_up(
     line, before.judge, driver.judge, driver.plan, before.paint.dash_number,
@@ -312,7 +319,7 @@ proof fn trials_stay_in_place(
   after: Judge,
   planned: Plan,
   holds: Holds,
-  reach: Int,
+  reach: Reach,
   sensor: Int,
   speed: Int,
 ) {

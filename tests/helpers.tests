@@ -11,6 +11,10 @@ pub fn even_dashes(pattern: Pattern, first: Int, count: Size) -> List<Stretch> {
   })
 }
 
+pub fn widened(dashes: [Stretch], margin: Int) -> List<Stretch> {
+  dashes.map(dash => Stretch { start: dash.start - margin, end: dash.end + margin })
+}
+
 pub fn road_of(bright: [Stretch]) -> Road {
   var made = Road.bare()
   for stretch in bright { made.add_patch(stretch) }

@@ -1,12 +1,56 @@
 // The bead margin. Distances are in feet, and a hold's are those that the sensor has reached.
 import stripe { Driver, GapTooShort, Pattern, Rig, Valve, feet, inches }
-import ../truck { county_rig }
-import ./helpers { highway }
-import ./runs { Run }
+import ../truck { Truck, county_rig }
+import ./helpers { even_dashes, highway, widened }
+import ./runs { Run, span, whole }
 
 const margin_rig = Rig { ..county_rig, bead_margin: inches(6) }
 const close_dashes = Pattern { dash: feet(6), gap: feet(3) }
 const close_dotted = Pattern { dash: feet(2), gap: feet(2) }
+
+const first_four = whole([100, 140, 180, 220])
+
+fn is_within_a_percent(amount: Int, wanted: Int) -> Bool { 100 * (amount - wanted).abs() <= wanted }
+
+test "the beads run a margin past each end of the paint, and are counted" {
+  (rig, margin, grams) = each((margin_rig, inches(6), 372), (county_rig, 0, 338))
+  var run = Run(rig: rig)
+  run.expect_sprayed(to: 240.0, paint: first_four, beads: widened(first_four, margin))
+  totals = run.driver.totals()
+  expect is_within_a_percent(totals.paint_microliters, 474_000)
+  expect is_within_a_percent(totals.bead_milligrams, 1000 * grams)
+  expect is_within_a_percent(totals.painted_length, feet(40))
+}
+
+test "a margin covers a bead valve that opens 20 ms late and closes 20 ms early" {
+  (rig, first) = each((margin_rig, span(99.87, 110.15)[0]), (county_rig, span(100.37, 109.65)[0]))
+  drifted = Valve { ..rig.beads, open_delay: 140, close_delay: 70 }
+  var run = Run { ..Run(rig: rig), truck: Truck(Rig { ..rig, beads: drifted }) }
+  cycle = Pattern { dash: first.length(), gap: feet(40) - first.length() }
+  run.expect_sprayed(to: 240.0, paint: first_four, beads: even_dashes(cycle, first.start, 4))
+  for n, paint in run.truck.paint.sprayed {
+    beads = run.truck.beads.sprayed[n]
+    expect (beads.start <= paint.start and paint.end <= beads.end) == (rig.bead_margin > 0)
+  }
+}
+
+test "a dash is planned in time for a bead valve that has to open well before the paint's" {
+  rig = Rig { ..county_rig, bead_trail: 0, bead_margin: feet(2) }
+  var run = Run(first: :after(feet(300)), speed: u16(each(1100, 9000)), rig: rig)
+  run.expect_sprayed(to: 400.0, paint: whole([300, 340, 380]), beads: whole([298, 338, 378], 14))
+}
+
+test "the dashes on an old line get margins, from the first that's found" {
+  var run = Run(first: :on_old_line, bright: whole([100, 140, 180, 260, 300]), rig: margin_rig)
+  run.expect_painted(to: 320.0, whole([140, 180, 220, 260, 300]))
+}
+
+test "so do those on both sides of a change of pattern" {
+  var run = Run(rig: margin_rig)
+  run.drive_to(160.0)
+  run.driver.request(Pattern { dash: feet(3), gap: feet(9) })
+  run.expect_painted(to: 212.0, whole([100, 140]) + whole([180, 192, 204], 3))
+}
 
 test "a new driver is refused a gap of four margins or less" {
   expect Driver(margin_rig, close_dotted, :after(0)) fails GapTooShort { four_margins: feet(2) }
@@ -54,4 +98,9 @@ test "a dash that's left out because of the margin gets nothing" {
   var run = Run(close_dashes, :after(feet(300)), rig: margin_rig)
   run.expect_painted(to: 385.0, [], left_out: 10)
   expect run.commands.all(commands => not commands.paint and not commands.beads)
+}
+
+test "just under that top speed, every dash gets its paint and its margins" {
+  var run = Run(close_dashes, :after(feet(300)), speed: 4400, rig: margin_rig)
+  run.expect_painted(to: 389.5, even_dashes(close_dashes, feet(300), 10))
 }

@@ -3,7 +3,7 @@
 import stripe { Commands, Driver, FirstDash, Pattern, Reading, Resume, Rig, feet }
 import ../road { Stretch }
 import ../truck { Truck, county_rig }
-import ./helpers { expect_on, highway, road_of }
+import ./helpers { expect_on, highway, road_of, widened }
 
 // A truck whose sensor doesn't misread.
 pub data Run { driver: Driver, truck: Truck, speed: u16, commands: List<Commands> = [] }
@@ -43,11 +43,21 @@ pub fn Run.hold(edit self, from: F64, to: F64, resume: Resume = :in_step) {
   @driver.release(resume)
 }
 
-// Drives on until `to`, and expects just these to have had paint and beads.
+// Drives on until `to`, and expects just these to have had paint, and beads with whole margins.
 pub fn Run.expect_painted(edit self, to: F64, wanted: [Stretch], left_out: Int = 0) {
+  @expect_sprayed(to, paint: wanted, beads: widened(wanted, @driver.rig.bead_margin), left_out)
+}
+
+pub fn Run.expect_sprayed(
+  edit self,
+  to: F64,
+  paint: [Stretch],
+  beads: [Stretch],
+  left_out: Int = 0,
+) {
   @drive_to(to)
-  expect_on(@truck.paint.sprayed, wanted, within_mm: 50)
-  expect_on(@truck.beads.sprayed, wanted, within_mm: 50)
+  expect_on(@truck.paint.sprayed, paint, within_mm: 50)
+  expect_on(@truck.beads.sprayed, beads, within_mm: 50)
   expect @driver.totals().dashes_left_out == left_out
 }
 
