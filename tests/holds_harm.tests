@@ -1,21 +1,24 @@
 // What must never happen, however the switch is flicked. The sensor misreads, the old line is worn,
 // and the truck changes its speed and its pattern.
 import random
-import stripe { Driver, Pattern, Reading, Resume, Rig, feet, inches, millimeters }
+import stripe { Driver, GapTooShort, Pattern, Reading, Resume, Rig, feet, inches, millimeters }
 import ../road { Road, Stretch, Wear }
 import ../truck { Truck, county_rig }
 
-// `twin` is worked just as `driver` is, but its sensor gives other readings while it's held.
+// `twin` is worked just as `driver` is, but its sensor gives other readings while it's held. And
+// it's never asked for a pattern that would be refused.
 type Job { driver: Driver, twin: Driver, truck: Truck, rng: random.Rng, held: List<Stretch> = [] }
 
 fn draw_pattern(edit rng: random.Rng) -> Pattern {
   Pattern { dash: inches(rng.between(18, 240)), gap: inches(rng.between(12, 240)) }
 }
 
-fn draw_job(seed: u64) -> Job {
+fn draw_job(seed: u64, widest_margin: Int) -> Job {
   var rng = random.new(seed), old_road = Road.bare()
-  rig = Rig { ..county_rig, sensor_lead: feet(rng.between(4, 30)) }
+  sensor_lead = feet(rng.between(4, 30))
   pattern = draw_pattern(edit rng)
+  bead_margin = rng.between(0, min(widest_margin, (pattern.gap - 1) / 4))
+  rig = Rig { ..county_rig, sensor_lead, bead_margin }
   wear = Wear { unevenness: pattern.gap / 4, missing: 10, flaked: 20 }
   old_road.add_line(pattern, feet(40), count: 200, wear, seed)
   driver = Driver(rig, pattern, :after(feet(40)))
@@ -64,8 +67,12 @@ fn Job.work(edit self) {
 
     if @rng.below(3) == 0 {
       pattern = draw_pattern(edit @rng)
-      @driver.request(pattern)
-      @twin.request(pattern)
+      if pattern.gap > 4 * @driver.rig.bead_margin {
+        @driver.request(pattern)
+        @twin.request(pattern)
+      } else {
+        expect @driver.request(pattern) fails GapTooShort { .. }
+      }
     }
   }
 
@@ -75,7 +82,7 @@ fn Job.work(edit self) {
 test "a held stretch gets no spray and has no say, and the totals are what was sprayed" (
   seed: u64,
 ) {
-  var job = draw_job(seed)
+  var job = draw_job(seed, widest_margin: feet(each(0, 5)))
   job.work()
   (paint, beads) = (job.truck.paint, job.truck.beads)
   for spray in paint.sprayed + beads.sprayed {

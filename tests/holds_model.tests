@@ -8,7 +8,7 @@ import ./helpers { expect_on }
 
 data Hold { start: Int, end: Int, resume: Resume }
 data Job { rig: Rig, pattern: Pattern, speed: Int, holds: List<Hold> }
-data Outcome { sprayed: List<Stretch> = [], left_out: Int = 0 }
+data Outcome { sprayed: List<Stretch> = [], beads: List<Stretch> = [], left_out: Int = 0 }
 
 const first = feet(160)
 
@@ -45,9 +45,18 @@ fn Job.parts(self, start: Int, end: Int) -> List<Stretch> {
   parts
 }
 
-// How far the first valve has to be told ahead of the paint gun.
-fn Job.early(self) -> Int {
-  max(@speed * @rig.paint.open_delay, @speed * @rig.beads.open_delay - @rig.bead_trail)
+// Returns the unbroken road that's within a margin of this paint, and isn't held.
+fn Job.beads_for(self, paint: Stretch) -> Stretch {
+  around = @parts(paint.start - @rig.bead_margin, paint.end + @rig.bead_margin)
+  around.first_where(piece => piece.end > paint.start) else panic("the paint is held")
+}
+
+// Where the paint gun is when the first valve has to be told to open.
+fn Job.first_opening(self, paint: Stretch) -> Int {
+  min(
+    paint.start - @speed * @rig.paint.open_delay,
+    @beads_for(paint).start + @rig.bead_trail - @speed * @rig.beads.open_delay,
+  )
 }
 
 fn Job.is_too_short(self, length: Int) -> Bool {
@@ -61,12 +70,13 @@ fn Job.outcome(self, until: Int) -> Outcome {
     end = start + @pattern.dash
     for piece in @parts(start, min(end, line_end)) {
       // A hold that begins after a part was judged has no say in the verdict.
-      judged_at = piece.start - @early() + @rig.sensor_lead
+      judged_at = @first_opening(piece) + @rig.sensor_lead
       length = if piece.end < judged_at { piece.length() } else { end - piece.start }
       if 2 * length < @pattern.dash { continue }
       gap = min(@pattern.gap, piece.start - (outcome.sprayed.last()?.end else -feet(100)))
       if @is_too_short(length)
-          or 9 * gap < 10 * @speed * max(@rig.paint.open_delay, @rig.beads.open_delay) {
+          or 9 * gap < 10 * @speed * @rig.paint.open_delay
+          or 9 * (gap - 2 * @rig.bead_margin) < 10 * @speed * @rig.beads.open_delay {
         outcome.left_out += 1
       } else {
         outcome.sprayed.push(
@@ -78,7 +88,8 @@ fn Job.outcome(self, until: Int) -> Outcome {
     }
   }
 
-  Outcome { ..outcome, sprayed: outcome.sprayed.filter(piece => piece.length() > 0) }
+  sprayed = outcome.sprayed.filter(piece => piece.length() > 0)
+  Outcome { ..outcome, sprayed, beads: sprayed.map(piece => @beads_for(piece)) }
 }
 
 fn draw_valve(edit rng: random.Rng) -> Valve {
@@ -87,27 +98,30 @@ fn draw_valve(edit rng: random.Rng) -> Valve {
 
 // A pulse is a millimeter and the speed is whole meters a second, so both are measured exactly. The
 // sensor is at least as far ahead as README.md asks.
-fn draw_job(edit rng: random.Rng) -> Job {
+fn draw_job(edit rng: random.Rng, has_margin: Bool) -> Job {
   speed = 1000 * rng.between(2, 8)
   (paint, beads) = (draw_valve(edit rng), draw_valve(edit rng))
   longest = max(max(paint.open_delay, paint.close_delay), max(beads.open_delay, beads.close_delay))
   spare = inches(2) + rng.below(feet(rng.between(1, 20)))
+  bead_trail = inches(rng.between(0, 60))
+  pattern = Pattern { dash: inches(rng.between(18, 200)), gap: inches(rng.between(18, 200)) }
+  bead_margin = if has_margin { rng.below(pattern.gap / 4) } else { 0 }
   rig = Rig {
     ..county_rig,
     wheel: Calibration { pulses: 1, distance: 1000 },
-    sensor_lead: speed * longest * 10 / 9 + spare,
-    bead_trail: inches(rng.between(0, 60)),
+    sensor_lead: speed * longest * 10 / 9 + max(bead_margin - bead_trail, 0) + spare,
+    bead_trail,
+    bead_margin,
     paint,
     beads,
   }
 
-  pattern = Pattern { dash: inches(rng.between(18, 200)), gap: inches(rng.between(18, 200)) }
   Job { rig, pattern, speed, holds: [] }
 }
 
 test "what's sprayed and left out is what the rules say, for up to 16 holds" (seed: u64) {
   var rng = random.new(seed)
-  var job = draw_job(edit rng)
+  var job = draw_job(edit rng, has_margin: each(false, true))
   var driver = Driver(job.rig, job.pattern, :after(first)), truck = Truck(job.rig)
   speed = u16(job.speed)
   truck.drive(edit driver, to: first - job.rig.sensor_lead - feet(5), speed)
@@ -139,6 +153,6 @@ test "what's sprayed and left out is what the rules say, for up to 16 holds" (se
 
   wanted = job.outcome(until)
   expect_on(truck.paint.sprayed, wanted.sprayed, within_mm: 10)
-  expect_on(truck.beads.sprayed, wanted.sprayed, within_mm: 10)
+  expect_on(truck.beads.sprayed, wanted.beads, within_mm: 10)
   expect driver.totals().dashes_left_out == wanted.left_out
 }

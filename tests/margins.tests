@@ -1,5 +1,5 @@
 // The bead margin. Distances are in feet, and a hold's are those that the sensor has reached.
-import stripe { Driver, GapTooShort, Pattern, Rig, Valve, feet, inches }
+import ../stripe { Driver, GapTooShort, Pattern, Rig, Valve, feet, inches }
 import ../truck { Truck, county_rig }
 import ./helpers { even_dashes, highway, widened }
 import ./runs { Run, span, whole }
@@ -103,4 +103,60 @@ test "a dash that's left out because of the margin gets nothing" {
 test "just under that top speed, every dash gets its paint and its margins" {
   var run = Run(close_dashes, :after(feet(300)), speed: 4400, rig: margin_rig)
   run.expect_painted(to: 389.5, even_dashes(close_dashes, feet(300), 10))
+}
+
+test "no margin reaches into a held stretch, or across an empty one" {
+  (from, to, paint, beads) = each(
+    (
+      146.0,
+      183.0,
+      span(140.0, 146.0) + span(183.0, 190.0),
+      span(139.5, 146.0) + span(183.0, 190.5),
+    ),
+    (150.25, 179.75, whole([140, 180]), span(139.5, 150.25) + span(179.75, 190.5)),
+    (150.25, 150.25, whole([140, 180]), span(139.5, 150.25) + span(179.5, 190.5)),
+    (139.75, 139.75, whole([140, 180]), span(139.75, 150.5) + span(179.5, 190.5)),
+    (144.0, 186.0, whole([]), whole([])),
+  )
+  var run = Run(rig: margin_rig)
+  run.hold(from, to)
+  run.expect_sprayed(to: 200.0, whole([100]) + paint, span(99.5, 110.5) + beads)
+}
+
+test "a hold stops the beads of a dash that has passed, in the dash or in its margin" {
+  (from, end) = each((149.5, 149.5), (150.25, 150.0))
+  var run = Run(rig: margin_rig)
+  run.sense_to(from)
+  expect run.driver.judge.passed.count == 2
+  run.hold(from, from + 0.1)
+  run.expect_sprayed(
+    to: 160.0,
+    whole([100]) + span(140.0, end),
+    span(99.5, 110.5) + span(139.5, from),
+  )
+}
+
+test "a line that starts afresh at a stretch's end has no margin in the stretch" {
+  var run = Run(rig: margin_rig)
+  run.hold(115.0, 145.0, :afresh)
+  beads = span(99.5, 110.5) + span(145.0, 155.5) + span(184.5, 195.5)
+  run.expect_sprayed(to: 200.0, whole([100, 145, 185]), beads)
+}
+
+// With its whole margin, the dash at 140 would pass with the sensor at 145.9. With none, it's
+// judged at 147.9, by when a hold has left too little of it for this slow valve.
+test "a dash whose margin is held is judged when a valve really has to open" {
+  beads = Valve { ..county_rig.beads, close_delay: 400 }
+  var run = Run(rig: Rig { ..county_rig, beads, bead_trail: 0, bead_margin: feet(2) })
+  run.hold(120.0, 140.0)
+  run.hold(147.5, 160.0)
+  run.expect_painted(to: 170.0, whole([100]), left_out: 1)
+}
+
+test "a stub that's dropped gets no margins, if the sensor is far enough ahead for them" {
+  (lead, stray) = each((5, whole([])), (2, span(137.0, 141.0)))
+  var run =
+    Run(rig: Rig { ..county_rig, sensor_lead: feet(lead), bead_trail: 0, bead_margin: feet(3) })
+  run.hold(141.4, 160.0)
+  run.expect_sprayed(to: 170.0, whole([100]), span(97.0, 113.0) + stray)
 }
