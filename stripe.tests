@@ -145,6 +145,7 @@ test "the largest settings don't overflow" {
     beads: valve,
     min_speed: 1,
     bright_from: 65_535,
+    bead_margin: each(0, longest / 4),
   }
 
   var driver = Driver(rig, Pattern { dash: longest, gap: longest }, :after(longest))

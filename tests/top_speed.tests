@@ -5,7 +5,7 @@ import ../stripe {
 }
 import ../road { Road, Stretch, Wear }
 import ../truck { Truck, county_rig }
-import ./helpers { even_dashes, expect_on, highway, road_of }
+import ./helpers { even_dashes, expect_on, highway, road_of, widened }
 
 const dotted = Pattern { dash: feet(2), gap: feet(6) }
 const close_dotted = Pattern { dash: feet(2), gap: feet(2) }
@@ -56,10 +56,12 @@ test "gaps that are too short for a valve don't make a solid line" {
   expect_20_left_out(close_dotted, speed: u16(each(5400, 8000)), to: feet(377))
 }
 
-fn draw_rig(edit rng: random.Rng) -> Rig {
+fn draw_rig(edit rng: random.Rng, has_margin: Bool, shortest_gap: Int) -> Rig {
   var delays: [u16; 4] = [0; 4]
   for edit delay in delays { delay = u16(max(rng.between(-30, 200), 0)) }
-  Rig { ..rig_with(delays), bead_trail: inches(rng.between(0, 120)) }
+  bead_trail = inches(rng.between(0, 120))
+  bead_margin = if has_margin { rng.below(shortest_gap / 4) } else { 0 }
+  Rig { ..rig_with(delays), bead_trail, bead_margin }
 }
 
 fn draw_pattern(edit rng: random.Rng) -> Pattern {
@@ -75,8 +77,8 @@ test "at any steady speed, a dash gets all of its paint and beads or none, and a
   seed: u64,
 ) {
   var rng = random.new(seed)
-  rig = draw_rig(edit rng)
   pattern = draw_pattern(edit rng)
+  rig = draw_rig(edit rng, has_margin: each(false, true), pattern.gap)
   top = rig.top_speed(pattern) else 12_000
   speed = (top * rng.between(70, 180) / 100).clamp(1100, 12_000)
   wanted = even_dashes(pattern, feet(250), 12)
@@ -88,7 +90,7 @@ test "at any steady speed, a dash gets all of its paint and beads or none, and a
   beads = truck.beads.sprayed.filter(spray => spray.start < end)
   painted = touched(wanted, paint)
   expect_on(paint, painted, within_mm: 50)
-  expect_on(beads, painted, within_mm: 50)
+  expect_on(beads, widened(painted, rig.bead_margin), within_mm: 50)
 
   // One pulse more or less changes the measured speed by 40 mm/s.
   if speed <= top - 40 { expect painted == wanted }
@@ -186,14 +188,14 @@ type Job {
   planned: List<Stretch> = [],
 }
 
-fn draw_job(rig: Rig, pattern: Pattern, edit rng: random.Rng) -> Job {
+fn draw_job(rig: Rig, pattern: Pattern, later: Pattern, edit rng: random.Rng) -> Job {
   var old_road = Road.bare()
   wear = Wear { unevenness: pattern.gap / 3, missing: 10, flaked: 10 }
   old_road.add_line(pattern, feet(250), count: 60, wear, seed: u64(rng.below(1 << 32)))
   Job {
     driver: Driver(rig, pattern, :after(feet(250))),
     truck: Truck(rig, old_road),
-    change: (feet(rng.between(260, 340)), draw_pattern(edit rng)),
+    change: (feet(rng.between(260, 340)), later),
   }
 }
 
@@ -205,38 +207,67 @@ fn Job.step(edit self, speed: u16) {
   }
 }
 
-test "no gap is sprayed and no dash lacks beads, where an old line or a change shortens a gap" (
-  seed: u64,
-) {
+// The driver can't make a hole that's within its own error, of four pulses and a millisecond's
+// travel. So where two margins are that close, this parts any spray that runs across both.
+fn parted(sprayed: [Stretch], wanted: [Stretch], speed: Int) -> List<Stretch> {
+  var parts = copy sprayed
+  for n in 1..wanted.size {
+    (end, start) = (wanted[n - 1].end, wanted[n].start)
+    if start - end > 20_000 + speed { continue }
+    at = parts.find_where(spray => spray.start < end - 50_000 and start + 50_000 < spray.end)
+      else continue
+    parts.insert(at, Stretch { start: parts[at].start, end })
+    parts[at + 1].start = start
+  }
+
+  parts
+}
+
+// Returns how many dashes had their beads joined to the one before.
+fn check_uneven_line(seed: u64, has_margin: Bool) -> Int {
   var rng = random.new(seed)
-  rig = draw_rig(edit rng)
-  pattern = draw_pattern(edit rng)
+  (pattern, later) = (draw_pattern(edit rng), draw_pattern(edit rng))
+  rig = draw_rig(edit rng, has_margin, min(pattern.gap, later.gap))
   speed = ((rig.top_speed(pattern) else 12_000) * rng.between(60, 110) / 100).clamp(1100, 12_000)
-  var job = draw_job(rig, pattern, edit rng)
+  var job = draw_job(rig, pattern, later, edit rng)
   while job.truck.position < feet(380) { job.step(u16(speed)) }
 
   // Both guns have finished every dash that starts before this.
-  end = (job.planned.last_where(dash => dash.end < feet(368)) else panic("no dashes")).end
+  end = (job.planned.last_where(dash => dash.end + rig.bead_margin < feet(368))
+    else panic("no dashes")).end
   paint = job.truck.paint.sprayed.filter(spray => spray.start < end)
   beads = job.truck.beads.sprayed.filter(spray => spray.start < end)
   painted = touched(job.planned, paint)
   expect_on(paint, painted, within_mm: 50)
-  expect_on(beads, painted, within_mm: 50)
+  beaded = widened(painted, rig.bead_margin)
+  expect_on(parted(beads, beaded, speed), beaded, within_mm: 50)
+  beaded.size - beads.size
+}
+
+test "no gap is sprayed and no dash lacks beads, where an old line or a change shortens a gap" (
+  seed: u64,
+) {
+  _ = check_uneven_line(seed, has_margin: each(false, true))
+}
+
+test "a bead valve with no opening delay can join two margins that are 3 mm apart" {
+  expect check_uneven_line(7_111_275, has_margin: true) == 1
 }
 
 // Closing delays have no say in where a dash goes, but without them fewer are left out.
 test "leaving dashes out moves no other, and no change of pattern" (seed: u64) {
   var rng = random.new(seed)
-  rig = draw_rig(edit rng)
+  (pattern, later) = (draw_pattern(edit rng), draw_pattern(edit rng))
+  rig = draw_rig(edit rng, has_margin: each(false, true), min(pattern.gap, later.gap))
   quick = Rig {
     ..rig,
     paint: Valve { ..rig.paint, close_delay: 0 },
     beads: Valve { ..rig.beads, close_delay: 0 },
   }
 
-  pattern = draw_pattern(edit rng)
   var same_rng = copy rng
-  var job = draw_job(rig, pattern, edit rng), twin = draw_job(quick, pattern, edit same_rng)
+  var job = draw_job(rig, pattern, later, edit rng)
+  var twin = draw_job(quick, pattern, later, edit same_rng)
   for to in [280, 320, 380] {
     speed = u16(rng.between(2000, 10_000))
     while job.truck.position < feet(to) {

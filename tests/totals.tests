@@ -24,7 +24,7 @@ test "the totals are what was sprayed, whatever the valves and the driving" (
 ) {
   paint = Valve { open_delay: delays[0], close_delay: delays[1], flow: 210_001 }
   beads = Valve { open_delay: delays[2], close_delay: delays[3], flow: 149_999 }
-  rig = Rig { ..county_rig, paint, beads }
+  rig = Rig { ..county_rig, paint, beads, bead_margin: inches(each(0, 1)) }
   var driver = Driver(rig, highway, :after(0)), truck = Truck(rig)
   for step in steps.first_items(12) {
     match step {
