@@ -1,5 +1,5 @@
 // Times one slow valve, so that its spray starts and stops at the ends of each planned dash.
-import ./plan { Dash, Plan }
+import ./plan { Plan }
 import ./units { Position, Speed }
 
 pub data Valve {
@@ -21,10 +21,16 @@ pub type Gun {
 
 pub fn Gun.new(valve: Valve, sprays_margins: Bool = false) -> Gun { Gun { valve, sprays_margins } }
 
+pub spec data Target { start: Int, end: Int }
+
 // Returns the road that it's spraying or waiting for, or none if that dash isn't planned yet.
-pub spec fn Gun.target(self, plan: Plan) -> Dash? {
+pub spec fn Gun.target(self, plan: Plan) -> Target? {
   dash = try plan.get(@dash_number)
-  if @sprays_margins { dash.with_margins() } else { dash }
+  if @sprays_margins {
+    Target { start: dash.start - dash.front_margin, end: dash.end + dash.back_margin }
+  } else {
+    Target { start: dash.start, end: dash.end }
+  }
 }
 
 // Returns where the spray would start, if the valve were told to open now.

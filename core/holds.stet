@@ -136,15 +136,14 @@ pub fn Holds.trim(self, dash: Dash, margin: Length = 0) -> Dash? {
 
   // Each margin is whole, unless any more of it would be held.
   claim if result is some(left) {
-    left.front_margin <= margin
-      and left.back_margin <= margin
+    left.has_margins_within(margin)
       and (left.front_margin == margin
         or not @is_free(left.start - left.front_margin - 1, left.end))
       and (left.back_margin == margin or not @is_free(left.start, left.end + left.back_margin + 1))
   }
 
   claim if @since is none and @log.size == 0 and dash.end - dash.start == dash.pattern.dash {
-    result == Dash { ..dash, front_margin: margin, back_margin: margin }
+    result is some(left) and left.start == dash.start and left.end == dash.end
   }
 
   var free_from = @forgotten_to
@@ -153,18 +152,18 @@ pub fn Holds.trim(self, dash: Dash, margin: Length = 0) -> Dash? {
     free_from = stretch.end
   }
 
-  part_of(dash, margin, free_from, @since else Int.max_value())
+  part_of(dash, margin, free_from, if @since is some(at) { at } else { i128(dash.end) + margin })
 }
 
-fn part_of(dash: Dash, margin: Length, free_from: Position, free_to: Position) -> Dash? {
+fn part_of(dash: Dash, margin: Length, free_from: Position, free_to: i128) -> Dash? {
   start = max(dash.start, free_from)
-  end = min(dash.end, free_to)
+  end = Int(min(i128(dash.end), free_to))
   if 2 * (i128(end) - start) < dash.pattern.dash { return none }
   Dash {
     ..dash,
     start,
     end,
     front_margin: Int(min(i128(start) - free_from, margin)),
-    back_margin: Int(min(i128(free_to) - end, margin)),
+    back_margin: Int(min(free_to - end, margin)),
   }
 }

@@ -38,6 +38,13 @@ pub type Judge {
     @passed.get(number) == passing(@log, @paint, @beads, @bead_margin)[number]
   }
 
+  // The beads are never aimed more than a margin from a dash's paint.
+  claim every number in max(@passed.count - plan.capacity, 0)..@passed.count {
+    @passed.get(number) is some(dash)
+      and dash.start <= dash.end
+      and dash.has_margins_within(@bead_margin)
+  }
+
 // At this speed, a valve needs no more than nine tenths of a dash to close, or of a gap to open.
 pub spec fn can_follow(valve: Valve, dash: Int, gap: Int, speed: Int) -> Bool {
   10 * speed * valve.close_delay <= 9 * dash and 10 * speed * valve.open_delay <= 9 * gap
@@ -201,6 +208,8 @@ pub spec fn Judge.keeps_clear(self, holds: Holds) -> Bool {
 }
 
 fn Judge.decide(edit self, dash: Dash, speed: Speed) {
+  proved require dash.has_margins_within(@bead_margin)
+
   claim @log == old @log + [:tried(Trial { dash, speed })]
 
   top = top_speed(@paint, @beads, @bead_margin, dash.end - dash.start, @gap_before(dash))

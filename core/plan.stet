@@ -17,6 +17,10 @@ pub data Dash {
 
 pub fn Dash.is_empty(self) -> Bool { @end <= @start }
 
+pub spec fn Dash.has_margins_within(self, margin: Int) -> Bool {
+  @front_margin <= margin and @back_margin <= margin
+}
+
 // Returns all the road that gets this dash's beads.
 pub fn Dash.with_margins(self) -> Dash {
   Dash { start: @start - @front_margin, end: @end + @back_margin, pattern: @pattern }

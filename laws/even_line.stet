@@ -43,7 +43,9 @@ pub fn repaint_even_line(rig: Rig, line: OldLine, moves: [u16]) -> Driver {
   // The sensor starts before the line, and sees a fifth of a dash before a valve has to open.
   proved require rig.bright_from > 0 and rig.sensor_lead < line.first
   proved require rig.sensor_lead
-    >= 12_000 * max(rig.paint.open_delay, rig.beads.open_delay) + line.pattern.dash / 5
+    >= 12_000 * max(rig.paint.open_delay, rig.beads.open_delay)
+      + line.pattern.dash / 5
+      + max(rig.bead_margin - rig.bead_trail, 0)
 
   // Dashes are at least 750 mm, and gaps no shorter. Of any three old dashes, one is clear.
   proved require 750_000 <= line.pattern.dash <= line.pattern.gap
@@ -78,15 +80,26 @@ pub fn repaint_even_line(rig: Rig, line: OldLine, moves: [u16]) -> Driver {
   driver
 }
 
-// README.md's rig and line meet all of that law's conditions, with any patch up to 60 ft long.
-pub fn repaint_county_highway(first: Length, patch: Mark, moves: [u16]) -> Driver {
+// README.md's rig and line meet all of that law's conditions, with any patch up to 60 ft long
+// and any bead margin up to 4 ft.
+pub fn repaint_county_highway(
+  bead_margin: Length,
+  first: Length,
+  patch: Mark,
+  moves: [u16],
+) -> Driver {
+  proved require bead_margin <= 4 * 304_800
   proved require first > county_rig.sensor_lead and patch.end - patch.start <= 60 * 304_800
   proved require every moved in moves { moved <= 7000 }
 
   claim succeeds
 
   pattern = Pattern { dash: feet(10), gap: feet(30) }
-  repaint_even_line(county_rig, OldLine { pattern, first, worn_away: [], patch }, moves)
+  repaint_even_line(
+    Rig { ..county_rig, bead_margin },
+    OldLine { pattern, first, worn_away: [], patch },
+    moves,
+  )
 }
 
 // Gives the driver one reading, with the sensor really at `at`.
@@ -104,8 +117,10 @@ fn tick_on_line(
 
   proved require is_ordinary(line.pattern) and line.has_enough_dashes() and rig.bright_from > 0
   proved require rig.sensor_lead
-    >= blur * max(rig.paint.open_delay, rig.beads.open_delay) + line.pattern.dash / 5
-  proved require rig.sensor_lead + rig.bead_trail <= 15 * (line.pattern.dash + line.pattern.gap)
+    >= blur * max(rig.paint.open_delay, rig.beads.open_delay)
+      + line.pattern.dash / 5
+      + max(rig.bead_margin - rig.bead_trail, 0)
+  proved require rig.takes(line.pattern)
   proved require line.is_followed_by(driver, progress) and is_slow(driver.wheel)
   proved require pulses <= most_pulses(rig.wheel)
     and progress.seen <= at
@@ -310,7 +325,9 @@ spec fn OldLine.is_keeping_up(self, dash_number: Int, nozzle: Int) -> Bool {
 
 spec fn OldLine.has_trials_in_place(self, log: [Event]) -> Bool {
   opaque
-  every n, event in log { event is :tried(trial) and @is_keeping_up(n, trial.dash.end) }
+  every n, event in log {
+    event is :tried(trial) and @is_keeping_up(n, trial.dash.end + trial.dash.back_margin)
+  }
 }
 
 proof fn trials_stay_in_place(
@@ -323,7 +340,9 @@ proof fn trials_stay_in_place(
   sensor: Int,
   speed: Int,
 ) {
-  require is_ordinary(line.pattern), line.is_repainted(planned)
+  require is_ordinary(line.pattern),
+    line.is_repainted(planned),
+    4 * before.bead_margin < line.pattern.gap
   require line.has_trials_in_place(before.log),
     after.has_reviewed(before, planned, holds, reach, sensor, speed)
   require holds.since is none,
@@ -336,7 +355,7 @@ proof fn trials_stay_in_place(
 }
 
 // A gun that has gone from `was_at` to `nozzle` has either moved on to its next dash, or is short
-// of the end of its own, or is waiting for one that hasn't been judged.
+// of the end of its own and its margin, or is waiting for one that hasn't been judged.
 proof fn gun_keeps_up(
   line: OldLine,
   before: Judge,
@@ -355,7 +374,8 @@ proof fn gun_keeps_up(
     line.is_keeping_up(planned.count, nozzle)
   require nozzle < (planned.get(after.log.size)?.start else nozzle + 1)
   require number > was_on
-    or (number == was_on and nozzle < (after.passed.get(number)?.end else nozzle + 1))
+    or (number == was_on
+      and if after.passed.get(number) is some(dash) { nozzle < dash.end + dash.back_margin })
 
   claim line.is_keeping_up(number + after.left_out, nozzle)
 
@@ -379,7 +399,10 @@ proof fn passed_dash_is_behind(
   spec passed = passing(log, paint, beads, margin)
 
   claim if 0 <= number < passed.size {
-    line.is_keeping_up(number + log.size - passed.size, passed[number].end)
+    line.is_keeping_up(
+      number + log.size - passed.size,
+      passed[number].end + passed[number].back_margin,
+    )
   }
 
   if log.size > 0 {
