@@ -1,7 +1,7 @@
 // The bead margin. Distances are in feet, and a hold's are those that the sensor has reached.
 import ../stripe { Driver, GapTooShort, Pattern, Rig, Valve, feet, inches }
 import ../truck { Truck, county_rig }
-import ./helpers { even_dashes, highway, widened }
+import ./helpers { even_dashes, expect_on, highway, widened }
 import ./runs { Run, span, whole }
 
 const margin_rig = Rig { ..county_rig, bead_margin: inches(6) }
@@ -159,4 +159,21 @@ test "a stub that's dropped gets no margins, if the sensor is far enough ahead f
     Run(rig: Rig { ..county_rig, sensor_lead: feet(lead), bead_trail: 0, bead_margin: feet(3) })
   run.hold(141.4, 160.0)
   run.expect_sprayed(to: 170.0, whole([100]), span(97.0, 113.0) + stray)
+}
+
+test "margins still stop at each stretch after more holds than the driver remembers" {
+  var run = Run(rig: margin_rig)
+  for n in 0..40 { run.hold(110.25 + F64(40 * n), 139.75 + F64(40 * n)) }
+  paint = even_dashes(highway, feet(100), 40)
+  run.expect_sprayed(to: 1695.0, paint, span(99.5, 110.25) + widened(paint[1..], inches(3)))
+}
+
+test "with the finest pattern and the widest margin that a rig allows, no dash is late" {
+  pattern = Pattern { dash: feet(1), gap: feet(4) }
+  rig = Rig { ..county_rig, sensor_lead: feet(2), bead_trail: feet(73), bead_margin: feet(1) - 1 }
+  var run = Run(pattern, speed: 2500, rig: rig)
+  run.drive_to(298.0)
+  expect_on(run.truck.paint.sprayed, even_dashes(pattern, feet(100), 40), within_mm: 50)
+  beads = widened(even_dashes(pattern, feet(100), 25), feet(1))
+  expect_on(run.truck.beads.sprayed[..25], beads, within_mm: 50)
 }

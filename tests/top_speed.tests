@@ -298,6 +298,17 @@ test "the spare tenth covers 1 m/s², for dashes of 18 inches and gaps of 12 or 
   expect_painted(truck, even_dashes(pattern, first, truck.paint.sprayed.size))
 }
 
+test "with a margin of 6 inches, it covers those dashes with any gap that's accepted" (seed: u64) {
+  var rng = random.new(seed)
+  pattern = Pattern { dash: inches(rng.between(18, 48)), gap: inches(rng.between(24, 72)) + 1 }
+  first = feet(4) + rng.below(feet(3))
+  truck = speed_through(Rig { ..county_rig, bead_margin: inches(6) }, pattern, first)
+  wanted = even_dashes(pattern, first, truck.paint.sprayed.size)
+  expect wanted.size > 0
+  expect_on(truck.paint.sprayed, wanted, within_mm: 50)
+  expect_on(truck.beads.sprayed, widened(wanted, inches(6)), within_mm: 50)
+}
+
 test "it doesn't always cover that for a 1 ft dash, or with the bead gun 10 ft behind" {
   (pattern, trail) = each((Pattern { dash: feet(1), gap: feet(3) }, 1), (close_dotted, 10))
   rig = Rig { ..county_rig, bead_trail: feet(trail) }
