@@ -69,11 +69,31 @@ fn main() {
 | `is_locked()`, `pattern()`, `position()` | Say whether it's following an old line, in what pattern, and how far it has gone. |
 
 `Driver` and `request` fail with `TooFine` if over 15 cycles would lie between the sensor and the
-bead gun. A length must be under 2^32 micrometers (4.29 km), and a dash, a gap and a calibration
+bead gun, and with `GapTooShort` if the gap is four bead margins or less. A refused request changes
+nothing. A length must be under 2^32 micrometers (4.29 km), and a dash, a gap and a calibration
 above 0. Making one that isn't is a panic, so check any that an operator types.
 
-The sensor must see a fifth of a dash before a valve has to open for it, or that dash is placed by
-prediction alone. The driver doesn't enforce that limit on the truck's speed.
+The sensor must see a fifth of a dash before a valve has to open for it or its bead margin, or that
+dash is placed by prediction alone. The driver doesn't enforce that limit on the truck's speed.
+
+## Choosing a bead margin
+A bead valve that drifts leaves the ends of each dash with no beads, and so dark at night. Give the
+rig a *bead margin*, as in `Rig { ..rig, bead_margin: inches(6) }`, and the beads start that far
+before each dash's paint and end that far after it. It's zero unless it's given, and the rig above
+has none. The paint and the length painted get no margin, but the bead total counts it.
+
+**Take the most that the bead valve may open late or close early, multiply by your highest working
+speed, and add an inch or two** for the driver's own error. At 5,400 mm/s, 20 ms is 108 mm, or about
+4 in, so 6 in will do. Don't go wider than you need:
+- Each dash takes two margins more of beads. For 6 in, that's a tenth more on a 10 ft dash.
+- The bead valve's gap is two margins shorter, which can lower the top speed. See the table below.
+- Every gap must be over four margins, so 6 in rules out a 2 ft gap.
+- The bead valve opens a margin sooner. If that makes it the first to open, the dash is planned and
+  judged then, when the sensor has seen less of the old one. Moving the bead gun back by the margin,
+  or the sensor forward, makes up for that.
+
+**A margin stops at a held stretch,** so the end of a dash that's beside one has less to spare, or
+nothing.
 
 ## Holding the guns
 Call `hold()` as the sensor reaches a side road, and `release` as it leaves. A *held stretch* runs
@@ -102,10 +122,12 @@ position and the totals carry on.
 A hold has four limits:
 - **How far ahead the sensor must be.** For the valves to stop and start cleanly, its lead must be
   what the truck covers in the longest of the four delays, and a ninth more, plus 2 in. For the rig
-  above that's 31 in at 5.4 m/s, and its 10 ft are enough up to 22 m/s. With less, a dash can start
-  late after a release, or lack its paint or its beads. And a gun that's less than its closing delay
-  behind the sensor sprays into the stretch, by the difference. For that rig's paint gun, the delay
-  is 270 mm at 5.4 m/s. The driver doesn't enforce this.
+  above that's 31 in at 5.4 m/s, and its 10 ft are enough up to 22 m/s. If the bead margin is longer
+  than the bead gun's trail, add the difference. With less, a dash can start late after a release,
+  or lack its paint or its beads, and one that's dropped can leave its front margin's beads. And a
+  gun that's less than its closing delay behind the sensor sprays into the stretch, by the
+  difference. For that rig's paint gun, the delay is 270 mm at 5.4 m/s. The driver doesn't enforce
+  this.
 - **The driver remembers 16 held stretches.** It forgets one once the dashes beside it have been
   judged, so any 16 within the sensor's lead plus a dash are kept exactly. The switch is never
   refused. If there's no place for a stretch, it's joined to the one before at its release, and the
@@ -118,16 +140,17 @@ A hold has four limits:
 
 ## Top speed
 Valves can't follow a dash or a gap that's over too soon. So a pattern has a *top speed* on a rig.
-Take its dash over the longer closing delay, and its gap over the longer opening delay. The top
-speed is nine tenths of the lesser, rounded down. A delay of zero sets no limit. On the rig above:
+Take its dash over the longer closing delay, and each valve's gap over its opening delay. The bead
+valve's gap is two bead margins shorter than the pattern's, or nothing if that leaves none. The top
+speed is nine tenths of the least, rounded down. A delay of zero sets no limit. On the rig above:
 
-| Dash / gap | Top speed in mm/s | In mph |
-|-|-:|-:|
-| 10 ft / 30 ft | 30,480 | 68.1 |
-| 3 ft / 9 ft | 9,144 | 20.4 |
-| 6 ft / 3 ft | 6,858 | 15.3 |
-| 2 ft / 6 ft | 6,096 | 13.6 |
-| 2 ft / 2 ft | 4,572 | 10.2 |
+| Dash / gap | Top speed in mm/s | In mph | With a 6 in margin, in mm/s |
+|-|-:|-:|-:|
+| 10 ft / 30 ft | 30,480 | 68.1 | 30,480 |
+| 3 ft / 9 ft | 9,144 | 20.4 | 9,144 |
+| 6 ft / 3 ft | 6,858 | 15.3 | 4,572 |
+| 2 ft / 6 ft | 6,096 | 13.6 | 6,096 |
+| 2 ft / 2 ft | 4,572 | 10.2 | refused |
 
 Each dash is judged once, when the first valve would have to open for it. If the measured speed is
 then above its pattern's top speed, it's *left out*: neither valve is told to open for any of it,
@@ -144,10 +167,13 @@ passed can still lose its paint or its beads, or run into the one before, and it
   judged and the last valve's closing for it. Count from 64 ms earlier, since the measured speed
   lags by that much. At 1 m/s², the rig above is within that for dashes of 18 in or more with gaps
   of 12 in or more. A 1 ft / 3 ft line can lose a dash's beads as the truck passes its top speed.
-  With the bead gun 10 ft behind, a 2 ft / 2 ft line can get beads through a gap.
+  With the bead gun 10 ft behind, a 2 ft / 2 ft line can get beads through a gap. With a 6 in
+  margin, the rig above is within it for those dashes and any gap that's accepted.
 - **Measuring.** Even at a steady speed, the tenth has to cover the driver's own error. With delays
   up to 128 ms, it's enough for a tenth of the dash and of the gap to exceed four wheel pulses and a
   millisecond's travel. With pulses 30 mm apart, a 1 ft dash can lose its beads near its top speed.
+  The gap that counts is the bead valve's, of which an uneven line can leave almost nothing. A valve
+  with next to no opening delay may then join two margins.
 
 ## One patch on an even line
 The driver is *sure* of a line once it has seen a whole old dash just where it expected one, within
@@ -195,7 +221,8 @@ driving unless they say otherwise. They hold for calls that return. Overflow is 
     three in a row, one is there and at least half a dash from the patch.
   - The wheel counts in steps of up to 5 mm, the truck keeps to 7 m/s, and the sensor never misreads.
   - The sensor's lead is at least a fifth of a dash, and 12 mm for each millisecond of the longer
-    opening delay.
+    opening delay, and whatever the bead margin exceeds the bead gun's trail by. So the rig above
+    can have a margin of up to 4 ft.
 - **On any road, one mark can't move a line that the driver is sure of.** These are proved of single
   steps. A dash is *in place* if it's within 50 mm, as in the section above.
   - A dash in place makes a driver that's painting sure, locked or not, unless its own front edge
@@ -235,14 +262,19 @@ driving unless they say otherwise. They hold for calls that return. Overflow is 
   128 ms, less one, reach that speed.
 - **A dash is left out exactly when it's too fast.** `top_speed` is the speed given above. Each
   planned dash that isn't held back is judged once, in the first tick that either valve would have
-  to open for what the holds leave of it. That's by the measured speed, that length, and its own
-  pattern's gap or any shorter one. The guns are only told to open for the dashes that pass, and the
-  totals count those that fail. Verdicts have no say in where a dash is planned or when a pattern
-  changes, except that a dash that's left out or held back isn't one of the 16 unfinished ones
-  below.
-- **The guns are never aimed at a held stretch,** however often the switch is flicked. No dash that
-  they're given reaches into one, or across an empty one. While the switch is on, a gun is off once
-  its closing delay, at the measured speed, would bring its spray to the stretch's start.
+  to open for what the holds leave of it and its bead margin. That's by the measured speed, that
+  length without margins, and its own pattern's gap or any shorter one. The guns are only told to
+  open for the dashes that pass, and the totals count those that fail. Verdicts have no say in where
+  a dash is planned or when a pattern changes, except that a dash that's left out or held back isn't
+  one of the 16 unfinished ones below.
+- **The beads are aimed a margin past each end of a dash, and the paint isn't.** A margin is never
+  longer than the rig's. It's only shorter where any more would count as held, or where a hold has
+  left nothing of its dash.
+- **A pattern is refused exactly when** its gap is four margins or less, or it's too fine. A refused
+  request changes nothing.
+- **The guns are never aimed at a held stretch,** however often the switch is flicked. No dash or
+  margin that they're given reaches into one, or across an empty one. While the switch is on, a gun
+  is off once its closing delay, at the measured speed, would bring its spray to the stretch's start.
 - **A dash is trimmed by the rule.** It keeps the whole of its first part that's outside what counts
   as held and is at least half its length. It's only held back if there's none, and no release could
   leave one. For the first 16 holds, what counts as held is just the held stretches. A hold cuts the
@@ -258,23 +290,27 @@ driving unless they say otherwise. They hold for calls that return. Overflow is 
   for an old line.
 - **Valves are told early.** With two pulses to spare over the minimum speed, a gun turns on exactly
   when its opening delay, at the measured speed, would bring its spray onto a dash that passed. It
-  turns off when its closing delay would bring the spray to the end. The next dash is planned by the
-  time that either valve has to open for it, unless 16 are still unfinished.
+  turns off when its closing delay would bring the spray to the end. For the bead gun, a dash
+  includes its margins. The next dash is planned by the time that either valve has to open for it,
+  unless 16 are still unfinished.
 - **Fixed memory.** A tick never allocates or loops forever, and no dash is forgotten before it's
   left out or held back, or both guns are done with it.
 
 ## What's only tested
 Most of this is tested on the simulated truck, and none of it on a real one.
 - Where the spray really lands: on a bare road, within 25 mm from 1.1 to 11 m/s, and within 30 mm
-  while speeding up or braking.
+  while speeding up or braking. Bead margins are tested to within 50 mm.
+- That a 6 in margin covers a bead valve that's 20 ms out at each end, at 5.4 m/s.
 - That the top speed is low enough for the valves. At a steady speed, each dash gets all of its
   paint and beads or none, and no gap is sprayed. That's on drawn rigs with delays up to 200 ms and
   5 mm pulses, with dashes and gaps of 8 in to 6 ft, on bare road and on uneven lines with a change
-  of pattern. The limits of the spare tenth aren't proved either.
+  of pattern, with and without a bead margin. The limits of the spare tenth aren't proved either.
 - That no spray lands over 2 in inside a held stretch. That's with a sensor 4 to 30 ft ahead, on
-  worn lines, at up to 9 m/s with stops, changes of pattern and bursts of 40 holds.
+  worn lines, at up to 9 m/s with stops, changes of pattern, bursts of 40 holds, and bead margins
+  of up to 5 ft.
 - That the lead given above is enough, and that a new line first finishes the old rhythm's dashes.
-  Drawn rigs with up to 16 holds, on bare road at a steady speed, match a slow model within 10 mm.
+  Drawn rigs with up to 16 holds, on bare road at a steady speed, match a slow model within 10 mm,
+  with and without a bead margin.
 - That after 16 holds, the driver only forgets stretches that it no longer needs.
 - Finding an old line, following one that's uneven or flaked, and bridging more than 2 missing
   dashes, up to 8. Lines whose gaps are all up to 2 ft out are found at their second dash.
