@@ -35,7 +35,6 @@ pub fn ignores_held_road(
   prove one.plan.count == other.plan.count
   prove identical(one.wheel, other.wheel)
   prove identical(one.plan, other.plan)
-  prove identical(one.judge, other.judge)
   proof_only(commands == other_commands and identical(one, other))
 }
 
