@@ -274,7 +274,8 @@ driving unless they say otherwise. They hold for calls that return. Overflow is 
   request changes nothing.
 - **The guns are never aimed at a held stretch,** however often the switch is flicked. No dash or
   margin that they're given reaches into one, or across an empty one. While the switch is on, a gun
-  is off once its closing delay, at the measured speed, would bring its spray to the stretch's start.
+  is off once its closing delay, at the measured speed, would bring its spray to the stretch's
+  start.
 - **A dash is trimmed by the rule.** It keeps the whole of its first part that's outside what counts
   as held and is at least half its length. It's only held back if there's none, and no release could
   leave one. For the first 16 holds, what counts as held is just the held stretches. A hold cuts the
