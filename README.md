@@ -203,97 +203,99 @@ rule's limit is a patch that long in the place of a worn-away dash. It passes fo
 and if the rest are all there, up to four new ones can miss before the driver is back on the line.
 
 ## What's proved
-These are about the dashes that the driver plans and the commands that it gives, for any rig and any
-driving unless they say otherwise. They hold for calls that return. Overflow is checked at run time.
+The proofs are about the dashes that the driver plans and the commands that it gives, in the
+distances that its wheel measures. Where the spray really lands is only tested. They hold for any
+rig and any driving unless they say otherwise, and for calls that return. Overflow is checked at run
+time.
+
+A dash is first *planned*, which fixes its place. Later it's *judged* for speed, and either *passes*
+or is left out.
+
+### Keeping the rhythm
 - **No drift.** The position is the exact distance for all the pulses so far, rounded down once. On
-  a road with no markings, with no pattern change and no hold, dash n is exactly n cycles after the
-  first.
-- **One patch never resets the rhythm on that road.** With no hold, one unbroken bright patch of any
-  size changes no dash.
-- **One patch never throws an even old line, for a whole run through `tick`.** A dash is planned for
-  every old one, worn away or not, and starts within 50 mm of it, though it may then be left out for
-  speed. A dash can only be farther if the patch starts within half a gap of it, and then by a
-  quarter of a dash. The patch can be of any size and in any place, even on the first dash. The
-  proof needs all of these, which the rig above can meet on a 10 ft / 30 ft line:
-  - The first new dash is asked for exactly on the first old one, which is ahead of the sensor, and
-    there's no pattern change and no hold.
+  a road with no markings, dash n is planned exactly n cycles after the first.
+- **One patch changes no dash on that road,** whatever its size, as long as it's unbroken.
+- **One patch never throws an even old line of exactly the pattern's cycle.** A dash is planned for
+  every old one, worn away or not, and starts within 50 mm of it. If the patch starts within half a
+  gap of an old dash, that one can be out by a quarter of a dash more. The proof needs all of these:
+  - The first new dash is asked for exactly on the first old one, which is ahead of the sensor.
   - Dashes are at least 750 mm long, and gaps no shorter. Each old one is whole or gone, and of any
     three in a row, one is there and at least half a dash from the patch.
-  - The wheel counts in steps of up to 5 mm, the truck keeps to 7 m/s, and the sensor never misreads.
-  - The sensor's lead is at least a fifth of a dash, and 12 mm for each millisecond of the longer
-    opening delay, and whatever the bead margin exceeds the bead gun's trail by. So the rig above
-    can have a margin of up to 4 ft.
-- **On any road, one mark can't move a line that the driver is sure of.** These are proved of single
-  steps. A dash is *in place* if it's within 50 mm, as in the section above.
-  - A dash in place makes a driver that's painting sure, locked or not, unless its own front edge
-    raised a doubt. If a sure driver then takes its first lock, and either of the two marks lies
-    within one of its own dashes, it keeps its phase and the exact cycle, and stays sure.
-  - While it's sure, the first odd mark changes the phase by 25 mm at most, and the cycle by an
-    eighth of that. It moves its own dash by at most a quarter of that dash's length. If that's a
-    new pattern's first dash, the driver is no longer sure, and the mark's end may move the phase
-    as far.
-  - After that mark, a dash goes where it was due if the sensor is on bare road. If it's on a mark
-    that starts within 50 mm of there, it goes on one or the other. An old dash in place clears the
-    doubt, and moves the phase by 25 mm at most, and no farther than one of its own ends is out.
-  - So does any scrap of one that's a fifth of a dash long: it clears the doubt, and moves the phase
-    by 25 mm at most.
-- **Limits on any line.** A new lock needs an earlier mark one cycle back, give or take half a dash.
-  The end of a mark can't take or drop the lock. A *doubt* is the rhythm that an odd mark proposes,
-  which is kept beside the driver's own.
-  - With no doubt, the end of a mark moves the phase by at most a fifth of a dash, and a mark under
-    the sensor moves a dash by at most a quarter. With one, add how far away the doubt can be.
-  - A locked driver's doubt starts within the gate of its own rhythm. The two then part by at most
-    an eighth of a dash for each dash that's placed or skipped. Marks that fit both rhythms can
-    keep a doubt open for any time, if they're overlong, or are scraps and the driver isn't sure.
-  - The end of the mark that raised a doubt moves the phase by 25 mm at most if the driver is sure,
-    and by the gate if it has just locked. At a pattern change, it moves it no farther than that
-    mark moved the first dash.
-  - A mark under a fifth of a dash long, or over a dash and the gate, is ignored when it ends, unless
-    its front edge has raised a doubt.
-- **Readings are joined into marks.** A hole of a third of a dash, or half a gap if that's less,
-  always parts two marks. A narrower one never does, if the runs on both sides are at least a third
-  of that width. For two runs on a dark road, every edge is exact to the reading, except that a
-  speck behind a run is dropped.
+  - The wheel is calibrated exactly and counts in steps of up to 5 mm, and the truck keeps to 7 m/s.
+  - The sensor's lead is at least a fifth of a dash, plus 12 mm for each millisecond of the longer
+    opening delay, plus whatever the bead margin exceeds the bead gun's trail by.
+
+  The rig above meets them on a whole 10 ft / 30 ft line, with a patch of up to 60 ft anywhere, even
+  on the first dash, and a margin of up to 4 ft.
+
+Those three are proved for a whole run, but only with no hold, no pattern change and a sensor that
+never misreads. **They don't cover an old line whose cycle differs from the pattern's,** even by a
+few inches or through the wheel's calibration. There, one patch can move several dashes, as
+REVIEWS.md shows.
+
+The next three hold on any road, but are proved only of one mark or one dash at a time. A *mark* is
+a run of bright road, and it's *in place* if it's within 50 mm of where a dash was expected.
+- **One mark barely moves a line that the driver is sure of.** The first that's out of place moves
+  its own dash by a quarter at most, the rhythm by 25 mm and the cycle by 3 mm. It can leave a
+  *doubt*, which is a second rhythm that's kept in case the mark was a real dash.
+  - Worn-away dashes after it go where they were due. An old dash in place clears the doubt, and so
+    does a fifth of one. Either moves the rhythm by 25 mm at most.
+  - A whole old dash in place makes a driver that's painting sure, unless its own front edge raised
+    a doubt. A first lock keeps that rhythm, if either of its two marks lies within one of its
+    dashes.
+  - If the mark moves a new pattern's first dash, it can move the later ones as far.
+  - It isn't proved that the driver stays sure. A real dash that's over 50 mm out counts as that
+    first mark too. A second one can move the rhythm, and end its being sure.
+- **On any line, a mark's pull is limited.** A new lock needs two marks a cycle apart, give or take
+  half a dash. Otherwise a mark moves the rhythm by a fifth of a dash at most, and a dash that's
+  planned while the sensor is on it by a quarter. While a locked driver has a doubt, add the gate,
+  and an eighth of a dash for each dash since it arose. A doubt can stay open for any time. A mark
+  under a fifth of a dash long, or over a dash and the gate, is ignored when it ends, unless its
+  front edge has raised a doubt.
+- **Small holes don't break up a mark.** A hole of a third of a dash, or half a gap if that's less,
+  always parts two marks. A narrower one never does, if the bright road on each side is at least a
+  third of that width.
+
+### Speed, valves and totals
 - **The speed** is the distance of the last 128 ms of pulses over that time, rounded down.
-- **The totals** are each valve's flow times how long it sprayed, rounded down once, and the
-  distance that the wheel measured while the paint sprayed. That's for the very commands that `tick`
-  returned, and a valve that follows a command once it has been held for its delay.
-- **The guns close below the minimum speed.** Neither is told to spray unless the pulses of the last
-  128 ms, less one, reach that speed.
-- **A dash is left out exactly when it's too fast.** `top_speed` is the speed given above. Each
-  planned dash that isn't held back is judged once, in the first tick that either valve would have
-  to open for what the holds leave of it and its bead margin. That's by the measured speed, that
-  length without margins, and its own pattern's gap or any shorter one. The guns are only told to
-  open for the dashes that pass, and the totals count those that fail. Verdicts have no say in where
-  a dash is planned or when a pattern changes, except that a dash that's left out or held back isn't
-  one of the 16 unfinished ones below.
+- **The guns close below the minimum speed,** as it's measured. To open, they need two wheel pulses
+  more than that in 128 ms. So the rig above starts painting at 976 mm/s, and not at its 900.
+- **Valves are told early.** Above that speed, a gun turns on exactly when its opening delay, at the
+  measured speed, would bring its spray onto a dash that passed. It turns off when its closing delay
+  would bring the spray to the end. Each dash is planned by the time that a valve has to open for
+  it, unless 16 are still unfinished.
 - **The beads are aimed a margin past each end of a dash, and the paint isn't.** A margin is never
-  longer than the rig's. It's only shorter where any more would count as held, or where a hold has
-  left nothing of its dash.
-- **A pattern is refused exactly when** its gap is four margins or less, or it's too fine. A refused
-  request changes nothing.
+  longer than the rig's. It's only shorter at held road, or where a hold has left nothing of its
+  dash.
+- **A dash is left out exactly when it's too fast,** by the rules under "Top speed". It's judged
+  once, as the first valve would have to open for it or its margin. The guns only open for dashes
+  that pass, and the totals count the others. Leaving one out moves no other, though it frees one of
+  those 16 places.
+- **The totals** are each valve's flow times how long it sprayed, rounded down once, and the
+  distance covered while the paint sprayed. They're worked out from the commands that `tick`
+  returned and the rig's delays, so they don't show a valve that has drifted.
+
+### Holds
 - **The guns are never aimed at a held stretch,** however often the switch is flicked. No dash or
-  margin that they're given reaches into one, or across an empty one. While the switch is on, a gun
-  is off once its closing delay, at the measured speed, would bring its spray to the stretch's
-  start.
-- **A dash is trimmed by the rule.** It keeps the whole of its first part that's outside what counts
-  as held and is at least half its length. It's only held back if there's none, and no release could
-  leave one. For the first 16 holds, what counts as held is just the held stretches. A hold cuts the
-  dashes that have passed where it begins, and only drops a stub that's too short for a valve.
+  margin reaches into one, or across an empty one. While the switch is on, a gun is off once its
+  closing delay, at the measured speed, would bring its spray to the stretch's start.
+- **A dash is trimmed by the rule** under "Holding the guns", and is only held back if no release
+  could leave half of it in one piece. If a dash has already passed, a hold ends it at the stretch's
+  start, and only drops a stub that's too short for a valve. That no other road counts as held is
+  proved for the first 16 holds of a run, and only tested after that.
 - **The sensor has no say while the switch is on.** Whatever it reads, a tick returns the same
   commands and leaves the driver the same.
-- **A release keeps the position and the totals.** In step, it keeps the rhythm and the plan too. A
-  new line has the pattern last asked for, no lock and no marks, and waits or is due where the table
-  says. Every dash that's planned by then ends by the stretch's start.
-- **Patterns change between dashes.** A tick never changes a planned dash. Each that it plans has
-  its pattern's full length, and starts at least half a gap after the one before in its line. A
-  request applies to the next one. Until then it changes nothing, unless the guns are still waiting
-  for an old line.
-- **Valves are told early.** With two pulses to spare over the minimum speed, a gun turns on exactly
-  when its opening delay, at the measured speed, would bring its spray onto a dash that passed. It
-  turns off when its closing delay would bring the spray to the end. For the bead gun, a dash
-  includes its margins. The next dash is planned by the time that either valve has to open for it,
-  unless 16 are still unfinished.
+- **A release keeps the position and the totals.** In step, it keeps the rhythm and the planned
+  dashes too. A new line has the pattern last asked for, no lock and no marks, and waits or is due
+  where the table says. The line before it ends by the stretch's start.
+
+### Patterns and memory
+- **A pattern is refused exactly when** its gap is four margins or less, or it's too fine. A refused
+  request changes nothing.
+- **Patterns change between dashes.** A request applies to the next dash that's planned. Until then
+  it changes nothing, unless the guns are waiting for an old line. A tick never changes a planned
+  dash. Each that it plans is whole, and starts at least half a gap after the one before in its
+  line.
 - **Fixed memory.** A tick never allocates or loops forever, and no dash is forgotten before it's
   left out or held back, or both guns are done with it.
 
@@ -317,8 +319,8 @@ Most of this is tested on the simulated truck, and none of it on a real one.
   dashes, up to 8. Lines whose gaps are all up to 2 ft out are found at their second dash.
 - What one patch does to a whole run outside the proof's conditions: with a sensor that misreads,
   with more dashes worn away, after a pattern change, and while the driver is still looking. That's
-  on drawn even lines with patches up to two dashes long. Misreadings alone can start a dash a few
-  inches early.
+  on drawn even lines of the pattern's own cycle, with patches up to two dashes long. Misreadings
+  alone can start a dash a few inches early.
 - The same on even lines whose dashes have lost up to 45% at the front and 30% at the back, after a
   whole first one.
 - The limit of four missed dashes, on 10 ft / 30 ft, 15 ft / 25 ft and 3 ft / 9 ft lines at 5.4 m/s.
