@@ -11,7 +11,7 @@ import ./core/judge { Judge, Reach, can_both_follow }
 import ./core/marks { MarkFinder }
 import ./core/meter { Meter, Tick }
 import ./core/pattern as patterns
-import ./core/plan { Plan }
+import ./core/plan { Dash, Plan }
 import ./core/rhythm { Rhythm }
 import ./core/units { Position }
 import ./core/wheel { Wheel }
@@ -104,6 +104,8 @@ internal spec fn Rig.takes(self, pattern: Pattern) -> Bool {
 
 pub type Driver {
   pub readonly rig: Rig,
+  // Where the first dash was asked for, until a release begins a new line.
+  internal readonly asked_start: Length?,
   internal readonly wheel: Wheel,
   internal readonly marks: MarkFinder,
   internal readonly rhythm: Rhythm,
@@ -131,6 +133,9 @@ pub type Driver {
   // Nothing that the guns are to spray lies in a stretch that was ever held.
   claim @judge.keeps_clear(@holds) and @holds.latest() <= @wheel.position + @rig.sensor_lead
 
+  // Nothing that's planned or passed starts more than half a dash before the place asked for.
+  claim if @asked_start is some(asked) { @plan.keeps_to(asked) and @judge.passed.keeps_to(asked) }
+
   // No dash is forgotten before it's left out or held back, or both guns have finished it.
   claim @judge.passed.count + @judge.left_out + @judge.held_back <= @plan.count
   claim @plan.count - @judge.left_out - @judge.held_back - plan.capacity
@@ -140,12 +145,17 @@ pub type Driver {
     <= @beads.dash_number
     <= @judge.passed.count
 
+internal spec fn Driver.is_too_early(self, dash: Dash) -> Bool {
+  @asked_start is some(asked) and dash.is_well_before(asked)
+}
+
 // Makes a driver for a truck that's standing still, with its guns closed.
 pub fn Driver.new(rig: Rig, pattern: Pattern, first_dash: FirstDash) -> Driver
     fails TooFine | GapTooShort {
   claim succeeds == rig.takes(pattern)
   claim if succeeds {
     result.position() == 0
+      and result.asked_start == (if first_dash is :after(length) { some(length) } else { none })
       and result.wheel.log.size == 0
       and result.holds.since is none
       and result.holds.log.size == 0
@@ -157,6 +167,7 @@ pub fn Driver.new(rig: Rig, pattern: Pattern, first_dash: FirstDash) -> Driver
   check_fits(pattern, rig)
   Driver {
     rig,
+    asked_start: if first_dash is :after(length) { length } else { none },
     wheel: Wheel(rig.wheel),
     marks: MarkFinder(),
     rhythm: Rhythm(pattern, first_dash, rig.sensor_lead),
@@ -243,6 +254,7 @@ pub fn Driver.release(edit self, resume: Resume) {
   claim if resume is :in_step { identical(self, Driver { ..old self, holds: @holds }) }
   claim identical(self, Driver {
     ..old self,
+    asked_start: @asked_start,
     holds: @holds,
     marks: @marks,
     rhythm: @rhythm,
@@ -252,6 +264,7 @@ pub fn Driver.release(edit self, resume: Resume) {
   // A new line remembers nothing of the old one, whose dashes all end by the stretch's start.
   claim if old @holds.since is some(from) and resume is not :in_step {
     @marks == MarkFinder()
+      and @asked_start is none
       and @rhythm.is_new(asked_for)
       and @rhythm.earliest >= sensor
       and if resume is :afresh {
@@ -292,6 +305,7 @@ fn Driver.change_line(edit self, end: Position, new_line: Rhythm) {
   @plan.cut(end)
   @marks = MarkFinder()
   @rhythm = new_line
+  @asked_start = none
 }
 
 // Says whether the hold switch is on.
@@ -304,6 +318,8 @@ pub fn Driver.tick(edit self, reading: Reading) -> Commands {
 
   claim never allocates
   claim terminates
+
+  claim @asked_start == old @asked_start
 
   // The position and the speed come from the pulses of these readings.
   claim @wheel.total_pulses == old @wheel.total_pulses + reading.pulses

@@ -109,6 +109,9 @@ pub inline fn Judge.review(
   claim @has_reviewed(old self, planned, holds, reach, sensor, speed)
   claim if (old self).keeps_clear(holds) { @keeps_clear(holds) }
   claim @is_up_to_date(planned, holds, reach, sensor)
+  claim every place: Int {
+    if planned.keeps_to(place) and (old @passed).keeps_to(place) { @passed.keeps_to(place) }
+  }
 
   while planned.get(@count()) is some(dash) and dash.start <= reach.farthest(@bead_margin) {
     decreases planned.count - @count()

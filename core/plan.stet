@@ -21,6 +21,9 @@ pub spec fn Dash.has_margins_within(self, margin: Int) -> Bool {
   @front_margin <= margin and @back_margin <= margin
 }
 
+// Says whether it starts more than half a dash before this place.
+pub spec fn Dash.is_well_before(self, place: Int) -> Bool { 2 * @start < 2 * place - @pattern.dash }
+
 // Returns all the road that gets this dash's beads.
 pub fn Dash.with_margins(self) -> Dash {
   Dash { start: @start - @front_margin, end: @end + @back_margin, pattern: @pattern }
@@ -79,6 +82,13 @@ pub spec fn cut_dash(dash: Dash, at: Position, shortest: Int) -> Dash {
   if dash.start >= at { return Dash { start: at, end: at, pattern: dash.pattern } }
   if at - dash.start >= shortest { return Dash { ..dash, end: at, back_margin: 0 } }
   Dash { start: dash.start, end: dash.start, pattern: dash.pattern }
+}
+
+// Says whether nothing is left of any dash that starts well before this place.
+pub spec fn Plan.keeps_to(self, place: Int) -> Bool {
+  every number in max(@count - capacity, 0)..@count {
+    @get(number) is some(dash) and (dash.is_empty() or not dash.is_well_before(place))
+  }
 }
 
 // Returns none if that dash isn't planned yet.

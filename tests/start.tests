@@ -1,7 +1,10 @@
 // Where painting starts, when there's an old line before the place asked for. Distances are in
 // feet.
-import stripe { feet }
-import ./helpers { even_dashes, highway }
+import random
+import stripe { Driver, Pattern, Rig, feet, inches, millimeters }
+import ../road { Road, Wear }
+import ../truck { Truck, county_rig }
+import ./helpers { even_dashes, expect_on, highway, widened }
 import ./runs { Run, whole }
 
 test "an old line gets no paint until half a dash before the place asked for" {
@@ -14,4 +17,39 @@ test "an old line gets no paint until half a dash before the place asked for" {
 test "a line that ends long before that place still gives the rhythm" {
   var run = Run(first: :after(feet(500)), bright: whole([30, 70]))
   run.expect_painted(to: 610.0, whole([510, 550, 590]))
+}
+
+test "whatever lies before that place, no dash starts well before it, and those after are whole" (
+  seed: u64,
+) {
+  var rng = random.new(seed), old_road = Road.bare()
+  pattern = Pattern { dash: feet(rng.between(3, 15)), gap: feet(rng.between(9, 30)) }
+  rig = Rig {
+    ..county_rig,
+    sensor_lead: feet(rng.between(10, 30)),
+    bead_margin: inches(each(0, 6)),
+  }
+
+  wear = Wear { unevenness: pattern.dash / 8, missing: 10, flaked: 20 }
+  old_road.add_line(
+    pattern,
+    feet(30) + rng.below(pattern.cycle()),
+    count: rng.between(2, 14),
+    wear,
+    seed,
+  )
+  asked = feet(30) + rng.below(12 * pattern.cycle())
+  var driver = Driver(rig, pattern, :after(asked)), truck = Truck(rig, old_road)
+  truck.drive(edit driver, to: asked + 3 * pattern.cycle(), speed: 5400)
+  while truck.paint.is_spraying or truck.beads.is_spraying { truck.step(edit driver, 5400) }
+
+  painted = truck.paint.sprayed
+  expect painted[0].start >= asked - pattern.dash / 2 - millimeters(50)
+  expect painted[0].start <= asked + 2 * pattern.cycle()
+  for dash in painted {
+    expect (dash.length() - pattern.dash).abs() <= millimeters(50)
+  }
+
+  expect_on(truck.beads.sprayed, widened(painted, rig.bead_margin), within_mm: 50)
+  expect driver.totals().dashes_left_out == 0
 }
