@@ -30,6 +30,8 @@
 14. With no bead margin, every command and total is as it would be if there were no such setting.
 15. A pattern whose gap is four bead margins or less is refused, and a refused request changes
     nothing.
+16. No dash starts more than half a dash before the place asked for the first, unless a release
+    begins a new line.
 
 ## Other rules
 - A mark is a run of bright road, with holes of less than a third of a dash (and half a gap).
@@ -53,6 +55,8 @@
   the old line does.
 - Until it has locked onto a line that's out of phase, the driver paints in its own rhythm, so a
   dash or two can fall in that line's gaps. Starting with `:on_old_line` avoids that at the start.
+- A dash that's too early for the place asked for keeps its place in the rhythm, and a pattern can
+  change with it. It goes by its own pattern's length, and by its start before any hold trims it.
 - A pattern change waits for the next dash that isn't planned yet. The gap before that dash is still
   the old pattern's.
 - A pattern change drops the lock. Asking for the pattern in force only calls off a waiting change.

@@ -299,13 +299,20 @@ fn Driver.change_line(edit self, end: Position, new_line: Rhythm) {
 
     dash = @rhythm.place(reach: @rhythm.next, @sensor_at(), @marks.current) else break
     if dash.start >= end { break }
-    @plan.add(dash)
+    @plan.add(@unless_too_early(dash))
   }
 
   @plan.cut(end)
   @marks = MarkFinder()
   @rhythm = new_line
   @asked_start = none
+}
+
+// An old line can bring the rhythm's dashes well before the place asked for the first. Those keep
+// their places in the plan, but nothing is left of them to spray.
+fn Driver.unless_too_early(self, dash: Dash) -> Dash {
+  is_too_early = @asked_start is some(asked) and 2 * (asked - dash.start) > dash.pattern.dash
+  if is_too_early { Dash { ..dash, end: dash.start } } else { dash }
 }
 
 // Says whether the hold switch is on.
@@ -341,7 +348,12 @@ pub fn Driver.tick(edit self, reading: Reading) -> Commands {
     if old @plan.count - plan.capacity < done_before {
       placing =
         sensed.after_place(@reach().farthest(@rig.bead_margin), @sensor_at(), @marks.current)
-      @rhythm == placing.rhythm and @plan.get(old @plan.count) == placing.dash
+      @rhythm == placing.rhythm
+        and if placing.dash is some(dash) and @is_too_early(dash) {
+          @plan.get(old @plan.count) == Dash { ..dash, end: dash.start }
+        } else {
+          @plan.get(old @plan.count) == placing.dash
+        }
     } else {
       @rhythm == sensed and @plan.count == old @plan.count
     }
@@ -352,8 +364,8 @@ pub fn Driver.tick(edit self, reading: Reading) -> Commands {
     (@wheel.recent_pulses - 1) * @rig.wheel.distance >= @rig.min_speed * 128 * @rig.wheel.pulses
   }
 
-  // A planned dash never changes. The pattern only does as a dash is added, and that dash is whole
-  // and at least half a gap past the one before.
+  // A planned dash never changes. The pattern only does as a dash is added, and that dash is at
+  // least half a gap past the one before. It's whole, unless it's too early to be sprayed at all.
   claim every number in max(@plan.count - plan.capacity, 0)..old @plan.count {
     @plan.get(number) == (old @plan).get(number)
   }
@@ -366,10 +378,10 @@ pub fn Driver.tick(edit self, reading: Reading) -> Commands {
     @plan.count == old @plan.count + 1
       and @pattern() == (old @rhythm.requested else (old self).pattern())
       and @plan.get(old @plan.count) is some(dash)
-      and dash.end - dash.start == @pattern().dash
+      and dash.end - dash.start == if @is_too_early(dash) { 0 } else { @pattern().dash }
       and dash.pattern == @pattern()
       and dash.start >= old @rhythm.earliest
-      and @rhythm.earliest == dash.end + @pattern().gap / 2
+      and @rhythm.earliest == dash.start + @pattern().dash + @pattern().gap / 2
   }
 
   // And no gun misses the start of the next dash because it isn't planned yet. It's added by the
@@ -446,7 +458,9 @@ pub fn Driver.tick(edit self, reading: Reading) -> Commands {
   reach = @reach()
   if @plan.has_room(oldest_needed: @done_count()) {
     needed = reach.farthest(@rig.bead_margin)
-    if @rhythm.place(needed, @sensor_at(), @marks.current) is some(dash) { @plan.add(dash) }
+    if @rhythm.place(needed, @sensor_at(), @marks.current) is some(dash) {
+      @plan.add(@unless_too_early(dash))
+    }
   }
 
   @judge.review(@plan, @holds, reach, @sensor_at(), speed)

@@ -1,7 +1,7 @@
 // Where painting starts, when there's an old line before the place asked for. Distances are in
 // feet.
 import random
-import stripe { Driver, Pattern, Rig, feet, inches, millimeters }
+import stripe { Driver, Pattern, Resume, Rig, feet, inches, millimeters }
 import ../road { Road, Wear }
 import ../truck { Truck, county_rig }
 import ./helpers { even_dashes, expect_on, highway, widened }
@@ -17,6 +17,36 @@ test "an old line gets no paint until half a dash before the place asked for" {
 test "a line that ends long before that place still gives the rhythm" {
   var run = Run(first: :after(feet(500)), bright: whole([30, 70]))
   run.expect_painted(to: 610.0, whole([510, 550, 590]))
+}
+
+test "the dashes before that place get no command, and aren't left out however fast they come" {
+  dotted = Pattern { dash: feet(3), gap: feet(9) }
+  var run = Run(dotted, :after(feet(500)), speed: 10_000, bright: even_dashes(dotted, feet(20), 50))
+  run.expect_painted(to: 490.0, [])
+  expect run.driver.is_locked()
+  expect run.commands.all(commands => not commands.paint and not commands.beads)
+}
+
+test "only a release that begins a new line paints before that place" {
+  (resume, wanted) = each(
+    (Resume.in_step, whole([300])),
+    (Resume.on_old_line, whole([220, 260, 300])),
+    (Resume.afresh, whole([175, 215, 260, 300])),
+  )
+
+  // The hold begins late enough for the dash at 140 to be owed to the old line.
+  var run = Run(first: :after(feet(300)), bright: even_dashes(highway, feet(20), 8))
+  run.hold(147.0, 175.0, resume)
+  run.expect_painted(to: 320.0, wanted)
+}
+
+test "a pattern change takes effect on a dash before that place" {
+  dotted = Pattern { dash: feet(3), gap: feet(9) }
+  var run =
+    Run(first: :after(feet(200)), bright: whole([20, 60, 100]) + even_dashes(dotted, feet(140), 8))
+  run.drive_to(110.0)
+  run.driver.request(dotted)
+  run.expect_painted(to: 230.0, whole([200, 212, 224], 3))
 }
 
 test "whatever lies before that place, no dash starts well before it, and those after are whole" (
