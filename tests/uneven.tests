@@ -1,4 +1,9 @@
 // Lines of whole dashes whose gaps vary. Distances are in feet.
+import random
+import stripe { FirstDash, Pattern, Rig, feet, inches }
+import ../road { Stretch }
+import ../truck { county_rig }
+import ./helpers { highway }
 import ./runs { Run, whole }
 
 // Returns these starts, and then one every `cycle` as far as `last`.
@@ -18,4 +23,39 @@ test "nor does going from a 38 ft cycle to a 42 ft one" {
     whole(and_every(and_every(and_every([100], 40, last: 260), 38, last: 640), 42, last: 892))
   var run = Run(bright: old_line)
   run.expect_painted(to: 907.0, old_line)
+}
+
+// Gaps come in runs, often at their limits, since the worst is a change from one even line to
+// another.
+fn draw_line(edit rng: random.Rng, pattern: Pattern, play: Int) -> List<Stretch> {
+  var dashes = List<Stretch>(), start = feet(60)
+  for _ in 0..5 {
+    usual = [-play, play, 0, rng.between(-play, play)][rng.below(4)]
+    jitter = inches([0, 0, 1, 4][rng.below(4)])
+    for _ in 0..rng.between(1, 5) {
+      dashes.push(Stretch { start, end: start + pattern.dash })
+      start += pattern.cycle() + (usual + rng.between(-jitter, jitter)).clamp(-play, play)
+    }
+  }
+
+  dashes
+}
+
+test "every dash of a found line is painted on, with its gaps in any order up to README's play" (
+  seed: u64,
+) {
+  var rng = random.new(seed)
+  (pattern, play, lead) = each(
+    (highway, feet(2), 10),
+    (Pattern { dash: feet(3), gap: feet(9) }, inches(7), 10),
+    (Pattern { dash: feet(15), gap: feet(25) }, inches(30), 12),
+  )
+
+  old_line = draw_line(edit rng, pattern, play)
+  waits = rng.below(2) == 0
+  first: FirstDash = if waits { :on_old_line } else { :after(old_line[0].start) }
+  rig = Rig { ..county_rig, sensor_lead: feet(if rng.below(4) == 0 { 30 } else { lead }) }
+  var run = Run(pattern, first, u16(rng.between(4000, 6500)), old_line, rig)
+  to = F64(old_line[old_line.size - 1].end + feet(3)) / F64(feet(1))
+  run.expect_painted(to, old_line[Int(waits)..])
 }
