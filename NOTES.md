@@ -32,6 +32,9 @@
     nothing.
 16. No dash starts more than half a dash before the place asked for the first, unless a release
     begins a new line.
+17. Once a line of whole dashes is found, with none missing, no patch and every gap within 2 ft of
+    the pattern's, every dash is painted on. README.md gives the figure for other patterns, and how
+    far ahead the sensor must be.
 
 ## Other rules
 - A mark is a run of bright road, with holes of less than a third of a dash (and half a gap).
@@ -50,6 +53,8 @@
   never does.
 - A dash keeps its pattern's length, and only the gaps give way. If an old dash's front has worn
   off by less than half the gate, the new one starts on what's left, and so runs past the old end.
+  Where the line's cycle is shorter than the pattern's, so does a front that an uneven gap could
+  have put there.
 - After 9 missing dashes in a row the lock is dropped, unless the sensor finishes with a mark of the
   tenth before that's planned. The guns then carry on at the exact pattern. They don't stop where
   the old line does.

@@ -148,12 +148,17 @@ fn gate(pattern: Pattern) -> Int { min(pattern.dash / 2, pattern.gap / 4) }
 // The most that a dash is moved from where it's expected, to meet an old one's front edge.
 fn max_snap(pattern: Pattern) -> Int { gate(pattern) / 2 }
 
-// The most that one mark can pull the phase. It's less than the snap, so that after the worst pull
-// from a patch, the next true dash is still painted on.
+// The most that a mark can pull the phase, unless it passes for an uneven dash. It's less than the
+// snap, so that after that pull from a patch, the next true dash is still painted on.
 fn max_pull(pattern: Pattern) -> Int { gate(pattern) * 2 / 5 }
 
 // Edges that are this close are in the same place, as far as the sensor and the wheel can tell.
 fn tolerance(pattern: Pattern) -> Int { min(50_000, max_pull(pattern)) }
+
+// The most that an uneven line's gap can differ from the pattern's, with room to mismeasure it.
+fn max_unevenness(pattern: Pattern) -> Int {
+  min(max_pull(pattern) + 2 * tolerance(pattern), max_snap(pattern))
+}
 
 fn limited_trim(trim: Int, pattern: Pattern) -> Int {
   trim.clamp(-gate(pattern) / 4, gate(pattern) / 4)
@@ -175,6 +180,11 @@ fn is_whole(mark: Mark, pattern: Pattern) -> Bool {
 // Wear only shortens a dash, so a longer mark is at least partly a patch.
 fn is_overlong(mark: Mark, pattern: Pattern) -> Bool {
   mark.length() > pattern.dash + tolerance(pattern)
+}
+
+// A dash that has lost a tenth still shows where it was laid. A misreading can add a little too.
+fn is_nearly_whole(mark: Mark, pattern: Pattern) -> Bool {
+  -pattern.dash / 10 - tolerance(pattern) <= mark.length() - pattern.dash <= 2 * tolerance(pattern)
 }
 
 // Returns the smallest shift that would put one of the beat's dashes over the whole mark, or
@@ -217,6 +227,18 @@ spec fn Beat.covers(self, mark: Mark, pattern: Pattern) -> Bool {
 
 fn Beat.agrees(self, mark: Mark, pattern: Pattern) -> Bool {
   @phase_error(mark, pattern).abs() <= tolerance(pattern)
+}
+
+// Says whether a dash that's this late for the beat could just follow an uneven gap. That goes by
+// the pattern's gap, since on an uneven line the gaps so far say nothing about the next.
+fn Beat.allows_gap(self, late: Int, pattern: Pattern) -> Bool {
+  (late + @trim).abs() <= max_unevenness(pattern)
+}
+
+// Says whether the beat's next dash may be moved to this front edge.
+fn Beat.snaps_to(self, edge: Position, snap: Int, pattern: Pattern) -> Bool {
+  late = edge - @next
+  late.abs() <= snap or (@allows_gap(late, pattern) and (late + @trim).abs() <= snap)
 }
 
 fn Rhythm.beat(self) -> Beat { Beat { next: @next, trim: @trim } }
@@ -383,11 +405,17 @@ fn Rhythm.heed(edit self, mark: Mark) {
   // so on a steady line its pull is kept too small to show.
   weighted = error * min(mark.length(), @pattern.dash) / @pattern.dash
   most = if @is_steady and agrees { tolerance(@pattern) / 2 } else { max_pull(@pattern) }
-  pull = weighted.clamp(-most, most)
+
+  // The next gap starts where an uneven dash really is, so the phase goes all the way to that.
+  is_uneven = not agrees and is_nearly_whole(mark, @pattern) and beat.allows_gap(error, @pattern)
+  pull = if is_uneven { error } else { weighted.clamp(-most, most) }
   @next = beat.next + pull
 
   // An error that built up over several cycles says less about each.
   @trim = limited_trim(beat.trim + pull / (trim_smoothing + @unconfirmed), @pattern)
+
+  // If its own dash is already placed, the next is a new period after it, and not an old one.
+  if is_uneven and mark.end <= @next { @next += @trim - beat.trim }
   @is_steady = agrees and (@is_steady or is_whole(mark, @pattern))
   @doubt = none
 }
@@ -485,18 +513,34 @@ fn Rhythm.best_start(self, under_sensor: Mark?) -> Position {
   snap = min(max_snap(@pattern), max_snap(@requested else @pattern))
   if @doubt is some(doubt) and doubt.is_on_next_dash() {
     // An edge that's too late may still be a late dash with a worn front, so it's met partway.
-    shift = doubt.beat.next - @next
-    return @next
-      + if not @is_steady or shift.abs() <= snap { shift } else { shift.clamp(0, snap * 4 / 5) }
+    edge = doubt.beat.next
+    if not @is_steady or @beat().snaps_to(edge, snap, @pattern) { return edge }
+    return edge.clamp(@next, @next + snap * 4 / 5)
   }
 
   mark = under_sensor else return @next
-  if not could_be_dash(mark, @pattern) { return @next }
 
   // After a doubted mark, the dash only leaves the rhythm's own beat if this one bears that out.
-  expected = @doubt?.beat.next else @next
-  off = (mark.start - expected).abs()
-  if off <= snap { mark.start } else if off < (mark.start - @next).abs() { expected } else { @next }
+  expected = @doubt?.beat else @beat()
+  is_expected = expected.snaps_to(mark.start, snap, @pattern)
+  if not could_be_dash(mark, @pattern) {
+    return if is_expected and @trusts_glimpse(mark) { mark.start } else { @next }
+  }
+
+  if is_expected { return mark.start }
+  if (mark.start - expected.next).abs() < (mark.start - @next).abs() {
+    expected.next
+  } else {
+    @next
+  }
+}
+
+// After two long gaps, the sensor has barely reached an old dash when the rhythm's own is due. So
+// after a doubted mark that looked like a dash, any more than a misreading will do.
+fn Rhythm.trusts_glimpse(self, mark: Mark) -> Bool {
+  @doubt is some(doubt)
+    and is_nearly_whole(doubt.mark, @pattern)
+    and tolerance(@pattern) <= mark.length() <= @pattern.dash
 }
 
 // Says whether the dash that the doubted mark belongs to has yet to be placed.
