@@ -1,0 +1,78 @@
+// Putting back the worn-away dashes of an even line. Distances are in feet.
+import stripe { Pattern, feet, inches, millimeters }
+import ../road { Stretch }
+import ./helpers { expect_on, highway }
+import ./runs { Run, at, span }
+
+// An even old line, whose dashes have each lost `worn_off` at the far end, or are gone.
+data Line { pattern: Pattern = highway, first: Int = feet(100), cycle: Int, worn_off: List<Int?> }
+
+fn left(count: Size, worn_off: Int = 0) -> List<Int?> { List.filled(count, some(worn_off)) }
+fn gone(count: Size) -> List<Int?> { List.filled(count, none) }
+
+fn Line.place(self, number: Int) -> Stretch {
+  start = @first + number * @cycle
+  Stretch { start, end: start + @pattern.dash }
+}
+
+fn Line.remains(self) -> List<Stretch> {
+  var bright = List<Stretch>()
+  for number, worn_off in @worn_off {
+    dash = @place(number)
+    if worn_off is some(length) { bright.push(Stretch { ..dash, end: dash.end - length }) }
+  }
+
+  bright
+}
+
+// Expects a whole new dash on each old one from `from` on, and within 6 in of each that's gone. The
+// one beside a patch may move by a quarter of a dash, and how far the cycle is from the pattern's.
+fn Line.expect_repainted(self, edit run: Run, from: Int = 0, beside_patch: Int? = none) {
+  count = @worn_off.size
+  run.drive_to(F64(@place(count - 1).end + @pattern.gap / 3) / F64(feet(1)))
+  painted = run.truck.paint.sprayed
+  expect painted.count(dash => from == 0 or dash.start > @place(from).start - @cycle / 2)
+    == count - from
+  for n, dash in painted.last_items(count - from) {
+    number = from + n
+    leeway = if number == beside_patch {
+      @pattern.dash / 4 + (@cycle - @pattern.cycle()).abs() + millimeters(50)
+    } else if @worn_off[number] is none {
+      inches(6)
+    } else {
+      millimeters(50)
+    }
+
+    expect (dash.start - @place(number).start).abs() <= leeway
+    expect (dash.length() - @pattern.dash).abs() <= millimeters(50)
+  }
+
+  expect_on(run.truck.beads.sprayed, painted, within_mm: 50)
+  expect run.driver.totals().dashes_left_out == 0
+}
+
+test "four worn-away dashes are put back on a 42 ft line" {
+  line = Line { cycle: feet(42), worn_off: left(40) + gone(4) + left(2) }
+  var run = Run(bright: line.remains())
+  line.expect_repainted(edit run)
+}
+
+test "and eight on a 38 ft line, after only five" {
+  line = Line { cycle: feet(38), worn_off: left(5) + gone(8) + left(2) }
+  var run = Run(bright: line.remains())
+  line.expect_repainted(edit run)
+}
+
+test "a patch moves only the nearest dash, on a cycle that's 3 in out" {
+  line = Line { cycle: at(40.25), worn_off: left(5) + gone(3) + left(2) }
+  var run = Run(bright: line.remains() + span(297.0, 301.0))
+  line.expect_repainted(edit run, beside_patch: 5)
+  expect (run.truck.paint.sprayed[5].start - at(301.25)).abs() <= at(2.75)
+}
+
+test "and on dashes that have each lost 3 in" {
+  line = Line { cycle: feet(40), worn_off: left(30, inches(3)) + gone(3) + left(2, inches(3)) }
+  var run = Run(bright: line.remains() + span(1296.0, 1301.0))
+  line.expect_repainted(edit run, beside_patch: 30)
+  expect (run.truck.paint.sprayed[30].start - feet(1300)).abs() <= at(2.5)
+}
