@@ -1,5 +1,6 @@
 // Putting back the worn-away dashes of an even line. Distances are in feet.
-import stripe { Pattern, feet, inches, millimeters }
+import random
+import stripe { FirstDash, Pattern, feet, inches, millimeters }
 import ../road { Stretch }
 import ./helpers { expect_on, highway }
 import ./runs { Run, at, span }
@@ -75,4 +76,60 @@ test "and on dashes that have each lost 3 in" {
   var run = Run(bright: line.remains() + span(1296.0, 1301.0))
   line.expect_repainted(edit run, beside_patch: 30)
   expect (run.truck.paint.sprayed[30].start - feet(1300)).abs() <= at(2.5)
+}
+
+// Draws five dashes in a row, and then holes of up to eight with a dash or two after each. The
+// cycle is often at its limit, or so near the pattern's that the sensor can hardly tell.
+fn draw_line(edit rng: random.Rng, pattern: Pattern, play: Int) -> Line {
+  most = [play, play, millimeters(60), millimeters(15)][rng.below(4)]
+  off = [-most, most, rng.between(-most, most), rng.between(-most, most)][rng.below(4)]
+  var slots = left(5)
+  for _ in 0..2 {
+    slots += gone(min(rng.between(1, 12), 8)) + left(rng.between(1, 2))
+  }
+
+  most_worn = rng.below(2) * pattern.dash / 10
+  Line {
+    pattern,
+    first: feet(60),
+    cycle: pattern.cycle() + off,
+    worn_off: slots.map(slot => slot.map(_ => min(rng.between(0, 2 * most_worn), most_worn))),
+  }
+}
+
+// Draws a patch of up to two dashes' length, often just where it would pass for a dash.
+fn Line.draw_patch(self, edit rng: random.Rng) -> Stretch {
+  dash = @pattern.dash
+  most = [@cycle / 2, dash, millimeters(150)][rng.below(3)]
+  start = @place(rng.below(@worn_off.size)).start + rng.between(-most, most)
+  Stretch { start, end: start + [dash, rng.between(dash / 10, 2 * dash)][rng.below(2)] }
+}
+
+test "after five dashes of any even line, up to eight are put back, with a patch anywhere or none" (
+  seed: u64,
+) {
+  var rng = random.new(seed)
+  (pattern, play) = each(
+    (highway, feet(2)),
+    (Pattern { dash: feet(3), gap: feet(9) }, inches(7)),
+    (Pattern { dash: feet(15), gap: feet(25) }, inches(30)),
+  )
+
+  line = draw_line(edit rng, pattern, play)
+  patch = if rng.below(4) > 0 { some(line.draw_patch(edit rng)) } else { none }
+  places = List.filled_by(line.worn_off.size, n => line.place(n))
+  beside_patch = if patch is some(bright) {
+    places.find_min_by(dash => max(dash.start - bright.end, bright.start - dash.end))
+  } else {
+    none
+  }
+
+  first = [
+    FirstDash.on_old_line,
+    :after(line.first),
+    :after(feet(20) + rng.below(feet(40))),
+  ][rng.below(3)]
+  bright = line.remains() + [patch][..].filter_map(stretch => stretch)
+  var run = Run(pattern, first, u16(rng.between(4000, 7000)), bright)
+  line.expect_repainted(edit run, from: 5, beside_patch)
 }
