@@ -35,6 +35,10 @@
 17. Once a line of whole dashes is found, with none missing, no patch and every gap within 2 ft of
     the pattern's, every dash is painted on. README.md gives the figure for other patterns, and how
     far ahead the sensor must be.
+18. Once five dashes in a row of an even line have passed the sensor, up to 8 that are worn away or
+    hidden are put back within 6 in, and the next is painted on. One patch moves only the dash
+    nearest to it. The line's cycle may be 2 ft from the pattern's, and its dashes a foot short at
+    the far end. README.md gives the figures for other patterns, and the limits.
 
 ## Other rules
 - A mark is a run of bright road, with holes of less than a third of a dash (and half a gap).
@@ -51,6 +55,9 @@
   Whatever is left of an old dash in its place clears the doubt. If the driver isn't sure of the
   line, a scrap that fits either way doesn't. A mark that's longer than a dash and fits either way
   never does.
+- Four of the last five marks measure a line, if they're nearly whole dashes whose fronts are evenly
+  spaced to within 25 mm. So a line whose fronts have all worn off alike, by up to a tenth of a dash,
+  is taken to start there. A pattern change starts the count again.
 - A dash keeps its pattern's length, and only the gaps give way. If an old dash's front has worn
   off by less than half the gate, the new one starts on what's left, and so runs past the old end.
   Where the line's cycle is shorter than the pattern's, so does a front that an uneven gap could

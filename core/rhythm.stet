@@ -6,11 +6,15 @@
 //
 // One mark can't show whether it's an uneven old dash or a patch. So where it would move an even
 // line, or set a new lock, that move is kept aside as a `doubt` until another mark bears it out.
+//
+// The loop learns a period far too slowly to bridge with it. So four marks that are evenly spaced
+// set the beat outright, in `measure`.
 part proofs/phase, proofs/steps
 
 import ./marks { Mark }
 import ./pattern { Pattern }
 import ./plan { Dash }
+import ./survey { Row, Spacing, Survey }
 import ./units { Length, Position }
 
 // After this many missing dashes in a row, the old line is taken to have ended.
@@ -19,11 +23,19 @@ pub const max_bridged = 8
 // The period takes up about one part in this many of each pull, so one odd gap barely changes it.
 const trim_smoothing = 8
 
+// The sensor sees an edge up to this much early, and on a line of the pattern's exact cycle, that
+// and one patch can take the loop's period this far from it. laws/loop.stet proves the second.
+const edge_error = 12_000
+const max_wander = 9000
+
 // The first dash is either this far ahead of the paint gun, or on an old line once that's found.
 pub type FirstDash = after(Length) | on_old_line
 
 // A rhythm that's waiting places no dashes.
 pub type Lock = waiting | free | locked
+
+// What a survey has shown of a steady line's cycle.
+pub type Cycle = unmeasured | measured
 
 // A phase and a period, as a Rhythm's `next` and `trim` are.
 pub data Beat { next: Position, trim: Int }
@@ -51,22 +63,24 @@ pub type Rhythm {
   was_confirmed_early: Bool = false,
   // The last mark that looked like a dash, but didn't fit.
   pub readonly stray: Mark? = none,
-  // Whether a whole old dash lay just where it was expected, and no two marks have disagreed since.
+  // Whether a whole old dash lay just where it was expected, or the line was measured, and no two
+  // marks have disagreed since.
   pub readonly is_steady: Bool = false,
   pub readonly doubt: Doubt? = none,
+  pub readonly survey: Survey = Survey(),
+  pub readonly cycle: Cycle = :unmeasured,
   // Where the sensor was at first. It never saw the road before that.
   sensor_start: Position,
 }
-  // The period is within an eighth of a dash and a sixteenth of a gap of the pattern's cycle, and
-  // is exactly that cycle unless there's an old line to follow.
-  claim 8 * @trim.abs() <= @pattern.dash and 16 * @trim.abs() <= @pattern.gap
+  // The period is within two fifths of the gate of the pattern's cycle, and is exactly that cycle
+  // unless there's an old line to follow.
+  claim 5 * @trim.abs() <= 2 * gate_limit(@pattern)
   claim @lock is :locked or (@trim == 0 and @unconfirmed == 0)
-  claim if @doubt is some(doubt) {
-    8 * doubt.beat.trim.abs() <= @pattern.dash and 16 * doubt.beat.trim.abs() <= @pattern.gap
-  }
+  claim if @doubt is some(doubt) { 5 * doubt.beat.trim.abs() <= 2 * gate_limit(@pattern) }
 
   claim @lock is :locked or not @is_steady or (@lock is :free and @doubt is none)
   claim @lock is not :waiting or @doubt is none
+  claim @cycle is :unmeasured or (@is_steady and @lock is :locked)
 
   // The first of a lock's two marks is always the size of a dash in the pattern that's in force.
   claim if @stray is some(mark) {
@@ -161,7 +175,7 @@ fn max_unevenness(pattern: Pattern) -> Int {
 }
 
 fn limited_trim(trim: Int, pattern: Pattern) -> Int {
-  trim.clamp(-gate(pattern) / 4, gate(pattern) / 4)
+  trim.clamp(-max_pull(pattern), max_pull(pattern))
 }
 
 // Anything shorter is a speck, and anything longer is a solid line or pale pavement.
@@ -225,6 +239,12 @@ spec fn Beat.covers(self, mark: Mark, pattern: Pattern) -> Bool {
       < pattern.dash + 2 * limit
 }
 
+// Returns how late a mark's front edge is for the nearest of the beat's dashes.
+fn Beat.front_error(self, mark: Mark, pattern: Pattern) -> Int {
+  period = pattern.cycle() + @trim
+  (mark.start - @next + period / 2).floor_mod(period) - period / 2
+}
+
 fn Beat.agrees(self, mark: Mark, pattern: Pattern) -> Bool {
   @phase_error(mark, pattern).abs() <= tolerance(pattern)
 }
@@ -256,7 +276,8 @@ fn Rhythm.beat_for(self, mark: Mark) -> Beat {
 }
 
 fn Rhythm.fits(self, mark: Mark) -> Bool {
-  is_suspect = @is_steady and is_overlong(mark, @pattern)
+  is_misread = @cycle is not :unmeasured and is_nearly_whole(mark, @pattern)
+  is_suspect = @is_steady and is_overlong(mark, @pattern) and not is_misread
   limit = if is_suspect { tolerance(@pattern) } else { gate(@pattern) }
   @lock is :locked and @beat_for(mark).phase_error(mark, @pattern).abs() <= limit
 }
@@ -382,13 +403,25 @@ spec fn is_nudged(before: Beat, after: Beat, pattern: Pattern) -> Bool {
     and 40 * (after.trim - before.trim).abs() <= pattern.dash
 }
 
+// A short dash has no phase error until the beat has drifted by all that it has lost. So a measured
+// line goes by front edges, as the survey did.
+fn Rhythm.error_for(self, beat: Beat, mark: Mark) -> Int {
+  at_front = beat.front_error(mark, @pattern)
+  is_in_place = is_nearly_whole(mark, @pattern) and at_front.abs() <= tolerance(@pattern)
+  if @cycle is not :unmeasured and is_in_place {
+    at_front
+  } else {
+    beat.phase_error(mark, @pattern)
+  }
+}
+
 // Lets a mark that fits raise a doubt, settle one, or pull the loop.
 fn Rhythm.heed(edit self, mark: Mark) {
   require @lock is :locked
   proved require @fits(mark)
 
   beat = @beat_for(mark)
-  error = beat.phase_error(mark, @pattern)
+  error = @error_for(beat, mark)
   agrees = beat.agrees(mark, @pattern)
   if @doubt is some(doubt) {
     // A mark that agrees with both beats only settles it if it's a whole dash, or on a steady line
@@ -417,7 +450,49 @@ fn Rhythm.heed(edit self, mark: Mark) {
   // If its own dash is already placed, the next is a new period after it, and not an old one.
   if is_uneven and mark.end <= @next { @next += @trim - beat.trim }
   @is_steady = agrees and (@is_steady or is_whole(mark, @pattern))
+  if not @is_steady { @cycle = :unmeasured }
   @doubt = none
+}
+
+// Takes a mark that has been followed. If it's the last of an even row, the row sets the beat.
+pub fn Rhythm.measure(edit self, mark: Mark) {
+  if not could_be_dash(mark, @pattern) { return }
+
+  // A scrap takes up a place, so that patches can't make a row between the dashes of a worn line.
+  @survey.add(if is_nearly_whole(mark, @pattern) { mark } else { none })
+  row = @survey.even_row(@pattern) else return
+  if @lock is not :locked or row.last != mark { return }
+
+  // On a line of the pattern's own cycle, a steady loop is more exact than four edges are.
+  if @is_steady and @trim.abs() <= max_wander and has_exact_pair(row, @pattern) {
+    @cycle = :measured
+    return
+  }
+
+  // One of the four may yet be a patch, so the period only moves as far as two separate pairs ask.
+  one = Spacing(row.first, row.third, @pattern).trim()
+  other = Spacing(row.second, row.last, @pattern).trim()
+  if min(one.abs(), other.abs()) > max_pull(@pattern) + edge_error { return }
+  trim = limited_trim(@trim.clamp(min(one, other), max(one, other)), @pattern)
+  var beat = Beat { next: @next, trim }
+  beat.next += beat.front_error(mark, @pattern)
+  beat.next += @count_too_late(beat) * (@pattern.cycle() + trim)
+
+  (@next, @trim, @doubt, @stray) = (beat.next, trim, none, none)
+  (@is_steady, @cycle) = (true, :measured)
+  @confirm(mark)
+}
+
+fn has_exact_pair(row: Row, pattern: Pattern) -> Bool {
+  are_exact(row.first, row.third, pattern) or are_exact(row.second, row.last, pattern)
+}
+
+// Says whether two marks are whole dashes on the pattern's own cycle, as far as the sensor can
+// tell.
+fn are_exact(from: Mark, to: Mark, pattern: Pattern) -> Bool {
+  is_whole(from, pattern)
+    and is_whole(to, pattern)
+    and Spacing(from, to, pattern).excess.abs() <= edge_error
 }
 
 // Takes the mark that's still under the sensor, and locks on if it's a cycle after a stray one. Not
@@ -475,9 +550,8 @@ pub fn Rhythm.try_lock(edit self, mark: Mark) {
   // This mark is too far from that phase to be one of its dashes.
   if keeps_phase and (mark.start - expected).abs() > gate(@pattern) { return }
 
-  // If it's too late to cover half of this dash, the guns wait for a later one.
-  trim = limited_trim(excess / 2, @pattern)
-  skipped = max(@earliest - mark.start - @pattern.dash / 2, 0).ceil_div(cycle + trim)
+  trim = (excess / 2).clamp(-gate(@pattern) / 4, gate(@pattern) / 4)
+  skipped = @count_too_late(Beat { next: mark.start, trim })
   beat = Beat { next: mark.start + skipped * (cycle + trim), trim }
 
   // If the phase is kept against the stray mark, that one is doubted, as it would be had the lock
@@ -485,7 +559,7 @@ pub fn Rhythm.try_lock(edit self, mark: Mark) {
   error = @beat().phase_error(stray, @pattern)
   is_odd = tolerance(@pattern) < error.abs() <= gate(@pattern) and not is_overlong(stray, @pattern)
   (@lock, @next, @trim) = (:locked, expected + skipped * cycle, 0)
-  @is_steady = keeps_phase
+  (@is_steady, @cycle) = (keeps_phase, :unmeasured)
   @doubt = if keeps_phase and is_odd {
     Doubt { mark: stray, beat: Beat { next: @next + error, trim: 0 } }
   } else if (mark.start - expected).abs() > tolerance(@pattern) {
@@ -496,6 +570,12 @@ pub fn Rhythm.try_lock(edit self, mark: Mark) {
 
   @confirm(mark)
   @stray = none
+}
+
+// Counts the dashes of a new beat that it's too late to cover half of. The guns wait for a later
+// one.
+fn Rhythm.count_too_late(self, beat: Beat) -> Int {
+  max(@earliest - beat.next - @pattern.dash / 2, 0).ceil_div(@pattern.cycle() + beat.trim)
 }
 
 // Says whether a mark is a whole old dash that lies just where one of the rhythm's own does. If the
@@ -655,7 +735,7 @@ pub fn Rhythm.place(edit self, reach: Position, sensor: Position, under_sensor: 
 
     // The rest of what was learned about the old line says nothing about one of another pattern.
     @run_free()
-    @stray = none
+    (@stray, @survey) = (none, Survey())
     @pattern = pattern
     if not keeps_phase {
       @next = start
@@ -684,5 +764,5 @@ fn Rhythm.run_free(edit self) {
   proved require @lock is not :waiting
 
   (@lock, @trim, @unconfirmed) = (:free, 0, 0)
-  (@is_steady, @doubt) = (false, none)
+  (@is_steady, @cycle, @doubt) = (false, :unmeasured, none)
 }

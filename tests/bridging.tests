@@ -97,12 +97,16 @@ fn draw_line(edit rng: random.Rng, pattern: Pattern, play: Int) -> Line {
   }
 }
 
-// Draws a patch of up to two dashes' length, often just where it would pass for a dash.
+// Draws a patch of up to two dashes' length, often just where it would pass for a dash. It stops
+// short of joining a second old dash, since hiding two takes a line outside the rule's counts.
 fn Line.draw_patch(self, edit rng: random.Rng) -> Stretch {
   dash = @pattern.dash
   most = [@cycle / 2, dash, millimeters(150)][rng.below(3)]
   start = @place(rng.below(@worn_off.size)).start + rng.between(-most, most)
-  Stretch { start, end: start + [dash, rng.between(dash / 10, 2 * dash)][rng.below(2)] }
+  end = start + [dash, rng.between(dash / 10, 2 * dash)][rng.below(2)]
+  hole = dash / 3 + millimeters(50)
+  second = @remains().filter(other => other.end + hole > start).get(1)
+  Stretch { start, end: min(end, (second?.start else end + hole) - hole) }
 }
 
 test "after five dashes of any even line, up to eight are put back, with a patch anywhere or none" (

@@ -9,6 +9,12 @@ pub fn Rhythm.after_follow(self, finished: Mark?) -> Rhythm {
   rhythm
 }
 
+pub fn Rhythm.after_measure(self, finished: Mark?) -> Rhythm {
+  var rhythm = self
+  if finished is some(mark) { rhythm.measure(mark) }
+  rhythm
+}
+
 pub fn Rhythm.after_try_lock(self, under_sensor: Mark?) -> Rhythm {
   var rhythm = self
   if under_sensor is some(mark) { rhythm.try_lock(mark) }
@@ -29,6 +35,7 @@ pub spec fn Rhythm.is_new(self, pattern: Pattern) -> Bool {
     and @stray is none
     and @doubt is none
     and not @is_steady
+    and @survey == Survey()
 }
 
 // Lets a claim in another module compare all the rest of a rhythm.
