@@ -64,7 +64,7 @@
   have put there.
 - After 9 missing dashes in a row the lock is dropped, unless the sensor finishes with a mark of the
   tenth before that's planned. The guns then carry on at the exact pattern. They don't stop where
-  the old line does.
+  the old line does. On a measured line, a longer mark that covers a dash's place counts as that dash.
 - Until it has locked onto a line that's out of phase, the driver paints in its own rhythm, so a
   dash or two can fall in that line's gaps. Starting with `:on_old_line` avoids that at the start.
 - A dash that's too early for the place asked for keeps its place in the rhythm, and a pattern can

@@ -456,6 +456,8 @@ fn Rhythm.heed(edit self, mark: Mark) {
 
 // Takes a mark that has been followed. If it's the last of an even row, the row sets the beat.
 pub fn Rhythm.measure(edit self, mark: Mark) {
+  // An old dash that a patch has joined isn't missing, or one patch could cost a bridge its lock.
+  if @cycle is not :unmeasured and @could_hide_dash(mark) { @confirm(mark) }
   if not could_be_dash(mark, @pattern) { return }
 
   // A scrap takes up a place, so that patches can't make a row between the dashes of a worn line.
@@ -481,6 +483,13 @@ pub fn Rhythm.measure(edit self, mark: Mark) {
   (@next, @trim, @doubt, @stray) = (beat.next, trim, none, none)
   (@is_steady, @cycle) = (true, :measured)
   @confirm(mark)
+}
+
+// Says whether a mark is longer than a dash, and covers nearly all of one of the rhythm's.
+fn Rhythm.could_hide_dash(self, mark: Mark) -> Bool {
+  to_dash = (@next + tolerance(@pattern) - mark.start).floor_mod(@pattern.cycle() + @trim)
+  is_overlong(mark, @pattern)
+    and mark.length() - to_dash >= @pattern.dash - @pattern.dash / 10 - 2 * tolerance(@pattern)
 }
 
 fn has_exact_pair(row: Row, pattern: Pattern) -> Bool {
@@ -747,8 +756,10 @@ pub fn Rhythm.place(edit self, reach: Position, sensor: Position, under_sensor: 
   dash = Dash { start, end: start + @pattern.dash, pattern: @pattern }
   if @lock is :locked { @unconfirmed += 1 }
 
-  // Until the sensor is past this dash, only the ones before it are known to be missing.
-  missing = @unconfirmed - Int(@was_confirmed_early) - Int(not is_seen)
+  // Until the sensor is past this dash, only the ones before it are known to be missing. On a
+  // measured line, nor is one that may lie in a mark that hasn't ended.
+  is_past = is_seen and (@cycle is :unmeasured or under_sensor is none)
+  missing = @unconfirmed - Int(@was_confirmed_early) - Int(not is_past)
   if missing > max_bridged { @run_free() }
   @next += @pattern.cycle() + @trim
   if edit @doubt is some(doubt) {

@@ -1,7 +1,8 @@
 // Putting back the worn-away dashes of an even line. Distances are in feet.
 import random
-import stripe { FirstDash, Pattern, feet, inches, millimeters }
+import stripe { FirstDash, Pattern, Rig, feet, inches, millimeters }
 import ../road { Stretch }
+import ../truck { county_rig }
 import ./helpers { expect_on, highway }
 import ./runs { Run, at, span }
 
@@ -76,6 +77,14 @@ test "and on dashes that have each lost 3 in" {
   var run = Run(bright: line.remains() + span(1296.0, 1301.0))
   line.expect_repainted(edit run, beside_patch: 30)
   expect (run.truck.paint.sprayed[30].start - feet(1300)).abs() <= at(2.5)
+}
+
+test "a dash that a patch has joined doesn't count as a ninth missing one" {
+  line = Line { cycle: feet(42), worn_off: left(5) + gone(8) + left(1) + gone(2) + left(2) }
+  patch = each(span(640.0, 645.0), span(657.0, 665.0))
+  rig = Rig { ..county_rig, sensor_lead: feet(each(10, 30)) }
+  var run = Run(bright: line.remains() + patch, rig: rig)
+  line.expect_repainted(edit run, beside_patch: 13)
 }
 
 // Draws five dashes in a row, and then holes of up to eight with a dash or two after each. The
