@@ -58,6 +58,8 @@
 - Four of the last five marks measure a line, if they're nearly whole dashes whose fronts are evenly
   spaced to within 25 mm. So a line whose fronts have all worn off alike, by up to a tenth of a dash,
   is taken to start there. A pattern change starts the count again.
+- After four missing dashes of a measured line, and until it's measured again, a mark within 150 mm
+  of a dash's place passes for that dash, and can move the rhythm by 50 mm.
 - A dash keeps its pattern's length, and only the gaps give way. If an old dash's front has worn
   off by less than half the gate, the new one starts on what's left, and so runs past the old end.
   Where the line's cycle is shorter than the pattern's, so does a front that an uneven gap could

@@ -20,6 +20,9 @@ import ./units { Length, Position }
 // After this many missing dashes in a row, the old line is taken to have ended.
 pub const max_bridged = 8
 
+// A measured beat stays within the tolerance for this many dashes past the last mark.
+const max_exact_steps = 4
+
 // The period takes up about one part in this many of each pull, so one odd gap barely changes it.
 const trim_smoothing = 8
 
@@ -34,8 +37,9 @@ pub type FirstDash = after(Length) | on_old_line
 // A rhythm that's waiting places no dashes.
 pub type Lock = waiting | free | locked
 
-// What a survey has shown of a steady line's cycle.
-pub type Cycle = unmeasured | measured
+// What a survey has shown of a steady line's cycle. A measured one is adrift once a long hole has
+// let the measurement's own error add up, and until it's measured again.
+pub type Cycle = unmeasured | measured | adrift
 
 // A phase and a period, as a Rhythm's `next` and `trim` are.
 pub data Beat { next: Position, trim: Int }
@@ -263,11 +267,24 @@ fn Beat.snaps_to(self, edge: Position, snap: Int, pattern: Pattern) -> Bool {
 
 fn Rhythm.beat(self) -> Beat { Beat { next: @next, trim: @trim } }
 
+// How far an old dash in its place can seem to be from the rhythm's own beat.
+fn Rhythm.leeway(self) -> Int {
+  if @cycle is :adrift {
+    min(3 * tolerance(@pattern), max_pull(@pattern))
+  } else {
+    tolerance(@pattern)
+  }
+}
+
+fn Rhythm.agrees(self, mark: Mark) -> Bool {
+  @beat().phase_error(mark, @pattern).abs() <= @leeway()
+}
+
 // Returns the beat that a mark bears out, which is either the rhythm's own or the doubted one.
 fn Rhythm.beat_for(self, mark: Mark) -> Beat {
   own = @beat()
   doubted = @doubt?.beat else return own
-  if own.agrees(mark, @pattern) { return own }
+  if @agrees(mark) { return own }
 
   // After two odd marks, the second is only believed over the first if it's a whole dash.
   if @is_steady and not is_whole(mark, @pattern) { return doubted }
@@ -407,7 +424,7 @@ spec fn is_nudged(before: Beat, after: Beat, pattern: Pattern) -> Bool {
 // line goes by front edges, as the survey did.
 fn Rhythm.error_for(self, beat: Beat, mark: Mark) -> Int {
   at_front = beat.front_error(mark, @pattern)
-  is_in_place = is_nearly_whole(mark, @pattern) and at_front.abs() <= tolerance(@pattern)
+  is_in_place = is_nearly_whole(mark, @pattern) and at_front.abs() <= @leeway()
   if @cycle is not :unmeasured and is_in_place {
     at_front
   } else {
@@ -422,7 +439,7 @@ fn Rhythm.heed(edit self, mark: Mark) {
 
   beat = @beat_for(mark)
   error = @error_for(beat, mark)
-  agrees = beat.agrees(mark, @pattern)
+  agrees = beat.agrees(mark, @pattern) or @agrees(mark)
   if @doubt is some(doubt) {
     // A mark that agrees with both beats only settles it if it's a whole dash, or on a steady line
     // what's left of one.
@@ -437,7 +454,8 @@ fn Rhythm.heed(edit self, mark: Mark) {
   // A scrap of paint is weaker evidence than a whole dash. Even a mark that agrees may be a patch,
   // so on a steady line its pull is kept too small to show.
   weighted = error * min(mark.length(), @pattern.dash) / @pattern.dash
-  most = if @is_steady and agrees { tolerance(@pattern) / 2 } else { max_pull(@pattern) }
+  nudge = if @cycle is :adrift { tolerance(@pattern) } else { tolerance(@pattern) / 2 }
+  most = if @is_steady and agrees { nudge } else { max_pull(@pattern) }
 
   // The next gap starts where an uneven dash really is, so the phase goes all the way to that.
   is_uneven = not agrees and is_nearly_whole(mark, @pattern) and beat.allows_gap(error, @pattern)
@@ -487,9 +505,9 @@ pub fn Rhythm.measure(edit self, mark: Mark) {
 
 // Says whether a mark is longer than a dash, and covers nearly all of one of the rhythm's.
 fn Rhythm.could_hide_dash(self, mark: Mark) -> Bool {
-  to_dash = (@next + tolerance(@pattern) - mark.start).floor_mod(@pattern.cycle() + @trim)
+  to_dash = (@next + @leeway() - mark.start).floor_mod(@pattern.cycle() + @trim)
   is_overlong(mark, @pattern)
-    and mark.length() - to_dash >= @pattern.dash - @pattern.dash / 10 - 2 * tolerance(@pattern)
+    and mark.length() - to_dash >= @pattern.dash - @pattern.dash / 10 - 2 * @leeway()
 }
 
 fn has_exact_pair(row: Row, pattern: Pattern) -> Bool {
@@ -607,6 +625,7 @@ fn Rhythm.best_start(self, under_sensor: Mark?) -> Position {
     return edge.clamp(@next, @next + snap * 4 / 5)
   }
 
+  if @drifted_edge(under_sensor, snap) is some(edge) { return edge }
   mark = under_sensor else return @next
 
   // After a doubted mark, the dash only leaves the rhythm's own beat if this one bears that out.
@@ -621,6 +640,23 @@ fn Rhythm.best_start(self, under_sensor: Mark?) -> Position {
     expected.next
   } else {
     @next
+  }
+}
+
+// A mark only nudges a beat that's adrift, so the next dash goes on its edge, even if the sensor
+// has finished with it or a patch is in doubt.
+fn Rhythm.drifted_edge(self, under_sensor: Mark?, snap: Int) -> Position? {
+  if @cycle is not :adrift { return none }
+  most = min(@leeway(), snap)
+  if @doubt is none and @survey.latest() is some(mark) and (mark.start - @next).abs() <= most {
+    return mark.start
+  }
+
+  mark = try under_sensor
+  if could_be_dash(mark, @pattern) and (mark.start - @next).abs() <= most {
+    mark.start
+  } else {
+    none
   }
 }
 
@@ -755,6 +791,7 @@ pub fn Rhythm.place(edit self, reach: Position, sensor: Position, under_sensor: 
 
   dash = Dash { start, end: start + @pattern.dash, pattern: @pattern }
   if @lock is :locked { @unconfirmed += 1 }
+  if @cycle is :measured and @unconfirmed > max_exact_steps { @cycle = :adrift }
 
   // Until the sensor is past this dash, only the ones before it are known to be missing. On a
   // measured line, nor is one that may lie in a mark that hasn't ended.

@@ -44,6 +44,8 @@ pub fn Survey.add(edit self, mark: Mark?) {
   @marks = [@marks[1], @marks[2], @marks[3], @marks[4], mark]
 }
 
+pub fn Survey.latest(self) -> Mark? { @marks[4] }
+
 fn Survey.without(self, left_out: Int) -> Row? {
   Row {
     first: try @marks[Int(left_out <= 0)],

@@ -87,6 +87,15 @@ test "a dash that a patch has joined doesn't count as a ninth missing one" {
   line.expect_repainted(edit run, beside_patch: 13)
 }
 
+test "a patch that passes for a dash leaves no error to add up over hole after hole" {
+  hole = gone(8) + left(1, each(0, feet(1)))
+  off = each(-1, 1)
+  line = Line { cycle: feet(40) + millimeters(4 * off), worn_off: left(5) + hole + hole + hole }
+  start = line.place(5).start - millimeters(30 * off)
+  var run = Run(bright: line.remains() + [Stretch { start, end: start + feet(10) }])
+  line.expect_repainted(edit run, beside_patch: 5)
+}
+
 // Draws five dashes in a row, and then holes of up to eight with a dash or two after each. The
 // cycle is often at its limit, or so near the pattern's that the sensor can hardly tell.
 fn draw_line(edit rng: random.Rng, pattern: Pattern, play: Int) -> Line {
