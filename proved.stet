@@ -7,8 +7,10 @@ import ./core/judge { Event, Judge, Reach, passing }
 import ./core/marks { Mark, MarkFinder }
 import ./core/plan { Dash, Plan }
 import ./core/rhythm {
-  Doubt, Placing, Rhythm, centered_is_nearest, error_from, error_of, shift_for,
+  Doubt, Placing, Rhythm, are_on_cycle, centered, centered_is_nearest, error_from, error_of,
+  has_only_exact_rows, shift_for,
 }
+import ./core/survey { Survey }
 import ./core/units { Position }
 import ./core/wheel { Calibration, Wheel }
 import ./stripe { Driver, Length, Pattern, Reading, Rig, Valve, feet }
@@ -28,13 +30,6 @@ pub fn ignores_held_road(
   var one = copy driver, other = copy driver
   commands = one.tick(reading)
   other_commands = other.tick(Reading { ..reading, reflectance: other_reflectance })
-  prove one.wheel.position == other.wheel.position
-  prove one.wheel.speed() == other.wheel.speed()
-  prove one.marks == other.marks
-  prove one.rhythm == other.rhythm
-  prove one.plan.count == other.plan.count
-  prove identical(one.wheel, other.wheel)
-  prove identical(one.plan, other.plan)
   proof_only(commands == other_commands and identical(one, other))
 }
 
@@ -59,7 +54,7 @@ pub fn cross_unmarked_road(
   for tick, reading in readings {
     invariant driver.rig == rig and is_on_pattern(driver, pattern, first)
     invariant driver.rhythm.lock is :free and driver.rhythm.requested is none
-    invariant driver.rhythm.doubt is none
+    invariant driver.rhythm.doubt is none and driver.asked_start == first
     invariant driver.rhythm.earliest <= driver.rhythm.next
 
     // It takes a stray mark and a second one to lock, and the patch can only be one at a time.

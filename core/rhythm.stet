@@ -110,6 +110,14 @@ pub type Rhythm {
 spec fn gate_limit(pattern: Pattern) -> Int { min(pattern.dash / 2, pattern.gap / 4) }
 spec fn place_limit(pattern: Pattern) -> Int { min(50_000, gate_limit(pattern) * 2 / 5) }
 
+spec fn uneven_limit(pattern: Pattern) -> Int {
+  min(gate_limit(pattern) * 2 / 5 + 2 * place_limit(pattern), gate_limit(pattern) / 2)
+}
+
+spec fn Rhythm.nudge_limit(self) -> Int {
+  if @cycle is :adrift { 50_000 } else { 25_000 }
+}
+
 spec fn has_dash_size(mark: Mark, pattern: Pattern) -> Bool {
   pattern.dash / 5 <= mark.end - mark.start <= pattern.dash + gate_limit(pattern)
 }
@@ -245,6 +253,10 @@ spec fn Beat.covers(self, mark: Mark, pattern: Pattern) -> Bool {
 
 // Returns how late a mark's front edge is for the nearest of the beat's dashes.
 fn Beat.front_error(self, mark: Mark, pattern: Pattern) -> Int {
+  claim if pattern.dash + pattern.gap + @trim > 0 {
+    result == centered(mark.start - @next, pattern.dash + pattern.gap + @trim)
+  }
+
   period = pattern.cycle() + @trim
   (mark.start - @next + period / 2).floor_mod(period) - period / 2
 }
@@ -301,20 +313,23 @@ fn Rhythm.fits(self, mark: Mark) -> Bool {
 
 // Takes a mark that the sensor has finished crossing.
 pub fn Rhythm.follow(edit self, mark: Mark) {
+  spec nudge = (old self).nudge_limit()
+
   // One mark can only nudge a locked rhythm, and can't move any other. Any more takes a doubt,
   // which an earlier mark or a snapped first dash has raised.
   claim @lock == old @lock
   claim if old @doubt is none {
-    is_nudged(old @beat(), @beat(), @pattern)
+    is_nudged(old @beat(), @beat(), mark, @pattern)
       and (@lock is :locked or (@next == old @next and @doubt is none))
   }
 
   claim if old @doubt is some(doubt) and doubt.mark.start != mark.start {
-    is_nudged(old @beat(), @beat(), @pattern) or is_nudged(doubt.beat, @beat(), @pattern)
+    is_nudged(old @beat(), @beat(), mark, @pattern)
+      or is_nudged(doubt.beat, @beat(), mark, @pattern)
   }
 
-  // So the whole move is at most a fifth of a dash more than a doubted beat can be away.
-  claim 5 * ((@next - old @next).abs() - old @doubt_limit()) <= @pattern.dash
+  // So the whole move is at most that much more than a doubted beat can be away.
+  claim (@next - old @next).abs() - old @doubt_limit() <= pull_limit(mark, @pattern)
     or (@lock is :free and old @doubt?.mark.start == mark.start)
 
   // The end of the mark that raised a doubt moves a new lock by no more than the gate, and a new
@@ -334,9 +349,10 @@ pub fn Rhythm.follow(edit self, mark: Mark) {
     identical(self, old self)
   }
 
-  // On a steady line, one mark of any size in any place leaves the beat as it was, to within 25 mm.
+  // On a steady line, one mark of any size in any place leaves the beat as it was, to within 25 mm,
+  // or 50 if it's adrift.
   claim if old @is_steady and (old @doubt?.mark.start else mark.start) == mark.start {
-    @is_steady and (@next - old @next).abs() <= 25_000 and (@trim - old @trim).abs() <= 25_000 / 8
+    @is_steady and (@next - old @next).abs() <= nudge and (@trim - old @trim).abs() <= nudge / 8
   }
 
   // And a whole dash that's where it was due doesn't move it at all, whatever is in doubt.
@@ -355,13 +371,13 @@ pub fn Rhythm.follow(edit self, mark: Mark) {
     if old @doubt?.mark.start != mark.start { @is_steady }
   }
 
-  // On a steady line it moves the phase by 25 mm at most, and no more than one of its ends is out.
+  // On a steady line it only nudges the phase, and by no more than one of its ends is out.
   claim if old @is_steady and (old @beat()).is_near(mark, @pattern) {
     at_start = centered(mark.start - old @next, @pattern.dash + @pattern.gap + old @trim)
     at_end = at_start + mark.length() - @pattern.dash
     @is_steady
-      and max(min(min(at_start, at_end), 0), -25_000) <= @next - old @next
-      and @next - old @next <= min(max(max(at_start, at_end), 0), 25_000)
+      and max(min(min(at_start, at_end), 0), -nudge) <= @next - old @next
+      and @next - old @next <= min(max(max(at_start, at_end), 0), nudge)
       and 8 * (@trim - old @trim).abs() <= (@next - old @next).abs()
   }
 
@@ -370,12 +386,28 @@ pub fn Rhythm.follow(edit self, mark: Mark) {
   claim if old @is_steady
       and @pattern.dash / 5 <= mark.length() <= @pattern.dash + place_limit(@pattern)
       and (old @beat()).covers(mark, @pattern) {
-    @is_steady and @doubt is none and (@next - old @next).abs() <= 25_000
+    @is_steady and @doubt is none and (@next - old @next).abs() <= nudge
+  }
+
+  // An uneven line leaves no lag. If a whole dash has been placed, and its gap was within two
+  // fifths of the gate of the pattern's, the next is expected a period after it, or else in doubt
+  // there.
+  claim if old @lock is :locked
+      and old @doubt is none
+      and old @cycle is not :adrift
+      and mark.end - mark.start == @pattern.dash {
+    cycle = @pattern.dash + @pattern.gap
+    last_start = old @next - 2 * (cycle + old @trim)
+    beat = @doubt?.beat else @beat()
+    if 5 * (mark.start - last_start - cycle).abs() <= 2 * gate_limit(@pattern) {
+      (beat.next - cycle - beat.trim - mark.start).abs() <= place_limit(@pattern)
+    }
   }
 
   proof doubt_is_within_limit(self)
   proof covered_mark_agrees(@beat(), mark, @pattern)
   proof error_of_nearest(mark, @pattern, @next, @pattern.dash + @pattern.gap + @trim)
+  proof centered_is_nearest(mark.start - @next, @pattern.dash + @pattern.gap + @trim, 1)
 
   // A doubt can be raised by a mark's front edge, and only now is its length known.
   if @doubt is some(doubt) and doubt.mark.start == mark.start {
@@ -415,14 +447,31 @@ fn Rhythm.confirm(edit self, mark: Mark) {
   @was_confirmed_early = mark.end > @next - @pattern.gap / 2
 }
 
-spec fn is_nudged(before: Beat, after: Beat, pattern: Pattern) -> Bool {
-  5 * (after.next - before.next).abs() <= pattern.dash
-    and 40 * (after.trim - before.trim).abs() <= pattern.dash
+// A mark moves the phase by a fifth of a dash at most, and the period by an eighth of that. One
+// that's nearly a whole dash may be an uneven one, so its limit is the gate and an eighth more.
+spec fn is_nudged(before: Beat, after: Beat, mark: Mark, pattern: Pattern) -> Bool {
+  (after.next - before.next).abs() <= pull_limit(mark, pattern)
+    and 8 * (after.trim - before.trim).abs() <= pull_limit(mark, pattern)
+}
+
+spec fn pull_limit(mark: Mark, pattern: Pattern) -> Int {
+  excess = mark.end - mark.start - pattern.dash
+  is_near_size = -pattern.dash / 10 - 50_000 <= excess <= 100_000
+  if is_near_size { max(gate_limit(pattern) * 9 / 8, pattern.dash / 5) } else { pattern.dash / 5 }
 }
 
 // A short dash has no phase error until the beat has drifted by all that it has lost. So a measured
 // line goes by front edges, as the survey did.
 fn Rhythm.error_for(self, beat: Beat, mark: Mark) -> Int {
+  spec period = @pattern.dash + @pattern.gap + beat.trim
+
+  claim if period > 0 {
+    result == error_of(mark, @pattern, beat.next, period)
+      or (@cycle is not :unmeasured
+        and result == centered(mark.start - beat.next, period)
+        and result.abs() <= @leeway())
+  }
+
   at_front = beat.front_error(mark, @pattern)
   is_in_place = is_nearly_whole(mark, @pattern) and at_front.abs() <= @leeway()
   if @cycle is not :unmeasured and is_in_place {
@@ -454,6 +503,8 @@ fn Rhythm.heed(edit self, mark: Mark) {
   // A scrap of paint is weaker evidence than a whole dash. Even a mark that agrees may be a patch,
   // so on a steady line its pull is kept too small to show.
   weighted = error * min(mark.length(), @pattern.dash) / @pattern.dash
+  prove min(error, 0) <= weighted <= max(error, 0)
+  prove if mark.length() >= @pattern.dash { weighted == error }
   nudge = if @cycle is :adrift { tolerance(@pattern) } else { tolerance(@pattern) / 2 }
   most = if @is_steady and agrees { nudge } else { max_pull(@pattern) }
 
@@ -472,8 +523,59 @@ fn Rhythm.heed(edit self, mark: Mark) {
   @doubt = none
 }
 
-// Takes a mark that has been followed. If it's the last of an even row, the row sets the beat.
+// Takes a mark that has just been followed. If it's the last of an even row, the row sets the beat.
 pub fn Rhythm.measure(edit self, mark: Mark) {
+  // Only the last of four evenly spaced marks can move the beat, and only a locked one.
+  claim identical(self, Rhythm {
+    ..old self,
+    survey: @survey,
+    unconfirmed: @unconfirmed,
+    was_confirmed_early: @was_confirmed_early,
+  }) or (@lock is :locked and @survey.even_row(@pattern)?.last == mark)
+
+  claim @lock == old @lock and @pattern == old @pattern and @earliest == old @earliest
+
+  // On a line of the pattern's own cycle, it leaves a steady loop alone, even with a patch in the
+  // row.
+  claim if old @is_steady and old @trim.abs() <= 9000 and has_only_exact_rows(@survey, @pattern) {
+    @is_steady and @beat() == old @beat() and @doubt == old @doubt and @stray == old @stray
+  }
+
+  // It takes any other loop's period no more than 6 mm from that cycle, or than it was.
+  claim if has_only_exact_rows(@survey, @pattern) and @pattern.dash >= 750_000 {
+    @trim.abs() <= max(old @trim.abs(), 6000)
+  }
+
+  // A beat that moves goes onto the mark, by the shortest way that leaves time for the next dash.
+  claim if @beat() != old @beat() or @is_steady != old @is_steady {
+    period = @pattern.dash + @pattern.gap + @trim
+    nearest = old @next + centered(mark.start - old @next, period)
+    @is_steady
+      and @doubt is none
+      and @next >= nearest
+      and if @earliest <= nearest + @pattern.dash / 2 { @next == nearest }
+  }
+
+  // A row's pairs are its first and third marks, and its second and last. If either is right about
+  // the line's cycle to within 6 mm, the other can't leave the period any farther out than it was.
+  // If both are, so is the period, unless it and the line's are both near the pattern's.
+  claim if @lock is :locked
+      and has_dash_size(mark, @pattern)
+      and @survey.even_row(@pattern) is some(row)
+      and row.last == mark {
+    every line: Int {
+      one = (Spacing(row.first, row.third, @pattern).trim() - line).abs()
+      other = (Spacing(row.second, row.last, @pattern).trim() - line).abs()
+      out = (@trim - line).abs()
+      if 5 * line.abs() <= 2 * gate_limit(@pattern) {
+        (min(one, other) > 6000 or out <= max((old @trim - line).abs(), 6000))
+          and if max(one, other) <= 6000 {
+            @is_steady and (out <= 6000 or (@trim.abs() <= 9000 and line.abs() <= 12_000))
+          }
+      }
+    }
+  }
+
   // An old dash that a patch has joined isn't missing, or one patch could cost a bridge its lock.
   if @cycle is not :unmeasured and @could_hide_dash(mark) { @confirm(mark) }
   if not could_be_dash(mark, @pattern) { return }
@@ -490,6 +592,7 @@ pub fn Rhythm.measure(edit self, mark: Mark) {
   }
 
   // One of the four may yet be a patch, so the period only moves as far as two separate pairs ask.
+  proof survey.pairs_span_two_cycles(row, @pattern)
   one = Spacing(row.first, row.third, @pattern).trim()
   other = Spacing(row.second, row.last, @pattern).trim()
   if min(one.abs(), other.abs()) > max_pull(@pattern) + edge_error { return }
@@ -682,6 +785,11 @@ fn seeing_distance(pattern: Pattern) -> Int {
   pattern.dash + gate(pattern) + marks.widest_hole(pattern)
 }
 
+// How far a dash is from the beat's next, beyond how far the beat's period is from the cycle.
+spec fn Beat.move_past_trim(self, dash: Dash, earliest: Int) -> Int {
+  (dash.start - max(@next, earliest)).abs() - @trim.abs()
+}
+
 // Places the next dash, as late as is useful, or returns none if it can wait. `reach` is the
 // farthest point that a gun would start on, if it were told to open now.
 pub fn Rhythm.place(edit self, reach: Position, sensor: Position, under_sensor: Mark?) -> Dash? {
@@ -706,17 +814,20 @@ pub fn Rhythm.place(edit self, reach: Position, sensor: Position, under_sensor: 
   }
 
   // Whatever is under the sensor, it moves a dash by no more than a quarter of its length, from the
-  // rhythm's own beat or from one that's in doubt.
+  // rhythm's own beat or from one that's in doubt. Add how far that beat's period is from the
+  // cycle.
   claim if result is some(dash) {
-    4 * (dash.start - max(old @next, old @earliest)).abs() <= min(old @pattern.dash, @pattern.dash)
+    shorter = min(old @pattern.dash, @pattern.dash)
+    4 * (old @beat()).move_past_trim(dash, old @earliest) <= shorter
       or (old @doubt is some(doubt)
-        and 4 * (dash.start - max(doubt.beat.next, old @earliest)).abs()
-          <= min(old @pattern.dash, @pattern.dash))
+        and 4 * doubt.beat.move_past_trim(dash, old @earliest) <= shorter)
   }
 
-  // So the whole move is at most a quarter of a dash more than a doubted beat can be away.
+  // So the whole move is at most that much more than a doubted beat can be away.
   claim if result is some(dash) {
-    4 * ((dash.start - max(old @next, old @earliest)).abs() - old @doubt_limit()) <= @pattern.dash
+    trim = max(old @trim.abs(), (old @doubt?.beat.trim else 0).abs())
+    moved = (dash.start - max(old @next, old @earliest)).abs()
+    4 * (moved - old @doubt_limit() - trim) <= @pattern.dash
   }
 
   // Placing only raises a doubt at a change of pattern, and it's as far out as that dash is.
@@ -734,7 +845,7 @@ pub fn Rhythm.place(edit self, reach: Position, sensor: Position, under_sensor: 
   // That holds at a change of pattern too, though the mark's end may then move it in `follow`.
   claim if old @is_steady and result is some(dash) {
     if old @doubt?.is_on_next_dash() else true {
-      4 * (dash.start - max(old @next, old @earliest)).abs() <= dash.end - dash.start
+      4 * (old @beat()).move_past_trim(dash, old @earliest) <= dash.end - dash.start
         and @next == old @next + @pattern.dash + @pattern.gap + @trim
     } else {
       // A later one goes where it was due, or on an old dash that starts within 50 mm of there.
@@ -746,18 +857,21 @@ pub fn Rhythm.place(edit self, reach: Position, sensor: Position, under_sensor: 
   }
 
   // With nothing in doubt, a locked rhythm's dash goes on the front edge of a mark that could be an
-  // old dash, if that's within half the gate. Otherwise it goes where it was due.
+  // old dash, if that's within half the gate or follows an uneven gap. Otherwise it goes where it
+  // was due. One that's adrift may go up to 150 mm from there instead.
   claim if result is some(dash) and old @doubt is none and old @requested is none {
     edge = if old @lock is :locked
         and under_sensor is some(mark)
         and has_dash_size(mark, @pattern)
-        and (mark.start - old @next).abs() <= gate_limit(@pattern) / 2 {
+        and ((mark.start - old @next).abs() <= gate_limit(@pattern) / 2
+          or (mark.start - old @next + old @trim).abs() <= uneven_limit(@pattern)) {
       mark.start
     } else {
       old @next
     }
 
     dash.start == max(edge, old @earliest)
+      or (old @cycle is :adrift and (dash.start - max(old @next, old @earliest)).abs() <= 150_000)
   }
 
   claim @lock == old @lock or @lock is :free

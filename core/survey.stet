@@ -35,6 +35,17 @@ fn Row.unevenness(self, pattern: Pattern) -> Int? {
   )
 }
 
+pub spec fn Row.is_even(self, pattern: Pattern) -> Bool {
+  @unevenness(pattern) is some(unevenness) and unevenness <= 25_000
+}
+
+pub proof fn pairs_span_two_cycles(row: Row, pattern: Pattern) {
+  require row.is_even(pattern)
+
+  claim Spacing(row.first, row.third, pattern).cycles >= 2
+  claim if pattern.dash >= 750_000 { Spacing(row.second, row.last, pattern).cycles >= 2 }
+}
+
 // The latest marks, oldest first. One that was too worn to measure by is none.
 pub type Survey { pub readonly marks: [Mark?; 5] = [none; 5] }
 
@@ -46,7 +57,7 @@ pub fn Survey.add(edit self, mark: Mark?) {
 
 pub fn Survey.latest(self) -> Mark? { @marks[4] }
 
-fn Survey.without(self, left_out: Int) -> Row? {
+pub fn Survey.without(self, left_out: Int) -> Row? {
   Row {
     first: try @marks[Int(left_out <= 0)],
     second: try @marks[1 + Int(left_out <= 1)],
@@ -55,8 +66,17 @@ fn Survey.without(self, left_out: Int) -> Row? {
   }
 }
 
+pub spec fn Survey.has_row(self, row: Row) -> Bool {
+  any left_out in 0..5 { @without(left_out) == row }
+}
+
 // Returns the four marks that are spaced most evenly, or none if no four are even.
 pub fn Survey.even_row(self, pattern: Pattern) -> Row? {
+  claim if result is some(row) { row.is_even(pattern) and @has_row(row) }
+  claim result is not none or every left_out in 0..5 {
+    not (@without(left_out) is some(row) and row.is_even(pattern))
+  }
+
   var best: Row? = none, least = most_unevenness + 1
   for left_out in 0..5 {
     row = @without(left_out) else continue

@@ -139,7 +139,8 @@ fn tick_on_line(
   current = scanned.current
   finished = if current is none { before.marks.current } else { none }
   followed = before.rhythm.after_follow(finished)
-  sensed = followed.after_try_lock(current)
+  measured = followed.after_measure(finished)
+  sensed = measured.after_try_lock(current)
   speed = driver.wheel.speed()
   reach = driver.reach().farthest(driver.rig.bead_margin)
   placing = sensed.after_place(reach, driver.sensor_at(), current)
@@ -179,13 +180,16 @@ fn tick_on_line(
   if finished is some(mark) {
     proof mark_keeps_track(scene, before.rhythm, followed, since, mark, from, to)
     prove next_scene.is_tracked(followed, next_since, current, to)
+    prove followed.survey == before.rhythm.survey
+    proof survey_keeps_line(line, progress, followed, measured, mark, to)
+    proof measuring_keeps_track(next_scene, followed, measured, next_since, mark, to)
   } else if driver.position() > before.position() {
     // No mark has ended, so the one under the sensor can only have grown.
     proof growth_keeps_track(scene, followed, since, before.marks.current, current, from, to)
   }
 
-  prove next_scene.is_tracked(followed, next_since, current, to)
-  proof locking_keeps_track(next_scene, followed, sensed, next_since, current, to)
+  prove next_scene.is_tracked(measured, next_since, current, to)
+  proof locking_keeps_track(next_scene, measured, sensed, next_since, current, to)
 
   proof slow_wheel_is_under_limit(driver.wheel)
   prove speed <= blur
@@ -306,7 +310,9 @@ spec fn OldLine.is_followed_by(self, driver: Driver, progress: Progress) -> Bool
     and scene.is_tracked(driver.rhythm, since, driver.marks.current, sensor)
     and scene.is_timely(since, sensor)
     and not scene.would_lock(driver.rhythm, driver.marks.current)
+    and @count_patches(driver.rhythm.survey) <= Int(progress.has_passed_patch)
     and @is_repainted(driver.plan)
+    and driver.asked_start == @first
     and driver.holds.since is none
     and driver.holds.log.size == 0
     and driver.judge.held_back == 0
@@ -317,6 +323,74 @@ spec fn OldLine.is_followed_by(self, driver: Driver, progress: Progress) -> Bool
       driver.beads.dash_number + driver.judge.left_out,
       driver.wheel.position - driver.rig.bead_trail,
     )
+}
+
+// Says whether a mark is one of the line's dashes, as the sensor sees them.
+spec fn OldLine.is_dash(self, mark: Mark) -> Bool {
+  (mark.start - @first + blur).floor_mod(@pattern.dash + @pattern.gap) < blur
+    and (mark.end - mark.start - @pattern.dash).abs() <= blur
+}
+
+spec fn OldLine.count_patches(self, survey: Survey) -> Int {
+  @patches_in(survey.marks[0])
+    + @patches_in(survey.marks[1])
+    + @patches_in(survey.marks[2])
+    + @patches_in(survey.marks[3])
+    + @patches_in(survey.marks[4])
+}
+
+spec fn OldLine.patches_in(self, entry: Mark?) -> Int {
+  Int(entry is some(mark) and not @is_dash(mark))
+}
+
+// At most one of the survey's marks has the patch in it, so one of a row's two pairs is exact.
+proof fn survey_keeps_line(
+  line: OldLine,
+  progress: Progress,
+  before: Rhythm,
+  after: Rhythm,
+  mark: Mark,
+  sensor: Int,
+) {
+  spec is_old_dash = line.scene(progress).is_old_dash(mark, sensor)
+
+  require is_ordinary(line.pattern), before.pattern == line.pattern
+  require line.count_patches(before.survey) <= Int(progress.has_passed_patch)
+  require is_old_dash or not progress.has_passed_patch
+  require before.after_measure(mark) returns _, after == before.after_measure(mark)
+
+  claim line.count_patches(after.survey) <= Int(progress.has_passed_patch or not is_old_dash)
+  claim has_only_exact_rows(after.survey, line.pattern)
+
+  spec cycle = line.pattern.dash + line.pattern.gap
+  if is_old_dash {
+    spec number = progress.last_dash + line.scene(progress).slot_of(mark)
+    prove is_seen_edge(mark.start, line.first + number * cycle)
+    prove line.is_dash(mark)
+  }
+
+  prove every left_out in 0..5 {
+    if after.survey.without(left_out) is some(row) {
+      are_on_cycle(row.first, row.third, line.pattern)
+        or are_on_cycle(row.second, row.last, line.pattern)
+    }
+  } by {
+    if after.survey.without(left_out) is some(row) {
+      dashes_are_exact(line, row.first, row.third)
+      dashes_are_exact(line, row.second, row.last)
+    }
+  }
+}
+
+proof fn dashes_are_exact(line: OldLine, one: Mark, other: Mark) {
+  require is_ordinary(line.pattern)
+
+  claim if line.is_dash(one) and line.is_dash(other) { are_on_cycle(one, other, line.pattern) }
+
+  spec cycle = line.pattern.dash + line.pattern.gap
+  spec cycles_to_one = (one.start - line.first + blur).floor_div(cycle)
+  spec cycles_to_other = (other.start - line.first + blur).floor_div(cycle)
+  centered_is_nearest(other.start - one.start, cycle, cycles_to_one - cycles_to_other)
 }
 
 spec fn OldLine.is_keeping_up(self, dash_number: Int, nozzle: Int) -> Bool {
@@ -475,9 +549,10 @@ proof fn mark_keeps_track(
   spec slot = scene.slot_of(mark)
 
   claim if scene.is_old_dash(mark, to) {
-    slot <= since and scene.past_dash(slot).is_tracked(after, since - slot, none, to)
+    slot <= since <= slot + 1 and scene.past_dash(slot).is_tracked(after, since - slot, none, to)
   } else {
     scene.past_patch().is_tracked(after, since, none, to)
+      and (after.is_steady or after.lock is :free)
   }
 
   if scene.is_old_dash(mark, to) {

@@ -30,6 +30,7 @@ pub spec fn is_calm(phase: Int, trim: Int) -> Bool {
 // Where a patch can take it too. Three dashes on, an old one is still within 50 mm of its place.
 pub spec fn is_on_line(phase: Int, trim: Int) -> Bool {
   phase.abs() <= 30_000
+    and trim.abs() <= 9000
     and (8 * trim - phase).abs() <= 63_000
     and (phase + 3 * trim).abs() <= 43_900
 }

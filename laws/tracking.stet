@@ -30,6 +30,7 @@ pub spec fn Scene.is_tracked(
     and rhythm.requested is none
     and 0 <= since <= 4
     and rhythm.unconfirmed <= since
+    and rhythm.cycle is not :adrift
     and (since <= 1 or sensor >= due - @cycle() - @gate() - 60_000 + sight)
     and rhythm.earliest
       <= max(due - @pattern.gap / 2 + @gate() / 2 + 60_000, min(sensor - sight, due + 50_000))
@@ -206,13 +207,20 @@ pub proof fn old_dash_keeps_track(
   claim scene.past_dash(slot).is_tracked(after, since - slot, none, to)
 
   spec period = scene.cycle() + before.trim
-  spec error = error_of(mark, scene.pattern, before.next, period)
+  spec error = if before.cycle is :measured and before.doubt?.mark.start != mark.start {
+    centered(mark.start - before.next, period)
+  } else {
+    error_of(mark, scene.pattern, before.next, period)
+  }
+
   spec pull = after.next - before.next
   prove slot <= since <= slot + 1
   if since == slot {
     error_from(mark, scene.pattern, before.next, period, 0)
+    centered_is_nearest(mark.start - before.next, period, 0)
   } else {
     error_from(mark, scene.pattern, before.next, period, 1)
+    centered_is_nearest(mark.start - before.next, period, 1)
   }
 
   spec phase = scene.phase(before, since)
@@ -253,6 +261,7 @@ pub proof fn patch_keeps_track(
   require before.after_follow(mark) returns _, after == before.after_follow(mark)
 
   claim scene.past_patch().is_tracked(after, since, none, to)
+  claim after.is_steady or after.lock is :free
 
   if before.lock is :locked {
     spec period = scene.cycle() + before.trim
@@ -264,6 +273,7 @@ pub proof fn patch_keeps_track(
     spec at_start = mark.start - scene.expected(before, since, slot)
     spec pull = after.next - before.next
     error_from(mark, scene.pattern, before.next, period, since - slot)
+    centered_is_nearest(mark.start - before.next, period, since - slot)
     prove at_start == mark.start - before.next + (since - slot) * period
     prove error == shift_for(at_start, at_start + mark.end - mark.start - scene.pattern.dash)
     prove pull.abs() <= 25_000
@@ -273,7 +283,60 @@ pub proof fn patch_keeps_track(
     }
 
     prove is_on_line(scene.phase(after, since), after.trim)
+    prove after.is_steady
+    prove if after.doubt is some(doubt) {
+      doubt.mark.start == mark.start
+        and (before.doubt == doubt
+          or (doubt.mark == mark
+            and after.next == before.next
+            and doubt.beat.trim == after.trim
+            and doubt.beat.next == before.next + error
+            and error.abs() <= scene.gate()))
+    }
+
+    if after.doubt is some(doubt) and before.doubt != doubt {
+      prove error.abs() > 50_000 and slot <= since
+      prove scene.slot_of(mark) == 0
+      prove (doubt.beat.next - mark.start - (since - slot) * period).abs() <= scene.pattern.dash
+      prove mark.end <= doubt.beat.next + scene.pattern.dash + scene.gate()
+      prove slot == since or mark.end <= doubt.beat.next
+    }
+
     prove scene.has_only_old_doubt(after, since, none, to)
+  }
+}
+
+// A survey finds the pattern's own cycle, so it leaves a steady loop alone. Any other, it puts on
+// the old dash that has just ended.
+pub proof fn measuring_keeps_track(
+  scene: Scene,
+  before: Rhythm,
+  after: Rhythm,
+  since: Int,
+  mark: Mark,
+  sensor: Int,
+) {
+  require is_ordinary(scene.pattern), scene.is_tracked(before, since, none, sensor)
+  require before.after_measure(mark) returns _, after == before.after_measure(mark)
+  require has_only_exact_rows(after.survey, scene.pattern)
+  require (since <= 1 and is_seen_edge(mark.start, scene.start(0)))
+    or (scene.has_passed_patch and (before.is_steady or before.lock is :free))
+
+  claim scene.is_tracked(after, since, none, sensor)
+
+  if before.lock is :locked and not before.is_steady and after.is_steady {
+    spec period = scene.cycle() + after.trim
+    prove after.trim.abs() <= 6000
+    if since == 0 {
+      centered_is_nearest(mark.start - before.next, period, 0)
+    } else {
+      centered_is_nearest(mark.start - before.next, period, 1)
+    }
+
+    prove before.next + centered(mark.start - before.next, period)
+      == mark.start + times(since, period)
+    prove before.earliest <= mark.start + times(since, period) + scene.pattern.dash / 2
+    prove after.next == mark.start + times(since, period)
   }
 }
 

@@ -91,3 +91,19 @@ proof fn doubt_is_within_limit(rhythm: Rhythm) {
     (doubt.beat.next - rhythm.next).abs() <= rhythm.doubt_limit()
   }
 }
+
+// Says whether two marks are whole dashes that are whole cycles apart, to within 12 mm.
+pub spec fn are_on_cycle(one: Mark, other: Mark, pattern: Pattern) -> Bool {
+  (one.end - one.start - pattern.dash).abs() <= place_limit(pattern)
+    and (other.end - other.start - pattern.dash).abs() <= place_limit(pattern)
+    and centered(other.start - one.start, pattern.dash + pattern.gap).abs() <= 12_000
+}
+
+// Says whether that's so of one of the two pairs, whichever four of these marks are taken.
+pub spec fn has_only_exact_rows(marks: Survey, pattern: Pattern) -> Bool {
+  every left_out in 0..5 {
+    if marks.without(left_out) is some(row) {
+      are_on_cycle(row.first, row.third, pattern) or are_on_cycle(row.second, row.last, pattern)
+    }
+  }
+}
