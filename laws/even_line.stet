@@ -377,6 +377,8 @@ proof fn survey_keeps_line(
   } by {
     if after.survey.without(left_out) is some(row) {
       dashes_are_exact(line, row.first, row.third)
+
+      // Whichever pair has the patch in it, the other doesn't.
       dashes_are_exact(line, row.second, row.last)
     }
   }

@@ -335,7 +335,6 @@ pub proof fn measuring_keeps_track(
 
     prove before.next + centered(mark.start - before.next, period)
       == mark.start + times(since, period)
-    prove before.earliest <= mark.start + times(since, period) + scene.pattern.dash / 2
     prove after.next == mark.start + times(since, period)
   }
 }
