@@ -87,6 +87,15 @@ test "the first worn front after a patch can draw its dash, but no later one" {
   expect_on(Job {}.paint(bright, old_line), wanted, within_mm: 50)
 }
 
+// Nor these from a line whose gaps are long, before it's sure of anything.
+test "just after a line is found, a worn front and a patch can pass for an uneven line" {
+  old_line = even_dashes(highway, feet(100), 8)
+  worn = Stretch { start: feet(142), end: feet(150) }
+  bright = [old_line[0], worn, Stretch { start: feet(193), end: feet(196) }] + old_line[3..]
+  painted = Job { first: :on_old_line }.paint(bright, old_line)
+  expect old_line[2..].map(dash => is_on(painted, dash)) == [true, false, false, true, true, true]
+}
+
 test "after a junction, a patch just before the second old dash delays the find by one" {
   old_line = even_dashes(highway, feet(20), 4) + even_dashes(highway, feet(275), 6)
   painted = Job {}.paint(old_line + [patch_past(310, 2)], old_line)

@@ -59,3 +59,15 @@ test "every dash of a found line is painted on, with its gaps in any order up to
   to = F64(old_line[old_line.size - 1].end + feet(3)) / F64(feet(1))
   run.expect_painted(to, old_line[Int(waits)..])
 }
+
+// At 9 m/s, the dash at 428 is due before the sensor gets to the old one at 436. It has to go
+// there, since the mark at 394 could have been a patch in a worn-away dash's place.
+test "with too little lead for the speed, two long gaps after short ones cost one dash" {
+  old_line = [200, 238, 276, 314, 352, 394, 436, 478, 520]
+  var run = Run(first: :after(feet(200)), speed: 9000, bright: whole(old_line))
+  run.expect_painted(to: 540.0, whole(old_line.map(start => if start == 436 {
+    428
+  } else {
+    start
+  })))
+}
