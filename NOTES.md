@@ -1,19 +1,20 @@
 # Notes
 
 ## Open questions
-- **Should a bead margin stop at a held stretch?** The beads are to run a margin past each end of a
-  dash, but rule 10 says that none land in a held stretch. They clash where a dash's end is less
-  than a margin from one, as every trimmed end is. Rule 10 is kept: the margin stops at the stretch.
-  So that end has less to spare, and a valve that has drifted can still leave it dark.
+- **Which should give way on an uneven line, when the sensor is too close for the speed?** After a
+  run of 28 ft gaps, two of 32 ft put an old dash 8 ft past the rhythm's. Rule 17 wants the new one
+  there, but rule 2 wants it in the rhythm, in case the first was a patch and this one is worn away.
+  README's rig sees the edge in time up to 6.3 m/s. Above that, rule 2 is kept, and a dash can miss.
 
 ## Rules that always hold
 1. With no old markings, the last dash of the day is as exactly placed as the first.
-2. One bright patch never throws the line off its rhythm, however early in the job it comes. README.md
-   gives the cases that can't be told from a real old dash, which the owner has accepted.
+2. One bright patch never throws the line off its rhythm, however early in the job it comes.
+   README.md gives the cases that can't be told from a real old dash, which the owner has accepted.
 3. Neither gun is told to spray while the truck's measured speed is below the minimum.
 4. A pattern change never cuts or stretches a dash, and dashes never run together.
-5. From the minimum speed to the top speed, paint and beads land on the old dashes, and worn-away
-   dashes are put back, except where a hold trims them or holds them back.
+5. From two wheel pulses in 128 ms above the minimum speed, where the guns open, to the top speed,
+   paint and beads land on the old dashes, and worn-away dashes are put back. The exceptions are
+   where a hold trims them or holds them back, and before the place asked for the first.
 6. The totals are what came out of the guns, bead margins included.
 7. The driver's memory doesn't grow with the road.
 8. At any steady speed, neither gun sprays through a gap, and going too fast never leaves a dash
@@ -56,8 +57,8 @@
   line, a scrap that fits either way doesn't. A mark that's longer than a dash and fits either way
   never does.
 - Four of the last five marks measure a line, if they're nearly whole dashes whose fronts are evenly
-  spaced to within 25 mm. So a line whose fronts have all worn off alike, by up to a tenth of a dash,
-  is taken to start there. A pattern change starts the count again.
+  spaced to within 25 mm. So a line whose fronts have all worn off alike, by up to a tenth of a
+  dash, is taken to start there. A pattern change starts the count again.
 - After four missing dashes of a measured line, and until it's measured again, a mark within 150 mm
   of a dash's place passes for that dash, and can move the rhythm by 50 mm.
 - A dash keeps its pattern's length, and only the gaps give way. If an old dash's front has worn
@@ -66,7 +67,8 @@
   have put there.
 - After 9 missing dashes in a row the lock is dropped, unless the sensor finishes with a mark of the
   tenth before that's planned. The guns then carry on at the exact pattern. They don't stop where
-  the old line does. On a measured line, a longer mark that covers a dash's place counts as that dash.
+  the old line does. On a measured line, a longer mark that covers a dash's place counts as that
+  dash.
 - Until it has locked onto a line that's out of phase, the driver paints in its own rhythm, so a
   dash or two can fall in that line's gaps. Starting with `:on_old_line` avoids that at the start.
 - A dash that's too early for the place asked for keeps its place in the rhythm, and a pattern can

@@ -5,7 +5,7 @@ It watches faded dashes through a reflectance sensor ahead of the guns, and lock
 with a phase-locked loop over distance. It puts back dashes that have worn away, and opens each slow
 valve early by its delay at the current speed, so that fresh paint and glass beads land on the old
 line. It uses integers only, and remembers just the 16 latest dashes that it has planned, the 16
-latest for the guns, 16 held stretches, and 128 ms of wheel pulses.
+latest for the guns, 16 held stretches, five old marks, and 128 ms of wheel pulses.
 
 ```text
  90 ft  old |  === ==  ==                                                                     == = ====|
@@ -58,7 +58,7 @@ fn main() {
 
 | Call | What it does |
 |-|-|
-| `Driver(rig, pattern, first_dash)` | Makes a driver. With `:on_old_line` its guns wait for the old line's second dash. With `:after(length)` it starts that far ahead of the paint gun, and still locks onto any old line that it meets. |
+| `Driver(rig, pattern, first_dash)` | Makes a driver. With `:on_old_line` its guns wait for the old line's second dash. With `:after(length)` it starts that far ahead of the paint gun, or where an old line's rhythm has it. See "Where painting starts". |
 | `tick(reading)` | Takes one millisecond's wheel pulses (up to 255) and reflectance, and returns the commands for both valves. |
 | `request(pattern)` | Changes the pattern at the start of the next dash that isn't planned yet. |
 | `hold()` | Turns the hold switch on, to stop the line across a junction or a driveway. |
@@ -75,6 +75,46 @@ above 0. Making one that isn't is a panic, so check any that an operator types.
 
 The sensor must see a fifth of a dash before a valve has to open for it or its bead margin, or that
 dash is placed by prediction alone. The driver doesn't enforce that limit on the truck's speed.
+
+## Where painting starts
+With `:after(length)`, **no dash starts more than half a dash before that place.** An old line
+that's found before then still gives the rhythm, even if it ends again, so the first dash can come
+up to a cycle later. The dashes before that point get no paint or beads, and don't count as left
+out. A release that begins a new line starts it as usual, even before that place.
+
+## Following an old line
+A pattern's *gate* is half a dash or a quarter of a gap, whichever is less. Its *play* is two fifths
+of that. The two rules below are for any pattern whose gate is a foot or more, and a wheel whose
+pulses are up to 5 mm apart. A dash is *painted on* if the new one starts within 50 mm of it.
+
+| Dash / gap | Gate | Play | A tenth of a dash | Sight for an uneven line |
+|-|-:|-:|-:|-:|
+| 10 ft / 30 ft | 5 ft | 2 ft | 12 in | 8 ft 4 in |
+| 15 ft / 25 ft | 6 ft 3 in | 2 ft 6 in | 18 in | 10 ft 4 in |
+| 3 ft / 9 ft | 18 in | 7 in | 3.6 in | 2 ft 9 in |
+
+**On a line of whole dashes,** with none missing and no patch, whose gaps are all within the play of
+the pattern's, in any order, every dash is painted on once the line is found.
+
+That takes a sensor with enough *sight*, which is how far it's past a dash's start when a valve has
+to open for that dash or its margin. It needs four plays and 4 in, or two plays and a fifth of a
+dash if that's more. On 10 ft / 30 ft, the rig above has that up to 6.3 m/s, or 5.5 with a 6 in
+margin. With less, two long gaps after a run of short ones can cost a dash. The first of those could
+be a patch, so the second dash goes in the old rhythm unless its edge is seen in time.
+
+**On an even line** whose cycle is within the play of the pattern's, and whose dashes are whole or
+up to a tenth short at the far end, once five in a row have passed the sensor, the line is
+*measured*:
+- Up to 8 in a row that are worn away or hidden are put back within 6 in of their places, and the
+  next old dash is painted on.
+- That still holds with one patch, except for the dash nearest to it. That one may move by a quarter
+  of a dash, plus however far the line's cycle is from the pattern's.
+
+The patch may come among the five, and may join one old dash. But if it joins two into one mark,
+both are hidden, and they count toward the 8 and not the five. The limits for a worn front after a
+patch, and for a patch that a hold cuts, apply here too. Misreadings can spoil one of the five edges
+at no cost. If they spoil two, or one and the patch another, it takes more dashes to measure the
+line.
 
 ## Choosing a bead margin
 A bead valve that drifts leaves the ends of each dash with no beads, and so dark at night. Give the
@@ -176,12 +216,20 @@ passed can still lose its paint or its beads, or run into the one before, and it
   with next to no opening delay may then join two margins.
 
 ## One patch on an even line
-The driver is *sure* of a line once it has seen a whole old dash just where it expected one, within
-50 mm at both ends and in its length. (That's less for a dash under 250 mm or a gap under 500.) It
-can be the first dash of a run or of a new pattern. From then on, a patch moves only the dash
+A measured line is safe from one patch, by the rule above. This is what holds sooner, or on a line
+that's too worn to measure.
+
+The driver is *sure* of a line once it's measured, or once it has seen a whole old dash just where
+it expected one, within 50 mm at both ends and in its length. (That's less for a dash under 250 mm
+or a gap under 500.) That can be the first dash of a run or of a new pattern. **One dash says
+nothing about the cycle, so until the line is measured, being sure only helps if its cycle is
+exactly the pattern's,** as the wheel counts it. On such a line, a patch then moves only the dash
 nearest to it, by a quarter of a dash at most, even if others are worn away. It takes two marks to
-move the rhythm. A patch that's within 50 mm of a dash's place passes for that dash, so it can shift
-the worn-away dashes after it by 25 mm, and 3 mm more for each.
+move the rhythm. On any other, a real dash can be one of those two.
+
+A patch that's within 50 mm of a dash's place passes for that dash, so it can shift the worn-away
+dashes after it by 25 mm, and 3 mm more for each. After four missing dashes of a measured line, and
+until it's measured again, one within 150 mm does, and shifts them up to twice as far.
 
 That has three limits:
 - If the next old dash after the patch has lost its front, the two can look like an uneven line. Its
@@ -197,10 +245,14 @@ to count. Meanwhile a dash may be painted on the patch. Finding takes two old da
 each further one that's worn away or hidden under the patch delays it more.
 
 While it's looking, it goes by one rule: **a mark that's long enough to hold a whole dash, and
-starts a cycle after the last mark, is taken for an old dash.** That's give or take the *gate*,
-which is half a dash or a quarter of a gap, whichever is less, so 5 ft on a 10 ft / 30 ft line. The
+starts a cycle after the last mark, is taken for an old dash.** That's give or take the gate. The
 rule's limit is a patch that long in the place of a worn-away dash. It passes for an uneven dash,
 and if the rest are all there, up to four new ones can miss before the driver is back on the line.
+
+**Just after a line is found, a worn front and a patch can pass for an uneven line,** however small
+the patch. On 10 ft / 30 ft, take a second dash that has lost 2 ft of its front, a third that's
+gone, and a 3 ft patch in the gap after that. The next two dashes are 4 to 5 ft late. With more worn
+away, five have been up to 14 ft late.
 
 ## What's proved
 The proofs are about the dashes that the driver plans and the commands that it gives, in the
@@ -210,6 +262,11 @@ time.
 
 A dash is first *planned*, which fixes its place. Later it's *judged* for speed, and either *passes*
 or is left out.
+
+### Where painting starts
+- **No dash that's planned or passes starts more than half a dash before the place asked for,**
+  unless nothing is left of it to spray. That holds until a release begins a new line. Every other
+  dash is planned whole, and the rhythm steps past both kinds alike.
 
 ### Keeping the rhythm
 - **No drift.** The position is the exact distance for all the pulses so far, rounded down once. On
@@ -230,14 +287,28 @@ or is left out.
 
 Those three are proved for a whole run, but only with no hold, no pattern change and a sensor that
 never misreads. **They don't cover an old line whose cycle differs from the pattern's,** even by a
-few inches or through the wheel's calibration. There, one patch can move several dashes, as
-REVIEWS.md shows.
+few inches or through the wheel's calibration. So for a whole run, the two rules under "Following an
+old line" are only tested.
 
-The next three hold on any road, but are proved only of one mark or one dash at a time. A *mark* is
+The next five hold on any road, but are proved only of one mark or one dash at a time. A *mark* is
 a run of bright road, and it's *in place* if it's within 50 mm of where a dash was expected.
+The rhythm's *trim* is how far its cycle is from the pattern's, and is never more than the play.
+- **An uneven dash is painted on, and leaves no lag.** If the driver is locked, with no doubt and no
+  change waiting, and the sensor is on a fifth or more of an old dash whose gap is within the play,
+  the new one is planned on its front. That goes by where the rhythm had the dash before, and gives
+  way if it would crowd that one or be too late for the guns. If the old dash proves whole, the
+  rhythm or a doubt then has it within 50 mm. Neither is proved after a hole of four or more, until
+  the line is measured again.
+- **Only four marks that are evenly spaced, to within 25 mm, can measure a line.** That sets the
+  rhythm on the last of them, and only if it's locked. The cycle is read from two separate pairs. If
+  both are right to within 6 mm, so is the rhythm's, unless it's within 9 mm of the pattern's and
+  the line's is within 12. If just one is, the other can't take it farther out than that, or than it
+  was. Both are for a cycle within the play. Judging how even four marks are, and choosing the best
+  four, is only tested. The next two rules are about marks that don't measure the line.
 - **One mark barely moves a line that the driver is sure of.** The first that's out of place moves
-  its own dash by a quarter at most, the rhythm by 25 mm and the cycle by 3 mm. It can leave a
-  *doubt*, which is a second rhythm that's kept in case the mark was a real dash.
+  its own dash by a quarter and the trim at most, the rhythm by 25 mm and the cycle by 3 mm. After a
+  hole of four or more, those 25 mm are 50 here and below, and the 3 are 6. It can leave a *doubt*,
+  which is a second rhythm that's kept in case the mark was a real dash.
   - Worn-away dashes after it go where they were due. An old dash in place clears the doubt, and so
     does a fifth of one. Either moves the rhythm by 25 mm at most.
   - A whole old dash in place makes a driver that's painting sure, unless its own front edge raised
@@ -247,11 +318,12 @@ a run of bright road, and it's *in place* if it's within 50 mm of where a dash w
   - It isn't proved that the driver stays sure. A real dash that's over 50 mm out counts as that
     first mark too. A second one can move the rhythm, and end its being sure.
 - **On any line, a mark's pull is limited.** A new lock needs two marks a cycle apart, give or take
-  half a dash. Otherwise a mark moves the rhythm by a fifth of a dash at most, and a dash that's
-  planned while the sensor is on it by a quarter. While a locked driver has a doubt, add the gate,
-  and an eighth of a dash for each dash since it arose. A doubt can stay open for any time. A mark
-  under a fifth of a dash long, or over a dash and the gate, is ignored when it ends, unless its
-  front edge has raised a doubt.
+  half a dash. Otherwise a mark moves the rhythm by a fifth of a dash at most, or if it's nearly a
+  whole dash, by nine eighths of the gate if that's more. It moves a dash that's planned while the
+  sensor is on it by a quarter and the trim. While a locked driver has a doubt, add the gate, and an
+  eighth of a dash for each dash since it arose. A doubt can stay open for any time. A mark under a
+  fifth of a dash long, or over a dash and the gate, moves nothing when it ends, unless its front
+  edge has raised a doubt.
 - **Small holes don't break up a mark.** A hole of a third of a dash, or half a gap if that's less,
   always parts two marks. A narrower one never does, if the bright road on each side is at least a
   third of that width.
@@ -294,8 +366,8 @@ a run of bright road, and it's *in place* if it's within 50 mm of where a dash w
   request changes nothing.
 - **Patterns change between dashes.** A request applies to the next dash that's planned. Until then
   it changes nothing, unless the guns are waiting for an old line. A tick never changes a planned
-  dash. Each that it plans is whole, and starts at least half a gap after the one before in its
-  line.
+  dash. Each that it plans is whole, unless it's too early to be sprayed at all, and starts at least
+  half a gap after the one before in its line.
 - **Fixed memory.** A tick never allocates or loops forever, and no dash is forgotten before it's
   left out or held back, or both guns are done with it.
 
@@ -315,8 +387,12 @@ Most of this is tested on the simulated truck, and none of it on a real one.
   Drawn rigs with up to 16 holds, on bare road at a steady speed, match a slow model within 10 mm,
   with and without a bead margin.
 - That after 16 holds, the driver only forgets stretches that it no longer needs.
-- Finding an old line, following one that's uneven or flaked, and bridging more than 2 missing
-  dashes, up to 8. Lines whose gaps are all up to 2 ft out are found at their second dash.
+- The two rules under "Following an old line", on drawn lines of the table's three patterns, at 4 to
+  6.5 m/s, and the second to 7, with a sensor that doesn't misread. Patches are up to two dashes
+  long.
+- That the dashes before the place asked for aren't counted as left out.
+- Finding an old line, following one that's flaked, and bridging more than 2 missing dashes. Lines
+  whose gaps are all up to 2 ft out are found at their second dash.
 - What one patch does to a whole run outside the proof's conditions: with a sensor that misreads,
   with more dashes worn away, after a pattern change, and while the driver is still looking. That's
   on drawn even lines of the pattern's own cycle, with patches up to two dashes long. Misreadings
@@ -330,4 +406,4 @@ Most of this is tested on the simulated truck, and none of it on a real one.
 - That the totals match what the simulated guns sprayed.
 
 bench/main.stet repaints 100 miles of that worn line. Half of its 13,200 dashes start within 5 mm of
-where the old ones were laid, and 90% within 0.3 m. A tick took 13 ns on one 64-bit core.
+where the old ones were laid, and 90% within 0.3 m. A tick takes under 20 ns on one 64-bit core.
