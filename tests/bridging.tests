@@ -79,6 +79,20 @@ test "and on dashes that have each lost 3 in" {
   expect (run.truck.paint.sprayed[30].start - feet(1300)).abs() <= at(2.5)
 }
 
+test "eight dashes that a pale stretch hides are put back too" {
+  line = Line { cycle: feet(each(38, 42)), worn_off: left(15, feet(1)) }
+  pale = Stretch { start: line.place(5).start - feet(10), end: line.place(12).end + feet(10) }
+  var run = Run(bright: line.remains() + [pale])
+  line.expect_repainted(edit run)
+}
+
+test "a measured cycle carries the line across a hold" {
+  line = Line { cycle: feet(42), worn_off: left(12) + gone(1) + left(2) }
+  var run = Run(bright: line.remains())
+  run.hold(295.0, 590.0)
+  run.expect_painted(to: 705.0, [0, 1, 2, 3, 4, 12, 13, 14][..].map(number => line.place(number)))
+}
+
 test "a dash that a patch has joined doesn't count as a ninth missing one" {
   line = Line { cycle: feet(42), worn_off: left(5) + gone(8) + left(1) + gone(2) + left(2) }
   patch = each(span(640.0, 645.0), span(657.0, 665.0))
