@@ -114,7 +114,8 @@ The patch may come among the five, and may join one old dash. But if it joins tw
 both are hidden, and they count toward the 8 and not the five. The limits for a worn front after a
 patch, and for a patch that a hold cuts, apply here too. Misreadings can spoil one of the five edges
 at no cost. If they spoil two, or one and the patch another, it takes more dashes to measure the
-line.
+line. A patch that adds an inch to the front of the fifth can, very rarely, leave the end of a
+second long hole just over 6 in out, if only one old dash parts it from the first.
 
 ## Choosing a bead margin
 A bead valve that drifts leaves the ends of each dash with no beads, and so dark at night. Give the
