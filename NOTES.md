@@ -1,45 +1,39 @@
 # Notes
 
-## Open questions
-- **Which should give way on an uneven line, when the sensor is too close for the speed?** After a
-  run of 28 ft gaps, two of 32 ft put an old dash 8 ft past the rhythm's. Rule 17 wants the new one
-  there, but rule 2 wants it in the rhythm, in case the first was a patch and this one is worn away.
-  README's rig sees the edge in time up to 6.3 m/s. Above that, rule 2 is kept, and a dash can miss.
-
 ## Rules that always hold
+README.md gives the figures for other patterns, and the limits of these rules, which the owner has
+accepted.
+
 1. With no old markings, the last dash of the day is as exactly placed as the first.
-2. One bright patch never throws the line off its rhythm, however early in the job it comes.
-   README.md gives the cases that can't be told from a real old dash, which the owner has accepted.
+2. Paint and beads land on the old dashes, and worn-away dashes are put back. That holds from two
+   wheel pulses in 128 ms above the minimum speed, where the guns open, to the top speed. The
+   exceptions are where a hold trims dashes or holds them back, and before the place asked for the
+   first. On 10 ft / 30 ft, it means these:
+   - Once a line of whole dashes is found, with none missing, no patch and every gap within 2 ft of
+     the pattern's, every dash is painted on.
+   - Once five dashes in a row of an even line have passed the sensor, up to 8 that are worn away or
+     hidden are put back within 6 in, and the next is painted on. The line's cycle may be 2 ft from
+     the pattern's, and its dashes a foot short at the far end.
+   - One bright patch never throws the line off its rhythm, however early in the job it comes. After
+     those five dashes, it moves only the dash nearest to it. When the sensor is too close for the
+     speed to tell an uneven gap from a patch, this rule wins.
 3. Neither gun is told to spray while the truck's measured speed is below the minimum.
 4. A pattern change never cuts or stretches a dash, and dashes never run together.
-5. From two wheel pulses in 128 ms above the minimum speed, where the guns open, to the top speed,
-   paint and beads land on the old dashes, and worn-away dashes are put back. The exceptions are
-   where a hold trims them or holds them back, and before the place asked for the first.
-6. The totals are what came out of the guns, bead margins included.
-7. The driver's memory doesn't grow with the road.
-8. At any steady speed, neither gun sprays through a gap, and going too fast never leaves a dash
-   with paint and no beads. README.md gives the limits for a coarse wheel or a very quick valve,
-   which the owner has accepted. Neither lowers the top speed.
-9. Leaving a dash out never moves another. Nor does trimming one or holding it back.
-10. No paint or beads land in a held stretch, beyond the inch or two that any dash's end may be out.
-    README.md says how far ahead the sensor must be for that.
-11. Nothing that the sensor sees in a held stretch changes any command.
-12. The hold switch is never refused. Past the driver's memory, more may be held back, but never
-    less.
-13. The beads run from a margin before each dash's paint to a margin after it, short of any held
+5. The totals are what came out of the guns, bead margins included.
+6. The driver's memory doesn't grow with the road. Even so, the hold switch is never refused. Past
+   that memory, more may be held back, but never less.
+7. At any steady speed, neither gun sprays through a gap, and going too fast never leaves a dash
+   with paint and no beads. The limits for a coarse wheel or a very quick valve don't lower the top
+   speed.
+8. Leaving a dash out never moves another. Nor does trimming one or holding it back.
+9. No paint or beads land in a held stretch, beyond the inch or two that any dash's end may be out,
+   and nothing that the sensor sees there changes any command.
+10. The beads run from a margin before each dash's paint to a margin after it, short of any held
     stretch. The paint gets no margin, and a dash that's left out or held back gets nothing.
-14. With no bead margin, every command and total is as it would be if there were no such setting.
-15. A pattern whose gap is four bead margins or less is refused, and a refused request changes
+11. A pattern whose gap is four bead margins or less is refused, and a refused request changes
     nothing.
-16. No dash starts more than half a dash before the place asked for the first, unless a release
+12. No dash starts more than half a dash before the place asked for the first, unless a release
     begins a new line.
-17. Once a line of whole dashes is found, with none missing, no patch and every gap within 2 ft of
-    the pattern's, every dash is painted on. README.md gives the figure for other patterns, and how
-    far ahead the sensor must be.
-18. Once five dashes in a row of an even line have passed the sensor, up to 8 that are worn away or
-    hidden are put back within 6 in, and the next is painted on. One patch moves only the dash
-    nearest to it. The line's cycle may be 2 ft from the pattern's, and its dashes a foot short at
-    the far end. README.md gives the figures for other patterns, and the limits.
 
 ## Other rules
 - A mark is a run of bright road, with holes of less than a third of a dash (and half a gap).
