@@ -3,8 +3,8 @@ import random
 import stripe { FirstDash, Pattern, Rig, feet, inches, millimeters }
 import ../road { Stretch }
 import ../truck { county_rig }
-import ./helpers { expect_on, highway }
-import ./runs { Run, at, span }
+import ./helpers { expect_on, highway, long_line }
+import ./runs { Run, at, span, whole }
 
 // An even old line, whose dashes have each lost `worn_off` at the far end, or are gone.
 data Line { pattern: Pattern = highway, first: Int = feet(100), cycle: Int, worn_off: List<Int?> }
@@ -108,6 +108,19 @@ test "a patch that passes for a dash leaves no error to add up over hole after h
   start = line.place(5).start - millimeters(30 * off)
   var run = Run(bright: line.remains() + [Stretch { start, end: start + feet(10) }])
   line.expect_repainted(edit run, beside_patch: 5)
+}
+
+test "past the end of a measured line, its cycle lasts until the lock is dropped" {
+  var run = Run(bright: long_line)
+  run.expect_painted(to: 790.0, whole(List.filled_by(15, n => 100 + 42 * n) + [728, 768]))
+  expect not run.driver.is_locked()
+}
+
+test "a line that's measured below the minimum speed is bridged once the guns open" {
+  var run = Run(speed: 800, bright: long_line + whole([436, 478]))
+  run.drive_to(285.0)
+  run.speed = 5400
+  run.expect_painted(to: 495.0, whole([310, 352, 394, 436, 478]))
 }
 
 // Draws five dashes in a row, and then holes of up to eight with a dash or two after each. The

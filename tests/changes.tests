@@ -2,7 +2,8 @@
 import stripe { Driver, Pattern, Rig, TooFine, feet, inches }
 import ../road { Stretch }
 import ../truck { Truck, county_rig }
-import ./helpers { even_dashes, expect_on, highway, road_of }
+import ./helpers { even_dashes, expect_on, highway, long_line, road_of }
+import ./runs { Run, whole }
 
 const dotted = Pattern { dash: feet(3), gap: feet(9) }
 
@@ -37,6 +38,14 @@ test "a refused request leaves the one before it waiting" {
   expect driver.request(Pattern { dash: 1, gap: 1 }) fails TooFine { .. }
   truck.drive(edit driver, to: feet(80), speed: 5000)
   expect_on(truck.paint.sprayed, even_dashes(dotted, feet(60), 2), within_mm: 25)
+}
+
+test "a change starts on a measured line's cycle, and then drops that cycle and the lock" {
+  var run = Run(bright: long_line)
+  run.drive_to(285.0)
+  run.driver.request(Pattern { dash: feet(15), gap: feet(25) })
+  run.expect_painted(to: 420.0, long_line + whole([310, 350, 390], 15))
+  expect not run.driver.is_locked()
 }
 
 // Repaints four highway dashes from 40 ft, and then six of another pattern.

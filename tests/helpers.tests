@@ -4,6 +4,10 @@ import ../truck { Truck, county_rig }
 
 pub const highway = Pattern { dash: feet(10), gap: feet(30) }
 
+// Five old dashes, which are just enough to measure a cycle that's 2 ft longer than the highway's.
+pub const long_line: List<Stretch> =
+  even_dashes(Pattern { dash: feet(10), gap: feet(32) }, feet(100), 5)
+
 pub fn even_dashes(pattern: Pattern, first: Int, count: Size) -> List<Stretch> {
   List.filled_by(count, n => {
     start = first + n * (pattern.dash + pattern.gap)

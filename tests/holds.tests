@@ -2,7 +2,7 @@
 import stripe { Pattern, Rig, feet, millimeters }
 import ../road { Stretch }
 import ../truck { county_rig }
-import ./helpers { even_dashes, expect_on }
+import ./helpers { even_dashes, expect_on, long_line }
 import ./runs { Run, at, span, whole }
 
 const around_junction: List<Stretch> = whole([100, 140, 180, 220, 340, 380, 420])
@@ -152,6 +152,12 @@ test "released on the old line, the guns wait for its second dash" {
   run.sense_to(380.0)
   expect not run.driver.is_waiting() and run.driver.is_locked()
   run.expect_painted(to: 460.0, before_junction + whole([362, 402, 442]))
+}
+
+test "a release on the old line forgets the cycle that was measured before the stretch" {
+  var run = Run(bright: long_line + whole([400, 440, 560]))
+  run.hold(290.0, 380.0, :on_old_line)
+  run.expect_painted(to: 580.0, long_line + whole([440, 480, 520, 560]))
 }
 
 test "a new line is in the pattern last asked for" {

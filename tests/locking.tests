@@ -4,6 +4,7 @@ import stripe { Driver, FirstDash, Pattern, feet, inches }
 import ../road { Stretch }
 import ../truck { Truck, county_rig }
 import ./helpers { even_dashes, expect_on, highway, paint_over, road_of }
+import ./runs { Run, at, span, whole }
 
 test "from any phase, the third old dash and all that follow are painted on" {
   first = feet(each(20..60))
@@ -158,4 +159,14 @@ test "a line whose gaps are all up to 2 ft out is found at once, and held past a
   painted = truck.paint.sprayed.last_items(7)
   expect_on(painted[..gone - 1], old_dashes[1..gone], within_mm: 50)
   expect_on(painted[gone..], old_dashes[gone + 1..], within_mm: 50)
+}
+
+test "a line with under half of each dash left is never found, and one with just over half is" {
+  (left, wanted) = each((4.9, whole([])), (5.2, even_dashes(highway, feet(140), 9)))
+  fronts =
+    even_dashes(highway, feet(100), 10).map(dash => Stretch { ..dash, end: dash.start + at(left) })
+
+  var run = Run(first: :on_old_line, bright: fronts)
+  run.expect_painted(to: 490.0, wanted)
+  expect run.driver.is_waiting() == wanted.is_empty()
 }

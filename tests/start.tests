@@ -4,14 +4,25 @@ import random
 import stripe { Driver, Pattern, Resume, Rig, feet, inches, millimeters }
 import ../road { Road, Wear }
 import ../truck { Truck, county_rig }
-import ./helpers { even_dashes, expect_on, highway, widened }
-import ./runs { Run, whole }
+import ./helpers { even_dashes, expect_on, highway, long_line, widened }
+import ./runs { Run, at, whole }
 
 test "an old line gets no paint until half a dash before the place asked for" {
   (asked, wanted) =
     each((500, whole([500, 540, 580])), (503, whole([500, 540, 580])), (510, whole([540, 580])))
   var run = Run(first: :after(feet(asked)), bright: even_dashes(highway, feet(20), 15))
   run.expect_painted(to: 600.0, wanted)
+}
+
+test "an old dash 4.5 ft before the place asked for is painted, and one 5.5 ft before it isn't" {
+  (asked, wanted) = each((504.5, whole([500, 540, 580])), (505.5, whole([540, 580])))
+  var run = Run(first: :after(at(asked)), bright: even_dashes(highway, feet(20), 15))
+  run.expect_painted(to: 600.0, wanted)
+}
+
+test "a line that's measured before the place asked for gives the first dashes its own cycle" {
+  var run = Run(first: :after(feet(470)), bright: long_line)
+  run.expect_painted(to: 590.0, whole([478, 520, 562]))
 }
 
 test "a line that ends long before that place still gives the rhythm" {

@@ -3,6 +3,7 @@ import stripe { Driver, Pattern, Rig, feet, inches, millimeters }
 import ../road { Road, Stretch, Wear }
 import ../truck { Truck, county_rig }
 import ./helpers { expect_on, highway, paint_over }
+import ./runs { Run, span, whole }
 
 const dotted = Pattern { dash: feet(3), gap: feet(9) }
 
@@ -84,4 +85,10 @@ test "on short lines whose gaps are uneven by 2 ft, 98.4% of the old paint is co
   }
 
   expect 1000 * covered >= 984 * bright
+}
+
+test "a front that has worn off by 2 ft moves its own dash, and no other" {
+  (before, after) = (whole([100, 140, 180, 220, 260]), whole([340, 380]))
+  var run = Run(bright: before + span(302.0, 310.0) + after)
+  run.expect_painted(to: 400.0, before + whole([302]) + after)
 }
