@@ -9,8 +9,13 @@
 //
 // The loop learns a period far too slowly to bridge with it. So four marks that are evenly spaced
 // set the beat outright, in `measure`.
+part rhythm/beat, rhythm/terms
 part proofs/phase, proofs/steps
 
+import ./limits {
+  could_be_dash, gate, is_most_of_dash, is_nearly_whole, is_overlong, is_whole, max_pull, max_snap,
+  max_unevenness, tolerance,
+}
 import ./marks { Mark }
 import ./pattern { Pattern }
 import ./plan { Dash }
@@ -40,9 +45,6 @@ pub type Lock = waiting | free | locked
 // What a survey has shown of a steady line's cycle. A measured one is adrift once a long hole has
 // let the measurement's own error add up, and until it's measured again.
 pub type Cycle = unmeasured | measured | adrift
-
-// A phase and a period, as a Rhythm's `next` and `trim` are.
-pub data Beat { next: Position, trim: Int }
 
 // A mark that may be a patch, and the beat to take up if it proves to be an old dash.
 pub data Doubt { mark: Mark, beat: Beat, age: ProofOnly<Age> = proof_only(Age { dashes: 0 }) }
@@ -105,33 +107,6 @@ pub type Rhythm {
       }
   }
 
-// The claims spell out the README's limits for themselves, so that a slip in the code's can't
-// change them too.
-spec fn gate_limit(pattern: Pattern) -> Int { min(pattern.dash / 2, pattern.gap / 4) }
-spec fn place_limit(pattern: Pattern) -> Int { min(50_000, gate_limit(pattern) * 2 / 5) }
-
-spec fn uneven_limit(pattern: Pattern) -> Int {
-  min(gate_limit(pattern) * 2 / 5 + 2 * place_limit(pattern), gate_limit(pattern) / 2)
-}
-
-spec fn Rhythm.nudge_limit(self) -> Int {
-  if @cycle is :adrift { 50_000 } else { 25_000 }
-}
-
-spec fn has_dash_size(mark: Mark, pattern: Pattern) -> Bool {
-  pattern.dash / 5 <= mark.end - mark.start <= pattern.dash + gate_limit(pattern)
-}
-
-// The farthest that a locked rhythm's doubted beat can be from its own.
-spec fn Rhythm.doubt_limit(self) -> Int {
-  doubt = @doubt else return 0
-  if @lock is :locked {
-    gate_limit(@pattern) + doubt.age.dashes * (@pattern.dash / 8)
-  } else {
-    0
-  }
-}
-
 pub fn Rhythm.new(pattern: Pattern, first: FirstDash, sensor_start: Position) -> Rhythm {
   match first {
     :after(distance) => Rhythm { pattern, lock: :free, next: distance, sensor_start }
@@ -166,115 +141,6 @@ pub fn Rhythm.request(edit self, pattern: Pattern) {
   }
 
   @requested = if pattern == @pattern { none } else { pattern }
-}
-
-// How far a mark can be from where a dash is expected, and still be taken for that dash.
-fn gate(pattern: Pattern) -> Int { min(pattern.dash / 2, pattern.gap / 4) }
-
-// The most that a dash is moved from where it's expected, to meet an old one's front edge.
-fn max_snap(pattern: Pattern) -> Int { gate(pattern) / 2 }
-
-// The most that a mark can pull the phase, unless it passes for an uneven dash. It's less than the
-// snap, so that after that pull from a patch, the next true dash is still painted on.
-fn max_pull(pattern: Pattern) -> Int { gate(pattern) * 2 / 5 }
-
-// Edges that are this close are in the same place, as far as the sensor and the wheel can tell.
-fn tolerance(pattern: Pattern) -> Int { min(50_000, max_pull(pattern)) }
-
-// The most that an uneven line's gap can differ from the pattern's, with room to mismeasure it.
-fn max_unevenness(pattern: Pattern) -> Int {
-  min(max_pull(pattern) + 2 * tolerance(pattern), max_snap(pattern))
-}
-
-fn limited_trim(trim: Int, pattern: Pattern) -> Int {
-  trim.clamp(-max_pull(pattern), max_pull(pattern))
-}
-
-// Anything shorter is a speck, and anything longer is a solid line or pale pavement.
-fn could_be_dash(mark: Mark, pattern: Pattern) -> Bool {
-  pattern.dash / 5 <= mark.length() <= pattern.dash + gate(pattern)
-}
-
-fn is_most_of_dash(mark: Mark, pattern: Pattern) -> Bool {
-  could_be_dash(mark, pattern) and 2 * mark.length() >= pattern.dash
-}
-
-fn is_whole(mark: Mark, pattern: Pattern) -> Bool {
-  (mark.length() - pattern.dash).abs() <= tolerance(pattern)
-}
-
-// Wear only shortens a dash, so a longer mark is at least partly a patch.
-fn is_overlong(mark: Mark, pattern: Pattern) -> Bool {
-  mark.length() > pattern.dash + tolerance(pattern)
-}
-
-// A dash that has lost a tenth still shows where it was laid. A misreading can add a little too.
-fn is_nearly_whole(mark: Mark, pattern: Pattern) -> Bool {
-  -pattern.dash / 10 - tolerance(pattern) <= mark.length() - pattern.dash <= 2 * tolerance(pattern)
-}
-
-// Returns the smallest shift that would put one of the beat's dashes over the whole mark, or
-// inside it if the mark is longer. So a dash whose ends have worn off doesn't pull at all.
-fn Beat.phase_error(self, mark: Mark, pattern: Pattern) -> Int {
-  claim if @is_on(mark, pattern) { result == 0 }
-  claim if pattern.dash + pattern.gap + @trim > 0 {
-    result == error_of(mark, pattern, @next, pattern.dash + pattern.gap + @trim)
-  }
-
-  excess = mark.length() - pattern.dash
-  period = pattern.cycle() + @trim
-  off_center = (mark.start + excess / 2 - @next + period / 2).floor_mod(period) - period / 2
-  off_center.sign() * max(off_center.abs() - excess.abs() / 2, 0)
-}
-
-// Says whether a mark is exactly one of the beat's dashes, behind or ahead.
-spec fn Beat.is_on(self, mark: Mark, pattern: Pattern) -> Bool {
-  period = pattern.dash + pattern.gap + @trim
-  mark.end - mark.start == pattern.dash
-    and period > 0
-    and (mark.start - @next).floor_mod(period) == 0
-}
-
-// Says whether a mark is one of them to within 50 mm, at each end and in its length.
-spec fn Beat.is_near(self, mark: Mark, pattern: Pattern) -> Bool {
-  at_start = centered(mark.start - @next, pattern.dash + pattern.gap + @trim)
-  excess = mark.end - mark.start - pattern.dash
-  max(max(at_start.abs(), (at_start + excess).abs()), excess.abs()) <= place_limit(pattern)
-}
-
-// Says whether a mark lies within one of them, give or take 50 mm, as whatever wear leaves does.
-spec fn Beat.covers(self, mark: Mark, pattern: Pattern) -> Bool {
-  limit = place_limit(pattern)
-  period = pattern.dash + pattern.gap + @trim
-  period > 0
-    and (mark.start - @next + limit).floor_mod(period) + mark.end - mark.start
-      < pattern.dash + 2 * limit
-}
-
-// Returns how late a mark's front edge is for the nearest of the beat's dashes.
-fn Beat.front_error(self, mark: Mark, pattern: Pattern) -> Int {
-  claim if pattern.dash + pattern.gap + @trim > 0 {
-    result == centered(mark.start - @next, pattern.dash + pattern.gap + @trim)
-  }
-
-  period = pattern.cycle() + @trim
-  (mark.start - @next + period / 2).floor_mod(period) - period / 2
-}
-
-fn Beat.agrees(self, mark: Mark, pattern: Pattern) -> Bool {
-  @phase_error(mark, pattern).abs() <= tolerance(pattern)
-}
-
-// Says whether a dash that's this late for the beat could just follow an uneven gap. That goes by
-// the pattern's gap, since on an uneven line the gaps so far say nothing about the next.
-fn Beat.allows_gap(self, late: Int, pattern: Pattern) -> Bool {
-  (late + @trim).abs() <= max_unevenness(pattern)
-}
-
-// Says whether the beat's next dash may be moved to this front edge.
-fn Beat.snaps_to(self, edge: Position, snap: Int, pattern: Pattern) -> Bool {
-  late = edge - @next
-  late.abs() <= snap or (@allows_gap(late, pattern) and (late + @trim).abs() <= snap)
 }
 
 fn Rhythm.beat(self) -> Beat { Beat { next: @next, trim: @trim } }
@@ -445,19 +311,6 @@ pub fn Rhythm.follow(edit self, mark: Mark) {
 fn Rhythm.confirm(edit self, mark: Mark) {
   @unconfirmed = 0
   @was_confirmed_early = mark.end > @next - @pattern.gap / 2
-}
-
-// A mark moves the phase by a fifth of a dash at most, and the period by an eighth of that. One
-// that's nearly a whole dash may be an uneven one, so its limit is the gate and an eighth more.
-spec fn is_nudged(before: Beat, after: Beat, mark: Mark, pattern: Pattern) -> Bool {
-  (after.next - before.next).abs() <= pull_limit(mark, pattern)
-    and 8 * (after.trim - before.trim).abs() <= pull_limit(mark, pattern)
-}
-
-spec fn pull_limit(mark: Mark, pattern: Pattern) -> Int {
-  excess = mark.end - mark.start - pattern.dash
-  is_near_size = -pattern.dash / 10 - 50_000 <= excess <= 100_000
-  if is_near_size { max(gate_limit(pattern) * 9 / 8, pattern.dash / 5) } else { pattern.dash / 5 }
 }
 
 // A short dash has no phase error until the beat has drifted by all that it has lost. So a measured
@@ -783,11 +636,6 @@ fn Rhythm.has_seen_next(self, sensor: Position) -> Bool {
 // How far past a dash's start the sensor has to go, to finish with the longest mark that counts.
 fn seeing_distance(pattern: Pattern) -> Int {
   pattern.dash + gate(pattern) + marks.widest_hole(pattern)
-}
-
-// How far a dash is from the beat's next, beyond how far the beat's period is from the cycle.
-spec fn Beat.move_past_trim(self, dash: Dash, earliest: Int) -> Int {
-  (dash.start - max(@next, earliest)).abs() - @trim.abs()
 }
 
 // Places the next dash, as late as is useful, or returns none if it can wait. `reach` is the

@@ -26,17 +26,3 @@ pub fn Rhythm.after_place(self, reach: Position, sensor: Position, under_sensor:
   dash = rhythm.place(reach, sensor, under_sensor)
   Placing { rhythm, dash }
 }
-
-// Says whether a rhythm has this pattern, and has learned nothing from any mark.
-pub spec fn Rhythm.is_new(self, pattern: Pattern) -> Bool {
-  @pattern == pattern
-    and @requested is none
-    and @lock is not :locked
-    and @stray is none
-    and @doubt is none
-    and not @is_steady
-    and @survey == Survey()
-}
-
-// Lets a claim in another module compare all the rest of a rhythm.
-pub spec fn Rhythm.without_request(self) -> Rhythm { Rhythm { ..self, requested: none } }
