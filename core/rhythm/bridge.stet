@@ -1,0 +1,22 @@
+// Bridging a hole in an old line. This counts the missing dashes, and lets the line go after too
+// many.
+part of rhythm
+
+// After this many missing dashes in a row, the old line is taken to have ended.
+pub const max_bridged = 8
+
+// A measured beat stays within the tolerance for this many dashes past the last mark.
+const max_exact_steps = 4
+
+// Notes that the old line is still there.
+fn Rhythm.confirm(edit self, mark: Mark) {
+  @unconfirmed = 0
+  @was_confirmed_early = mark.end > @next - @pattern.gap / 2
+}
+
+// Says whether a mark is longer than a dash, and covers nearly all of one of the rhythm's.
+fn Rhythm.could_hide_dash(self, mark: Mark) -> Bool {
+  to_dash = (@next + @leeway() - mark.start).floor_mod(@pattern.cycle() + @trim)
+  is_overlong(mark, @pattern)
+    and mark.length() - to_dash >= @pattern.dash - @pattern.dash / 10 - 2 * @leeway()
+}

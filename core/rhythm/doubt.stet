@@ -1,0 +1,24 @@
+// One mark can't show whether it's an uneven old dash or a patch. So where it would move an even
+// line, or set a new lock, that move is kept aside as a doubt until another mark bears it out.
+part of rhythm
+
+// A mark that may be a patch, and the beat to take up if it proves to be an old dash.
+pub data Doubt { mark: Mark, beat: Beat, age: ProofOnly<Age> = proof_only(Age { dashes: 0 }) }
+
+// How many dashes have been placed or skipped since a doubt was raised. Only proofs keep it.
+pub spec data Age { dashes: Int }
+
+// Says whether the dash that the doubted mark belongs to has yet to be placed.
+fn Doubt.is_on_next_dash(self) -> Bool { @beat.next < @mark.end }
+
+// Returns the beat that a mark bears out, which is either the rhythm's own or the doubted one.
+fn Rhythm.beat_for(self, mark: Mark) -> Beat {
+  own = @beat()
+  doubted = @doubt?.beat else return own
+  if @agrees(mark) { return own }
+
+  // After two odd marks, the second is only believed over the first if it's a whole dash.
+  if @is_steady and not is_whole(mark, @pattern) { return doubted }
+  is_nearer = doubted.phase_error(mark, @pattern).abs() < own.phase_error(mark, @pattern).abs()
+  if is_nearer { doubted } else { own }
+}

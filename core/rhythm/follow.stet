@@ -1,0 +1,206 @@
+// Following an old line. Each mark that fits pulls the beat, or raises or settles a doubt. One that
+// doesn't fit is only remembered, in case another comes a cycle later.
+part of rhythm
+
+// Takes a mark that the sensor has finished crossing.
+pub fn Rhythm.follow(edit self, mark: Mark) {
+  spec nudge = (old self).nudge_limit()
+
+  // One mark can only nudge a locked rhythm, and can't move any other. Any more takes a doubt,
+  // which an earlier mark or a snapped first dash has raised.
+  claim @lock == old @lock
+  claim if old @doubt is none {
+    is_nudged(old @beat(), @beat(), mark, @pattern)
+      and (@lock is :locked or (@next == old @next and @doubt is none))
+  }
+
+  claim if old @doubt is some(doubt) and doubt.mark.start != mark.start {
+    is_nudged(old @beat(), @beat(), mark, @pattern)
+      or is_nudged(doubt.beat, @beat(), mark, @pattern)
+  }
+
+  // So the whole move is at most that much more than a doubted beat can be away.
+  claim (@next - old @next).abs() - old @doubt_limit() <= pull_limit(mark, @pattern)
+    or (@lock is :free and old @doubt?.mark.start == mark.start)
+
+  // The end of the mark that raised a doubt moves a new lock by no more than the gate, and a new
+  // pattern by no more than that mark moved its first dash. It leaves their periods alone.
+  claim if old @doubt is some(doubt) and doubt.mark.start == mark.start and not old @is_steady {
+    most = if @lock is :locked { gate_limit(@pattern) } else { (doubt.beat.next - old @next).abs() }
+    (@next - old @next).abs() <= most and @trim == 0
+  }
+
+  claim @stray is none or @stray == old @stray or @stray == mark
+  claim if @lock is not :locked and (mark.length() - @pattern.dash).abs() <= place_limit(@pattern) {
+    @stray == mark
+  }
+
+  // A speck or a long pale stretch is ignored, unless its front edge has raised a doubt.
+  claim if not has_dash_size(mark, @pattern) and old @doubt?.mark.start != mark.start {
+    identical(self, old self)
+  }
+
+  // On a steady line, one mark of any size in any place leaves the beat as it was, to within 25 mm,
+  // or 50 if it's adrift.
+  claim if old @is_steady and (old @doubt?.mark.start else mark.start) == mark.start {
+    @is_steady and (@next - old @next).abs() <= nudge and (@trim - old @trim).abs() <= nudge / 8
+  }
+
+  // And a whole dash that's where it was due doesn't move it at all, whatever is in doubt.
+  claim if old @is_steady and (old @beat()).is_on(mark, @pattern) {
+    @is_steady and @beat() == old @beat()
+  }
+
+  // A whole dash within 50 mm of its place makes a locked line steady, and clears any earlier
+  // doubt.
+  claim if @lock is :locked and (old @beat()).is_near(mark, @pattern) {
+    if old @doubt?.mark.start != mark.start { @is_steady and @doubt is none }
+  }
+
+  // It makes a free one steady too, so that a run's first dash isn't forgotten.
+  claim if @lock is :free and (old @beat()).is_near(mark, @pattern) {
+    if old @doubt?.mark.start != mark.start { @is_steady }
+  }
+
+  // On a steady line it only nudges the phase, and by no more than one of its ends is out.
+  claim if old @is_steady and (old @beat()).is_near(mark, @pattern) {
+    at_start = centered(mark.start - old @next, @pattern.dash + @pattern.gap + old @trim)
+    at_end = at_start + mark.length() - @pattern.dash
+    @is_steady
+      and max(min(min(at_start, at_end), 0), -nudge) <= @next - old @next
+      and @next - old @next <= min(max(max(at_start, at_end), 0), nudge)
+      and 8 * (@trim - old @trim).abs() <= (@next - old @next).abs()
+  }
+
+  // Wear never leaves a steady line in doubt. What's left of an old dash in its place ends any say
+  // that a patch had, and has none of its own.
+  claim if old @is_steady
+      and @pattern.dash / 5 <= mark.length() <= @pattern.dash + place_limit(@pattern)
+      and (old @beat()).covers(mark, @pattern) {
+    @is_steady and @doubt is none and (@next - old @next).abs() <= nudge
+  }
+
+  // An uneven line leaves no lag. If a whole dash has been placed, and its gap was within two
+  // fifths of the gate of the pattern's, the next is expected a period after it, or else in doubt
+  // there.
+  claim if old @lock is :locked
+      and old @doubt is none
+      and old @cycle is not :adrift
+      and mark.end - mark.start == @pattern.dash {
+    cycle = @pattern.dash + @pattern.gap
+    last_start = old @next - 2 * (cycle + old @trim)
+    beat = @doubt?.beat else @beat()
+    if 5 * (mark.start - last_start - cycle).abs() <= 2 * gate_limit(@pattern) {
+      (beat.next - cycle - beat.trim - mark.start).abs() <= place_limit(@pattern)
+    }
+  }
+
+  proof doubt_is_within_limit(self)
+  proof covered_mark_agrees(@beat(), mark, @pattern)
+  proof error_of_nearest(mark, @pattern, @next, @pattern.dash + @pattern.gap + @trim)
+  proof centered_is_nearest(mark.start - @next, @pattern.dash + @pattern.gap + @trim, 1)
+
+  // A doubt can be raised by a mark's front edge, and only now is its length known.
+  if @doubt is some(doubt) and doubt.mark.start == mark.start {
+    // While the line is still being found, a mark that can hold a whole dash is taken to have one.
+    if not @is_steady and mark.length() >= @pattern.dash - tolerance(@pattern) {
+      proof moves_onto_mark(mark, @pattern, @next, doubt.age.dashes)
+      @next += @beat().phase_error(mark, @pattern)
+    }
+
+    // The doubt stands, unless the edge was a patch's, or a steady line's own dash with a worn
+    // front.
+    is_worn_dash = @is_steady and @beat().agrees(mark, @pattern)
+    if @lock is :locked and not is_overlong(mark, @pattern) and not is_worn_dash {
+      @confirm(mark)
+      return
+    }
+
+    @doubt = none
+  }
+
+  if not could_be_dash(mark, @pattern) { return }
+  if not @fits(mark) {
+    if not is_most_of_dash(mark, @pattern) { return }
+    if @lock is :free and @is_under_dash(mark) { (@is_steady, @doubt) = (true, none) }
+    @stray = mark
+    return
+  }
+
+  @heed(mark)
+  @confirm(mark)
+  @stray = none
+}
+
+fn Rhythm.fits(self, mark: Mark) -> Bool {
+  is_misread = @cycle is not :unmeasured and is_nearly_whole(mark, @pattern)
+  is_suspect = @is_steady and is_overlong(mark, @pattern) and not is_misread
+  limit = if is_suspect { tolerance(@pattern) } else { gate(@pattern) }
+  @lock is :locked and @beat_for(mark).phase_error(mark, @pattern).abs() <= limit
+}
+
+// The period takes up about one part in this many of each pull, so one odd gap barely changes it.
+const trim_smoothing = 8
+
+// Lets a mark that fits raise a doubt, settle one, or pull the loop.
+fn Rhythm.heed(edit self, mark: Mark) {
+  require @lock is :locked
+  proved require @fits(mark)
+
+  beat = @beat_for(mark)
+  error = @error_for(beat, mark)
+  agrees = beat.agrees(mark, @pattern) or @agrees(mark)
+  if @doubt is some(doubt) {
+    // A mark that agrees with both beats only settles it if it's a whole dash, or on a steady line
+    // what's left of one.
+    agrees_with_both = doubt.beat.agrees(mark, @pattern) and @beat().agrees(mark, @pattern)
+    is_telling = if @is_steady { not is_overlong(mark, @pattern) } else { is_whole(mark, @pattern) }
+    if agrees_with_both and not is_telling { return }
+  } else if @is_steady and not agrees {
+    @doubt = Doubt { mark, beat: Beat { ..beat, next: beat.next + error } }
+    return
+  }
+
+  // A scrap of paint is weaker evidence than a whole dash. Even a mark that agrees may be a patch,
+  // so on a steady line its pull is kept too small to show.
+  weighted = error * min(mark.length(), @pattern.dash) / @pattern.dash
+  prove min(error, 0) <= weighted <= max(error, 0)
+  prove if mark.length() >= @pattern.dash { weighted == error }
+  nudge = if @cycle is :adrift { tolerance(@pattern) } else { tolerance(@pattern) / 2 }
+  most = if @is_steady and agrees { nudge } else { max_pull(@pattern) }
+
+  // The next gap starts where an uneven dash really is, so the phase goes all the way to that.
+  is_uneven = not agrees and is_nearly_whole(mark, @pattern) and beat.allows_gap(error, @pattern)
+  pull = if is_uneven { error } else { weighted.clamp(-most, most) }
+  @next = beat.next + pull
+
+  // An error that built up over several cycles says less about each.
+  @trim = limited_trim(beat.trim + pull / (trim_smoothing + @unconfirmed), @pattern)
+
+  // If its own dash is already placed, the next is a new period after it, and not an old one.
+  if is_uneven and mark.end <= @next { @next += @trim - beat.trim }
+  @is_steady = agrees and (@is_steady or is_whole(mark, @pattern))
+  if not @is_steady { @cycle = :unmeasured }
+  @doubt = none
+}
+
+// A short dash has no phase error until the beat has drifted by all that it has lost. So a measured
+// line goes by front edges, as the survey did.
+fn Rhythm.error_for(self, beat: Beat, mark: Mark) -> Int {
+  spec period = @pattern.dash + @pattern.gap + beat.trim
+
+  claim if period > 0 {
+    result == error_of(mark, @pattern, beat.next, period)
+      or (@cycle is not :unmeasured
+        and result == centered(mark.start - beat.next, period)
+        and result.abs() <= @leeway())
+  }
+
+  at_front = beat.front_error(mark, @pattern)
+  is_in_place = is_nearly_whole(mark, @pattern) and at_front.abs() <= @leeway()
+  if @cycle is not :unmeasured and is_in_place {
+    at_front
+  } else {
+    beat.phase_error(mark, @pattern)
+  }
+}

@@ -1,0 +1,103 @@
+// Measuring an even line. Following learns a cycle far too slowly to bridge with it, so four marks
+// that are evenly spaced set the beat outright.
+part of rhythm
+
+// The sensor sees an edge up to this much early, and on a line of the pattern's exact cycle, that
+// and one patch can take the loop's period this far from it. laws/loop.stet proves the second.
+const edge_error = 12_000
+const max_wander = 9000
+
+// Takes a mark that has just been followed. If it's the last of an even row, the row sets the beat.
+pub fn Rhythm.measure(edit self, mark: Mark) {
+  // Only the last of four evenly spaced marks can move the beat, and only a locked one.
+  claim identical(self, Rhythm {
+    ..old self,
+    survey: @survey,
+    unconfirmed: @unconfirmed,
+    was_confirmed_early: @was_confirmed_early,
+  }) or (@lock is :locked and @survey.even_row(@pattern)?.last == mark)
+
+  claim @lock == old @lock and @pattern == old @pattern and @earliest == old @earliest
+
+  // On a line of the pattern's own cycle, it leaves a steady loop alone, even with a patch in the
+  // row.
+  claim if old @is_steady and old @trim.abs() <= 9000 and has_only_exact_rows(@survey, @pattern) {
+    @is_steady and @beat() == old @beat() and @doubt == old @doubt and @stray == old @stray
+  }
+
+  // It takes any other loop's period no more than 6 mm from that cycle, or than it was.
+  claim if has_only_exact_rows(@survey, @pattern) and @pattern.dash >= 750_000 {
+    @trim.abs() <= max(old @trim.abs(), 6000)
+  }
+
+  // A beat that moves goes onto the mark, by the shortest way that leaves time for the next dash.
+  claim if @beat() != old @beat() or @is_steady != old @is_steady {
+    period = @pattern.dash + @pattern.gap + @trim
+    nearest = old @next + centered(mark.start - old @next, period)
+    @is_steady
+      and @doubt is none
+      and @next >= nearest
+      and if @earliest <= nearest + @pattern.dash / 2 { @next == nearest }
+  }
+
+  // A row's pairs are its first and third marks, and its second and last. If either is right about
+  // the line's cycle to within 6 mm, the other can't leave the period any farther out than it was.
+  // If both are, so is the period, unless it and the line's are both near the pattern's.
+  claim if @lock is :locked
+      and has_dash_size(mark, @pattern)
+      and @survey.even_row(@pattern) is some(row)
+      and row.last == mark {
+    every line: Int {
+      one = (Spacing(row.first, row.third, @pattern).trim() - line).abs()
+      other = (Spacing(row.second, row.last, @pattern).trim() - line).abs()
+      out = (@trim - line).abs()
+      if 5 * line.abs() <= 2 * gate_limit(@pattern) {
+        (min(one, other) > 6000 or out <= max((old @trim - line).abs(), 6000))
+          and if max(one, other) <= 6000 {
+            @is_steady and (out <= 6000 or (@trim.abs() <= 9000 and line.abs() <= 12_000))
+          }
+      }
+    }
+  }
+
+  // An old dash that a patch has joined isn't missing, or one patch could cost a bridge its lock.
+  if @cycle is not :unmeasured and @could_hide_dash(mark) { @confirm(mark) }
+  if not could_be_dash(mark, @pattern) { return }
+
+  // A scrap takes up a place, so that patches can't make a row between the dashes of a worn line.
+  @survey.add(if is_nearly_whole(mark, @pattern) { mark } else { none })
+  row = @survey.even_row(@pattern) else return
+  if @lock is not :locked or row.last != mark { return }
+
+  // On a line of the pattern's own cycle, a steady loop is more exact than four edges are.
+  if @is_steady and @trim.abs() <= max_wander and has_exact_pair(row, @pattern) {
+    @cycle = :measured
+    return
+  }
+
+  // One of the four may yet be a patch, so the period only moves as far as two separate pairs ask.
+  proof survey.pairs_span_two_cycles(row, @pattern)
+  one = Spacing(row.first, row.third, @pattern).trim()
+  other = Spacing(row.second, row.last, @pattern).trim()
+  if min(one.abs(), other.abs()) > max_pull(@pattern) + edge_error { return }
+  trim = limited_trim(@trim.clamp(min(one, other), max(one, other)), @pattern)
+  var beat = Beat { next: @next, trim }
+  beat.next += beat.front_error(mark, @pattern)
+  beat.next += @count_too_late(beat) * (@pattern.cycle() + trim)
+
+  (@next, @trim, @doubt, @stray) = (beat.next, trim, none, none)
+  (@is_steady, @cycle) = (true, :measured)
+  @confirm(mark)
+}
+
+fn has_exact_pair(row: Row, pattern: Pattern) -> Bool {
+  are_exact(row.first, row.third, pattern) or are_exact(row.second, row.last, pattern)
+}
+
+// Says whether two marks are whole dashes on the pattern's own cycle, as far as the sensor can
+// tell.
+fn are_exact(from: Mark, to: Mark, pattern: Pattern) -> Bool {
+  is_whole(from, pattern)
+    and is_whole(to, pattern)
+    and Spacing(from, to, pattern).excess.abs() <= edge_error
+}

@@ -1,0 +1,145 @@
+// Placing each dash when it's due.
+part of rhythm
+
+// Places the next dash, as late as is useful, or returns none if it can wait. `reach` is the
+// farthest point that a gun would start on, if it were told to open now.
+pub fn Rhythm.place(edit self, reach: Position, sensor: Position, under_sensor: Mark?) -> Dash? {
+  claim if result is some(dash) {
+    @pattern == (old @requested else old @pattern)
+      and @requested is none
+      and dash.end - dash.start == @pattern.dash
+      and dash.pattern == @pattern
+      and dash.start >= old @earliest
+      and @earliest == dash.end + @pattern.gap / 2
+  } else {
+    identical(self, Rhythm { ..old self, earliest: max(old @earliest, reach) })
+  }
+
+  // A dash is never held back past the point where a gun needs it.
+  claim if old @lock is not :waiting and reach >= old @next { result is not none }
+
+  // Nor until the sensor could be on the old dash after it, in the pattern that it's to have.
+  claim if old @lock is not :waiting {
+    coming = old @requested else old @pattern
+    if sensor > old @next + coming.dash + coming.gap - gate_limit(coming) { result is not none }
+  }
+
+  // Whatever is under the sensor, it moves a dash by no more than a quarter of its length, from the
+  // rhythm's own beat or from one that's in doubt. Add how far that beat's period is from the
+  // cycle.
+  claim if result is some(dash) {
+    shorter = min(old @pattern.dash, @pattern.dash)
+    4 * (old @beat()).move_past_trim(dash, old @earliest) <= shorter
+      or (old @doubt is some(doubt)
+        and 4 * doubt.beat.move_past_trim(dash, old @earliest) <= shorter)
+  }
+
+  // So the whole move is at most that much more than a doubted beat can be away.
+  claim if result is some(dash) {
+    trim = max(old @trim.abs(), (old @doubt?.beat.trim else 0).abs())
+    moved = (dash.start - max(old @next, old @earliest)).abs()
+    4 * (moved - old @doubt_limit() - trim) <= @pattern.dash
+  }
+
+  // Placing only raises a doubt at a change of pattern, and it's as far out as that dash is.
+  claim if result is some(dash) and @doubt is some(doubt) {
+    if old @requested is not none {
+      @lock is :free and doubt.beat.next - @next == dash.start - old @next
+    } else {
+      old @doubt is some(before)
+        and doubt.mark == before.mark
+        and doubt.age.dashes == before.age.dashes + 1
+    }
+  }
+
+  // On a steady line, the first odd mark moves its dash by no more than that, and not the phase.
+  // That holds at a change of pattern too, though the mark's end may then move it in `follow`.
+  claim if old @is_steady and result is some(dash) {
+    if old @doubt?.is_on_next_dash() else true {
+      4 * (old @beat()).move_past_trim(dash, old @earliest) <= dash.end - dash.start
+        and @next == old @next + @pattern.dash + @pattern.gap + @trim
+    } else {
+      // A later one goes where it was due, or on an old dash that starts within 50 mm of there.
+      edge = under_sensor?.start else old @next
+      if (edge - old @next).abs() <= min(place_limit(old @pattern), place_limit(@pattern)) {
+        dash.start == max(old @next, old @earliest) or dash.start == max(edge, old @earliest)
+      }
+    }
+  }
+
+  // With nothing in doubt, a locked rhythm's dash goes on the front edge of a mark that could be an
+  // old dash, if that's within half the gate or follows an uneven gap. Otherwise it goes where it
+  // was due. One that's adrift may go up to 150 mm from there instead.
+  claim if result is some(dash) and old @doubt is none and old @requested is none {
+    edge = if old @lock is :locked
+        and under_sensor is some(mark)
+        and has_dash_size(mark, @pattern)
+        and ((mark.start - old @next).abs() <= gate_limit(@pattern) / 2
+          or (mark.start - old @next + old @trim).abs() <= uneven_limit(@pattern)) {
+      mark.start
+    } else {
+      old @next
+    }
+
+    dash.start == max(edge, old @earliest)
+      or (old @cycle is :adrift and (dash.start - max(old @next, old @earliest)).abs() <= 150_000)
+  }
+
+  claim @lock == old @lock or @lock is :free
+
+  // Only a new pattern or the loss of a lock ends a steady line here.
+  claim if old @requested is none and @lock == old @lock { @is_steady == old @is_steady }
+
+  start = max(@best_start(under_sensor), @earliest)
+  is_seen = @has_seen_next(sensor)
+  is_due = reach >= min(start, @next) or is_seen
+  if @lock is :waiting or not is_due {
+    @earliest = max(@earliest, reach)
+    return none
+  }
+
+  if @requested.take() is some(pattern) {
+    // On a steady line, the mark that moved this dash only takes the new pattern along with it if
+    // it turns out to be long enough to hold a whole dash.
+    keeps_phase = @is_steady and (@doubt?.is_on_next_dash() else true)
+
+    // The rest of what was learned about the old line says nothing about one of another pattern.
+    @run_free()
+    (@stray, @survey) = (none, Survey())
+    @pattern = pattern
+    if not keeps_phase {
+      @next = start
+    } else if under_sensor is some(mark) and mark.start == start {
+      @doubt = Doubt { mark, beat: Beat { next: start, trim: 0 } }
+    }
+  }
+
+  dash = Dash { start, end: start + @pattern.dash, pattern: @pattern }
+  if @lock is :locked { @unconfirmed += 1 }
+  if @cycle is :measured and @unconfirmed > max_exact_steps { @cycle = :adrift }
+
+  // Until the sensor is past this dash, only the ones before it are known to be missing. On a
+  // measured line, nor is one that may lie in a mark that hasn't ended.
+  is_past = is_seen and (@cycle is :unmeasured or under_sensor is none)
+  missing = @unconfirmed - Int(@was_confirmed_early) - Int(not is_past)
+  if missing > max_bridged { @run_free() }
+  @next += @pattern.cycle() + @trim
+  if edit @doubt is some(doubt) {
+    doubt.beat.next += @pattern.cycle() + doubt.beat.trim
+    doubt.age = proof_only(Age { dashes: doubt.age.dashes + 1 })
+  }
+
+  @earliest = dash.end + @pattern.gap / 2
+  dash
+}
+
+// Says whether the sensor has finished with any mark that could be the next dash. If it has,
+// waiting would only let the marks of later dashes move this one.
+fn Rhythm.has_seen_next(self, sensor: Position) -> Bool {
+  sensor > @next + min(seeing_distance(@pattern), seeing_distance(@requested else @pattern))
+}
+
+// How far past a dash's start the sensor has to go, to finish with the longest mark that counts.
+fn seeing_distance(pattern: Pattern) -> Int {
+  pattern.dash + gate(pattern) + marks.widest_hole(pattern)
+}
