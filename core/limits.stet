@@ -8,16 +8,17 @@ pub fn gate(pattern: Pattern) -> Int { min(pattern.dash / 2, pattern.gap / 4) }
 // The most that a dash is moved from where it's expected, to meet an old one's front edge.
 pub fn max_snap(pattern: Pattern) -> Int { gate(pattern) / 2 }
 
-// The most that a mark can pull the phase, unless it passes for an uneven dash. It's less than the
-// snap, so that after that pull from a patch, the next true dash is still painted on.
-pub fn max_pull(pattern: Pattern) -> Int { gate(pattern) * 2 / 5 }
+// The most that an old line's gaps or its cycle may differ from the pattern's. It also limits the
+// pull of any mark that doesn't pass for an uneven dash. It's less than the snap, so that after
+// that pull from a patch, the next true dash is still painted on.
+pub fn play(pattern: Pattern) -> Int { gate(pattern) * 2 / 5 }
 
 // Edges that are this close are in the same place, as far as the sensor and the wheel can tell.
-pub fn tolerance(pattern: Pattern) -> Int { min(50_000, max_pull(pattern)) }
+pub fn tolerance(pattern: Pattern) -> Int { min(50_000, play(pattern)) }
 
 // The most that an uneven line's gap can differ from the pattern's, with room to mismeasure it.
 pub fn max_unevenness(pattern: Pattern) -> Int {
-  min(max_pull(pattern) + 2 * tolerance(pattern), max_snap(pattern))
+  min(play(pattern) + 2 * tolerance(pattern), max_snap(pattern))
 }
 
 // Anything shorter is a speck, and anything longer is a solid line or pale pavement.

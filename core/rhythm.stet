@@ -11,7 +11,7 @@ part rhythm/start, rhythm/beat, rhythm/terms
 part proofs/phase, proofs/steps
 
 import ./limits {
-  could_be_dash, gate, is_most_of_dash, is_nearly_whole, is_overlong, is_whole, max_pull, max_snap,
+  could_be_dash, gate, is_most_of_dash, is_nearly_whole, is_overlong, is_whole, play, max_snap,
   max_unevenness, tolerance,
 }
 import ./marks { Mark }
@@ -26,7 +26,7 @@ pub type FirstDash = after(Length) | on_old_line
 // A rhythm that's waiting places no dashes.
 pub type Lock = waiting | free | locked
 
-// What a survey has shown of a steady line's cycle. A measured one is adrift once a long hole has
+// What a survey has shown of a sure line's cycle. A measured one is adrift once a long hole has
 // let the measurement's own error add up, and until it's measured again.
 pub type Cycle = unmeasured | measured | adrift
 
@@ -40,7 +40,7 @@ pub type Rhythm {
   // A dash that started before this would crowd the last one, or be too late for the guns.
   pub readonly earliest: Position = 0,
   // How much longer the old line's cycle is than the pattern's.
-  pub readonly trim: Int = 0,
+  pub readonly cycle_offset: Int = 0,
   // The number of dashes that have been placed since a mark last fitted.
   pub readonly unconfirmed: Size = 0,
   // Whether that mark came before its own dash was placed, so that the count includes that dash.
@@ -49,7 +49,7 @@ pub type Rhythm {
   pub readonly stray: Mark? = none,
   // Whether a whole old dash lay just where it was expected, or the line was measured, and no two
   // marks have disagreed since.
-  pub readonly is_steady: Bool = false,
+  pub readonly is_sure: Bool = false,
   pub readonly doubt: Doubt? = none,
   pub readonly survey: Survey = Survey(),
   pub readonly cycle: Cycle = :unmeasured,
@@ -58,13 +58,15 @@ pub type Rhythm {
 }
   // The period is within two fifths of the gate of the pattern's cycle, and is exactly that cycle
   // unless there's an old line to follow.
-  claim 5 * @trim.abs() <= 2 * gate_limit(@pattern)
-  claim @lock is :locked or (@trim == 0 and @unconfirmed == 0)
-  claim if @doubt is some(doubt) { 5 * doubt.beat.trim.abs() <= 2 * gate_limit(@pattern) }
+  claim 5 * @cycle_offset.abs() <= 2 * gate_limit(@pattern)
+  claim @lock is :locked or (@cycle_offset == 0 and @unconfirmed == 0)
+  claim if @doubt is some(doubt) {
+    5 * doubt.beat.cycle_offset.abs() <= 2 * gate_limit(@pattern)
+  }
 
-  claim @lock is :locked or not @is_steady or (@lock is :free and @doubt is none)
+  claim @lock is :locked or not @is_sure or (@lock is :free and @doubt is none)
   claim @lock is not :waiting or @doubt is none
-  claim @cycle is :unmeasured or (@is_steady and @lock is :locked)
+  claim @cycle is :unmeasured or (@is_sure and @lock is :locked)
 
   // The first of a lock's two marks is always the size of a dash in the pattern that's in force.
   claim if @stray is some(mark) {
@@ -72,16 +74,16 @@ pub type Rhythm {
   }
 
   // A doubted beat starts close to the rhythm's own, and they part by at most an eighth of a dash
-  // with each dash. Unless the line is steady, it starts on the doubted mark's front edge.
+  // with each dash. Unless the rhythm is sure, it starts on the doubted mark's front edge.
   claim if @doubt is some(doubt) {
-    parting = doubt.beat.trim - @trim
+    parting = doubt.beat.cycle_offset - @cycle_offset
     first_distance = doubt.beat.next - @next - doubt.age.dashes * parting
-    period = @pattern.dash + @pattern.gap + doubt.beat.trim
+    period = @pattern.dash + @pattern.gap + doubt.beat.cycle_offset
     doubt.age.dashes >= 0
       and 8 * parting.abs() <= @pattern.dash
       and if @lock is :locked { first_distance.abs() <= gate_limit(@pattern) } else { parting == 0 }
-      and if not @is_steady {
-        @trim == 0 and doubt.beat.next == doubt.mark.start + doubt.age.dashes * period
+      and if not @is_sure {
+        @cycle_offset == 0 and doubt.beat.next == doubt.mark.start + doubt.age.dashes * period
       }
   }
 
@@ -121,30 +123,27 @@ pub fn Rhythm.request(edit self, pattern: Pattern) {
   @requested = if pattern == @pattern { none } else { pattern }
 }
 
-fn Rhythm.beat(self) -> Beat { Beat { next: @next, trim: @trim } }
+fn Rhythm.beat(self) -> Beat { Beat { next: @next, cycle_offset: @cycle_offset } }
 
-// How far an old dash in its place can seem to be from the rhythm's own beat.
+// How far an old dash in its place can seem to be from the rhythm's own beat. That's more than the
+// tolerance once the beat is adrift.
 fn Rhythm.leeway(self) -> Int {
-  if @cycle is :adrift {
-    min(3 * tolerance(@pattern), max_pull(@pattern))
-  } else {
-    tolerance(@pattern)
-  }
+  if @cycle is :adrift { min(3 * tolerance(@pattern), play(@pattern)) } else { tolerance(@pattern) }
 }
 
-fn Rhythm.agrees(self, mark: Mark) -> Bool {
+fn Rhythm.is_within_leeway(self, mark: Mark) -> Bool {
   @beat().phase_error(mark, @pattern).abs() <= @leeway()
 }
 
 // Counts the dashes of a new beat that it's too late to cover half of. The guns wait for a later
 // one.
 fn Rhythm.count_too_late(self, beat: Beat) -> Int {
-  max(@earliest - beat.next - @pattern.dash / 2, 0).ceil_div(@pattern.cycle() + beat.trim)
+  max(@earliest - beat.next - @pattern.dash / 2, 0).ceil_div(@pattern.cycle() + beat.cycle_offset)
 }
 
 fn Rhythm.run_free(edit self) {
   proved require @lock is not :waiting
 
-  (@lock, @trim, @unconfirmed) = (:free, 0, 0)
-  (@is_steady, @cycle, @doubt) = (false, :unmeasured, none)
+  (@lock, @cycle_offset, @unconfirmed) = (:free, 0, 0)
+  (@is_sure, @cycle, @doubt) = (false, :unmeasured, none)
 }

@@ -23,7 +23,7 @@ test "the end of the mark that took a lock can move the phase by the whole gate"
   var rhythm = locked(:on_old_line, mark_at(12 * meter), late)
   expect rhythm.next == 24 * meter and rhythm.doubt_distance() == late
   rhythm.follow(mark_at(24 * meter + late))
-  expect rhythm.next == 24 * meter + late and rhythm.trim == 0
+  expect rhythm.next == 24 * meter + late and rhythm.cycle_offset == 0
 }
 
 test "a doubted beat can part from the rhythm by an eighth of a dash with each dash" {
@@ -37,5 +37,5 @@ test "a doubted beat can part from the rhythm by an eighth of a dash with each d
 test "a mark outside the gate takes no lock, though the sensor missed half of the first old dash" {
   seen = mark_at(13_500_000, line.dash / 2)
   rhythm = locked(:after(12 * meter), seen, late: 1_500_000, sensor_start: seen.start)
-  expect rhythm.is_steady and rhythm.lock is :free and rhythm.next == 24 * meter
+  expect rhythm.is_sure and rhythm.lock is :free and rhythm.next == 24 * meter
 }

@@ -17,7 +17,7 @@ pub fn Spacing.new(from: Mark, to: Mark, pattern: Pattern) -> Spacing {
 }
 
 // Returns how much longer each of those cycles is than the pattern's.
-pub fn Spacing.trim(self) -> Int { @excess / @cycles }
+pub fn Spacing.cycle_offset(self) -> Int { @excess / @cycles }
 
 // Four marks, in the order of the road.
 pub data Row { first: Mark, second: Mark, third: Mark, last: Mark }
@@ -30,8 +30,8 @@ fn Row.unevenness(self, pattern: Pattern) -> Int? {
   to_last = Spacing(@first, @last, pattern)
   if not (0 < to_second.cycles < to_third.cycles < to_last.cycles <= 4) { return none }
   max(
-    (to_second.excess - to_second.cycles * to_last.trim()).abs(),
-    (to_third.excess - to_third.cycles * to_last.trim()).abs(),
+    (to_second.excess - to_second.cycles * to_last.cycle_offset()).abs(),
+    (to_third.excess - to_third.cycles * to_last.cycle_offset()).abs(),
   )
 }
 

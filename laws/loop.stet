@@ -2,8 +2,8 @@
 // early.
 //
 // `phase` is how far the loop is from the middle of that band, at the last old dash that it
-// followed. `since` dashes have been placed from that one on, and `trim` adds to the phase with
-// each.
+// followed. `since` dashes have been placed from that one on, and `cycle_offset` adds to the phase
+// with each.
 part of proved
 
 // The most that the sensor can be past where the wheel last put it.
@@ -21,18 +21,19 @@ pub spec fn times(count: Int, n: Int) -> Int {
 }
 
 // Where the sensor's own error can take the loop. A change of phase goes with about an eighth as
-// much change of trim, so `8 * trim - phase` is what stays small. These numbers and the next were
-// found by running the steps below until the region stopped growing, and then rounding up.
-pub spec fn is_calm(phase: Int, trim: Int) -> Bool {
-  phase.abs() <= 6750 and (8 * trim - phase).abs() <= 8400
+// much change of cycle offset, so `8 * cycle_offset - phase` is what stays small. These numbers and
+// the next were found by running the steps below until the region stopped growing, and then
+// rounding up.
+pub spec fn is_calm(phase: Int, cycle_offset: Int) -> Bool {
+  phase.abs() <= 6750 and (8 * cycle_offset - phase).abs() <= 8400
 }
 
 // Where a patch can take it too. Three dashes on, an old one is still within 50 mm of its place.
-pub spec fn is_on_line(phase: Int, trim: Int) -> Bool {
+pub spec fn is_on_line(phase: Int, cycle_offset: Int) -> Bool {
   phase.abs() <= 30_000
-    and trim.abs() <= 9000
-    and (8 * trim - phase).abs() <= 63_000
-    and (phase + 3 * trim).abs() <= 43_900
+    and cycle_offset.abs() <= 9000
+    and (8 * cycle_offset - phase).abs() <= 63_000
+    and (phase + 3 * cycle_offset).abs() <= 43_900
 }
 
 // A mark that's within the blur of a whole dash pulls by nearly all of its error.
@@ -56,36 +57,44 @@ pub spec fn is_pull_to_line(off: Int, error: Int, pull: Int) -> Bool {
 // An old dash, `ahead` dashes after the last one, keeps the loop in whichever region it's in.
 pub proof fn old_dash_keeps_loop(
   phase: Int,
-  trim: Int,
+  cycle_offset: Int,
   ahead: Int,
   since: Int,
   unconfirmed: Int,
   error: Int,
   pull: Int,
 ) {
-  spec off = phase + times(ahead, trim)
+  spec off = phase + times(ahead, cycle_offset)
   spec gain = pull / (8 + unconfirmed)
   spec new_phase = off + pull - times(since - ahead, gain)
 
   require 1 <= ahead <= 3, ahead <= since <= ahead + 1, 0 <= unconfirmed <= since
   require is_pull_to_line(off, error, pull)
 
-  claim if is_calm(phase, trim) and (unconfirmed >= since - 1 or trim == 0) {
-    is_calm(new_phase, trim + gain)
+  claim if is_calm(phase, cycle_offset) and (unconfirmed >= since - 1 or cycle_offset == 0) {
+    is_calm(new_phase, cycle_offset + gain)
   }
 
-  claim if is_on_line(phase, trim)
-      or (trim == 0 and error.abs() <= 50_000 and 50 * pull.abs() >= 49 * error.abs() - 50) {
-    is_on_line(new_phase, trim + gain)
+  claim if is_on_line(phase, cycle_offset)
+      or (cycle_offset == 0
+        and error.abs() <= 50_000
+        and 50 * pull.abs() >= 49 * error.abs() - 50) {
+    is_on_line(new_phase, cycle_offset + gain)
   }
 }
 
 // The 25 mm that a patch can pull a calm loop leaves it on the line.
-pub proof fn patch_keeps_loop(phase: Int, trim: Int, since: Int, unconfirmed: Int, pull: Int) {
+pub proof fn patch_keeps_loop(
+  phase: Int,
+  cycle_offset: Int,
+  since: Int,
+  unconfirmed: Int,
+  pull: Int,
+) {
   spec gain = pull / (8 + unconfirmed)
 
-  require 1 <= since <= 4, 0 <= unconfirmed <= since, unconfirmed >= since - 1 or trim == 0
-  require is_calm(phase, trim), pull.abs() <= 25_000
+  require 1 <= since <= 4, 0 <= unconfirmed <= since, unconfirmed >= since - 1 or cycle_offset == 0
+  require is_calm(phase, cycle_offset), pull.abs() <= 25_000
 
-  claim is_on_line(phase + pull - times(since, gain), trim + gain)
+  claim is_on_line(phase + pull - times(since, gain), cycle_offset + gain)
 }

@@ -4,12 +4,12 @@ part of proved
 
 // The loop's phase at slot 0, from the middle of the band in which the sensor sees an edge.
 pub spec fn Scene.phase(self, rhythm: Rhythm, since: Int) -> Int {
-  rhythm.next - @start(since) - times(since, rhythm.trim) + blur / 2
+  rhythm.next - @start(since) - times(since, rhythm.cycle_offset) + blur / 2
 }
 
 // Where the rhythm's own beat has a slot's dash.
 pub spec fn Scene.expected(self, rhythm: Rhythm, since: Int, slot: Int) -> Int {
-  @start(slot) + @phase(rhythm, since) + times(slot, rhythm.trim) - blur / 2
+  @start(slot) + @phase(rhythm, since) + times(slot, rhythm.cycle_offset) - blur / 2
 }
 
 // Says whether the patch starts within half a gap of the old dash that starts at `start`.
@@ -52,7 +52,7 @@ pub spec fn Scene.is_free(self, rhythm: Rhythm, since: Int) -> Bool {
     and (since <= 1 or rhythm.earliest >= rhythm.next - @pattern.gap / 2 - 1)
     and if not @has_passed_patch and rhythm.stray is some(mark) {
       @has_passed_dash
-        and rhythm.is_steady
+        and rhythm.is_sure
         and is_seen_edge(mark.start, @start(0))
         and is_seen_edge(mark.end, @end(0))
     }
@@ -61,12 +61,12 @@ pub spec fn Scene.is_free(self, rhythm: Rhythm, since: Int) -> Bool {
 // The driver is sure. If the patch's own mark took the lock, it's still under the sensor, in doubt.
 pub spec fn Scene.is_locked_before_patch(self, rhythm: Rhythm, since: Int, current: Mark?) -> Bool {
   @has_passed_dash
-    and rhythm.is_steady
+    and rhythm.is_sure
     and rhythm.stray is none
-    and is_calm(@phase(rhythm, since), rhythm.trim)
-    and (rhythm.unconfirmed >= since - 1 or rhythm.trim == 0)
+    and is_calm(@phase(rhythm, since), rhythm.cycle_offset)
+    and (rhythm.unconfirmed >= since - 1 or rhythm.cycle_offset == 0)
     and if rhythm.doubt is some(doubt) {
-      rhythm.trim == 0
+      rhythm.cycle_offset == 0
         and rhythm.next == @start(since)
         and since >= 1
         and 50_000 < (doubt.mark.start - @start(1)).abs() <= @gate() + blur
@@ -83,16 +83,16 @@ pub spec fn Scene.is_locked_after_patch(
   current: Mark?,
   sensor: Int,
 ) -> Bool {
-  if is_on_line(@phase(rhythm, since), rhythm.trim)
+  if is_on_line(@phase(rhythm, since), rhythm.cycle_offset)
       and @has_only_old_doubt(rhythm, since, current, sensor) {
-    if rhythm.is_steady or (rhythm.trim == 0 and rhythm.doubt is not none) { return true }
+    if rhythm.is_sure or (rhythm.cycle_offset == 0 and rhythm.doubt is not none) { return true }
   }
 
   mark = current else return false
   slot = @slot_of(mark)
   off = (mark.start - @expected(rhythm, since, slot)).abs()
-  not rhythm.is_steady
-    and rhythm.trim == 0
+  not rhythm.is_sure
+    and rhythm.cycle_offset == 0
     and rhythm.stray is none
     and slot > 0
     and slot <= since
@@ -110,8 +110,8 @@ pub spec fn Scene.is_raised_by(self, doubt: Doubt, current: Mark?, age: Int) -> 
     and doubt.mark.start == mark.start
     and doubt.mark.end <= mark.end
     and doubt.mark.end <= mark.start + @pattern.dash + @gate()
-    and doubt.beat.trim.abs() <= @gate() / 4
-    and doubt.beat.next == mark.start + times(age, @cycle() + doubt.beat.trim)
+    and doubt.beat.cycle_offset.abs() <= @gate() / 4
+    and doubt.beat.next == mark.start + times(age, @cycle() + doubt.beat.cycle_offset)
 }
 
 // A doubt whose mark has ended can only move the dash beside the patch.
@@ -125,10 +125,10 @@ pub spec fn Scene.has_only_old_doubt(
   doubt = rhythm.doubt else return true
   doubt.mark.start < (current?.start else sensor)
     and (doubt.beat.next - rhythm.next).abs() <= @gate() + blur + times(since, @gate() / 4)
-    and (doubt.beat.trim - rhythm.trim).abs() <= @gate() / 4
+    and (doubt.beat.cycle_offset - rhythm.cycle_offset).abs() <= @gate() / 4
     and doubt.mark.end <= doubt.beat.next + @pattern.dash + @gate()
     and if doubt.beat.next < doubt.mark.end {
-      if rhythm.is_steady {
+      if rhythm.is_sure {
         is_beside(@patch, @start(since), @pattern)
       } else {
         is_seen_edge(doubt.beat.next, @start(since))
@@ -206,7 +206,7 @@ pub proof fn old_dash_keeps_track(
   claim slot <= since <= slot + 1
   claim scene.past_dash(slot).is_tracked(after, since - slot, none, to)
 
-  spec period = scene.cycle() + before.trim
+  spec period = scene.cycle() + before.cycle_offset
   spec error = if before.cycle is :measured and before.doubt?.mark.start != mark.start {
     centered(mark.start - before.next, period)
   } else {
@@ -224,23 +224,20 @@ pub proof fn old_dash_keeps_track(
   }
 
   spec phase = scene.phase(before, since)
-  spec off = phase + times(slot, before.trim)
+  spec off = phase + times(slot, before.cycle_offset)
   if before.lock is :locked {
     prove (off + error).abs() <= blur / 2 + 2
     if before.doubt?.mark.start == mark.start {
-      prove pull == error and after.trim == 0 and after.doubt == before.doubt
+      prove pull == error and after.cycle_offset == 0 and after.doubt == before.doubt
     } else {
       prove error.abs() <= 50_000
       spec length = min(mark.end - mark.start, scene.pattern.dash)
       spec weighted = error * length / scene.pattern.dash
       weight_is_nearly_whole(error, length, scene.pattern.dash)
-      prove pull == if before.is_steady { weighted.clamp(-25_000, 25_000) } else { weighted }
-      prove after.is_steady
-        and after.doubt is none
-        and after.stray is none
-        and after.unconfirmed == 0
-      prove after.trim == before.trim + pull / (8 + before.unconfirmed)
-      old_dash_keeps_loop(phase, before.trim, slot, since, before.unconfirmed, error, pull)
+      prove pull == if before.is_sure { weighted.clamp(-25_000, 25_000) } else { weighted }
+      prove after.is_sure and after.doubt is none and after.stray is none and after.unconfirmed == 0
+      prove after.cycle_offset == before.cycle_offset + pull / (8 + before.unconfirmed)
+      old_dash_keeps_loop(phase, before.cycle_offset, slot, since, before.unconfirmed, error, pull)
     }
   }
 }
@@ -261,10 +258,10 @@ pub proof fn patch_keeps_track(
   require before.after_follow(mark) returns _, after == before.after_follow(mark)
 
   claim scene.past_patch().is_tracked(after, since, none, to)
-  claim after.is_steady or after.lock is :free
+  claim after.is_sure or after.lock is :free
 
   if before.lock is :locked {
-    spec period = scene.cycle() + before.trim
+    spec period = scene.cycle() + before.cycle_offset
     spec error = error_of(mark, scene.pattern, before.next, period)
     spec center = mark.start + (mark.end - mark.start - scene.pattern.dash) / 2 + period / 2
     spec slot = Int(center >= scene.expected(before, since, 1))
@@ -277,19 +274,25 @@ pub proof fn patch_keeps_track(
     prove at_start == mark.start - before.next + (since - slot) * period
     prove error == shift_for(at_start, at_start + mark.end - mark.start - scene.pattern.dash)
     prove pull.abs() <= 25_000
-    prove after.trim == before.trim + pull / (8 + before.unconfirmed)
+    prove after.cycle_offset == before.cycle_offset + pull / (8 + before.unconfirmed)
     if pull != 0 {
-      patch_keeps_loop(scene.phase(before, since), before.trim, since, before.unconfirmed, pull)
+      patch_keeps_loop(
+        scene.phase(before, since),
+        before.cycle_offset,
+        since,
+        before.unconfirmed,
+        pull,
+      )
     }
 
-    prove is_on_line(scene.phase(after, since), after.trim)
-    prove after.is_steady
+    prove is_on_line(scene.phase(after, since), after.cycle_offset)
+    prove after.is_sure
     prove if after.doubt is some(doubt) {
       doubt.mark.start == mark.start
         and (before.doubt == doubt
           or (doubt.mark == mark
             and after.next == before.next
-            and doubt.beat.trim == after.trim
+            and doubt.beat.cycle_offset == after.cycle_offset
             and doubt.beat.next == before.next + error
             and error.abs() <= scene.gate()))
     }
@@ -306,7 +309,7 @@ pub proof fn patch_keeps_track(
   }
 }
 
-// A survey finds the pattern's own cycle, so it leaves a steady loop alone. Any other, it puts on
+// A survey finds the pattern's own cycle, so it leaves a sure loop alone. Any other, it puts on
 // the old dash that has just ended.
 pub proof fn measuring_keeps_track(
   scene: Scene,
@@ -320,13 +323,13 @@ pub proof fn measuring_keeps_track(
   require before.after_measure(mark) returns _, after == before.after_measure(mark)
   require has_only_exact_rows(after.survey, scene.pattern)
   require (since <= 1 and is_seen_edge(mark.start, scene.start(0)))
-    or (scene.has_passed_patch and (before.is_steady or before.lock is :free))
+    or (scene.has_passed_patch and (before.is_sure or before.lock is :free))
 
   claim scene.is_tracked(after, since, none, sensor)
 
-  if before.lock is :locked and not before.is_steady and after.is_steady {
-    spec period = scene.cycle() + after.trim
-    prove after.trim.abs() <= 6000
+  if before.lock is :locked and not before.is_sure and after.is_sure {
+    spec period = scene.cycle() + after.cycle_offset
+    prove after.cycle_offset.abs() <= 6000
     if since == 0 {
       centered_is_nearest(mark.start - before.next, period, 0)
     } else {
@@ -356,7 +359,7 @@ pub proof fn locking_keeps_track(
 
   if current is some(mark) {
     spec slot = if scene.has_passed_patch { scene.slot_of(mark) } else { 1 }
-    spec period = scene.cycle() + before.trim
+    spec period = scene.cycle() + before.cycle_offset
     if scene.has_passed_patch or scene.would_lock(before, current) {
       prove 1 <= slot <= since <= slot + 1
       if since == slot {
@@ -379,7 +382,7 @@ pub proof fn locking_keeps_track(
         error_from(stray, scene.pattern, before.next, period, 2)
       }
 
-      prove after.is_steady
+      prove after.is_sure
     }
 
     if before.lock is :free and after.lock is :locked {
@@ -404,18 +407,18 @@ proof fn lock_lands_on_slot(before: Rhythm, after: Rhythm, mark: Mark, start: In
 
   spec off = (mark.start - after.next + times(placed, cycle)).abs()
 
-  claim if after.is_steady { after.next == before.next } else { off <= gate }
+  claim if after.is_sure { after.next == before.next } else { off <= gate }
   claim if after.doubt is some(doubt) {
     if doubt.mark == mark {
       off > 50_000
-        and doubt.beat.trim.abs() <= gate / 4
-        and doubt.beat.next == mark.start + times(placed, cycle + doubt.beat.trim)
+        and doubt.beat.cycle_offset.abs() <= gate / 4
+        and doubt.beat.next == mark.start + times(placed, cycle + doubt.beat.cycle_offset)
     } else {
       // The doubt is the earlier mark's, and that was out of place.
-      after.is_steady
+      after.is_sure
         and before.stray == doubt.mark
         and error_of(doubt.mark, before.pattern, before.next, cycle).abs() > 50_000
-        and doubt.beat.trim == 0
+        and doubt.beat.cycle_offset == 0
         and (doubt.beat.next - after.next).abs() <= gate
         and doubt.mark.end <= mark.start - before.pattern.gap + gate + 50_000
     }
@@ -424,8 +427,8 @@ proof fn lock_lands_on_slot(before: Rhythm, after: Rhythm, mark: Mark, start: In
   }
 
   stray = before.stray else return
-  spec trim = ((mark.start - stray.start - cycle) / 2).clamp(-gate / 4, gate / 4)
-  spec skipped = max(too_late_by, 0).ceil_div(cycle + trim)
+  spec cycle_offset = ((mark.start - stray.start - cycle) / 2).clamp(-gate / 4, gate / 4)
+  spec skipped = max(too_late_by, 0).ceil_div(cycle + cycle_offset)
   spec cycles = (mark.start - before.next + cycle / 2).floor_div(cycle)
   if placed == 0 { prove skipped == 0 and cycles == 0 } else { prove skipped == 1 and cycles == -1 }
 }

@@ -58,7 +58,7 @@ proof fn error_of_nearest(mark: Mark, pattern: Pattern, next: Int, period: Int) 
 
 // A mark that lies within one of a beat's dashes has no phase error to speak of.
 proof fn covered_mark_agrees(beat: Beat, mark: Mark, pattern: Pattern) {
-  spec period = pattern.dash + pattern.gap + beat.trim
+  spec period = pattern.dash + pattern.gap + beat.cycle_offset
   spec limit = place_limit(pattern)
 
   require period > 0

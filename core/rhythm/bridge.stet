@@ -16,7 +16,7 @@ fn Rhythm.confirm(edit self, mark: Mark) {
 
 // Says whether a mark is longer than a dash, and covers nearly all of one of the rhythm's.
 fn Rhythm.could_hide_dash(self, mark: Mark) -> Bool {
-  to_dash = (@next + @leeway() - mark.start).floor_mod(@pattern.cycle() + @trim)
+  to_dash = (@next + @leeway() - mark.start).floor_mod(@pattern.cycle() + @cycle_offset)
   is_overlong(mark, @pattern)
     and mark.length() - to_dash >= @pattern.dash - @pattern.dash / 10 - 2 * @leeway()
 }

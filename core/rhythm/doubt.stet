@@ -15,10 +15,10 @@ fn Doubt.is_on_next_dash(self) -> Bool { @beat.next < @mark.end }
 fn Rhythm.beat_for(self, mark: Mark) -> Beat {
   own = @beat()
   doubted = @doubt?.beat else return own
-  if @agrees(mark) { return own }
+  if @is_within_leeway(mark) { return own }
 
   // After two odd marks, the second is only believed over the first if it's a whole dash.
-  if @is_steady and not is_whole(mark, @pattern) { return doubted }
+  if @is_sure and not is_whole(mark, @pattern) { return doubted }
   is_nearer = doubted.phase_error(mark, @pattern).abs() < own.phase_error(mark, @pattern).abs()
   if is_nearer { doubted } else { own }
 }

@@ -12,15 +12,15 @@ pub fn Rhythm.try_lock(edit self, mark: Mark) {
   // After a dash of the driver's own has gone on a whole old one, it takes two marks that are both
   // out of place to lock it to another beat.
   claim if old @lock is :free
-      and old @is_steady
+      and old @is_sure
       and old @stray is some(earlier)
       and ((old @beat()).covers(earlier, @pattern) or (old @beat()).covers(mark, @pattern)) {
     identical(self, old self)
-      or (@is_steady and @trim == 0 and (@next - old @next) % @pattern.cycle() == 0)
+      or (@is_sure and @cycle_offset == 0 and (@next - old @next) % @pattern.cycle() == 0)
   }
 
   // Any two marks that are near enough to a cycle apart do take a lock, if there was none. Only a
-  // steady rhythm may pass them over, if one is in place and the second is outside its gate.
+  // sure rhythm may pass them over, if one is in place and the second is outside its gate.
   claim if old @stray is some(earlier)
       and (mark.start - earlier.start - @pattern.dash - @pattern.gap).abs() <= gate_limit(@pattern)
       and @pattern.dash <= 2 * mark.length() <= 2 * @pattern.dash {
@@ -28,7 +28,7 @@ pub fn Rhythm.try_lock(edit self, mark: Mark) {
     first_error = error_of(earlier, @pattern, @next, cycle).abs()
     second_error = error_of(mark, @pattern, @next, cycle).abs()
     @lock is :locked
-      or (old @is_steady
+      or (old @is_sure
         and min(first_error, second_error) <= place_limit(@pattern)
         and centered(mark.start - @next, cycle).abs() > gate_limit(@pattern))
   }
@@ -45,7 +45,7 @@ pub fn Rhythm.try_lock(edit self, mark: Mark) {
   // Otherwise this dash is expected a cycle after the stray mark's, which wear or a patch may leave
   // some room to move.
   is_borne_out = @beat().agrees(stray, @pattern) or @beat().agrees(mark, @pattern)
-  keeps_phase = @lock is :free and @is_steady and is_borne_out
+  keeps_phase = @lock is :free and @is_sure and is_borne_out
   by_end = stray.end - @pattern.dash
   expected = if keeps_phase {
     @next + (mark.start - @next + cycle / 2).floor_div(cycle) * cycle
@@ -56,18 +56,18 @@ pub fn Rhythm.try_lock(edit self, mark: Mark) {
   // This mark is too far from that phase to be one of its dashes.
   if keeps_phase and (mark.start - expected).abs() > gate(@pattern) { return }
 
-  trim = (excess / 2).clamp(-gate(@pattern) / 4, gate(@pattern) / 4)
-  skipped = @count_too_late(Beat { next: mark.start, trim })
-  beat = Beat { next: mark.start + skipped * (cycle + trim), trim }
+  cycle_offset = offset_from_one_gap(excess, @pattern)
+  skipped = @count_too_late(Beat { next: mark.start, cycle_offset })
+  beat = Beat { next: mark.start + skipped * (cycle + cycle_offset), cycle_offset }
 
   // If the phase is kept against the stray mark, that one is doubted, as it would be had the lock
   // come before it. This mark can then bear it out.
   error = @beat().phase_error(stray, @pattern)
   is_odd = tolerance(@pattern) < error.abs() <= gate(@pattern) and not is_overlong(stray, @pattern)
-  (@lock, @next, @trim) = (:locked, expected + skipped * cycle, 0)
-  (@is_steady, @cycle) = (keeps_phase, :unmeasured)
+  (@lock, @next, @cycle_offset) = (:locked, expected + skipped * cycle, 0)
+  (@is_sure, @cycle) = (keeps_phase, :unmeasured)
   @doubt = if keeps_phase and is_odd {
-    Doubt { mark: stray, beat: Beat { next: @next + error, trim: 0 } }
+    Doubt { mark: stray, beat: Beat { next: @next + error, cycle_offset: 0 } }
   } else if (mark.start - expected).abs() > tolerance(@pattern) {
     Doubt { mark, beat, age: proof_only(Age { dashes: skipped }) }
   } else {
@@ -84,4 +84,11 @@ fn Rhythm.is_under_dash(self, mark: Mark) -> Bool {
   is_cut_off = mark.start <= @sensor_start + tolerance(@pattern)
   (is_cut_off or is_whole(mark, @pattern))
     and @beat().agrees(Mark { start: mark.end - @pattern.dash, end: mark.end }, @pattern)
+}
+
+// One gap may just be uneven, so only half of its excess is taken for the line's. A quarter of the
+// gate is at most an eighth of a dash, which is as fast as a doubted beat may part from the
+// rhythm's own. Only later marks can take the offset all the way to the play.
+fn offset_from_one_gap(excess: Int, pattern: Pattern) -> Int {
+  (excess / 2).clamp(-gate(pattern) / 4, gate(pattern) / 4)
 }

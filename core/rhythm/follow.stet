@@ -25,9 +25,9 @@ pub fn Rhythm.follow(edit self, mark: Mark) {
 
   // The end of the mark that raised a doubt moves a new lock by no more than the gate, and a new
   // pattern by no more than that mark moved its first dash. It leaves their periods alone.
-  claim if old @doubt is some(doubt) and doubt.mark.start == mark.start and not old @is_steady {
+  claim if old @doubt is some(doubt) and doubt.mark.start == mark.start and not old @is_sure {
     most = if @lock is :locked { gate_limit(@pattern) } else { (doubt.beat.next - old @next).abs() }
-    (@next - old @next).abs() <= most and @trim == 0
+    (@next - old @next).abs() <= most and @cycle_offset == 0
   }
 
   claim @stray is none or @stray == old @stray or @stray == mark
@@ -40,44 +40,46 @@ pub fn Rhythm.follow(edit self, mark: Mark) {
     identical(self, old self)
   }
 
-  // On a steady line, one mark of any size in any place leaves the beat as it was, to within 25 mm,
-  // or 50 if it's adrift.
-  claim if old @is_steady and (old @doubt?.mark.start else mark.start) == mark.start {
-    @is_steady and (@next - old @next).abs() <= nudge and (@trim - old @trim).abs() <= nudge / 8
+  // If the rhythm is sure, one mark of any size in any place leaves the beat as it was, to within
+  // 25 mm, or 50 if it's adrift.
+  claim if old @is_sure and (old @doubt?.mark.start else mark.start) == mark.start {
+    @is_sure
+      and (@next - old @next).abs() <= nudge
+      and (@cycle_offset - old @cycle_offset).abs() <= nudge / 8
   }
 
   // And a whole dash that's where it was due doesn't move it at all, whatever is in doubt.
-  claim if old @is_steady and (old @beat()).is_on(mark, @pattern) {
-    @is_steady and @beat() == old @beat()
+  claim if old @is_sure and (old @beat()).is_on(mark, @pattern) {
+    @is_sure and @beat() == old @beat()
   }
 
-  // A whole dash within 50 mm of its place makes a locked line steady, and clears any earlier
+  // A whole dash within 50 mm of its place makes a locked rhythm sure, and clears any earlier
   // doubt.
   claim if @lock is :locked and (old @beat()).is_near(mark, @pattern) {
-    if old @doubt?.mark.start != mark.start { @is_steady and @doubt is none }
+    if old @doubt?.mark.start != mark.start { @is_sure and @doubt is none }
   }
 
-  // It makes a free one steady too, so that a run's first dash isn't forgotten.
+  // It makes a free one sure too, so that a run's first dash isn't forgotten.
   claim if @lock is :free and (old @beat()).is_near(mark, @pattern) {
-    if old @doubt?.mark.start != mark.start { @is_steady }
+    if old @doubt?.mark.start != mark.start { @is_sure }
   }
 
-  // On a steady line it only nudges the phase, and by no more than one of its ends is out.
-  claim if old @is_steady and (old @beat()).is_near(mark, @pattern) {
-    at_start = centered(mark.start - old @next, @pattern.dash + @pattern.gap + old @trim)
+  // If the rhythm is sure, it only nudges the phase, and by no more than one of its ends is out.
+  claim if old @is_sure and (old @beat()).is_near(mark, @pattern) {
+    at_start = centered(mark.start - old @next, @pattern.dash + @pattern.gap + old @cycle_offset)
     at_end = at_start + mark.length() - @pattern.dash
-    @is_steady
+    @is_sure
       and max(min(min(at_start, at_end), 0), -nudge) <= @next - old @next
       and @next - old @next <= min(max(max(at_start, at_end), 0), nudge)
-      and 8 * (@trim - old @trim).abs() <= (@next - old @next).abs()
+      and 8 * (@cycle_offset - old @cycle_offset).abs() <= (@next - old @next).abs()
   }
 
-  // Wear never leaves a steady line in doubt. What's left of an old dash in its place ends any say
+  // Wear never leaves a sure rhythm in doubt. What's left of an old dash in its place ends any say
   // that a patch had, and has none of its own.
-  claim if old @is_steady
+  claim if old @is_sure
       and @pattern.dash / 5 <= mark.length() <= @pattern.dash + place_limit(@pattern)
       and (old @beat()).covers(mark, @pattern) {
-    @is_steady and @doubt is none and (@next - old @next).abs() <= nudge
+    @is_sure and @doubt is none and (@next - old @next).abs() <= nudge
   }
 
   // An uneven line leaves no lag. If a whole dash has been placed, and its gap was within two
@@ -88,29 +90,29 @@ pub fn Rhythm.follow(edit self, mark: Mark) {
       and old @cycle is not :adrift
       and mark.end - mark.start == @pattern.dash {
     cycle = @pattern.dash + @pattern.gap
-    last_start = old @next - 2 * (cycle + old @trim)
+    last_start = old @next - 2 * (cycle + old @cycle_offset)
     beat = @doubt?.beat else @beat()
     if 5 * (mark.start - last_start - cycle).abs() <= 2 * gate_limit(@pattern) {
-      (beat.next - cycle - beat.trim - mark.start).abs() <= place_limit(@pattern)
+      (beat.next - cycle - beat.cycle_offset - mark.start).abs() <= place_limit(@pattern)
     }
   }
 
   proof doubt_is_within_limit(self)
   proof covered_mark_agrees(@beat(), mark, @pattern)
-  proof error_of_nearest(mark, @pattern, @next, @pattern.dash + @pattern.gap + @trim)
-  proof centered_is_nearest(mark.start - @next, @pattern.dash + @pattern.gap + @trim, 1)
+  proof error_of_nearest(mark, @pattern, @next, @pattern.dash + @pattern.gap + @cycle_offset)
+  proof centered_is_nearest(mark.start - @next, @pattern.dash + @pattern.gap + @cycle_offset, 1)
 
   // A doubt can be raised by a mark's front edge, and only now is its length known.
   if @doubt is some(doubt) and doubt.mark.start == mark.start {
     // While the line is still being found, a mark that can hold a whole dash is taken to have one.
-    if not @is_steady and mark.length() >= @pattern.dash - tolerance(@pattern) {
+    if not @is_sure and mark.length() >= @pattern.dash - tolerance(@pattern) {
       proof moves_onto_mark(mark, @pattern, @next, doubt.age.dashes)
       @next += @beat().phase_error(mark, @pattern)
     }
 
-    // The doubt stands, unless the edge was a patch's, or a steady line's own dash with a worn
+    // The doubt stands, unless the edge was a patch's, or a sure rhythm's own dash with a worn
     // front.
-    is_worn_dash = @is_steady and @beat().agrees(mark, @pattern)
+    is_worn_dash = @is_sure and @beat().agrees(mark, @pattern)
     if @lock is :locked and not is_overlong(mark, @pattern) and not is_worn_dash {
       @confirm(mark)
       return
@@ -122,7 +124,7 @@ pub fn Rhythm.follow(edit self, mark: Mark) {
   if not could_be_dash(mark, @pattern) { return }
   if not @fits(mark) {
     if not is_most_of_dash(mark, @pattern) { return }
-    if @lock is :free and @is_under_dash(mark) { (@is_steady, @doubt) = (true, none) }
+    if @lock is :free and @is_under_dash(mark) { (@is_sure, @doubt) = (true, none) }
     @stray = mark
     return
   }
@@ -134,13 +136,13 @@ pub fn Rhythm.follow(edit self, mark: Mark) {
 
 fn Rhythm.fits(self, mark: Mark) -> Bool {
   is_misread = @cycle is not :unmeasured and is_nearly_whole(mark, @pattern)
-  is_suspect = @is_steady and is_overlong(mark, @pattern) and not is_misread
+  is_suspect = @is_sure and is_overlong(mark, @pattern) and not is_misread
   limit = if is_suspect { tolerance(@pattern) } else { gate(@pattern) }
   @lock is :locked and @beat_for(mark).phase_error(mark, @pattern).abs() <= limit
 }
 
 // The period takes up about one part in this many of each pull, so one odd gap barely changes it.
-const trim_smoothing = 8
+const cycle_smoothing = 8
 
 // Lets a mark that fits raise a doubt, settle one, or pull the loop.
 fn Rhythm.heed(edit self, mark: Mark) {
@@ -149,25 +151,25 @@ fn Rhythm.heed(edit self, mark: Mark) {
 
   beat = @beat_for(mark)
   error = @error_for(beat, mark)
-  agrees = beat.agrees(mark, @pattern) or @agrees(mark)
+  agrees = beat.agrees(mark, @pattern) or @is_within_leeway(mark)
   if @doubt is some(doubt) {
-    // A mark that agrees with both beats only settles it if it's a whole dash, or on a steady line
-    // what's left of one.
+    // A mark that agrees with both beats only settles it if it's a whole dash, or if the rhythm is
+    // sure, what's left of one.
     agrees_with_both = doubt.beat.agrees(mark, @pattern) and @beat().agrees(mark, @pattern)
-    is_telling = if @is_steady { not is_overlong(mark, @pattern) } else { is_whole(mark, @pattern) }
+    is_telling = if @is_sure { not is_overlong(mark, @pattern) } else { is_whole(mark, @pattern) }
     if agrees_with_both and not is_telling { return }
-  } else if @is_steady and not agrees {
+  } else if @is_sure and not agrees {
     @doubt = Doubt { mark, beat: Beat { ..beat, next: beat.next + error } }
     return
   }
 
   // A scrap of paint is weaker evidence than a whole dash. Even a mark that agrees may be a patch,
-  // so on a steady line its pull is kept too small to show.
+  // so its pull on a sure rhythm is kept too small to show.
   weighted = error * min(mark.length(), @pattern.dash) / @pattern.dash
   prove min(error, 0) <= weighted <= max(error, 0)
   prove if mark.length() >= @pattern.dash { weighted == error }
   nudge = if @cycle is :adrift { tolerance(@pattern) } else { tolerance(@pattern) / 2 }
-  most = if @is_steady and agrees { nudge } else { max_pull(@pattern) }
+  most = if @is_sure and agrees { nudge } else { play(@pattern) }
 
   // The next gap starts where an uneven dash really is, so the phase goes all the way to that.
   is_uneven = not agrees and is_nearly_whole(mark, @pattern) and beat.allows_gap(error, @pattern)
@@ -175,19 +177,19 @@ fn Rhythm.heed(edit self, mark: Mark) {
   @next = beat.next + pull
 
   // An error that built up over several cycles says less about each.
-  @trim = limited_trim(beat.trim + pull / (trim_smoothing + @unconfirmed), @pattern)
+  @cycle_offset = within_play(beat.cycle_offset + pull / (cycle_smoothing + @unconfirmed), @pattern)
 
   // If its own dash is already placed, the next is a new period after it, and not an old one.
-  if is_uneven and mark.end <= @next { @next += @trim - beat.trim }
-  @is_steady = agrees and (@is_steady or is_whole(mark, @pattern))
-  if not @is_steady { @cycle = :unmeasured }
+  if is_uneven and mark.end <= @next { @next += @cycle_offset - beat.cycle_offset }
+  @is_sure = agrees and (@is_sure or is_whole(mark, @pattern))
+  if not @is_sure { @cycle = :unmeasured }
   @doubt = none
 }
 
 // A short dash has no phase error until the beat has drifted by all that it has lost. So a measured
 // line goes by front edges, as the survey did.
 fn Rhythm.error_for(self, beat: Beat, mark: Mark) -> Int {
-  spec period = @pattern.dash + @pattern.gap + beat.trim
+  spec period = @pattern.dash + @pattern.gap + beat.cycle_offset
 
   claim if period > 0 {
     result == error_of(mark, @pattern, beat.next, period)

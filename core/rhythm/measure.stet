@@ -19,22 +19,24 @@ pub fn Rhythm.measure(edit self, mark: Mark) {
 
   claim @lock == old @lock and @pattern == old @pattern and @earliest == old @earliest
 
-  // On a line of the pattern's own cycle, it leaves a steady loop alone, even with a patch in the
+  // On a line of the pattern's own cycle, it leaves a sure loop alone, even with a patch in the
   // row.
-  claim if old @is_steady and old @trim.abs() <= 9000 and has_only_exact_rows(@survey, @pattern) {
-    @is_steady and @beat() == old @beat() and @doubt == old @doubt and @stray == old @stray
+  claim if old @is_sure
+      and old @cycle_offset.abs() <= 9000
+      and has_only_exact_rows(@survey, @pattern) {
+    @is_sure and @beat() == old @beat() and @doubt == old @doubt and @stray == old @stray
   }
 
   // It takes any other loop's period no more than 6 mm from that cycle, or than it was.
   claim if has_only_exact_rows(@survey, @pattern) and @pattern.dash >= 750_000 {
-    @trim.abs() <= max(old @trim.abs(), 6000)
+    @cycle_offset.abs() <= max(old @cycle_offset.abs(), 6000)
   }
 
   // A beat that moves goes onto the mark, by the shortest way that leaves time for the next dash.
-  claim if @beat() != old @beat() or @is_steady != old @is_steady {
-    period = @pattern.dash + @pattern.gap + @trim
+  claim if @beat() != old @beat() or @is_sure != old @is_sure {
+    period = @pattern.dash + @pattern.gap + @cycle_offset
     nearest = old @next + centered(mark.start - old @next, period)
-    @is_steady
+    @is_sure
       and @doubt is none
       and @next >= nearest
       and if @earliest <= nearest + @pattern.dash / 2 { @next == nearest }
@@ -48,13 +50,13 @@ pub fn Rhythm.measure(edit self, mark: Mark) {
       and @survey.even_row(@pattern) is some(row)
       and row.last == mark {
     every line: Int {
-      one = (Spacing(row.first, row.third, @pattern).trim() - line).abs()
-      other = (Spacing(row.second, row.last, @pattern).trim() - line).abs()
-      out = (@trim - line).abs()
+      one = (Spacing(row.first, row.third, @pattern).cycle_offset() - line).abs()
+      other = (Spacing(row.second, row.last, @pattern).cycle_offset() - line).abs()
+      out = (@cycle_offset - line).abs()
       if 5 * line.abs() <= 2 * gate_limit(@pattern) {
-        (min(one, other) > 6000 or out <= max((old @trim - line).abs(), 6000))
+        (min(one, other) > 6000 or out <= max((old @cycle_offset - line).abs(), 6000))
           and if max(one, other) <= 6000 {
-            @is_steady and (out <= 6000 or (@trim.abs() <= 9000 and line.abs() <= 12_000))
+            @is_sure and (out <= 6000 or (@cycle_offset.abs() <= 9000 and line.abs() <= 12_000))
           }
       }
     }
@@ -69,24 +71,24 @@ pub fn Rhythm.measure(edit self, mark: Mark) {
   row = @survey.even_row(@pattern) else return
   if @lock is not :locked or row.last != mark { return }
 
-  // On a line of the pattern's own cycle, a steady loop is more exact than four edges are.
-  if @is_steady and @trim.abs() <= max_wander and has_exact_pair(row, @pattern) {
+  // On a line of the pattern's own cycle, a sure loop is more exact than four edges are.
+  if @is_sure and @cycle_offset.abs() <= max_wander and has_exact_pair(row, @pattern) {
     @cycle = :measured
     return
   }
 
   // One of the four may yet be a patch, so the period only moves as far as two separate pairs ask.
   proof survey.pairs_span_two_cycles(row, @pattern)
-  one = Spacing(row.first, row.third, @pattern).trim()
-  other = Spacing(row.second, row.last, @pattern).trim()
-  if min(one.abs(), other.abs()) > max_pull(@pattern) + edge_error { return }
-  trim = limited_trim(@trim.clamp(min(one, other), max(one, other)), @pattern)
-  var beat = Beat { next: @next, trim }
+  one = Spacing(row.first, row.third, @pattern).cycle_offset()
+  other = Spacing(row.second, row.last, @pattern).cycle_offset()
+  if min(one.abs(), other.abs()) > play(@pattern) + edge_error { return }
+  cycle_offset = within_play(@cycle_offset.clamp(min(one, other), max(one, other)), @pattern)
+  var beat = Beat { next: @next, cycle_offset }
   beat.next += beat.front_error(mark, @pattern)
-  beat.next += @count_too_late(beat) * (@pattern.cycle() + trim)
+  beat.next += @count_too_late(beat) * (@pattern.cycle() + cycle_offset)
 
-  (@next, @trim, @doubt, @stray) = (beat.next, trim, none, none)
-  (@is_steady, @cycle) = (true, :measured)
+  (@next, @cycle_offset, @doubt, @stray) = (beat.next, cycle_offset, none, none)
+  (@is_sure, @cycle) = (true, :measured)
   @confirm(mark)
 }
 

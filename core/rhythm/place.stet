@@ -29,16 +29,16 @@ pub fn Rhythm.place(edit self, reach: Position, sensor: Position, under_sensor: 
   // cycle.
   claim if result is some(dash) {
     shorter = min(old @pattern.dash, @pattern.dash)
-    4 * (old @beat()).move_past_trim(dash, old @earliest) <= shorter
+    4 * (old @beat()).move_past_offset(dash, old @earliest) <= shorter
       or (old @doubt is some(doubt)
-        and 4 * doubt.beat.move_past_trim(dash, old @earliest) <= shorter)
+        and 4 * doubt.beat.move_past_offset(dash, old @earliest) <= shorter)
   }
 
   // So the whole move is at most that much more than a doubted beat can be away.
   claim if result is some(dash) {
-    trim = max(old @trim.abs(), (old @doubt?.beat.trim else 0).abs())
+    cycle_offset = max(old @cycle_offset.abs(), (old @doubt?.beat.cycle_offset else 0).abs())
     moved = (dash.start - max(old @next, old @earliest)).abs()
-    4 * (moved - old @doubt_limit() - trim) <= @pattern.dash
+    4 * (moved - old @doubt_limit() - cycle_offset) <= @pattern.dash
   }
 
   // Placing only raises a doubt at a change of pattern, and it's as far out as that dash is.
@@ -52,12 +52,13 @@ pub fn Rhythm.place(edit self, reach: Position, sensor: Position, under_sensor: 
     }
   }
 
-  // On a steady line, the first odd mark moves its dash by no more than that, and not the phase.
-  // That holds at a change of pattern too, though the mark's end may then move it in `follow`.
-  claim if old @is_steady and result is some(dash) {
+  // If the rhythm is sure, the first odd mark moves its dash by no more than that, and not the
+  // phase. That holds at a change of pattern too, though the mark's end may then move it in
+  // `follow`.
+  claim if old @is_sure and result is some(dash) {
     if old @doubt?.is_on_next_dash() else true {
-      4 * (old @beat()).move_past_trim(dash, old @earliest) <= dash.end - dash.start
-        and @next == old @next + @pattern.dash + @pattern.gap + @trim
+      4 * (old @beat()).move_past_offset(dash, old @earliest) <= dash.end - dash.start
+        and @next == old @next + @pattern.dash + @pattern.gap + @cycle_offset
     } else {
       // A later one goes where it was due, or on an old dash that starts within 50 mm of there.
       edge = under_sensor?.start else old @next
@@ -75,7 +76,7 @@ pub fn Rhythm.place(edit self, reach: Position, sensor: Position, under_sensor: 
         and under_sensor is some(mark)
         and has_dash_size(mark, @pattern)
         and ((mark.start - old @next).abs() <= gate_limit(@pattern) / 2
-          or (mark.start - old @next + old @trim).abs() <= uneven_limit(@pattern)) {
+          or (mark.start - old @next + old @cycle_offset).abs() <= uneven_limit(@pattern)) {
       mark.start
     } else {
       old @next
@@ -87,8 +88,8 @@ pub fn Rhythm.place(edit self, reach: Position, sensor: Position, under_sensor: 
 
   claim @lock == old @lock or @lock is :free
 
-  // Only a new pattern or the loss of a lock ends a steady line here.
-  claim if old @requested is none and @lock == old @lock { @is_steady == old @is_steady }
+  // Only a new pattern or the loss of a lock ends being sure here.
+  claim if old @requested is none and @lock == old @lock { @is_sure == old @is_sure }
 
   start = max(@best_start(under_sensor), @earliest)
   is_seen = @has_seen_next(sensor)
@@ -99,9 +100,9 @@ pub fn Rhythm.place(edit self, reach: Position, sensor: Position, under_sensor: 
   }
 
   if @requested.take() is some(pattern) {
-    // On a steady line, the mark that moved this dash only takes the new pattern along with it if
-    // it turns out to be long enough to hold a whole dash.
-    keeps_phase = @is_steady and (@doubt?.is_on_next_dash() else true)
+    // If the rhythm is sure, the mark that moved this dash only takes the new pattern along with it
+    // if it turns out to be long enough to hold a whole dash.
+    keeps_phase = @is_sure and (@doubt?.is_on_next_dash() else true)
 
     // The rest of what was learned about the old line says nothing about one of another pattern.
     @run_free()
@@ -110,7 +111,7 @@ pub fn Rhythm.place(edit self, reach: Position, sensor: Position, under_sensor: 
     if not keeps_phase {
       @next = start
     } else if under_sensor is some(mark) and mark.start == start {
-      @doubt = Doubt { mark, beat: Beat { next: start, trim: 0 } }
+      @doubt = Doubt { mark, beat: Beat { next: start, cycle_offset: 0 } }
     }
   }
 
@@ -123,9 +124,9 @@ pub fn Rhythm.place(edit self, reach: Position, sensor: Position, under_sensor: 
   is_past = is_seen and (@cycle is :unmeasured or under_sensor is none)
   missing = @unconfirmed - Int(@was_confirmed_early) - Int(not is_past)
   if missing > max_bridged { @run_free() }
-  @next += @pattern.cycle() + @trim
+  @next += @pattern.cycle() + @cycle_offset
   if edit @doubt is some(doubt) {
-    doubt.beat.next += @pattern.cycle() + doubt.beat.trim
+    doubt.beat.next += @pattern.cycle() + doubt.beat.cycle_offset
     doubt.age = proof_only(Age { dashes: doubt.age.dashes + 1 })
   }
 

@@ -9,7 +9,7 @@ fn Rhythm.best_start(self, under_sensor: Mark?) -> Position {
   if @doubt is some(doubt) and doubt.is_on_next_dash() {
     // An edge that's too late may still be a late dash with a worn front, so it's met partway.
     edge = doubt.beat.next
-    if not @is_steady or @beat().snaps_to(edge, snap, @pattern) { return edge }
+    if not @is_sure or @beat().snaps_to(edge, snap, @pattern) { return edge }
     return edge.clamp(@next, @next + snap * 4 / 5)
   }
 

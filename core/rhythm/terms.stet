@@ -23,12 +23,12 @@ spec fn pull_limit(mark: Mark, pattern: Pattern) -> Int {
 // that's nearly a whole dash may be an uneven one, so its limit is the gate and an eighth more.
 spec fn is_nudged(before: Beat, after: Beat, mark: Mark, pattern: Pattern) -> Bool {
   (after.next - before.next).abs() <= pull_limit(mark, pattern)
-    and 8 * (after.trim - before.trim).abs() <= pull_limit(mark, pattern)
+    and 8 * (after.cycle_offset - before.cycle_offset).abs() <= pull_limit(mark, pattern)
 }
 
 // Says whether a mark is exactly one of the beat's dashes, behind or ahead.
 spec fn Beat.is_on(self, mark: Mark, pattern: Pattern) -> Bool {
-  period = pattern.dash + pattern.gap + @trim
+  period = pattern.dash + pattern.gap + @cycle_offset
   mark.end - mark.start == pattern.dash
     and period > 0
     and (mark.start - @next).floor_mod(period) == 0
@@ -36,7 +36,7 @@ spec fn Beat.is_on(self, mark: Mark, pattern: Pattern) -> Bool {
 
 // Says whether a mark is one of them to within 50 mm, at each end and in its length.
 spec fn Beat.is_near(self, mark: Mark, pattern: Pattern) -> Bool {
-  at_start = centered(mark.start - @next, pattern.dash + pattern.gap + @trim)
+  at_start = centered(mark.start - @next, pattern.dash + pattern.gap + @cycle_offset)
   excess = mark.end - mark.start - pattern.dash
   max(max(at_start.abs(), (at_start + excess).abs()), excess.abs()) <= place_limit(pattern)
 }
@@ -44,15 +44,15 @@ spec fn Beat.is_near(self, mark: Mark, pattern: Pattern) -> Bool {
 // Says whether a mark lies within one of them, give or take 50 mm, as whatever wear leaves does.
 spec fn Beat.covers(self, mark: Mark, pattern: Pattern) -> Bool {
   limit = place_limit(pattern)
-  period = pattern.dash + pattern.gap + @trim
+  period = pattern.dash + pattern.gap + @cycle_offset
   period > 0
     and (mark.start - @next + limit).floor_mod(period) + mark.end - mark.start
       < pattern.dash + 2 * limit
 }
 
 // How far a dash is from the beat's next, beyond how far the beat's period is from the cycle.
-spec fn Beat.move_past_trim(self, dash: Dash, earliest: Int) -> Int {
-  (dash.start - max(@next, earliest)).abs() - @trim.abs()
+spec fn Beat.move_past_offset(self, dash: Dash, earliest: Int) -> Int {
+  (dash.start - max(@next, earliest)).abs() - @cycle_offset.abs()
 }
 
 spec fn Rhythm.nudge_limit(self) -> Int {
@@ -76,7 +76,7 @@ pub spec fn Rhythm.is_new(self, pattern: Pattern) -> Bool {
     and @lock is not :locked
     and @stray is none
     and @doubt is none
-    and not @is_steady
+    and not @is_sure
     and @survey == Survey()
 }
 
