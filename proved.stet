@@ -55,7 +55,7 @@ pub fn cross_unmarked_road(
     invariant driver.rig == rig and is_on_pattern(driver, pattern, first)
     invariant driver.rhythm.lock is :free and driver.rhythm.requested is none
     invariant driver.rhythm.doubt is none and driver.asked_start == first
-    invariant driver.rhythm.earliest <= driver.rhythm.next
+    invariant driver.rhythm.earliest <= driver.rhythm.beat.next
 
     // It takes a stray mark and a second one to lock, and the patch can only be one at a time.
     invariant driver.rhythm.stray is none or driver.marks.current is none
@@ -72,7 +72,7 @@ spec fn is_on_pattern(driver: Driver, pattern: Pattern, first: Int) -> Bool {
   cycle = pattern.dash + pattern.gap
   count = driver.plan.count
   driver.pattern() == pattern
-    and driver.rhythm.next == first + count * cycle
+    and driver.rhythm.beat.next == first + count * cycle
     and every n in max(count - plan.capacity, 0)..count {
       driver.plan.get(n) is some(dash)
         and dash.start == first + n * cycle

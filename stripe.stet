@@ -197,7 +197,7 @@ pub fn Driver.request(edit self, pattern: Pattern) fails TooFine | GapTooShort {
 
   // A request doesn't touch the dashes that are planned, or the guns.
   claim identical(self, Driver { ..old self, rhythm: @rhythm })
-  claim @rhythm.next == old @rhythm.next and @rhythm.earliest == old @rhythm.earliest
+  claim @rhythm.beat.next == old @rhythm.beat.next and @rhythm.earliest == old @rhythm.earliest
 
   // Unless the guns are waiting for an old line, it changes nothing until that dash is planned.
   claim if old @rhythm.lock is not :waiting {
@@ -269,8 +269,8 @@ pub fn Driver.release(edit self, resume: Resume) {
       and @rhythm.earliest >= sensor
       and if resume is :afresh {
         @rhythm.lock is :free
-          and @rhythm.next == max(sensor, from + asked_for.gap / 2)
-          and @rhythm.earliest == @rhythm.next
+          and @rhythm.beat.next == max(sensor, from + asked_for.gap / 2)
+          and @rhythm.earliest == @rhythm.beat.next
       } else {
         @rhythm.lock is :waiting
       }
@@ -297,7 +297,7 @@ fn Driver.change_line(edit self, end: Position, new_line: Rhythm) {
   while @plan.has_room(oldest_needed: @done_count()) {
     decreases @done_count() + plan.capacity - @plan.count
 
-    dash = @rhythm.place(reach: @rhythm.next, @sensor_at(), @marks.current) else break
+    dash = @rhythm.place(reach: @rhythm.beat.next, @sensor_at(), @marks.current) else break
     if dash.start >= end { break }
     @plan.add(@unless_too_early(dash))
   }
@@ -390,9 +390,9 @@ pub fn Driver.tick(edit self, reading: Reading) -> Commands {
   // time that either valve would have to open for it, if the plan has room.
   claim {
     speed = @wheel.speed()
-    is_needed = @position() + speed * @rig.paint.open_delay >= @rhythm.next
+    is_needed = @position() + speed * @rig.paint.open_delay >= @rhythm.beat.next
       or @position() - @rig.bead_trail + speed * @rig.beads.open_delay
-        >= @rhythm.next - @rig.bead_margin
+        >= @rhythm.beat.next - @rig.bead_margin
     has_room = old @plan.count - plan.capacity < done_before
     if is_needed and has_room and @rhythm.lock is not :waiting { @plan.count > old @plan.count }
   }

@@ -35,12 +35,10 @@ pub type Rhythm {
   // The pattern that the next dash is to have, if it's a different one.
   pub readonly requested: Pattern? = none,
   pub readonly lock: Lock,
-  // Where the next dash is expected to start.
-  pub readonly next: Position,
+  // Where dashes are expected. A rhythm that's waiting has no use for it.
+  pub readonly beat: Beat,
   // A dash that started before this would crowd the last one, or be too late for the guns.
   pub readonly earliest: Position = 0,
-  // How much longer the old line's cycle is than the pattern's.
-  pub readonly cycle_offset: Int = 0,
   // The number of dashes that have been placed since a mark last fitted.
   pub readonly unconfirmed: Size = 0,
   // Whether that mark came before its own dash was placed, so that the count includes that dash.
@@ -58,8 +56,8 @@ pub type Rhythm {
 }
   // The period is within two fifths of the gate of the pattern's cycle, and is exactly that cycle
   // unless there's an old line to follow.
-  claim 5 * @cycle_offset.abs() <= 2 * gate_limit(@pattern)
-  claim @lock is :locked or (@cycle_offset == 0 and @unconfirmed == 0)
+  claim 5 * @beat.cycle_offset.abs() <= 2 * gate_limit(@pattern)
+  claim @lock is :locked or (@beat.cycle_offset == 0 and @unconfirmed == 0)
   claim if @doubt is some(doubt) {
     5 * doubt.beat.cycle_offset.abs() <= 2 * gate_limit(@pattern)
   }
@@ -76,21 +74,21 @@ pub type Rhythm {
   // A doubted beat starts close to the rhythm's own, and they part by at most an eighth of a dash
   // with each dash. Unless the rhythm is sure, it starts on the doubted mark's front edge.
   claim if @doubt is some(doubt) {
-    parting = doubt.beat.cycle_offset - @cycle_offset
-    first_distance = doubt.beat.next - @next - doubt.age.dashes * parting
+    parting = doubt.beat.cycle_offset - @beat.cycle_offset
+    first_distance = doubt.beat.next - @beat.next - doubt.age.dashes * parting
     period = @pattern.dash + @pattern.gap + doubt.beat.cycle_offset
     doubt.age.dashes >= 0
       and 8 * parting.abs() <= @pattern.dash
       and if @lock is :locked { first_distance.abs() <= gate_limit(@pattern) } else { parting == 0 }
       and if not @is_sure {
-        @cycle_offset == 0 and doubt.beat.next == doubt.mark.start + doubt.age.dashes * period
+        @beat.cycle_offset == 0 and doubt.beat.next == doubt.mark.start + doubt.age.dashes * period
       }
   }
 
 pub fn Rhythm.new(pattern: Pattern, first: FirstDash, sensor_start: Position) -> Rhythm {
   match first {
-    :after(distance) => Rhythm { pattern, lock: :free, next: distance, sensor_start }
-    :on_old_line => Rhythm { pattern, lock: :waiting, next: 0, sensor_start }
+    :after(distance) => Rhythm { pattern, lock: :free, beat: Beat { next: distance }, sensor_start }
+    :on_old_line => Rhythm { pattern, lock: :waiting, beat: Beat { next: 0 }, sensor_start }
   }
 }
 
@@ -99,7 +97,7 @@ pub fn Rhythm.on_old_line(self, stretch_end: Position) -> Rhythm {
   Rhythm {
     pattern: @requested else @pattern,
     lock: :waiting,
-    next: 0,
+    beat: Beat { next: 0 },
     earliest: stretch_end,
     sensor_start: stretch_end,
   }
@@ -110,7 +108,7 @@ pub fn Rhythm.on_old_line(self, stretch_end: Position) -> Rhythm {
 pub fn Rhythm.afresh(self, stretch_start: Position, stretch_end: Position) -> Rhythm {
   pattern = @requested else @pattern
   next = max(stretch_end, stretch_start + pattern.gap / 2)
-  Rhythm { pattern, lock: :free, next, earliest: next, sensor_start: stretch_end }
+  Rhythm { pattern, lock: :free, beat: Beat { next }, earliest: next, sensor_start: stretch_end }
 }
 
 pub fn Rhythm.request(edit self, pattern: Pattern) {
@@ -123,8 +121,6 @@ pub fn Rhythm.request(edit self, pattern: Pattern) {
   @requested = if pattern == @pattern { none } else { pattern }
 }
 
-fn Rhythm.beat(self) -> Beat { Beat { next: @next, cycle_offset: @cycle_offset } }
-
 // How far an old dash in its place can seem to be from the rhythm's own beat. That's more than the
 // tolerance once the beat is adrift.
 fn Rhythm.leeway(self) -> Int {
@@ -132,18 +128,18 @@ fn Rhythm.leeway(self) -> Int {
 }
 
 fn Rhythm.is_within_leeway(self, mark: Mark) -> Bool {
-  @beat().phase_error(mark, @pattern).abs() <= @leeway()
+  @beat.phase_error(mark, @pattern).abs() <= @leeway()
 }
 
 // Counts the dashes of a new beat that it's too late to cover half of. The guns wait for a later
 // one.
 fn Rhythm.count_too_late(self, beat: Beat) -> Int {
-  max(@earliest - beat.next - @pattern.dash / 2, 0).ceil_div(@pattern.cycle() + beat.cycle_offset)
+  max(@earliest - beat.next - @pattern.dash / 2, 0).ceil_div(beat.period(@pattern))
 }
 
 fn Rhythm.run_free(edit self) {
   proved require @lock is not :waiting
 
-  (@lock, @cycle_offset, @unconfirmed) = (:free, 0, 0)
+  (@lock, @beat.cycle_offset, @unconfirmed) = (:free, 0, 0)
   (@is_sure, @cycle, @doubt) = (false, :unmeasured, none)
 }

@@ -16,26 +16,26 @@ fn locked(first_dash: FirstDash, first: Mark, late: Int, sensor_start: Int = 0) 
   rhythm
 }
 
-fn Rhythm.doubt_distance(self) -> Int? { @doubt.map(doubt => doubt.beat.next - @next) }
+fn Rhythm.doubt_distance(self) -> Int? { @doubt.map(doubt => doubt.beat.next - @beat.next) }
 
 test "the end of the mark that took a lock can move the phase by the whole gate" {
   late = each(-1_500_000, 1_500_000)
   var rhythm = locked(:on_old_line, mark_at(12 * meter), late)
-  expect rhythm.next == 24 * meter and rhythm.doubt_distance() == late
+  expect rhythm.beat.next == 24 * meter and rhythm.doubt_distance() == late
   rhythm.follow(mark_at(24 * meter + late))
-  expect rhythm.next == 24 * meter + late and rhythm.cycle_offset == 0
+  expect rhythm.beat.next == 24 * meter + late and rhythm.beat.cycle_offset == 0
 }
 
 test "a doubted beat can part from the rhythm by an eighth of a dash with each dash" {
   var rhythm = locked(:after(12 * meter), mark_at(12 * meter), late: 1_500_000)
   for age in 0..=8 {
     expect rhythm.doubt_distance() == 1_500_000 + age * line.dash / 8
-    _ = rhythm.place(reach: rhythm.next, sensor: rhythm.next, under_sensor: none)
+    _ = rhythm.place(reach: rhythm.beat.next, sensor: rhythm.beat.next, under_sensor: none)
   }
 }
 
 test "a mark outside the gate takes no lock, though the sensor missed half of the first old dash" {
   seen = mark_at(13_500_000, line.dash / 2)
   rhythm = locked(:after(12 * meter), seen, late: 1_500_000, sensor_start: seen.start)
-  expect rhythm.is_sure and rhythm.lock is :free and rhythm.next == 24 * meter
+  expect rhythm.is_sure and rhythm.lock is :free and rhythm.beat.next == 24 * meter
 }

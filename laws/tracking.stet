@@ -4,12 +4,12 @@ part of proved
 
 // The loop's phase at slot 0, from the middle of the band in which the sensor sees an edge.
 pub spec fn Scene.phase(self, rhythm: Rhythm, since: Int) -> Int {
-  rhythm.next - @start(since) - times(since, rhythm.cycle_offset) + blur / 2
+  rhythm.beat.next - @start(since) - times(since, rhythm.beat.cycle_offset) + blur / 2
 }
 
 // Where the rhythm's own beat has a slot's dash.
 pub spec fn Scene.expected(self, rhythm: Rhythm, since: Int, slot: Int) -> Int {
-  @start(slot) + @phase(rhythm, since) + times(slot, rhythm.cycle_offset) - blur / 2
+  @start(slot) + @phase(rhythm, since) + times(slot, rhythm.beat.cycle_offset) - blur / 2
 }
 
 // Says whether the patch starts within half a gap of the old dash that starts at `start`.
@@ -46,10 +46,10 @@ pub spec fn Scene.is_tracked(
 }
 
 pub spec fn Scene.is_free(self, rhythm: Rhythm, since: Int) -> Bool {
-  rhythm.next == @start(since)
+  rhythm.beat.next == @start(since)
     and rhythm.doubt is none
     and rhythm.unconfirmed == 0
-    and (since <= 1 or rhythm.earliest >= rhythm.next - @pattern.gap / 2 - 1)
+    and (since <= 1 or rhythm.earliest >= rhythm.beat.next - @pattern.gap / 2 - 1)
     and if not @has_passed_patch and rhythm.stray is some(mark) {
       @has_passed_dash
         and rhythm.is_sure
@@ -63,11 +63,11 @@ pub spec fn Scene.is_locked_before_patch(self, rhythm: Rhythm, since: Int, curre
   @has_passed_dash
     and rhythm.is_sure
     and rhythm.stray is none
-    and is_calm(@phase(rhythm, since), rhythm.cycle_offset)
-    and (rhythm.unconfirmed >= since - 1 or rhythm.cycle_offset == 0)
+    and is_calm(@phase(rhythm, since), rhythm.beat.cycle_offset)
+    and (rhythm.unconfirmed >= since - 1 or rhythm.beat.cycle_offset == 0)
     and if rhythm.doubt is some(doubt) {
-      rhythm.cycle_offset == 0
-        and rhythm.next == @start(since)
+      rhythm.beat.cycle_offset == 0
+        and rhythm.beat.next == @start(since)
         and since >= 1
         and 50_000 < (doubt.mark.start - @start(1)).abs() <= @gate() + blur
         and @is_raised_by(doubt, current, since - 1)
@@ -83,16 +83,18 @@ pub spec fn Scene.is_locked_after_patch(
   current: Mark?,
   sensor: Int,
 ) -> Bool {
-  if is_on_line(@phase(rhythm, since), rhythm.cycle_offset)
+  if is_on_line(@phase(rhythm, since), rhythm.beat.cycle_offset)
       and @has_only_old_doubt(rhythm, since, current, sensor) {
-    if rhythm.is_sure or (rhythm.cycle_offset == 0 and rhythm.doubt is not none) { return true }
+    if rhythm.is_sure or (rhythm.beat.cycle_offset == 0 and rhythm.doubt is not none) {
+      return true
+    }
   }
 
   mark = current else return false
   slot = @slot_of(mark)
   off = (mark.start - @expected(rhythm, since, slot)).abs()
   not rhythm.is_sure
-    and rhythm.cycle_offset == 0
+    and rhythm.beat.cycle_offset == 0
     and rhythm.stray is none
     and slot > 0
     and slot <= since
@@ -124,8 +126,8 @@ pub spec fn Scene.has_only_old_doubt(
 ) -> Bool {
   doubt = rhythm.doubt else return true
   doubt.mark.start < (current?.start else sensor)
-    and (doubt.beat.next - rhythm.next).abs() <= @gate() + blur + times(since, @gate() / 4)
-    and (doubt.beat.cycle_offset - rhythm.cycle_offset).abs() <= @gate() / 4
+    and (doubt.beat.next - rhythm.beat.next).abs() <= @gate() + blur + times(since, @gate() / 4)
+    and (doubt.beat.cycle_offset - rhythm.beat.cycle_offset).abs() <= @gate() / 4
     and doubt.mark.end <= doubt.beat.next + @pattern.dash + @gate()
     and if doubt.beat.next < doubt.mark.end {
       if rhythm.is_sure {
@@ -206,29 +208,29 @@ pub proof fn old_dash_keeps_track(
   claim slot <= since <= slot + 1
   claim scene.past_dash(slot).is_tracked(after, since - slot, none, to)
 
-  spec period = scene.cycle() + before.cycle_offset
+  spec period = scene.cycle() + before.beat.cycle_offset
   spec error = if before.cycle is :measured and before.doubt?.mark.start != mark.start {
-    centered(mark.start - before.next, period)
+    centered(mark.start - before.beat.next, period)
   } else {
-    error_of(mark, scene.pattern, before.next, period)
+    error_of(mark, scene.pattern, before.beat.next, period)
   }
 
-  spec pull = after.next - before.next
+  spec pull = after.beat.next - before.beat.next
   prove slot <= since <= slot + 1
   if since == slot {
-    error_from(mark, scene.pattern, before.next, period, 0)
-    centered_is_nearest(mark.start - before.next, period, 0)
+    error_from(mark, scene.pattern, before.beat.next, period, 0)
+    centered_is_nearest(mark.start - before.beat.next, period, 0)
   } else {
-    error_from(mark, scene.pattern, before.next, period, 1)
-    centered_is_nearest(mark.start - before.next, period, 1)
+    error_from(mark, scene.pattern, before.beat.next, period, 1)
+    centered_is_nearest(mark.start - before.beat.next, period, 1)
   }
 
   spec phase = scene.phase(before, since)
-  spec off = phase + times(slot, before.cycle_offset)
+  spec off = phase + times(slot, before.beat.cycle_offset)
   if before.lock is :locked {
     prove (off + error).abs() <= blur / 2 + 2
     if before.doubt?.mark.start == mark.start {
-      prove pull == error and after.cycle_offset == 0 and after.doubt == before.doubt
+      prove pull == error and after.beat.cycle_offset == 0 and after.doubt == before.doubt
     } else {
       prove error.abs() <= 50_000
       spec length = min(mark.end - mark.start, scene.pattern.dash)
@@ -236,8 +238,10 @@ pub proof fn old_dash_keeps_track(
       weight_is_nearly_whole(error, length, scene.pattern.dash)
       prove pull == if before.is_sure { weighted.clamp(-25_000, 25_000) } else { weighted }
       prove after.is_sure and after.doubt is none and after.stray is none and after.unconfirmed == 0
-      prove after.cycle_offset == before.cycle_offset + pull / (8 + before.unconfirmed)
-      old_dash_keeps_loop(phase, before.cycle_offset, slot, since, before.unconfirmed, error, pull)
+      prove after.beat.cycle_offset == before.beat.cycle_offset + pull / (8 + before.unconfirmed)
+      old_dash_keeps_loop(
+        phase, before.beat.cycle_offset, slot, since, before.unconfirmed, error, pull,
+      )
     }
   }
 }
@@ -261,39 +265,39 @@ pub proof fn patch_keeps_track(
   claim after.is_sure or after.lock is :free
 
   if before.lock is :locked {
-    spec period = scene.cycle() + before.cycle_offset
-    spec error = error_of(mark, scene.pattern, before.next, period)
+    spec period = scene.cycle() + before.beat.cycle_offset
+    spec error = error_of(mark, scene.pattern, before.beat.next, period)
     spec center = mark.start + (mark.end - mark.start - scene.pattern.dash) / 2 + period / 2
     spec slot = Int(center >= scene.expected(before, since, 1))
       + Int(center >= scene.expected(before, since, 2))
       + Int(center >= scene.expected(before, since, 3))
     spec at_start = mark.start - scene.expected(before, since, slot)
-    spec pull = after.next - before.next
-    error_from(mark, scene.pattern, before.next, period, since - slot)
-    centered_is_nearest(mark.start - before.next, period, since - slot)
-    prove at_start == mark.start - before.next + (since - slot) * period
+    spec pull = after.beat.next - before.beat.next
+    error_from(mark, scene.pattern, before.beat.next, period, since - slot)
+    centered_is_nearest(mark.start - before.beat.next, period, since - slot)
+    prove at_start == mark.start - before.beat.next + (since - slot) * period
     prove error == shift_for(at_start, at_start + mark.end - mark.start - scene.pattern.dash)
     prove pull.abs() <= 25_000
-    prove after.cycle_offset == before.cycle_offset + pull / (8 + before.unconfirmed)
+    prove after.beat.cycle_offset == before.beat.cycle_offset + pull / (8 + before.unconfirmed)
     if pull != 0 {
       patch_keeps_loop(
         scene.phase(before, since),
-        before.cycle_offset,
+        before.beat.cycle_offset,
         since,
         before.unconfirmed,
         pull,
       )
     }
 
-    prove is_on_line(scene.phase(after, since), after.cycle_offset)
+    prove is_on_line(scene.phase(after, since), after.beat.cycle_offset)
     prove after.is_sure
     prove if after.doubt is some(doubt) {
       doubt.mark.start == mark.start
         and (before.doubt == doubt
           or (doubt.mark == mark
-            and after.next == before.next
-            and doubt.beat.cycle_offset == after.cycle_offset
-            and doubt.beat.next == before.next + error
+            and after.beat.next == before.beat.next
+            and doubt.beat.cycle_offset == after.beat.cycle_offset
+            and doubt.beat.next == before.beat.next + error
             and error.abs() <= scene.gate()))
     }
 
@@ -328,17 +332,17 @@ pub proof fn measuring_keeps_track(
   claim scene.is_tracked(after, since, none, sensor)
 
   if before.lock is :locked and not before.is_sure and after.is_sure {
-    spec period = scene.cycle() + after.cycle_offset
-    prove after.cycle_offset.abs() <= 6000
+    spec period = scene.cycle() + after.beat.cycle_offset
+    prove after.beat.cycle_offset.abs() <= 6000
     if since == 0 {
-      centered_is_nearest(mark.start - before.next, period, 0)
+      centered_is_nearest(mark.start - before.beat.next, period, 0)
     } else {
-      centered_is_nearest(mark.start - before.next, period, 1)
+      centered_is_nearest(mark.start - before.beat.next, period, 1)
     }
 
-    prove before.next + centered(mark.start - before.next, period)
+    prove before.beat.next + centered(mark.start - before.beat.next, period)
       == mark.start + times(since, period)
-    prove after.next == mark.start + times(since, period)
+    prove after.beat.next == mark.start + times(since, period)
   }
 }
 
@@ -359,15 +363,15 @@ pub proof fn locking_keeps_track(
 
   if current is some(mark) {
     spec slot = if scene.has_passed_patch { scene.slot_of(mark) } else { 1 }
-    spec period = scene.cycle() + before.cycle_offset
+    spec period = scene.cycle() + before.beat.cycle_offset
     if scene.has_passed_patch or scene.would_lock(before, current) {
       prove 1 <= slot <= since <= slot + 1
       if since == slot {
-        error_from(mark, scene.pattern, before.next, period, 0)
-        centered_is_nearest(mark.start - before.next, scene.cycle(), 0)
+        error_from(mark, scene.pattern, before.beat.next, period, 0)
+        centered_is_nearest(mark.start - before.beat.next, scene.cycle(), 0)
       } else {
-        error_from(mark, scene.pattern, before.next, period, 1)
-        centered_is_nearest(mark.start - before.next, scene.cycle(), 1)
+        error_from(mark, scene.pattern, before.beat.next, period, 1)
+        centered_is_nearest(mark.start - before.beat.next, scene.cycle(), 1)
       }
     }
 
@@ -375,11 +379,11 @@ pub proof fn locking_keeps_track(
       prove after == before
     } else if before.stray is some(stray) and scene.would_lock(before, current) {
       if since == 1 {
-        centered_is_nearest(stray.end - scene.pattern.dash - before.next, scene.cycle(), 1)
-        error_from(stray, scene.pattern, before.next, period, 1)
+        centered_is_nearest(stray.end - scene.pattern.dash - before.beat.next, scene.cycle(), 1)
+        error_from(stray, scene.pattern, before.beat.next, period, 1)
       } else {
-        centered_is_nearest(stray.end - scene.pattern.dash - before.next, scene.cycle(), 2)
-        error_from(stray, scene.pattern, before.next, period, 2)
+        centered_is_nearest(stray.end - scene.pattern.dash - before.beat.next, scene.cycle(), 2)
+        error_from(stray, scene.pattern, before.beat.next, period, 2)
       }
 
       prove after.is_sure
@@ -401,13 +405,14 @@ proof fn lock_lands_on_slot(before: Rhythm, after: Rhythm, mark: Mark, start: In
 
   require is_ordinary(before.pattern), before.lock is :free, after.lock is :locked
   require before.after_try_lock(mark) returns _, after == before.after_try_lock(mark)
-  require (mark.start - start).abs() <= gate + blur, before.next == start + times(placed, cycle)
+  require (mark.start - start).abs() <= gate + blur,
+    before.beat.next == start + times(placed, cycle)
   require (placed == 0 and too_late_by <= 0)
     or (placed == 1 and 0 < too_late_by <= cycle - gate / 4)
 
-  spec off = (mark.start - after.next + times(placed, cycle)).abs()
+  spec off = (mark.start - after.beat.next + times(placed, cycle)).abs()
 
-  claim if after.is_sure { after.next == before.next } else { off <= gate }
+  claim if after.is_sure { after.beat.next == before.beat.next } else { off <= gate }
   claim if after.doubt is some(doubt) {
     if doubt.mark == mark {
       off > 50_000
@@ -417,9 +422,9 @@ proof fn lock_lands_on_slot(before: Rhythm, after: Rhythm, mark: Mark, start: In
       // The doubt is the earlier mark's, and that was out of place.
       after.is_sure
         and before.stray == doubt.mark
-        and error_of(doubt.mark, before.pattern, before.next, cycle).abs() > 50_000
+        and error_of(doubt.mark, before.pattern, before.beat.next, cycle).abs() > 50_000
         and doubt.beat.cycle_offset == 0
-        and (doubt.beat.next - after.next).abs() <= gate
+        and (doubt.beat.next - after.beat.next).abs() <= gate
         and doubt.mark.end <= mark.start - before.pattern.gap + gate + 50_000
     }
   } else {
@@ -429,7 +434,7 @@ proof fn lock_lands_on_slot(before: Rhythm, after: Rhythm, mark: Mark, start: In
   stray = before.stray else return
   spec cycle_offset = ((mark.start - stray.start - cycle) / 2).clamp(-gate / 4, gate / 4)
   spec skipped = max(too_late_by, 0).ceil_div(cycle + cycle_offset)
-  spec cycles = (mark.start - before.next + cycle / 2).floor_div(cycle)
+  spec cycles = (mark.start - before.beat.next + cycle / 2).floor_div(cycle)
   if placed == 0 { prove skipped == 0 and cycles == 0 } else { prove skipped == 1 and cycles == -1 }
 }
 

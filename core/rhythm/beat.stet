@@ -1,8 +1,17 @@
 // A row of evenly spaced dashes, and how far a mark is from it.
 part of rhythm
 
-// A phase and a period, as a Rhythm's `next` and `cycle_offset` are.
-pub data Beat { next: Position, cycle_offset: Int }
+pub data Beat {
+  // Where its next dash starts.
+  next: Position,
+  // How much longer its cycle is than the pattern's.
+  cycle_offset: Int = 0,
+}
+
+// Returns the distance from one of its dashes to the next.
+fn Beat.period(self, pattern: Pattern) -> Int { pattern.cycle() + @cycle_offset }
+
+fn Beat.step(edit self, pattern: Pattern) { @next += @period(pattern) }
 
 fn within_play(cycle_offset: Int, pattern: Pattern) -> Int {
   cycle_offset.clamp(-play(pattern), play(pattern))
@@ -17,7 +26,7 @@ fn Beat.phase_error(self, mark: Mark, pattern: Pattern) -> Int {
   }
 
   excess = mark.length() - pattern.dash
-  period = pattern.cycle() + @cycle_offset
+  period = @period(pattern)
   off_center = (mark.start + excess / 2 - @next + period / 2).floor_mod(period) - period / 2
   off_center.sign() * max(off_center.abs() - excess.abs() / 2, 0)
 }
@@ -28,7 +37,7 @@ fn Beat.front_error(self, mark: Mark, pattern: Pattern) -> Int {
     result == centered(mark.start - @next, pattern.dash + pattern.gap + @cycle_offset)
   }
 
-  period = pattern.cycle() + @cycle_offset
+  period = @period(pattern)
   (mark.start - @next + period / 2).floor_mod(period) - period / 2
 }
 

@@ -11,12 +11,12 @@ const max_exact_steps = 4
 // Notes that the old line is still there.
 fn Rhythm.confirm(edit self, mark: Mark) {
   @unconfirmed = 0
-  @was_confirmed_early = mark.end > @next - @pattern.gap / 2
+  @was_confirmed_early = mark.end > @beat.next - @pattern.gap / 2
 }
 
 // Says whether a mark is longer than a dash, and covers nearly all of one of the rhythm's.
 fn Rhythm.could_hide_dash(self, mark: Mark) -> Bool {
-  to_dash = (@next + @leeway() - mark.start).floor_mod(@pattern.cycle() + @cycle_offset)
+  to_dash = (@beat.next + @leeway() - mark.start).floor_mod(@beat.period(@pattern))
   is_overlong(mark, @pattern)
     and mark.length() - to_dash >= @pattern.dash - @pattern.dash / 10 - 2 * @leeway()
 }

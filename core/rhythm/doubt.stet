@@ -13,12 +13,11 @@ fn Doubt.is_on_next_dash(self) -> Bool { @beat.next < @mark.end }
 
 // Returns the beat that a mark bears out, which is either the rhythm's own or the doubted one.
 fn Rhythm.beat_for(self, mark: Mark) -> Beat {
-  own = @beat()
-  doubted = @doubt?.beat else return own
-  if @is_within_leeway(mark) { return own }
+  doubted = @doubt?.beat else return @beat
+  if @is_within_leeway(mark) { return @beat }
 
   // After two odd marks, the second is only believed over the first if it's a whole dash.
   if @is_sure and not is_whole(mark, @pattern) { return doubted }
-  is_nearer = doubted.phase_error(mark, @pattern).abs() < own.phase_error(mark, @pattern).abs()
-  if is_nearer { doubted } else { own }
+  is_nearer = doubted.phase_error(mark, @pattern).abs() < @beat.phase_error(mark, @pattern).abs()
+  if is_nearer { doubted } else { @beat }
 }

@@ -14,9 +14,11 @@ pub fn Rhythm.try_lock(edit self, mark: Mark) {
   claim if old @lock is :free
       and old @is_sure
       and old @stray is some(earlier)
-      and ((old @beat()).covers(earlier, @pattern) or (old @beat()).covers(mark, @pattern)) {
+      and ((old @beat).covers(earlier, @pattern) or (old @beat).covers(mark, @pattern)) {
     identical(self, old self)
-      or (@is_sure and @cycle_offset == 0 and (@next - old @next) % @pattern.cycle() == 0)
+      or (@is_sure
+        and @beat.cycle_offset == 0
+        and (@beat.next - old @beat.next) % @pattern.cycle() == 0)
   }
 
   // Any two marks that are near enough to a cycle apart do take a lock, if there was none. Only a
@@ -25,12 +27,12 @@ pub fn Rhythm.try_lock(edit self, mark: Mark) {
       and (mark.start - earlier.start - @pattern.dash - @pattern.gap).abs() <= gate_limit(@pattern)
       and @pattern.dash <= 2 * mark.length() <= 2 * @pattern.dash {
     cycle = @pattern.dash + @pattern.gap
-    first_error = error_of(earlier, @pattern, @next, cycle).abs()
-    second_error = error_of(mark, @pattern, @next, cycle).abs()
+    first_error = error_of(earlier, @pattern, @beat.next, cycle).abs()
+    second_error = error_of(mark, @pattern, @beat.next, cycle).abs()
     @lock is :locked
       or (old @is_sure
         and min(first_error, second_error) <= place_limit(@pattern)
-        and centered(mark.start - @next, cycle).abs() > gate_limit(@pattern))
+        and centered(mark.start - @beat.next, cycle).abs() > gate_limit(@pattern))
   }
 
   stray = @stray else return
@@ -38,17 +40,17 @@ pub fn Rhythm.try_lock(edit self, mark: Mark) {
   excess = mark.start - stray.start - cycle
   if excess.abs() > gate(@pattern) or not is_most_of_dash(mark, @pattern) or @fits(mark) { return }
 
-  proof covered_mark_agrees(@beat(), stray, @pattern)
-  proof covered_mark_agrees(@beat(), mark, @pattern)
+  proof covered_mark_agrees(@beat, stray, @pattern)
+  proof covered_mark_agrees(@beat, mark, @pattern)
 
   // A dash that went on a whole old one fixes the phase, unless both marks are against it.
   // Otherwise this dash is expected a cycle after the stray mark's, which wear or a patch may leave
   // some room to move.
-  is_borne_out = @beat().agrees(stray, @pattern) or @beat().agrees(mark, @pattern)
+  is_borne_out = @beat.agrees(stray, @pattern) or @beat.agrees(mark, @pattern)
   keeps_phase = @lock is :free and @is_sure and is_borne_out
   by_end = stray.end - @pattern.dash
   expected = if keeps_phase {
-    @next + (mark.start - @next + cycle / 2).floor_div(cycle) * cycle
+    @beat.next + (mark.start - @beat.next + cycle / 2).floor_div(cycle) * cycle
   } else {
     cycle + (mark.start - cycle).clamp(min(stray.start, by_end), max(stray.start, by_end))
   }
@@ -62,12 +64,12 @@ pub fn Rhythm.try_lock(edit self, mark: Mark) {
 
   // If the phase is kept against the stray mark, that one is doubted, as it would be had the lock
   // come before it. This mark can then bear it out.
-  error = @beat().phase_error(stray, @pattern)
+  error = @beat.phase_error(stray, @pattern)
   is_odd = tolerance(@pattern) < error.abs() <= gate(@pattern) and not is_overlong(stray, @pattern)
-  (@lock, @next, @cycle_offset) = (:locked, expected + skipped * cycle, 0)
+  (@lock, @beat) = (:locked, Beat { next: expected + skipped * cycle })
   (@is_sure, @cycle) = (keeps_phase, :unmeasured)
   @doubt = if keeps_phase and is_odd {
-    Doubt { mark: stray, beat: Beat { next: @next + error, cycle_offset: 0 } }
+    Doubt { mark: stray, beat: Beat { next: @beat.next + error } }
   } else if (mark.start - expected).abs() > tolerance(@pattern) {
     Doubt { mark, beat, age: proof_only(Age { dashes: skipped }) }
   } else {
@@ -83,7 +85,7 @@ pub fn Rhythm.try_lock(edit self, mark: Mark) {
 fn Rhythm.is_under_dash(self, mark: Mark) -> Bool {
   is_cut_off = mark.start <= @sensor_start + tolerance(@pattern)
   (is_cut_off or is_whole(mark, @pattern))
-    and @beat().agrees(Mark { start: mark.end - @pattern.dash, end: mark.end }, @pattern)
+    and @beat.agrees(Mark { start: mark.end - @pattern.dash, end: mark.end }, @pattern)
 }
 
 // One gap may just be uneven, so only half of its excess is taken for the line's. A quarter of the

@@ -10,24 +10,28 @@ pub fn Rhythm.follow(edit self, mark: Mark) {
   // which an earlier mark or a snapped first dash has raised.
   claim @lock == old @lock
   claim if old @doubt is none {
-    is_nudged(old @beat(), @beat(), mark, @pattern)
-      and (@lock is :locked or (@next == old @next and @doubt is none))
+    is_nudged(old @beat, @beat, mark, @pattern)
+      and (@lock is :locked or (@beat.next == old @beat.next and @doubt is none))
   }
 
   claim if old @doubt is some(doubt) and doubt.mark.start != mark.start {
-    is_nudged(old @beat(), @beat(), mark, @pattern)
-      or is_nudged(doubt.beat, @beat(), mark, @pattern)
+    is_nudged(old @beat, @beat, mark, @pattern) or is_nudged(doubt.beat, @beat, mark, @pattern)
   }
 
   // So the whole move is at most that much more than a doubted beat can be away.
-  claim (@next - old @next).abs() - old @doubt_limit() <= pull_limit(mark, @pattern)
+  claim (@beat.next - old @beat.next).abs() - old @doubt_limit() <= pull_limit(mark, @pattern)
     or (@lock is :free and old @doubt?.mark.start == mark.start)
 
   // The end of the mark that raised a doubt moves a new lock by no more than the gate, and a new
   // pattern by no more than that mark moved its first dash. It leaves their periods alone.
   claim if old @doubt is some(doubt) and doubt.mark.start == mark.start and not old @is_sure {
-    most = if @lock is :locked { gate_limit(@pattern) } else { (doubt.beat.next - old @next).abs() }
-    (@next - old @next).abs() <= most and @cycle_offset == 0
+    most = if @lock is :locked {
+      gate_limit(@pattern)
+    } else {
+      (doubt.beat.next - old @beat.next).abs()
+    }
+
+    (@beat.next - old @beat.next).abs() <= most and @beat.cycle_offset == 0
   }
 
   claim @stray is none or @stray == old @stray or @stray == mark
@@ -44,42 +48,42 @@ pub fn Rhythm.follow(edit self, mark: Mark) {
   // 25 mm, or 50 if it's adrift.
   claim if old @is_sure and (old @doubt?.mark.start else mark.start) == mark.start {
     @is_sure
-      and (@next - old @next).abs() <= nudge
-      and (@cycle_offset - old @cycle_offset).abs() <= nudge / 8
+      and (@beat.next - old @beat.next).abs() <= nudge
+      and (@beat.cycle_offset - old @beat.cycle_offset).abs() <= nudge / 8
   }
 
   // And a whole dash that's where it was due doesn't move it at all, whatever is in doubt.
-  claim if old @is_sure and (old @beat()).is_on(mark, @pattern) {
-    @is_sure and @beat() == old @beat()
-  }
+  claim if old @is_sure and (old @beat).is_on(mark, @pattern) { @is_sure and @beat == old @beat }
 
   // A whole dash within 50 mm of its place makes a locked rhythm sure, and clears any earlier
   // doubt.
-  claim if @lock is :locked and (old @beat()).is_near(mark, @pattern) {
+  claim if @lock is :locked and (old @beat).is_near(mark, @pattern) {
     if old @doubt?.mark.start != mark.start { @is_sure and @doubt is none }
   }
 
   // It makes a free one sure too, so that a run's first dash isn't forgotten.
-  claim if @lock is :free and (old @beat()).is_near(mark, @pattern) {
+  claim if @lock is :free and (old @beat).is_near(mark, @pattern) {
     if old @doubt?.mark.start != mark.start { @is_sure }
   }
 
   // If the rhythm is sure, it only nudges the phase, and by no more than one of its ends is out.
-  claim if old @is_sure and (old @beat()).is_near(mark, @pattern) {
-    at_start = centered(mark.start - old @next, @pattern.dash + @pattern.gap + old @cycle_offset)
+  claim if old @is_sure and (old @beat).is_near(mark, @pattern) {
+    at_start =
+      centered(mark.start - old @beat.next, @pattern.dash + @pattern.gap + old @beat.cycle_offset)
     at_end = at_start + mark.length() - @pattern.dash
     @is_sure
-      and max(min(min(at_start, at_end), 0), -nudge) <= @next - old @next
-      and @next - old @next <= min(max(max(at_start, at_end), 0), nudge)
-      and 8 * (@cycle_offset - old @cycle_offset).abs() <= (@next - old @next).abs()
+      and max(min(min(at_start, at_end), 0), -nudge) <= @beat.next - old @beat.next
+      and @beat.next - old @beat.next <= min(max(max(at_start, at_end), 0), nudge)
+      and 8 * (@beat.cycle_offset - old @beat.cycle_offset).abs()
+        <= (@beat.next - old @beat.next).abs()
   }
 
   // Wear never leaves a sure rhythm in doubt. What's left of an old dash in its place ends any say
   // that a patch had, and has none of its own.
   claim if old @is_sure
       and @pattern.dash / 5 <= mark.length() <= @pattern.dash + place_limit(@pattern)
-      and (old @beat()).covers(mark, @pattern) {
-    @is_sure and @doubt is none and (@next - old @next).abs() <= nudge
+      and (old @beat).covers(mark, @pattern) {
+    @is_sure and @doubt is none and (@beat.next - old @beat.next).abs() <= nudge
   }
 
   // An uneven line leaves no lag. If a whole dash has been placed, and its gap was within two
@@ -90,29 +94,38 @@ pub fn Rhythm.follow(edit self, mark: Mark) {
       and old @cycle is not :adrift
       and mark.end - mark.start == @pattern.dash {
     cycle = @pattern.dash + @pattern.gap
-    last_start = old @next - 2 * (cycle + old @cycle_offset)
-    beat = @doubt?.beat else @beat()
+    last_start = old @beat.next - 2 * (cycle + old @beat.cycle_offset)
+    beat = @doubt?.beat else @beat
     if 5 * (mark.start - last_start - cycle).abs() <= 2 * gate_limit(@pattern) {
       (beat.next - cycle - beat.cycle_offset - mark.start).abs() <= place_limit(@pattern)
     }
   }
 
   proof doubt_is_within_limit(self)
-  proof covered_mark_agrees(@beat(), mark, @pattern)
-  proof error_of_nearest(mark, @pattern, @next, @pattern.dash + @pattern.gap + @cycle_offset)
-  proof centered_is_nearest(mark.start - @next, @pattern.dash + @pattern.gap + @cycle_offset, 1)
+  proof covered_mark_agrees(@beat, mark, @pattern)
+  proof error_of_nearest(
+    mark,
+    @pattern,
+    @beat.next,
+    @pattern.dash + @pattern.gap + @beat.cycle_offset,
+  )
+  proof centered_is_nearest(
+    mark.start - @beat.next,
+    @pattern.dash + @pattern.gap + @beat.cycle_offset,
+    1,
+  )
 
   // A doubt can be raised by a mark's front edge, and only now is its length known.
   if @doubt is some(doubt) and doubt.mark.start == mark.start {
     // While the line is still being found, a mark that can hold a whole dash is taken to have one.
     if not @is_sure and mark.length() >= @pattern.dash - tolerance(@pattern) {
-      proof moves_onto_mark(mark, @pattern, @next, doubt.age.dashes)
-      @next += @beat().phase_error(mark, @pattern)
+      proof moves_onto_mark(mark, @pattern, @beat.next, doubt.age.dashes)
+      @beat.next += @beat.phase_error(mark, @pattern)
     }
 
     // The doubt stands, unless the edge was a patch's, or a sure rhythm's own dash with a worn
     // front.
-    is_worn_dash = @is_sure and @beat().agrees(mark, @pattern)
+    is_worn_dash = @is_sure and @beat.agrees(mark, @pattern)
     if @lock is :locked and not is_overlong(mark, @pattern) and not is_worn_dash {
       @confirm(mark)
       return
@@ -155,7 +168,7 @@ fn Rhythm.heed(edit self, mark: Mark) {
   if @doubt is some(doubt) {
     // A mark that agrees with both beats only settles it if it's a whole dash, or if the rhythm is
     // sure, what's left of one.
-    agrees_with_both = doubt.beat.agrees(mark, @pattern) and @beat().agrees(mark, @pattern)
+    agrees_with_both = doubt.beat.agrees(mark, @pattern) and @beat.agrees(mark, @pattern)
     is_telling = if @is_sure { not is_overlong(mark, @pattern) } else { is_whole(mark, @pattern) }
     if agrees_with_both and not is_telling { return }
   } else if @is_sure and not agrees {
@@ -174,13 +187,14 @@ fn Rhythm.heed(edit self, mark: Mark) {
   // The next gap starts where an uneven dash really is, so the phase goes all the way to that.
   is_uneven = not agrees and is_nearly_whole(mark, @pattern) and beat.allows_gap(error, @pattern)
   pull = if is_uneven { error } else { weighted.clamp(-most, most) }
-  @next = beat.next + pull
+  @beat.next = beat.next + pull
 
   // An error that built up over several cycles says less about each.
-  @cycle_offset = within_play(beat.cycle_offset + pull / (cycle_smoothing + @unconfirmed), @pattern)
+  @beat.cycle_offset =
+    within_play(beat.cycle_offset + pull / (cycle_smoothing + @unconfirmed), @pattern)
 
   // If its own dash is already placed, the next is a new period after it, and not an old one.
-  if is_uneven and mark.end <= @next { @next += @cycle_offset - beat.cycle_offset }
+  if is_uneven and mark.end <= @beat.next { @beat.next += @beat.cycle_offset - beat.cycle_offset }
   @is_sure = agrees and (@is_sure or is_whole(mark, @pattern))
   if not @is_sure { @cycle = :unmeasured }
   @doubt = none

@@ -22,24 +22,24 @@ pub fn Rhythm.measure(edit self, mark: Mark) {
   // On a line of the pattern's own cycle, it leaves a sure loop alone, even with a patch in the
   // row.
   claim if old @is_sure
-      and old @cycle_offset.abs() <= 9000
+      and old @beat.cycle_offset.abs() <= 9000
       and has_only_exact_rows(@survey, @pattern) {
-    @is_sure and @beat() == old @beat() and @doubt == old @doubt and @stray == old @stray
+    @is_sure and @beat == old @beat and @doubt == old @doubt and @stray == old @stray
   }
 
   // It takes any other loop's period no more than 6 mm from that cycle, or than it was.
   claim if has_only_exact_rows(@survey, @pattern) and @pattern.dash >= 750_000 {
-    @cycle_offset.abs() <= max(old @cycle_offset.abs(), 6000)
+    @beat.cycle_offset.abs() <= max(old @beat.cycle_offset.abs(), 6000)
   }
 
   // A beat that moves goes onto the mark, by the shortest way that leaves time for the next dash.
-  claim if @beat() != old @beat() or @is_sure != old @is_sure {
-    period = @pattern.dash + @pattern.gap + @cycle_offset
-    nearest = old @next + centered(mark.start - old @next, period)
+  claim if @beat != old @beat or @is_sure != old @is_sure {
+    period = @pattern.dash + @pattern.gap + @beat.cycle_offset
+    nearest = old @beat.next + centered(mark.start - old @beat.next, period)
     @is_sure
       and @doubt is none
-      and @next >= nearest
-      and if @earliest <= nearest + @pattern.dash / 2 { @next == nearest }
+      and @beat.next >= nearest
+      and if @earliest <= nearest + @pattern.dash / 2 { @beat.next == nearest }
   }
 
   // A row's pairs are its first and third marks, and its second and last. If either is right about
@@ -52,11 +52,12 @@ pub fn Rhythm.measure(edit self, mark: Mark) {
     every line: Int {
       one = (Spacing(row.first, row.third, @pattern).cycle_offset() - line).abs()
       other = (Spacing(row.second, row.last, @pattern).cycle_offset() - line).abs()
-      out = (@cycle_offset - line).abs()
+      out = (@beat.cycle_offset - line).abs()
       if 5 * line.abs() <= 2 * gate_limit(@pattern) {
-        (min(one, other) > 6000 or out <= max((old @cycle_offset - line).abs(), 6000))
+        (min(one, other) > 6000 or out <= max((old @beat.cycle_offset - line).abs(), 6000))
           and if max(one, other) <= 6000 {
-            @is_sure and (out <= 6000 or (@cycle_offset.abs() <= 9000 and line.abs() <= 12_000))
+            @is_sure
+              and (out <= 6000 or (@beat.cycle_offset.abs() <= 9000 and line.abs() <= 12_000))
           }
       }
     }
@@ -72,7 +73,7 @@ pub fn Rhythm.measure(edit self, mark: Mark) {
   if @lock is not :locked or row.last != mark { return }
 
   // On a line of the pattern's own cycle, a sure loop is more exact than four edges are.
-  if @is_sure and @cycle_offset.abs() <= max_wander and has_exact_pair(row, @pattern) {
+  if @is_sure and @beat.cycle_offset.abs() <= max_wander and has_exact_pair(row, @pattern) {
     @cycle = :measured
     return
   }
@@ -82,12 +83,12 @@ pub fn Rhythm.measure(edit self, mark: Mark) {
   one = Spacing(row.first, row.third, @pattern).cycle_offset()
   other = Spacing(row.second, row.last, @pattern).cycle_offset()
   if min(one.abs(), other.abs()) > play(@pattern) + edge_error { return }
-  cycle_offset = within_play(@cycle_offset.clamp(min(one, other), max(one, other)), @pattern)
-  var beat = Beat { next: @next, cycle_offset }
+  cycle_offset = within_play(@beat.cycle_offset.clamp(min(one, other), max(one, other)), @pattern)
+  var beat = Beat { next: @beat.next, cycle_offset }
   beat.next += beat.front_error(mark, @pattern)
-  beat.next += @count_too_late(beat) * (@pattern.cycle() + cycle_offset)
+  beat.next += @count_too_late(beat) * beat.period(@pattern)
 
-  (@next, @cycle_offset, @doubt, @stray) = (beat.next, cycle_offset, none, none)
+  (@beat, @doubt, @stray) = (beat, none, none)
   (@is_sure, @cycle) = (true, :measured)
   @confirm(mark)
 }

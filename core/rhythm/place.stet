@@ -16,12 +16,14 @@ pub fn Rhythm.place(edit self, reach: Position, sensor: Position, under_sensor: 
   }
 
   // A dash is never held back past the point where a gun needs it.
-  claim if old @lock is not :waiting and reach >= old @next { result is not none }
+  claim if old @lock is not :waiting and reach >= old @beat.next { result is not none }
 
   // Nor until the sensor could be on the old dash after it, in the pattern that it's to have.
   claim if old @lock is not :waiting {
     coming = old @requested else old @pattern
-    if sensor > old @next + coming.dash + coming.gap - gate_limit(coming) { result is not none }
+    if sensor > old @beat.next + coming.dash + coming.gap - gate_limit(coming) {
+      result is not none
+    }
   }
 
   // Whatever is under the sensor, it moves a dash by no more than a quarter of its length, from the
@@ -29,22 +31,22 @@ pub fn Rhythm.place(edit self, reach: Position, sensor: Position, under_sensor: 
   // cycle.
   claim if result is some(dash) {
     shorter = min(old @pattern.dash, @pattern.dash)
-    4 * (old @beat()).move_past_offset(dash, old @earliest) <= shorter
+    4 * (old @beat).move_past_offset(dash, old @earliest) <= shorter
       or (old @doubt is some(doubt)
         and 4 * doubt.beat.move_past_offset(dash, old @earliest) <= shorter)
   }
 
   // So the whole move is at most that much more than a doubted beat can be away.
   claim if result is some(dash) {
-    cycle_offset = max(old @cycle_offset.abs(), (old @doubt?.beat.cycle_offset else 0).abs())
-    moved = (dash.start - max(old @next, old @earliest)).abs()
+    cycle_offset = max(old @beat.cycle_offset.abs(), (old @doubt?.beat.cycle_offset else 0).abs())
+    moved = (dash.start - max(old @beat.next, old @earliest)).abs()
     4 * (moved - old @doubt_limit() - cycle_offset) <= @pattern.dash
   }
 
   // Placing only raises a doubt at a change of pattern, and it's as far out as that dash is.
   claim if result is some(dash) and @doubt is some(doubt) {
     if old @requested is not none {
-      @lock is :free and doubt.beat.next - @next == dash.start - old @next
+      @lock is :free and doubt.beat.next - @beat.next == dash.start - old @beat.next
     } else {
       old @doubt is some(before)
         and doubt.mark == before.mark
@@ -57,13 +59,13 @@ pub fn Rhythm.place(edit self, reach: Position, sensor: Position, under_sensor: 
   // `follow`.
   claim if old @is_sure and result is some(dash) {
     if old @doubt?.is_on_next_dash() else true {
-      4 * (old @beat()).move_past_offset(dash, old @earliest) <= dash.end - dash.start
-        and @next == old @next + @pattern.dash + @pattern.gap + @cycle_offset
+      4 * (old @beat).move_past_offset(dash, old @earliest) <= dash.end - dash.start
+        and @beat.next == old @beat.next + @pattern.dash + @pattern.gap + @beat.cycle_offset
     } else {
       // A later one goes where it was due, or on an old dash that starts within 50 mm of there.
-      edge = under_sensor?.start else old @next
-      if (edge - old @next).abs() <= min(place_limit(old @pattern), place_limit(@pattern)) {
-        dash.start == max(old @next, old @earliest) or dash.start == max(edge, old @earliest)
+      edge = under_sensor?.start else old @beat.next
+      if (edge - old @beat.next).abs() <= min(place_limit(old @pattern), place_limit(@pattern)) {
+        dash.start == max(old @beat.next, old @earliest) or dash.start == max(edge, old @earliest)
       }
     }
   }
@@ -75,15 +77,17 @@ pub fn Rhythm.place(edit self, reach: Position, sensor: Position, under_sensor: 
     edge = if old @lock is :locked
         and under_sensor is some(mark)
         and has_dash_size(mark, @pattern)
-        and ((mark.start - old @next).abs() <= gate_limit(@pattern) / 2
-          or (mark.start - old @next + old @cycle_offset).abs() <= uneven_limit(@pattern)) {
+        and ((mark.start - old @beat.next).abs() <= gate_limit(@pattern) / 2
+          or (mark.start - old @beat.next + old @beat.cycle_offset).abs()
+            <= uneven_limit(@pattern)) {
       mark.start
     } else {
-      old @next
+      old @beat.next
     }
 
     dash.start == max(edge, old @earliest)
-      or (old @cycle is :adrift and (dash.start - max(old @next, old @earliest)).abs() <= 150_000)
+      or (old @cycle is :adrift
+        and (dash.start - max(old @beat.next, old @earliest)).abs() <= 150_000)
   }
 
   claim @lock == old @lock or @lock is :free
@@ -93,7 +97,7 @@ pub fn Rhythm.place(edit self, reach: Position, sensor: Position, under_sensor: 
 
   start = max(@best_start(under_sensor), @earliest)
   is_seen = @has_seen_next(sensor)
-  is_due = reach >= min(start, @next) or is_seen
+  is_due = reach >= min(start, @beat.next) or is_seen
   if @lock is :waiting or not is_due {
     @earliest = max(@earliest, reach)
     return none
@@ -109,9 +113,9 @@ pub fn Rhythm.place(edit self, reach: Position, sensor: Position, under_sensor: 
     (@stray, @survey) = (none, Survey())
     @pattern = pattern
     if not keeps_phase {
-      @next = start
+      @beat.next = start
     } else if under_sensor is some(mark) and mark.start == start {
-      @doubt = Doubt { mark, beat: Beat { next: start, cycle_offset: 0 } }
+      @doubt = Doubt { mark, beat: Beat { next: start } }
     }
   }
 
@@ -124,9 +128,9 @@ pub fn Rhythm.place(edit self, reach: Position, sensor: Position, under_sensor: 
   is_past = is_seen and (@cycle is :unmeasured or under_sensor is none)
   missing = @unconfirmed - Int(@was_confirmed_early) - Int(not is_past)
   if missing > max_bridged { @run_free() }
-  @next += @pattern.cycle() + @cycle_offset
+  @beat.step(@pattern)
   if edit @doubt is some(doubt) {
-    doubt.beat.next += @pattern.cycle() + doubt.beat.cycle_offset
+    doubt.beat.step(@pattern)
     doubt.age = proof_only(Age { dashes: doubt.age.dashes + 1 })
   }
 
@@ -137,7 +141,7 @@ pub fn Rhythm.place(edit self, reach: Position, sensor: Position, under_sensor: 
 // Says whether the sensor has finished with any mark that could be the next dash. If it has,
 // waiting would only let the marks of later dashes move this one.
 fn Rhythm.has_seen_next(self, sensor: Position) -> Bool {
-  sensor > @next + min(seeing_distance(@pattern), seeing_distance(@requested else @pattern))
+  sensor > @beat.next + min(seeing_distance(@pattern), seeing_distance(@requested else @pattern))
 }
 
 // How far past a dash's start the sensor has to go, to finish with the longest mark that counts.
