@@ -53,7 +53,7 @@ pub fn cross_unmarked_road(
   var driver = Driver(rig, pattern, :after(first))
   for tick, reading in readings {
     invariant driver.rig == rig and is_on_pattern(driver, pattern, first)
-    invariant driver.rhythm.lock is :free and driver.rhythm.requested is none
+    invariant driver.rhythm.trust.lock is :free and driver.rhythm.requested is none
     invariant driver.rhythm.doubt is none and driver.asked_start == first
     invariant driver.rhythm.earliest <= driver.rhythm.beat.next
 

@@ -18,7 +18,7 @@ test "the law about an even line applies to a run that locks on, and whose patch
   patch = Mark { start: feet(58), end: feet(64) }
   line = OldLine { pattern, first: feet(20), worn_away: [1, 2, 5], patch }
   driver = repaint_even_line(county_rig, line, List.filled(17_000, u16(5400)))
-  expect driver.is_locked() and driver.rhythm.is_sure and driver.plan.count == 8
+  expect driver.is_locked() and driver.rhythm.trust.is_sure and driver.plan.count == 8
   for n in 0..8 {
     wanted = if n == 1 { patch.start } else { feet(20 + 40 * n) }
     expect driver.plan.get(n) is some(dash) and (dash.start - wanted).abs() <= blur

@@ -200,11 +200,11 @@ pub fn Driver.request(edit self, pattern: Pattern) fails TooFine | GapTooShort {
   claim @rhythm.beat.next == old @rhythm.beat.next and @rhythm.earliest == old @rhythm.earliest
 
   // Unless the guns are waiting for an old line, it changes nothing until that dash is planned.
-  claim if old @rhythm.lock is not :waiting {
+  claim if old @rhythm.trust is not :waiting {
     identical(@rhythm.without_request(), (old @rhythm).without_request())
   }
 
-  claim @rhythm.lock == old @rhythm.lock
+  claim @rhythm.trust.lock == old @rhythm.trust.lock
   claim if succeeds {
     (@rhythm.requested else @rhythm.pattern) == pattern
   } else {
@@ -268,11 +268,11 @@ pub fn Driver.release(edit self, resume: Resume) {
       and @rhythm.is_new(asked_for)
       and @rhythm.earliest >= sensor
       and if resume is :afresh {
-        @rhythm.lock is :free
+        @rhythm.trust.lock is :free
           and @rhythm.beat.next == max(sensor, from + asked_for.gap / 2)
           and @rhythm.earliest == @rhythm.beat.next
       } else {
-        @rhythm.lock is :waiting
+        @rhythm.trust is :waiting
       }
       and every number in max(@plan.count - plan.capacity, 0)..@plan.count {
         @plan.get(number) is some(dash) and dash.end <= from
@@ -394,7 +394,7 @@ pub fn Driver.tick(edit self, reading: Reading) -> Commands {
       or @position() - @rig.bead_trail + speed * @rig.beads.open_delay
         >= @rhythm.beat.next - @rig.bead_margin
     has_room = old @plan.count - plan.capacity < done_before
-    if is_needed and has_room and @rhythm.lock is not :waiting { @plan.count > old @plan.count }
+    if is_needed and has_room and @rhythm.trust is not :waiting { @plan.count > old @plan.count }
   }
 
   // A dash is judged once, at the measured speed, as soon as either valve would have to open for
@@ -516,10 +516,10 @@ inline fn Driver.sense(edit self, reading: Reading) {
 internal fn Driver.sensor_at(self) -> Position { @wheel.position + @rig.sensor_lead }
 
 // Says whether the driver is following an old line, or bridging a hole in one.
-pub fn Driver.is_locked(self) -> Bool { @rhythm.lock is :locked }
+pub fn Driver.is_locked(self) -> Bool { @rhythm.trust.lock is :locked }
 
 // Says whether the guns are waiting for an old line.
-pub fn Driver.is_waiting(self) -> Bool { @rhythm.lock is :waiting }
+pub fn Driver.is_waiting(self) -> Bool { @rhythm.trust is :waiting }
 
 pub fn Driver.totals(self) -> Totals {
   // Each is what its valve passed in answer to all the commands so far, rounded down once.

@@ -18,23 +18,17 @@ import ./marks { Mark }
 import ./pattern { Pattern }
 import ./plan { Dash }
 import ./survey { Row, Spacing, Survey }
+import ./trust { Trust }
 import ./units { Length, Position }
 
 // The first dash is either this far ahead of the paint gun, or on an old line once that's found.
 pub type FirstDash = after(Length) | on_old_line
 
-// A rhythm that's waiting places no dashes.
-pub type Lock = waiting | free | locked
-
-// What a survey has shown of a sure line's cycle. A measured one is adrift once a long hole has
-// let the measurement's own error add up, and until it's measured again.
-pub type Cycle = unmeasured | measured | adrift
-
 pub type Rhythm {
   pub readonly pattern: Pattern,
   // The pattern that the next dash is to have, if it's a different one.
   pub readonly requested: Pattern? = none,
-  pub readonly lock: Lock,
+  pub readonly trust: Trust,
   // Where dashes are expected. A rhythm that's waiting has no use for it.
   pub readonly beat: Beat,
   // A dash that started before this would crowd the last one, or be too late for the guns.
@@ -45,26 +39,21 @@ pub type Rhythm {
   was_confirmed_early: Bool = false,
   // The last mark that looked like a dash, but didn't fit.
   pub readonly stray: Mark? = none,
-  // Whether a whole old dash lay just where it was expected, or the line was measured, and no two
-  // marks have disagreed since.
-  pub readonly is_sure: Bool = false,
   pub readonly doubt: Doubt? = none,
   pub readonly survey: Survey = Survey(),
-  pub readonly cycle: Cycle = :unmeasured,
   // Where the sensor was at first. It never saw the road before that.
   sensor_start: Position,
 }
   // The period is within two fifths of the gate of the pattern's cycle, and is exactly that cycle
   // unless there's an old line to follow.
   claim 5 * @beat.cycle_offset.abs() <= 2 * gate_limit(@pattern)
-  claim @lock is :locked or (@beat.cycle_offset == 0 and @unconfirmed == 0)
+  claim @trust.lock is :locked or (@beat.cycle_offset == 0 and @unconfirmed == 0)
   claim if @doubt is some(doubt) {
     5 * doubt.beat.cycle_offset.abs() <= 2 * gate_limit(@pattern)
   }
 
-  claim @lock is :locked or not @is_sure or (@lock is :free and @doubt is none)
-  claim @lock is not :waiting or @doubt is none
-  claim @cycle is :unmeasured or (@is_sure and @lock is :locked)
+  // Without a lock, the only doubt is about a new pattern's first dash, and being sure ends that.
+  claim if @trust is :waiting | :free_sure { @doubt is none }
 
   // The first of a lock's two marks is always the size of a dash in the pattern that's in force.
   claim if @stray is some(mark) {
@@ -79,16 +68,25 @@ pub type Rhythm {
     period = @pattern.dash + @pattern.gap + doubt.beat.cycle_offset
     doubt.age.dashes >= 0
       and 8 * parting.abs() <= @pattern.dash
-      and if @lock is :locked { first_distance.abs() <= gate_limit(@pattern) } else { parting == 0 }
-      and if not @is_sure {
+      and if @trust.lock is :locked {
+        first_distance.abs() <= gate_limit(@pattern)
+      } else {
+        parting == 0
+      }
+      and if not @trust.is_sure {
         @beat.cycle_offset == 0 and doubt.beat.next == doubt.mark.start + doubt.age.dashes * period
       }
   }
 
 pub fn Rhythm.new(pattern: Pattern, first: FirstDash, sensor_start: Position) -> Rhythm {
   match first {
-    :after(distance) => Rhythm { pattern, lock: :free, beat: Beat { next: distance }, sensor_start }
-    :on_old_line => Rhythm { pattern, lock: :waiting, beat: Beat { next: 0 }, sensor_start }
+    :after(distance) => Rhythm {
+      pattern,
+      trust: :free_unsure,
+      beat: Beat { next: distance },
+      sensor_start,
+    }
+    :on_old_line => Rhythm { pattern, trust: :waiting, beat: Beat { next: 0 }, sensor_start }
   }
 }
 
@@ -96,7 +94,7 @@ pub fn Rhythm.new(pattern: Pattern, first: FirstDash, sensor_start: Position) ->
 pub fn Rhythm.on_old_line(self, stretch_end: Position) -> Rhythm {
   Rhythm {
     pattern: @requested else @pattern,
-    lock: :waiting,
+    trust: :waiting,
     beat: Beat { next: 0 },
     earliest: stretch_end,
     sensor_start: stretch_end,
@@ -108,12 +106,18 @@ pub fn Rhythm.on_old_line(self, stretch_end: Position) -> Rhythm {
 pub fn Rhythm.afresh(self, stretch_start: Position, stretch_end: Position) -> Rhythm {
   pattern = @requested else @pattern
   next = max(stretch_end, stretch_start + pattern.gap / 2)
-  Rhythm { pattern, lock: :free, beat: Beat { next }, earliest: next, sensor_start: stretch_end }
+  Rhythm {
+    pattern,
+    trust: :free_unsure,
+    beat: Beat { next },
+    earliest: next,
+    sensor_start: stretch_end,
+  }
 }
 
 pub fn Rhythm.request(edit self, pattern: Pattern) {
   // With no dash to finish, the search can turn to the new pattern at once.
-  if @lock is :waiting {
+  if @trust is :waiting {
     @pattern = pattern
     if @stray is some(mark) and not is_most_of_dash(mark, pattern) { @stray = none }
   }
@@ -124,7 +128,7 @@ pub fn Rhythm.request(edit self, pattern: Pattern) {
 // How far an old dash in its place can seem to be from the rhythm's own beat. That's more than the
 // tolerance once the beat is adrift.
 fn Rhythm.leeway(self) -> Int {
-  if @cycle is :adrift { min(3 * tolerance(@pattern), play(@pattern)) } else { tolerance(@pattern) }
+  if @trust is :adrift { min(3 * tolerance(@pattern), play(@pattern)) } else { tolerance(@pattern) }
 }
 
 fn Rhythm.is_within_leeway(self, mark: Mark) -> Bool {
@@ -138,8 +142,7 @@ fn Rhythm.count_too_late(self, beat: Beat) -> Int {
 }
 
 fn Rhythm.run_free(edit self) {
-  proved require @lock is not :waiting
+  proved require @trust is not :waiting
 
-  (@lock, @beat.cycle_offset, @unconfirmed) = (:free, 0, 0)
-  (@is_sure, @cycle, @doubt) = (false, :unmeasured, none)
+  (@trust, @beat.cycle_offset, @unconfirmed, @doubt) = (:free_unsure, 0, 0, none)
 }

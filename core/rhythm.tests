@@ -37,5 +37,5 @@ test "a doubted beat can part from the rhythm by an eighth of a dash with each d
 test "a mark outside the gate takes no lock, though the sensor missed half of the first old dash" {
   seen = mark_at(13_500_000, line.dash / 2)
   rhythm = locked(:after(12 * meter), seen, late: 1_500_000, sensor_start: seen.start)
-  expect rhythm.is_sure and rhythm.lock is :free and rhythm.beat.next == 24 * meter
+  expect rhythm.trust is :free_sure and rhythm.beat.next == 24 * meter
 }

@@ -553,7 +553,8 @@ proof fn mark_keeps_track(
   claim if scene.is_old_dash(mark, to) {
     slot <= since <= slot + 1 and scene.past_dash(slot).is_tracked(after, since - slot, none, to)
   } else {
-    scene.past_patch().is_tracked(after, since, none, to) and (after.is_sure or after.lock is :free)
+    scene.past_patch().is_tracked(after, since, none, to)
+      and (after.trust.is_sure or after.trust.lock is :free)
   }
 
   if scene.is_old_dash(mark, to) {

@@ -30,11 +30,11 @@ pub spec fn Scene.is_tracked(
     and rhythm.requested is none
     and 0 <= since <= 4
     and rhythm.unconfirmed <= since
-    and rhythm.cycle is not :adrift
+    and rhythm.trust is not :adrift
     and (since <= 1 or sensor >= due - @cycle() - @gate() - 60_000 + sight)
     and rhythm.earliest
       <= max(due - @pattern.gap / 2 + @gate() / 2 + 60_000, min(sensor - sight, due + 50_000))
-    and match rhythm.lock {
+    and match rhythm.trust.lock {
       :waiting => false
       :free => @is_free(rhythm, since)
       :locked => if @has_passed_patch {
@@ -52,7 +52,7 @@ pub spec fn Scene.is_free(self, rhythm: Rhythm, since: Int) -> Bool {
     and (since <= 1 or rhythm.earliest >= rhythm.beat.next - @pattern.gap / 2 - 1)
     and if not @has_passed_patch and rhythm.stray is some(mark) {
       @has_passed_dash
-        and rhythm.is_sure
+        and rhythm.trust.is_sure
         and is_seen_edge(mark.start, @start(0))
         and is_seen_edge(mark.end, @end(0))
     }
@@ -61,7 +61,7 @@ pub spec fn Scene.is_free(self, rhythm: Rhythm, since: Int) -> Bool {
 // The driver is sure. If the patch's own mark took the lock, it's still under the sensor, in doubt.
 pub spec fn Scene.is_locked_before_patch(self, rhythm: Rhythm, since: Int, current: Mark?) -> Bool {
   @has_passed_dash
-    and rhythm.is_sure
+    and rhythm.trust.is_sure
     and rhythm.stray is none
     and is_calm(@phase(rhythm, since), rhythm.beat.cycle_offset)
     and (rhythm.unconfirmed >= since - 1 or rhythm.beat.cycle_offset == 0)
@@ -85,7 +85,7 @@ pub spec fn Scene.is_locked_after_patch(
 ) -> Bool {
   if is_on_line(@phase(rhythm, since), rhythm.beat.cycle_offset)
       and @has_only_old_doubt(rhythm, since, current, sensor) {
-    if rhythm.is_sure or (rhythm.beat.cycle_offset == 0 and rhythm.doubt is not none) {
+    if rhythm.trust.is_sure or (rhythm.beat.cycle_offset == 0 and rhythm.doubt is not none) {
       return true
     }
   }
@@ -93,7 +93,7 @@ pub spec fn Scene.is_locked_after_patch(
   mark = current else return false
   slot = @slot_of(mark)
   off = (mark.start - @expected(rhythm, since, slot)).abs()
-  not rhythm.is_sure
+  not rhythm.trust.is_sure
     and rhythm.beat.cycle_offset == 0
     and rhythm.stray is none
     and slot > 0
@@ -130,7 +130,7 @@ pub spec fn Scene.has_only_old_doubt(
     and (doubt.beat.cycle_offset - rhythm.beat.cycle_offset).abs() <= @gate() / 4
     and doubt.mark.end <= doubt.beat.next + @pattern.dash + @gate()
     and if doubt.beat.next < doubt.mark.end {
-      if rhythm.is_sure {
+      if rhythm.trust.is_sure {
         is_beside(@patch, @start(since), @pattern)
       } else {
         is_seen_edge(doubt.beat.next, @start(since))
@@ -144,7 +144,7 @@ pub spec fn Scene.is_timely(self, since: Int, sensor: Int) -> Bool {
 }
 
 pub spec fn Scene.would_lock(self, rhythm: Rhythm, current: Mark?) -> Bool {
-  rhythm.lock is :free
+  rhythm.trust.lock is :free
     and not @has_passed_patch
     and rhythm.stray is some(stray)
     and current is some(mark)
@@ -209,7 +209,7 @@ pub proof fn old_dash_keeps_track(
   claim scene.past_dash(slot).is_tracked(after, since - slot, none, to)
 
   spec period = scene.cycle() + before.beat.cycle_offset
-  spec error = if before.cycle is :measured and before.doubt?.mark.start != mark.start {
+  spec error = if before.trust is :measured and before.doubt?.mark.start != mark.start {
     centered(mark.start - before.beat.next, period)
   } else {
     error_of(mark, scene.pattern, before.beat.next, period)
@@ -227,7 +227,7 @@ pub proof fn old_dash_keeps_track(
 
   spec phase = scene.phase(before, since)
   spec off = phase + times(slot, before.beat.cycle_offset)
-  if before.lock is :locked {
+  if before.trust.lock is :locked {
     prove (off + error).abs() <= blur / 2 + 2
     if before.doubt?.mark.start == mark.start {
       prove pull == error and after.beat.cycle_offset == 0 and after.doubt == before.doubt
@@ -236,8 +236,11 @@ pub proof fn old_dash_keeps_track(
       spec length = min(mark.end - mark.start, scene.pattern.dash)
       spec weighted = error * length / scene.pattern.dash
       weight_is_nearly_whole(error, length, scene.pattern.dash)
-      prove pull == if before.is_sure { weighted.clamp(-25_000, 25_000) } else { weighted }
-      prove after.is_sure and after.doubt is none and after.stray is none and after.unconfirmed == 0
+      prove pull == if before.trust.is_sure { weighted.clamp(-25_000, 25_000) } else { weighted }
+      prove after.trust.is_sure
+        and after.doubt is none
+        and after.stray is none
+        and after.unconfirmed == 0
       prove after.beat.cycle_offset == before.beat.cycle_offset + pull / (8 + before.unconfirmed)
       old_dash_keeps_loop(
         phase, before.beat.cycle_offset, slot, since, before.unconfirmed, error, pull,
@@ -262,9 +265,9 @@ pub proof fn patch_keeps_track(
   require before.after_follow(mark) returns _, after == before.after_follow(mark)
 
   claim scene.past_patch().is_tracked(after, since, none, to)
-  claim after.is_sure or after.lock is :free
+  claim after.trust.is_sure or after.trust.lock is :free
 
-  if before.lock is :locked {
+  if before.trust.lock is :locked {
     spec period = scene.cycle() + before.beat.cycle_offset
     spec error = error_of(mark, scene.pattern, before.beat.next, period)
     spec center = mark.start + (mark.end - mark.start - scene.pattern.dash) / 2 + period / 2
@@ -290,7 +293,7 @@ pub proof fn patch_keeps_track(
     }
 
     prove is_on_line(scene.phase(after, since), after.beat.cycle_offset)
-    prove after.is_sure
+    prove after.trust.is_sure
     prove if after.doubt is some(doubt) {
       doubt.mark.start == mark.start
         and (before.doubt == doubt
@@ -327,11 +330,11 @@ pub proof fn measuring_keeps_track(
   require before.after_measure(mark) returns _, after == before.after_measure(mark)
   require has_only_exact_rows(after.survey, scene.pattern)
   require (since <= 1 and is_seen_edge(mark.start, scene.start(0)))
-    or (scene.has_passed_patch and (before.is_sure or before.lock is :free))
+    or (scene.has_passed_patch and (before.trust.is_sure or before.trust.lock is :free))
 
   claim scene.is_tracked(after, since, none, sensor)
 
-  if before.lock is :locked and not before.is_sure and after.is_sure {
+  if before.trust is :locked_unsure and after.trust.is_sure {
     spec period = scene.cycle() + after.beat.cycle_offset
     prove after.beat.cycle_offset.abs() <= 6000
     if since == 0 {
@@ -375,7 +378,7 @@ pub proof fn locking_keeps_track(
       }
     }
 
-    if before.lock is :locked {
+    if before.trust.lock is :locked {
       prove after == before
     } else if before.stray is some(stray) and scene.would_lock(before, current) {
       if since == 1 {
@@ -386,10 +389,10 @@ pub proof fn locking_keeps_track(
         error_from(stray, scene.pattern, before.beat.next, period, 2)
       }
 
-      prove after.is_sure
+      prove after.trust.is_sure
     }
 
-    if before.lock is :free and after.lock is :locked {
+    if before.trust.lock is :free and after.trust.lock is :locked {
       prove scene.has_passed_patch or scene.would_lock(before, current)
       lock_lands_on_slot(before, after, mark, scene.start(slot), since - slot)
     }
@@ -403,7 +406,7 @@ proof fn lock_lands_on_slot(before: Rhythm, after: Rhythm, mark: Mark, start: In
   spec gate = min(before.pattern.dash / 2, before.pattern.gap / 4)
   spec too_late_by = before.earliest - mark.start - before.pattern.dash / 2
 
-  require is_ordinary(before.pattern), before.lock is :free, after.lock is :locked
+  require is_ordinary(before.pattern), before.trust.lock is :free, after.trust.lock is :locked
   require before.after_try_lock(mark) returns _, after == before.after_try_lock(mark)
   require (mark.start - start).abs() <= gate + blur,
     before.beat.next == start + times(placed, cycle)
@@ -412,7 +415,7 @@ proof fn lock_lands_on_slot(before: Rhythm, after: Rhythm, mark: Mark, start: In
 
   spec off = (mark.start - after.beat.next + times(placed, cycle)).abs()
 
-  claim if after.is_sure { after.beat.next == before.beat.next } else { off <= gate }
+  claim if after.trust.is_sure { after.beat.next == before.beat.next } else { off <= gate }
   claim if after.doubt is some(doubt) {
     if doubt.mark == mark {
       off > 50_000
@@ -420,7 +423,7 @@ proof fn lock_lands_on_slot(before: Rhythm, after: Rhythm, mark: Mark, start: In
         and doubt.beat.next == mark.start + times(placed, cycle + doubt.beat.cycle_offset)
     } else {
       // The doubt is the earlier mark's, and that was out of place.
-      after.is_sure
+      after.trust.is_sure
         and before.stray == doubt.mark
         and error_of(doubt.mark, before.pattern, before.beat.next, cycle).abs() > 50_000
         and doubt.beat.cycle_offset == 0

@@ -87,7 +87,7 @@ proof fn moves_onto_mark(mark: Mark, pattern: Pattern, next: Int, back: Int) {
 
 proof fn doubt_is_within_limit(rhythm: Rhythm) {
   claim rhythm.doubt_limit() >= 0
-  claim if rhythm.lock is :locked and rhythm.doubt is some(doubt) {
+  claim if rhythm.trust.lock is :locked and rhythm.doubt is some(doubt) {
     (doubt.beat.next - rhythm.beat.next).abs() <= rhythm.doubt_limit()
   }
 }

@@ -17,7 +17,7 @@ fn Rhythm.beat_for(self, mark: Mark) -> Beat {
   if @is_within_leeway(mark) { return @beat }
 
   // After two odd marks, the second is only believed over the first if it's a whole dash.
-  if @is_sure and not is_whole(mark, @pattern) { return doubted }
+  if @trust.is_sure and not is_whole(mark, @pattern) { return doubted }
   is_nearer = doubted.phase_error(mark, @pattern).abs() < @beat.phase_error(mark, @pattern).abs()
   if is_nearer { doubted } else { @beat }
 }

@@ -11,12 +11,11 @@ pub fn Rhythm.try_lock(edit self, mark: Mark) {
 
   // After a dash of the driver's own has gone on a whole old one, it takes two marks that are both
   // out of place to lock it to another beat.
-  claim if old @lock is :free
-      and old @is_sure
+  claim if old @trust is :free_sure
       and old @stray is some(earlier)
       and ((old @beat).covers(earlier, @pattern) or (old @beat).covers(mark, @pattern)) {
     identical(self, old self)
-      or (@is_sure
+      or (@trust.is_sure
         and @beat.cycle_offset == 0
         and (@beat.next - old @beat.next) % @pattern.cycle() == 0)
   }
@@ -29,8 +28,8 @@ pub fn Rhythm.try_lock(edit self, mark: Mark) {
     cycle = @pattern.dash + @pattern.gap
     first_error = error_of(earlier, @pattern, @beat.next, cycle).abs()
     second_error = error_of(mark, @pattern, @beat.next, cycle).abs()
-    @lock is :locked
-      or (old @is_sure
+    @trust.lock is :locked
+      or (old @trust.is_sure
         and min(first_error, second_error) <= place_limit(@pattern)
         and centered(mark.start - @beat.next, cycle).abs() > gate_limit(@pattern))
   }
@@ -47,7 +46,7 @@ pub fn Rhythm.try_lock(edit self, mark: Mark) {
   // Otherwise this dash is expected a cycle after the stray mark's, which wear or a patch may leave
   // some room to move.
   is_borne_out = @beat.agrees(stray, @pattern) or @beat.agrees(mark, @pattern)
-  keeps_phase = @lock is :free and @is_sure and is_borne_out
+  keeps_phase = @trust is :free_sure and is_borne_out
   by_end = stray.end - @pattern.dash
   expected = if keeps_phase {
     @beat.next + (mark.start - @beat.next + cycle / 2).floor_div(cycle) * cycle
@@ -66,8 +65,8 @@ pub fn Rhythm.try_lock(edit self, mark: Mark) {
   // come before it. This mark can then bear it out.
   error = @beat.phase_error(stray, @pattern)
   is_odd = tolerance(@pattern) < error.abs() <= gate(@pattern) and not is_overlong(stray, @pattern)
-  (@lock, @beat) = (:locked, Beat { next: expected + skipped * cycle })
-  (@is_sure, @cycle) = (keeps_phase, :unmeasured)
+  @trust = if keeps_phase { :locked_sure } else { :locked_unsure }
+  @beat = Beat { next: expected + skipped * cycle }
   @doubt = if keeps_phase and is_odd {
     Doubt { mark: stray, beat: Beat { next: @beat.next + error } }
   } else if (mark.start - expected).abs() > tolerance(@pattern) {

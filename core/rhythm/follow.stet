@@ -8,10 +8,10 @@ pub fn Rhythm.follow(edit self, mark: Mark) {
 
   // One mark can only nudge a locked rhythm, and can't move any other. Any more takes a doubt,
   // which an earlier mark or a snapped first dash has raised.
-  claim @lock == old @lock
+  claim @trust.lock == old @trust.lock
   claim if old @doubt is none {
     is_nudged(old @beat, @beat, mark, @pattern)
-      and (@lock is :locked or (@beat.next == old @beat.next and @doubt is none))
+      and (@trust.lock is :locked or (@beat.next == old @beat.next and @doubt is none))
   }
 
   claim if old @doubt is some(doubt) and doubt.mark.start != mark.start {
@@ -20,12 +20,12 @@ pub fn Rhythm.follow(edit self, mark: Mark) {
 
   // So the whole move is at most that much more than a doubted beat can be away.
   claim (@beat.next - old @beat.next).abs() - old @doubt_limit() <= pull_limit(mark, @pattern)
-    or (@lock is :free and old @doubt?.mark.start == mark.start)
+    or (@trust.lock is :free and old @doubt?.mark.start == mark.start)
 
   // The end of the mark that raised a doubt moves a new lock by no more than the gate, and a new
   // pattern by no more than that mark moved its first dash. It leaves their periods alone.
-  claim if old @doubt is some(doubt) and doubt.mark.start == mark.start and not old @is_sure {
-    most = if @lock is :locked {
+  claim if old @doubt is some(doubt) and doubt.mark.start == mark.start and not old @trust.is_sure {
+    most = if @trust.lock is :locked {
       gate_limit(@pattern)
     } else {
       (doubt.beat.next - old @beat.next).abs()
@@ -35,7 +35,8 @@ pub fn Rhythm.follow(edit self, mark: Mark) {
   }
 
   claim @stray is none or @stray == old @stray or @stray == mark
-  claim if @lock is not :locked and (mark.length() - @pattern.dash).abs() <= place_limit(@pattern) {
+  claim if @trust.lock is not :locked
+      and (mark.length() - @pattern.dash).abs() <= place_limit(@pattern) {
     @stray == mark
   }
 
@@ -46,32 +47,34 @@ pub fn Rhythm.follow(edit self, mark: Mark) {
 
   // If the rhythm is sure, one mark of any size in any place leaves the beat as it was, to within
   // 25 mm, or 50 if it's adrift.
-  claim if old @is_sure and (old @doubt?.mark.start else mark.start) == mark.start {
-    @is_sure
+  claim if old @trust.is_sure and (old @doubt?.mark.start else mark.start) == mark.start {
+    @trust.is_sure
       and (@beat.next - old @beat.next).abs() <= nudge
       and (@beat.cycle_offset - old @beat.cycle_offset).abs() <= nudge / 8
   }
 
   // And a whole dash that's where it was due doesn't move it at all, whatever is in doubt.
-  claim if old @is_sure and (old @beat).is_on(mark, @pattern) { @is_sure and @beat == old @beat }
+  claim if old @trust.is_sure and (old @beat).is_on(mark, @pattern) {
+    @trust.is_sure and @beat == old @beat
+  }
 
   // A whole dash within 50 mm of its place makes a locked rhythm sure, and clears any earlier
   // doubt.
-  claim if @lock is :locked and (old @beat).is_near(mark, @pattern) {
-    if old @doubt?.mark.start != mark.start { @is_sure and @doubt is none }
+  claim if @trust.lock is :locked and (old @beat).is_near(mark, @pattern) {
+    if old @doubt?.mark.start != mark.start { @trust.is_sure and @doubt is none }
   }
 
   // It makes a free one sure too, so that a run's first dash isn't forgotten.
-  claim if @lock is :free and (old @beat).is_near(mark, @pattern) {
-    if old @doubt?.mark.start != mark.start { @is_sure }
+  claim if @trust.lock is :free and (old @beat).is_near(mark, @pattern) {
+    if old @doubt?.mark.start != mark.start { @trust.is_sure }
   }
 
   // If the rhythm is sure, it only nudges the phase, and by no more than one of its ends is out.
-  claim if old @is_sure and (old @beat).is_near(mark, @pattern) {
+  claim if old @trust.is_sure and (old @beat).is_near(mark, @pattern) {
     at_start =
       centered(mark.start - old @beat.next, @pattern.dash + @pattern.gap + old @beat.cycle_offset)
     at_end = at_start + mark.length() - @pattern.dash
-    @is_sure
+    @trust.is_sure
       and max(min(min(at_start, at_end), 0), -nudge) <= @beat.next - old @beat.next
       and @beat.next - old @beat.next <= min(max(max(at_start, at_end), 0), nudge)
       and 8 * (@beat.cycle_offset - old @beat.cycle_offset).abs()
@@ -80,18 +83,18 @@ pub fn Rhythm.follow(edit self, mark: Mark) {
 
   // Wear never leaves a sure rhythm in doubt. What's left of an old dash in its place ends any say
   // that a patch had, and has none of its own.
-  claim if old @is_sure
+  claim if old @trust.is_sure
       and @pattern.dash / 5 <= mark.length() <= @pattern.dash + place_limit(@pattern)
       and (old @beat).covers(mark, @pattern) {
-    @is_sure and @doubt is none and (@beat.next - old @beat.next).abs() <= nudge
+    @trust.is_sure and @doubt is none and (@beat.next - old @beat.next).abs() <= nudge
   }
 
   // An uneven line leaves no lag. If a whole dash has been placed, and its gap was within two
   // fifths of the gate of the pattern's, the next is expected a period after it, or else in doubt
   // there.
-  claim if old @lock is :locked
+  claim if old @trust.lock is :locked
       and old @doubt is none
-      and old @cycle is not :adrift
+      and old @trust is not :adrift
       and mark.end - mark.start == @pattern.dash {
     cycle = @pattern.dash + @pattern.gap
     last_start = old @beat.next - 2 * (cycle + old @beat.cycle_offset)
@@ -118,15 +121,15 @@ pub fn Rhythm.follow(edit self, mark: Mark) {
   // A doubt can be raised by a mark's front edge, and only now is its length known.
   if @doubt is some(doubt) and doubt.mark.start == mark.start {
     // While the line is still being found, a mark that can hold a whole dash is taken to have one.
-    if not @is_sure and mark.length() >= @pattern.dash - tolerance(@pattern) {
+    if not @trust.is_sure and mark.length() >= @pattern.dash - tolerance(@pattern) {
       proof moves_onto_mark(mark, @pattern, @beat.next, doubt.age.dashes)
       @beat.next += @beat.phase_error(mark, @pattern)
     }
 
     // The doubt stands, unless the edge was a patch's, or a sure rhythm's own dash with a worn
     // front.
-    is_worn_dash = @is_sure and @beat.agrees(mark, @pattern)
-    if @lock is :locked and not is_overlong(mark, @pattern) and not is_worn_dash {
+    is_worn_dash = @trust.is_sure and @beat.agrees(mark, @pattern)
+    if @trust.lock is :locked and not is_overlong(mark, @pattern) and not is_worn_dash {
       @confirm(mark)
       return
     }
@@ -137,7 +140,7 @@ pub fn Rhythm.follow(edit self, mark: Mark) {
   if not could_be_dash(mark, @pattern) { return }
   if not @fits(mark) {
     if not is_most_of_dash(mark, @pattern) { return }
-    if @lock is :free and @is_under_dash(mark) { (@is_sure, @doubt) = (true, none) }
+    if @trust.lock is :free and @is_under_dash(mark) { (@trust, @doubt) = (:free_sure, none) }
     @stray = mark
     return
   }
@@ -148,10 +151,10 @@ pub fn Rhythm.follow(edit self, mark: Mark) {
 }
 
 fn Rhythm.fits(self, mark: Mark) -> Bool {
-  is_misread = @cycle is not :unmeasured and is_nearly_whole(mark, @pattern)
-  is_suspect = @is_sure and is_overlong(mark, @pattern) and not is_misread
+  is_misread = @trust.knows_cycle and is_nearly_whole(mark, @pattern)
+  is_suspect = @trust.is_sure and is_overlong(mark, @pattern) and not is_misread
   limit = if is_suspect { tolerance(@pattern) } else { gate(@pattern) }
-  @lock is :locked and @beat_for(mark).phase_error(mark, @pattern).abs() <= limit
+  @trust.lock is :locked and @beat_for(mark).phase_error(mark, @pattern).abs() <= limit
 }
 
 // The period takes up about one part in this many of each pull, so one odd gap barely changes it.
@@ -159,7 +162,7 @@ const cycle_smoothing = 8
 
 // Lets a mark that fits raise a doubt, settle one, or pull the loop.
 fn Rhythm.heed(edit self, mark: Mark) {
-  require @lock is :locked
+  require @trust.lock is :locked
   proved require @fits(mark)
 
   beat = @beat_for(mark)
@@ -169,9 +172,14 @@ fn Rhythm.heed(edit self, mark: Mark) {
     // A mark that agrees with both beats only settles it if it's a whole dash, or if the rhythm is
     // sure, what's left of one.
     agrees_with_both = doubt.beat.agrees(mark, @pattern) and @beat.agrees(mark, @pattern)
-    is_telling = if @is_sure { not is_overlong(mark, @pattern) } else { is_whole(mark, @pattern) }
+    is_telling = if @trust.is_sure {
+      not is_overlong(mark, @pattern)
+    } else {
+      is_whole(mark, @pattern)
+    }
+
     if agrees_with_both and not is_telling { return }
-  } else if @is_sure and not agrees {
+  } else if @trust.is_sure and not agrees {
     @doubt = Doubt { mark, beat: Beat { ..beat, next: beat.next + error } }
     return
   }
@@ -181,8 +189,8 @@ fn Rhythm.heed(edit self, mark: Mark) {
   weighted = error * min(mark.length(), @pattern.dash) / @pattern.dash
   prove min(error, 0) <= weighted <= max(error, 0)
   prove if mark.length() >= @pattern.dash { weighted == error }
-  nudge = if @cycle is :adrift { tolerance(@pattern) } else { tolerance(@pattern) / 2 }
-  most = if @is_sure and agrees { nudge } else { play(@pattern) }
+  nudge = if @trust is :adrift { tolerance(@pattern) } else { tolerance(@pattern) / 2 }
+  most = if @trust.is_sure and agrees { nudge } else { play(@pattern) }
 
   // The next gap starts where an uneven dash really is, so the phase goes all the way to that.
   is_uneven = not agrees and is_nearly_whole(mark, @pattern) and beat.allows_gap(error, @pattern)
@@ -195,8 +203,12 @@ fn Rhythm.heed(edit self, mark: Mark) {
 
   // If its own dash is already placed, the next is a new period after it, and not an old one.
   if is_uneven and mark.end <= @beat.next { @beat.next += @beat.cycle_offset - beat.cycle_offset }
-  @is_sure = agrees and (@is_sure or is_whole(mark, @pattern))
-  if not @is_sure { @cycle = :unmeasured }
+  if not agrees {
+    @trust = :locked_unsure
+  } else if @trust is :locked_unsure and is_whole(mark, @pattern) {
+    @trust = :locked_sure
+  }
+
   @doubt = none
 }
 
@@ -207,16 +219,12 @@ fn Rhythm.error_for(self, beat: Beat, mark: Mark) -> Int {
 
   claim if period > 0 {
     result == error_of(mark, @pattern, beat.next, period)
-      or (@cycle is not :unmeasured
+      or (@trust.knows_cycle
         and result == centered(mark.start - beat.next, period)
         and result.abs() <= @leeway())
   }
 
   at_front = beat.front_error(mark, @pattern)
   is_in_place = is_nearly_whole(mark, @pattern) and at_front.abs() <= @leeway()
-  if @cycle is not :unmeasured and is_in_place {
-    at_front
-  } else {
-    beat.phase_error(mark, @pattern)
-  }
+  if @trust.knows_cycle and is_in_place { at_front } else { beat.phase_error(mark, @pattern) }
 }

@@ -15,16 +15,16 @@ pub fn Rhythm.measure(edit self, mark: Mark) {
     survey: @survey,
     unconfirmed: @unconfirmed,
     was_confirmed_early: @was_confirmed_early,
-  }) or (@lock is :locked and @survey.even_row(@pattern)?.last == mark)
+  }) or (@trust.lock is :locked and @survey.even_row(@pattern)?.last == mark)
 
-  claim @lock == old @lock and @pattern == old @pattern and @earliest == old @earliest
+  claim @trust.lock == old @trust.lock and @pattern == old @pattern and @earliest == old @earliest
 
   // On a line of the pattern's own cycle, it leaves a sure loop alone, even with a patch in the
   // row.
-  claim if old @is_sure
+  claim if old @trust.is_sure
       and old @beat.cycle_offset.abs() <= 9000
       and has_only_exact_rows(@survey, @pattern) {
-    @is_sure and @beat == old @beat and @doubt == old @doubt and @stray == old @stray
+    @trust.is_sure and @beat == old @beat and @doubt == old @doubt and @stray == old @stray
   }
 
   // It takes any other loop's period no more than 6 mm from that cycle, or than it was.
@@ -33,10 +33,10 @@ pub fn Rhythm.measure(edit self, mark: Mark) {
   }
 
   // A beat that moves goes onto the mark, by the shortest way that leaves time for the next dash.
-  claim if @beat != old @beat or @is_sure != old @is_sure {
+  claim if @beat != old @beat or @trust.is_sure != old @trust.is_sure {
     period = @pattern.dash + @pattern.gap + @beat.cycle_offset
     nearest = old @beat.next + centered(mark.start - old @beat.next, period)
-    @is_sure
+    @trust.is_sure
       and @doubt is none
       and @beat.next >= nearest
       and if @earliest <= nearest + @pattern.dash / 2 { @beat.next == nearest }
@@ -45,7 +45,7 @@ pub fn Rhythm.measure(edit self, mark: Mark) {
   // A row's pairs are its first and third marks, and its second and last. If either is right about
   // the line's cycle to within 6 mm, the other can't leave the period any farther out than it was.
   // If both are, so is the period, unless it and the line's are both near the pattern's.
-  claim if @lock is :locked
+  claim if @trust.lock is :locked
       and has_dash_size(mark, @pattern)
       and @survey.even_row(@pattern) is some(row)
       and row.last == mark {
@@ -56,7 +56,7 @@ pub fn Rhythm.measure(edit self, mark: Mark) {
       if 5 * line.abs() <= 2 * gate_limit(@pattern) {
         (min(one, other) > 6000 or out <= max((old @beat.cycle_offset - line).abs(), 6000))
           and if max(one, other) <= 6000 {
-            @is_sure
+            @trust.is_sure
               and (out <= 6000 or (@beat.cycle_offset.abs() <= 9000 and line.abs() <= 12_000))
           }
       }
@@ -64,17 +64,17 @@ pub fn Rhythm.measure(edit self, mark: Mark) {
   }
 
   // An old dash that a patch has joined isn't missing, or one patch could cost a bridge its lock.
-  if @cycle is not :unmeasured and @could_hide_dash(mark) { @confirm(mark) }
+  if @trust.knows_cycle and @could_hide_dash(mark) { @confirm(mark) }
   if not could_be_dash(mark, @pattern) { return }
 
   // A scrap takes up a place, so that patches can't make a row between the dashes of a worn line.
   @survey.add(if is_nearly_whole(mark, @pattern) { mark } else { none })
   row = @survey.even_row(@pattern) else return
-  if @lock is not :locked or row.last != mark { return }
+  if @trust.lock is not :locked or row.last != mark { return }
 
   // On a line of the pattern's own cycle, a sure loop is more exact than four edges are.
-  if @is_sure and @beat.cycle_offset.abs() <= max_wander and has_exact_pair(row, @pattern) {
-    @cycle = :measured
+  if @trust.is_sure and @beat.cycle_offset.abs() <= max_wander and has_exact_pair(row, @pattern) {
+    @trust = :measured
     return
   }
 
@@ -88,8 +88,7 @@ pub fn Rhythm.measure(edit self, mark: Mark) {
   beat.next += beat.front_error(mark, @pattern)
   beat.next += @count_too_late(beat) * beat.period(@pattern)
 
-  (@beat, @doubt, @stray) = (beat, none, none)
-  (@is_sure, @cycle) = (true, :measured)
+  (@trust, @beat, @doubt, @stray) = (:measured, beat, none, none)
   @confirm(mark)
 }
 

@@ -16,10 +16,10 @@ pub fn Rhythm.place(edit self, reach: Position, sensor: Position, under_sensor: 
   }
 
   // A dash is never held back past the point where a gun needs it.
-  claim if old @lock is not :waiting and reach >= old @beat.next { result is not none }
+  claim if old @trust is not :waiting and reach >= old @beat.next { result is not none }
 
   // Nor until the sensor could be on the old dash after it, in the pattern that it's to have.
-  claim if old @lock is not :waiting {
+  claim if old @trust is not :waiting {
     coming = old @requested else old @pattern
     if sensor > old @beat.next + coming.dash + coming.gap - gate_limit(coming) {
       result is not none
@@ -46,7 +46,7 @@ pub fn Rhythm.place(edit self, reach: Position, sensor: Position, under_sensor: 
   // Placing only raises a doubt at a change of pattern, and it's as far out as that dash is.
   claim if result is some(dash) and @doubt is some(doubt) {
     if old @requested is not none {
-      @lock is :free and doubt.beat.next - @beat.next == dash.start - old @beat.next
+      @trust.lock is :free and doubt.beat.next - @beat.next == dash.start - old @beat.next
     } else {
       old @doubt is some(before)
         and doubt.mark == before.mark
@@ -57,7 +57,7 @@ pub fn Rhythm.place(edit self, reach: Position, sensor: Position, under_sensor: 
   // If the rhythm is sure, the first odd mark moves its dash by no more than that, and not the
   // phase. That holds at a change of pattern too, though the mark's end may then move it in
   // `follow`.
-  claim if old @is_sure and result is some(dash) {
+  claim if old @trust.is_sure and result is some(dash) {
     if old @doubt?.is_on_next_dash() else true {
       4 * (old @beat).move_past_offset(dash, old @earliest) <= dash.end - dash.start
         and @beat.next == old @beat.next + @pattern.dash + @pattern.gap + @beat.cycle_offset
@@ -74,7 +74,7 @@ pub fn Rhythm.place(edit self, reach: Position, sensor: Position, under_sensor: 
   // old dash, if that's within half the gate or follows an uneven gap. Otherwise it goes where it
   // was due. One that's adrift may go up to 150 mm from there instead.
   claim if result is some(dash) and old @doubt is none and old @requested is none {
-    edge = if old @lock is :locked
+    edge = if old @trust.lock is :locked
         and under_sensor is some(mark)
         and has_dash_size(mark, @pattern)
         and ((mark.start - old @beat.next).abs() <= gate_limit(@pattern) / 2
@@ -86,19 +86,21 @@ pub fn Rhythm.place(edit self, reach: Position, sensor: Position, under_sensor: 
     }
 
     dash.start == max(edge, old @earliest)
-      or (old @cycle is :adrift
+      or (old @trust is :adrift
         and (dash.start - max(old @beat.next, old @earliest)).abs() <= 150_000)
   }
 
-  claim @lock == old @lock or @lock is :free
+  claim @trust.lock == old @trust.lock or @trust.lock is :free
 
   // Only a new pattern or the loss of a lock ends being sure here.
-  claim if old @requested is none and @lock == old @lock { @is_sure == old @is_sure }
+  claim if old @requested is none and @trust.lock == old @trust.lock {
+    @trust.is_sure == old @trust.is_sure
+  }
 
   start = max(@best_start(under_sensor), @earliest)
   is_seen = @has_seen_next(sensor)
   is_due = reach >= min(start, @beat.next) or is_seen
-  if @lock is :waiting or not is_due {
+  if @trust is :waiting or not is_due {
     @earliest = max(@earliest, reach)
     return none
   }
@@ -106,7 +108,7 @@ pub fn Rhythm.place(edit self, reach: Position, sensor: Position, under_sensor: 
   if @requested.take() is some(pattern) {
     // If the rhythm is sure, the mark that moved this dash only takes the new pattern along with it
     // if it turns out to be long enough to hold a whole dash.
-    keeps_phase = @is_sure and (@doubt?.is_on_next_dash() else true)
+    keeps_phase = @trust.is_sure and (@doubt?.is_on_next_dash() else true)
 
     // The rest of what was learned about the old line says nothing about one of another pattern.
     @run_free()
@@ -120,12 +122,12 @@ pub fn Rhythm.place(edit self, reach: Position, sensor: Position, under_sensor: 
   }
 
   dash = Dash { start, end: start + @pattern.dash, pattern: @pattern }
-  if @lock is :locked { @unconfirmed += 1 }
-  if @cycle is :measured and @unconfirmed > max_exact_steps { @cycle = :adrift }
+  if @trust.lock is :locked { @unconfirmed += 1 }
+  if @trust is :measured and @unconfirmed > max_exact_steps { @trust = :adrift }
 
   // Until the sensor is past this dash, only the ones before it are known to be missing. On a
   // measured line, nor is one that may lie in a mark that hasn't ended.
-  is_past = is_seen and (@cycle is :unmeasured or under_sensor is none)
+  is_past = is_seen and (not @trust.knows_cycle or under_sensor is none)
   missing = @unconfirmed - Int(@was_confirmed_early) - Int(not is_past)
   if missing > max_bridged { @run_free() }
   @beat.step(@pattern)

@@ -4,12 +4,12 @@ part of rhythm
 // Old dashes are unevenly spaced, so where the sensor is on the next one, its own front edge is
 // better than the loop's guess. An edge that's far off is more likely to be wear, or a patch.
 fn Rhythm.best_start(self, under_sensor: Mark?) -> Position {
-  if @lock is not :locked { return @beat.next }
+  if @trust.lock is not :locked { return @beat.next }
   snap = min(max_snap(@pattern), max_snap(@requested else @pattern))
   if @doubt is some(doubt) and doubt.is_on_next_dash() {
     // An edge that's too late may still be a late dash with a worn front, so it's met partway.
     edge = doubt.beat.next
-    if not @is_sure or @beat.snaps_to(edge, snap, @pattern) { return edge }
+    if not @trust.is_sure or @beat.snaps_to(edge, snap, @pattern) { return edge }
     return edge.clamp(@beat.next, @beat.next + snap * 4 / 5)
   }
 
@@ -34,7 +34,7 @@ fn Rhythm.best_start(self, under_sensor: Mark?) -> Position {
 // A mark only nudges a beat that's adrift, so the next dash goes on its edge, even if the sensor
 // has finished with it or a patch is in doubt.
 fn Rhythm.drifted_edge(self, under_sensor: Mark?, snap: Int) -> Position? {
-  if @cycle is not :adrift { return none }
+  if @trust is not :adrift { return none }
   most = min(@leeway(), snap)
   if @doubt is none and @survey.latest() is some(mark) and (mark.start - @beat.next).abs() <= most {
     return mark.start

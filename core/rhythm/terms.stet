@@ -56,13 +56,13 @@ spec fn Beat.move_past_offset(self, dash: Dash, earliest: Int) -> Int {
 }
 
 spec fn Rhythm.nudge_limit(self) -> Int {
-  if @cycle is :adrift { 50_000 } else { 25_000 }
+  if @trust is :adrift { 50_000 } else { 25_000 }
 }
 
 // The farthest that a locked rhythm's doubted beat can be from its own.
 spec fn Rhythm.doubt_limit(self) -> Int {
   doubt = @doubt else return 0
-  if @lock is :locked {
+  if @trust.lock is :locked {
     gate_limit(@pattern) + doubt.age.dashes * (@pattern.dash / 8)
   } else {
     0
@@ -73,10 +73,10 @@ spec fn Rhythm.doubt_limit(self) -> Int {
 pub spec fn Rhythm.is_new(self, pattern: Pattern) -> Bool {
   @pattern == pattern
     and @requested is none
-    and @lock is not :locked
+    and @trust.lock is not :locked
     and @stray is none
     and @doubt is none
-    and not @is_sure
+    and not @trust.is_sure
     and @survey == Survey()
 }
 
