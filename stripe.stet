@@ -345,8 +345,8 @@ pub fn Driver.tick(edit self, reading: Reading) -> Commands {
   // place a dash.
   claim {
     finished = if @marks.current is none { old @marks.current } else { none }
-    followed = (old @rhythm).after_follow(finished).after_measure(finished)
-    sensed = followed.after_try_lock(@marks.current)
+    followed = (old @rhythm).after_follow(finished).after_confirm_hidden_dash(finished)
+    sensed = followed.after_measure(finished).after_try_lock(@marks.current)
     if old @plan.count - plan.capacity < done_before {
       placing =
         sensed.after_place(@reach().farthest(@rig.bead_margin), @sensor_at(), @marks.current)
@@ -507,6 +507,7 @@ inline fn Driver.sense(edit self, reading: Reading) {
   is_bright = reading.reflectance >= @rig.bright_from and not @is_held()
   if @marks.scan(from, @sensor_at(), is_bright, @rhythm.pattern) is some(mark) {
     @rhythm.follow(mark)
+    @rhythm.confirm_hidden_dash(mark)
     @rhythm.measure(mark)
   }
 

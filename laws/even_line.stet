@@ -139,7 +139,8 @@ fn tick_on_line(
   current = scanned.current
   finished = if current is none { before.marks.current } else { none }
   followed = before.rhythm.after_follow(finished)
-  measured = followed.after_measure(finished)
+  confirmed = followed.after_confirm_hidden_dash(finished)
+  measured = confirmed.after_measure(finished)
   sensed = measured.after_try_lock(current)
   speed = driver.wheel.speed()
   reach = driver.reach().farthest(driver.rig.bead_margin)
@@ -180,9 +181,10 @@ fn tick_on_line(
   if finished is some(mark) {
     proof mark_keeps_track(scene, before.rhythm, followed, since, mark, from, to)
     prove next_scene.is_tracked(followed, next_since, current, to)
-    prove followed.survey == before.rhythm.survey
-    proof survey_keeps_line(line, progress, followed, measured, mark, to)
-    proof measuring_keeps_track(next_scene, followed, measured, next_since, mark, to)
+    proof confirming_keeps_track(next_scene, followed, confirmed, next_since, mark, to)
+    prove confirmed.survey == before.rhythm.survey
+    proof survey_keeps_line(line, progress, confirmed, measured, mark, to)
+    proof measuring_keeps_track(next_scene, confirmed, measured, next_since, mark, to)
   } else if driver.position() > before.position() {
     // No mark has ended, so the one under the sensor can only have grown.
     proof growth_keeps_track(scene, followed, since, before.marks.current, current, from, to)

@@ -316,6 +316,23 @@ pub proof fn patch_keeps_track(
   }
 }
 
+// Only the count of missing dashes can change, and just after an old dash or the patch, it may
+// be 0.
+pub proof fn confirming_keeps_track(
+  scene: Scene,
+  before: Rhythm,
+  after: Rhythm,
+  since: Int,
+  mark: Mark,
+  sensor: Int,
+) {
+  require scene.is_tracked(before, since, none, sensor), since <= 1 or scene.has_passed_patch
+  require before.after_confirm_hidden_dash(mark) returns _,
+    after == before.after_confirm_hidden_dash(mark)
+
+  claim scene.is_tracked(after, since, none, sensor)
+}
+
 // A survey finds the pattern's own cycle, so it leaves a sure loop alone. Any other, it puts on
 // the old dash that has just ended.
 pub proof fn measuring_keeps_track(

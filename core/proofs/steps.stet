@@ -9,6 +9,12 @@ pub fn Rhythm.after_follow(self, finished: Mark?) -> Rhythm {
   rhythm
 }
 
+pub fn Rhythm.after_confirm_hidden_dash(self, finished: Mark?) -> Rhythm {
+  var rhythm = self
+  if finished is some(mark) { rhythm.confirm_hidden_dash(mark) }
+  rhythm
+}
+
 pub fn Rhythm.after_measure(self, finished: Mark?) -> Rhythm {
   var rhythm = self
   if finished is some(mark) { rhythm.measure(mark) }

@@ -14,6 +14,19 @@ fn Rhythm.confirm(edit self, mark: Mark) {
   @was_confirmed_early = mark.end > @beat.next - @pattern.gap / 2
 }
 
+// Takes a mark that has just been followed. On a measured line, an old dash that a patch has joined
+// isn't missing, or one patch could cost a bridge its lock.
+pub fn Rhythm.confirm_hidden_dash(edit self, mark: Mark) {
+  // It only starts the count of missing dashes again.
+  claim identical(self, old self) or identical(self, Rhythm {
+    ..old self,
+    unconfirmed: 0,
+    was_confirmed_early: @was_confirmed_early,
+  })
+
+  if @trust.knows_cycle and @could_hide_dash(mark) { @confirm(mark) }
+}
+
 // Says whether a mark is longer than a dash, and covers nearly all of one of the rhythm's.
 fn Rhythm.could_hide_dash(self, mark: Mark) -> Bool {
   to_dash = (@beat.next + @leeway() - mark.start).floor_mod(@beat.period(@pattern))

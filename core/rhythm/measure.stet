@@ -10,12 +10,8 @@ const max_wander = 9000
 // Takes a mark that has just been followed. If it's the last of an even row, the row sets the beat.
 pub fn Rhythm.measure(edit self, mark: Mark) {
   // Only the last of four evenly spaced marks can move the beat, and only a locked one.
-  claim identical(self, Rhythm {
-    ..old self,
-    survey: @survey,
-    unconfirmed: @unconfirmed,
-    was_confirmed_early: @was_confirmed_early,
-  }) or (@trust.lock is :locked and @survey.even_row(@pattern)?.last == mark)
+  claim identical(self, Rhythm { ..old self, survey: @survey })
+    or (@trust.lock is :locked and @survey.even_row(@pattern)?.last == mark)
 
   claim @trust.lock == old @trust.lock and @pattern == old @pattern and @earliest == old @earliest
 
@@ -63,8 +59,6 @@ pub fn Rhythm.measure(edit self, mark: Mark) {
     }
   }
 
-  // An old dash that a patch has joined isn't missing, or one patch could cost a bridge its lock.
-  if @trust.knows_cycle and @could_hide_dash(mark) { @confirm(mark) }
   if not could_be_dash(mark, @pattern) { return }
 
   // A scrap takes up a place, so that patches can't make a row between the dashes of a worn line.
