@@ -297,7 +297,7 @@ fn Driver.change_line(edit self, end: Position, new_line: Rhythm) {
   while @plan.has_room(oldest_needed: @done_count()) {
     decreases @done_count() + plan.capacity - @plan.count
 
-    dash = @rhythm.place(reach: @rhythm.beat.next, @sensor_at(), @marks.current) else break
+    dash = @rhythm.plan_dash(reach: @rhythm.beat.next, @sensor_at(), @marks.current) else break
     if dash.start >= end { break }
     @plan.add(@unless_too_early(dash))
   }
@@ -349,7 +349,7 @@ pub fn Driver.tick(edit self, reading: Reading) -> Commands {
     sensed = followed.after_measure(finished).after_try_lock(@marks.current)
     if old @plan.count - plan.capacity < done_before {
       placing =
-        sensed.after_place(@reach().farthest(@rig.bead_margin), @sensor_at(), @marks.current)
+        sensed.after_plan_dash(@reach().farthest(@rig.bead_margin), @sensor_at(), @marks.current)
       @rhythm == placing.rhythm
         and if placing.dash is some(dash) and @is_too_early(dash) {
           @plan.get(old @plan.count) == Dash { ..dash, end: dash.start }
@@ -460,7 +460,7 @@ pub fn Driver.tick(edit self, reading: Reading) -> Commands {
   reach = @reach()
   if @plan.has_room(oldest_needed: @done_count()) {
     needed = reach.farthest(@rig.bead_margin)
-    if @rhythm.place(needed, @sensor_at(), @marks.current) is some(dash) {
+    if @rhythm.plan_dash(needed, @sensor_at(), @marks.current) is some(dash) {
       @plan.add(@unless_too_early(dash))
     }
   }

@@ -5,9 +5,9 @@
 // on, a mark that fits moves the beat toward it, and all the way if it's an uneven dash (follow),
 // unless it could be a patch (doubt). Four evenly spaced marks set the beat outright (measure),
 // which carries it across worn-away dashes (bridge). When a dash is due (place), it goes on the
-// beat or on an old dash's front edge (start).
+// beat or on an old dash's front edge (start), and a new pattern can begin with it (change).
 part rhythm/find, rhythm/follow, rhythm/doubt, rhythm/measure, rhythm/bridge, rhythm/place
-part rhythm/start, rhythm/beat, rhythm/terms
+part rhythm/start, rhythm/change, rhythm/beat, rhythm/terms
 part proofs/phase, proofs/steps
 
 import ./limits {
@@ -113,16 +113,6 @@ pub fn Rhythm.afresh(self, stretch_start: Position, stretch_end: Position) -> Rh
     earliest: next,
     sensor_start: stretch_end,
   }
-}
-
-pub fn Rhythm.request(edit self, pattern: Pattern) {
-  // With no dash to finish, the search can turn to the new pattern at once.
-  if @trust is :waiting {
-    @pattern = pattern
-    if @stray is some(mark) and not is_most_of_dash(mark, pattern) { @stray = none }
-  }
-
-  @requested = if pattern == @pattern { none } else { pattern }
 }
 
 // How far an old dash in its place can seem to be from the rhythm's own beat. That's more than the

@@ -11,7 +11,7 @@ fn mark_at(start: Int, length: Int = line.dash) -> Mark { Mark { start, end: sta
 fn locked(first_dash: FirstDash, first: Mark, late: Int, sensor_start: Int = 0) -> Rhythm {
   var rhythm = Rhythm(line, first_dash, sensor_start)
   rhythm.follow(first)
-  _ = rhythm.place(reach: first.end, sensor: first.end, under_sensor: none)
+  _ = rhythm.plan_dash(reach: first.end, sensor: first.end, under_sensor: none)
   rhythm.try_lock(mark_at(first.start + line.cycle() + late, line.dash / 2))
   rhythm
 }
@@ -30,7 +30,7 @@ test "a doubted beat can part from the rhythm by an eighth of a dash with each d
   var rhythm = locked(:after(12 * meter), mark_at(12 * meter), late: 1_500_000)
   for age in 0..=8 {
     expect rhythm.doubt_distance() == 1_500_000 + age * line.dash / 8
-    _ = rhythm.place(reach: rhythm.beat.next, sensor: rhythm.beat.next, under_sensor: none)
+    _ = rhythm.plan_dash(reach: rhythm.beat.next, sensor: rhythm.beat.next, under_sensor: none)
   }
 }
 

@@ -144,7 +144,7 @@ fn tick_on_line(
   sensed = measured.after_try_lock(current)
   speed = driver.wheel.speed()
   reach = driver.reach().farthest(driver.rig.bead_margin)
-  placing = sensed.after_place(reach, driver.sensor_at(), current)
+  placing = sensed.after_plan_dash(reach, driver.sensor_at(), current)
 
   spec scene = line.scene(progress)
   spec present = line.present(progress.last_dash)

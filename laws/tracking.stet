@@ -478,8 +478,8 @@ pub proof fn placing_keeps_track(
     reach <= sensor - scene.pattern.dash / 5
   require scene.is_tracked(before, since, current, sensor), scene.is_timely(since, sensor - blur)
   require not scene.would_lock(before, current)
-  require before.after_place(reach, sensor, current) returns _,
-    after == before.after_place(reach, sensor, current)
+  require before.after_plan_dash(reach, sensor, current) returns _,
+    after == before.after_plan_dash(reach, sensor, current)
 
   spec placed = since + Int(after.dash is not none)
 

@@ -27,8 +27,13 @@ pub fn Rhythm.after_try_lock(self, under_sensor: Mark?) -> Rhythm {
   rhythm
 }
 
-pub fn Rhythm.after_place(self, reach: Position, sensor: Position, under_sensor: Mark?) -> Placing {
+pub fn Rhythm.after_plan_dash(
+  self,
+  reach: Position,
+  sensor: Position,
+  under_sensor: Mark?,
+) -> Placing {
   var rhythm = self
-  dash = rhythm.place(reach, sensor, under_sensor)
+  dash = rhythm.plan_dash(reach, sensor, under_sensor)
   Placing { rhythm, dash }
 }

@@ -33,3 +33,16 @@ fn Rhythm.could_hide_dash(self, mark: Mark) -> Bool {
   is_overlong(mark, @pattern)
     and mark.length() - to_dash >= @pattern.dash - @pattern.dash / 10 - 2 * @leeway()
 }
+
+// Counts the dash that's about to be placed, and drops the lock if too many have been missing.
+fn Rhythm.count_unconfirmed(edit self, sensor: Position, under_sensor: Mark?) {
+  if @trust.lock is not :locked { return }
+  @unconfirmed += 1
+  if @trust is :measured and @unconfirmed > max_exact_steps { @trust = :adrift }
+
+  // Until the sensor is past this dash, only the ones before it are known to be missing. On a
+  // measured line, nor is one that may lie in a mark that hasn't ended.
+  is_past = @has_seen_next(sensor) and (not @trust.knows_cycle or under_sensor is none)
+  missing = @unconfirmed - Int(@was_confirmed_early) - Int(not is_past)
+  if missing > max_bridged { @run_free() }
+}

@@ -11,6 +11,11 @@ pub spec data Age { dashes: Int }
 // Says whether the dash that the doubted mark belongs to has yet to be placed.
 fn Doubt.is_on_next_dash(self) -> Bool { @beat.next < @mark.end }
 
+fn Doubt.step(edit self, pattern: Pattern) {
+  @beat.step(pattern)
+  @age = proof_only(Age { dashes: @age.dashes + 1 })
+}
+
 // Returns the beat that a mark bears out, which is either the rhythm's own or the doubted one.
 fn Rhythm.beat_for(self, mark: Mark) -> Beat {
   doubted = @doubt?.beat else return @beat

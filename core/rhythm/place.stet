@@ -1,9 +1,15 @@
 // Placing each dash when it's due.
 part of rhythm
 
-// Places the next dash, as late as is useful, or returns none if it can wait. `reach` is the
-// farthest point that a gun would start on, if it were told to open now.
-pub fn Rhythm.place(edit self, reach: Position, sensor: Position, under_sensor: Mark?) -> Dash? {
+// Returns the next dash, as late as is useful, or none if it can wait. This takes in turn the steps
+// that go with a new dash. `reach` is the farthest point that a gun would start on, if it were told
+// to open now.
+pub fn Rhythm.plan_dash(
+  edit self,
+  reach: Position,
+  sensor: Position,
+  under_sensor: Mark?,
+) -> Dash? {
   claim if result is some(dash) {
     @pattern == (old @requested else old @pattern)
       and @requested is none
@@ -43,7 +49,7 @@ pub fn Rhythm.place(edit self, reach: Position, sensor: Position, under_sensor: 
     4 * (moved - old @doubt_limit() - cycle_offset) <= @pattern.dash
   }
 
-  // Placing only raises a doubt at a change of pattern, and it's as far out as that dash is.
+  // Planning only raises a doubt at a change of pattern, and it's as far out as that dash is.
   claim if result is some(dash) and @doubt is some(doubt) {
     if old @requested is not none {
       @trust.lock is :free and doubt.beat.next - @beat.next == dash.start - old @beat.next
@@ -98,44 +104,25 @@ pub fn Rhythm.place(edit self, reach: Position, sensor: Position, under_sensor: 
   }
 
   start = max(@best_start(under_sensor), @earliest)
-  is_seen = @has_seen_next(sensor)
-  is_due = reach >= min(start, @beat.next) or is_seen
-  if @trust is :waiting or not is_due {
+  if not @is_due(start, reach, sensor) {
     @earliest = max(@earliest, reach)
     return none
   }
 
-  if @requested.take() is some(pattern) {
-    // If the rhythm is sure, the mark that moved this dash only takes the new pattern along with it
-    // if it turns out to be long enough to hold a whole dash.
-    keeps_phase = @trust.is_sure and (@doubt?.is_on_next_dash() else true)
+  @change_pattern(start, under_sensor)
+  @count_unconfirmed(sensor, under_sensor)
+  @place(start)
+}
 
-    // The rest of what was learned about the old line says nothing about one of another pattern.
-    @run_free()
-    (@stray, @survey) = (none, Survey())
-    @pattern = pattern
-    if not keeps_phase {
-      @beat.next = start
-    } else if under_sensor is some(mark) and mark.start == start {
-      @doubt = Doubt { mark, beat: Beat { next: start } }
-    }
-  }
+fn Rhythm.is_due(self, start: Position, reach: Position, sensor: Position) -> Bool {
+  @trust is not :waiting and (reach >= min(start, @beat.next) or @has_seen_next(sensor))
+}
 
-  dash = Dash { start, end: start + @pattern.dash, pattern: @pattern }
-  if @trust.lock is :locked { @unconfirmed += 1 }
-  if @trust is :measured and @unconfirmed > max_exact_steps { @trust = :adrift }
-
-  // Until the sensor is past this dash, only the ones before it are known to be missing. On a
-  // measured line, nor is one that may lie in a mark that hasn't ended.
-  is_past = is_seen and (not @trust.knows_cycle or under_sensor is none)
-  missing = @unconfirmed - Int(@was_confirmed_early) - Int(not is_past)
-  if missing > max_bridged { @run_free() }
+// Returns the dash that starts here, and steps the beats past it.
+fn Rhythm.place(edit self, start: Position) -> Dash {
   @beat.step(@pattern)
-  if edit @doubt is some(doubt) {
-    doubt.beat.step(@pattern)
-    doubt.age = proof_only(Age { dashes: doubt.age.dashes + 1 })
-  }
-
+  if edit @doubt is some(doubt) { doubt.step(@pattern) }
+  dash = Dash { start, end: start + @pattern.dash, pattern: @pattern }
   @earliest = dash.end + @pattern.gap / 2
   dash
 }
