@@ -11,6 +11,15 @@ pub spec data Age { dashes: Int }
 // Says whether the dash that the doubted mark belongs to has yet to be placed.
 fn Doubt.is_on_next_dash(self) -> Bool { @beat.next < @mark.end }
 
+// Says whether the mark under the sensor is the doubted beat's next dash. After two long gaps, the
+// sensor has barely reached that when the rhythm's own is due. So if the doubted mark looked like a
+// dash, any more than a misreading will do.
+fn Doubt.is_borne_out_by(self, mark: Mark, snap: Int, pattern: Pattern) -> Bool {
+  shortest = if is_nearly_whole(@mark, pattern) { tolerance(pattern) } else { pattern.dash / 5 }
+  shortest <= mark.length() <= pattern.dash + gate(pattern)
+    and @beat.snaps_to(mark.start, snap, pattern)
+}
+
 fn Doubt.step(edit self, pattern: Pattern) {
   @beat.step(pattern)
   @age = proof_only(Age { dashes: @age.dashes + 1 })
