@@ -5,6 +5,8 @@
 
 pub module
 
+part tick_claims
+
 import ./core/gun { Gun }
 import ./core/holds { Holds, Stretch }
 import ./core/judge { Judge, Reach, can_both_follow }
@@ -320,132 +322,22 @@ pub fn Driver.is_held(self) -> Bool { @holds.is_on() }
 
 // Call this once every millisecond, even while the truck stands still.
 pub fn Driver.tick(edit self, reading: Reading) -> Commands {
-  spec done_before =
-    old @judge.left_out + old @judge.held_back + min(old @paint.dash_number, old @beads.dash_number)
-
   claim never allocates
   claim terminates
+  claim @asked_start == old @asked_start and identical(@holds, old @holds)
 
-  claim @asked_start == old @asked_start
-
-  // The position and the speed come from the pulses of these readings.
-  claim @wheel.total_pulses == old @wheel.total_pulses + reading.pulses
-  claim @wheel.log == old @wheel.log + [Int(reading.pulses)]
-
-  // Marks are made from the road that the sensor crossed, and from how bright that was. Held
-  // road counts as bare.
-  claim @marks == (old @marks).scanned(
-    old @position() + @rig.sensor_lead,
-    @position() + @rig.sensor_lead,
-    reading.reflectance >= @rig.bright_from and @holds.since is none,
-    old @pattern(),
-  )
-
-  // The rhythm follows and measures any mark that has ended, tries the one that hasn't, and may
-  // place a dash.
-  claim {
-    finished = if @marks.current is none { old @marks.current } else { none }
-    followed = (old @rhythm).after_follow(finished).after_confirm_hidden_dash(finished)
-    sensed = followed.after_measure(finished).after_try_lock(@marks.current)
-    if old @plan.count - plan.capacity < done_before {
-      placing =
-        sensed.after_plan_dash(@reach().farthest(@rig.bead_margin), @sensor_at(), @marks.current)
-      @rhythm == placing.rhythm
-        and if placing.dash is some(dash) and @is_too_early(dash) {
-          @plan.get(old @plan.count) == Dash { ..dash, end: dash.start }
-        } else {
-          @plan.get(old @plan.count) == placing.dash
-        }
-    } else {
-      @rhythm == sensed and @plan.count == old @plan.count
-    }
-  }
-
-  // If a gun is told to spray, the last 128 ms averaged the minimum speed, with a pulse to spare.
-  claim if result.paint or result.beads {
-    (@wheel.recent_pulses - 1) * @rig.wheel.distance >= @rig.min_speed * 128 * @rig.wheel.pulses
-  }
-
-  // A planned dash never changes. The pattern only does as a dash is added, and that dash is at
-  // least half a gap past the one before. It's whole, unless it's too early to be sprayed at all.
-  claim every number in max(@plan.count - plan.capacity, 0)..old @plan.count {
-    @plan.get(number) == (old @plan).get(number)
-  }
-
-  claim if @plan.count == old @plan.count {
-    @pattern() == (old self).pattern()
-      and @rhythm.requested == old @rhythm.requested
-      and @rhythm.earliest >= old @rhythm.earliest
-  } else {
-    @plan.count == old @plan.count + 1
-      and @pattern() == (old @rhythm.requested else (old self).pattern())
-      and @plan.get(old @plan.count) is some(dash)
-      and dash.end - dash.start == if @is_too_early(dash) { 0 } else { @pattern().dash }
-      and dash.pattern == @pattern()
-      and dash.start >= old @rhythm.earliest
-      and @rhythm.earliest == dash.start + @pattern().dash + @pattern().gap / 2
-  }
-
-  // And no gun misses the start of the next dash because it isn't planned yet. It's added by the
-  // time that either valve would have to open for it, if the plan has room.
-  claim {
-    speed = @wheel.speed()
-    is_needed = @position() + speed * @rig.paint.open_delay >= @rhythm.beat.next
-      or @position() - @rig.bead_trail + speed * @rig.beads.open_delay
-        >= @rhythm.beat.next - @rig.bead_margin
-    has_room = old @plan.count - plan.capacity < done_before
-    if is_needed and has_room and @rhythm.trust is not :waiting { @plan.count > old @plan.count }
-  }
-
-  // A dash is judged once, at the measured speed, as soon as either valve would have to open for
-  // what the holds leave of it and its margin.
-  claim {
-    speed = @wheel.speed()
-    first_spray = Reach {
-      paint: @position() + speed * @rig.paint.open_delay,
-      beads: @position() - @rig.bead_trail + speed * @rig.beads.open_delay,
-    }
-
-    @judge.has_reviewed(
-      old @judge,
-      @plan,
-      @holds,
-      first_spray,
-      @position() + @rig.sensor_lead,
-      speed,
-    ) and @judge.is_up_to_date(@plan, @holds, first_spray, @position() + @rig.sensor_lead)
-  }
-
-  // Each gun is on exactly while its spray would fall on a dash that passed, after its own delays.
-  // For the bead gun alone, that includes the margins.
-  claim result.paint
-    == (@is_fast_enough and is_on_target(old @paint, @judge.passed, @position(), @wheel.speed()))
-  claim result.beads
-    == (@is_fast_enough
-      and is_on_target(old @beads, @judge.passed, @position() - @rig.bead_trail, @wheel.speed()))
-  claim @paint.dash_number
-    == dash_number_after(old @paint, @judge.passed, @position(), @wheel.speed())
-  claim @beads.dash_number
-    == dash_number_after(old @beads, @judge.passed, @position() - @rig.bead_trail, @wheel.speed())
-  claim if (@wheel.recent_pulses - 2) * @rig.wheel.distance
-      >= @rig.min_speed * 128 * @rig.wheel.pulses {
-    @is_fast_enough
-  }
-
-  // While the switch is on, each gun is closed in time to stop short of the stretch.
-  claim identical(@holds, old @holds)
-  claim if @holds.since is some(held_from) {
-    speed = @wheel.speed()
-    (not result.paint or @position() + speed * @rig.paint.close_delay < held_from)
-      and (not result.beads
-        or @position() - @rig.bead_trail + speed * @rig.beads.close_delay < held_from)
-  }
-
-  // The totals are worked out from the very commands that are returned.
-  claim @paint_meter.log
-    == old @paint_meter.log + [Tick { moved: @position() - old @position(), is_on: result.paint }]
-  claim @bead_meter.log
-    == old @bead_meter.log + [Tick { moved: @position() - old @position(), is_on: result.beads }]
+  // tick_claims.stet spells out each of these, in the same order.
+  claim @has_counted_pulses(old self, reading)
+  claim @has_scanned_road(old self, reading)
+  claim @has_stepped_rhythm(old self)
+  claim @has_kept_planned_dashes(old self)
+  claim @has_changed_only_by_whole_dash(old self)
+  claim @has_planned_in_time(old self)
+  claim @has_judged_in_time(old self)
+  claim @keeps_to_minimum_speed(result)
+  claim @has_aimed_guns(old self, result)
+  claim @stops_short_of_hold(result)
+  claim @has_metered(old self, result)
 
   was_at = @wheel.position
   @sense(reading)
@@ -471,20 +363,6 @@ pub fn Driver.tick(edit self, reading: Reading) -> Commands {
   @paint_meter.record(paint_at - was_at, @paint.is_on)
   @bead_meter.record(paint_at - was_at, @beads.is_on)
   Commands { paint: @paint.is_on, beads: @beads.is_on }
-}
-
-spec fn is_on_target(before: Gun, planned: Plan, nozzle: Int, speed: Int) -> Bool {
-  before.target(planned) is some(dash)
-    and (before.is_on or nozzle + speed * before.valve.open_delay >= dash.start)
-    and nozzle + speed * before.valve.close_delay < dash.end
-    and dash.start < dash.end
-}
-
-// A gun moves on to the next dash once it's time to close for its own, or nothing is left of that.
-spec fn dash_number_after(before: Gun, planned: Plan, nozzle: Int, speed: Int) -> Int {
-  dash = before.target(planned) else return before.dash_number
-  before.dash_number
-    + Int(nozzle + speed * before.valve.close_delay >= dash.end or dash.start >= dash.end)
 }
 
 // Counts the dashes that were left out or held back, or that both guns have finished.
