@@ -1,6 +1,8 @@
 // Laws about whole journeys, each stated on a function that makes the real calls. The package's
 // users can't import this file.
-part laws/holes, laws/loop, laws/sensor, laws/tracking, laws/even_line
+part laws/holes, laws/even_line
+part laws/even_line/tick, laws/even_line/wheel, laws/even_line/sensor, laws/even_line/tracking
+part laws/even_line/loop, laws/even_line/survey, laws/even_line/guns
 
 import ./core/holds { Holds }
 import ./core/judge { Event, Judge, Reach, passing }

@@ -3,7 +3,8 @@
 part of rhythm
 
 // The sensor sees an edge up to this much early, and on a line of the pattern's exact cycle, that
-// and one patch can take the loop's period this far from it. laws/loop.stet proves the second.
+// and one patch can take the loop's period this far from it. laws/even_line/loop.stet proves the
+// second.
 const edge_error = 12_000
 const max_wander = 9000
 

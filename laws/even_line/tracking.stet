@@ -1,6 +1,13 @@
-// What the rhythm knows at each point of an even old line with one patch, and why each of its three
-// steps keeps that true. In all of these, the next dash to be placed belongs in slot `since`.
+// What the rhythm knows at each point of an even old line with one patch, and a lemma for each
+// thing that a tick can do to it. A mark grows, or else it ends and is followed, may confirm a
+// hidden dash, and is measured. Then a lock may be taken, and a dash planned. In all of these, the
+// next dash to be planned belongs in slot `since`.
 part of proved
+
+// The farthest that the beat's next dash can be from its slot, rounded up. `is_on_line` keeps it
+// within 43.9 mm for three dashes, a fourth adds 9, and the phase is counted from half a blur
+// early.
+const beat_slack = 60_000
 
 // The loop's phase at slot 0, from the middle of the band in which the sensor sees an edge.
 pub spec fn Scene.phase(self, rhythm: Rhythm, since: Int) -> Int {
@@ -10,11 +17,6 @@ pub spec fn Scene.phase(self, rhythm: Rhythm, since: Int) -> Int {
 // Where the rhythm's own beat has a slot's dash.
 pub spec fn Scene.expected(self, rhythm: Rhythm, since: Int, slot: Int) -> Int {
   @start(slot) + @phase(rhythm, since) + times(slot, rhythm.beat.cycle_offset) - blur / 2
-}
-
-// Says whether the patch starts within half a gap of the old dash that starts at `start`.
-pub spec fn is_beside(patch: Mark, start: Int, pattern: Pattern) -> Bool {
-  start - pattern.gap / 2 <= patch.start < start + pattern.dash + pattern.gap / 2
 }
 
 pub spec fn Scene.is_tracked(
@@ -31,9 +33,9 @@ pub spec fn Scene.is_tracked(
     and 0 <= since <= 4
     and rhythm.unconfirmed <= since
     and rhythm.trust is not :adrift
-    and (since <= 1 or sensor >= due - @cycle() - @gate() - 60_000 + sight)
+    and (since <= 1 or sensor >= due - @cycle() - @gate() - beat_slack + sight)
     and rhythm.earliest
-      <= max(due - @pattern.gap / 2 + @gate() / 2 + 60_000, min(sensor - sight, due + 50_000))
+      <= max(due - @pattern.gap / 2 + @gate() / 2 + beat_slack, min(sensor - sight, due + 50_000))
     and match rhythm.trust.lock {
       :waiting => false
       :free => @is_free(rhythm, since)
@@ -140,7 +142,7 @@ pub spec fn Scene.has_only_old_doubt(
 
 // A dash is placed before the sensor has gone far past it, so the next old one can't move it.
 pub spec fn Scene.is_timely(self, since: Int, sensor: Int) -> Bool {
-  sensor <= @end(since) + @gate() + @hole() + 60_000
+  sensor <= @end(since) + @gate() + @hole() + beat_slack
 }
 
 pub spec fn Scene.would_lock(self, rhythm: Rhythm, current: Mark?) -> Bool {
@@ -185,6 +187,37 @@ pub spec fn Scene.is_in_time_to_lock(
     mark.end == sensor and (since != 1 or rhythm.earliest <= mark.start + @pattern.dash / 2)
   } else {
     true
+  }
+}
+
+// A mark that ends is either an old dash or the one with the patch in it.
+pub proof fn mark_keeps_track(
+  scene: Scene,
+  before: Rhythm,
+  after: Rhythm,
+  since: Int,
+  mark: Mark,
+  from: Int,
+  to: Int,
+) {
+  require is_ordinary(scene.pattern), from < to <= from + blur, scene.allows(mark, from)
+  require scene.is_old_dash(mark, to) or not scene.has_passed_patch
+  require scene.is_tracked(before, since, mark, from), scene.is_timely(since, from)
+  require before.after_follow(mark) returns _, after == before.after_follow(mark)
+
+  spec slot = scene.slot_of(mark)
+
+  claim if scene.is_old_dash(mark, to) {
+    slot <= since <= slot + 1 and scene.past_dash(slot).is_tracked(after, since - slot, none, to)
+  } else {
+    scene.past_patch().is_tracked(after, since, none, to)
+      and (after.trust.is_sure or after.trust.lock is :free)
+  }
+
+  if scene.is_old_dash(mark, to) {
+    old_dash_keeps_track(scene, before, after, since, mark, from, to)
+  } else {
+    patch_keeps_track(scene, before, after, since, mark, from, to)
   }
 }
 
@@ -458,13 +491,7 @@ proof fn lock_lands_on_slot(before: Rhythm, after: Rhythm, mark: Mark, start: In
   if placed == 0 { prove skipped == 0 and cycles == 0 } else { prove skipped == 1 and cycles == -1 }
 }
 
-// A new dash starts within 50 mm of its old one, or a quarter of a dash more beside the patch.
-pub spec fn is_in_place(dash: Dash, start: Int, pattern: Pattern, patch: Mark) -> Bool {
-  leeway = if is_beside(patch, start, pattern) { pattern.dash / 4 } else { 0 }
-  (dash.start - start).abs() <= 50_000 + leeway and dash.end == dash.start + pattern.dash
-}
-
-pub proof fn placing_keeps_track(
+pub proof fn planning_keeps_track(
   scene: Scene,
   before: Rhythm,
   after: Placing,
