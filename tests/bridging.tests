@@ -3,8 +3,9 @@ import random
 import stripe { FirstDash, Pattern, Rig, feet, inches, millimeters }
 import ../road { Stretch }
 import ../truck { county_rig }
-import ./helpers { expect_on, highway, long_line }
-import ./runs { Run, at, span, whole }
+import ./helpers/lines { expect_on, long_line }
+import ./helpers/patterns { highway, plays }
+import ./helpers/runs { Run, at, span, whole }
 
 // An even old line, whose dashes have each lost `worn_off` at the far end, or are gone.
 data Line { pattern: Pattern = highway, first: Int = feet(100), cycle: Int, worn_off: List<Int?> }
@@ -158,12 +159,7 @@ test "after five dashes of any even line, up to eight are put back, with a patch
   seed: u64,
 ) {
   var rng = random.new(seed)
-  (pattern, play) = each(
-    (highway, feet(2)),
-    (Pattern { dash: feet(3), gap: feet(9) }, inches(7)),
-    (Pattern { dash: feet(15), gap: feet(25) }, inches(30)),
-  )
-
+  (pattern, play) = each(plays)
   line = draw_line(edit rng, pattern, play)
   patch = if rng.below(4) > 0 { some(line.draw_patch(edit rng)) } else { none }
   places = List.filled_by(line.worn_off.size, n => line.place(n))

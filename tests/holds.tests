@@ -2,8 +2,9 @@
 import stripe { Pattern, Rig, feet, millimeters }
 import ../road { Stretch }
 import ../truck { county_rig }
-import ./helpers { even_dashes, expect_on, long_line }
-import ./runs { Run, at, span, whole }
+import ./helpers/lines { even_dashes, expect_on, long_line }
+import ./helpers/patterns { dotted, fine_dotted }
+import ./helpers/runs { Run, at, span, whole }
 
 const around_junction: List<Stretch> = whole([100, 140, 180, 220, 340, 380, 420])
 
@@ -61,14 +62,14 @@ test "a stub that's too short for the bead valve gets no paint either" {
 
 test "a trimmed dash is judged by its own length" {
   (speed, short, left_out) = each((7000, whole([]), 1), (5000, span(324.0, 325.8), 0))
-  var run = Run(Pattern { dash: feet(3), gap: feet(9) }, :after(feet(300)), u16(speed))
+  var run = Run(dotted, :after(feet(300)), u16(speed))
   run.hold(325.8, 348.4)
   wanted = whole([300, 312], 3) + short + span(348.4, 351.0) + whole([360], 3)
   run.expect_painted(to: 366.0, wanted, left_out)
 }
 
 test "a dash that's held back isn't counted as left out" {
-  var run = Run(Pattern { dash: feet(2), gap: feet(6) }, :after(feet(300)), speed: 7000)
+  var run = Run(fine_dotted, :after(feet(300)), speed: 7000)
   run.hold(337.0, 377.0)
   run.expect_painted(to: 456.0, [], left_out: 15)
   expect run.commands.all(commands => not commands.paint and not commands.beads)
@@ -78,7 +79,7 @@ test "a pattern change takes effect on a dash that's held back" {
   var run = Run()
   run.sense_to(235.0)
   run.driver.hold()
-  run.driver.request(Pattern { dash: feet(3), gap: feet(9) })
+  run.driver.request(dotted)
   run.hold(235.0, 290.0)
   run.expect_painted(to: 315.0, whole([100, 140, 180, 220]) + whole([296, 308], 3))
 }
@@ -166,7 +167,7 @@ test "a new line is in the pattern last asked for" {
   run.sense_to(240.0)
   run.driver.hold()
   run.sense_to(312.0)
-  run.driver.request(Pattern { dash: feet(3), gap: feet(9) })
+  run.driver.request(dotted)
   run.hold(312.0, 315.0, :on_old_line)
   run.expect_painted(to: 378.0, before_junction + short[1..])
 }

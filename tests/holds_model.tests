@@ -4,7 +4,7 @@ import random
 import stripe { Calibration, Driver, Pattern, Resume, Rig, Valve, feet, inches }
 import ../road { Stretch }
 import ../truck { Truck, county_rig }
-import ./helpers { expect_on }
+import ./helpers/lines { expect_on }
 
 data Hold { start: Int, end: Int, resume: Resume }
 data Job { rig: Rig, pattern: Pattern, speed: Int, holds: List<Hold> }

@@ -3,8 +3,9 @@ import random
 import stripe { Driver, FirstDash, Pattern, feet, inches }
 import ../road { Stretch }
 import ../truck { Truck, county_rig }
-import ./helpers { even_dashes, expect_on, highway, paint_over, road_of }
-import ./runs { Run, at, span, whole }
+import ./helpers/lines { even_dashes, expect_on, paint_over, road_of }
+import ./helpers/patterns { dotted, highway }
+import ./helpers/runs { Run, at, whole }
 
 test "from any phase, the third old dash and all that follow are painted on" {
   first = feet(each(20..60))
@@ -88,7 +89,7 @@ test "two whole dashes move the rhythm to a shifted line, whether or not it had 
   seed: u64,
 ) {
   var rng = random.new(seed)
-  pattern = each(highway, Pattern { dash: feet(3), gap: feet(9) })
+  pattern = each(highway, dotted)
   gate = min(pattern.dash / 2, pattern.gap / 4)
   shift = each(-1, 1) * rng.between(inches(6), gate - inches(4))
   after = even_dashes(pattern, feet(20) + 3 * pattern.cycle() + shift, 5)
@@ -125,7 +126,7 @@ test "dashes with worn-off ends don't drag the line" {
 }
 
 test "a driver that waits for the old line paints nothing before that line's second dash" {
-  pattern = each(highway, Pattern { dash: feet(3), gap: feet(9) })
+  pattern = each(highway, dotted)
   old_dashes = even_dashes(pattern, feet(100 + 3 * each(0..13)), 6)
   var driver = Driver(county_rig, highway, :on_old_line)
   var truck = Truck(county_rig, road_of([Stretch { start: feet(30), end: feet(38) }] + old_dashes))

@@ -1,12 +1,11 @@
 // The bead margin. Distances are in feet, and a hold's are those that the sensor has reached.
 import ../stripe { Driver, GapTooShort, Pattern, Rig, Valve, feet, inches }
 import ../truck { Truck, county_rig }
-import ./helpers { even_dashes, expect_on, highway, widened }
-import ./runs { Run, span, whole }
+import ./helpers/lines { even_dashes, expect_on, widened }
+import ./helpers/patterns { close_dashes, close_dotted, dotted, highway }
+import ./helpers/runs { Run, span, whole }
 
 const margin_rig = Rig { ..county_rig, bead_margin: inches(6) }
-const close_dashes = Pattern { dash: feet(6), gap: feet(3) }
-const close_dotted = Pattern { dash: feet(2), gap: feet(2) }
 
 const first_four = whole([100, 140, 180, 220])
 
@@ -48,7 +47,7 @@ test "the dashes on an old line get margins, from the first that's found" {
 test "so do those on both sides of a change of pattern" {
   var run = Run(rig: margin_rig)
   run.drive_to(160.0)
-  run.driver.request(Pattern { dash: feet(3), gap: feet(9) })
+  run.driver.request(dotted)
   run.expect_painted(to: 212.0, whole([100, 140]) + whole([180, 192, 204], 3))
 }
 
@@ -77,7 +76,7 @@ test "a refused request changes no command" {
 
 test "for the top speed, only the bead valve's gap is two margins shorter" {
   expect margin_rig.top_speed(highway) == 30_480
-  expect margin_rig.top_speed(Pattern { dash: feet(3), gap: feet(9) }) == 9144
+  expect margin_rig.top_speed(dotted) == 9144
   expect margin_rig.top_speed(close_dashes) == 4572
   expect Rig { ..county_rig, bead_margin: inches(3) }.top_speed(close_dotted) == 3429
 

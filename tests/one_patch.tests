@@ -3,10 +3,8 @@ import random
 import stripe { Driver, FirstDash, Pattern, feet, inches, millimeters }
 import ../road { Stretch }
 import ../truck { Truck, county_rig }
-import ./helpers { even_dashes, expect_on, highway, road_of }
-
-const long = Pattern { dash: feet(15), gap: feet(25) }
-const dotted = Pattern { dash: feet(3), gap: feet(9) }
+import ./helpers/lines { even_dashes, expect_on, road_of }
+import ./helpers/patterns { dotted, highway, long_dashes }
 
 // A job that starts in `pattern`, and may ask for another when the paint gun gets to a place.
 data Job {
@@ -62,19 +60,24 @@ test "a patch where the second old dash has worn away moves no other" {
 }
 
 test "a patch just before a new pattern's second dash moves no other" {
-  old_line = even_dashes(highway, feet(20), 4) + even_dashes(long, feet(180), 6)
-  painted = Job { change: (feet(150), long) }.paint(old_line + [patch_past(214, 2)], old_line)
+  old_line = even_dashes(highway, feet(20), 4) + even_dashes(long_dashes, feet(180), 6)
+  painted =
+    Job { change: (feet(150), long_dashes) }.paint(old_line + [patch_past(214, 2)], old_line)
   expect_on_but(painted, old_line, moved: 5)
 }
 
 // The driver can't tell this patch from a new line that starts a little late.
 test "a dash-long patch in place of a new pattern's first dash moves the rest until the line is found" {
-  old_line = even_dashes(highway, feet(20), 4) + even_dashes(long, feet(180), 7)
-  bright = old_line[..4] + even_dashes(long, feet(182), 1) + old_line[7..]
-  painted = Job { change: (feet(150), long) }.paint(bright, old_line)
+  old_line = even_dashes(highway, feet(20), 4) + even_dashes(long_dashes, feet(180), 7)
+  bright = old_line[..4] + even_dashes(long_dashes, feet(182), 1) + old_line[7..]
+  painted = Job { change: (feet(150), long_dashes) }.paint(bright, old_line)
 
   // Finding it takes two old dashes in a row, so the first of those is missed too.
-  expect_on(painted, old_line[..4] + even_dashes(long, feet(182), 4) + old_line[8..], within_mm: 50)
+  expect_on(
+    painted,
+    old_line[..4] + even_dashes(long_dashes, feet(182), 4) + old_line[8..],
+    within_mm: 50,
+  )
 }
 
 // Nor can it tell these two marks from a line with a gap that's 4 ft long, and one that's 1 ft
@@ -160,7 +163,7 @@ test "from a run's first dash, a patch moves only the nearest, whichever others 
   seed: u64,
 ) {
   var rng = random.new(seed)
-  pattern = each(highway, long, dotted)
+  pattern = each(highway, long_dashes, dotted)
 
   // The sensor starts 10 ft ahead, so it may see all of the first old dash, a part, or none. The
   // truck needs the first 3 ft to get over its minimum speed.
@@ -173,7 +176,8 @@ test "from a run's first dash, a patch moves only the nearest, whichever others 
 
 test "from a new pattern's first dash, a patch moves only the nearest" (seed: u64) {
   var rng = random.new(seed)
-  (pattern, next) = each((highway, long), (long, highway), (highway, dotted), (dotted, highway))
+  (pattern, next) =
+    each((highway, long_dashes), (long_dashes, highway), (highway, dotted), (dotted, highway))
   before = even_dashes(pattern, feet(20), 3)
   after = even_dashes(next, feet(20) + 3 * pattern.cycle(), 7)
   patch = draw_patch(edit rng, near: before[2..] + after[..3])
@@ -193,7 +197,7 @@ test "from a whole first dash, a patch leaves the rhythm alone, however the othe
   seed: u64,
 ) {
   var rng = random.new(seed)
-  pattern = each(highway, long, dotted)
+  pattern = each(highway, long_dashes, dotted)
   old_line = even_dashes(pattern, feet(20), 10)
   remains = List.filled_by(10, n => if n == 0 {
     some(old_line[0])
@@ -260,7 +264,7 @@ test "a line that shifts within the gate is held from its third dash, whatever j
   seed: u64,
 ) {
   var rng = random.new(seed)
-  pattern = each(highway, long, dotted)
+  pattern = each(highway, long_dashes, dotted)
 
   // Much over 5 ft late, the sensor hasn't seen a fifth of a long dash when a valve has to open.
   most = min(min(pattern.dash / 2, pattern.gap / 4), feet(5)) - millimeters(100)
@@ -307,7 +311,7 @@ fn missed_after_long_patch(
 
 test "a long patch in a worn-away dash's place makes at most four dashes miss" (seed: u64) {
   var rng = random.new(seed)
-  pattern = each(highway, long, dotted)
+  pattern = each(highway, long_dashes, dotted)
   gate = min(pattern.dash / 2, pattern.gap / 4)
   missed = missed_after_long_patch(
     each(Approach.all),

@@ -2,7 +2,8 @@
 import stripe { Driver, feet, inches, millimeters }
 import ../road { Road, Stretch }
 import ../truck { Truck, county_rig }
-import ./helpers { even_dashes, expect_on, highway, paint_over, road_of }
+import ./helpers/lines { even_dashes, expect_on, paint_over, road_of }
+import ./helpers/patterns { highway }
 
 fn patch(start: Int, length: Int) -> Stretch { Stretch { start, end: start + length } }
 

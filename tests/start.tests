@@ -4,8 +4,9 @@ import random
 import stripe { Driver, Pattern, Resume, Rig, feet, inches, millimeters }
 import ../road { Road, Wear }
 import ../truck { Truck, county_rig }
-import ./helpers { even_dashes, expect_on, highway, long_line, widened }
-import ./runs { Run, at, whole }
+import ./helpers/lines { even_dashes, expect_on, long_line, widened }
+import ./helpers/patterns { dotted, highway }
+import ./helpers/runs { Run, at, whole }
 
 test "an old line gets no paint until half a dash before the place asked for" {
   (asked, wanted) =
@@ -31,7 +32,6 @@ test "a line that ends long before that place still gives the rhythm" {
 }
 
 test "the dashes before that place get no command, and aren't left out however fast they come" {
-  dotted = Pattern { dash: feet(3), gap: feet(9) }
   var run = Run(dotted, :after(feet(500)), speed: 10_000, bright: even_dashes(dotted, feet(20), 50))
   run.expect_painted(to: 490.0, [])
   expect run.driver.is_locked()
@@ -52,7 +52,6 @@ test "only a release that begins a new line paints before that place" {
 }
 
 test "a pattern change takes effect on a dash before that place" {
-  dotted = Pattern { dash: feet(3), gap: feet(9) }
   var run =
     Run(first: :after(feet(200)), bright: whole([20, 60, 100]) + even_dashes(dotted, feet(140), 8))
   run.drive_to(110.0)

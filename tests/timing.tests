@@ -1,7 +1,8 @@
 // Where the simulated truck's spray falls on a bare road.
-import stripe { Driver, Pattern, Rig, Valve, feet }
+import stripe { Driver, Rig, Valve, feet }
 import ../truck { Truck, county_rig }
-import ./helpers { even_dashes, expect_on, highway }
+import ./helpers/lines { even_dashes, expect_on }
+import ./helpers/patterns { close_dotted, highway }
 
 test "paint and beads land within 25 mm at any steady speed" {
   var driver = Driver(county_rig, highway, :after(feet(250))), truck = Truck(county_rig)
@@ -31,11 +32,10 @@ test "a driver that isn't told of the delays paints late by speed times delay" {
 
 test "the bead gun can be several dashes behind the paint gun" {
   rig = Rig { ..county_rig, bead_trail: feet(20) }
-  dotted = Pattern { dash: feet(2), gap: feet(2) }
-  var driver = Driver(rig, dotted, :after(feet(40))), truck = Truck(rig)
+  var driver = Driver(rig, close_dotted, :after(feet(40))), truck = Truck(rig)
   truck.drive(edit driver, to: feet(239), speed: 3000)
-  expect_on(truck.paint.sprayed, even_dashes(dotted, feet(40), 50), within_mm: 25)
-  expect_on(truck.beads.sprayed, even_dashes(dotted, feet(40), 45), within_mm: 25)
+  expect_on(truck.paint.sprayed, even_dashes(close_dotted, feet(40), 50), within_mm: 25)
+  expect_on(truck.beads.sprayed, even_dashes(close_dotted, feet(40), 45), within_mm: 25)
 }
 
 test "a stop in mid-dash leaves no puddle, and the rhythm carries on afterward" {

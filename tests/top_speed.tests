@@ -5,10 +5,8 @@ import ../stripe {
 }
 import ../road { Road, Stretch, Wear }
 import ../truck { Truck, county_rig }
-import ./helpers { even_dashes, expect_on, highway, road_of, widened }
-
-const dotted = Pattern { dash: feet(2), gap: feet(6) }
-const close_dotted = Pattern { dash: feet(2), gap: feet(2) }
+import ./helpers/lines { even_dashes, expect_on, road_of, widened }
+import ./helpers/patterns { close_dashes, close_dotted, dotted, fine_dotted, highway }
 
 // The delays are the paint valve's to open and to close, and then the bead valve's.
 fn rig_with(delays: [u16; 4]) -> Rig {
@@ -21,20 +19,20 @@ fn rig_with(delays: [u16; 4]) -> Rig {
 
 test "the top speeds of the usual patterns" {
   expect county_rig.top_speed(highway) == 30_480
-  expect county_rig.top_speed(Pattern { dash: feet(3), gap: feet(9) }) == 9144
-  expect county_rig.top_speed(Pattern { dash: feet(6), gap: feet(3) }) == 6858
-  expect county_rig.top_speed(dotted) == 6096
+  expect county_rig.top_speed(dotted) == 9144
+  expect county_rig.top_speed(close_dashes) == 6858
+  expect county_rig.top_speed(fine_dotted) == 6096
   expect county_rig.top_speed(close_dotted) == 4572
 }
 
 test "the slower valve sets the top speed, which is rounded down once" {
   expect rig_with([150, 50, 120, 90]).top_speed(close_dotted) == 3657
-  expect rig_with([80, 110, 120, 90]).top_speed(dotted) == 4987
+  expect rig_with([80, 110, 120, 90]).top_speed(fine_dotted) == 4987
 }
 
 test "a delay of zero sets no limit" {
   expect rig_with([0, 50, 0, 90]).top_speed(close_dotted) == 6096
-  expect rig_with([80, 0, 120, 0]).top_speed(dotted) == 13_716
+  expect rig_with([80, 0, 120, 0]).top_speed(fine_dotted) == 13_716
   expect rig_with([0, 0, 0, 0]).top_speed(close_dotted) is none
 }
 
@@ -49,7 +47,7 @@ fn expect_20_left_out(pattern: Pattern, speed: u16, to: Int) {
 }
 
 test "dashes that are too short for the bead valve get no paint either" {
-  expect_20_left_out(dotted, speed: 7000, to: feet(456))
+  expect_20_left_out(fine_dotted, speed: 7000, to: feet(456))
 }
 
 test "gaps that are too short for a valve don't make a solid line" {
@@ -103,7 +101,7 @@ fn expect_painted(truck: Truck, wanted: [Stretch]) {
 }
 
 test "a dash that comes too soon after the last is left out, and the line is still followed" {
-  pattern = Pattern { dash: feet(6), gap: feet(3) }
+  pattern = close_dashes
   shifted = even_dashes(pattern, feet(3444) / 10, 5)
   old_road = road_of(even_dashes(pattern, feet(300), 5) + shifted)
   var driver = Driver(county_rig, pattern, :after(feet(300))), truck = Truck(county_rig)
@@ -118,16 +116,16 @@ test "a dash that comes too soon after the last is left out, and the line is sti
 }
 
 test "just under its top speed, a dotted line is all painted" {
-  var driver = Driver(county_rig, dotted, :after(feet(300))), truck = Truck(county_rig)
+  var driver = Driver(county_rig, fine_dotted, :after(feet(300))), truck = Truck(county_rig)
   truck.drive(edit driver, to: feet(456), speed: 5900)
-  expect_painted(truck, even_dashes(dotted, feet(300), 20))
+  expect_painted(truck, even_dashes(fine_dotted, feet(300), 20))
   expect driver.totals().dashes_left_out == 0
 }
 
 test "dashes that are left out keep their places, between two changes of pattern" {
   var driver = Driver(county_rig, highway, :after(feet(100))), truck = Truck(county_rig)
   truck.drive(edit driver, to: feet(240), speed: 7000)
-  driver.request(dotted)
+  driver.request(fine_dotted)
   truck.drive(edit driver, to: feet(335), speed: 7000)
   driver.request(highway)
   truck.drive(edit driver, to: feet(450), speed: 7000)
@@ -136,10 +134,10 @@ test "dashes that are left out keep their places, between two changes of pattern
 }
 
 test "painting starts with a whole dash once the truck has slowed down" {
-  var driver = Driver(county_rig, dotted, :after(feet(300))), truck = Truck(county_rig)
+  var driver = Driver(county_rig, fine_dotted, :after(feet(300))), truck = Truck(county_rig)
   truck.drive(edit driver, to: feet(338), speed: 7000)
   truck.drive(edit driver, to: feet(456), speed: 5000)
-  expect_painted(truck, even_dashes(dotted, feet(364), 12))
+  expect_painted(truck, even_dashes(fine_dotted, feet(364), 12))
   expect driver.totals().dashes_left_out == 8
 }
 
@@ -152,7 +150,7 @@ test "painting ends with a whole dash once the truck has sped up" {
 }
 
 test "dashes that are missed below the minimum speed aren't counted as left out" {
-  var driver = Driver(county_rig, dotted, :after(feet(5))), truck = Truck(county_rig)
+  var driver = Driver(county_rig, fine_dotted, :after(feet(5))), truck = Truck(county_rig)
   truck.drive(edit driver, to: feet(60), speed: 800)
   expect truck.paint.sprayed == [] and driver.totals().dashes_left_out == 0
 }
@@ -171,11 +169,11 @@ test "a dash is judged by its own pattern, though the next is already in force" 
   rig = Rig { ..county_rig, sensor_lead: feet(30) }
   var driver = Driver(rig, close_dotted, :after(feet(300))), truck = Truck(rig)
   while driver.plan.count == 0 { truck.step(edit driver, 5400) }
-  driver.request(dotted)
+  driver.request(fine_dotted)
   truck.drive(edit driver, to: feet(290), speed: 5400)
-  expect driver.pattern() == dotted and driver.totals().dashes_left_out == 0
+  expect driver.pattern() == fine_dotted and driver.totals().dashes_left_out == 0
   truck.drive(edit driver, to: feet(318), speed: 5400)
-  expect_painted(truck, even_dashes(dotted, feet(304), 2))
+  expect_painted(truck, even_dashes(fine_dotted, feet(304), 2))
   expect driver.totals().dashes_left_out == 1
 }
 

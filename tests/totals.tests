@@ -1,7 +1,7 @@
 // The driver's totals, against what the simulated truck really sprayed.
 import stripe { Driver, Pattern, Rig, Totals, Valve, feet, inches, millimeters }
 import ../truck { Truck, county_rig }
-import ./helpers { highway }
+import ./helpers/patterns { highway }
 
 test "ten dashes at 10 ft a second take ten seconds of paint and beads" {
   var driver = Driver(county_rig, highway, :after(feet(30))), truck = Truck(county_rig)

@@ -3,8 +3,8 @@ import random
 import stripe { FirstDash, Pattern, Rig, feet, inches }
 import ../road { Stretch }
 import ../truck { county_rig }
-import ./helpers { highway }
-import ./runs { Run, whole }
+import ./helpers/patterns { long_dashes, plays }
+import ./helpers/runs { Run, whole }
 
 // Returns these starts, and then one every `cycle` as far as `last`.
 fn and_every(starts: [Int], cycle: Int, last: Int) -> List<Int> {
@@ -45,12 +45,8 @@ test "every dash of a found line is painted on, with its gaps in any order up to
   seed: u64,
 ) {
   var rng = random.new(seed)
-  (pattern, play, lead) = each(
-    (highway, feet(2), 10),
-    (Pattern { dash: feet(3), gap: feet(9) }, inches(7), 10),
-    (Pattern { dash: feet(15), gap: feet(25) }, inches(30), 12),
-  )
-
+  (pattern, play) = each(plays)
+  lead = if pattern == long_dashes { 12 } else { 10 }
   old_line = draw_line(edit rng, pattern, play)
   waits = rng.below(2) == 0
   first: FirstDash = if waits { :on_old_line } else { :after(old_line[0].start) }

@@ -2,10 +2,9 @@
 import stripe { Driver, Pattern, Rig, feet, inches, millimeters }
 import ../road { Road, Stretch, Wear }
 import ../truck { Truck, county_rig }
-import ./helpers { expect_on, highway, paint_over }
-import ./runs { Run, span, whole }
-
-const dotted = Pattern { dash: feet(3), gap: feet(9) }
+import ./helpers/lines { expect_on, paint_over }
+import ./helpers/patterns { dotted, highway }
+import ./helpers/runs { Run, span, whole }
 
 fn line(pattern: Pattern, count: Size, wear: Wear, seed: Int) -> Road {
   var made = Road.bare()

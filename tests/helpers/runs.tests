@@ -1,9 +1,10 @@
 // Helps to write a run out as a ticket does. Distances are in feet, and a hold's are those that the
 // sensor has reached.
 import stripe { Commands, Driver, FirstDash, Pattern, Reading, Resume, Rig, feet }
-import ../road { Stretch }
-import ../truck { Truck, county_rig }
-import ./helpers { expect_on, highway, road_of, widened }
+import ../../road { Stretch }
+import ../../truck { Truck, county_rig }
+import ./lines { expect_on, road_of, widened }
+import ./patterns { highway }
 
 // A truck whose sensor doesn't misread.
 pub data Run { driver: Driver, truck: Truck, speed: u16, commands: List<Commands> = [] }

@@ -1,8 +1,8 @@
+// Making old lines, and comparing new ones with them.
 import stripe { Driver, Pattern, feet, millimeters }
-import ../road { Road, Stretch }
-import ../truck { Truck, county_rig }
-
-pub const highway = Pattern { dash: feet(10), gap: feet(30) }
+import ../../road { Road, Stretch }
+import ../../truck { Truck, county_rig }
+import ./patterns { highway }
 
 // Five old dashes, which are just enough to measure a cycle that's 2 ft longer than the highway's.
 pub const long_line: List<Stretch> =
