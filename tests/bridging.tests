@@ -3,9 +3,9 @@ import random
 import stripe { FirstDash, Pattern, Rig, feet, inches, millimeters }
 import ../road { Stretch }
 import ../truck { county_rig }
-import ./helpers/lines { expect_on, long_line }
+import ./helpers/lines { at, expect_on, long_line, span, whole }
 import ./helpers/patterns { highway, plays }
-import ./helpers/runs { Run, at, span, whole }
+import ./helpers/runs { Run }
 
 // An even old line, whose dashes have each lost `worn_off` at the far end, or are gone.
 data Line { pattern: Pattern = highway, first: Int = feet(100), cycle: Int, worn_off: List<Int?> }
@@ -32,7 +32,7 @@ fn Line.remains(self) -> List<Stretch> {
 // one beside a patch may move by a quarter of a dash, and how far the cycle is from the pattern's.
 fn Line.expect_repainted(self, edit run: Run, from: Int = 0, beside_patch: Int? = none) {
   count = @worn_off.size
-  run.drive_to(F64(@place(count - 1).end + @pattern.gap / 3) / F64(feet(1)))
+  run.drive_to(@place(count - 1).end + @pattern.gap / 3)
   painted = run.truck.paint.sprayed
   expect painted.count(dash => from == 0 or dash.start > @place(from).start - @cycle / 2)
     == count - from
@@ -90,8 +90,11 @@ test "eight dashes that a pale stretch hides are put back too" {
 test "a measured cycle carries the line across a hold" {
   line = Line { cycle: feet(42), worn_off: left(12) + gone(1) + left(2) }
   var run = Run(bright: line.remains())
-  run.hold(295.0, 590.0)
-  run.expect_painted(to: 705.0, [0, 1, 2, 3, 4, 12, 13, 14][..].map(number => line.place(number)))
+  run.hold(feet(295), feet(590))
+  run.expect_painted(
+    to: feet(705),
+    [0, 1, 2, 3, 4, 12, 13, 14][..].map(number => line.place(number)),
+  )
 }
 
 test "a dash that a patch has joined doesn't count as a ninth missing one" {
@@ -113,15 +116,15 @@ test "a patch that passes for a dash leaves no error to add up over hole after h
 
 test "past the end of a measured line, its cycle lasts until the lock is dropped" {
   var run = Run(bright: long_line)
-  run.expect_painted(to: 790.0, whole(List.filled_by(15, n => 100 + 42 * n) + [728, 768]))
+  run.expect_painted(to: feet(790), whole(List.filled_by(15, n => 100 + 42 * n) + [728, 768]))
   expect not run.driver.is_locked()
 }
 
 test "a line that's measured below the minimum speed is bridged once the guns open" {
   var run = Run(speed: 800, bright: long_line + whole([436, 478]))
-  run.drive_to(285.0)
+  run.drive_to(feet(285))
   run.speed = 5400
-  run.expect_painted(to: 495.0, whole([310, 352, 394, 436, 478]))
+  run.expect_painted(to: feet(495), whole([310, 352, 394, 436, 478]))
 }
 
 // Draws five dashes in a row, and then holes of up to eight with a dash or two after each. The

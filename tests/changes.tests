@@ -2,9 +2,9 @@
 import stripe { Driver, Pattern, Rig, TooFine, feet, inches }
 import ../road { Stretch }
 import ../truck { Truck, county_rig }
-import ./helpers/lines { even_dashes, expect_on, long_line, road_of }
+import ./helpers/lines { even_dashes, expect_on, long_line, road_of, whole }
 import ./helpers/patterns { dotted, highway, long_dashes }
-import ./helpers/runs { Run, whole }
+import ./helpers/runs { Run }
 
 test "wherever it's asked for, a change starts with a whole dash, after a whole old gap" {
   var driver = Driver(county_rig, highway, :after(feet(60))), truck = Truck(county_rig)
@@ -41,9 +41,9 @@ test "a refused request leaves the one before it waiting" {
 
 test "a change starts on a measured line's cycle, and then drops that cycle and the lock" {
   var run = Run(bright: long_line)
-  run.drive_to(285.0)
+  run.drive_to(feet(285))
   run.driver.request(long_dashes)
-  run.expect_painted(to: 420.0, long_line + whole([310, 350, 390], 15))
+  run.expect_painted(to: feet(420), long_line + whole([310, 350, 390], 15))
   expect not run.driver.is_locked()
 }
 

@@ -3,9 +3,9 @@ import random
 import stripe { Driver, FirstDash, Pattern, feet, inches }
 import ../road { Stretch }
 import ../truck { Truck, county_rig }
-import ./helpers/lines { even_dashes, expect_on, paint_over, road_of }
+import ./helpers/lines { at, even_dashes, expect_on, paint_over, road_of, whole }
 import ./helpers/patterns { dotted, highway }
-import ./helpers/runs { Run, at, whole }
+import ./helpers/runs { Run }
 
 test "from any phase, the third old dash and all that follow are painted on" {
   first = feet(each(20..60))
@@ -168,6 +168,6 @@ test "a line with under half of each dash left is never found, and one with just
     even_dashes(highway, feet(100), 10).map(dash => Stretch { ..dash, end: dash.start + at(left) })
 
   var run = Run(first: :on_old_line, bright: fronts)
-  run.expect_painted(to: 490.0, wanted)
+  run.expect_painted(to: feet(490), wanted)
   expect run.driver.is_waiting() == wanted.is_empty()
 }

@@ -1,9 +1,9 @@
 // The bead margin. Distances are in feet, and a hold's are those that the sensor has reached.
 import ../stripe { Driver, GapTooShort, Pattern, Rig, Valve, feet, inches }
 import ../truck { Truck, county_rig }
-import ./helpers/lines { even_dashes, expect_on, widened }
+import ./helpers/lines { at, even_dashes, expect_on, span, whole, widened }
 import ./helpers/patterns { close_dashes, close_dotted, dotted, highway }
-import ./helpers/runs { Run, span, whole }
+import ./helpers/runs { Run }
 
 const margin_rig = Rig { ..county_rig, bead_margin: inches(6) }
 
@@ -14,7 +14,7 @@ fn is_within_a_percent(amount: Int, wanted: Int) -> Bool { 100 * (amount - wante
 test "the beads run a margin past each end of the paint, and are counted" {
   (rig, margin, grams) = each((margin_rig, inches(6), 372), (county_rig, 0, 338))
   var run = Run(rig: rig)
-  run.expect_sprayed(to: 240.0, paint: first_four, beads: widened(first_four, margin))
+  run.expect_sprayed(to: feet(240), paint: first_four, beads: widened(first_four, margin))
   totals = run.driver.totals()
   expect is_within_a_percent(totals.paint_microliters, 474_000)
   expect is_within_a_percent(totals.bead_milligrams, 1000 * grams)
@@ -26,7 +26,7 @@ test "a margin covers a bead valve that opens 20 ms late and closes 20 ms early"
   drifted = Valve { ..rig.beads, open_delay: 140, close_delay: 70 }
   var run = Run { ..Run(rig: rig), truck: Truck(Rig { ..rig, beads: drifted }) }
   cycle = Pattern { dash: first.length(), gap: feet(40) - first.length() }
-  run.expect_sprayed(to: 240.0, paint: first_four, beads: even_dashes(cycle, first.start, 4))
+  run.expect_sprayed(to: feet(240), paint: first_four, beads: even_dashes(cycle, first.start, 4))
   for n, paint in run.truck.paint.sprayed {
     beads = run.truck.beads.sprayed[n]
     expect (beads.start <= paint.start and paint.end <= beads.end) == (rig.bead_margin > 0)
@@ -36,19 +36,23 @@ test "a margin covers a bead valve that opens 20 ms late and closes 20 ms early"
 test "a dash is planned in time for a bead valve that has to open well before the paint's" {
   rig = Rig { ..county_rig, bead_trail: 0, bead_margin: feet(2) }
   var run = Run(first: :after(feet(300)), speed: u16(each(1100, 9000)), rig: rig)
-  run.expect_sprayed(to: 400.0, paint: whole([300, 340, 380]), beads: whole([298, 338, 378], 14))
+  run.expect_sprayed(
+    to: feet(400),
+    paint: whole([300, 340, 380]),
+    beads: whole([298, 338, 378], 14),
+  )
 }
 
 test "the dashes on an old line get margins, from the first that's found" {
   var run = Run(first: :on_old_line, bright: whole([100, 140, 180, 260, 300]), rig: margin_rig)
-  run.expect_painted(to: 320.0, whole([140, 180, 220, 260, 300]))
+  run.expect_painted(to: feet(320), whole([140, 180, 220, 260, 300]))
 }
 
 test "so do those on both sides of a change of pattern" {
   var run = Run(rig: margin_rig)
-  run.drive_to(160.0)
+  run.drive_to(feet(160))
   run.driver.request(dotted)
-  run.expect_painted(to: 212.0, whole([100, 140]) + whole([180, 192, 204], 3))
+  run.expect_painted(to: feet(212), whole([100, 140]) + whole([180, 192, 204], 3))
 }
 
 test "a new driver is refused a gap of four margins or less" {
@@ -67,10 +71,10 @@ test "the refusal gives the limit, even for a pattern that's also too fine" {
 
 test "a refused request changes no command" {
   var plain = Run(rig: margin_rig), asked = Run(rig: margin_rig)
-  asked.drive_to(160.0)
+  asked.drive_to(feet(160))
   expect asked.driver.request(close_dotted) fails GapTooShort { four_margins: feet(2) }
-  asked.drive_to(240.0)
-  plain.drive_to(240.0)
+  asked.drive_to(feet(240))
+  plain.drive_to(feet(240))
   expect asked.commands == plain.commands
 }
 
@@ -95,13 +99,13 @@ test "a gap of two margins or less counts as nothing, which only a valve with no
 
 test "a dash that's left out because of the margin gets nothing" {
   var run = Run(close_dashes, :after(feet(300)), rig: margin_rig)
-  run.expect_painted(to: 385.0, [], left_out: 10)
+  run.expect_painted(to: feet(385), [], left_out: 10)
   expect run.commands.all(commands => not commands.paint and not commands.beads)
 }
 
 test "just under that top speed, every dash gets its paint and its margins" {
   var run = Run(close_dashes, :after(feet(300)), speed: 4400, rig: margin_rig)
-  run.expect_painted(to: 389.5, even_dashes(close_dashes, feet(300), 10))
+  run.expect_painted(to: at(389.5), even_dashes(close_dashes, feet(300), 10))
 }
 
 test "no margin reaches into a held stretch, or across an empty one" {
@@ -118,18 +122,18 @@ test "no margin reaches into a held stretch, or across an empty one" {
     (144.0, 186.0, whole([]), whole([])),
   )
   var run = Run(rig: margin_rig)
-  run.hold(from, to)
-  run.expect_sprayed(to: 200.0, whole([100]) + paint, span(99.5, 110.5) + beads)
+  run.hold(at(from), at(to))
+  run.expect_sprayed(to: feet(200), whole([100]) + paint, span(99.5, 110.5) + beads)
 }
 
 test "a hold stops the beads of a dash that has passed, in the dash or in its margin" {
   (from, end) = each((149.5, 149.5), (150.25, 150.0))
   var run = Run(rig: margin_rig)
-  run.sense_to(from)
+  run.sense_to(at(from))
   expect run.driver.judge.passed.count == 2
-  run.hold(from, from + 0.1)
+  run.hold(at(from), at(from + 0.1))
   run.expect_sprayed(
-    to: 160.0,
+    to: feet(160),
     whole([100]) + span(140.0, end),
     span(99.5, 110.5) + span(139.5, from),
   )
@@ -137,9 +141,9 @@ test "a hold stops the beads of a dash that has passed, in the dash or in its ma
 
 test "a line that starts afresh at a stretch's end has no margin in the stretch" {
   var run = Run(rig: margin_rig)
-  run.hold(115.0, 145.0, :afresh)
+  run.hold(feet(115), feet(145), :afresh)
   beads = span(99.5, 110.5) + span(145.0, 155.5) + span(184.5, 195.5)
-  run.expect_sprayed(to: 200.0, whole([100, 145, 185]), beads)
+  run.expect_sprayed(to: feet(200), whole([100, 145, 185]), beads)
 }
 
 // With its whole margin, the dash at 140 would pass with the sensor at 145.9. With none, it's
@@ -147,31 +151,34 @@ test "a line that starts afresh at a stretch's end has no margin in the stretch"
 test "a dash whose margin is held is judged when a valve really has to open" {
   beads = Valve { ..county_rig.beads, close_delay: 400 }
   var run = Run(rig: Rig { ..county_rig, beads, bead_trail: 0, bead_margin: feet(2) })
-  run.hold(120.0, 140.0)
-  run.hold(147.5, 160.0)
-  run.expect_painted(to: 170.0, whole([100]), left_out: 1)
+  run.hold(feet(120), feet(140))
+  run.hold(at(147.5), feet(160))
+  run.expect_painted(to: feet(170), whole([100]), left_out: 1)
 }
 
 test "a stub that's dropped gets no margins, if the sensor is far enough ahead for them" {
   (lead, stray) = each((5, whole([])), (2, span(137.0, 141.0)))
   var run =
     Run(rig: Rig { ..county_rig, sensor_lead: feet(lead), bead_trail: 0, bead_margin: feet(3) })
-  run.hold(141.4, 160.0)
-  run.expect_sprayed(to: 170.0, whole([100]), span(97.0, 113.0) + stray)
+  run.hold(at(141.4), feet(160))
+  run.expect_sprayed(to: feet(170), whole([100]), span(97.0, 113.0) + stray)
 }
 
 test "margins still stop at each stretch after more holds than the driver remembers" {
   var run = Run(rig: margin_rig)
-  for n in 0..40 { run.hold(110.25 + F64(40 * n), 139.75 + F64(40 * n)) }
+  for n in 0..40 {
+    run.hold(at(110.25) + feet(40 * n), at(139.75) + feet(40 * n))
+  }
+
   paint = even_dashes(highway, feet(100), 40)
-  run.expect_sprayed(to: 1695.0, paint, span(99.5, 110.25) + widened(paint[1..], inches(3)))
+  run.expect_sprayed(to: feet(1695), paint, span(99.5, 110.25) + widened(paint[1..], inches(3)))
 }
 
 test "with the finest pattern and the widest margin that a rig allows, no dash is late" {
   pattern = Pattern { dash: feet(1), gap: feet(4) }
   rig = Rig { ..county_rig, sensor_lead: feet(2), bead_trail: feet(73), bead_margin: feet(1) - 1 }
   var run = Run(pattern, speed: 2500, rig: rig)
-  run.drive_to(298.0)
+  run.drive_to(feet(298))
   expect_on(run.truck.paint.sprayed, even_dashes(pattern, feet(100), 40), within_mm: 50)
   beads = widened(even_dashes(pattern, feet(100), 25), feet(1))
   expect_on(run.truck.beads.sprayed[..25], beads, within_mm: 50)

@@ -3,8 +3,9 @@ import random
 import stripe { FirstDash, Pattern, Rig, feet, inches }
 import ../road { Stretch }
 import ../truck { county_rig }
+import ./helpers/lines { whole }
 import ./helpers/patterns { long_dashes, plays }
-import ./helpers/runs { Run, whole }
+import ./helpers/runs { Run }
 
 // Returns these starts, and then one every `cycle` as far as `last`.
 fn and_every(starts: [Int], cycle: Int, last: Int) -> List<Int> {
@@ -15,14 +16,14 @@ fn and_every(starts: [Int], cycle: Int, last: Int) -> List<Int> {
 test "gaps of 32, 30, 31 and then 28 ft leave no dash missed" {
   old_line = whole(and_every([100, 142, 182, 223, 261], 38, last: 679))
   var run = Run(bright: old_line)
-  run.expect_painted(to: 694.0, old_line)
+  run.expect_painted(to: feet(694), old_line)
 }
 
 test "nor does going from a 38 ft cycle to a 42 ft one" {
   old_line =
     whole(and_every(and_every(and_every([100], 40, last: 260), 38, last: 640), 42, last: 892))
   var run = Run(bright: old_line)
-  run.expect_painted(to: 907.0, old_line)
+  run.expect_painted(to: feet(907), old_line)
 }
 
 // Gaps come in runs, often at their limits, since the worst is a change from one even line to
@@ -52,8 +53,7 @@ test "every dash of a found line is painted on, with its gaps in any order up to
   first: FirstDash = if waits { :on_old_line } else { :after(old_line[0].start) }
   rig = Rig { ..county_rig, sensor_lead: feet(if rng.below(4) == 0 { 30 } else { lead }) }
   var run = Run(pattern, first, u16(rng.between(4000, 6500)), old_line, rig)
-  to = F64(old_line[old_line.size - 1].end + feet(3)) / F64(feet(1))
-  run.expect_painted(to, old_line[Int(waits)..])
+  run.expect_painted(to: old_line[old_line.size - 1].end + feet(3), old_line[Int(waits)..])
 }
 
 // At 9 m/s, the dash at 428 is due before the sensor gets to the old one at 436. It has to go
@@ -61,7 +61,7 @@ test "every dash of a found line is painted on, with its gaps in any order up to
 test "with too little lead for the speed, two long gaps after short ones cost one dash" {
   old_line = [200, 238, 276, 314, 352, 394, 436, 478, 520]
   var run = Run(first: :after(feet(200)), speed: 9000, bright: whole(old_line))
-  run.expect_painted(to: 540.0, whole(old_line.map(start => if start == 436 {
+  run.expect_painted(to: feet(540), whole(old_line.map(start => if start == 436 {
     428
   } else {
     start

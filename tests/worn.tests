@@ -2,9 +2,9 @@
 import stripe { Driver, Pattern, Rig, feet, inches, millimeters }
 import ../road { Road, Stretch, Wear }
 import ../truck { Truck, county_rig }
-import ./helpers/lines { expect_on, paint_over }
+import ./helpers/lines { expect_on, paint_over, span, whole }
 import ./helpers/patterns { dotted, highway }
-import ./helpers/runs { Run, span, whole }
+import ./helpers/runs { Run }
 
 fn line(pattern: Pattern, count: Size, wear: Wear, seed: Int) -> Road {
   var made = Road.bare()
@@ -89,5 +89,5 @@ test "on short lines whose gaps are uneven by 2 ft, 98.4% of the old paint is co
 test "a front that has worn off by 2 ft moves its own dash, and no other" {
   (before, after) = (whole([100, 140, 180, 220, 260]), whole([340, 380]))
   var run = Run(bright: before + span(302.0, 310.0) + after)
-  run.expect_painted(to: 400.0, before + whole([302]) + after)
+  run.expect_painted(to: feet(400), before + whole([302]) + after)
 }

@@ -8,6 +8,17 @@ import ./patterns { highway }
 pub const long_line: List<Stretch> =
   even_dashes(Pattern { dash: feet(10), gap: feet(32) }, feet(100), 5)
 
+// These three take feet.
+pub fn at(distance: F64) -> Int {
+  (distance * 304_800.0).round().to_int() else panic("too far")
+}
+
+pub fn span(start: F64, end: F64) -> List<Stretch> { [Stretch { start: at(start), end: at(end) }] }
+
+pub fn whole(starts: [Int], length: Int = 10) -> List<Stretch> {
+  starts.map(start => Stretch { start: feet(start), end: feet(start + length) })
+}
+
 pub fn even_dashes(pattern: Pattern, first: Int, count: Size) -> List<Stretch> {
   List.filled_by(count, n => {
     start = first + n * (pattern.dash + pattern.gap)

@@ -1,5 +1,4 @@
-// Helps to write a run out as a ticket does. Distances are in feet, and a hold's are those that the
-// sensor has reached.
+// Drives the simulated truck. A hold's distances are those that the sensor has reached.
 import stripe { Commands, Driver, FirstDash, Pattern, Reading, Resume, Rig, feet }
 import ../../road { Stretch }
 import ../../truck { Truck, county_rig }
@@ -29,15 +28,15 @@ pub fn Run.step(edit self, speed: u16) {
   @commands.push(commands)
 }
 
-pub fn Run.drive_to(edit self, to: F64) {
-  while @truck.position < at(to) { @step(@speed) }
+pub fn Run.drive_to(edit self, to: Int) {
+  while @truck.position < to { @step(@speed) }
 }
 
-pub fn Run.sense_to(edit self, to: F64) {
-  while @sensor() < at(to) { @step(@speed) }
+pub fn Run.sense_to(edit self, to: Int) {
+  while @sensor() < to { @step(@speed) }
 }
 
-pub fn Run.hold(edit self, from: F64, to: F64, resume: Resume = :in_step) {
+pub fn Run.hold(edit self, from: Int, to: Int, resume: Resume = :in_step) {
   @sense_to(from)
   @driver.hold()
   @sense_to(to)
@@ -45,13 +44,13 @@ pub fn Run.hold(edit self, from: F64, to: F64, resume: Resume = :in_step) {
 }
 
 // Drives on until `to`, and expects just these to have had paint, and beads with whole margins.
-pub fn Run.expect_painted(edit self, to: F64, wanted: [Stretch], left_out: Int = 0) {
+pub fn Run.expect_painted(edit self, to: Int, wanted: [Stretch], left_out: Int = 0) {
   @expect_sprayed(to, paint: wanted, beads: widened(wanted, @driver.rig.bead_margin), left_out)
 }
 
 pub fn Run.expect_sprayed(
   edit self,
-  to: F64,
+  to: Int,
   paint: [Stretch],
   beads: [Stretch],
   left_out: Int = 0,
@@ -60,14 +59,4 @@ pub fn Run.expect_sprayed(
   expect_on(@truck.paint.sprayed, paint, within_mm: 50)
   expect_on(@truck.beads.sprayed, beads, within_mm: 50)
   expect @driver.totals().dashes_left_out == left_out
-}
-
-pub fn at(distance: F64) -> Int {
-  (distance * 304_800.0).round().to_int() else panic("too far")
-}
-
-pub fn span(start: F64, end: F64) -> List<Stretch> { [Stretch { start: at(start), end: at(end) }] }
-
-pub fn whole(starts: [Int], length: Int = 10) -> List<Stretch> {
-  starts.map(start => Stretch { start: feet(start), end: feet(start + length) })
 }
