@@ -5,7 +5,7 @@ import ../road { Stretch }
 import ../truck { county_rig }
 import ./helpers/lines { at, expect_on, long_line, span, whole }
 import ./helpers/patterns { highway, plays }
-import ./helpers/runs { Run }
+import ./helpers/runs { Job, Run }
 
 // An even old line, whose dashes have each lost `worn_off` at the far end, or are gone.
 data Line { pattern: Pattern = highway, first: Int = feet(100), cycle: Int, worn_off: List<Int?> }
@@ -101,7 +101,7 @@ test "a dash that a patch has joined doesn't count as a ninth missing one" {
   line = Line { cycle: feet(42), worn_off: left(5) + gone(8) + left(1) + gone(2) + left(2) }
   patch = each(span(640.0, 645.0), span(657.0, 665.0))
   rig = Rig { ..county_rig, sensor_lead: feet(each(10, 30)) }
-  var run = Run(bright: line.remains() + patch, rig: rig)
+  var run = Run(Job { rig }, line.remains() + patch)
   line.expect_repainted(edit run, beside_patch: 13)
 }
 
@@ -121,9 +121,9 @@ test "past the end of a measured line, its cycle lasts until the lock is dropped
 }
 
 test "a line that's measured below the minimum speed is bridged once the guns open" {
-  var run = Run(speed: 800, bright: long_line + whole([436, 478]))
+  var run = Run(Job { speed: 800 }, long_line + whole([436, 478]))
   run.drive_to(feet(285))
-  run.speed = 5400
+  run.job.speed = 5400
   run.expect_painted(to: feet(495), whole([310, 352, 394, 436, 478]))
 }
 
@@ -178,6 +178,6 @@ test "after five dashes of any even line, up to eight are put back, with a patch
     :after(feet(20) + rng.below(feet(40))),
   ][rng.below(3)]
   bright = line.remains() + [patch][..].filter_map(stretch => stretch)
-  var run = Run(pattern, first, u16(rng.between(4000, 7000)), bright)
+  var run = Run(Job { pattern, first, speed: u16(rng.between(4000, 7000)) }, bright)
   line.expect_repainted(edit run, from: 5, beside_patch)
 }

@@ -4,7 +4,7 @@ import ../road { Stretch }
 import ../truck { county_rig }
 import ./helpers/lines { at, even_dashes, expect_on, long_line, span, whole }
 import ./helpers/patterns { dotted, fine_dotted }
-import ./helpers/runs { Run }
+import ./helpers/runs { Job, Run }
 
 const around_junction: List<Stretch> = whole([100, 140, 180, 220, 340, 380, 420])
 
@@ -34,20 +34,20 @@ test "even an empty stretch parts a dash" {
 
 test "a dash that comes due during a hold waits to see what the release leaves of it" {
   (from, to, between) = each((188.0, 195.0, whole([])), (170.0, 189.5, span(189.5, 200.0)))
-  var run = Run(Pattern { dash: feet(20), gap: feet(20) })
+  var run = Run(Job { pattern: Pattern { dash: feet(20), gap: feet(20) } })
   run.hold(at(from), at(to))
   run.expect_painted(to: feet(250), whole([100, 140], 20) + between + whole([220], 20))
 }
 
 test "a hold within a dash that has passed stops both guns, and the dash gets nothing more" {
   to = each(195.0, 189.6)
-  var run = Run(Pattern { dash: feet(20), gap: feet(20) })
+  var run = Run(Job { pattern: Pattern { dash: feet(20), gap: feet(20) } })
   run.hold(at(189.5), at(to))
   run.expect_painted(to: feet(250), whole([100, 140], 20) + span(180.0, 189.5) + whole([220], 20))
 }
 
 test "it stops them however little of the dash that leaves" {
-  var run = Run(speed: 1500, rig: Rig { ..county_rig, sensor_lead: feet(1) })
+  var run = Run(Job { speed: 1500, rig: Rig { ..county_rig, sensor_lead: feet(1) } })
   run.hold(at(140.75), feet(141))
   run.expect_painted(to: feet(195), whole([100]) + span(140.0, 140.75) + whole([180]))
 }
@@ -55,24 +55,24 @@ test "it stops them however little of the dash that leaves" {
 // At this speed, the paint valve takes 270 mm to close, and the bead valve 486.
 test "a stub that's too short for the bead valve gets no paint either" {
   (from, stub) = each((141.1, whole([])), (141.5, whole([])), (141.9, span(140.0, 141.9)))
-  var run = Run(rig: Rig { ..county_rig, sensor_lead: feet(2) })
+  var run = Run(Job { rig: Rig { ..county_rig, sensor_lead: feet(2) } })
   run.hold(at(from), feet(143))
   run.expect_painted(to: feet(195), whole([100]) + stub + whole([180]))
 }
 
 test "a trimmed dash is judged by its own length" {
   (speed, short, left_out) = each((7000, whole([]), 1), (5000, span(324.0, 325.8), 0))
-  var run = Run(dotted, :after(feet(300)), u16(speed))
+  var run = Run(Job { pattern: dotted, first: :after(feet(300)), speed: u16(speed) })
   run.hold(at(325.8), at(348.4))
   wanted = whole([300, 312], 3) + short + span(348.4, 351.0) + whole([360], 3)
   run.expect_painted(to: feet(366), wanted, left_out)
 }
 
 test "a dash that's held back isn't counted as left out" {
-  var run = Run(fine_dotted, :after(feet(300)), speed: 7000)
+  var run = Run(Job { pattern: fine_dotted, first: :after(feet(300)), speed: 7000 })
   run.hold(feet(337), feet(377))
   run.expect_painted(to: feet(456), [], left_out: 15)
-  expect run.commands.all(commands => not commands.paint and not commands.beads)
+  expect not run.has_opened_a_valve()
 }
 
 test "a pattern change takes effect on a dash that's held back" {
@@ -89,7 +89,7 @@ test "the truck can stand still in a held stretch" {
   run.drive_to(feet(210))
   var stood = 0
   while stood < 10_000 {
-    if run.sensor() >= feet(235) { run.driver.hold() }
+    if run.sensor_at() >= feet(235) { run.driver.hold() }
     run.step(0)
     stood += Int(run.truck.speed == 0)
   }
@@ -137,7 +137,7 @@ test "crosswalks in a held stretch change no command" {
 }
 
 test "in step, a driver that was waiting for an old line still waits" {
-  var run = Run(first: :on_old_line, bright: whole([100, 140, 180, 220, 260]))
+  var run = Run(Job { first: :on_old_line }, whole([100, 140, 180, 220, 260]))
   run.hold(feet(90), feet(160))
   expect run.driver.is_waiting()
   run.expect_painted(to: feet(280), whole([220, 260]))
@@ -174,7 +174,7 @@ test "a new line is in the pattern last asked for" {
 
 test "a new line forgets the marks before the stretch, even one that the sensor was still on" {
   from = each(106.0, 120.0)
-  var run = Run(first: :on_old_line, bright: whole([100, 140, 180]))
+  var run = Run(Job { first: :on_old_line }, whole([100, 140, 180]))
   run.hold(at(from), at(from + 0.1), :on_old_line)
   run.expect_painted(to: feet(200), whole([180]))
 }
@@ -193,13 +193,13 @@ test "or half a gap past its start, and the old rhythm's last dash is finished u
 
 test "the old rhythm gets nothing past the stretch's start, even if its dash was planned" {
   from = each(182.0, 188.0)
-  var run = Run(Pattern { dash: feet(20), gap: feet(20) })
+  var run = Run(Job { pattern: Pattern { dash: feet(20), gap: feet(20) } })
   run.hold(at(from), at(189.5), :afresh)
   run.expect_painted(to: feet(225), whole([100, 140], 20) + span(from + 10.0, from + 30.0))
 }
 
 test "a release afresh ends the wait for an old line" {
-  var run = Run(first: :on_old_line)
+  var run = Run(Job { first: :on_old_line })
   run.hold(feet(100), feet(150), :afresh)
   expect not run.driver.is_waiting()
   run.expect_painted(to: feet(210), whole([150, 190]))
@@ -216,7 +216,7 @@ test "a line that starts afresh still locks onto an old one" {
 
 test "sixteen holds between the guns and the sensor are remembered, and a 17th is joined to them" {
   (flicks, last) = each((15, span(140.0, 146.0)), (16, whole([])))
-  var run = Run(rig: Rig { ..county_rig, sensor_lead: feet(30) })
+  var run = Run(Job { rig: Rig { ..county_rig, sensor_lead: feet(30) } })
   for n in 0..flicks {
     run.hold(feet(132) + inches(3 * n), at(132.1) + inches(3 * n))
   }
@@ -230,10 +230,11 @@ test "with the finest pattern that the rig allows, a new line loses none of the 
   from = 150.1 + F64(each(0..12)) / 4.0
 
   // The half gap before the new line has a top speed of 1143.
-  var run = Run(pattern, :after(feet(90)), 1050, rig: Rig {
-    ..county_rig,
-    sensor_lead: feet(45),
-    bead_trail: 0,
+  var run = Run(Job {
+    pattern,
+    first: :after(feet(90)),
+    speed: 1050,
+    rig: Rig { ..county_rig, sensor_lead: feet(45), bead_trail: 0 },
   })
 
   run.hold(at(from), at(from), :afresh)
@@ -249,7 +250,7 @@ test "with the finest pattern that the rig allows, a new line loses none of the 
 // At this speed, the paint valve takes 270 mm to close.
 test "the sensor has to be a closing delay ahead, or paint runs on into the stretch" {
   (lead, overrun) = each((270, 0), (100, 170))
-  var run = Run(rig: Rig { ..county_rig, sensor_lead: millimeters(lead) })
+  var run = Run(Job { rig: Rig { ..county_rig, sensor_lead: millimeters(lead) } })
   run.hold(feet(145), feet(160))
   run.drive_to(feet(170))
   expect_on(

@@ -7,13 +7,13 @@ import ../truck { Truck, county_rig }
 
 // `twin` is worked just as `driver` is, but its sensor gives other readings while it's held. And
 // it's never asked for a pattern that would be refused.
-type Job { driver: Driver, twin: Driver, truck: Truck, rng: random.Rng, held: List<Stretch> = [] }
+type Twins { driver: Driver, twin: Driver, truck: Truck, rng: random.Rng, held: List<Stretch> = [] }
 
 fn draw_pattern(edit rng: random.Rng) -> Pattern {
   Pattern { dash: inches(rng.between(18, 240)), gap: inches(rng.between(12, 240)) }
 }
 
-fn draw_job(seed: u64, widest_margin: Int) -> Job {
+fn draw_twins(seed: u64, widest_margin: Int) -> Twins {
   var rng = random.new(seed), old_road = Road.bare()
   sensor_lead = feet(rng.between(4, 30))
   pattern = draw_pattern(edit rng)
@@ -22,10 +22,10 @@ fn draw_job(seed: u64, widest_margin: Int) -> Job {
   wear = Wear { unevenness: pattern.gap / 4, missing: 10, flaked: 20 }
   old_road.add_line(pattern, feet(40), count: 200, wear, seed)
   driver = Driver(rig, pattern, :after(feet(40)))
-  Job { driver, twin: driver, truck: Truck(rig, old_road), rng }
+  Twins { driver, twin: driver, truck: Truck(rig, old_road), rng }
 }
 
-fn Job.step(edit self, speed: u16) {
+fn Twins.step(edit self, speed: u16) {
   reading = @truck.advance(speed)
   commands = @driver.tick(reading)
   @truck.obey(commands)
@@ -33,13 +33,13 @@ fn Job.step(edit self, speed: u16) {
   expect @twin.tick(Reading { ..reading, reflectance: other }) == commands
 }
 
-fn Job.drive(edit self, ticks: Int, speed: u16) {
+fn Twins.drive(edit self, ticks: Int, speed: u16) {
   for _ in 0..ticks { @step(speed) }
 }
 
-fn Job.sensor(self) -> Int { @truck.position + @driver.rig.sensor_lead }
+fn Twins.sensor(self) -> Int { @truck.position + @driver.rig.sensor_lead }
 
-fn Job.hold(edit self, ticks: Int, speed: u16) {
+fn Twins.hold(edit self, ticks: Int, speed: u16) {
   start = @sensor()
   @driver.hold()
   @twin.hold()
@@ -56,7 +56,7 @@ fn Job.hold(edit self, ticks: Int, speed: u16) {
 }
 
 // Some spells have long holds, and some have far more short ones than the driver can remember.
-fn Job.work(edit self) {
+fn Twins.work(edit self) {
   for _ in 0..5 {
     speed = u16(max(@rng.between(-1000, 9000), 0))
     (count, longest) = if @rng.below(3) == 0 { (40, 20) } else { (3, 1200) }
@@ -82,16 +82,16 @@ fn Job.work(edit self) {
 test "a held stretch gets no spray and has no say, and the totals are what was sprayed" (
   seed: u64,
 ) {
-  var job = draw_job(seed, widest_margin: feet(each(0, 5)))
-  job.work()
-  (paint, beads) = (job.truck.paint, job.truck.beads)
+  var twins = draw_twins(seed, widest_margin: feet(each(0, 5)))
+  twins.work()
+  (paint, beads) = (twins.truck.paint, twins.truck.beads)
   for spray in paint.sprayed + beads.sprayed {
     inner = Stretch { start: spray.start + inches(2), end: spray.end - inches(2) }
     expect inner.length() < 0
-      or job.held.all(held => held.end <= inner.start or inner.end <= held.start)
+      or twins.held.all(held => held.end <= inner.start or inner.end <= held.start)
   }
 
-  totals = job.driver.totals()
+  totals = twins.driver.totals()
   expect totals.paint_microliters == paint.sprayed_milliseconds * 210
   expect totals.bead_milligrams == beads.sprayed_milliseconds * 150
   length = paint.sprayed.sum(dash => dash.length())

@@ -7,13 +7,16 @@ import ../truck { Truck, county_rig }
 import ./helpers/lines { expect_on }
 
 data Hold { start: Int, end: Int, resume: Resume }
-data Job { rig: Rig, pattern: Pattern, speed: Int, holds: List<Hold> }
+
+// A rig, a pattern and a speed, with every hold of the day.
+data Model { rig: Rig, pattern: Pattern, speed: Int, holds: List<Hold> }
+
 data Outcome { sprayed: List<Stretch> = [], beads: List<Stretch> = [], left_out: Int = 0 }
 
 const first = feet(160)
 
 // Returns where each whole dash starts, and where its line ends.
-fn Job.dashes(self, until: Int) -> List<(Int, Int)> {
+fn Model.dashes(self, until: Int) -> List<(Int, Int)> {
   var dashes = List<(Int, Int)>(), next: Int? = first
   for hold in @holds.filter(hold => hold.resume is not :in_step) {
     for start in (next else hold.start)..hold.start by @pattern.cycle() {
@@ -31,7 +34,7 @@ fn Job.dashes(self, until: Int) -> List<(Int, Int)> {
 }
 
 // Returns the unbroken parts of some road that are outside every held stretch.
-fn Job.parts(self, start: Int, end: Int) -> List<Stretch> {
+fn Model.parts(self, start: Int, end: Int) -> List<Stretch> {
   var parts: List<Stretch> = [Stretch { start, end }]
   for hold in @holds {
     parts = parts.flat_map(
@@ -46,25 +49,25 @@ fn Job.parts(self, start: Int, end: Int) -> List<Stretch> {
 }
 
 // Returns the unbroken road that's within a margin of this paint, and isn't held.
-fn Job.beads_for(self, paint: Stretch) -> Stretch {
+fn Model.beads_for(self, paint: Stretch) -> Stretch {
   around = @parts(paint.start - @rig.bead_margin, paint.end + @rig.bead_margin)
   around.first_where(piece => piece.end > paint.start) else panic("the paint is held")
 }
 
 // Where the paint gun is when the first valve has to be told to open.
-fn Job.first_opening(self, paint: Stretch) -> Int {
+fn Model.first_opening(self, paint: Stretch) -> Int {
   min(
     paint.start - @speed * @rig.paint.open_delay,
     @beads_for(paint).start + @rig.bead_trail - @speed * @rig.beads.open_delay,
   )
 }
 
-fn Job.is_too_short(self, length: Int) -> Bool {
+fn Model.is_too_short(self, length: Int) -> Bool {
   9 * length < 10 * @speed * max(@rig.paint.close_delay, @rig.beads.close_delay)
 }
 
 // Works out the dashes that start before `until`.
-fn Job.outcome(self, until: Int) -> Outcome {
+fn Model.outcome(self, until: Int) -> Outcome {
   var outcome = Outcome {}
   for (start, line_end) in @dashes(until) {
     end = start + @pattern.dash
@@ -98,7 +101,7 @@ fn draw_valve(edit rng: random.Rng) -> Valve {
 
 // A pulse is a millimeter and the speed is whole meters a second, so both are measured exactly. The
 // sensor is at least as far ahead as README.md asks.
-fn draw_job(edit rng: random.Rng, has_margin: Bool) -> Job {
+fn draw_model(edit rng: random.Rng, has_margin: Bool) -> Model {
   speed = 1000 * rng.between(2, 8)
   (paint, beads) = (draw_valve(edit rng), draw_valve(edit rng))
   longest = max(max(paint.open_delay, paint.close_delay), max(beads.open_delay, beads.close_delay))
@@ -116,22 +119,22 @@ fn draw_job(edit rng: random.Rng, has_margin: Bool) -> Job {
     beads,
   }
 
-  Job { rig, pattern, speed, holds: [] }
+  Model { rig, pattern, speed, holds: [] }
 }
 
 test "what's sprayed and left out is what the rules say, for up to 16 holds" (seed: u64) {
   var rng = random.new(seed)
-  var job = draw_job(edit rng, has_margin: each(false, true))
-  var driver = Driver(job.rig, job.pattern, :after(first)), truck = Truck(job.rig)
-  speed = u16(job.speed)
-  truck.drive(edit driver, to: first - job.rig.sensor_lead - feet(5), speed)
+  var model = draw_model(edit rng, has_margin: each(false, true))
+  var driver = Driver(model.rig, model.pattern, :after(first)), truck = Truck(model.rig)
+  speed = u16(model.speed)
+  truck.drive(edit driver, to: first - model.rig.sensor_lead - feet(5), speed)
   for _ in 0..rng.between(1, 16) {
-    truck.drive(edit driver, truck.position + rng.below(job.pattern.cycle()), speed)
-    start = driver.position() + job.rig.sensor_lead
+    truck.drive(edit driver, truck.position + rng.below(model.pattern.cycle()), speed)
+    start = driver.position() + model.rig.sensor_lead
     driver.hold()
     truck.drive(
       edit driver,
-      truck.position + max(rng.between(-job.pattern.dash / 4, job.pattern.dash), 0),
+      truck.position + max(rng.between(-model.pattern.dash / 4, model.pattern.dash), 0),
       speed,
     )
     resume: Resume = match rng.below(8) {
@@ -141,17 +144,17 @@ test "what's sprayed and left out is what the rules say, for up to 16 holds" (se
     }
 
     driver.release(resume)
-    job.holds.push(Hold { start, end: driver.position() + job.rig.sensor_lead, resume })
+    model.holds.push(Hold { start, end: driver.position() + model.rig.sensor_lead, resume })
   }
 
   // A last hold ends the job, so that both guns can finish it.
-  truck.drive(edit driver, truck.position + 2 * job.pattern.cycle(), speed)
-  until = driver.position() + job.rig.sensor_lead
+  truck.drive(edit driver, truck.position + 2 * model.pattern.cycle(), speed)
+  until = driver.position() + model.rig.sensor_lead
   driver.hold()
-  job.holds.push(Hold { start: until, end: Int.max_value(), resume: :in_step })
+  model.holds.push(Hold { start: until, end: Int.max_value(), resume: :in_step })
   truck.drive(edit driver, until + feet(10), speed)
 
-  wanted = job.outcome(until)
+  wanted = model.outcome(until)
   expect_on(truck.paint.sprayed, wanted.sprayed, within_mm: 10)
   expect_on(truck.beads.sprayed, wanted.beads, within_mm: 10)
   expect driver.totals().dashes_left_out == wanted.left_out

@@ -5,7 +5,7 @@ import ../road { Stretch }
 import ../truck { Truck, county_rig }
 import ./helpers/lines { at, even_dashes, expect_on, paint_over, road_of, whole }
 import ./helpers/patterns { dotted, highway }
-import ./helpers/runs { Run }
+import ./helpers/runs { Job, Run }
 
 test "from any phase, the third old dash and all that follow are painted on" {
   first = feet(each(20..60))
@@ -167,7 +167,7 @@ test "a line with under half of each dash left is never found, and one with just
   fronts =
     even_dashes(highway, feet(100), 10).map(dash => Stretch { ..dash, end: dash.start + at(left) })
 
-  var run = Run(first: :on_old_line, bright: fronts)
+  var run = Run(Job { first: :on_old_line }, fronts)
   run.expect_painted(to: feet(490), wanted)
   expect run.driver.is_waiting() == wanted.is_empty()
 }

@@ -6,36 +6,39 @@ import ../road { Road, Wear }
 import ../truck { Truck, county_rig }
 import ./helpers/lines { at, even_dashes, expect_on, long_line, whole, widened }
 import ./helpers/patterns { dotted, highway }
-import ./helpers/runs { Run }
+import ./helpers/runs { Job, Run }
 
 test "an old line gets no paint until half a dash before the place asked for" {
   (asked, wanted) =
     each((500, whole([500, 540, 580])), (503, whole([500, 540, 580])), (510, whole([540, 580])))
-  var run = Run(first: :after(feet(asked)), bright: even_dashes(highway, feet(20), 15))
+  var run = Run(Job { first: :after(feet(asked)) }, even_dashes(highway, feet(20), 15))
   run.expect_painted(to: feet(600), wanted)
 }
 
 test "an old dash 4.5 ft before the place asked for is painted, and one 5.5 ft before it isn't" {
   (asked, wanted) = each((504.5, whole([500, 540, 580])), (505.5, whole([540, 580])))
-  var run = Run(first: :after(at(asked)), bright: even_dashes(highway, feet(20), 15))
+  var run = Run(Job { first: :after(at(asked)) }, even_dashes(highway, feet(20), 15))
   run.expect_painted(to: feet(600), wanted)
 }
 
 test "a line that's measured before the place asked for gives the first dashes its own cycle" {
-  var run = Run(first: :after(feet(470)), bright: long_line)
+  var run = Run(Job { first: :after(feet(470)) }, long_line)
   run.expect_painted(to: feet(590), whole([478, 520, 562]))
 }
 
 test "a line that ends long before that place still gives the rhythm" {
-  var run = Run(first: :after(feet(500)), bright: whole([30, 70]))
+  var run = Run(Job { first: :after(feet(500)) }, whole([30, 70]))
   run.expect_painted(to: feet(610), whole([510, 550, 590]))
 }
 
 test "the dashes before that place get no command, and aren't left out however fast they come" {
-  var run = Run(dotted, :after(feet(500)), speed: 10_000, bright: even_dashes(dotted, feet(20), 50))
+  var run = Run(
+    Job { pattern: dotted, first: :after(feet(500)), speed: 10_000 },
+    even_dashes(dotted, feet(20), 50),
+  )
   run.expect_painted(to: feet(490), [])
   expect run.driver.is_locked()
-  expect run.commands.all(commands => not commands.paint and not commands.beads)
+  expect not run.has_opened_a_valve()
 }
 
 test "only a release that begins a new line paints before that place" {
@@ -46,14 +49,14 @@ test "only a release that begins a new line paints before that place" {
   )
 
   // The hold begins late enough for the dash at 140 to be owed to the old line.
-  var run = Run(first: :after(feet(300)), bright: even_dashes(highway, feet(20), 8))
+  var run = Run(Job { first: :after(feet(300)) }, even_dashes(highway, feet(20), 8))
   run.hold(feet(147), feet(175), resume)
   run.expect_painted(to: feet(320), wanted)
 }
 
 test "a pattern change takes effect on a dash before that place" {
   var run =
-    Run(first: :after(feet(200)), bright: whole([20, 60, 100]) + even_dashes(dotted, feet(140), 8))
+    Run(Job { first: :after(feet(200)) }, whole([20, 60, 100]) + even_dashes(dotted, feet(140), 8))
   run.drive_to(feet(110))
   run.driver.request(dotted)
   run.expect_painted(to: feet(230), whole([200, 212, 224], 3))

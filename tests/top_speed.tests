@@ -1,12 +1,14 @@
 // Patterns that the truck is too fast for.
 import random
-import ../stripe {
-  Calibration, Commands, Driver, Pattern, Reading, Rig, Totals, Valve, feet, inches,
-}
+import ../stripe { Calibration, Driver, Pattern, Rig, Totals, Valve, feet, inches }
 import ../road { Road, Stretch, Wear }
 import ../truck { Truck, county_rig }
-import ./helpers/lines { even_dashes, expect_on, road_of, widened }
+import ./helpers/lines { at, even_dashes, expect_on, widened }
 import ./helpers/patterns { close_dashes, close_dotted, dotted, fine_dotted, highway }
+import ./helpers/runs { Change, Job, Run }
+
+// The truck needs a long way to get up to these speeds.
+const from_300_ft = Job { first: :after(feet(300)), sensor: :misreading }
 
 // The delays are the paint valve's to open and to close, and then the bead valve's.
 fn rig_with(delays: [u16; 4]) -> Rig {
@@ -37,12 +39,10 @@ test "a delay of zero sets no limit" {
 }
 
 fn expect_20_left_out(pattern: Pattern, speed: u16, to: Int) {
-  var driver = Driver(county_rig, pattern, :after(feet(300))), truck = Truck(county_rig)
-  while truck.position < to {
-    expect driver.tick(truck.advance(speed)) == Commands { paint: false, beads: false }
-  }
-
-  expect driver.totals()
+  var run = Run(Job { ..from_300_ft, pattern, speed })
+  run.drive_to(to)
+  expect not run.has_opened_a_valve()
+  expect run.driver.totals()
     == Totals { paint_microliters: 0, bead_milligrams: 0, painted_length: 0, dashes_left_out: 20 }
 }
 
@@ -95,58 +95,41 @@ test "at any steady speed, a dash gets all of its paint and beads or none, and a
   if speed > top + 40 { expect painted == [] }
 }
 
-fn expect_painted(truck: Truck, wanted: [Stretch]) {
-  expect_on(truck.paint.sprayed, wanted, within_mm: 50)
-  expect_on(truck.beads.sprayed, wanted, within_mm: 50)
-}
-
 test "a dash that comes too soon after the last is left out, and the line is still followed" {
-  pattern = close_dashes
-  shifted = even_dashes(pattern, feet(3444) / 10, 5)
-  old_road = road_of(even_dashes(pattern, feet(300), 5) + shifted)
-  var driver = Driver(county_rig, pattern, :after(feet(300))), truck = Truck(county_rig)
-  while truck.position < feet(388) {
-    pulses = truck.advance(6500).pulses
-    is_bright = old_road.is_bright(truck.position + county_rig.sensor_lead)
-    truck.obey(driver.tick(Reading { pulses, reflectance: if is_bright { 450 } else { 150 } }))
-  }
-
-  expect_painted(truck, even_dashes(pattern, feet(300), 6) + shifted[2..])
-  expect driver.totals().dashes_left_out == 1
+  shifted = even_dashes(close_dashes, at(344.4), 5)
+  job = Job { pattern: close_dashes, first: :after(feet(300)), speed: 6500 }
+  var run = Run(job, even_dashes(close_dashes, feet(300), 5) + shifted)
+  wanted = even_dashes(close_dashes, feet(300), 6) + shifted[2..]
+  run.expect_painted(to: feet(388), wanted, left_out: 1)
 }
 
 test "just under its top speed, a dotted line is all painted" {
-  var driver = Driver(county_rig, fine_dotted, :after(feet(300))), truck = Truck(county_rig)
-  truck.drive(edit driver, to: feet(456), speed: 5900)
-  expect_painted(truck, even_dashes(fine_dotted, feet(300), 20))
-  expect driver.totals().dashes_left_out == 0
+  var run = Run(Job { ..from_300_ft, pattern: fine_dotted, speed: 5900 })
+  run.expect_painted(to: feet(456), even_dashes(fine_dotted, feet(300), 20))
 }
 
 test "dashes that are left out keep their places, between two changes of pattern" {
-  var driver = Driver(county_rig, highway, :after(feet(100))), truck = Truck(county_rig)
-  truck.drive(edit driver, to: feet(240), speed: 7000)
-  driver.request(fine_dotted)
-  truck.drive(edit driver, to: feet(335), speed: 7000)
-  driver.request(highway)
-  truck.drive(edit driver, to: feet(450), speed: 7000)
-  expect_painted(truck, even_dashes(highway, feet(100), 4) + even_dashes(highway, feet(348), 3))
-  expect driver.totals().dashes_left_out == 11
+  var run = Run(Job { speed: 7000, sensor: :misreading })
+  run.drive_to(feet(240))
+  run.driver.request(fine_dotted)
+  run.drive_to(feet(335))
+  run.driver.request(highway)
+  wanted = even_dashes(highway, feet(100), 4) + even_dashes(highway, feet(348), 3)
+  run.expect_painted(to: feet(450), wanted, left_out: 11)
 }
 
 test "painting starts with a whole dash once the truck has slowed down" {
-  var driver = Driver(county_rig, fine_dotted, :after(feet(300))), truck = Truck(county_rig)
-  truck.drive(edit driver, to: feet(338), speed: 7000)
-  truck.drive(edit driver, to: feet(456), speed: 5000)
-  expect_painted(truck, even_dashes(fine_dotted, feet(364), 12))
-  expect driver.totals().dashes_left_out == 8
+  var run = Run(Job { ..from_300_ft, pattern: fine_dotted, speed: 7000 })
+  run.drive_to(feet(338))
+  run.job.speed = 5000
+  run.expect_painted(to: feet(456), even_dashes(fine_dotted, feet(364), 12), left_out: 8)
 }
 
 test "painting ends with a whole dash once the truck has sped up" {
-  var driver = Driver(county_rig, close_dotted, :after(feet(300))), truck = Truck(county_rig)
-  truck.drive(edit driver, to: feet(320), speed: 4000)
-  truck.drive(edit driver, to: feet(377), speed: 5400)
-  expect_painted(truck, even_dashes(close_dotted, feet(300), 8))
-  expect driver.totals().dashes_left_out == 12
+  var run = Run(Job { ..from_300_ft, pattern: close_dotted, speed: 4000 })
+  run.drive_to(feet(320))
+  run.job.speed = 5400
+  run.expect_painted(to: feet(377), even_dashes(close_dotted, feet(300), 8), left_out: 12)
 }
 
 test "dashes that are missed below the minimum speed aren't counted as left out" {
@@ -157,50 +140,38 @@ test "dashes that are missed below the minimum speed aren't counted as left out"
 
 test "a gun that's slow to open isn't held up by a left-out dash just before its own" {
   rig = rig_with([150, 10, 150, 10])
-  var driver = Driver(rig, close_dotted, :after(feet(300))), truck = Truck(rig)
-  while driver.plan.count == 0 { truck.step(edit driver, 8000) }
-  driver.request(highway)
-  truck.drive(edit driver, to: feet(320), speed: 8000)
-  expect_painted(truck, even_dashes(highway, feet(304), 1))
-  expect driver.totals().dashes_left_out == 1
+  var run = Run(Job { ..from_300_ft, pattern: close_dotted, speed: 8000, rig })
+  while run.driver.plan.count == 0 { run.step(8000) }
+  run.driver.request(highway)
+  run.expect_painted(to: feet(320), even_dashes(highway, feet(304), 1), left_out: 1)
 }
 
 test "a dash is judged by its own pattern, though the next is already in force" {
   rig = Rig { ..county_rig, sensor_lead: feet(30) }
-  var driver = Driver(rig, close_dotted, :after(feet(300))), truck = Truck(rig)
-  while driver.plan.count == 0 { truck.step(edit driver, 5400) }
-  driver.request(fine_dotted)
-  truck.drive(edit driver, to: feet(290), speed: 5400)
-  expect driver.pattern() == fine_dotted and driver.totals().dashes_left_out == 0
-  truck.drive(edit driver, to: feet(318), speed: 5400)
-  expect_painted(truck, even_dashes(fine_dotted, feet(304), 2))
-  expect driver.totals().dashes_left_out == 1
+  var run = Run(Job { ..from_300_ft, pattern: close_dotted, rig })
+  while run.driver.plan.count == 0 { run.step(5400) }
+  run.driver.request(fine_dotted)
+  run.drive_to(feet(290))
+  expect run.driver.pattern() == fine_dotted and run.driver.totals().dashes_left_out == 0
+  run.expect_painted(to: feet(318), even_dashes(fine_dotted, feet(304), 2), left_out: 1)
 }
 
-// A job on a worn, uneven line that starts at 250 ft, with another pattern asked for along the way.
-type Job {
-  driver: Driver,
-  truck: Truck,
-  change: (Int, Pattern),
-  // Every dash that the driver has planned.
-  planned: List<Stretch> = [],
-}
+// A run, with every dash that its driver has planned.
+type LoggedRun { run: Run, planned: List<Stretch> = [] }
 
-fn draw_job(rig: Rig, pattern: Pattern, later: Pattern, edit rng: random.Rng) -> Job {
+// Draws a worn, uneven line that starts at 250 ft, with another pattern asked for along the way.
+fn draw_run(rig: Rig, pattern: Pattern, later: Pattern, edit rng: random.Rng) -> LoggedRun {
   var old_road = Road.bare()
   wear = Wear { unevenness: pattern.gap / 3, missing: 10, flaked: 10 }
   old_road.add_line(pattern, feet(250), count: 60, wear, seed: u64(rng.below(1 << 32)))
-  Job {
-    driver: Driver(rig, pattern, :after(feet(250))),
-    truck: Truck(rig, old_road),
-    change: (feet(rng.between(260, 340)), later),
-  }
+  change = Change { at: feet(rng.between(260, 340)), pattern: later }
+  job = Job { pattern, first: :after(feet(250)), rig, sensor: :misreading, change }
+  LoggedRun { run: Run(job, old_road.bright) }
 }
 
-fn Job.step(edit self, speed: u16) {
-  if @truck.position >= @change.0 { @driver.request(@change.1) }
-  @truck.step(edit @driver, speed)
-  if @driver.plan.get(@planned.size) is some(dash) {
+fn LoggedRun.step(edit self, speed: u16) {
+  @run.step(speed)
+  if @run.driver.plan.get(@planned.size) is some(dash) {
     @planned.push(Stretch { start: dash.start, end: dash.end })
   }
 }
@@ -227,15 +198,15 @@ fn check_uneven_line(seed: u64, has_margin: Bool) -> Int {
   (pattern, later) = (draw_pattern(edit rng), draw_pattern(edit rng))
   rig = draw_rig(edit rng, has_margin, min(pattern.gap, later.gap))
   speed = ((rig.top_speed(pattern) else 12_000) * rng.between(60, 110) / 100).clamp(1100, 12_000)
-  var job = draw_job(rig, pattern, later, edit rng)
-  while job.truck.position < feet(380) { job.step(u16(speed)) }
+  var logged = draw_run(rig, pattern, later, edit rng)
+  while logged.run.truck.position < feet(380) { logged.step(u16(speed)) }
 
   // Both guns have finished every dash that starts before this.
-  end = (job.planned.last_where(dash => dash.end + rig.bead_margin < feet(368))
+  end = (logged.planned.last_where(dash => dash.end + rig.bead_margin < feet(368))
     else panic("no dashes")).end
-  paint = job.truck.paint.sprayed.filter(spray => spray.start < end)
-  beads = job.truck.beads.sprayed.filter(spray => spray.start < end)
-  painted = touched(job.planned, paint)
+  paint = logged.run.truck.paint.sprayed.filter(spray => spray.start < end)
+  beads = logged.run.truck.beads.sprayed.filter(spray => spray.start < end)
+  painted = touched(logged.planned, paint)
   expect_on(paint, painted, within_mm: 50)
   beaded = widened(painted, rig.bead_margin)
   expect_on(parted(beads, beaded, speed), beaded, within_mm: 50)
@@ -264,19 +235,19 @@ test "leaving dashes out moves no other, and no change of pattern" (seed: u64) {
   }
 
   var same_rng = copy rng
-  var job = draw_job(rig, pattern, later, edit rng)
-  var twin = draw_job(quick, pattern, later, edit same_rng)
+  var logged = draw_run(rig, pattern, later, edit rng)
+  var twin = draw_run(quick, pattern, later, edit same_rng)
   for to in [280, 320, 380] {
     speed = u16(rng.between(2000, 10_000))
-    while job.truck.position < feet(to) {
-      job.step(speed)
+    while logged.run.truck.position < feet(to) {
+      logged.step(speed)
       twin.step(speed)
-      expect job.driver.pattern() == twin.driver.pattern()
-      expect job.driver.is_locked() == twin.driver.is_locked()
+      expect logged.run.driver.pattern() == twin.run.driver.pattern()
+      expect logged.run.driver.is_locked() == twin.run.driver.is_locked()
     }
   }
 
-  expect job.planned == twin.planned
+  expect logged.planned == twin.planned
 }
 
 // Speeds up at 1 m/s² from a standstill to well past the top speed.
@@ -293,7 +264,9 @@ test "the spare tenth covers 1 m/s², for dashes of 18 inches and gaps of 12 or 
   first = feet(3) + rng.below(feet(3))
   truck = speed_through(county_rig, pattern, first)
   expect truck.paint.sprayed.size > 0
-  expect_painted(truck, even_dashes(pattern, first, truck.paint.sprayed.size))
+  wanted = even_dashes(pattern, first, truck.paint.sprayed.size)
+  expect_on(truck.paint.sprayed, wanted, within_mm: 50)
+  expect_on(truck.beads.sprayed, wanted, within_mm: 50)
 }
 
 test "with a margin of 6 inches, it covers those dashes with any gap that's accepted" (seed: u64) {

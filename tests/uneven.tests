@@ -5,7 +5,7 @@ import ../road { Stretch }
 import ../truck { county_rig }
 import ./helpers/lines { whole }
 import ./helpers/patterns { long_dashes, plays }
-import ./helpers/runs { Run }
+import ./helpers/runs { Job, Run }
 
 // Returns these starts, and then one every `cycle` as far as `last`.
 fn and_every(starts: [Int], cycle: Int, last: Int) -> List<Int> {
@@ -52,7 +52,7 @@ test "every dash of a found line is painted on, with its gaps in any order up to
   waits = rng.below(2) == 0
   first: FirstDash = if waits { :on_old_line } else { :after(old_line[0].start) }
   rig = Rig { ..county_rig, sensor_lead: feet(if rng.below(4) == 0 { 30 } else { lead }) }
-  var run = Run(pattern, first, u16(rng.between(4000, 6500)), old_line, rig)
+  var run = Run(Job { pattern, first, speed: u16(rng.between(4000, 6500)), rig }, old_line)
   run.expect_painted(to: old_line[old_line.size - 1].end + feet(3), old_line[Int(waits)..])
 }
 
@@ -60,7 +60,7 @@ test "every dash of a found line is painted on, with its gaps in any order up to
 // there, since the mark at 394 could have been a patch in a worn-away dash's place.
 test "with too little lead for the speed, two long gaps after short ones cost one dash" {
   old_line = [200, 238, 276, 314, 352, 394, 436, 478, 520]
-  var run = Run(first: :after(feet(200)), speed: 9000, bright: whole(old_line))
+  var run = Run(Job { first: :after(feet(200)), speed: 9000 }, whole(old_line))
   run.expect_painted(to: feet(540), whole(old_line.map(start => if start == 436 {
     428
   } else {

@@ -1,39 +1,61 @@
 // Drives the simulated truck. A hold's distances are those that the sensor has reached.
-import stripe { Commands, Driver, FirstDash, Pattern, Reading, Resume, Rig, feet }
+import stripe { Commands, Driver, FirstDash, Pattern, Resume, Rig, feet }
 import ../../road { Stretch }
 import ../../truck { Truck, county_rig }
 import ./lines { expect_on, road_of, widened }
 import ./patterns { highway }
 
-// A truck whose sensor doesn't misread.
-pub data Run { driver: Driver, truck: Truck, speed: u16, commands: List<Commands> = [] }
+// The simulated truck's own sensor misreads. An exact one sees the road just as it is.
+pub type Sensor = exact | misreading
 
-pub fn Run.new(
+// A pattern that's asked for when the paint gun gets to a place.
+pub data Change { at: Int, pattern: Pattern }
+
+// How a run is set up. Unless a test says otherwise, it's as the tickets' cases have it.
+pub data Job {
   pattern: Pattern = highway,
   first: FirstDash = :after(feet(100)),
   speed: u16 = 5400,
-  bright: [Stretch] = [],
   rig: Rig = county_rig,
-) -> Run {
-  Run { driver: Driver(rig, pattern, first), truck: Truck(rig, road_of(bright)), speed }
+  sensor: Sensor = :exact,
+  change: Change? = none,
 }
 
-pub fn Run.sensor(self) -> Int { @truck.position + @driver.rig.sensor_lead }
+// A job that's under way, with every command so far. A test may change its speed.
+pub data Run { job: Job, driver: Driver, truck: Truck, commands: List<Commands> = [] }
+
+pub fn Run.new(job: Job = Job {}, bright: [Stretch] = []) -> Run {
+  Run {
+    job,
+    driver: Driver(job.rig, job.pattern, job.first),
+    truck: Truck(job.rig, road_of(bright)),
+  }
+}
+
+pub fn Run.sensor_at(self) -> Int { @truck.position + @driver.rig.sensor_lead }
 
 pub fn Run.step(edit self, speed: u16) {
-  pulses = @truck.advance(speed).pulses
-  reflectance: u16 = if @truck.road.is_bright(@sensor()) { 450 } else { 150 }
-  commands = @driver.tick(Reading { pulses, reflectance })
+  if @job.change is some(change) and @truck.position >= change.at {
+    @driver.request(change.pattern)
+    @job.change = none
+  }
+
+  var reading = @truck.advance(speed)
+  if @job.sensor is :exact {
+    reading.reflectance = if @truck.road.is_bright(@sensor_at()) { 450 } else { 150 }
+  }
+
+  commands = @driver.tick(reading)
   @truck.obey(commands)
   @commands.push(commands)
 }
 
 pub fn Run.drive_to(edit self, to: Int) {
-  while @truck.position < to { @step(@speed) }
+  while @truck.position < to { @step(@job.speed) }
 }
 
 pub fn Run.sense_to(edit self, to: Int) {
-  while @sensor() < to { @step(@speed) }
+  while @sensor_at() < to { @step(@job.speed) }
 }
 
 pub fn Run.hold(edit self, from: Int, to: Int, resume: Resume = :in_step) {
@@ -59,4 +81,8 @@ pub fn Run.expect_sprayed(
   expect_on(@truck.paint.sprayed, paint, within_mm: 50)
   expect_on(@truck.beads.sprayed, beads, within_mm: 50)
   expect @driver.totals().dashes_left_out == left_out
+}
+
+pub fn Run.has_opened_a_valve(self) -> Bool {
+  @commands.any(commands => commands.paint or commands.beads)
 }
