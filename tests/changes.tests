@@ -4,7 +4,7 @@ import ../road { Stretch }
 import ../truck { Truck, county_rig }
 import ./helpers/lines { even_dashes, expect_on, long_line, road_of, whole }
 import ./helpers/patterns { dotted, highway, long_dashes }
-import ./helpers/runs { Run }
+import ./helpers/runs { Change, Job, Run, noisy_job }
 
 test "wherever it's asked for, a change starts with a whole dash, after a whole old gap" {
   var driver = Driver(county_rig, highway, :after(feet(60))), truck = Truck(county_rig)
@@ -47,20 +47,17 @@ test "a change starts on a measured line's cycle, and then drops that cycle and 
   expect not run.driver.is_locked()
 }
 
-// Repaints four highway dashes from 40 ft, and then six of another pattern.
-fn paint_across_change(rig: Rig, bright: [Stretch], pattern: Pattern) -> List<Stretch> {
-  var driver = Driver(rig, highway, :after(feet(40))), truck = Truck(rig, road_of(bright))
-  truck.drive(edit driver, to: feet(165), speed: 5000)
-  driver.request(pattern)
-  truck.drive(edit driver, to: feet(198) + 6 * pattern.cycle(), speed: 5000)
-  truck.paint.sprayed
+// Repaints four highway dashes from 40 ft, and then changes to another pattern, from 200 ft.
+fn changing_to(pattern: Pattern) -> Job {
+  Job { ..noisy_job, first: :after(feet(40)), change: Change { at: feet(165), pattern } }
 }
 
 test "a short pattern's second old dash doesn't move its first, however far ahead the sensor is" {
   rig = Rig { ..county_rig, sensor_lead: feet(each(10, 20, 30)) }
   short = Pattern { dash: feet(3), gap: feet(6) }
   old_line = even_dashes(highway, feet(40), 4) + even_dashes(short, feet(200), 6)
-  expect_on(paint_across_change(rig, old_line, short), old_line, within_mm: 40)
+  painted = Job { ..changing_to(short), rig }.paint(old_line, to: feet(198) + 6 * short.cycle())
+  expect_on(painted, old_line, within_mm: 40)
 }
 
 test "a short pattern's second old dash doesn't bear out a patch from before the change" {
@@ -68,7 +65,8 @@ test "a short pattern's second old dash doesn't bear out a patch from before the
   after = even_dashes(short, feet(200), 6)
   patch = Stretch { start: feet(166), end: feet(174) }
   bright = even_dashes(highway, feet(40), 3) + [patch] + after[1..]
-  expect_on(paint_across_change(county_rig, bright, short)[4..], after, within_mm: 40)
+  painted = changing_to(short).paint(bright, to: feet(198) + 6 * short.cycle())
+  expect_on(painted[4..], after, within_mm: 40)
 }
 
 test "while the guns wait, a mark that's too small for the new pattern doesn't help to start them" {

@@ -3,14 +3,14 @@ import random
 import stripe { Driver, FirstDash, Pattern, feet, inches }
 import ../road { Stretch }
 import ../truck { Truck, county_rig }
-import ./helpers/lines { at, even_dashes, expect_on, paint_over, road_of, whole }
+import ./helpers/lines { at, even_dashes, expect_on, road_of, whole }
 import ./helpers/patterns { dotted, highway }
-import ./helpers/runs { Job, Run }
+import ./helpers/runs { Job, Run, noisy_job }
 
 test "from any phase, the third old dash and all that follow are painted on" {
   first = feet(each(20..60))
   old_dashes = even_dashes(highway, first, 8)
-  painted = paint_over(road_of(old_dashes), to: first + feet(300))
+  painted = noisy_job.paint(old_dashes, to: first + feet(300))
   expect_on(painted.last_items(6), old_dashes[2..], within_mm: 40)
 }
 
@@ -32,7 +32,7 @@ test "8 worn-away dashes are put back even if only the front is left of the one 
   old_dashes = even_dashes(Pattern { dash: feet(10), gap: feet(30) + inches(8) }, feet(20), 54)
   front = Stretch { start: old_dashes[39].start, end: old_dashes[39].start + feet(3) }
   bright = old_dashes[..39] + [front, old_dashes[48]] + old_dashes[51..]
-  painted = paint_over(road_of(bright), to: old_dashes[53].end + feet(5))
+  painted = noisy_job.paint(bright, to: old_dashes[53].end + feet(5))
   expect_on(painted[40..], old_dashes[40..], within_mm: 60)
 }
 
@@ -70,8 +70,7 @@ test "after the old line ends, the driver goes back to the exact pattern" {
 
 test "when the old line jumps to another phase, the driver follows it" {
   after = even_dashes(highway, feet(420 + each(6..35)), 8)
-  painted =
-    paint_over(road_of(even_dashes(highway, feet(20), 10) + after), to: after[7].end + feet(5))
+  painted = noisy_job.paint(even_dashes(highway, feet(20), 10) + after, to: after[7].end + feet(5))
   expect_on(painted.last_items(6), after[2..], within_mm: 40)
   for n in 1..painted.size {
     expect painted[n].start - painted[n - 1].end >= feet(15) - inches(1)
@@ -81,7 +80,7 @@ test "when the old line jumps to another phase, the driver follows it" {
 test "a line that shifts by 3 ft after a run's first dash is followed from its second" {
   after = even_dashes(highway, feet(143), 5)
   bright = even_dashes(highway, feet(20), 1) + after[..2] + after[3..]
-  painted = paint_over(road_of(bright), to: after[4].end + feet(5))
+  painted = noisy_job.paint(bright, to: after[4].end + feet(5))
   expect_on(painted.last_items(4), after[1..], within_mm: 40)
 }
 
@@ -94,7 +93,7 @@ test "two whole dashes move the rhythm to a shifted line, whether or not it had 
   shift = each(-1, 1) * rng.between(inches(6), gate - inches(4))
   after = even_dashes(pattern, feet(20) + 3 * pattern.cycle() + shift, 5)
   bright = even_dashes(pattern, feet(20), each(1..=3)) + after[..2] + after[3..]
-  painted = paint_over(road_of(bright), to: after[4].end + feet(2), pattern: pattern)
+  painted = Job { ..noisy_job, pattern }.paint(bright, to: after[4].end + feet(2))
 
   // A first lock needs half of the second dash to be seen, which is too late for that dash if it's
   // much over 3 ft on. Misreadings can move any dash by a couple of inches.
@@ -121,7 +120,7 @@ test "dashes with worn-off ends don't drag the line" {
     end: dash.end - feet(tail),
   })
 
-  painted = paint_over(road_of(old_dashes[..4] + stubs), to: feet(480))
+  painted = noisy_job.paint(old_dashes[..4] + stubs, to: feet(480))
   expect_on(painted, old_dashes, within_mm: 40)
 }
 
@@ -146,7 +145,7 @@ test "a line whose dashes are 42 ft apart is found at its second dash" {
 
 test "a line that's 15 ft from the first dash is found at its third" {
   old_dashes = even_dashes(highway, feet(35), 7)
-  painted = paint_over(road_of(old_dashes), to: feet(290), speed: 5400)
+  painted = Job { ..noisy_job, speed: 5400 }.paint(old_dashes, to: feet(290))
   expect_on(painted.last_items(5), old_dashes[2..], within_mm: 50)
 }
 

@@ -1,29 +1,14 @@
 // One patch on an even old line, from the very start of a run, of a pattern or of a resumed line.
 import random
-import stripe { Driver, FirstDash, Pattern, feet, inches, millimeters }
+import stripe { FirstDash, Pattern, feet, inches, millimeters }
 import ../road { Stretch }
-import ../truck { Truck, county_rig }
-import ./helpers/lines { even_dashes, expect_on, road_of }
+import ./helpers/lines { even_dashes, expect_on }
 import ./helpers/patterns { dotted, highway, long_dashes }
+import ./helpers/runs { Change, Job, noisy_job }
 
-// A job that starts in `pattern`, and may ask for another when the paint gun gets to a place.
-data Job {
-  first: FirstDash = :after(feet(20)),
-  pattern: Pattern = highway,
-  change: (Int, Pattern)? = none,
-}
-
-// Returns what's painted on a road with these bright stretches, up to the end of the old line.
-fn Job.paint(self, bright: [Stretch], old_line: [Stretch]) -> List<Stretch> {
-  var driver = Driver(county_rig, @pattern, @first), truck = Truck(county_rig, road_of(bright))
-  if @change is some((at, pattern)) {
-    truck.drive(edit driver, to: at, speed: 5400)
-    driver.request(pattern)
-  }
-
-  truck.drive(edit driver, to: old_line[old_line.size - 1].end + feet(2), speed: 5400)
-  truck.paint.sprayed
-}
+const patch_job = Job { ..noisy_job, speed: 5400 }
+const waiting_job = Job { ..patch_job, first: :on_old_line }
+const changing_job = Job { ..patch_job, change: Change { at: feet(150), pattern: long_dashes } }
 
 // The patch starts half a foot past `foot`.
 fn patch_past(foot: Int, length_feet: Int) -> Stretch {
@@ -43,12 +28,12 @@ fn expect_on_but(painted: [Stretch], wanted: [Stretch], moved: Int) {
 
 test "a patch just before the second old dash moves no other" {
   old_line = even_dashes(highway, feet(20), 7)
-  expect_on_but(Job {}.paint(old_line + [patch_past(55, 2)], old_line), old_line, moved: 1)
+  expect_on_but(patch_job.repaint(old_line + [patch_past(55, 2)], old_line), old_line, moved: 1)
 }
 
 test "guns that wait for the old line spend at most one dash on that patch" {
   old_line = even_dashes(highway, feet(20), 7)
-  painted = Job { first: :on_old_line }.paint(old_line + [patch_past(55, 2)], old_line)
+  painted = waiting_job.repaint(old_line + [patch_past(55, 2)], old_line)
   expect painted.size <= 6 and painted[0].start >= feet(55)
   expect_on(painted.last_items(5), old_line[2..], within_mm: 50)
 }
@@ -56,13 +41,12 @@ test "guns that wait for the old line spend at most one dash on that patch" {
 test "a patch where the second old dash has worn away moves no other" {
   old_line = even_dashes(highway, feet(20), 7)
   bright = old_line[..1] + old_line[2..] + [patch_past(each(64, 55), 6)]
-  expect_on_but(Job {}.paint(bright, old_line), old_line, moved: 1)
+  expect_on_but(patch_job.repaint(bright, old_line), old_line, moved: 1)
 }
 
 test "a patch just before a new pattern's second dash moves no other" {
   old_line = even_dashes(highway, feet(20), 4) + even_dashes(long_dashes, feet(180), 6)
-  painted =
-    Job { change: (feet(150), long_dashes) }.paint(old_line + [patch_past(214, 2)], old_line)
+  painted = changing_job.repaint(old_line + [patch_past(214, 2)], old_line)
   expect_on_but(painted, old_line, moved: 5)
 }
 
@@ -70,7 +54,7 @@ test "a patch just before a new pattern's second dash moves no other" {
 test "a dash-long patch in place of a new pattern's first dash moves the rest until the line is found" {
   old_line = even_dashes(highway, feet(20), 4) + even_dashes(long_dashes, feet(180), 7)
   bright = old_line[..4] + even_dashes(long_dashes, feet(182), 1) + old_line[7..]
-  painted = Job { change: (feet(150), long_dashes) }.paint(bright, old_line)
+  painted = changing_job.repaint(bright, old_line)
 
   // Finding it takes two old dashes in a row, so the first of those is missed too.
   expect_on(
@@ -87,7 +71,7 @@ test "the first worn front after a patch can draw its dash, but no later one" {
   worn = Stretch { start: feet(183), end: feet(190) }
   bright = old_line[..3] + [Stretch { start: feet(144), end: feet(154) }, worn] + old_line[6..]
   wanted = old_line[..4] + even_dashes(highway, worn.start, 1) + old_line[5..]
-  expect_on(Job {}.paint(bright, old_line), wanted, within_mm: 50)
+  expect_on(patch_job.repaint(bright, old_line), wanted, within_mm: 50)
 }
 
 // Nor these from a line whose gaps are long, before it's sure of anything.
@@ -95,19 +79,19 @@ test "just after a line is found, a worn front and a patch can pass for an uneve
   old_line = even_dashes(highway, feet(100), 8)
   worn = Stretch { start: feet(142), end: feet(150) }
   bright = [old_line[0], worn, Stretch { start: feet(193), end: feet(196) }] + old_line[3..]
-  painted = Job { first: :on_old_line }.paint(bright, old_line)
+  painted = waiting_job.repaint(bright, old_line)
   expect old_line[2..].map(dash => is_on(painted, dash)) == [true, false, false, true, true, true]
 }
 
 test "after a junction, a patch just before the second old dash delays the find by one" {
   old_line = even_dashes(highway, feet(20), 4) + even_dashes(highway, feet(275), 6)
-  painted = Job {}.paint(old_line + [patch_past(310, 2)], old_line)
+  painted = patch_job.repaint(old_line + [patch_past(310, 2)], old_line)
   expect_on(painted.last_items(3), old_line.last_items(3), within_mm: 50)
 }
 
 test "after a small shift, a patch that joins the second old dash delays the find by only one" {
   old_line = even_dashes(highway, feet(20), 2) + even_dashes(highway, feet(183) + inches(6), 5)
-  painted = Job {}.paint(old_line + [patch_past(219, 1)], old_line)
+  painted = patch_job.repaint(old_line + [patch_past(219, 1)], old_line)
   expect_on(painted.last_items(3), old_line.last_items(3), within_mm: 50)
 }
 
@@ -144,9 +128,9 @@ fn expect_only_nearest_moved(
   expect_on_but(painted, wanted, moved: nearest)
 }
 
-fn Job.expect_to_hold(self, bright: [Stretch], old_line: [Stretch], patch: Stretch) {
-  painted = @paint(bright + [patch], old_line)
-  expect_only_nearest_moved(painted, clean: @paint(bright, old_line), old_line, patch)
+fn expect_to_hold(job: Job, bright: [Stretch], old_line: [Stretch], patch: Stretch) {
+  painted = job.repaint(bright + [patch], old_line)
+  expect_only_nearest_moved(painted, clean: job.repaint(bright, old_line), old_line, patch)
 }
 
 // Wears away any of the four dashes after the first.
@@ -170,8 +154,8 @@ test "from a run's first dash, a patch moves only the nearest, whichever others 
   first = rng.between(feet(3), feet(20))
   old_line = even_dashes(pattern, first, 7)
   patch = draw_patch(edit rng, near: old_line[..4])
-  job = Job { first: :after(first), pattern }
-  job.expect_to_hold(draw_survivors(edit rng, old_line), old_line, patch)
+  job = Job { ..patch_job, first: :after(first), pattern }
+  expect_to_hold(job, draw_survivors(edit rng, old_line), old_line, patch)
 }
 
 test "from a new pattern's first dash, a patch moves only the nearest" (seed: u64) {
@@ -181,8 +165,9 @@ test "from a new pattern's first dash, a patch moves only the nearest" (seed: u6
   before = even_dashes(pattern, feet(20), 3)
   after = even_dashes(next, feet(20) + 3 * pattern.cycle(), 7)
   patch = draw_patch(edit rng, near: before[2..] + after[..3])
-  job = Job { pattern, change: (before[2].start + feet(1), next) }
-  job.expect_to_hold(before + draw_survivors(edit rng, after), before + after, patch)
+  change = Change { at: before[2].start + feet(1), pattern: next }
+  job = Job { ..patch_job, pattern, change }
+  expect_to_hold(job, before + draw_survivors(edit rng, after), before + after, patch)
 }
 
 // Returns what wear has left of a dash: all of it, nothing, or at least a quarter.
@@ -209,7 +194,8 @@ test "from a whole first dash, a patch leaves the rhythm alone, however the othe
   drawn = draw_patch(edit rng, near: old_line[1..5])
   start = max(drawn.start, old_line[0].end + pattern.dash / 2)
   patch = Stretch { start, end: start + drawn.length() }
-  painted = Job { pattern }.paint(remains.filter_map(part => part) + [patch], old_line)
+  painted =
+    Job { ..patch_job, pattern }.repaint(remains.filter_map(part => part) + [patch], old_line)
   nearest = old_line.find_min_by(dash => distance(dash, patch)) else panic("there's no old line")
   next_seen = remains.find_where(part => part is some(left) and left.start > patch.end)
 
@@ -236,7 +222,7 @@ test "a patch delays finding a line by a dash, or two if it makes one too long, 
 ) {
   var rng = random.new(seed)
   approach = each(Approach.all)
-  job = if approach is :waiting { Job { first: :on_old_line } } else { Job {} }
+  job = if approach is :waiting { waiting_job } else { patch_job }
   before = even_dashes(highway, feet(20), if approach is :after_junction { 2 } else { 0 })
 
   // In steps of 3 inches, the line is either on the driver's own rhythm or plainly off it.
@@ -249,8 +235,8 @@ test "a patch delays finding a line by a dash, or two if it makes one too long, 
     distance(dash, patch) < inches(44) and joined > inches(178)
   })
 
-  clean = job.paint(before + old_line, old_line)
-  painted = job.paint(before + old_line + [patch], old_line)
+  clean = job.repaint(before + old_line, old_line)
+  painted = job.repaint(before + old_line + [patch], old_line)
   due = old_line.find_where(dash => is_on(clean, dash)) else panic("the clean line wasn't found")
   found = old_line.find_where(dash => is_on(painted, dash)) else panic("the line wasn't found")
   expect found <= due + if is_too_long { 2 } else { 1 }
@@ -274,7 +260,7 @@ test "a line that shifts within the gate is held from its third dash, whatever j
   start = shifted[1].start - rng.below(2) * spill
   patch = Stretch { start, end: start + pattern.dash + spill }
   before = even_dashes(pattern, feet(20), each(1, 3))
-  painted = Job { pattern }.paint(before + shifted + [patch], shifted)
+  painted = Job { ..patch_job, pattern }.repaint(before + shifted + [patch], shifted)
 
   // Misreadings can move any dash by a couple of inches.
   expect_on(painted.last_items(3), shifted[2..], within_mm: 100)
@@ -296,7 +282,7 @@ fn missed_after_long_patch(
   start = old_line[gone].start + shift
   patch = Stretch { start, end: start + length }
   bright = before + old_line[..gone] + old_line[gone + 1..] + [patch]
-  painted = Job { first, pattern }.paint(bright, old_line)
+  painted = Job { ..patch_job, first, pattern }.repaint(bright, old_line)
 
   // Misreadings can move a dash by a couple of inches, with or without a patch.
   var missed = List<Int>()

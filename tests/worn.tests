@@ -2,9 +2,9 @@
 import stripe { Driver, Pattern, Rig, feet, inches, millimeters }
 import ../road { Road, Stretch, Wear }
 import ../truck { Truck, county_rig }
-import ./helpers/lines { expect_on, paint_over, span, whole }
+import ./helpers/lines { expect_on, span, whole }
 import ./helpers/patterns { dotted, highway }
-import ./helpers/runs { Run }
+import ./helpers/runs { Job, Run, noisy_job }
 
 fn line(pattern: Pattern, count: Size, wear: Wear, seed: Int) -> Road {
   var made = Road.bare()
@@ -18,7 +18,7 @@ test "each unevenly spaced dash is painted on, whether it's longer or shorter th
   pattern = each(highway, dotted)
   old_road = line(pattern, 40, Wear { unevenness: pattern.dash / 8 }, seed: each(0..3))
   to = old_road.dashes[39].end + feet(4)
-  painted = paint_over(old_road, to, speed: u16(each(2500, 9000)), pattern)
+  painted = Job { ..noisy_job, speed: u16(each(2500, 9000)), pattern }.paint(old_road.bright, to)
   expect_on(painted[2..], old_road.dashes[2..], within_mm: 45)
 }
 
@@ -44,7 +44,7 @@ test "a jump that's noticed just too late makes a dash late, and doesn't skip it
   long = Pattern { dash: feet(20), gap: feet(10) }
   var old_road = line(long, 6, Wear {}, seed: 0)
   old_road.add_line(long, feet(196), count: 6)
-  painted = paint_over(old_road, to: feet(370), pattern: long)
+  painted = Job { ..noisy_job, pattern: long }.paint(old_road.bright, to: feet(370))
   expect painted.size == 12
   expect overlap(painted[7], old_road.dashes[7]) >= feet(17)
   expect_on(painted[8..], old_road.dashes[8..], within_mm: 40)
@@ -78,7 +78,8 @@ test "on short lines whose gaps are uneven by 2 ft, 98.4% of the old paint is co
   var covered = 0, bright = 0
   for seed in 0..40 {
     old_road = line(highway, 10, Wear { unevenness: feet(2) }, seed)
-    painted = paint_over(old_road, to: old_road.dashes[9].end + feet(5), speed: 5400)
+    painted =
+      Job { ..noisy_job, speed: 5400 }.paint(old_road.bright, to: old_road.dashes[9].end + feet(5))
     covered += old_road.bright.sum(part => painted.sum(dash => overlap(part, dash)))
     bright += old_road.bright.sum(part => part.length())
   }

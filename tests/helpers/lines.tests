@@ -1,8 +1,6 @@
 // Making old lines, and comparing new ones with them.
-import stripe { Driver, Pattern, feet, millimeters }
+import stripe { Pattern, feet, millimeters }
 import ../../road { Road, Stretch }
-import ../../truck { Truck, county_rig }
-import ./patterns { highway }
 
 // Five old dashes, which are just enough to measure a cycle that's 2 ft longer than the highway's.
 pub const long_line: List<Stretch> =
@@ -43,16 +41,4 @@ pub fn expect_on(sprayed: [Stretch], wanted: [Stretch], within_mm: Int) {
     expect (dash.start - wanted[n].start).abs() <= millimeters(within_mm)
     expect (dash.end - wanted[n].end).abs() <= millimeters(within_mm)
   }
-}
-
-// Drives from a first dash at 20 ft until `to`, and returns what was painted.
-pub fn paint_over(
-  take old_road: Road,
-  to: Int,
-  speed: u16 = 5000,
-  pattern: Pattern = highway,
-) -> List<Stretch> {
-  var driver = Driver(county_rig, pattern, :after(feet(20))), truck = Truck(county_rig, old_road)
-  truck.drive(edit driver, to, speed)
-  truck.paint.sprayed
 }

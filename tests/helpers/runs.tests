@@ -21,6 +21,21 @@ pub data Job {
   change: Change? = none,
 }
 
+// Most tests of a sensor that misreads start from this.
+pub const noisy_job = Job { first: :after(feet(20)), speed: 5000, sensor: :misreading }
+
+// Drives over a road with these bright stretches until `to`, and returns what was painted.
+pub fn Job.paint(self, bright: [Stretch], to: Int) -> List<Stretch> {
+  var run = Run(self, bright)
+  run.drive_to(to)
+  run.truck.paint.sprayed
+}
+
+// Does that until just past the end of an old line.
+pub fn Job.repaint(self, bright: [Stretch], old_line: [Stretch]) -> List<Stretch> {
+  @paint(bright, to: old_line[old_line.size - 1].end + feet(2))
+}
+
 // A job that's under way, with every command so far. A test may change its speed.
 pub data Run { job: Job, driver: Driver, truck: Truck, commands: List<Commands> = [] }
 
