@@ -1,11 +1,13 @@
-// Putting back the worn-away dashes of an even line. Distances are in feet.
+// Putting back the dashes of an even line that are worn away or hidden, even with a patch among
+// them, and letting the line go when too many are.
 import random
-import stripe { FirstDash, Pattern, Rig, feet, inches, millimeters }
-import ../road { Stretch }
-import ../truck { county_rig }
-import ./helpers/lines { at, expect_on, long_line, span, whole }
+import stripe { Driver, FirstDash, Pattern, Rig, feet, inches, millimeters }
+import ../road { Road, Stretch }
+import ../truck { Truck, county_rig }
+import ./helpers/lines { at, even_dashes, expect_on, long_line, road_of, span, whole }
+import ./helpers/patches { patch_at }
 import ./helpers/patterns { highway, plays }
-import ./helpers/runs { Job, Run }
+import ./helpers/runs { Job, Run, noisy_job }
 
 // An even old line, whose dashes have each lost `worn_off` at the far end, or are gone.
 data Line { pattern: Pattern = highway, first: Int = feet(100), cycle: Int, worn_off: List<Int?> }
@@ -127,9 +129,70 @@ test "a line that's measured below the minimum speed is bridged once the guns op
   run.expect_painted(to: feet(495), whole([310, 352, 394, 436, 478]))
 }
 
+test "up to 8 worn-away dashes are put back, at the old line's own spacing" {
+  // Its cycle is 8 inches too long, so the pattern's would be nearly 2 m out by the far side.
+  old_dashes = even_dashes(Pattern { dash: feet(10), gap: feet(30) + inches(8) }, feet(20), 60)
+  missing = each(1, 4, 8)
+  var driver = Driver(county_rig, highway, :after(feet(20)))
+  var truck = Truck(county_rig, road_of(old_dashes[..45] + old_dashes[45 + missing..]))
+  for dash in old_dashes[2..] {
+    truck.drive(edit driver, to: dash.end + feet(5), speed: 5000)
+    expect driver.is_locked()
+  }
+
+  expect_on(truck.paint.sprayed[40..], old_dashes[40..], within_mm: 60)
+}
+
+test "8 worn-away dashes are put back even if only the front is left of the one before them" {
+  old_dashes = even_dashes(Pattern { dash: feet(10), gap: feet(30) + inches(8) }, feet(20), 54)
+  front = Stretch { start: old_dashes[39].start, end: old_dashes[39].start + feet(3) }
+  bright = old_dashes[..39] + [front, old_dashes[48]] + old_dashes[51..]
+  painted = noisy_job.paint(bright, to: old_dashes[53].end + feet(5))
+  expect_on(painted[40..], old_dashes[40..], within_mm: 60)
+}
+
+// Draws a part of a dash that's at least a quarter of it, and is often at one of its ends.
+fn draw_scrap(edit rng: random.Rng, dash: Stretch) -> Stretch {
+  worn_off = rng.below(dash.length() * 3 / 4)
+  front = worn_off * rng.below(3) / 2
+  Stretch { start: dash.start + front, end: dash.end - (worn_off - front) }
+}
+
+test "the lock outlasts 8 missing dashes and not 10, whatever is left of those on each side" (
+  seed: u64,
+) {
+  var rng = random.new(seed)
+  dash = feet(rng.between(3, 20))
+  pattern = Pattern { dash, gap: feet(rng.between(9, 30)) }
+  missing = each(8, 10)
+  old_dashes = even_dashes(pattern, feet(20), missing + 6)
+  scraps = [draw_scrap(edit rng, old_dashes[3]), draw_scrap(edit rng, old_dashes[missing + 4])]
+  var driver = Driver(county_rig, pattern, :after(feet(20)))
+  var truck = Truck(county_rig, road_of(old_dashes[..3] + scraps))
+  truck.drive(edit driver, to: old_dashes[missing + 5].start, speed: u16(rng.between(3000, 9000)))
+  expect driver.is_locked() == (missing == 8)
+}
+
+test "after the old line ends, the driver goes back to the exact pattern" {
+  old_dashes = even_dashes(Pattern { dash: feet(10), gap: feet(30) + inches(8) }, feet(20), 20)
+  var driver = Driver(county_rig, highway, :after(feet(20)))
+  var truck = Truck(county_rig, road_of(old_dashes))
+  truck.drive(edit driver, to: feet(5000), speed: 5000)
+  expect not driver.is_locked()
+  beyond = truck.paint.sprayed[29..120]
+  expect_on(beyond, even_dashes(highway, beyond[0].start, beyond.size), within_mm: 25)
+}
+
+test "a long pale stretch is bridged like missing dashes" {
+  var patched = Road.bare()
+  patched.add_line(highway, feet(20), count: 12)
+  patched.add_patch(patch_at(feet(165), feet(200)))
+  expect_on(noisy_job.paint(patched.bright, to: feet(480)), patched.dashes, within_mm: 40)
+}
+
 // Draws five dashes in a row, and then holes of up to eight with a dash or two after each. The
 // cycle is often at its limit, or so near the pattern's that the sensor can hardly tell.
-fn draw_line(edit rng: random.Rng, pattern: Pattern, play: Int) -> Line {
+fn draw_even_line(edit rng: random.Rng, pattern: Pattern, play: Int) -> Line {
   most = [play, play, millimeters(60), millimeters(15)][rng.below(4)]
   off = [-most, most, rng.between(-most, most), rng.between(-most, most)][rng.below(4)]
   var slots = left(5)
@@ -163,7 +226,7 @@ test "after five dashes of any even line, up to eight are put back, with a patch
 ) {
   var rng = random.new(seed)
   (pattern, play) = each(plays)
-  line = draw_line(edit rng, pattern, play)
+  line = draw_even_line(edit rng, pattern, play)
   patch = if rng.below(4) > 0 { some(line.draw_patch(edit rng)) } else { none }
   places = List.filled_by(line.worn_off.size, n => line.place(n))
   beside_patch = if patch is some(bright) {

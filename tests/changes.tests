@@ -87,3 +87,14 @@ test "while the guns wait, an old dash from before a change still counts if it s
   truck.drive(edit driver, to: feet(125), speed: 5000)
   expect_on(truck.paint.sprayed, old_line[1..], within_mm: 40)
 }
+
+test "after a change of pattern, the driver locks onto the new one's old dashes" {
+  long = Pattern { dash: feet(15), gap: feet(10) }
+  after = even_dashes(long, feet(223), 10)
+  var driver = Driver(county_rig, highway, :after(feet(20)))
+  var truck = Truck(county_rig, road_of(even_dashes(highway, feet(20), 5) + after))
+  truck.drive(edit driver, to: feet(200), speed: 5000)
+  driver.request(long)
+  truck.drive(edit driver, to: after[9].end + feet(5), speed: 5000)
+  expect_on(truck.paint.sprayed.last_items(8), after[2..], within_mm: 40)
+}

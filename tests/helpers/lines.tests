@@ -1,6 +1,6 @@
 // Making old lines, and comparing new ones with them.
 import stripe { Pattern, feet, millimeters }
-import ../../road { Road, Stretch }
+import ../../road { Road, Stretch, Wear }
 
 // Five old dashes, which are just enough to measure a cycle that's 2 ft longer than the highway's.
 pub const long_line: List<Stretch> =
@@ -42,3 +42,12 @@ pub fn expect_on(sprayed: [Stretch], wanted: [Stretch], within_mm: Int) {
     expect (dash.end - wanted[n].end).abs() <= millimeters(within_mm)
   }
 }
+
+// Lays an old line from 20 ft.
+pub fn worn_line(pattern: Pattern, count: Size, wear: Wear, seed: Int) -> Road {
+  var made = Road.bare()
+  made.add_line(pattern, feet(20), count, wear, u64(seed))
+  made
+}
+
+pub fn overlap(a: Stretch, b: Stretch) -> Int { max(min(a.end, b.end) - max(a.start, b.start), 0) }

@@ -1,9 +1,9 @@
-// Finding an old line, following it and letting it go.
+// Finding an old line, at the start of a run or after it jumps to another phase.
 import random
 import stripe { Driver, FirstDash, Pattern, feet, inches }
-import ../road { Stretch }
+import ../road { Stretch, Wear }
 import ../truck { Truck, county_rig }
-import ./helpers/lines { at, even_dashes, expect_on, road_of, whole }
+import ./helpers/lines { at, even_dashes, expect_on, overlap, road_of, whole, worn_line }
 import ./helpers/patterns { dotted, highway }
 import ./helpers/runs { Job, Run, noisy_job }
 
@@ -12,60 +12,6 @@ test "from any phase, the third old dash and all that follow are painted on" {
   old_dashes = even_dashes(highway, first, 8)
   painted = noisy_job.paint(old_dashes, to: first + feet(300))
   expect_on(painted.last_items(6), old_dashes[2..], within_mm: 40)
-}
-
-test "up to 8 worn-away dashes are put back, at the old line's own spacing" {
-  // Its cycle is 8 inches too long, so the pattern's would be nearly 2 m out by the far side.
-  old_dashes = even_dashes(Pattern { dash: feet(10), gap: feet(30) + inches(8) }, feet(20), 60)
-  missing = each(1, 4, 8)
-  var driver = Driver(county_rig, highway, :after(feet(20)))
-  var truck = Truck(county_rig, road_of(old_dashes[..45] + old_dashes[45 + missing..]))
-  for dash in old_dashes[2..] {
-    truck.drive(edit driver, to: dash.end + feet(5), speed: 5000)
-    expect driver.is_locked()
-  }
-
-  expect_on(truck.paint.sprayed[40..], old_dashes[40..], within_mm: 60)
-}
-
-test "8 worn-away dashes are put back even if only the front is left of the one before them" {
-  old_dashes = even_dashes(Pattern { dash: feet(10), gap: feet(30) + inches(8) }, feet(20), 54)
-  front = Stretch { start: old_dashes[39].start, end: old_dashes[39].start + feet(3) }
-  bright = old_dashes[..39] + [front, old_dashes[48]] + old_dashes[51..]
-  painted = noisy_job.paint(bright, to: old_dashes[53].end + feet(5))
-  expect_on(painted[40..], old_dashes[40..], within_mm: 60)
-}
-
-// Draws a part of a dash that's at least a quarter of it, and is often at one of its ends.
-fn draw_scrap(edit rng: random.Rng, dash: Stretch) -> Stretch {
-  worn_off = rng.below(dash.length() * 3 / 4)
-  front = worn_off * rng.below(3) / 2
-  Stretch { start: dash.start + front, end: dash.end - (worn_off - front) }
-}
-
-test "the lock outlasts 8 missing dashes and not 10, whatever is left of those on each side" (
-  seed: u64,
-) {
-  var rng = random.new(seed)
-  dash = feet(rng.between(3, 20))
-  pattern = Pattern { dash, gap: feet(rng.between(9, 30)) }
-  missing = each(8, 10)
-  old_dashes = even_dashes(pattern, feet(20), missing + 6)
-  scraps = [draw_scrap(edit rng, old_dashes[3]), draw_scrap(edit rng, old_dashes[missing + 4])]
-  var driver = Driver(county_rig, pattern, :after(feet(20)))
-  var truck = Truck(county_rig, road_of(old_dashes[..3] + scraps))
-  truck.drive(edit driver, to: old_dashes[missing + 5].start, speed: u16(rng.between(3000, 9000)))
-  expect driver.is_locked() == (missing == 8)
-}
-
-test "after the old line ends, the driver goes back to the exact pattern" {
-  old_dashes = even_dashes(Pattern { dash: feet(10), gap: feet(30) + inches(8) }, feet(20), 20)
-  var driver = Driver(county_rig, highway, :after(feet(20)))
-  var truck = Truck(county_rig, road_of(old_dashes))
-  truck.drive(edit driver, to: feet(5000), speed: 5000)
-  expect not driver.is_locked()
-  beyond = truck.paint.sprayed[29..120]
-  expect_on(beyond, even_dashes(highway, beyond[0].start, beyond.size), within_mm: 25)
 }
 
 test "when the old line jumps to another phase, the driver follows it" {
@@ -99,29 +45,6 @@ test "two whole dashes move the rhythm to a shifted line, whether or not it had 
   // much over 3 ft on. Misreadings can move any dash by a couple of inches.
   held = after[if shift > feet(3) { 2 } else { 1 }..]
   expect_on(painted.last_items(held.size), held, within_mm: 100)
-}
-
-test "after a change of pattern, the driver locks onto the new one's old dashes" {
-  long = Pattern { dash: feet(15), gap: feet(10) }
-  after = even_dashes(long, feet(223), 10)
-  var driver = Driver(county_rig, highway, :after(feet(20)))
-  var truck = Truck(county_rig, road_of(even_dashes(highway, feet(20), 5) + after))
-  truck.drive(edit driver, to: feet(200), speed: 5000)
-  driver.request(long)
-  truck.drive(edit driver, to: after[9].end + feet(5), speed: 5000)
-  expect_on(truck.paint.sprayed.last_items(8), after[2..], within_mm: 40)
-}
-
-test "dashes with worn-off ends don't drag the line" {
-  old_dashes = even_dashes(highway, feet(20), 12)
-  (head, tail) = each((4, 0), (0, 4), (3, 3))
-  stubs = old_dashes[4..].map(dash => Stretch {
-    start: dash.start + feet(head),
-    end: dash.end - feet(tail),
-  })
-
-  painted = noisy_job.paint(old_dashes[..4] + stubs, to: feet(480))
-  expect_on(painted, old_dashes, within_mm: 40)
 }
 
 test "a driver that waits for the old line paints nothing before that line's second dash" {
@@ -169,4 +92,14 @@ test "a line with under half of each dash left is never found, and one with just
   var run = Run(Job { first: :on_old_line }, fronts)
   run.expect_painted(to: feet(490), wanted)
   expect run.driver.is_waiting() == wanted.is_empty()
+}
+
+test "a jump that's noticed just too late makes a dash late, and doesn't skip it" {
+  long = Pattern { dash: feet(20), gap: feet(10) }
+  var old_road = worn_line(long, 6, Wear {}, seed: 0)
+  old_road.add_line(long, feet(196), count: 6)
+  painted = Job { ..noisy_job, pattern: long }.paint(old_road.bright, to: feet(370))
+  expect painted.size == 12
+  expect overlap(painted[7], old_road.dashes[7]) >= feet(17)
+  expect_on(painted[8..], old_road.dashes[8..], within_mm: 40)
 }
