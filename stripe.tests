@@ -179,7 +179,7 @@ test "a dash is judged as its valve has to open, and is painted at exactly its t
   expect driver.totals().dashes_left_out == Int(not passes)
 }
 
-test "a margin of 100 mm has it judged that much sooner, and takes 200 from its gap" {
+test "a margin of 100 mm has a dash judged that much sooner, and takes 200 from its gap" {
   (gap, passes) = each((700_000, true), (699_999, false))
   var driver = before_a_dash(gap, bead_margin: 100_000)
   for _ in 0..289 { expect driver.roll(5) == closed }

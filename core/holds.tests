@@ -24,7 +24,7 @@ test "a dash is trimmed to a part that's at least half of it" {
   expect holds.trim(span(100, 110)) == left
 }
 
-test "with no such part there's nothing left, however little is held" {
+test "a dash with no unbroken half outside the stretches is held back, however little is held" {
   var holds = Holds()
   holds.flick(104, 104)
   holds.flick(106, 106)
@@ -63,7 +63,9 @@ fn slow_trim(held: [Stretch], dash: Dash) -> Dash? {
   none
 }
 
-test "what's left is exact for 16 stretches, and never reaches into any" (steps: List<(u8, u8)>) {
+test "trimming a dash is exact for 16 stretches, and never reaches into any" (
+  steps: List<(u8, u8)>,
+) {
   var holds = Holds(), held = List<Stretch>(), at = 0
   for (off, on) in steps.first_items(40) {
     stretch = Stretch { start: at + off % 14, end: at + off % 14 + on % 4 }
@@ -95,7 +97,7 @@ test "a margin stops at the nearest stretch, even an empty one" {
   expect holds.trim(span(100, 110), margin: 3) == left
 }
 
-test "it stops at a stretch that's forgotten too, and at one that isn't released yet" {
+test "a margin stops at a stretch that's forgotten, and at one that isn't released yet" {
   var holds = Holds()
   holds.flick(90, 99)
   for at in 120..136 { holds.flick(at, at, needed_from: 100) }

@@ -11,7 +11,7 @@ fn row_of(edges: [Int?]) -> List<Int> {
   [row.first, row.second, row.third, row.last][..].map(mark => mark.start / 1000)
 }
 
-test "it takes four marks to make a row" {
+test "a survey needs four marks to make a row" {
   expect row_of([0, 12_500, 25_000]) == []
   expect row_of([0, 12_500, 25_000, 37_500]) == [0, 12_500, 25_000, 37_500]
 }
@@ -22,7 +22,7 @@ test "whichever of five marks is a little out, the row is the other four" {
   expect row_of(edges) == List.filled_by(5, n => 11_500 * n).filter(edge => edge != 11_500 * odd)
 }
 
-test "a patch in a gap is passed over, and so is one scrap" {
+test "a survey passes over a patch in a gap, or one scrap" {
   between: Int? = each(some(18_000), none)
   expect row_of([0, 12_000, between, 24_000, 36_000]) == [0, 12_000, 24_000, 36_000]
 }

@@ -62,7 +62,7 @@ test "four worn-away dashes are put back on a 42 ft line" {
   line.expect_repainted(edit run)
 }
 
-test "and eight on a 38 ft line, after only five" {
+test "eight worn-away dashes are put back on a 38 ft line, after only five old ones" {
   line = Line { cycle: feet(38), worn_off: left(5) + gone(8) + left(2) }
   var run = Run(bright: line.remains())
   line.expect_repainted(edit run)
@@ -75,14 +75,14 @@ test "a patch moves only the nearest dash, on a cycle that's 3 in out" {
   expect (run.truck.paint.sprayed[5].start - at(301.25)).abs() <= at(2.75)
 }
 
-test "and on dashes that have each lost 3 in" {
+test "a patch moves only the nearest dash, on a line whose dashes have each lost 3 in" {
   line = Line { cycle: feet(40), worn_off: left(30, inches(3)) + gone(3) + left(2, inches(3)) }
   var run = Run(bright: line.remains() + span(1296.0, 1301.0))
   line.expect_repainted(edit run, beside_patch: 30)
   expect (run.truck.paint.sprayed[30].start - feet(1300)).abs() <= at(2.5)
 }
 
-test "eight dashes that a pale stretch hides are put back too" {
+test "eight dashes that a pale stretch hides are put back" {
   line = Line { cycle: feet(each(38, 42)), worn_off: left(15, feet(1)) }
   pale = Stretch { start: line.place(5).start - feet(10), end: line.place(12).end + feet(10) }
   var run = Run(bright: line.remains() + [pale])

@@ -1,4 +1,4 @@
-// The hold switch. Distances are in feet, and a hold's are those that the sensor has reached.
+// The hold switch. A hold's distances are those that the sensor has reached.
 import stripe { Pattern, Rig, feet, inches, millimeters }
 import ../road { Stretch }
 import ../truck { county_rig }
@@ -46,7 +46,7 @@ test "a hold within a dash that has passed stops both guns, and the dash gets no
   run.expect_painted(to: feet(250), whole([100, 140], 20) + span(180.0, 189.5) + whole([220], 20))
 }
 
-test "it stops them however little of the dash that leaves" {
+test "a hold stops both guns however little it leaves of a dash that has passed" {
   var run = Run(Job { speed: 1500, rig: Rig { ..county_rig, sensor_lead: feet(1) } })
   run.hold(at(140.75), feet(141))
   run.expect_painted(to: feet(195), whole([100]) + span(140.0, 140.75) + whole([180]))
@@ -185,13 +185,13 @@ test "released afresh, a whole dash starts at the stretch's end" {
   run.expect_painted(to: feet(400), before_junction + whole([305, 345, 385]))
 }
 
-test "or half a gap past its start, and the old rhythm's last dash is finished up to there" {
+test "after a short hold, a line starts afresh half a gap on, and the old one ends at the hold" {
   var run = Run()
   run.hold(feet(226), feet(227), :afresh)
   run.expect_painted(to: feet(300), whole([100, 140, 180]) + span(220.0, 226.0) + whole([241, 281]))
 }
 
-test "the old rhythm gets nothing past the stretch's start, even if its dash was planned" {
+test "released afresh, the old rhythm gets nothing past the stretch's start, even if it was planned" {
   from = each(182.0, 188.0)
   var run = Run(Job { pattern: Pattern { dash: feet(20), gap: feet(20) } })
   run.hold(at(from), at(189.5), :afresh)

@@ -1,4 +1,4 @@
-// The bead margin. Distances are in feet, and a hold's are those that the sensor has reached.
+// The bead margin. A hold's distances are those that the sensor has reached.
 import ../stripe { Driver, GapTooShort, Pattern, Rig, Valve, feet, inches }
 import ../truck { Truck, county_rig }
 import ./helpers/lines { at, even_dashes, expect_on, span, whole, widened }
@@ -48,7 +48,7 @@ test "the dashes on an old line get margins, from the first that's found" {
   run.expect_painted(to: feet(320), whole([140, 180, 220, 260, 300]))
 }
 
-test "so do those on both sides of a change of pattern" {
+test "the dashes on both sides of a change of pattern get margins" {
   var run = Run(Job { rig: margin_rig })
   run.drive_to(feet(160))
   run.driver.request(dotted)
@@ -60,7 +60,7 @@ test "a new driver is refused a gap of four margins or less" {
   _ = Driver(margin_rig, Pattern { dash: feet(2), gap: each(inches(25), feet(2) + 1) }, :after(0))
 }
 
-test "the refusal gives the limit, even for a pattern that's also too fine" {
+test "the refusal of a short gap gives the limit, even for a pattern that's also too fine" {
   var message = ""
   _ = Driver(margin_rig, Pattern { dash: each(1, feet(2)), gap: inches(1) }, :after(0)) catch e {
     message = "{e}"
@@ -103,7 +103,7 @@ test "a dash that's left out because of the margin gets nothing" {
   expect not run.has_opened_a_valve()
 }
 
-test "just under that top speed, every dash gets its paint and its margins" {
+test "just under the top speed that a margin leaves, every dash gets its paint and its margins" {
   var run =
     Run(Job { pattern: close_dashes, first: :after(feet(300)), speed: 4400, rig: margin_rig })
   run.expect_painted(to: at(389.5), even_dashes(close_dashes, feet(300), 10))

@@ -18,7 +18,7 @@ test "on a bare road, a patch of any size in any place changes nothing at all" {
   expect noisy_job.paint(patched.bright, to: feet(280)) == noisy_job.paint([], to: feet(280))
 }
 
-test "guns that wait for the old line spend at most one dash on that patch" {
+test "guns that wait for the old line spend at most one dash on a patch just before its second" {
   old_line = even_dashes(highway, feet(20), 7)
   painted = waiting_job.repaint(old_line + [patch_past(55, 2)], old_line)
   expect painted.size <= 6 and painted[0].start >= feet(55)
@@ -145,7 +145,7 @@ test "a long patch in a worn-away dash's place makes at most four dashes miss" (
 
 // Drawn patches hardly ever hit this. The patch is just near enough to pair with the first old
 // dash, and the wheel's steps then put the third just too far from it to fit, and the fourth not.
-test "at the very edge of the rule, four dashes in a row do miss, and no later one" {
+test "a long patch at the very edge of the gate does make four dashes miss, and no later one" {
   approach = each(Approach.all)
   var most = 0
   for phase in 12..20 {

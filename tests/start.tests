@@ -1,5 +1,4 @@
-// Where painting starts, when there's an old line before the place asked for. Distances are in
-// feet.
+// Where painting starts, when there's an old line before the place asked for.
 import random
 import stripe { Driver, Pattern, Resume, Rig, feet, inches, millimeters }
 import ../road { Road, Wear }
@@ -26,12 +25,12 @@ test "a line that's measured before the place asked for gives the first dashes i
   run.expect_painted(to: feet(590), whole([478, 520, 562]))
 }
 
-test "a line that ends long before that place still gives the rhythm" {
+test "a line that ends long before the place asked for still gives the rhythm" {
   var run = Run(Job { first: :after(feet(500)) }, whole([30, 70]))
   run.expect_painted(to: feet(610), whole([510, 550, 590]))
 }
 
-test "the dashes before that place get no command, and aren't left out however fast they come" {
+test "the dashes before the place asked for get no command, and aren't left out at any speed" {
   var run = Run(
     Job { pattern: dotted, first: :after(feet(500)), speed: 10_000 },
     even_dashes(dotted, feet(20), 50),
@@ -41,7 +40,7 @@ test "the dashes before that place get no command, and aren't left out however f
   expect not run.has_opened_a_valve()
 }
 
-test "only a release that begins a new line paints before that place" {
+test "only a release that begins a new line paints before the place asked for" {
   (resume, wanted) = each(
     (Resume.in_step, whole([300])),
     (Resume.on_old_line, whole([220, 260, 300])),
@@ -54,7 +53,7 @@ test "only a release that begins a new line paints before that place" {
   run.expect_painted(to: feet(320), wanted)
 }
 
-test "a pattern change takes effect on a dash before that place" {
+test "a pattern change takes effect on a dash before the place asked for" {
   var run =
     Run(Job { first: :after(feet(200)) }, whole([20, 60, 100]) + even_dashes(dotted, feet(140), 8))
   run.drive_to(feet(110))
@@ -62,7 +61,7 @@ test "a pattern change takes effect on a dash before that place" {
   run.expect_painted(to: feet(230), whole([200, 212, 224], 3))
 }
 
-test "whatever lies before that place, no dash starts well before it, and those after are whole" (
+test "on any road, no dash starts well before the place asked for, and those after it are whole" (
   seed: u64,
 ) {
   var rng = random.new(seed), old_road = Road.bare()

@@ -32,7 +32,7 @@ test "the slower valve sets the top speed, which is rounded down once" {
   expect rig_with([80, 110, 120, 90]).top_speed(fine_dotted) == 4987
 }
 
-test "a delay of zero sets no limit" {
+test "a delay of zero sets no limit on the top speed" {
   expect rig_with([0, 50, 0, 90]).top_speed(close_dotted) == 6096
   expect rig_with([80, 0, 120, 0]).top_speed(fine_dotted) == 13_716
   expect rig_with([0, 0, 0, 0]).top_speed(close_dotted) is none
@@ -269,7 +269,9 @@ test "the spare tenth covers 1 m/s², for dashes of 18 inches and gaps of 12 or 
   expect_on(truck.beads.sprayed, wanted, within_mm: 50)
 }
 
-test "with a margin of 6 inches, it covers those dashes with any gap that's accepted" (seed: u64) {
+test "with a 6 inch margin, the spare tenth covers 1 m/s² for 18 inch dashes and any accepted gap" (
+  seed: u64,
+) {
   var rng = random.new(seed)
   pattern = Pattern { dash: inches(rng.between(18, 48)), gap: inches(rng.between(24, 72)) + 1 }
   first = feet(4) + rng.below(feet(3))
@@ -280,7 +282,7 @@ test "with a margin of 6 inches, it covers those dashes with any gap that's acce
   expect_on(truck.beads.sprayed, widened(wanted, inches(6)), within_mm: 50)
 }
 
-test "it doesn't always cover that for a 1 ft dash, or with the bead gun 10 ft behind" {
+test "the spare tenth can fail to cover 1 m/s² for a 1 ft dash, or with the bead gun 10 ft behind" {
   (pattern, trail) = each((Pattern { dash: feet(1), gap: feet(3) }, 1), (close_dotted, 10))
   rig = Rig { ..county_rig, bead_trail: feet(trail) }
   trucks = List.filled_by(48, n => speed_through(rig, pattern, feet(3) + inches(n)))

@@ -19,7 +19,7 @@ test "gaps of 32, 30, 31 and then 28 ft leave no dash missed" {
   run.expect_painted(to: feet(694), old_line)
 }
 
-test "nor does going from a 38 ft cycle to a 42 ft one" {
+test "going from a 38 ft cycle to a 42 ft one leaves no dash missed" {
   old_line =
     whole(and_every(and_every(and_every([100], 40, last: 260), 38, last: 640), 42, last: 892))
   var run = Run(bright: old_line)

@@ -11,7 +11,7 @@ pub type Sensor = exact | misreading
 // A pattern that's asked for when the paint gun gets to a place.
 pub data Change { at: Int, pattern: Pattern }
 
-// How a run is set up. Unless a test says otherwise, it's as the tickets' cases have it.
+// How a run is set up. The defaults are README's rig and line, with a first dash at 100 ft.
 pub data Job {
   pattern: Pattern = highway,
   first: FirstDash = :after(feet(100)),
