@@ -3,7 +3,7 @@ import random
 import stripe { Driver, FirstDash, Pattern, feet, inches }
 import ../road { Stretch, Wear }
 import ../truck { Truck, county_rig }
-import ./helpers/lines { at, even_dashes, expect_on, overlap, road_of, whole, worn_line }
+import ./helpers/lines { at, even_dashes, expect_on, overlap, road_of, span, whole, worn_line }
 import ./helpers/patterns { dotted, highway }
 import ./helpers/runs { Job, Run, noisy_job }
 
@@ -102,4 +102,15 @@ test "a jump that's noticed just too late makes a dash late, and doesn't skip it
   expect painted.size == 12
   expect overlap(painted[7], old_road.dashes[7]) >= feet(17)
   expect_on(painted[8..], old_road.dashes[8..], within_mm: 40)
+}
+
+test "the first dashes on a line that's just been found can be late, if they're long" {
+  (dash, wanted) = each(
+    (20, span(141.4, 161.4) + whole([180, 220], 20)),
+    (30, span(146.4, 176.4) + span(181.4, 211.4) + whole([220], 30)),
+  )
+
+  pattern = Pattern { dash: feet(dash), gap: feet(40 - dash) }
+  var run = Run(Job { pattern, first: :on_old_line }, even_dashes(pattern, feet(100), 4))
+  run.expect_painted(to: feet(255), wanted)
 }

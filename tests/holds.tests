@@ -3,7 +3,7 @@ import stripe { Pattern, Rig, feet, inches, millimeters }
 import ../road { Stretch }
 import ../truck { county_rig }
 import ./helpers/lines { at, even_dashes, expect_on, long_line, span, whole }
-import ./helpers/patterns { dotted, fine_dotted }
+import ./helpers/patterns { close_dashes, dotted, fine_dotted }
 import ./helpers/runs { Job, Run }
 
 const around_junction: List<Stretch> = whole([100, 140, 180, 220, 340, 380, 420])
@@ -273,4 +273,18 @@ test "a long pale patch that sticks out of both ends of a stretch passes for two
   run.hold(at(from), at(to))
   run.drive_to(feet(320))
   expect run.driver.is_locked() == is_misled
+}
+
+test "a patch that a hold cuts in two can move the rhythm, though its parts aren't a cycle apart" {
+  var run = Run(bright: whole([100, 140, 180, 340]) + span(179.5, 194.0))
+  run.hold(feet(184), feet(188))
+  late = span(221.5, 231.5) + span(261.7, 271.7) + span(301.9, 311.9)
+  run.expect_painted(to: feet(360), whole([100, 140]) + late + whole([340]))
+}
+
+test "a release afresh after a short hold can leave out its first dash, under the top speed" {
+  var run = Run(Job { pattern: close_dashes })
+  run.hold(feet(203), at(203.5), :afresh)
+  old_line = even_dashes(close_dashes, feet(100), 11) + span(199.0, 203.0)
+  run.expect_painted(to: feet(222), old_line + span(213.5, 219.5), left_out: 1)
 }

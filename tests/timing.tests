@@ -1,8 +1,9 @@
 // Where the simulated truck's spray falls on a bare road.
 import stripe { Driver, Rig, Valve, feet }
 import ../truck { Truck, county_rig }
-import ./helpers/lines { even_dashes, expect_on }
+import ./helpers/lines { even_dashes, expect_on, span }
 import ./helpers/patterns { close_dotted, highway }
+import ./helpers/runs { Job, Run }
 
 test "paint and beads land within 25 mm at any steady speed" {
   var driver = Driver(county_rig, highway, :after(feet(250))), truck = Truck(county_rig)
@@ -55,4 +56,12 @@ test "a stop in mid-dash leaves no puddle, and the rhythm carries on afterward" 
   truck.drive(edit driver, to: feet(160), speed: 3000)
   expect truck.paint.sprayed.size == 5
   expect_on(truck.paint.sprayed[2..], even_dashes(highway, feet(60), 3), within_mm: 25)
+}
+
+test "a stop in mid-dash leaves a hole, and some paint with no beads" {
+  var run = Run(Job { speed: 2000 })
+  run.drive_to(feet(101))
+  run.truck.stop(edit run.driver)
+  paint = span(100.0, 106.4) + span(109.6, 110.0)
+  run.expect_sprayed(to: feet(120), paint, beads: span(100.0, 105.5) + span(108.8, 110.0))
 }
