@@ -228,10 +228,10 @@ gap is used for its top speed.
 The examples here are at 5.4 m/s on a 10 ft / 30 ft line, unless they say otherwise.
 
 ### Finding a line, and losing it
-- **A line with under half of each dash left is never found.** Finding takes two old dashes in a
-  row, each at least half a dash long, so nor is a line on which every other dash is gone. Guns that
-  wait for the old line then paint nothing. Otherwise the driver keeps its own rhythm, and may paint
-  a second line in the old one's gaps.
+- **A line with under half of each dash left is never found.** Nor is one on which every other
+  dash is gone, because finding takes two old dashes in a row, each at least half a dash long. Guns
+  that wait for the old line then paint nothing. Otherwise the driver keeps its own rhythm, and may
+  paint a second line in the old one's gaps.
 - **Until a line is found, a dash or two can fall in its gaps.** Starting with `:on_old_line` avoids
   that at the start. Where the dash is twice the gap, the third old dash can be missed too, and
   sometimes the fourth.
@@ -311,8 +311,8 @@ The driver doesn't enforce any of these.
   128 ms to open, so the example's rig starts at 976 mm/s, and not at its 900.
 - **Stopping in a dash leaves a hole, and some paint with no beads.** Both guns close together below
   the minimum speed, when the bead gun is still behind. Back at speed, each sprays whatever is left
-  of its dash. Braking from 2 m/s a foot into a dash leaves 3.2 ft unpainted, and the 11 in before
-  that without beads. A bead margin doesn't help.
+  of its dash, which for the bead gun may be only a margin. Braking from 2 m/s a foot into a dash
+  leaves 3.2 ft unpainted, and the 11 in before that without beads. A bead margin doesn't help.
 - **Dashes that are missed below the minimum speed aren't counted** in `dashes_left_out`.
 
 ### Going fast
