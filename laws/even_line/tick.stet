@@ -108,9 +108,7 @@ fn tick_on_line(
   )
   if finished is some(mark) {
     proof mark_keeps_track(scene, before.rhythm, followed, since, mark, from, to)
-    prove next_scene.is_tracked(followed, next_since, current, to)
     proof confirming_keeps_track(next_scene, followed, confirmed, next_since, mark, to)
-    prove confirmed.trust == followed.trust and confirmed.survey == before.rhythm.survey
     proof survey_keeps_line(line, progress, confirmed, measured, mark, to)
     proof measuring_keeps_track(next_scene, confirmed, measured, next_since, mark, to)
   } else if driver.position() > before.position() {
@@ -118,6 +116,7 @@ fn tick_on_line(
     proof growth_keeps_track(scene, followed, since, before.marks.current, current, from, to)
   }
 
+  // Whether or not a mark ended, the rhythm is on track when it comes to try a lock.
   prove next_scene.is_tracked(measured, next_since, current, to)
   proof locking_keeps_track(next_scene, measured, sensed, next_since, current, to)
 
@@ -143,12 +142,6 @@ fn tick_on_line(
   if oldest <= before.plan.count - plan.capacity {
     prove line.start(oldest + plan.capacity) <= line.start(before.plan.count)
     prove to <= line.start(before.plan.count)
-  }
-
-  prove driver.wheel.position < line.start(driver.plan.count + 1) - line.pattern.gap / 4
-  prove if driver.plan.get(before.plan.count) is some(dash) {
-    is_in_place(dash, line.start(before.plan.count), line.pattern, line.patch)
-      and dash.pattern == line.pattern
   }
 
   proof plan_stays_repainted(line, before.plan, driver.plan)
